@@ -1,0 +1,16 @@
+# Notes
+
+## Open questions
+- **Should aborting a request take back what it has published?** SPEC.md only says that it frees the
+  private bytes. Here nothing is taken back, since other requests may already have read those
+  objects. A caller that wants all or nothing builds its record in private, and publishes it last.
+- **When has a public object died, if a request is still using it?** Here it's alive until every
+  request that has read or published it has ended, even if shared data no longer leads to it.
+
+## Rules that must always hold
+1. No public object ever points at a private one.
+2. No request can see another's private objects, or the bytes that they leave behind.
+3. Exactly the private objects that a published value reaches become public, and they don't move.
+4. Ending or aborting a request frees all its remaining private bytes, and nothing else.
+5. An object that shared data or an open request can still reach is never freed or overwritten.
+6. A shared collection frees every public object that has died.
