@@ -1,0 +1,105 @@
+test "an object keeps its pointers and its data" {
+  var heap = Heap.new(page_bytes)
+  request = heap.begin()
+  form = heap.allocate(request, slots: 3, bytes: 5)
+  name = heap.allocate(request, bytes: 3)
+  heap.data(request, form).fill(255)
+  heap.data(request, name).copy_from("Ann")
+  heap.store(request, form, 2, name)
+
+  expect heap.slot_count(request, form) == 3
+  expect heap.load(request, form, 0) is none and heap.load(request, form, 2) == name
+  expect heap.data(request, form) == [255; 5] and heap.data(request, name) == "Ann".bytes
+  heap.store(request, form, 2, none)
+  expect heap.load(request, form, 2) is none
+}
+
+test "a slot outside the object is refused" {
+  var heap = Heap.new(page_bytes)
+  request = heap.begin()
+  object = heap.allocate(request, slots: 2, bytes: 8)
+  slot = each(-1, 2, Int.max_value(), Int.min_value())
+  expect heap.load(request, object, slot) fails :no_such_slot
+  expect heap.store(request, object, slot, object) fails :no_such_slot
+}
+
+test "ending or aborting a request frees its bytes, and no other request's" {
+  var heap = Heap.new(4 * page_bytes)
+  request = heap.begin()
+  other = heap.begin()
+  _ = heap.allocate(other, slots: 1)
+  for _ in 0..1000 { _ = heap.allocate(request, slots: 2, bytes: 1) }
+  expect heap.stats().private_bytes == 24_016
+
+  is_aborted = each(false, true)
+  expect (if is_aborted { heap.abort(request) } else { heap.end(request) }) == 24_000
+  stats = heap.stats()
+  expect stats.private_bytes == 16 and stats.open_requests == 1
+  expect stats.aborted_requests == Int(is_aborted)
+}
+
+test "a request can't use another's reference" {
+  var heap = Heap.new(4 * page_bytes)
+  owner = heap.begin()
+  secret = heap.allocate(owner, slots: 1, bytes: 1)
+  if each(false, true) { _ = heap.end(owner) }
+
+  // If the owner has ended, this object is at the secret's address.
+  thief = heap.begin()
+  own = heap.allocate(thief, slots: 1, bytes: 1)
+  expect heap.data(thief, secret) fails :foreign_ref
+  expect heap.slot_count(thief, secret) fails :foreign_ref
+  expect heap.load(thief, secret, 0) fails :foreign_ref
+  expect heap.store(thief, secret, 0, own) fails :foreign_ref
+  expect heap.store(thief, own, 0, secret) fails :foreign_ref
+}
+
+test "a request that has ended is refused, even once another has its place" {
+  var heap = Heap.new(4 * page_bytes)
+  request = heap.begin()
+  object = heap.allocate(request, slots: 1)
+  _ = heap.end(request)
+  if each(false, true) { expect heap.is_open(heap.begin()) }
+
+  expect not heap.is_open(request)
+  expect heap.allocate(request) fails :request_ended
+  expect heap.load(request, object, 0) fails :request_ended
+  expect heap.store(request, object, 0, none) fails :request_ended
+  expect heap.data(request, object) fails :request_ended
+  expect heap.end(request) fails :request_ended
+  expect heap.abort(request) fails :request_ended
+}
+
+test "heaps with different ids refuse each other's requests and references" {
+  var first = Heap.new(page_bytes, id: 1), second = Heap.new(page_bytes, id: 2)
+  request = first.begin()
+  object = first.allocate(request)
+  other = second.begin()
+  expect second.allocate(request) fails :request_ended
+  expect second.data(other, object) fails :foreign_ref
+}
+
+test "a new object shows nothing of what was there before" {
+  var heap = Heap.new(2 * page_bytes)
+  earlier = heap.begin()
+  heap.data(earlier, heap.allocate(earlier, bytes: 12_000)).fill(255)
+  _ = heap.abort(earlier)
+
+  request = heap.begin()
+  for _ in 0..100 {
+    object = heap.allocate(request, slots: 1, bytes: 100)
+    expect heap.load(request, object, 0) is none
+    expect heap.data(request, object) == [0; 100]
+  }
+}
+
+test "a request that runs out of memory can go on" {
+  var heap = Heap.new(2 * page_bytes)
+  request = heap.begin()
+  _ = heap.allocate(request, bytes: page_bytes + 100)
+  expect heap.allocate(request, bytes: page_bytes) fails :out_of_memory
+  expect heap.allocate(request, bytes: 2 * page_bytes) fails :too_large
+  expect heap.allocate(request, bytes: 1 << 32) fails :too_large
+  expect heap.allocate(request, slots: 1 << 48) fails :too_large
+  expect heap.allocate(request, bytes: 100) succeeds
+}
