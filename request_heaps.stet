@@ -1,4 +1,6 @@
-// A simulated heap in which each request allocates from a private area of its own.
+// A simulated heap in which each request allocates from a private area of its own. Storing a
+// private object in a public one makes it public, in place, along with all that it reaches. Ending
+// the request frees the rest.
 
 pub module
 
@@ -13,6 +15,9 @@ pub const page_bytes = page_granules * granule_bytes
 pub const max_capacity = (1 << 32) * granule_bytes - page_bytes
 
 pub type Capacity = Int where 1 <= it <= max_capacity
+
+// The shared object is the first that a heap makes.
+const shared_address: u32 = 0
 
 pub type Problem = out_of_memory | too_large | request_ended | foreign_ref | no_such_slot
 
@@ -39,6 +44,9 @@ pub type Ref { serial: u64, address: u32 }
 pub Request is Equal
 pub Ref is Equal
 
+// Returns the object's offset in the heap, in bytes. That never changes while the object lives.
+pub fn Ref.offset(self) -> Int { Int(@address) * granule_bytes }
+
 // The state of an open request. When that ends, it's kept for the next, with a serial number of 0.
 type Workspace { serial: u64, area: Area }
 
@@ -61,16 +69,22 @@ pub data Stats {
   aborted_requests: Int,
 }
 
-// Makes a heap of this many bytes, rounded up to whole pages. If a program has several heaps, give
-// each its own id, and they'll refuse each other's Requests and Refs.
-pub fn Heap.new(capacity: Capacity, id: u8 = 0) -> Heap {
+// Makes a heap of this many bytes, rounded up to whole pages, whose shared object has this many
+// slots. If a program has several heaps, give each its own id, and they'll refuse each other's
+// Requests and Refs.
+pub fn Heap.new(capacity: Capacity, shared_slots: Size = 1, id: u8 = 0) -> Heap fails Problem {
   page_count = capacity.ceil_div(page_bytes)
-  Heap {
+  var heap = Heap {
     capacity: page_count * page_bytes,
     memory: Memory.new(page_count * page_granules),
     space: Space.new(page_count),
     last_serial: u64(id) << 56,
   }
+
+  setup = heap.begin()
+  heap.publish(heap.allocate(setup, slots: shared_slots).address)
+  _ = heap.end(setup)
+  heap
 }
 
 // Opens a request. It takes no pages until it allocates.
@@ -97,7 +111,8 @@ pub fn Heap.end(edit self, request: Request) -> Int fails Problem {
   freed * granule_bytes
 }
 
-// Ends a request that has failed, just as `end` does, and counts it in the stats.
+// Ends a request that has failed, just as `end` does, and counts it in the stats. What it has
+// published stays, since other requests may have seen that.
 pub fn Heap.abort(edit self, request: Request) -> Int fails Problem {
   freed = @end(request)
   @aborted_requests += 1
@@ -106,6 +121,13 @@ pub fn Heap.abort(edit self, request: Request) -> Int fails Problem {
 
 pub fn Heap.is_open(self, request: Request) -> Bool {
   @workspaces.get(request.index) is some(workspace) and workspace.serial == request.serial
+}
+
+// Returns the shared object. It's public, lasts as long as the heap, and is how one request finds
+// what another has published.
+pub fn Heap.shared_object(self, request: Request) -> Ref fails Problem {
+  @check_open(request)
+  Ref { serial: request.serial, address: shared_address }
 }
 
 // Makes a private object whose pointer slots are empty, and whose bytes of data are 0.
@@ -138,12 +160,39 @@ pub inline fn Heap.load(edit self, request: Request, object: Ref, slot: Int) -> 
   Ref { serial: request.serial, address }
 }
 
-// Points a slot at an object, or empties it.
+// Points a slot at a value, or empties it. If the slot is a public object's, the value and all that
+// it reaches become public.
 pub inline fn Heap.store(edit self, request: Request, object: Ref, slot: Int, value: Ref?)
     fails Problem {
   @check_slot(request, object, slot)
-  if value is some(target) { check_owner(request, target) }
+  if value is some(target) {
+    check_owner(request, target)
+    if @space.is_public(object.address) { @publish(target.address) }
+  }
+
   @memory.set_target(object.address, slot, value?.address)
+}
+
+// Makes an object public, and all that it reaches. A public object only leads to other public ones,
+// so the search stops at each of those.
+fn Heap.publish(edit self, address: u32) {
+  hint.no_inline()
+  if @space.is_public(address) { return }
+  @space.make_public(address, @memory.granules(address))
+  var pending: List<u32> = [address]
+  while pending.pop() is some(object) {
+    for slot in 0..@memory.slot_count(object) {
+      if @memory.target(object, slot) is some(target) and not @space.is_public(target) {
+        @space.make_public(target, @memory.granules(target))
+        pending.push(target)
+      }
+    }
+  }
+}
+
+pub fn Heap.is_public(self, request: Request, object: Ref) -> Bool fails Problem {
+  @check_ref(request, object)
+  @space.is_public(object.address)
 }
 
 // Lends an object's data, to read or to change in place. It's never taken for a pointer.

@@ -48,6 +48,8 @@ test "a request can't use another's reference" {
   thief = heap.begin()
   own = heap.allocate(thief, slots: 1, bytes: 1)
   expect heap.data(thief, secret) fails :foreign_ref
+  expect heap.is_public(thief, secret) fails :foreign_ref
+  expect heap.store(thief, heap.shared_object(thief), 0, secret) fails :foreign_ref
   expect heap.slot_count(thief, secret) fails :foreign_ref
   expect heap.load(thief, secret, 0) fails :foreign_ref
   expect heap.store(thief, secret, 0, own) fails :foreign_ref
@@ -66,6 +68,7 @@ test "a request that has ended is refused, even once another has its place" {
   expect heap.load(request, object, 0) fails :request_ended
   expect heap.store(request, object, 0, none) fails :request_ended
   expect heap.data(request, object) fails :request_ended
+  expect heap.shared_object(request) fails :request_ended
   expect heap.end(request) fails :request_ended
   expect heap.abort(request) fails :request_ended
 }
@@ -102,4 +105,81 @@ test "a request that runs out of memory can go on" {
   expect heap.allocate(request, bytes: 1 << 32) fails :too_large
   expect heap.allocate(request, slots: 1 << 48) fails :too_large
   expect heap.allocate(request, bytes: 100) succeeds
+}
+
+// Makes an object that points at these, and takes 8 bytes more than its slots and data do.
+fn Heap.node(edit self, request: Request, targets: [Ref], label: Str = "") -> Ref {
+  object = @allocate(request, targets.size, label.size)
+  for slot, target in targets { @store(request, object, slot, target) }
+  @data(request, object).copy_from(label)
+  object
+}
+
+fn Heap.share(edit self, request: Request, value: Ref?) {
+  @store(request, @shared_object(request), 0, value)
+}
+
+fn Heap.follow(edit self, request: Request, object: Ref, slot: Int = 0) -> Ref {
+  @load(request, object, slot) else panic("the slot is empty")
+}
+
+test "publishing makes public what the value reaches, and not what points at it" {
+  var heap = Heap.new(page_bytes)
+  request = heap.begin()
+  leaf = heap.node(request, [])
+  left = heap.node(request, [leaf])
+  right = heap.node(request, [leaf, leaf])
+  record = heap.node(request, [left, right])
+  heap.store(request, right, 1, record)
+  form = heap.node(request, [record])
+  note = heap.node(request, [leaf])
+  expect not heap.is_public(request, record)
+
+  heap.share(request, record)
+  expect [record, left, right, leaf].all(object => heap.is_public(request, object))
+  expect not heap.is_public(request, form) and not heap.is_public(request, note)
+  expect heap.stats().public_bytes == 16 + 3 * 16 + 8
+  expect heap.end(request) == 2 * 16
+}
+
+test "a store in an object that has become public publishes too" {
+  var heap = Heap.new(page_bytes)
+  request = heap.begin()
+  record = heap.allocate(request, slots: 1)
+  heap.share(request, record)
+  later = heap.node(request, [])
+  heap.store(request, record, 0, later)
+  expect heap.is_public(request, later)
+}
+
+test "a published object outlasts its request, in the same place" {
+  var heap = Heap.new(2 * page_bytes)
+  writer = heap.begin()
+  _ = heap.allocate(writer, bytes: 100)
+  record = heap.node(writer, [heap.node(writer, [], "Ann")], "permit")
+  heap.share(writer, record)
+  _ = if each(false, true) { heap.abort(writer) } else { heap.end(writer) }
+
+  reader = heap.begin()
+  for _ in 0..1000 { heap.data(reader, heap.allocate(reader, bytes: 8)).fill(255) }
+  found = heap.follow(reader, heap.shared_object(reader))
+  expect found.offset() == record.offset()
+  expect heap.data(reader, found) == "permit".bytes
+  expect heap.data(reader, heap.follow(reader, found)) == "Ann".bytes
+}
+
+test "a store that's refused publishes nothing" {
+  var heap = Heap.new(page_bytes)
+  request = heap.begin()
+  object = heap.node(request, [])
+  expect heap.store(request, heap.shared_object(request), 1, object) fails :no_such_slot
+  expect not heap.is_public(request, object)
+}
+
+test "the shared object has the slots that were asked for, if they fit" {
+  var heap = Heap.new(1, shared_slots: 2046)
+  request = heap.begin()
+  expect heap.slot_count(request, heap.shared_object(request)) == 2046
+  expect heap.capacity == page_bytes and heap.stats().free_bytes == 0
+  expect Heap.new(page_bytes, shared_slots: 2047) fails :too_large
 }
