@@ -1,10 +1,12 @@
 // A simulated heap in which each request allocates from a private area of its own. Storing a
 // private object in a public one makes it public, in place, along with all that it reaches. Ending
-// the request frees the rest.
+// the request frees the rest, and a rare shared collection frees the public objects that have died.
 
 pub module
 
 import hint
+import ./bitmap { Bitmap }
+import ./held { Held }
 import ./memory { Memory, granule_bytes, granules_for }
 import ./space { Area, Space, page_granules }
 
@@ -48,16 +50,19 @@ pub Ref is Equal
 pub fn Ref.offset(self) -> Int { Int(@address) * granule_bytes }
 
 // The state of an open request. When that ends, it's kept for the next, with a serial number of 0.
-type Workspace { serial: u64, area: Area }
+type Workspace { serial: u64, area: Area, held: Held }
 
 pub type Heap {
   pub readonly capacity: Int,
   memory: Memory,
   space: Space,
+  // A bit for each granule, which is only ever set in the course of one call.
+  marks: Bitmap,
   workspaces: List<Workspace> = [],
   idle_workspaces: List<Size> = [],
   last_serial: u64,
   aborted_requests: Int = 0,
+  collections: Int = 0,
 }
 
 // The sizes are in bytes, include headers and padding, and add up to the heap's capacity.
@@ -67,6 +72,7 @@ pub data Stats {
   free_bytes: Int,
   open_requests: Int,
   aborted_requests: Int,
+  collections: Int,
 }
 
 // Makes a heap of this many bytes, rounded up to whole pages, whose shared object has this many
@@ -78,11 +84,12 @@ pub fn Heap.new(capacity: Capacity, shared_slots: Size = 1, id: u8 = 0) -> Heap 
     capacity: page_count * page_bytes,
     memory: Memory.new(page_count * page_granules),
     space: Space.new(page_count),
+    marks: Bitmap.new(page_count * page_granules),
     last_serial: u64(id) << 56,
   }
 
   setup = heap.begin()
-  heap.publish(heap.allocate(setup, slots: shared_slots).address)
+  heap.publish(setup, heap.allocate(setup, slots: shared_slots).address)
   _ = heap.end(setup)
   heap
 }
@@ -90,7 +97,7 @@ pub fn Heap.new(capacity: Capacity, shared_slots: Size = 1, id: u8 = 0) -> Heap 
 // Opens a request. It takes no pages until it allocates.
 pub fn Heap.begin(edit self) -> Request {
   index = @idle_workspaces.pop() else {
-    @workspaces.push(Workspace { serial: 0, area: Area.new() })
+    @workspaces.push(Workspace { serial: 0, area: Area.new(), held: Held.new() })
     @workspaces.size - 1
   }
 
@@ -106,6 +113,7 @@ pub fn Heap.end(edit self, request: Request) -> Int fails Problem {
   edit workspace = @workspaces[request.index]
   freed = @space.private_granules(workspace.area)
   @space.release(edit workspace.area)
+  workspace.held.clear()
   workspace.serial = 0
   @idle_workspaces.push(request.index)
   freed * granule_bytes
@@ -157,6 +165,10 @@ fn Heap.allocate_in_new_gap(edit self, request: Request, size: Int) -> Int fails
 pub inline fn Heap.load(edit self, request: Request, object: Ref, slot: Int) -> Ref? fails Problem {
   @check_slot(request, object, slot)
   address = try @memory.target(object.address, slot)
+
+  // Another request may unlink what this one has just found. Whatever a private object points at
+  // was stored there by this request, so if it's public, it's held already.
+  if @space.is_public(object.address) { @workspaces[request.index].held.add(address, edit @marks) }
   Ref { serial: request.serial, address }
 }
 
@@ -167,7 +179,7 @@ pub inline fn Heap.store(edit self, request: Request, object: Ref, slot: Int, va
   @check_slot(request, object, slot)
   if value is some(target) {
     check_owner(request, target)
-    if @space.is_public(object.address) { @publish(target.address) }
+    if @space.is_public(object.address) { @publish(request, target.address) }
   }
 
   @memory.set_target(object.address, slot, value?.address)
@@ -175,16 +187,22 @@ pub inline fn Heap.store(edit self, request: Request, object: Ref, slot: Int, va
 
 // Makes an object public, and all that it reaches. A public object only leads to other public ones,
 // so the search stops at each of those.
-fn Heap.publish(edit self, address: u32) {
+fn Heap.publish(edit self, request: Request, address: u32) {
   hint.no_inline()
   if @space.is_public(address) { return }
   @space.make_public(address, @memory.granules(address))
-  var pending: List<u32> = [address]
-  while pending.pop() is some(object) {
+
+  // The request has to hold what it publishes, so the end of that list is the queue to scan.
+  edit held = @workspaces[request.index].held
+  var next = held.addresses.size
+  held.add_new(address)
+  while next < held.addresses.size {
+    object = held.addresses[next]
+    next += 1
     for slot in 0..@memory.slot_count(object) {
       if @memory.target(object, slot) is some(target) and not @space.is_public(target) {
         @space.make_public(target, @memory.granules(target))
-        pending.push(target)
+        held.add_new(target)
       }
     }
   }
@@ -206,6 +224,26 @@ pub fn Heap.slot_count(self, request: Request, object: Ref) -> Int fails Problem
   @memory.slot_count(object.address)
 }
 
+// Frees the public objects that can't be reached from the shared object, or from one that an open
+// request has read or published. Returns how many bytes that freed. It never looks at a private
+// object, since a request holds every public object that its private ones point at.
+pub fn Heap.collect(edit self) -> Int {
+  var pending: List<u32> = [shared_address]
+  for workspace in @workspaces { pending.extend(workspace.held.addresses) }
+  while pending.pop() is some(object) {
+    if @marks.has(object) { continue }
+    @marks.set_range(object, object + @memory.granules(object))
+    for slot in 0..@memory.slot_count(object) {
+      if @memory.target(object, slot) is some(target) and not @marks.has(target) {
+        pending.push(target)
+      }
+    }
+  }
+
+  @collections += 1
+  @space.sweep(edit @marks) * granule_bytes
+}
+
 // Takes time in proportion to the pages that open requests own.
 pub fn Heap.stats(self) -> Stats {
   private_granules = @workspaces.sum(workspace => @space.private_granules(workspace.area))
@@ -217,6 +255,7 @@ pub fn Heap.stats(self) -> Stats {
     free_bytes: @capacity - private_bytes - public_bytes,
     open_requests: @workspaces.size - @idle_workspaces.size,
     aborted_requests: @aborted_requests,
+    collections: @collections,
   }
 }
 

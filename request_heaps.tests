@@ -183,3 +183,65 @@ test "the shared object has the slots that were asked for, if they fit" {
   expect heap.capacity == page_bytes and heap.stats().free_bytes == 0
   expect Heap.new(page_bytes, shared_slots: 2047) fails :too_large
 }
+
+// Publishes an object of 16 bytes, in a request that then ends.
+fn Heap.share_label(edit self, label: Str) {
+  request = @begin()
+  @share(request, @node(request, [], label))
+  _ = @end(request)
+}
+
+test "a collection frees a dead cycle, and keeps what's still shared" {
+  var heap = Heap.new(page_bytes)
+  writer = heap.begin()
+  first = heap.allocate(writer, slots: 1)
+  heap.store(writer, first, 0, heap.node(writer, [first]))
+  heap.share(writer, first)
+  _ = heap.end(writer)
+  expect heap.collect() == 0
+
+  heap.share_label("kept")
+  expect heap.collect() == 32
+  expect heap.stats().public_bytes == 32
+  reader = heap.begin()
+  expect heap.data(reader, heap.follow(reader, heap.shared_object(reader))) == "kept".bytes
+}
+
+test "an object that's unlinked lives until the request that read it ends" {
+  var heap = Heap.new(4 * page_bytes)
+  heap.share_label("old")
+  reader = heap.begin()
+  found = heap.follow(reader, heap.shared_object(reader))
+  heap.share_label("new")
+  expect heap.collect() == 0
+
+  heap.share_label("newer")
+  expect heap.collect() == 16
+  expect heap.data(reader, found) == "old".bytes
+  _ = heap.end(reader)
+  expect heap.collect() == 16
+}
+
+test "an object that's unlinked lives until the request that published it ends" {
+  var heap = Heap.new(4 * page_bytes)
+  writer = heap.begin()
+  name = heap.node(writer, [], "Ann")
+  heap.share(writer, heap.node(writer, [name]))
+
+  vandal = heap.begin()
+  heap.store(vandal, heap.follow(vandal, heap.shared_object(vandal)), 0, none)
+  _ = heap.end(vandal)
+  expect heap.collect() == 0
+  _ = heap.end(writer)
+  expect heap.collect() == 16
+}
+
+test "a collection leaves private objects alone, and a page with its owner" {
+  var heap = Heap.new(page_bytes)
+  for label in ["dead", "live"] { heap.share_label(label) }
+  owner = heap.begin()
+  draft = heap.node(owner, [], "draft")
+  expect heap.collect() == 16
+  expect heap.data(owner, draft) == "draft".bytes and heap.stats().private_bytes == 16
+  expect heap.allocate(heap.begin()) fails :out_of_memory
+}

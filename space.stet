@@ -15,11 +15,12 @@ const page_words = page_granules / 64
 // left alone for as long as there's another.
 const preferred_gap = 64
 
-// Each bitmap has a bit for every granule, and an object sets the bits of all its granules.
+// `used` and `public` have a bit for every granule, and an object sets those of all its granules.
 pub type Space {
   // What can't be allocated: every object, and the gap that each area is filling.
   used: Bitmap,
   public: Bitmap,
+  owned_pages: Bitmap,
   // The gaps in the pages that no area owns.
   unowned: GapIndex,
   pub readonly public_granules: Int,
@@ -42,6 +43,7 @@ pub fn Space.new(page_count: Int) -> Space {
   var space = Space {
     used: Bitmap.new(size),
     public: Bitmap.new(size),
+    owned_pages: Bitmap.new(page_count),
     unowned: GapIndex.new(page_count, page_granules),
     public_granules: 0,
   }
@@ -75,6 +77,7 @@ fn Space.gap_ahead(self, area: Area, size: Int) -> Gap? {
 // large objects, and has one request after another use memory that's still in the cache.
 fn Space.gap_in_new_pages(edit self, edit area: Area, size: Int) -> Gap? {
   run = try (@unowned.find(max(size, preferred_gap)) else @unowned.find(size))
+  @owned_pages.set_range(run.start, run.end)
   @unowned.update(run.start, run.end, _ => no_gaps)
   area.current_run = area.runs.size
   area.runs.push(run)
@@ -134,8 +137,34 @@ pub fn Space.release(edit self, edit area: Area) {
   area.limit = 0
 }
 
+// Frees the public granules that aren't marked, and returns how many there were. It clears the
+// marks, of which only public granules may have one.
+pub fn Space.sweep(edit self, edit marks: Bitmap) -> Int {
+  var freed = 0
+  for page in 0..marks.words.size / page_words {
+    freed_before = freed
+    for word in page * page_words..(page + 1) * page_words {
+      // Skipping a word keeps the system from having to supply memory that the heap never used.
+      if @public.words[word] == 0 { continue }
+      dead = @public.words[word] & ~marks.words[word]
+      @used.words[word] &= ~dead
+      @public.words[word] &= ~dead
+      marks.words[word] = 0
+      freed += dead.count_ones()
+    }
+
+    if freed > freed_before and not @owned_pages.has(page) {
+      @offer(Pages { start: page, end: page + 1 })
+    }
+  }
+
+  @public_granules -= freed
+  freed
+}
+
 // Lets any area take these pages.
 fn Space.offer(edit self, run: Pages) {
+  @owned_pages.clear_range(run.start, run.end)
   @unowned.update(
     run.start,
     run.end,
