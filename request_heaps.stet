@@ -5,7 +5,7 @@
 pub module
 
 import hint
-import ./bitmap { Bitmap }
+import ./bitmap { Bitmap, Gap }
 import ./held { Held }
 import ./memory { Memory, granule_bytes, granules_for }
 import ./space { Area, Space, page_granules }
@@ -63,6 +63,8 @@ pub type Heap {
   last_serial: u64,
   aborted_requests: Int = 0,
   collections: Int = 0,
+  // The public granules that the last collection left.
+  survivors: Int = 0,
 }
 
 // The sizes are in bytes, include headers and padding, and add up to the heap's capacity.
@@ -138,7 +140,8 @@ pub fn Heap.shared_object(self, request: Request) -> Ref fails Problem {
   Ref { serial: request.serial, address: shared_address }
 }
 
-// Makes a private object whose pointer slots are empty, and whose bytes of data are 0.
+// Makes a private object whose pointer slots are empty, and whose bytes of data are 0. It runs a
+// shared collection if one is due, and always before it fails for lack of memory.
 pub inline fn Heap.allocate(edit self, request: Request, slots: Size = 0, bytes: Size = 0) -> Ref
     fails Problem {
   @check_open(request)
@@ -153,12 +156,27 @@ pub inline fn Heap.allocate(edit self, request: Request, slots: Size = 0, bytes:
 fn Heap.allocate_in_new_gap(edit self, request: Request, size: Int) -> Int fails Problem {
   hint.no_inline()
   if size * granule_bytes > @capacity { fail Problem.too_large }
-  edit area = @workspaces[request.index].area
-  gap = @space.open_gap(edit area, size) else fail Problem.out_of_memory
+  gap = @open_gap_or_collect(request, size) else fail Problem.out_of_memory
 
   // The gap may hold what an earlier request left there.
   @memory.zero(gap.start, gap.end)
-  area.bump(size) else panic("the gap was chosen to fit the object")
+  @workspaces[request.index].area.bump(size) else panic("the gap was chosen to fit the object")
+}
+
+fn Heap.open_gap_or_collect(edit self, request: Request, size: Int) -> Gap? {
+  if not @is_collection_due() {
+    if @space.open_gap(edit @workspaces[request.index].area, size) is some(gap) { return gap }
+  }
+
+  _ = @collect()
+  @space.open_gap(edit @workspaces[request.index].area, size)
+}
+
+// Waiting until the heap is full would leave requests only the smallest gaps. Waiting for the
+// public data to double, and to be an eighth of the heap, spreads the cost of marking and of
+// sweeping over the bytes that are published.
+fn Heap.is_collection_due(self) -> Bool {
+  @space.public_granules >= max(2 * @survivors, @capacity / granule_bytes / 8)
 }
 
 // Returns the object that a slot points at, or none if the slot is empty.
@@ -240,8 +258,10 @@ pub fn Heap.collect(edit self) -> Int {
     }
   }
 
+  freed = @space.sweep(edit @marks)
   @collections += 1
-  @space.sweep(edit @marks) * granule_bytes
+  @survivors = @space.public_granules
+  freed * granule_bytes
 }
 
 // Takes time in proportion to the pages that open requests own.

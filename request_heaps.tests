@@ -245,3 +245,30 @@ test "a collection leaves private objects alone, and a page with its owner" {
   expect heap.data(owner, draft) == "draft".bytes and heap.stats().private_bytes == 16
   expect heap.allocate(heap.begin()) fails :out_of_memory
 }
+
+test "a heap collects by itself, and rarely" {
+  var heap = Heap.new(16 * page_bytes)
+  for _ in 0..10_000 { heap.share_label("permit") }
+  expect heap.stats().collections == 9
+  expect heap.stats().public_bytes <= heap.capacity / 8
+}
+
+test "requests that publish nothing cause no collection" {
+  var heap = Heap.new(2 * page_bytes)
+  for _ in 0..100 {
+    request = heap.begin()
+    for _ in 0..500 { _ = heap.allocate(request, slots: 2, bytes: 16) }
+    expect heap.end(request) == 16_000
+  }
+
+  expect heap.stats().collections == 0
+}
+
+test "dead objects are cleared before an allocation is refused" {
+  var heap = Heap.new(4 * page_bytes)
+  heap.share_label("dead")
+  request = heap.begin()
+  heap.share(request, none)
+  expect heap.allocate(request, bytes: heap.capacity - 24) succeeds
+  expect heap.stats().free_bytes == 0 and heap.stats().collections == 1
+}
