@@ -1,0 +1,224 @@
+// Runs interleaved requests on the package and on the plain heap, and compares them.
+
+import random
+import request_heaps { Heap, Ref, Request, page_bytes }
+import ./plain { PlainHeap, shared_id, size_of }
+
+const client_count = 3
+const shared_slots = 3
+
+// A pick chooses one of a request's references, counting back from the newest. A slot is reduced to
+// one that the object has.
+type Action =
+  | allocate(Shape)
+  | store(Pick, u8, Pick?)
+  | share(u8, Pick?)
+  | load(Pick, u8)
+  | load_shared(u8)
+  | write(Pick, u8)
+  | steal(Pick)
+  | end
+  | abort
+  | collect
+
+type Pick = u8
+type ClientId = Int where 0 <= it < client_count
+type SlotCount = Int where 0 <= it <= 4
+type DataSize = Int where 0 <= it <= 3 * page_bytes
+
+data Shape { slots: SlotCount, bytes: DataSize }
+data Step { client: ClientId, action: Action }
+
+// An object that a request has a reference to, and its id in the plain heap.
+data Known { ref: Ref, id: Int }
+
+// A client always has a request open, and knows at least the shared object.
+data Client { request: Request, known: List<Known>, has_allocated: Bool = false }
+
+fn Client.begin(edit heap: Heap) -> Client {
+  request = heap.begin()
+  Client { request, known: [Known { ref: heap.shared_object(request), id: shared_id }] }
+}
+
+fn Client.pick(self, pick: Pick) -> Known { @known[@known.size - 1 - Int(pick) % @known.size] }
+
+type World { heap: Heap, plain: PlainHeap, clients: List<Client>, offsets: Map<Int, Int> }
+
+fn World.new(pages: Int) -> World {
+  var heap = Heap.new(pages * page_bytes, shared_slots)
+  clients = List.filled_by(client_count, _ => Client.begin(edit heap))
+  offsets = Map.of_pairs([(shared_id, clients[0].known[0].ref.offset())])
+  World { heap, plain: PlainHeap.new(shared_slots), clients, offsets }
+}
+
+fn World.apply(edit self, step: Step) {
+  who = step.client
+  client = copy @clients[who]
+  match step.action {
+    :allocate(shape) => @allocate(who, shape)
+    :store(pick, slot, value) => @store(client, client.pick(pick), slot, value)
+    :share(slot, value) => @store(client, client.known[0], slot, value)
+    :load(pick, slot) => @load(who, client.pick(pick), slot)
+    :load_shared(slot) => @load(who, client.known[0], slot)
+    :write(pick, byte) => {
+      @heap.data(client.request, client.pick(pick).ref).fill(byte)
+      @plain.object(client.pick(pick).id).data.fill(byte)
+    }
+    :steal(pick) => {
+      stolen = @clients[(who + 1) % client_count].pick(pick).ref
+      expect @heap.data(client.request, stolen) fails :foreign_ref
+      expect @heap.store(client.request, client.known[0].ref, 0, stolen) fails :foreign_ref
+    }
+    :end | :abort => {
+      freed = if step.action is :end {
+        @heap.end(client.request)
+      } else {
+        @heap.abort(client.request)
+      }
+
+      expect freed == @plain.end(who)
+      @clients[who] = Client.begin(edit @heap)
+    }
+    :collect => expect @heap.collect() == @collect_plain()
+  }
+}
+
+fn World.collect_plain(edit self) -> Int {
+  @plain.collect(@clients.flat_map(client => client.known.map(known => known.id)))
+}
+
+fn World.allocate(edit self, who: ClientId, shape: Shape) {
+  collections = @heap.stats().collections
+  ref = @heap.allocate(@clients[who].request, shape.slots, shape.bytes) catch problem {
+    expect problem == :out_of_memory
+    _ = @collect_plain()
+    @expect_no_room(who, size_of(shape.slots, shape.bytes))
+    return
+  }
+
+  if @heap.stats().collections > collections { _ = @collect_plain() }
+  id = @plain.allocate(who, shape.slots, shape.bytes)
+  @offsets[id] = ref.offset()
+  @clients[who].known.push(Known { ref, id })
+  @clients[who].has_allocated = true
+}
+
+// It can't be seen from outside just which pages a request owns, so this only judges a refusal when
+// no other request owns any.
+fn World.expect_no_room(self, who: ClientId, size: Int) {
+  owner_count = @clients.count(client => client.has_allocated)
+  if owner_count > Int(@clients[who].has_allocated) { return }
+  var start = 0
+  for (end, next_start) in @extents() + [(@heap.capacity, @heap.capacity)] {
+    if owner_count == 0 { expect end - start < size }
+    for page_start in start.round_down(page_bytes)..end by page_bytes {
+      expect min(end, page_start + page_bytes) - max(start, page_start) < size
+    }
+
+    start = next_start
+  }
+}
+
+fn World.store(edit self, client: Client, object: Known, any_slot: u8, pick: Pick?) {
+  slot = Int(any_slot) % max(@plain.object(object.id).slots.size, 1)
+  value = pick.map(chosen => client.pick(chosen))
+  if @plain.object(object.id).slots.is_empty() {
+    expect @heap.store(client.request, object.ref, slot, value?.ref) fails :no_such_slot
+    return
+  }
+
+  @heap.store(client.request, object.ref, slot, value?.ref)
+  @plain.store(object.id, slot, value?.id)
+}
+
+fn World.load(edit self, who: ClientId, object: Known, any_slot: u8) {
+  slots = @plain.object(object.id).slots
+  if slots.is_empty() { return }
+  slot = Int(any_slot) % slots.size
+  found = @heap.load(@clients[who].request, object.ref, slot)
+  expect found.map(ref => ref.offset()) == slots[slot].map(id => @offset_of(id))
+  if found is some(ref) and slots[slot] is some(id) { @clients[who].known.push(Known { ref, id }) }
+}
+
+fn World.offset_of(self, id: Int) -> Int { @offsets.get(id) else panic("every id has an offset") }
+
+// Where each living object starts and ends, in order.
+fn World.extents(self) -> List<(Int, Int)> {
+  @plain.objects.map((id, object) => (@offset_of(id), @offset_of(id) + object.size())).sorted()
+}
+
+fn World.compare(self) {
+  stats = @heap.stats()
+  expect stats.public_bytes == @plain.bytes_of(none)
+  expect stats.private_bytes == [0, 1, 2].sum(who => @plain.bytes_of(who))
+  expect stats.open_requests == client_count
+
+  extents = @extents() + [(@heap.capacity, @heap.capacity)]
+  for at in 1..extents.size { expect extents[at - 1].1 <= extents[at].0 }
+  for who in 0..client_count { @compare_view(who) }
+}
+
+// Walks all that a request can reach. It uses a copy of the heap, since reading an object keeps it
+// alive, and that would hide a collection that frees too much.
+fn World.compare_view(self, who: ClientId) {
+  request = @clients[who].request
+  var heap = copy @heap, pending = copy @clients[who].known, seen = Set<Int>()
+  while pending.pop() is some(Known { ref, id }) {
+    expect ref.offset() == @offset_of(id)
+    if seen.has(id) { continue }
+    seen.add(id)
+
+    object = @plain.object(id)
+    is_public = heap.is_public(request, ref)
+    expect object.owner == if is_public { none } else { who }
+    expect heap.data(request, ref) == object.data
+    expect heap.slot_count(request, ref) == object.slots.size
+    for slot, expected in object.slots {
+      found = heap.load(request, ref, slot)
+      expect (found is none) == (expected is none)
+      if found is some(target) and expected is some(target_id) {
+        expect heap.is_public(request, target) or not is_public
+        pending.push(Known { ref: target, id: target_id })
+      }
+    }
+  }
+}
+
+test "any steps give the plain heap's results" (steps: List<Step>) {
+  var world = World.new(6)
+  for step in steps {
+    world.apply(step)
+    world.compare()
+  }
+}
+
+fn random_action(edit rng: random.Rng, max_bytes: Int) -> Action {
+  pick = u8(rng.below(if rng.chance(0.7) { 4 } else { 256 }))
+  slot = u8(rng.below(12))
+  value: Pick? = if rng.chance(0.85) { u8(rng.below(5)) } else { none }
+  match rng.below(100) {
+    0..=29 => :allocate(Shape { slots: rng.below(5), bytes: rng.below(1 + rng.below(max_bytes)) })
+    30..=59 => :store(pick, slot, value)
+    60..=63 => :share(slot, value)
+    64..=76 => :load(pick, slot)
+    77..=81 => :load_shared(slot)
+    82..=93 => :write(pick, u8(1 + rng.below(255)))
+    94 => :steal(pick)
+    95..=96 => :end
+    97..=98 => :abort
+    else => :collect
+  }
+}
+
+// Generated lists are too short to fill a heap, break it up into gaps and reuse those.
+test "long runs give the plain heap's results, with objects of every size" (seed: u32) {
+  set_time_limit(120s)
+  var rng = random.new(seed)
+  (pages, max_bytes) = [(4, 40), (4, 1500), (12, 4000), (9, 3 * page_bytes)][Int(seed) % 4]
+  var world = World.new(pages), client: ClientId = 0
+  for count in 1..=1500 {
+    if rng.chance(0.2) { client = rng.below(client_count) }
+    world.apply(Step { client, action: random_action(edit rng, max_bytes) })
+    if count % 25 == 0 { world.compare() }
+  }
+}
