@@ -112,6 +112,10 @@ pub fn Heap.begin(edit self) -> Request {
 // bytes that freed.
 pub fn Heap.end(edit self, request: Request) -> Int fails Problem {
   @check_open(request)
+  @end_open(request)
+}
+
+fn Heap.end_open(edit self, request: Request) -> Int {
   edit workspace = @workspaces[request.index]
   freed = @space.private_granules(workspace.area)
   @space.release(edit workspace.area)
@@ -124,9 +128,26 @@ pub fn Heap.end(edit self, request: Request) -> Int fails Problem {
 // Ends a request that has failed, just as `end` does, and counts it in the stats. What it has
 // published stays, since other requests may have seen that.
 pub fn Heap.abort(edit self, request: Request) -> Int fails Problem {
-  freed = @end(request)
+  @check_open(request)
+  @abort_open(request)
+}
+
+fn Heap.abort_open(edit self, request: Request) -> Int {
   @aborted_requests += 1
-  freed
+  @end_open(request)
+}
+
+// Runs a handler in a new request, which is ended if the handler returns and aborted if it fails.
+pub fn Heap.serve<T, E>(edit self, handle: fn(edit Heap, Request) -> T fails E) -> T fails E {
+  request = @begin()
+  response = handle(edit self, request) catch failure {
+    if @is_open(request) { _ = @abort_open(request) }
+    fail failure
+  }
+
+  // The handler may have ended the request itself.
+  if @is_open(request) { _ = @end_open(request) }
+  response
 }
 
 pub fn Heap.is_open(self, request: Request) -> Bool {

@@ -272,3 +272,26 @@ test "dead objects are cleared before an allocation is refused" {
   expect heap.allocate(request, bytes: heap.capacity - 24) succeeds
   expect heap.stats().free_bytes == 0 and heap.stats().collections == 1
 }
+
+data Rejected {}
+
+test "serve ends its request, or aborts it and passes on the failure" {
+  var heap = Heap.new(2 * page_bytes)
+  expect heap.serve((edit inner, request) => inner.allocate(request).offset()) == 16
+  expect heap.serve((edit inner, request) => {
+    if inner.allocate(request).offset() == 16 { fail Rejected {} }
+  }) fails Rejected {}
+
+  expect heap.serve(
+    (edit inner, request) => inner.allocate(request, bytes: 1 << 20)
+  ) fails :too_large
+
+  stats = heap.stats()
+  expect stats.open_requests == 0 and stats.private_bytes == 0 and stats.aborted_requests == 2
+}
+
+test "a handler may end its own request" {
+  var heap = Heap.new(page_bytes)
+  expect heap.serve((edit inner, request) => inner.abort(request)) == 0
+  expect heap.stats().open_requests == 0 and heap.stats().aborted_requests == 1
+}
