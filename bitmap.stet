@@ -25,29 +25,53 @@ pub fn Bitmap.clear_range(edit self, start: Int, end: Int) {
 pub fn Bitmap.find_gap(self, start: Int, end: Int, size: Int) -> Gap? {
   require size > 0
 
-  var at = start
-  while end - at >= size {
-    gap_start = @find_bit(at, end, false)
-    at = @find_bit(gap_start, end, true)
-    if at - gap_start >= size { return Gap { start: gap_start, end: at } }
+  if end - start < size { return none }
+
+  // The gap that runs up to the word being looked at starts at gap_start.
+  var gap_start = start, before = ~bits_from(start & 63)
+  for index in (start >> 6)..=((end - 1) >> 6) {
+    word = @words[index] | before
+    before = 0
+    first_set = index * 64 + word.trailing_zeros()
+    if first_set - gap_start >= size { return @gap_from(gap_start, end, size) }
+    if word == 0 { continue }
+    inner = gap_starts(word, size)
+    if inner != 0 {
+      return @gap_from(index * 64 + inner.trailing_zeros(), end, size)
+    }
+
+    gap_start = (index + 1) * 64 - word.leading_zeros()
   }
 
   none
 }
 
-// Returns the position of the first bit in a range that has this value, or `end` if there's none.
-inline fn Bitmap.find_bit(self, start: Int, end: Int, value: Bool) -> Int {
-  if start >= end { return end }
-  flip = if value { u64(0) } else { all_ones }
+// Returns the gap that starts here, cut off at `end`, if that leaves it `size` bits.
+inline fn Bitmap.gap_from(self, start: Int, end: Int, size: Int) -> Gap? {
+  if end - start < size { return none }
   var index = start >> 6
-  var word = (@words[index] ^ flip) & bits_from(start & 63)
+  var word = @words[index] & bits_from(start & 63)
   while word == 0 {
     index += 1
-    if index * 64 >= end { return end }
-    word = @words[index] ^ flip
+    if index * 64 >= end { return Gap { start, end } }
+    word = @words[index]
   }
 
-  min(index * 64 + word.trailing_zeros(), end)
+  Gap { start, end: min(index * 64 + word.trailing_zeros(), end) }
+}
+
+// Returns a word with a bit set wherever `size` clear bits start in this one. Each pass doubles the
+// length that has been checked, so the cost doesn't depend on how many gaps there are.
+pub inline fn gap_starts(word: u64, size: Int) -> u64 {
+  if size > 64 { return 0 }
+  var starts = ~word, checked = 1
+  while checked < size {
+    step = min(checked, size - checked)
+    starts &= starts >> step
+    checked += step
+  }
+
+  starts
 }
 
 // Calls visit with the index of each word that a range touches, and the range's bits in that word.

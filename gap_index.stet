@@ -1,7 +1,7 @@
 // Finds the first gap of a given size in a row of pages, in logarithmic time. A gap may run across
 // any number of pages, so small and large objects are placed by the same search.
 
-import ./bitmap { Bitmap }
+import ./bitmap { gap_starts }
 
 // The sizes of three gaps in a stretch of bits: the one at its start, the longest, and the one at
 // its end.
@@ -9,18 +9,25 @@ pub data Gaps { leading: u32, longest: u32, trailing: u32 }
 
 pub const no_gaps = Gaps { leading: 0, longest: 0, trailing: 0 }
 
-// Measures the gaps in a range of a bitmap.
-pub fn Gaps.measure(bits: Bitmap, start: Int, end: Int) -> Gaps {
-  var gaps = no_gaps, at = start
-  while bits.find_gap(at, end, 1) is some(gap) {
-    size = u32(gap.end - gap.start)
-    if gap.start == start { gaps.leading = size }
-    if gap.end == end { gaps.trailing = size }
-    gaps.longest = max(gaps.longest, size)
-    at = gap.end
+// Measures the gaps in some of a bitmap's words.
+pub fn Gaps.measure(words: [u64]) -> Gaps {
+  var leading = 0, longest = 0, run = 0
+  for index, word in words {
+    run += word.trailing_zeros()
+    if leading == index * 64 { leading = run }
+    longest = max(longest, run)
+    if word != 0 { run = word.leading_zeros() }
   }
 
-  gaps
+  // That missed the gaps that lie inside one word, and those have at most 62 bits.
+  longest = max(longest, run)
+  if longest < 62 {
+    for word in words {
+      while gap_starts(word, longest + 1) != 0 { longest += 1 }
+    }
+  }
+
+  Gaps { leading: u32(leading), longest: u32(longest), trailing: u32(run) }
 }
 
 // Returns the gaps of two neighboring stretches, which each have `size` bits, taken together.

@@ -1,3 +1,5 @@
+import ./bitmap { Bitmap }
+
 const test_page_size = 64
 
 type PageCount = Int where 1 <= it <= 11
@@ -18,11 +20,7 @@ fn plain_pages(bits: Bitmap, bit_count: Int, size: Int) -> Pages? {
 }
 
 fn GapIndex.measure(edit self, bits: Bitmap, start: Int, end: Int) {
-  @update(
-    start,
-    end,
-    page => Gaps.measure(bits, page * test_page_size, (page + 1) * test_page_size),
-  )
+  @update(start, end, page => Gaps.measure(bits.words.chunk(page, test_page_size / 64)))
 }
 
 test "the index finds what a scan of every bit does" (pages: PageCount, changes: List<Change>) {
@@ -48,4 +46,22 @@ test "a gap that runs across pages is found at its exact size, and no larger" {
   expect index.find(170) == Pages { start: 1, end: 5 }
   expect index.find(171) is none
   expect index.find(28) == Pages { start: 1, end: 2 }
+}
+
+test "measuring by words agrees with counting bits" (words: List<u64>) {
+  bits = Bitmap { words }
+  size = words.size * 64
+  var run = 0, longest = 0, leading = 0
+  for at in 0..size {
+    run = if bits.has(at) { 0 } else { run + 1 }
+    longest = max(longest, run)
+    if run == at + 1 { leading = run }
+  }
+
+  expect Gaps.measure(words)
+    == Gaps { leading: u32(leading), longest: u32(longest), trailing: u32(run) }
+}
+
+test "the longest gap that fits inside a word is found beside one that's a bit shorter" {
+  expect Gaps.measure([1 << 61, (1 << 63) | 1]) == Gaps { leading: 61, longest: 62, trailing: 0 }
 }

@@ -165,9 +165,5 @@ pub fn Space.sweep(edit self, edit marks: Bitmap) -> Int {
 // Lets any area take these pages.
 fn Space.offer(edit self, run: Pages) {
   @owned_pages.clear_range(run.start, run.end)
-  @unowned.update(
-    run.start,
-    run.end,
-    page => Gaps.measure(@used, page * page_granules, (page + 1) * page_granules),
-  )
+  @unowned.update(run.start, run.end, page => Gaps.measure(@used.words.chunk(page, page_words)))
 }
