@@ -1,0 +1,115 @@
+// Runs the built package at sizes that the other tests are too slow for.
+
+import random
+import request_heaps { Heap, Ref, Request, page_bytes }
+
+fn check(holds: Bool, what: Str) {
+  if not holds { panic("it isn't true that {what}") }
+}
+
+// Makes a chain of 16-byte objects that count down to 0, and returns its head.
+fn new_chain(edit heap: Heap, request: Request, size: Int) -> Ref? {
+  var head: Ref? = none
+  for n in 0..size {
+    link = heap.allocate(request, slots: 1, bytes: 4)
+    heap.data(request, link).store_le32(0, u32(n))
+    heap.store(request, link, 0, head)
+    head = link
+  }
+
+  head
+}
+
+fn check_chain(edit heap: Heap, request: Request, shared_slot: Int, size: Int) {
+  var link = heap.load(request, heap.shared_object(request), shared_slot), left = size
+  while link is some(object) {
+    left -= 1
+    check(heap.data(request, object).load_le32(0) == left, "a chain keeps its data")
+    link = heap.load(request, object, 0)
+  }
+
+  check(left == 0, "a chain keeps its length")
+}
+
+// A recursive search would run out of stack.
+fn check_long_chain() {
+  size = 2_000_000
+  var heap = Heap.new(64 << 20)
+  writer = heap.begin()
+  heap.store(writer, heap.shared_object(writer), 0, new_chain(edit heap, writer, size))
+  check(heap.end(writer) == 0 and heap.collect() == 0, "a whole chain is published and kept")
+
+  reader = heap.begin()
+  for _ in 0..3 { check_chain(edit heap, reader, 0, size) }
+  heap.store(reader, heap.shared_object(reader), 0, none)
+  check(heap.collect() == 0, "a chain that was read is kept")
+  _ = heap.end(reader)
+  check(heap.collect() == 16 * size, "a dead chain is freed")
+}
+
+// The forms allocate 80 times the heap's size, and publish more than it holds.
+fn check_permit_counter() {
+  plots = 500
+  var heap = Heap.new(4 << 20, shared_slots: plots), rng = random.new(1)
+  var open = Deque<Request>(), record_sizes = List.filled(plots, 0)
+  for _ in 0..7000 {
+    request = heap.begin()
+    open.push_back(request)
+    plot = rng.below(plots)
+    check_chain(edit heap, request, plot, record_sizes[plot])
+    before = rng.below(3000)
+    _ = new_chain(edit heap, request, before)
+    record_sizes[plot] = rng.below(100)
+    record = new_chain(edit heap, request, record_sizes[plot])
+    _ = new_chain(edit heap, request, 3000 - before)
+    heap.store(request, heap.shared_object(request), plot, record)
+    if open.size == 20 and open.pop_front() is some(oldest) {
+      check(heap.end(oldest) == 16 * 3000, "ending a request frees its temporary objects")
+    }
+  }
+
+  for request in open { _ = heap.abort(request) }
+  _ = heap.collect()
+  stats = heap.stats()
+  check(stats.private_bytes == 0, "nothing private is left")
+  check(stats.public_bytes == 8 + 4 * plots + 16 * record_sizes.sum(), "only records are left")
+  check(stats.collections < 30, "collections are rare")
+}
+
+// Every other object of a full heap is published, and a second request then needs each gap.
+fn check_smallest_gaps() {
+  var heap = Heap.new(16 << 20), kept: Ref? = none
+  gap_count = heap.capacity / 32
+  writer = heap.begin()
+  for n in 1..2 * gap_count {
+    object = heap.allocate(writer, slots: 1)
+    if n % 2 == 0 {
+      heap.store(writer, object, 0, kept)
+      kept = object
+    }
+  }
+
+  heap.store(writer, heap.shared_object(writer), 0, kept)
+  check(heap.end(writer) == 16 * gap_count, "half of the heap is freed")
+  _ = new_chain(edit heap, heap.begin(), gap_count)
+  check(heap.stats().free_bytes == 0, "every gap is filled")
+}
+
+fn check_many_requests() {
+  count = 10_000
+  var heap = Heap.new((count + 1) * page_bytes)
+  requests = List.filled_by(count, _ => heap.begin())
+  for request in requests { _ = new_chain(edit heap, request, 10) }
+  for request in requests {
+    check(heap.end(request) == 160, "each request frees its own")
+  }
+
+  check(heap.allocate(heap.begin(), bytes: heap.capacity - 24).offset() == 16, "all pages are free")
+}
+
+fn main() {
+  check_long_chain()
+  check_permit_counter()
+  check_smallest_gaps()
+  check_many_requests()
+}

@@ -1,0 +1,61 @@
+// Requests that run as tasks, and take turns with one heap.
+
+import request_heaps { Heap, Problem, Ref, Request, page_bytes }
+import sim
+import tasks
+
+type Counter { heap: Heap }
+
+shared port Permits = Counter { draft, file, number, finish }
+
+data Visit { request: Request, record: Ref }
+
+fn Counter.draft(edit self, number: u8) -> Visit fails Problem {
+  request = @heap.begin()
+  record = @heap.allocate(request, bytes: 1)
+  @heap.data(request, record).fill(number)
+  for _ in 0..50 {
+    @heap.data(request, @heap.allocate(request, bytes: 40)).fill(255)
+  }
+
+  Visit { request, record }
+}
+
+// Puts a visit's record in the one shared slot, and returns the record that was there.
+fn Counter.file(edit self, visit: Visit) -> Ref? fails Problem {
+  shared = @heap.shared_object(visit.request)
+  replaced = @heap.load(visit.request, shared, 0)
+  @heap.store(visit.request, shared, 0, visit.record)
+  _ = @heap.collect()
+  replaced
+}
+
+fn Counter.number(self, visit: Visit, record: Ref) -> u8 fails Problem {
+  @heap.data(visit.request, record)[0]
+}
+
+fn Counter.finish(edit self, visit: Visit) -> Int fails Problem { @heap.end(visit.request) }
+
+// Returns the number of the record that this one replaced, or 0.
+fn apply_for_permit(number: u8) -> u8 {
+  _ = tasks.sleep(Duration.from_ms(Sim.below(5)))
+  visit = Permits.draft(number)
+  _ = tasks.sleep(Duration.from_ms(Sim.below(5)))
+  replaced = Permits.file(visit)
+  _ = tasks.sleep(Duration.from_ms(Sim.below(5)))
+  replaced_number = if replaced is some(record) { Permits.number(visit, record) } else { 0 }
+  expect Permits.number(visit, visit.record) == number
+  expect Permits.finish(visit) == 50 * 48
+  replaced_number
+}
+
+test "requests that replace each other's records each read the one that they found" {
+  numbers: List<u8> = [1, 2, 3, 4, 5, 6]
+  with Permits = Counter { heap: Heap.new(8 * page_bytes) } {
+    replaced = simulate(only: [], () => tasks.map(numbers, number => apply_for_permit(number)))
+
+    // One request found the slot empty, and no record was replaced twice.
+    expect replaced.has(0) and replaced.all(number => number <= 6)
+    expect Set.of(replaced).size == numbers.size
+  }
+}
