@@ -37,7 +37,7 @@ Problem is Shown {
 
 // Names a request. No two requests have the same serial number, so once a request has ended, this
 // is refused for good.
-pub type Request { index: Size, serial: u64 }
+pub type Request { index: Size, serial: u64 } where serial > 0
 
 // One request's reference to an object. It's good until that request ends, and every other request
 // is refused it. Two Refs of a request are equal exactly when they're to the same object.
@@ -111,6 +111,9 @@ pub fn Heap.begin(edit self) -> Request {
 // Ends a request and frees its private objects, without looking at any of them. Returns how many
 // bytes that freed.
 pub fn Heap.end(edit self, request: Request) -> Int fails Problem {
+  claim fails == (not (old self).is_open(request))
+  claim only_ended(request, old self, self)
+
   @check_open(request)
   @end_open(request)
 }
@@ -128,6 +131,9 @@ fn Heap.end_open(edit self, request: Request) -> Int {
 // Ends a request that has failed, just as `end` does, and counts it in the stats. What it has
 // published stays, since other requests may have seen that.
 pub fn Heap.abort(edit self, request: Request) -> Int fails Problem {
+  claim fails == (not (old self).is_open(request))
+  claim only_ended(request, old self, self)
+
   @check_open(request)
   @abort_open(request)
 }
@@ -157,6 +163,9 @@ pub fn Heap.is_open(self, request: Request) -> Bool {
 // Returns the shared object. It's public, lasts as long as the heap, and is how one request finds
 // what another has published.
 pub fn Heap.shared_object(self, request: Request) -> Ref fails Problem {
+  claim succeeds == @is_open(request)
+  claim if succeeds { @may_use(request, result) }
+
   @check_open(request)
   Ref { serial: request.serial, address: shared_address }
 }
@@ -165,6 +174,8 @@ pub fn Heap.shared_object(self, request: Request) -> Ref fails Problem {
 // shared collection if one is due, and always before it fails for lack of memory.
 pub inline fn Heap.allocate(edit self, request: Request, slots: Size = 0, bytes: Size = 0) -> Ref
     fails Problem {
+  claim if succeeds { (old self).may_use(request, result) }
+
   @check_open(request)
   slot_count = u32.of(slots) else fail Problem.too_large
   data_size = u32.of(bytes) else fail Problem.too_large
@@ -202,6 +213,9 @@ fn Heap.is_collection_due(self) -> Bool {
 
 // Returns the object that a slot points at, or none if the slot is empty.
 pub inline fn Heap.load(edit self, request: Request, object: Ref, slot: Int) -> Ref? fails Problem {
+  claim succeeds == (old self).may_use_slot(request, object, slot)
+  claim if succeeds and result is some(found) { @may_use(request, found) }
+
   @check_slot(request, object, slot)
   address = try @memory.target(object.address, slot)
 
@@ -215,6 +229,15 @@ pub inline fn Heap.load(edit self, request: Request, object: Ref, slot: Int) -> 
 // it reaches become public.
 pub inline fn Heap.store(edit self, request: Request, object: Ref, slot: Int, value: Ref?)
     fails Problem {
+  spec may_use_value = if value is some(target) {
+    (old self).may_use(request, target)
+  } else {
+    true
+  }
+
+  claim succeeds == ((old self).may_use_slot(request, object, slot) and may_use_value)
+  claim if fails { identical(self, old self) }
+
   @check_slot(request, object, slot)
   if value is some(target) {
     check_owner(request, target)
@@ -248,6 +271,8 @@ fn Heap.publish(edit self, request: Request, address: u32) {
 }
 
 pub fn Heap.is_public(self, request: Request, object: Ref) -> Bool fails Problem {
+  claim succeeds == @may_use(request, object)
+
   @check_ref(request, object)
   @space.is_public(object.address)
 }
@@ -259,6 +284,8 @@ pub inline fn Heap.data(self, request: Request, object: Ref) -> edit [u8] fails 
 }
 
 pub fn Heap.slot_count(self, request: Request, object: Ref) -> Int fails Problem {
+  claim succeeds == @may_use(request, object)
+
   @check_ref(request, object)
   @memory.slot_count(object.address)
 }
@@ -267,6 +294,8 @@ pub fn Heap.slot_count(self, request: Request, object: Ref) -> Int fails Problem
 // request has read or published. Returns how many bytes that freed. It never looks at a private
 // object, since a request holds every public object that its private ones point at.
 pub fn Heap.collect(edit self) -> Int {
+  claim identical(@memory, old @memory) and identical(@workspaces, old @workspaces)
+
   var pending: List<u32> = [shared_address]
   for workspace in @workspaces { pending.extend(workspace.held.addresses) }
   while pending.pop() is some(object) {
@@ -316,4 +345,29 @@ inline fn Heap.check_ref(self, request: Request, object: Ref) fails Problem {
 inline fn Heap.check_slot(self, request: Request, object: Ref, slot: Int) fails Problem {
   @check_ref(request, object)
   if not 0 <= slot < @memory.slot_count(object.address) { fail Problem.no_such_slot }
+}
+
+// The claims above are written in terms of these definitions, which are never compiled.
+
+// Whether the request is open, and is the one that was given this reference.
+pub spec fn Heap.may_use(self, request: Request, object: Ref) -> Bool {
+  request.index < @workspaces.size
+    and @workspaces[request.index].serial == request.serial
+    and object.serial == request.serial
+}
+
+spec fn Heap.may_use_slot(self, request: Request, object: Ref, slot: Int) -> Bool {
+  @may_use(request, object) and 0 <= slot < @memory.slot_count(object.address)
+}
+
+// Whether a request is closed, with no change to any object, to what's public or to another
+// request.
+spec fn only_ended(request: Request, before: Heap, after: Heap) -> Bool {
+  not after.is_open(request)
+    and identical(after.memory, before.memory)
+    and identical(after.space.public, before.space.public)
+    and after.workspaces.size == before.workspaces.size
+    and every index, workspace in before.workspaces {
+      index == request.index or identical(after.workspaces[index], workspace)
+    }
 }

@@ -19,7 +19,7 @@ const preferred_gap = 64
 pub type Space {
   // What can't be allocated: every object, and the gap that each area is filling.
   used: Bitmap,
-  public: Bitmap,
+  pub readonly public: Bitmap,
   owned_pages: Bitmap,
   // The gaps in the pages that no area owns.
   unowned: GapIndex,
@@ -124,7 +124,11 @@ pub fn Space.private_granules(self, area: Area) -> Int {
 
 // Frees all that's private in an area, and gives back its pages. The area is then empty.
 pub fn Space.release(edit self, edit area: Area) {
-  for run in area.runs {
+  claim is_freed(old area.runs, @public.words, old @used.words, @used.words)
+
+  for at, run in area.runs {
+    invariant is_freed(area.runs[..at], @public.words, old @used.words, @used.words)
+
     start = run.start * page_words
     end = run.end * page_words
     @used.words[start..end].copy_from(@public.words[start..end])
@@ -166,4 +170,15 @@ pub fn Space.sweep(edit self, edit marks: Bitmap) -> Int {
 fn Space.offer(edit self, run: Pages) {
   @owned_pages.clear_range(run.start, run.end)
   @unowned.update(run.start, run.end, page => Gaps.measure(@used.words.chunk(page, page_words)))
+}
+
+// Whether just what's public is in use in these pages, and all other pages are as they were.
+spec fn is_freed(runs: [Pages], public: [u64], used_before: [u64], used: [u64]) -> Bool {
+  used.size == used_before.size and every at, word in used {
+    if any run in runs { run.start * page_words <= at < run.end * page_words } {
+      public.get(at) == word
+    } else {
+      word == used_before[at]
+    }
+  }
 }
