@@ -126,9 +126,7 @@ pub fn Space.private_granules(self, area: Area) -> Int {
 pub fn Space.release(edit self, edit area: Area) {
   claim is_freed(old area.runs, @public.words, old @used.words, @used.words)
 
-  for at, run in area.runs {
-    invariant is_freed(area.runs[..at], @public.words, old @used.words, @used.words)
-
+  for run in area.runs {
     start = run.start * page_words
     end = run.end * page_words
     @used.words[start..end].copy_from(@public.words[start..end])
