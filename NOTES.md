@@ -14,3 +14,14 @@
 4. Ending or aborting a request frees all its remaining private bytes, and nothing else.
 5. An object that shared data or an open request can still reach is never freed or overwritten.
 6. A shared collection frees every public object that has died.
+
+## Other rules
+- A collection runs by itself when a request needs a new gap, and the public bytes are both an eighth
+  of the heap and twice what the last collection left. One also runs before each `:out_of_memory`.
+  Ending a request never runs one.
+- `:out_of_memory` means that the object fits in no gap among the pages that nobody owns, and in no
+  gap within one of the request's own pages. A gap in another request's page is never used.
+- `:too_large` means that the object is larger than the heap, or has 2^32 or more slots or data bytes.
+- A public object never becomes private again, and any request that reaches it may change it.
+- A heap's capacity is rounded up to whole pages, and is at most one page under 32 GiB. The shared
+  object counts toward it.
