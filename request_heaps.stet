@@ -4,7 +4,6 @@
 
 pub module
 
-import hint
 import ./bitmap { Bitmap, Gap }
 import ./held { Held }
 import ./memory { Memory, granule_bytes, granules_for }
@@ -186,7 +185,6 @@ pub inline fn Heap.allocate(edit self, request: Request, slots: Size = 0, bytes:
 }
 
 fn Heap.allocate_in_new_gap(edit self, request: Request, size: Int) -> Int fails Problem {
-  hint.no_inline()
   if size * granule_bytes > @capacity { fail Problem.too_large }
   gap = @open_gap_or_collect(request, size) else fail Problem.out_of_memory
 
@@ -250,7 +248,6 @@ pub inline fn Heap.store(edit self, request: Request, object: Ref, slot: Int, va
 // Makes an object public, and all that it reaches. A public object only leads to other public ones,
 // so the search stops at each of those.
 fn Heap.publish(edit self, request: Request, address: u32) {
-  hint.no_inline()
   if @space.is_public(address) { return }
   @space.make_public(address, @memory.granules(address))
 
