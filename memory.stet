@@ -23,13 +23,21 @@ pub fn granules_for(slot_count: u32, data_size: u32) -> Int {
   (header_bytes + Int(slot_count) * slot_bytes + Int(data_size) + granule_bytes - 1) / granule_bytes
 }
 
-pub fn Memory.zero(edit self, start: Int, end: Int) {
-  @bytes[start * granule_bytes..end * granule_bytes].fill(0)
-}
+// Makes an object with empty slots and zeroed data, over whatever was there.
+pub inline fn Memory.write_object(edit self, address: u32, slot_count: u32, data_size: u32) {
+  size = granules_for(slot_count, data_size)
+  start = offset_of(address)
+  edit object = @bytes[start..start + size * granule_bytes]
+  if 2 <= size <= 12 {
+    // Sizes are hard to predict, so a small object always takes six stores, which overlap.
+    last = (size - 2) * granule_bytes
+    step = (size - 2) * 3 / 2
+    for count in 0..6 { object[last - count * step..][..16].copy_from([u8(0); 16]) }
+  } else {
+    object.fill(0)
+  }
 
-// Makes an object in granules that have been zeroed.
-pub fn Memory.write_header(edit self, address: u32, slot_count: u32, data_size: u32) {
-  @bytes.store_le64(offset_of(address), u64(slot_count) | (u64(data_size) << 32))
+  object.store_le64(0, u64(slot_count) | (u64(data_size) << 32))
 }
 
 pub fn Memory.slot_count(self, address: u32) -> u32 { @bytes.load_le32(offset_of(address)) }

@@ -110,8 +110,8 @@ pub fn Heap.begin(edit self) -> Request {
 // Ends a request and frees its private objects, without looking at any of them. Returns how many
 // bytes that freed.
 pub fn Heap.end(edit self, request: Request) -> Int fails Problem {
-  claim fails == (not (old self).is_open(request))
-  claim only_ended(request, old self, self)
+  tested claim fails == (not (old self).is_open(request))
+  tested claim only_ended(request, old self, self)
 
   @check_open(request)
   @end_open(request)
@@ -130,8 +130,8 @@ fn Heap.end_open(edit self, request: Request) -> Int {
 // Ends a request that has failed, just as `end` does, and counts it in the stats. What it has
 // published stays, since other requests may have seen that.
 pub fn Heap.abort(edit self, request: Request) -> Int fails Problem {
-  claim fails == (not (old self).is_open(request))
-  claim only_ended(request, old self, self)
+  tested claim fails == (not (old self).is_open(request))
+  tested claim only_ended(request, old self, self)
 
   @check_open(request)
   @abort_open(request)
@@ -162,8 +162,8 @@ pub fn Heap.is_open(self, request: Request) -> Bool {
 // Returns the shared object. It's public, lasts as long as the heap, and is how one request finds
 // what another has published.
 pub fn Heap.shared_object(self, request: Request) -> Ref fails Problem {
-  claim succeeds == @is_open(request)
-  claim if succeeds { @may_use(request, result) }
+  tested claim succeeds == @is_open(request)
+  tested claim if succeeds { @may_use(request, result) }
 
   @check_open(request)
   Ref { serial: request.serial, address: shared_address }
@@ -173,23 +173,20 @@ pub fn Heap.shared_object(self, request: Request) -> Ref fails Problem {
 // shared collection if one is due, and always before it fails for lack of memory.
 pub inline fn Heap.allocate(edit self, request: Request, slots: Size = 0, bytes: Size = 0) -> Ref
     fails Problem {
-  claim if succeeds { (old self).may_use(request, result) }
+  tested claim if succeeds { (old self).may_use(request, result) }
 
   @check_open(request)
   slot_count = u32.of(slots) else fail Problem.too_large
   data_size = u32.of(bytes) else fail Problem.too_large
   size = granules_for(slot_count, data_size)
   start = @workspaces[request.index].area.bump(size) else { @allocate_in_new_gap(request, size) }
-  @memory.write_header(u32(start), slot_count, data_size)
+  @memory.write_object(u32(start), slot_count, data_size)
   Ref { serial: request.serial, address: u32(start) }
 }
 
 fn Heap.allocate_in_new_gap(edit self, request: Request, size: Int) -> Int fails Problem {
   if size * granule_bytes > @capacity { fail Problem.too_large }
-  gap = @open_gap_or_collect(request, size) else fail Problem.out_of_memory
-
-  // The gap may hold what an earlier request left there.
-  @memory.zero(gap.start, gap.end)
+  _ = @open_gap_or_collect(request, size) else fail Problem.out_of_memory
   @workspaces[request.index].area.bump(size) else panic("the gap was chosen to fit the object")
 }
 
@@ -211,8 +208,8 @@ fn Heap.is_collection_due(self) -> Bool {
 
 // Returns the object that a slot points at, or none if the slot is empty.
 pub inline fn Heap.load(edit self, request: Request, object: Ref, slot: Int) -> Ref? fails Problem {
-  claim succeeds == (old self).may_use_slot(request, object, slot)
-  claim if succeeds and result is some(found) { @may_use(request, found) }
+  tested claim succeeds == (old self).may_use_slot(request, object, slot)
+  tested claim if succeeds and result is some(found) { @may_use(request, found) }
 
   @check_slot(request, object, slot)
   address = try @memory.target(object.address, slot)
@@ -233,8 +230,8 @@ pub inline fn Heap.store(edit self, request: Request, object: Ref, slot: Int, va
     true
   }
 
-  claim succeeds == ((old self).may_use_slot(request, object, slot) and may_use_value)
-  claim if fails { identical(self, old self) }
+  tested claim succeeds == ((old self).may_use_slot(request, object, slot) and may_use_value)
+  tested claim if fails { identical(self, old self) }
 
   @check_slot(request, object, slot)
   if value is some(target) {
@@ -268,7 +265,7 @@ fn Heap.publish(edit self, request: Request, address: u32) {
 }
 
 pub fn Heap.is_public(self, request: Request, object: Ref) -> Bool fails Problem {
-  claim succeeds == @may_use(request, object)
+  tested claim succeeds == @may_use(request, object)
 
   @check_ref(request, object)
   @space.is_public(object.address)
@@ -281,7 +278,7 @@ pub inline fn Heap.data(self, request: Request, object: Ref) -> edit [u8] fails 
 }
 
 pub fn Heap.slot_count(self, request: Request, object: Ref) -> Int fails Problem {
-  claim succeeds == @may_use(request, object)
+  tested claim succeeds == @may_use(request, object)
 
   @check_ref(request, object)
   @memory.slot_count(object.address)
@@ -291,7 +288,7 @@ pub fn Heap.slot_count(self, request: Request, object: Ref) -> Int fails Problem
 // request has read or published. Returns how many bytes that freed. It never looks at a private
 // object, since a request holds every public object that its private ones point at.
 pub fn Heap.collect(edit self) -> Int {
-  claim identical(@memory, old @memory) and identical(@workspaces, old @workspaces)
+  tested claim identical(@memory, old @memory) and identical(@workspaces, old @workspaces)
 
   var pending: List<u32> = [shared_address]
   for workspace in @workspaces { pending.extend(workspace.held.addresses) }

@@ -124,7 +124,7 @@ pub fn Space.private_granules(self, area: Area) -> Int {
 
 // Frees all that's private in an area, and gives back its pages. The area is then empty.
 pub fn Space.release(edit self, edit area: Area) {
-  claim is_freed(old area.runs, @public.words, old @used.words, @used.words)
+  tested claim is_freed(old area.runs, @public.words, old @used.words, @used.words)
 
   for run in area.runs {
     start = run.start * page_words
