@@ -4,10 +4,11 @@
 
 pub module
 
-import ./bitmap { Bitmap, Gap }
+import ./bitmap { Bitmap }
+import ./gap_list { page_granules }
 import ./held { Held }
 import ./memory { Memory, granule_bytes, granules_for }
-import ./space { Area, Space, page_granules }
+import ./space { Area, Space }
 
 // Requests take memory a page at a time.
 pub const page_bytes = page_granules * granule_bytes
@@ -119,7 +120,7 @@ pub fn Heap.end(edit self, request: Request) -> Int fails Problem {
 
 fn Heap.end_open(edit self, request: Request) -> Int {
   edit workspace = @workspaces[request.index]
-  freed = @space.private_granules(workspace.area)
+  freed = workspace.area.private_granules()
   @space.release(edit workspace.area)
   workspace.held.clear()
   workspace.serial = 0
@@ -179,24 +180,22 @@ pub inline fn Heap.allocate(edit self, request: Request, slots: Size = 0, bytes:
   slot_count = u32.of(slots) else fail Problem.too_large
   data_size = u32.of(bytes) else fail Problem.too_large
   size = granules_for(slot_count, data_size)
-  start = @workspaces[request.index].area.bump(size) else { @allocate_in_new_gap(request, size) }
-  @memory.write_object(u32(start), slot_count, data_size)
-  Ref { serial: request.serial, address: u32(start) }
+  address = @workspaces[request.index].area.filling.bump(size) else {
+    @allocate_in_new_gap(request, size)
+  }
+
+  @memory.write_object(address, slot_count, data_size)
+  Ref { serial: request.serial, address }
 }
 
-fn Heap.allocate_in_new_gap(edit self, request: Request, size: Int) -> Int fails Problem {
+fn Heap.allocate_in_new_gap(edit self, request: Request, size: Size) -> u32 fails Problem {
   if size * granule_bytes > @capacity { fail Problem.too_large }
-  _ = @open_gap_or_collect(request, size) else fail Problem.out_of_memory
-  @workspaces[request.index].area.bump(size) else panic("the gap was chosen to fit the object")
-}
-
-fn Heap.open_gap_or_collect(edit self, request: Request, size: Int) -> Gap? {
   if not @is_collection_due() {
-    if @space.open_gap(edit @workspaces[request.index].area, size) is some(gap) { return gap }
+    if @space.allocate(edit @workspaces[request.index].area, size) is some(start) { return start }
   }
 
   _ = @collect()
-  @space.open_gap(edit @workspaces[request.index].area, size)
+  @space.allocate(edit @workspaces[request.index].area, size) else fail Problem.out_of_memory
 }
 
 // Waiting until the heap is full would leave requests only the smallest gaps. Waiting for the
@@ -246,7 +245,9 @@ pub inline fn Heap.store(edit self, request: Request, object: Ref, slot: Int, va
 // so the search stops at each of those.
 fn Heap.publish(edit self, request: Request, address: u32) {
   if @space.is_public(address) { return }
-  @space.make_public(address, @memory.granules(address))
+  was_due = @is_collection_due()
+  edit area = @workspaces[request.index].area
+  @space.make_public(edit area, address, @memory.granules(address))
 
   // The request has to hold what it publishes, so the end of that list is the queue to scan.
   edit held = @workspaces[request.index].held
@@ -257,10 +258,15 @@ fn Heap.publish(edit self, request: Request, address: u32) {
     next += 1
     for slot in 0..@memory.slot_count(object) {
       if @memory.target(object, slot) is some(target) and not @space.is_public(target) {
-        @space.make_public(target, @memory.granules(target))
+        @space.make_public(edit area, target, @memory.granules(target))
         held.add_new(target)
       }
     }
+  }
+
+  // The next request to need a new gap has to ask for one, so that it runs the collection.
+  if @is_collection_due() and not was_due {
+    for edit workspace in @workspaces { workspace.area.filling.stop_after_current() }
   }
 }
 
@@ -288,8 +294,12 @@ pub fn Heap.slot_count(self, request: Request, object: Ref) -> Int fails Problem
 // request has read or published. Returns how many bytes that freed. It never looks at a private
 // object, since a request holds every public object that its private ones point at.
 pub fn Heap.collect(edit self) -> Int {
-  tested claim identical(@memory, old @memory) and identical(@workspaces, old @workspaces)
+  tested claim identical(@memory, old @memory) and @workspaces.size == old @workspaces.size
+  tested claim every index, before in old @workspaces {
+    @workspaces[index].serial == before.serial and identical(@workspaces[index].held, before.held)
+  }
 
+  for edit workspace in @workspaces { @space.record(edit workspace.area) }
   var pending: List<u32> = [shared_address]
   for workspace in @workspaces { pending.extend(workspace.held.addresses) }
   while pending.pop() is some(object) {
@@ -308,9 +318,9 @@ pub fn Heap.collect(edit self) -> Int {
   freed * granule_bytes
 }
 
-// Takes time in proportion to the pages that open requests own.
+// Takes time in proportion to the most requests that have been open at once.
 pub fn Heap.stats(self) -> Stats {
-  private_granules = @workspaces.sum(workspace => @space.private_granules(workspace.area))
+  private_granules = @workspaces.sum(workspace => workspace.area.private_granules())
   private_bytes = private_granules * granule_bytes
   public_bytes = @space.public_granules * granule_bytes
   Stats {

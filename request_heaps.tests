@@ -295,3 +295,19 @@ test "a handler may end its own request" {
   expect heap.serve((edit inner, request) => inner.abort(request)) == 0
   expect heap.stats().open_requests == 0 and heap.stats().aborted_requests == 1
 }
+
+test "a collection that's due runs as soon as any request needs a new gap" {
+  var heap = Heap.new(8 * page_bytes)
+  earlier = heap.begin()
+  _ = heap.allocate(earlier, bytes: 232)
+  heap.share(earlier, heap.allocate(earlier))
+  _ = heap.end(earlier)
+
+  // This request is filling the 240 bytes before that object when the other makes a collection due.
+  request = heap.begin()
+  expect heap.allocate(request, bytes: 112).offset() == 16
+  other = heap.begin()
+  heap.share(other, heap.allocate(other, bytes: page_bytes))
+  expect heap.allocate(request, bytes: 112).offset() == 136 and heap.stats().collections == 0
+  expect heap.allocate(request).offset() < page_bytes and heap.stats().collections == 1
+}

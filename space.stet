@@ -4,12 +4,14 @@
 // A page belongs to at most one area at a time, and only that area allocates in it. A public object
 // stays where it was made, so a page that's given back can have gaps, which its next owner fills.
 
-import ./bitmap { Bitmap, Gap }
+import ./bitmap { Bitmap }
+import ./filling { Filled, Filling }
 import ./gap_index { GapIndex, Gaps, Pages, no_gaps }
+import ./gap_list { GapList, page_granules, page_words }
 
-pub const page_granules = 1024
-
-const page_words = page_granules / 64
+// A smaller gap than this would often be too small for the next object, so it's only listed when
+// there's nowhere better.
+const min_listed_gap = 12
 
 // Taking a page costs more than a few objects do, so a page that has only gaps smaller than this is
 // left alone for as long as there's another.
@@ -17,7 +19,7 @@ const preferred_gap = 64
 
 // `used` and `public` have a bit for every granule, and an object sets those of all its granules.
 pub type Space {
-  // What can't be allocated: every object, and the gap that each area is filling.
+  // The public objects, and the private ones that have been recorded.
   used: Bitmap,
   pub readonly public: Bitmap,
   owned_pages: Bitmap,
@@ -26,16 +28,28 @@ pub type Space {
   pub readonly public_granules: Int,
 }
 
-// The pages of one request. It's filling the gap from `cursor` to `limit`, in `runs[current_run]`.
-pub type Area { cursor: Int = 0, limit: Int = 0, runs: List<Pages> = [], current_run: Int = 0 }
+// The pages of one request. The page that it's filling is in `runs[current_run]`.
+pub type Area {
+  pub filling: Filling = Filling.empty(),
+  runs: List<Pages> = [],
+  current_run: Int = 0,
+  // What it has filled elsewhere, and `used` doesn't show yet. Most areas end before that matters.
+  unrecorded: List<Filled> = [],
+  // The granules that it has allocated outside `filling`, less all that it has published.
+  other_granules: Int = 0,
+}
 
 pub fn Area.new() -> Area { Area {} }
 
-// Takes some granules from the gap that's being filled, and returns the first, if they fit there.
-pub inline fn Area.bump(edit self, size: Int) -> Int? {
-  if @limit - @cursor < size { return none }
-  @cursor += size
-  @cursor - size
+// Counts the granules of an area's private objects.
+pub fn Area.private_granules(self) -> Int { @other_granules + @filling.filled.total() }
+
+fn Area.set_filled_aside(edit self) {
+  filled = @filling.take_filled()
+  total = filled.total()
+  if total == 0 { return }
+  @other_granules += total
+  @unrecorded.push(filled)
 }
 
 pub fn Space.new(page_count: Int) -> Space {
@@ -52,74 +66,81 @@ pub fn Space.new(page_count: Int) -> Space {
   space
 }
 
-// Moves an area on to a gap of at least this size, and returns the gap. Returns none if there's no
-// such gap in the area's own pages or in those that nobody owns.
-pub fn Space.open_gap(edit self, edit area: Area, size: Int) -> Gap? {
-  @used.clear_range(area.cursor, area.limit)
-  area.limit = area.cursor
-
-  gap = try (@gap_ahead(area, size)
+// Finds room for an object that the area's filling couldn't bump, and returns its first granule.
+// Returns none if there's no such gap in the area's own pages or in those that nobody owns.
+pub fn Space.allocate(edit self, edit area: Area, size: Size) -> u32? {
+  if area.filling.bump_further(size) is some(start) { return start }
+  area.set_filled_aside()
+  start = try (@gap_ahead(area, size)
     else @gap_in_new_pages(edit area, size)
     else @gap_passed_over(edit area, size))
 
-  @used.set_range(gap.start, gap.end)
-  area.cursor = gap.start
-  area.limit = gap.end
-  gap
+  end = start + size
+  @used.set_range(start, end)
+  area.other_granules += size
+
+  page = (end - 1) / page_granules
+  from = end - page * page_granules
+  gaps = GapList.of(@used.words.chunk(page, page_words), from, min(size, min_listed_gap))
+  area.filling = Filling.new(page, gaps)
+  u32(start)
 }
 
-fn Space.gap_ahead(self, area: Area, size: Int) -> Gap? {
+fn Space.gap_ahead(self, area: Area, size: Int) -> Int? {
   run = try area.runs.get(area.current_run)
-  @used.find_gap(area.cursor, run.end * page_granules, size)
+  @used.find_gap(area.filling.listed_to, run.end * page_granules, size)?.start
 }
 
 // The lowest pages are taken first. That packs public objects together, which keeps long gaps for
 // large objects, and has one request after another use memory that's still in the cache.
-fn Space.gap_in_new_pages(edit self, edit area: Area, size: Int) -> Gap? {
+fn Space.gap_in_new_pages(edit self, edit area: Area, size: Int) -> Int? {
   run = try (@unowned.find(max(size, preferred_gap)) else @unowned.find(size))
   @owned_pages.set_range(run.start, run.end)
   @unowned.update(run.start, run.end, _ => no_gaps)
   area.current_run = area.runs.size
   area.runs.push(run)
-  gap = @gap_in(run, size) else panic("the index only offers pages that have the gap")
-  gap
+  start = @gap_in(run, size) else panic("the index only offers pages that have the gap")
+  start
 }
 
 // This goes round from where it last stopped, so that filling many small gaps isn't quadratic.
-fn Space.gap_passed_over(self, edit area: Area, size: Int) -> Gap? {
+fn Space.gap_passed_over(edit self, edit area: Area, size: Int) -> Int? {
+  @record(edit area)
   for step in 1..=area.runs.size {
     at = (area.current_run + step) % area.runs.size
-    if @gap_in(area.runs[at], size) is some(gap) {
+    if @gap_in(area.runs[at], size) is some(start) {
       area.current_run = at
-      return gap
+      return start
     }
   }
 
   none
 }
 
-fn Space.gap_in(self, run: Pages, size: Int) -> Gap? {
-  @used.find_gap(run.start * page_granules, run.end * page_granules, size)
+fn Space.gap_in(self, run: Pages, size: Int) -> Int? {
+  @used.find_gap(run.start * page_granules, run.end * page_granules, size)?.start
+}
+
+// Makes `used` show all of an area's objects.
+pub fn Space.record(edit self, edit area: Area) {
+  area.set_filled_aside()
+  for filled in area.unrecorded {
+    page_start = Int(filled.page_start)
+    for n, start in filled.starts {
+      @used.set_range(page_start + start, page_start + filled.cursors[n])
+    }
+  }
+
+  area.unrecorded.clear()
 }
 
 pub fn Space.is_public(self, granule: Int) -> Bool { @public.has(granule) }
 
 // Makes a private object's granules outlast their area.
-pub fn Space.make_public(edit self, start: Int, size: Int) {
+pub fn Space.make_public(edit self, edit area: Area, start: Int, size: Int) {
   @public.set_range(start, start + size)
   @public_granules += size
-}
-
-// Counts the granules of an area's private objects.
-pub fn Space.private_granules(self, area: Area) -> Int {
-  var count = 0
-  for run in area.runs {
-    for word in run.start * page_words..run.end * page_words {
-      count += (@used.words[word] & ~@public.words[word]).count_ones()
-    }
-  }
-
-  count - (area.limit - area.cursor)
+  area.other_granules -= size
 }
 
 // Frees all that's private in an area, and gives back its pages. The area is then empty.
@@ -133,14 +154,16 @@ pub fn Space.release(edit self, edit area: Area) {
     @offer(run)
   }
 
+  area.filling = Filling.empty()
   area.runs.clear()
   area.current_run = 0
-  area.cursor = 0
-  area.limit = 0
+  area.unrecorded.clear()
+  area.other_granules = 0
 }
 
 // Frees the public granules that aren't marked, and returns how many there were. It clears the
-// marks, of which only public granules may have one.
+// marks, of which only public granules may have one. Every area has to be recorded first, or a dead
+// object would come back when it is.
 pub fn Space.sweep(edit self, edit marks: Bitmap) -> Int {
   var freed = 0
   for page in 0..marks.words.size / page_words {

@@ -1,7 +1,5 @@
-fn Space.place(edit self, edit area: Area, size: Int) -> Int? {
-  if area.bump(size) is some(start) { return start }
-  _ = try @open_gap(edit area, size)
-  area.bump(size)
+fn Space.place(edit self, edit area: Area, size: Size) -> Int? {
+  Int(try (area.filling.bump(size) else @allocate(edit area, size)))
 }
 
 test "two areas never allocate in the same page" {
@@ -10,14 +8,14 @@ test "two areas never allocate in the same page" {
   expect space.place(edit second, 3) == page_granules
   expect space.place(edit first, 5) == 3
   expect space.place(edit third, 1) is none
-  expect space.private_granules(first) == 8 and space.private_granules(second) == 3
+  expect first.private_granules() == 8 and second.private_granules() == 3
 }
 
 test "the next owner of a page fills the gaps around what was made public" {
   var space = Space.new(1), area = Area.new()
   for size in [4, 2, 4] { _ = space.place(edit area, size) }
-  space.make_public(4, 2)
-  expect space.private_granules(area) == 8
+  space.make_public(edit area, 4, 2)
+  expect area.private_granules() == 8
   space.release(edit area)
 
   expect space.place(edit area, 3) == 0
@@ -39,18 +37,18 @@ test "when no page is left, an area goes back to the gaps that it passed over" {
   size = page_granules - 10
   for page in 0..3 { expect space.place(edit area, size) == page * page_granules }
   expect space.place(edit area, 11) is none
-  for page in [2, 0, 1] {
+  for page in 0..3 {
     expect space.place(edit area, 10) == page * page_granules + size
   }
 
   expect space.place(edit area, 1) is none
-  expect space.private_granules(area) == 3 * page_granules
+  expect area.private_granules() == 3 * page_granules
 }
 
 test "a page with only a small gap is taken last" {
   var space = Space.new(2), first = Area.new(), second = Area.new()
   _ = space.place(edit first, page_granules)
-  space.make_public(2, page_granules - 2)
+  space.make_public(edit first, 2, page_granules - 2)
   space.release(edit first)
   expect space.place(edit first, 2) == page_granules
   expect space.place(edit second, 2) == 0
