@@ -69,3 +69,9 @@ pub fn GapList.total(self) -> Int {
   for n in 0..=max_gaps { total += Int(@ends[n]) - Int(@starts[n]) }
   total
 }
+
+pub fn GapList.longest(self) -> Int {
+  var longest = 0
+  for n in 0..=max_gaps { longest = max(longest, Int(@ends[n]) - Int(@starts[n])) }
+  longest
+}

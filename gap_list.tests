@@ -37,5 +37,5 @@ test "a page with too many gaps has its first ones listed" {
 
 test "an empty page is one gap" {
   list = GapList.of([u64(0); page_words], from: 0, min_size: 12)
-  expect list.total() == page_granules and not list.is_full()
+  expect list.total() == page_granules and list.longest() == page_granules and not list.is_full()
 }

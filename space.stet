@@ -6,25 +6,16 @@
 
 import ./bitmap { Bitmap }
 import ./filling { Filled, Filling }
-import ./gap_index { GapIndex, Gaps, Pages, no_gaps }
+import ./gap_index { Pages }
 import ./gap_list { GapList, page_granules, page_words }
-
-// A smaller gap than this would often be too small for the next object, so it's only listed when
-// there's nowhere better.
-const min_listed_gap = 12
-
-// Taking a page costs more than a few objects do, so a page that has only gaps smaller than this is
-// left alone for as long as there's another.
-const preferred_gap = 64
+import ./page_pool { PagePool, min_listed_gap }
 
 // `used` and `public` have a bit for every granule, and an object sets those of all its granules.
 pub type Space {
   // The public objects, and the private ones that have been recorded.
   used: Bitmap,
   pub readonly public: Bitmap,
-  owned_pages: Bitmap,
-  // The gaps in the pages that no area owns.
-  unowned: GapIndex,
+  pool: PagePool,
   pub readonly public_granules: Int,
 }
 
@@ -35,6 +26,7 @@ pub type Area {
   current_run: Int = 0,
   // What it has filled elsewhere, and `used` doesn't show yet. Most areas end before that matters.
   unrecorded: List<Filled> = [],
+  has_recorded: Bool = false,
   // The granules that it has allocated outside `filling`, less all that it has published.
   other_granules: Int = 0,
 }
@@ -44,6 +36,11 @@ pub fn Area.new() -> Area { Area {} }
 // Counts the granules of an area's private objects.
 pub fn Area.private_granules(self) -> Int { @other_granules + @filling.filled.total() }
 
+fn Area.add_run(edit self, run: Pages) {
+  @current_run = @runs.size
+  @runs.push(run)
+}
+
 fn Area.set_filled_aside(edit self) {
   filled = @filling.take_filled()
   total = filled.total()
@@ -52,18 +49,14 @@ fn Area.set_filled_aside(edit self) {
   @unrecorded.push(filled)
 }
 
-pub fn Space.new(page_count: Int) -> Space {
+pub fn Space.new(page_count: Size) -> Space {
   size = page_count * page_granules
-  var space = Space {
+  Space {
     used: Bitmap.new(size),
     public: Bitmap.new(size),
-    owned_pages: Bitmap.new(page_count),
-    unowned: GapIndex.new(page_count, page_granules),
+    pool: PagePool.new(page_count),
     public_granules: 0,
   }
-
-  space.offer(Pages { start: 0, end: page_count })
-  space
 }
 
 // Finds room for an object that the area's filling couldn't bump, and returns its first granule.
@@ -71,12 +64,22 @@ pub fn Space.new(page_count: Int) -> Space {
 pub fn Space.allocate(edit self, edit area: Area, size: Size) -> u32? {
   if area.filling.bump_further(size) is some(start) { return start }
   area.set_filled_aside()
-  start = try (@gap_ahead(area, size)
-    else @gap_in_new_pages(edit area, size)
-    else @gap_passed_over(edit area, size))
+  if @gap_ahead(area, size) is some(start) { return @allocate_at(edit area, start, size) }
+  if @pool.take_roomy(size) is some((page, gaps)) {
+    area.add_run(Pages { start: page, end: page + 1 })
+    area.filling = Filling.new(page, gaps)
+    return area.filling.bump(size) else area.filling.bump_further(size)
+  }
 
+  start = try (@gap_in_new_pages(edit area, size) else @gap_passed_over(edit area, size))
+  @allocate_at(edit area, start, size)
+}
+
+// Allocates in a gap that was searched for, and has the area fill the rest of its page next.
+fn Space.allocate_at(edit self, edit area: Area, start: Int, size: Size) -> u32 {
   end = start + size
   @used.set_range(start, end)
+  area.has_recorded = true
   area.other_granules += size
 
   page = (end - 1) / page_granules
@@ -91,14 +94,9 @@ fn Space.gap_ahead(self, area: Area, size: Int) -> Int? {
   @used.find_gap(area.filling.listed_to, run.end * page_granules, size)?.start
 }
 
-// The lowest pages are taken first. That packs public objects together, which keeps long gaps for
-// large objects, and has one request after another use memory that's still in the cache.
 fn Space.gap_in_new_pages(edit self, edit area: Area, size: Int) -> Int? {
-  run = try (@unowned.find(max(size, preferred_gap)) else @unowned.find(size))
-  @owned_pages.set_range(run.start, run.end)
-  @unowned.update(run.start, run.end, _ => no_gaps)
-  area.current_run = area.runs.size
-  area.runs.push(run)
+  run = try @pool.take_fitting(size, @public)
+  area.add_run(run)
   start = @gap_in(run, size) else panic("the index only offers pages that have the gap")
   start
 }
@@ -132,6 +130,7 @@ pub fn Space.record(edit self, edit area: Area) {
   }
 
   area.unrecorded.clear()
+  area.has_recorded = true
 }
 
 pub fn Space.is_public(self, granule: Int) -> Bool { @public.has(granule) }
@@ -139,25 +138,38 @@ pub fn Space.is_public(self, granule: Int) -> Bool { @public.has(granule) }
 // Makes a private object's granules outlast their area.
 pub fn Space.make_public(edit self, edit area: Area, start: Int, size: Int) {
   @public.set_range(start, start + size)
+  @used.set_range(start, start + size)
+  for page in start / page_granules..=(start + size - 1) / page_granules {
+    @pool.note_published(page)
+  }
+
   @public_granules += size
   area.other_granules -= size
 }
 
 // Frees all that's private in an area, and gives back its pages. The area is then empty.
 pub fn Space.release(edit self, edit area: Area) {
-  tested claim is_freed(old area.runs, @public.words, old @used.words, @used.words)
+  tested claim if old area.has_recorded {
+    is_freed(old area.runs, @public.words, old @used.words, @used.words)
+  } else {
+    identical(@used, old @used)
+  }
 
   for run in area.runs {
-    start = run.start * page_words
-    end = run.end * page_words
-    @used.words[start..end].copy_from(@public.words[start..end])
-    @offer(run)
+    if area.has_recorded {
+      start = run.start * page_words
+      end = run.end * page_words
+      @used.words[start..end].copy_from(@public.words[start..end])
+    }
+
+    for page in run.start..run.end { @pool.give_back(page, @public) }
   }
 
   area.filling = Filling.empty()
   area.runs.clear()
   area.current_run = 0
   area.unrecorded.clear()
+  area.has_recorded = false
   area.other_granules = 0
 }
 
@@ -178,19 +190,11 @@ pub fn Space.sweep(edit self, edit marks: Bitmap) -> Int {
       freed += dead.count_ones()
     }
 
-    if freed > freed_before and not @owned_pages.has(page) {
-      @offer(Pages { start: page, end: page + 1 })
-    }
+    if freed > freed_before { @pool.note_freed(page, @public) }
   }
 
   @public_granules -= freed
   freed
-}
-
-// Lets any area take these pages.
-fn Space.offer(edit self, run: Pages) {
-  @owned_pages.clear_range(run.start, run.end)
-  @unowned.update(run.start, run.end, page => Gaps.measure(@used.words.chunk(page, page_words)))
 }
 
 // Whether just what's public is in use in these pages, and all other pages are as they were.

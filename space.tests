@@ -18,8 +18,9 @@ test "the next owner of a page fills the gaps around what was made public" {
   expect area.private_granules() == 8
   space.release(edit area)
 
-  expect space.place(edit area, 3) == 0
   expect space.place(edit area, 3) == 6
+  expect space.place(edit area, page_granules - 9) == 9
+  expect space.place(edit area, 3) == 0
   expect space.is_public(4) and not space.is_public(6)
 }
 
@@ -37,7 +38,7 @@ test "when no page is left, an area goes back to the gaps that it passed over" {
   size = page_granules - 10
   for page in 0..3 { expect space.place(edit area, size) == page * page_granules }
   expect space.place(edit area, 11) is none
-  for page in 0..3 {
+  for page in [2, 0, 1] {
     expect space.place(edit area, 10) == page * page_granules + size
   }
 
@@ -52,4 +53,18 @@ test "a page with only a small gap is taken last" {
   space.release(edit first)
   expect space.place(edit first, 2) == page_granules
   expect space.place(edit second, 2) == 0
+}
+
+test "a page that was crowded is taken first again once its objects have been freed" {
+  var space = Space.new(2), area = Area.new(), marks = Bitmap.new(2 * page_granules)
+  _ = space.place(edit area, page_granules)
+  space.make_public(edit area, 0, page_granules)
+  is_released_first = each(false, true)
+  if is_released_first { space.release(edit area) } else { space.record(edit area) }
+  expect space.sweep(edit marks) == page_granules
+  if not is_released_first { space.release(edit area) }
+  expect space.place(edit area, 2) == 0
+  expect space.place(edit area, 2 * page_granules) is none
+  space.release(edit area)
+  expect space.place(edit area, 2 * page_granules) == 0
 }

@@ -1,0 +1,122 @@
+// Keeps the pages that no area owns, and chooses among them.
+//
+// Most pages come back with no more public objects than they had, and are soon taken again for
+// small objects. That only flips some bits. A page's gaps are listed again only if they've changed,
+// and the exact index is brought up to date only when it's asked.
+
+import ./bitmap { Bitmap }
+import ./gap_index { GapIndex, Gaps, Pages, no_gaps }
+import ./gap_list { GapList, empty_gap_list, page_granules, page_words }
+import ./page_set { PageSet }
+
+// A smaller gap than this would often be too small for the next object, so it's only listed when
+// there's nowhere better.
+pub const min_listed_gap = 12
+
+// Taking a page costs more than a few objects do, so one with less than this in its listed gaps is
+// left alone for as long as there's another. A higher limit spreads objects over more memory.
+const min_room = 256
+
+type Page {
+  is_owned: Bool = false,
+  // Whether its public objects have changed since `is_roomy` and its list of gaps were worked out.
+  has_changed: Bool = false,
+  is_roomy: Bool = true,
+  // This is false until it first changes, so that the list for an unused page costs no memory.
+  has_list: Bool = false,
+}
+
+pub type PagePool {
+  pages: List<Page>,
+  gap_lists: List<GapList>,
+  // The roomy pages that nobody owns.
+  roomy: PageSet,
+  // Every gap in the pages that nobody owns, though it's out of date for those in `unindexed`.
+  index: GapIndex,
+  unindexed: PageSet,
+}
+
+const whole_page = GapList.of([u64(0); page_words], from: 0, min_listed_gap)
+
+pub fn PagePool.new(page_count: Size) -> PagePool {
+  var pool = PagePool {
+    pages: List.filled(page_count, Page {}),
+    gap_lists: List.filled(page_count, empty_gap_list),
+    roomy: PageSet.new(page_count),
+    index: GapIndex.new(page_count, page_granules),
+    unindexed: PageSet.new(page_count),
+  }
+
+  size = u32(page_granules)
+  pool.index.update(0, page_count, _ => Gaps { leading: size, longest: size, trailing: size })
+  for page in 0..page_count { pool.roomy.add(page) }
+  pool
+}
+
+// Takes the lowest roomy page, if one of its listed gaps has this size. Taking the lowest packs
+// public objects together, which keeps long gaps for large objects and leaves memory untouched.
+pub fn PagePool.take_roomy(edit self, size: Int) -> (Int, GapList)? {
+  page = try @roomy.lowest()
+  gaps = if @pages[page].has_list { @gap_lists[page] } else { whole_page }
+  if size > min_listed_gap and gaps.longest() < size { return none }
+  @mark_owned(page)
+  (page, gaps)
+}
+
+// Takes the pages that hold the start of the first gap of this size, if there's any such gap.
+pub fn PagePool.take_fitting(edit self, size: Int, public: Bitmap) -> Pages? {
+  @update_index(public)
+  run = try @index.find(size)
+  for page in run.start..run.end { @mark_owned(page) }
+  run
+}
+
+fn PagePool.mark_owned(edit self, page: Int) {
+  @pages[page].is_owned = true
+  @roomy.remove(page)
+  @unindexed.add(page)
+}
+
+fn PagePool.update_index(edit self, public: Bitmap) {
+  while @unindexed.lowest() is some(start) {
+    var end = start
+    while @unindexed.has(end) {
+      @unindexed.remove(end)
+      end += 1
+      if end == @pages.size { break }
+    }
+
+    @index.update(start, end, page => {
+      if @pages[page].is_owned {
+        no_gaps
+      } else {
+        Gaps.measure(public.words.chunk(page, page_words))
+      }
+    })
+  }
+}
+
+// Lets any area take a page.
+pub fn PagePool.give_back(edit self, page: Int, public: Bitmap) {
+  if @pages[page].has_changed { @list_gaps(page, public) }
+  @pages[page].is_owned = false
+  if @pages[page].is_roomy { @roomy.add(page) }
+  @unindexed.add(page)
+}
+
+fn PagePool.list_gaps(edit self, page: Int, public: Bitmap) {
+  gaps = GapList.of(public.words.chunk(page, page_words), from: 0, min_listed_gap)
+  @gap_lists[page] = gaps
+  @pages[page] = Page { is_roomy: gaps.total() >= min_room, has_list: true }
+}
+
+// Notes that an object in a page has become public. The page is owned, as the object was private.
+pub fn PagePool.note_published(edit self, page: Int) { @pages[page].has_changed = true }
+
+// Notes that some public objects in a page have been freed.
+pub fn PagePool.note_freed(edit self, page: Int, public: Bitmap) {
+  @pages[page].has_changed = true
+  if @pages[page].is_owned { return }
+  @roomy.remove(page)
+  @give_back(page, public)
+}
