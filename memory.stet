@@ -12,6 +12,11 @@ pub const granule_bytes = 8
 const header_bytes = 8
 const slot_bytes = 4
 
+const cache_line_bytes = 64
+
+// The next objects are fetched into the cache from this far ahead of the latest.
+const lookahead_lines = 10
+
 pub type Memory { bytes: List<u8> }
 
 pub fn Memory.new(granules: Size) -> Memory {
@@ -27,17 +32,37 @@ pub fn granules_for(slot_count: u32, data_size: u32) -> Int {
 pub inline fn Memory.write_object(edit self, address: u32, slot_count: u32, data_size: u32) {
   size = granules_for(slot_count, data_size)
   start = offset_of(address)
+
+  // Objects step over public ones, so it takes more than a line for each to keep ahead of them.
+  for line in 0..3 {
+    @bytes.prefetch(start + (lookahead_lines + line) * cache_line_bytes)
+  }
+
   edit object = @bytes[start..start + size * granule_bytes]
-  if 2 <= size <= 12 {
-    // Sizes are hard to predict, so a small object always takes six stores, which overlap.
-    last = (size - 2) * granule_bytes
-    step = (size - 2) * 3 / 2
-    for count in 0..6 { object[last - count * step..][..16].copy_from([u8(0); 16]) }
+  if 3 <= size <= 11 {
+    // Sizes are hard to predict, so a small object always takes five stores, which may overlap.
+    step = 2 * (size - 3)
+    for count in 0..5 {
+      object[header_bytes + count * step..][..16].copy_from([u8(0); 16])
+    }
+  } else if size <= 2 {
+    object.store_le64(object.size - 8, 0)
   } else {
     object.fill(0)
   }
 
   object.store_le64(0, u64(slot_count) | (u64(data_size) << 32))
+}
+
+// Fetches the lines that `write_object` won't, if objects are about to be made in these granules.
+// The middle and the end are for the processor to look up their addresses in good time.
+pub fn Memory.prefetch(self, start: Int, size: Int) {
+  for line in 0..lookahead_lines {
+    @bytes.prefetch(start * granule_bytes + line * cache_line_bytes)
+  }
+
+  @bytes.prefetch((start + size / 2) * granule_bytes)
+  @bytes.prefetch((start + size - 1) * granule_bytes)
 }
 
 pub fn Memory.slot_count(self, address: u32) -> u32 { @bytes.load_le32(offset_of(address)) }

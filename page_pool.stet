@@ -15,7 +15,7 @@ pub const min_listed_gap = 12
 
 // Taking a page costs more than a few objects do, so one with less than this in its listed gaps is
 // left alone for as long as there's another. A higher limit spreads objects over more memory.
-const min_room = 256
+const min_room = page_granules / 2
 
 type Page {
   is_owned: Bool = false,
@@ -61,6 +61,13 @@ pub fn PagePool.take_roomy(edit self, size: Int) -> (Int, GapList)? {
   if size > min_listed_gap and gaps.longest() < size { return none }
   @mark_owned(page)
   (page, gaps)
+}
+
+// Returns the page that `take_roomy` is likely to take next, and fetches its list into the cache.
+pub fn PagePool.prefetch_next(self) -> Int? {
+  page = try @roomy.lowest()
+  @gap_lists.prefetch(page)
+  page
 }
 
 // Takes the pages that hold the start of the first gap of this size, if there's any such gap.

@@ -191,7 +191,13 @@ pub inline fn Heap.allocate(edit self, request: Request, slots: Size = 0, bytes:
 fn Heap.allocate_in_new_gap(edit self, request: Request, size: Size) -> u32 fails Problem {
   if size * granule_bytes > @capacity { fail Problem.too_large }
   if not @is_collection_due() {
-    if @space.allocate(edit @workspaces[request.index].area, size) is some(start) { return start }
+    if @space.allocate(edit @workspaces[request.index].area, size) is some(start) {
+      if @space.prefetch_next_page() is some(page) {
+        @memory.prefetch(page * page_granules, page_granules)
+      }
+
+      return start
+    }
   }
 
   _ = @collect()

@@ -133,6 +133,13 @@ pub fn Space.record(edit self, edit area: Area) {
   area.has_recorded = true
 }
 
+// Returns the page that's likely to be taken next, and fetches what's known of it into the cache.
+pub fn Space.prefetch_next_page(self) -> Int? {
+  page = try @pool.prefetch_next()
+  for word in 0..=page_words by 8 { @public.words.prefetch(page * page_words + word) }
+  page
+}
+
 pub fn Space.is_public(self, granule: Int) -> Bool { @public.has(granule) }
 
 // Makes a private object's granules outlast their area.
