@@ -67,7 +67,7 @@ pub fn Memory.prefetch(self, start: Int, size: Int) {
 
 pub fn Memory.slot_count(self, address: u32) -> u32 { @bytes.load_le32(offset_of(address)) }
 
-fn Memory.data_size(self, address: u32) -> u32 { @bytes.load_le32(offset_of(address) + 4) }
+pub fn Memory.data_size(self, address: u32) -> u32 { @bytes.load_le32(offset_of(address) + 4) }
 
 pub fn Memory.granules(self, address: u32) -> Int {
   granules_for(@slot_count(address), @data_size(address))
@@ -82,9 +82,9 @@ pub fn Memory.set_target(edit self, address: u32, slot: Int, target: u32?) {
   @bytes.store_le32(slot_offset(address, slot), if target is some(to) { to + 1 } else { 0 })
 }
 
-pub fn Memory.data(self, address: u32) -> edit [u8] {
-  start = slot_offset(address, @slot_count(address))
-  @bytes[start..start + @data_size(address)]
+pub fn Memory.data(self, address: u32, slot_count: u32, data_size: u32) -> edit [u8] {
+  start = slot_offset(address, slot_count)
+  @bytes[start..start + data_size]
 }
 
 fn offset_of(address: u32) -> Int { Int(address) * granule_bytes }

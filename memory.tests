@@ -5,7 +5,7 @@ test "a new object of any small size is zeroed, and its neighbors are left alone
   memory.write_object(2, slot_count: 0, data_size)
 
   end = offset_of(2) + memory.granules(2) * granule_bytes
-  expect memory.data(2).size == data_size
+  expect memory.slot_count(2) == 0 and memory.data_size(2) == data_size
   expect memory.bytes[offset_of(2) + header_bytes..end].all(byte => byte == 0)
   expect concat([memory.bytes[..offset_of(2)], memory.bytes[end..]]).all(byte => byte == 255)
 }

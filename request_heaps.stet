@@ -41,7 +41,9 @@ pub type Request { index: Size, serial: u64 } where serial > 0
 
 // One request's reference to an object. It's good until that request ends, and every other request
 // is refused it. Two Refs of a request are equal exactly when they're to the same object.
-pub type Ref { serial: u64, address: u32 }
+// It has a copy of the object's header, which never changes, so that using it doesn't wait for
+// that.
+pub type Ref { serial: u64, address: u32, slot_count: u32, data_size: u32 }
 
 pub Request is Equal
 pub Ref is Equal
@@ -164,17 +166,24 @@ pub fn Heap.is_open(self, request: Request) -> Bool {
 // what another has published.
 pub fn Heap.shared_object(self, request: Request) -> Ref fails Problem {
   tested claim succeeds == @is_open(request)
-  tested claim if succeeds { @may_use(request, result) }
+  tested claim if succeeds { @may_use(request, result) and @matches_header(result) }
 
   @check_open(request)
-  Ref { serial: request.serial, address: shared_address }
+  @ref_to(request, shared_address)
+}
+
+inline fn Heap.ref_to(self, request: Request, address: u32) -> Ref {
+  slot_count = @memory.slot_count(address)
+  Ref { serial: request.serial, address, slot_count, data_size: @memory.data_size(address) }
 }
 
 // Makes a private object whose pointer slots are empty, and whose bytes of data are 0. It runs a
 // shared collection if one is due, and always before it fails for lack of memory.
 pub inline fn Heap.allocate(edit self, request: Request, slots: Size = 0, bytes: Size = 0) -> Ref
     fails Problem {
-  tested claim if succeeds { (old self).may_use(request, result) }
+  tested claim if succeeds {
+    (old self).may_use(request, result) and @matches_header(result)
+  }
 
   @check_open(request)
   slot_count = u32.of(slots) else fail Problem.too_large
@@ -185,7 +194,7 @@ pub inline fn Heap.allocate(edit self, request: Request, slots: Size = 0, bytes:
   }
 
   @memory.write_object(address, slot_count, data_size)
-  Ref { serial: request.serial, address }
+  Ref { serial: request.serial, address, slot_count, data_size }
 }
 
 fn Heap.allocate_in_new_gap(edit self, request: Request, size: Size) -> u32 fails Problem {
@@ -214,7 +223,9 @@ fn Heap.is_collection_due(self) -> Bool {
 // Returns the object that a slot points at, or none if the slot is empty.
 pub inline fn Heap.load(edit self, request: Request, object: Ref, slot: Int) -> Ref? fails Problem {
   tested claim succeeds == (old self).may_use_slot(request, object, slot)
-  tested claim if succeeds and result is some(found) { @may_use(request, found) }
+  tested claim if succeeds and result is some(found) {
+    @may_use(request, found) and @matches_header(found)
+  }
 
   @check_slot(request, object, slot)
   address = try @memory.target(object.address, slot)
@@ -222,7 +233,7 @@ pub inline fn Heap.load(edit self, request: Request, object: Ref, slot: Int) -> 
   // Another request may unlink what this one has just found. Whatever a private object points at
   // was stored there by this request, so if it's public, it's held already.
   if @space.is_public(object.address) { @workspaces[request.index].held.add(address, edit @marks) }
-  Ref { serial: request.serial, address }
+  @ref_to(request, address)
 }
 
 // Points a slot at a value, or empties it. If the slot is a public object's, the value and all that
@@ -286,14 +297,14 @@ pub fn Heap.is_public(self, request: Request, object: Ref) -> Bool fails Problem
 // Lends an object's data, to read or to change in place. It's never taken for a pointer.
 pub inline fn Heap.data(self, request: Request, object: Ref) -> edit [u8] fails Problem {
   @check_ref(request, object)
-  @memory.data(object.address)
+  @memory.data(object.address, object.slot_count, object.data_size)
 }
 
 pub fn Heap.slot_count(self, request: Request, object: Ref) -> Int fails Problem {
   tested claim succeeds == @may_use(request, object)
 
   @check_ref(request, object)
-  @memory.slot_count(object.address)
+  object.slot_count
 }
 
 // Frees the public objects that can't be reached from the shared object, or from one that an open
@@ -354,7 +365,7 @@ inline fn Heap.check_ref(self, request: Request, object: Ref) fails Problem {
 
 inline fn Heap.check_slot(self, request: Request, object: Ref, slot: Int) fails Problem {
   @check_ref(request, object)
-  if not 0 <= slot < @memory.slot_count(object.address) { fail Problem.no_such_slot }
+  if not 0 <= slot < object.slot_count { fail Problem.no_such_slot }
 }
 
 // The claims above are written in terms of these definitions, which are never compiled.
@@ -366,8 +377,13 @@ pub spec fn Heap.may_use(self, request: Request, object: Ref) -> Bool {
     and object.serial == request.serial
 }
 
+spec fn Heap.matches_header(self, object: Ref) -> Bool {
+  object.slot_count == @memory.slot_count(object.address)
+    and object.data_size == @memory.data_size(object.address)
+}
+
 spec fn Heap.may_use_slot(self, request: Request, object: Ref, slot: Int) -> Bool {
-  @may_use(request, object) and 0 <= slot < @memory.slot_count(object.address)
+  @may_use(request, object) and 0 <= slot < object.slot_count
 }
 
 // Whether a request is closed, with no change to any object, to what's public or to another
