@@ -1,13 +1,15 @@
 // How far a request has filled the listed gaps of one page.
 
-import ./gap_list { GapList, Position, Positions, max_gaps, no_positions, page_granules }
+import ./gap_list {
+  GapList, Position, Positions, max_gaps, no_positions, page_granules, total_between,
+}
 
 type GapNumber = Int where 0 <= it < max_gaps
 
 // Objects lie from `starts[n]` up to `cursors[n]`, which count from the granule `page_start`.
 pub data Filled { page_start: u32, starts: Positions, cursors: Positions }
 
-pub fn Filled.total(self) -> Int { GapList { starts: @starts, ends: @cursors }.total() }
+pub fn Filled.total(self) -> Int { total_between(@starts, @cursors) }
 
 // Gaps are filled in order. What's left of one is passed over once an object doesn't fit there.
 pub type Filling {

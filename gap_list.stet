@@ -38,14 +38,23 @@ pub simd fn GapList.of(words: [u64], from: Int, min_size: MinSize) -> GapList {
   }
 
   // Each gap has left a run of set bits, so the places where the bits change come in pairs.
-  var edges = [Position(0); 2 * max_gaps + 64], edge_count = 0, carry: u64 = 0
+  var edges = [Position(0); 2 * (max_gaps + 1) + 64], edge_count = 0, carry: u64 = 0
   for k, word in fits {
     var changes = word ^ ((word <<% 1) | carry)
     carry = word >> 63
-    while changes != 0 {
-      edges[edge_count] = Position(k * 64 + changes.trailing_zeros())
-      edge_count += 1
-      changes &= changes - 1
+
+    // Writing six at a time, whether or not there are that many, saves a mispredicted branch.
+    var at = edge_count
+    edge_count += changes.count_ones()
+    loop {
+      edit six = edges[at..at + 6]
+      for n in 0..6 {
+        six[n] = Position(k * 64 + changes.trailing_zeros())
+        changes &= changes -% 1
+      }
+
+      if changes == 0 { break }
+      at += 6
     }
 
     if edge_count >= 2 * max_gaps { break }
@@ -64,9 +73,11 @@ pub simd fn GapList.of(words: [u64], from: Int, min_size: MinSize) -> GapList {
 pub fn GapList.is_full(self) -> Bool { @ends[max_gaps - 1] > 0 }
 
 // Returns the granules in all the gaps.
-pub fn GapList.total(self) -> Int {
-  var total = 0
-  for n in 0..=max_gaps { total += Int(@ends[n]) - Int(@starts[n]) }
+pub fn GapList.total(self) -> Int { total_between(@starts, @ends) }
+
+pub fn total_between(starts: Positions, ends: Positions) -> Int {
+  var total: i32 = 0
+  for n in 0..=max_gaps { total += i32(ends[n]) - i32(starts[n]) }
   total
 }
 

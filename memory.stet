@@ -15,7 +15,7 @@ const slot_bytes = 4
 const cache_line_bytes = 64
 
 // The next objects are fetched into the cache from this far ahead of the latest.
-const lookahead_lines = 10
+const lookahead_lines = 16
 
 pub type Memory { bytes: List<u8> }
 
@@ -34,7 +34,7 @@ pub inline fn Memory.write_object(edit self, address: u32, slot_count: u32, data
   start = offset_of(address)
 
   // Objects step over public ones, so it takes more than a line for each to keep ahead of them.
-  for line in 0..3 {
+  for line in 0..4 {
     @bytes.prefetch(start + (lookahead_lines + line) * cache_line_bytes)
   }
 
