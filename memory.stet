@@ -65,6 +65,8 @@ pub fn Memory.prefetch(self, start: Int, size: Int) {
   @bytes.prefetch((start + size - 1) * granule_bytes)
 }
 
+pub fn Memory.prefetch_object(self, address: u32) { @bytes.prefetch(offset_of(address)) }
+
 pub fn Memory.slot_count(self, address: u32) -> u32 { @bytes.load_le32(offset_of(address)) }
 
 pub fn Memory.data_size(self, address: u32) -> u32 { @bytes.load_le32(offset_of(address) + 4) }

@@ -21,6 +21,8 @@ pub type Capacity = Int where 1 <= it <= max_capacity
 // The shared object is the first that a heap makes.
 const shared_address: u32 = 0
 
+const marking_batch = 32
+
 pub type Problem = out_of_memory | too_large | request_ended | foreign_ref | no_such_slot
 
 Problem is Shown {
@@ -59,7 +61,7 @@ pub type Heap {
   memory: Memory,
   space: Space,
   // A bit for each granule, which is only ever set in the course of one call.
-  marks: Bitmap,
+  scratch: Bitmap,
   workspaces: List<Workspace> = [],
   idle_workspaces: List<Size> = [],
   last_serial: u64,
@@ -88,7 +90,7 @@ pub fn Heap.new(capacity: Capacity, shared_slots: Size = 1, id: u8 = 0) -> Heap 
     capacity: page_count * page_bytes,
     memory: Memory.new(page_count * page_granules),
     space: Space.new(page_count),
-    marks: Bitmap.new(page_count * page_granules),
+    scratch: Bitmap.new(page_count * page_granules),
     last_serial: u64(id) << 56,
   }
 
@@ -232,7 +234,10 @@ pub inline fn Heap.load(edit self, request: Request, object: Ref, slot: Int) -> 
 
   // Another request may unlink what this one has just found. Whatever a private object points at
   // was stored there by this request, so if it's public, it's held already.
-  if @space.is_public(object.address) { @workspaces[request.index].held.add(address, edit @marks) }
+  if @space.is_public(object.address) {
+    @workspaces[request.index].held.add(address, edit @scratch)
+  }
+
   @ref_to(request, address)
 }
 
@@ -319,20 +324,35 @@ pub fn Heap.collect(edit self) -> Int {
   for edit workspace in @workspaces { @space.record(edit workspace.area) }
   var pending: List<u32> = [shared_address]
   for workspace in @workspaces { pending.extend(workspace.held.addresses) }
-  while pending.pop() is some(object) {
-    if @marks.has(object) { continue }
-    @marks.set_range(object, object + @memory.granules(object))
-    for slot in 0..@memory.slot_count(object) {
-      if @memory.target(object, slot) is some(target) and not @marks.has(target) {
-        pending.push(target)
-      }
-    }
-  }
-
-  freed = @space.sweep(edit @marks)
+  @mark_all(pending)
+  freed = @space.sweep()
   @collections += 1
   @survivors = @space.public_granules
   freed * granule_bytes
+}
+
+// Marks these objects and all that they reach. Taking several from the stack at a time lets the
+// processor wait for all of them at once, since few of them are in the cache.
+fn Heap.mark_all(edit self, take roots: List<u32>) {
+  var pending = roots, batch = [u32(0); marking_batch]
+  while not pending.is_empty() {
+    count = min(pending.size, marking_batch)
+    for n in 0..count {
+      batch[n] = pending[pending.size - count + n]
+      @memory.prefetch_object(batch[n])
+    }
+
+    pending.truncate(pending.size - count)
+    for object in batch[..count] {
+      if @space.is_marked(object) { continue }
+      @space.mark(object, @memory.granules(object))
+      for slot in 0..@memory.slot_count(object) {
+        if @memory.target(object, slot) is some(target) and not @space.is_marked(target) {
+          pending.push(target)
+        }
+      }
+    }
+  }
 }
 
 // Takes time in proportion to the most requests that have been open at once.

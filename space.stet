@@ -180,20 +180,25 @@ pub fn Space.release(edit self, edit area: Area) {
   area.other_granules = 0
 }
 
-// Frees the public granules that aren't marked, and returns how many there were. It clears the
-// marks, of which only public granules may have one. Every area has to be recorded first, or a dead
-// object would come back when it is.
-pub fn Space.sweep(edit self, edit marks: Bitmap) -> Int {
+// A collection marks a public object by clearing its bits in `used`, and the sweep sets them again.
+// That saves a third bitmap. Every area has to be recorded first, or a dead object would come back
+// when it is.
+pub fn Space.mark(edit self, start: Int, size: Int) { @used.clear_range(start, start + size) }
+
+pub fn Space.is_marked(self, public_granule: Int) -> Bool { not @used.has(public_granule) }
+
+// Frees the public granules that aren't marked, and returns how many there were.
+pub fn Space.sweep(edit self) -> Int {
   var freed = 0
-  for page in 0..marks.words.size / page_words {
+  for page in 0..@public.words.size / page_words {
     freed_before = freed
     for word in page * page_words..(page + 1) * page_words {
       // Skipping a word keeps the system from having to supply memory that the heap never used.
-      if @public.words[word] == 0 { continue }
-      dead = @public.words[word] & ~marks.words[word]
-      @used.words[word] &= ~dead
-      @public.words[word] &= ~dead
-      marks.words[word] = 0
+      public = @public.words[word]
+      if public == 0 { continue }
+      dead = public & @used.words[word]
+      @used.words[word] ^= public
+      @public.words[word] = public & ~dead
       freed += dead.count_ones()
     }
 

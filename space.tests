@@ -56,12 +56,12 @@ test "a page with only a small gap is taken last" {
 }
 
 test "a page that was crowded is taken first again once its objects have been freed" {
-  var space = Space.new(2), area = Area.new(), marks = Bitmap.new(2 * page_granules)
+  var space = Space.new(2), area = Area.new()
   _ = space.place(edit area, page_granules)
   space.make_public(edit area, 0, page_granules)
   is_released_first = each(false, true)
   if is_released_first { space.release(edit area) } else { space.record(edit area) }
-  expect space.sweep(edit marks) == page_granules
+  expect space.sweep() == page_granules
   if not is_released_first { space.release(edit area) }
   expect space.place(edit area, 2) == 0
   expect space.place(edit area, 2 * page_granules) is none
