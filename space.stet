@@ -10,6 +10,9 @@ import ./gap_index { Pages }
 import ./gap_list { GapList, page_granules, page_words }
 import ./page_pool { PagePool, min_listed_gap }
 
+// An area that has filled this many pages records them, so that its list of them stays small.
+const max_unrecorded = 128
+
 // `used` and `public` have a bit for every granule, and an object sets those of all its granules.
 pub type Space {
   // The public objects, and the private ones that have been recorded.
@@ -24,8 +27,11 @@ pub type Area {
   pub filling: Filling = Filling.empty(),
   runs: List<Pages> = [],
   current_run: Int = 0,
+  // How many of the runs it has gone back over.
+  revisited: Int = 0,
   // What it has filled elsewhere, and `used` doesn't show yet. Most areas end before that matters.
   unrecorded: List<Filled> = [],
+  // Whether `used` may show any of its private objects.
   has_recorded: Bool = false,
   // The granules that it has allocated outside `filling`, less all that it has published.
   other_granules: Int = 0,
@@ -64,6 +70,7 @@ pub fn Space.new(page_count: Size) -> Space {
 pub fn Space.allocate(edit self, edit area: Area, size: Size) -> u32? {
   if area.filling.bump_further(size) is some(start) { return start }
   area.set_filled_aside()
+  if area.unrecorded.size >= max_unrecorded { @record(edit area) }
   if @gap_ahead(area, size) is some(start) { return @allocate_at(edit area, start, size) }
   if @pool.take_roomy(size) is some((page, gaps)) {
     area.add_run(Pages { start: page, end: page + 1 })
@@ -71,7 +78,10 @@ pub fn Space.allocate(edit self, edit area: Area, size: Size) -> u32? {
     return area.filling.bump(size) else area.filling.bump_further(size)
   }
 
-  start = try (@gap_in_new_pages(edit area, size) else @gap_passed_over(edit area, size))
+  start = try (@gap_on_revisit(edit area, size)
+    else @gap_in_new_pages(edit area, size)
+    else @gap_passed_over(edit area, size))
+
   @allocate_at(edit area, start, size)
 }
 
@@ -84,7 +94,10 @@ fn Space.allocate_at(edit self, edit area: Area, start: Int, size: Size) -> u32 
 
   page = (end - 1) / page_granules
   from = end - page * page_granules
-  gaps = GapList.of(@used.words.chunk(page, page_words), from, min(size, min_listed_gap))
+
+  // Room may be short, so this lists smaller gaps too, in case the next objects are smaller.
+  min_size = min(size.ceil_div(2), min_listed_gap)
+  gaps = GapList.of(@used.words.chunk(page, page_words), from, min_size)
   area.filling = Filling.new(page, gaps)
   u32(start)
 }
@@ -92,6 +105,22 @@ fn Space.allocate_at(edit self, edit area: Area, start: Int, size: Size) -> u32 
 fn Space.gap_ahead(self, area: Area, size: Int) -> Int? {
   run = try area.runs.get(area.current_run)
   @used.find_gap(area.filling.listed_to, run.end * page_granules, size)?.start
+}
+
+// When no roomy page will do, an area goes over each of its pages once more before it takes others.
+// Without that, the gaps that requests pass over would have a crowded heap refuse objects sooner.
+fn Space.gap_on_revisit(edit self, edit area: Area, size: Int) -> Int? {
+  @record(edit area)
+  while area.runs.get(area.revisited) is some(run) {
+    if @gap_in(run, size) is some(start) {
+      area.current_run = area.revisited
+      return start
+    }
+
+    area.revisited += 1
+  }
+
+  none
 }
 
 fn Space.gap_in_new_pages(edit self, edit area: Area, size: Int) -> Int? {
@@ -175,6 +204,7 @@ pub fn Space.release(edit self, edit area: Area) {
   area.filling = Filling.empty()
   area.runs.clear()
   area.current_run = 0
+  area.revisited = 0
   area.unrecorded.clear()
   area.has_recorded = false
   area.other_granules = 0

@@ -1,3 +1,5 @@
+import random
+
 fn Space.place(edit self, edit area: Area, size: Size) -> Int? {
   Int(try (area.filling.bump(size) else @allocate(edit area, size)))
 }
@@ -67,4 +69,127 @@ test "a page that was crowded is taken first again once its objects have been fr
   expect space.place(edit area, 2 * page_granules) is none
   space.release(edit area)
   expect space.place(edit area, 2 * page_granules) == 0
+}
+
+// What each granule holds, and which area owns each page, written out plainly.
+type Granule = free | private(Int) | public
+
+data Placed { start: Int, size: Int }
+
+type Trial {
+  space: Space,
+  areas: List<Area>,
+  granules: List<Granule>,
+  owners: List<Int?>,
+  private_objects: List<List<Placed>>,
+  public_objects: List<Placed> = [],
+}
+
+fn Trial.new(page_count: Size, area_count: Size) -> Trial {
+  Trial {
+    space: Space.new(page_count),
+    areas: List.filled(area_count, Area.new()),
+    granules: List.filled(page_count * page_granules, Granule.free),
+    owners: List<Int?>.filled(page_count, none),
+    private_objects: List.filled(area_count, List<Placed>()),
+  }
+}
+
+fn Trial.set(edit self, object: Placed, to: Granule) {
+  @granules[object.start..object.start + object.size].fill(to)
+}
+
+// Whether there's a gap among the pages that nobody owns, or within one of the area's own.
+fn Trial.has_room(self, who: Int, size: Int) -> Bool {
+  var run = 0
+  for page, owner in @owners {
+    if owner is not none or (page > 0 and @owners[page - 1] is not none) { run = 0 }
+    if owner is some(other) and other != who { continue }
+    for granule in @granules.chunk(page, page_granules) {
+      run = if granule is :free { run + 1 } else { 0 }
+      if run == size { return true }
+    }
+  }
+
+  false
+}
+
+fn Trial.allocate(edit self, who: Int, size: Size) -> Bool {
+  start = @space.place(edit @areas[who], size) else {
+    expect not @has_room(who, size)
+    return false
+  }
+
+  for at in start..start + size {
+    expect @granules[at] is :free and (@owners[at / page_granules] else who) == who
+    @owners[at / page_granules] = who
+  }
+
+  @set(Placed { start, size }, :private(who))
+  @private_objects[who].push(Placed { start, size })
+  true
+}
+
+fn Trial.publish(edit self, who: Int) {
+  object = @private_objects[who].pop() else return
+  @space.make_public(edit @areas[who], object.start, object.size)
+  @set(object, :public)
+  @public_objects.push(object)
+}
+
+fn Trial.release(edit self, who: Int) {
+  expect @areas[who].private_granules() == @private_objects[who].sum(object => object.size)
+  @space.release(edit @areas[who])
+  for object in @private_objects[who].take() { @set(object, :free) }
+  for edit owner in @owners {
+    if owner == who { owner = none }
+  }
+}
+
+fn Trial.collect(edit self, edit rng: random.Rng) {
+  for edit area in @areas { @space.record(edit area) }
+  var dead_granules = 0
+  for object in @public_objects.take() {
+    if rng.chance(0.6) {
+      @space.mark(object.start, object.size)
+      @public_objects.push(object)
+    } else {
+      @set(object, :free)
+      dead_granules += object.size
+    }
+  }
+
+  expect @space.sweep() == dead_granules
+}
+
+test "areas never overlap or share a page, and are refused only when there's no gap" (seed: u32) {
+  set_time_limit(120s)
+  var rng = random.new(seed), trial = Trial.new(page_count: 5, area_count: 3)
+  max_size = [2, 11, 30, 200][rng.below(4)]
+  kept_share = [0.02, 0.2, 0.5][rng.below(3)]
+  for _ in 0..30 {
+    who = rng.below(3)
+    for _ in 0..rng.below(3000 / max_size) {
+      size = 1 + rng.below(if rng.chance(0.002) { 2 * page_granules } else { max_size })
+      if not trial.allocate(who, size) { break }
+      if rng.chance(kept_share) { trial.publish(who) }
+    }
+
+    match rng.below(10) {
+      0..=4 => trial.release(who)
+      5..=6 => trial.collect(edit rng)
+      7 => trial.areas[who].filling.stop_after_current()
+      else => {}
+    }
+  }
+}
+
+test "an area of many pages finds what it passed over in the first" {
+  page_count = 2 * max_unrecorded
+  var trial = Trial.new(page_count, area_count: 1)
+  for _ in 0..page_count { expect trial.allocate(0, page_granules - 5) }
+  expect trial.areas[0].unrecorded.size <= max_unrecorded
+  for _ in 0..page_count { expect trial.allocate(0, 5) }
+  expect not trial.allocate(0, 1)
+  trial.release(0)
 }

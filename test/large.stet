@@ -95,6 +95,27 @@ fn check_smallest_gaps() {
   check(heap.stats().free_bytes == 0, "every gap is filled")
 }
 
+// The records and the open forms take up four fifths of the heap, and no object is refused.
+fn check_crowded_heap() {
+  plots = 2000
+  var heap = Heap.new(1296 << 10, shared_slots: plots), rng = random.new(1), open = Deque<Request>()
+  for _ in 0..10_000 {
+    request = heap.begin()
+    open.push_back(request)
+    var record: Ref? = none
+    for n in 0..600 {
+      object = heap.allocate(request, slots: 1, bytes: rng.between(12, 76))
+      if n % 75 == 0 {
+        heap.store(request, object, 0, record)
+        record = object
+      }
+    }
+
+    heap.store(request, heap.shared_object(request), rng.below(plots), record)
+    if open.size == 4 and open.pop_front() is some(oldest) { _ = heap.end(oldest) }
+  }
+}
+
 fn check_many_requests() {
   count = 10_000
   var heap = Heap.new((count + 1) * page_bytes)
@@ -111,5 +132,6 @@ fn main() {
   check_long_chain()
   check_permit_counter()
   check_smallest_gaps()
+  check_crowded_heap()
   check_many_requests()
 }
