@@ -4,7 +4,7 @@ import ./request_heaps { Heap, Ref, Request }
 
 // `data` lends a place, so it can't have a claim of its own.
 pub fn data_size(heap: Heap, request: Request, object: Ref) -> Int {
-  tested claim succeeds == heap.may_use(request, object)
+  claim succeeds == heap.may_use(request, object)
 
   heap.data(request, object).size
 }

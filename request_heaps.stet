@@ -115,8 +115,8 @@ pub fn Heap.begin(edit self) -> Request {
 // Ends a request and frees its private objects, without looking at any of them. Returns how many
 // bytes that freed.
 pub fn Heap.end(edit self, request: Request) -> Int fails Problem {
-  tested claim fails == (not (old self).is_open(request))
-  tested claim only_ended(request, old self, self)
+  claim fails == (not (old self).is_open(request))
+  claim only_ended(request, old self, self)
 
   @check_open(request)
   @end_open(request)
@@ -135,8 +135,8 @@ fn Heap.end_open(edit self, request: Request) -> Int {
 // Ends a request that has failed, just as `end` does, and counts it in the stats. What it has
 // published stays, since other requests may have seen that.
 pub fn Heap.abort(edit self, request: Request) -> Int fails Problem {
-  tested claim fails == (not (old self).is_open(request))
-  tested claim only_ended(request, old self, self)
+  claim fails == (not (old self).is_open(request))
+  claim only_ended(request, old self, self)
 
   @check_open(request)
   @abort_open(request)
@@ -167,8 +167,8 @@ pub fn Heap.is_open(self, request: Request) -> Bool {
 // Returns the shared object. It's public, lasts as long as the heap, and is how one request finds
 // what another has published.
 pub fn Heap.shared_object(self, request: Request) -> Ref fails Problem {
-  tested claim succeeds == @is_open(request)
-  tested claim if succeeds { @may_use(request, result) and @matches_header(result) }
+  claim succeeds == @is_open(request)
+  claim if succeeds { @may_use(request, result) and @matches_header(result) }
 
   @check_open(request)
   @ref_to(request, shared_address)
@@ -183,7 +183,7 @@ inline fn Heap.ref_to(self, request: Request, address: u32) -> Ref {
 // shared collection if one is due, and always before it fails for lack of memory.
 pub inline fn Heap.allocate(edit self, request: Request, slots: Size = 0, bytes: Size = 0) -> Ref
     fails Problem {
-  tested claim if succeeds {
+  claim if succeeds {
     (old self).may_use(request, result) and @matches_header(result)
   }
 
@@ -224,8 +224,8 @@ fn Heap.is_collection_due(self) -> Bool {
 
 // Returns the object that a slot points at, or none if the slot is empty.
 pub inline fn Heap.load(edit self, request: Request, object: Ref, slot: Int) -> Ref? fails Problem {
-  tested claim succeeds == (old self).may_use_slot(request, object, slot)
-  tested claim if succeeds and result is some(found) {
+  claim succeeds == (old self).may_use_slot(request, object, slot)
+  claim if succeeds and result is some(found) {
     @may_use(request, found) and @matches_header(found)
   }
 
@@ -251,8 +251,8 @@ pub inline fn Heap.store(edit self, request: Request, object: Ref, slot: Int, va
     true
   }
 
-  tested claim succeeds == ((old self).may_use_slot(request, object, slot) and may_use_value)
-  tested claim if fails { identical(self, old self) }
+  claim succeeds == ((old self).may_use_slot(request, object, slot) and may_use_value)
+  claim if fails { identical(self, old self) }
 
   @check_slot(request, object, slot)
   if value is some(target) {
@@ -293,7 +293,7 @@ fn Heap.publish(edit self, request: Request, address: u32) {
 }
 
 pub fn Heap.is_public(self, request: Request, object: Ref) -> Bool fails Problem {
-  tested claim succeeds == @may_use(request, object)
+  claim succeeds == @may_use(request, object)
 
   @check_ref(request, object)
   @space.is_public(object.address)
@@ -306,7 +306,7 @@ pub inline fn Heap.data(self, request: Request, object: Ref) -> edit [u8] fails 
 }
 
 pub fn Heap.slot_count(self, request: Request, object: Ref) -> Int fails Problem {
-  tested claim succeeds == @may_use(request, object)
+  claim succeeds == @may_use(request, object)
 
   @check_ref(request, object)
   object.slot_count
@@ -316,8 +316,8 @@ pub fn Heap.slot_count(self, request: Request, object: Ref) -> Int fails Problem
 // request has read or published. Returns how many bytes that freed. It never looks at a private
 // object, since a request holds every public object that its private ones point at.
 pub fn Heap.collect(edit self) -> Int {
-  tested claim identical(@memory, old @memory) and @workspaces.size == old @workspaces.size
-  tested claim every index, before in old @workspaces {
+  claim identical(@memory, old @memory) and @workspaces.size == old @workspaces.size
+  claim every index, before in old @workspaces {
     @workspaces[index].serial == before.serial and identical(@workspaces[index].held, before.held)
   }
 

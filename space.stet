@@ -185,7 +185,7 @@ pub fn Space.make_public(edit self, edit area: Area, start: Int, size: Int) {
 
 // Frees all that's private in an area, and gives back its pages. The area is then empty.
 pub fn Space.release(edit self, edit area: Area) {
-  tested claim if old area.has_recorded {
+  claim if old area.has_recorded {
     is_freed(old area.runs, @public.words, old @used.words, @used.words)
   } else {
     identical(@used, old @used)
