@@ -21,6 +21,8 @@
   Ending a request never runs one.
 - `:out_of_memory` means that the object fits in no gap among the pages that nobody owns, and in no
   gap within one of the request's own pages. A gap in another request's page is never used.
+- Which gap an object gets isn't promised. A request passes over gaps of under 96 bytes, and pages
+  that are more than half used, while it has somewhere better to go.
 - `:too_large` means that the object is larger than the heap, or has 2^32 or more slots or data bytes.
 - A public object never becomes private again, and any request that reaches it may change it.
 - A heap's capacity is rounded up to whole pages, and is at most one page under 32 GiB. The shared

@@ -2,7 +2,7 @@
 
 A simulated heap that gives each web request a private area. Storing a private object in shared data
 makes it public, in place, along with everything that it reaches. Ending the request frees the rest
-by copying 128 bytes of bitmap for each page that it used, with no tracing. A rare shared collection
+with a few bitmap operations for each page that it used, and no tracing. A rare shared collection
 frees the public objects that have died.
 
 Add it to a program with `stet add PATH/TO/THIS/FOLDER local/request_heaps`, and then:
@@ -64,34 +64,47 @@ tasks can share one through a port, as in tests/concurrent.tests.
 ## What's proved
 These hold for the calls that don't panic.
 - Reading, changing or describing an object through the heap succeeds exactly when the request is
-  open, the Refs are its own, and the slot, if there is one, exists. Every Ref that a request is
-  given is marked as its own. A store that's refused changes nothing.
+  open, the Refs are its own, and the slot, if there is one, is one of those that the Ref
+  counts. Every Ref that a request is given is marked as its own, and has the slot count and data
+  size that its object has at that moment. That those never change is only tested.
+- A store that's refused changes nothing.
 - Ending or aborting an open request never fails, and closes it. It changes no object's bytes, no
   other request, and nothing about what's public.
-- Giving back a request's pages leaves only their public bytes in use, and changes no other page.
-  That ending a request gives back all its pages is only tested.
+- Giving back a request's pages changes no other page's record of the bytes in use. If the request
+  has written to that record, it leaves only the pages' public bytes in use. That the others have
+  nothing there to clear, and that ending a request gives back all its pages, is only tested.
 - A collection changes no object's bytes.
 
 ## What's only tested
-The rest is tested, mostly by running interleaved requests against a plain heap (tests/plain.tests)
-and at large sizes (test/large.stet):
+The rest is tested, mostly by running interleaved requests against a plain heap (tests/plain.tests),
+against a plain list of what each 8 bytes hold (space.tests), and at large sizes (test/large.stet):
 - No public object points at a private one, and exactly what a published value reaches becomes public.
 - No request can reach another's private objects by following pointers, or see bytes left behind.
 - Requests never share a page, objects never overlap, and the byte counts are exact.
+- An object is refused only when there's no gap for it.
 - A collection frees all the dead public objects, and none that's still in use.
 - No two requests, open or ended, are mistaken for each other.
 
 Indexes and sums that aren't proved safe are checked at run time.
 
 ## Speed
-From bench/main.stet, on one core of a shared x86-64 machine. Each form makes 4,000 objects in a heap
-of 128 MiB, and the time for an object includes linking it, writing to it and freeing it.
+These times are from one core of a shared x86-64 machine, where they vary by a quarter.
+
+bench/busy_counter.stet serves 100,000 forms of about 3,000 objects each, with 64 open at once and
+20,000 records in a heap of 64 MiB. It takes about 8.5 s, or 28 ns an object including its own work,
+and 59 MB of memory. Requests leave a page alone once less than half of it is in useful gaps, for as
+long as there's another, so a heap trades its spare capacity for speed. A smaller one is filled more
+tightly.
+
+In bench/main.stet, each form makes 4,000 objects in a heap of 128 MiB, and the time for an object
+includes linking it, writing to it and freeing it.
 
 | Load | An object | Ending a request |
 |-|-:|-:|
-| Forms that keep nothing | 4 ns | 1.5 µs |
-| Forms that keep about 8 objects | 8 ns | 2 µs |
-| The same, with 100 open at once | 15 ns | 4 µs |
-| Forms that keep about 40, until half the heap is scattered records | 27 ns | 22 µs |
+| Forms that keep nothing | 8 ns | 0.25 µs |
+| Forms that keep about 8 objects | 9 ns | 1.6 µs |
+| The same, with 100 open at once | 11 ns | 2 µs |
+| Forms that keep about 40, until half the heap is scattered records | 29 ns | 5 µs |
 
-Publishing takes about 7 ns an object and collecting about 4 ns, on a chain of ten million.
+A whole request with one object takes about 80 ns. Publishing takes about 11 ns an object and
+collecting about 18 ns, on a chain of ten million.
