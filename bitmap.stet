@@ -1,6 +1,8 @@
 // A row of bits that's searched and changed a word at a time. A range of bits is given as `start`
 // and `end`, and doesn't include `end`.
 
+part proofs/bitmap
+
 const all_ones = u64.max_value()
 
 pub type Bitmap { pub words: List<u64> }
@@ -9,34 +11,76 @@ pub type Bitmap { pub words: List<u64> }
 pub data Gap { start: Int, end: Int }
 
 // Returns a bitmap whose bits are all clear.
-pub fn Bitmap.new(size: Size) -> Bitmap { Bitmap { words: List.filled(size.ceil_div(64), u64(0)) } }
+pub fn Bitmap.new(size: Size) -> Bitmap {
+  claim result.words.size == size.ceil_div(64) and result.is_clear()
 
-pub fn Bitmap.has(self, at: Int) -> Bool { (@words[at >> 6] >> (at & 63)) & 1 == 1 }
+  Bitmap { words: List.filled(size.ceil_div(64), u64(0)) }
+}
+
+pub fn Bitmap.has(self, at: Int) -> Bool {
+  claim result == @is_set(at)
+
+  (@words[at >> 6] >> (at & 63)) & 1 == 1
+}
 
 pub fn Bitmap.set_range(edit self, start: Int, end: Int) {
-  each_word(start, end, (index, mask) => { @words[index] |= mask })
+  claim @words.size == old @words.size
+  claim every at: Int { @is_set(at) == ((old self).is_set(at) or start <= at < end) }
+
+  each_word(start, end, (index, mask) => {
+    invariant @words.size == old @words.size
+    invariant every at: Int {
+      @is_set(at) == ((old self).is_set(at) or start <= at < min(index * 64, end))
+    }
+
+    spec before = @words
+    @words[index] |= mask
+    proof masked_word(before, @words, index, mask, start, end)
+  })
 }
 
 pub fn Bitmap.clear_range(edit self, start: Int, end: Int) {
-  each_word(start, end, (index, mask) => { @words[index] &= ~mask })
+  claim @words.size == old @words.size
+  claim every at: Int {
+    @is_set(at) == ((old self).is_set(at) and not start <= at < end)
+  }
+
+  each_word(start, end, (index, mask) => {
+    invariant @words.size == old @words.size
+    invariant every at: Int {
+      @is_set(at) == ((old self).is_set(at) and not start <= at < min(index * 64, end))
+    }
+
+    spec before = @words
+    @words[index] &= ~mask
+    proof masked_word(before, @words, index, mask, start, end)
+  })
 }
 
 // Returns the first gap in a range that has at least `size` bits, cut off at the range's ends.
 pub fn Bitmap.find_gap(self, start: Int, end: Int, size: Int) -> Gap? {
   require size > 0
+  claim if result is some(gap) {
+    start <= gap.start and gap.start + size <= end and @is_gap(gap.start, gap.start + size)
+  }
 
   if end - start < size { return none }
 
   // The gap that runs up to the word being looked at starts at gap_start.
   var gap_start = start, before = ~bits_from(start & 63)
   for index in (start >> 6)..=((end - 1) >> 6) {
+    invariant start <= gap_start <= max(start, index * 64) and @is_gap(gap_start, index * 64)
+    invariant before == if index == start >> 6 { ~bits_from(start & 63) } else { 0 }
+
     word = @words[index] | before
+    proof gaps_in_word(@words, index, word, start)
     before = 0
     first_set = index * 64 + word.trailing_zeros()
     if first_set - gap_start >= size { return @gap_from(gap_start, end, size) }
     if word == 0 { continue }
     inner = gap_starts(word, size)
     if inner != 0 {
+      proof zeros_at_ends(inner)
       return @gap_from(index * 64 + inner.trailing_zeros(), end, size)
     }
 
@@ -48,6 +92,8 @@ pub fn Bitmap.find_gap(self, start: Int, end: Int, size: Int) -> Gap? {
 
 // Returns the gap that starts here, cut off at `end`, if that leaves it `size` bits.
 inline fn Bitmap.gap_from(self, start: Int, end: Int, size: Int) -> Gap? {
+  claim if result is some(gap) { gap.start == start and start + size <= end }
+
   if end - start < size { return none }
   var index = start >> 6
   var word = @words[index] & bits_from(start & 63)
@@ -63,6 +109,12 @@ inline fn Bitmap.gap_from(self, start: Int, end: Int, size: Int) -> Gap? {
 // Returns a word with a bit set wherever `size` clear bits start in this one. Each pass doubles the
 // length that has been checked, so the cost doesn't depend on how many gaps there are.
 pub inline fn gap_starts(word: u64, size: Int) -> u64 {
+  claim every first in 0..64 {
+    if size > 0 and has_bit(result, first) {
+      first + size <= 64 and every at in first..first + size { not has_bit(word, at) }
+    }
+  }
+
   if size > 64 { return 0 }
   var starts = ~word, checked = 1
   while checked < size {
@@ -80,6 +132,8 @@ inline fn each_word(start: Int, end: Int, visit: fn(Int, u64)) {
   last = (end - 1) >> 6
   var mask = bits_from(start & 63)
   for index in (start >> 6)..last {
+    invariant mask == bits_from(max(start - index * 64, 0))
+
     visit(index, mask)
     mask = all_ones
   }
@@ -92,3 +146,21 @@ type BitIndex = Int where 0 <= it < 64
 fn bits_from(first: BitIndex) -> u64 { all_ones <<% first }
 
 fn bits_through(last: BitIndex) -> u64 { all_ones >> (63 - last) }
+
+// The claims above are written in terms of these definitions, which are never compiled.
+
+// Whether a bit is set. There are none outside the words.
+pub spec fn is_set_in(words: [u64], at: Int) -> Bool {
+  opaque
+  0 <= at < words.size * 64 and has_bit(words[at / 64], at % 64)
+}
+
+pub spec fn Bitmap.is_set(self, at: Int) -> Bool { is_set_in(@words, at) }
+
+pub spec fn Bitmap.is_gap(self, start: Int, end: Int) -> Bool {
+  every at in start..end { not @is_set(at) }
+}
+
+pub spec fn Bitmap.is_clear(self) -> Bool {
+  every at: Int { not @is_set(at) }
+}
