@@ -27,7 +27,7 @@ pub type MinSize = Int where 1 <= it < 64
 // count as set.
 pub simd fn GapList.of(words: [u64], from: Int, min_size: MinSize) -> GapList {
   require words.size == page_words, 0 <= from <= page_granules
-  claim result.is_in_order() and result.is_clear_in(words, 0) and result.starts_from(from)
+  claim result.is_in_order() and result.is_clear_in(words) and result.starts_from(from)
 
   fits = fitting_starts(words, from, min_size)
 
@@ -129,8 +129,15 @@ pub fn GapList.is_full(self) -> Bool { @ends[max_gaps - 1] > 0 }
 pub fn GapList.total(self) -> Int { total_between(@starts, @ends) }
 
 pub fn total_between(starts: Positions, ends: Positions) -> Int {
+  claim result == sum_of(ends) - sum_of(starts)
+
   var total: i32 = 0
-  for n in 0..=max_gaps { total += i32(ends[n]) - i32(starts[n]) }
+  for n in 0..max_gaps + 1 {
+    invariant total == sum_of(ends[..n]) - sum_of(starts[..n])
+
+    total += i32(ends[n]) - i32(starts[n])
+  }
+
   total
 }
 
@@ -153,13 +160,21 @@ pub spec fn GapList.is_in_order(self) -> Bool {
     }
 }
 
+// Whether a position is in one of the gaps.
+pub spec fn GapList.has(self, at: Int) -> Bool {
+  opaque
+  any n in 0..max_gaps + 1 { @starts[n] <= at < @ends[n] }
+}
+
 pub spec fn GapList.starts_from(self, from: Int) -> Bool {
   every n in 0..max_gaps + 1 { @ends[n] == 0 or @starts[n] >= from }
 }
 
-// Whether no gap has a bit that's set, in the page of a bitmap that starts at this bit.
-pub spec fn GapList.is_clear_in(self, words: [u64], page_start: Int) -> Bool {
+// Whether no gap has a bit that's set in a page's words.
+pub spec fn GapList.is_clear_in(self, words: [u64]) -> Bool {
   every n in 0..max_gaps + 1 {
-    every at in page_start + @starts[n]..page_start + @ends[n] { not is_set_in(words, at) }
+    every at in Int(@starts[n])..@ends[n] { not is_set_in(words, at) }
   }
 }
+
+pub spec fn sum_of(positions: [Position]) -> Int { positions.sum() }

@@ -4,7 +4,7 @@
 // small objects. That only flips some bits. A page's gaps are listed again only if they've changed,
 // and the exact index is brought up to date only when it's asked.
 
-import ./bitmap { Bitmap }
+import ./bitmap { Bitmap, is_set_in }
 import ./gap_index { GapIndex, Gaps, Pages, no_gaps }
 import ./gap_list { GapList, empty_gap_list, page_granules, page_words }
 import ./page_set { PageSet }
@@ -39,6 +39,11 @@ pub type PagePool {
 const whole_page = GapList.of([u64(0); page_words], from: 0, min_listed_gap)
 
 pub fn PagePool.new(page_count: Size) -> PagePool {
+  claim result.page_count() == page_count and every page: Int { not result.is_owned(page) }
+  claim every public: Bitmap {
+    if public.is_clear() { result.is_up_to_date(public) }
+  }
+
   var pool = PagePool {
     pages: List.filled(page_count, Page {}),
     gap_lists: List.filled(page_count, empty_gap_list),
@@ -56,6 +61,12 @@ pub fn PagePool.new(page_count: Size) -> PagePool {
 // Takes the lowest roomy page, if one of its listed gaps has this size. Taking the lowest packs
 // public objects together, which keeps long gaps for large objects and leaves memory untouched.
 pub fn PagePool.take_roomy(edit self, size: Int) -> (Int, GapList)? {
+  claim if result is some((page, gaps)) {
+    gave_out(old self, self, page, page + 1) and gaps == (old self).listed(page)
+  } else {
+    identical(self, old self)
+  }
+
   page = try @roomy.lowest()
   gaps = if @pages[page].has_list { @gap_lists[page] } else { whole_page }
   if size > min_listed_gap and gaps.longest() < size { return none }
@@ -72,13 +83,26 @@ pub fn PagePool.prefetch_next(self) -> Int? {
 
 // Takes the pages that hold the start of the first gap of this size, if there's any such gap.
 pub fn PagePool.take_fitting(edit self, size: Int, public: Bitmap) -> Pages? {
+  claim if result is some(run) {
+    gave_out(old self, self, run.start, run.end)
+  } else {
+    gave_out(old self, self, 0, 0)
+  }
+
   @update_index(public)
   run = try @index.find(size)
-  for page in run.start..run.end { @mark_owned(page) }
+  for page in run.start..run.end {
+    invariant gave_out(old self, self, run.start, page)
+
+    @mark_owned(page)
+  }
+
   run
 }
 
 fn PagePool.mark_owned(edit self, page: Int) {
+  // `roomy` and `index` only propose a page. This check is what the proofs rely on.
+  if @pages[page].is_owned { panic("only a page that nobody owns is offered") }
   @pages[page].is_owned = true
   @roomy.remove(page)
   @unindexed.add(page)
@@ -105,6 +129,13 @@ fn PagePool.update_index(edit self, public: Bitmap) {
 
 // Lets any area take a page.
 pub fn PagePool.give_back(edit self, page: Int, public: Bitmap) {
+  claim @page_count() == (old self).page_count()
+  claim every other: Int {
+    @is_owned(other) == ((old self).is_owned(other) and other != page)
+  }
+
+  claim if (old self).is_up_to_date(public) { @is_up_to_date(public) }
+
   if @pages[page].has_changed { @list_gaps(page, public) }
   @pages[page].is_owned = false
   if @pages[page].is_roomy { @roomy.add(page) }
@@ -113,6 +144,7 @@ pub fn PagePool.give_back(edit self, page: Int, public: Bitmap) {
 
 fn PagePool.list_gaps(edit self, page: Int, public: Bitmap) {
   gaps = GapList.of(public.words.chunk(page, page_words), from: 0, min_listed_gap)
+  proof gaps_of_page(gaps, public, page)
   @gap_lists[page] = gaps
   @pages[page] = Page { is_roomy: gaps.total() >= min_room, has_list: true }
 }
@@ -122,8 +154,76 @@ pub fn PagePool.note_published(edit self, page: Int) { @pages[page].has_changed 
 
 // Notes that some public objects in a page have been freed.
 pub fn PagePool.note_freed(edit self, page: Int, public: Bitmap) {
+  claim @page_count() == (old self).page_count()
+  claim every other: Int { @is_owned(other) == (old self).is_owned(other) }
+  claim if (old self).is_up_to_date(public) { @is_up_to_date(public) }
+
   @pages[page].has_changed = true
   if @pages[page].is_owned { return }
   @roomy.remove(page)
+  proof { unfold PagePool.give_back }
   @give_back(page, public)
+}
+
+// The claims above are written in terms of these definitions, which are never compiled.
+
+pub spec fn PagePool.page_count(self) -> Int { @pages.size }
+
+pub spec fn PagePool.is_owned(self, page: Int) -> Bool {
+  0 <= page < @pages.size and @pages[page].is_owned
+}
+
+pub spec fn PagePool.has_changed(self, page: Int) -> Bool {
+  0 <= page < @pages.size and @pages[page].has_changed
+}
+
+// The gaps that the next owner of a page would be given.
+pub spec fn PagePool.listed(self, page: Int) -> GapList {
+  if 0 <= page < min(@pages.size, @gap_lists.size) and @pages[page].has_list {
+    @gap_lists[page]
+  } else {
+    whole_page
+  }
+}
+
+// Whether these gaps are in order and inside the page, and have none of the bitmap's bits.
+pub spec fn are_gaps_of(gaps: GapList, bitmap: Bitmap, page: Int) -> Bool {
+  opaque
+  gaps.is_in_order() and every at: Int {
+    if gaps.has(at - page * page_granules) {
+      at / page_granules == page and 0 <= at and not bitmap.is_set(at)
+    }
+  }
+}
+
+// Whether no stored gap has a public granule, except in an owned page that's due to be listed
+// again when it's given back.
+pub spec fn PagePool.is_up_to_date(self, public: Bitmap) -> Bool {
+  every page in 0..@pages.size {
+    if @has_changed(page) { @is_owned(page) } else { are_gaps_of(@listed(page), public, page) }
+  }
+}
+
+// Whether these pages had no owner and now have, with no other change to any page.
+pub spec fn gave_out(before: PagePool, after: PagePool, start: Int, end: Int) -> Bool {
+  after.page_count() == before.page_count()
+    and (every page in start..end { not before.is_owned(page) })
+    and (every page: Int {
+      after.is_owned(page) == (before.is_owned(page) or start <= page < end)
+    })
+    and every page in 0..before.page_count() {
+      after.has_changed(page) == before.has_changed(page)
+        and after.listed(page) == before.listed(page)
+    }
+}
+
+pub proof fn gaps_of_page(gaps: GapList, bitmap: Bitmap, page: Int) {
+  require 0 <= page, (page + 1) * page_words <= bitmap.words.size, gaps.is_in_order()
+  require gaps.is_clear_in(bitmap.words[page * page_words..(page + 1) * page_words])
+  claim are_gaps_of(gaps, bitmap, page)
+
+  words = bitmap.words[page * page_words..(page + 1) * page_words]
+  prove every at in page * page_granules..(page + 1) * page_granules {
+    is_set_in(bitmap.words, at) == is_set_in(words, at - page * page_granules)
+  }
 }

@@ -281,7 +281,7 @@ proof fn pairs_are_gaps(
 ) {
   require has_pairs(list, edges, count, size), lists_edges(fits, edges, 2 * count)
   require shows_fits(fits, words, from, size)
-  claim list.is_in_order() and list.is_clear_in(words, 0) and list.starts_from(from)
+  claim list.is_in_order() and list.is_clear_in(words) and list.starts_from(from)
 
   prove every n in 0..count {
     is_whole_gap(words, from, list.starts[n], list.ends[n], size)
