@@ -178,3 +178,5 @@ pub spec fn GapList.is_clear_in(self, words: [u64]) -> Bool {
 }
 
 pub spec fn sum_of(positions: [Position]) -> Int { positions.sum() }
+
+pub spec fn page_of(granule: Int) -> Int { granule.floor_div(page_granules) }

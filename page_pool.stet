@@ -6,7 +6,7 @@
 
 import ./bitmap { Bitmap, is_set_in }
 import ./gap_index { GapIndex, Gaps, Pages, no_gaps }
-import ./gap_list { GapList, empty_gap_list, page_granules, page_words }
+import ./gap_list { GapList, empty_gap_list, page_granules, page_of, page_words }
 import ./page_set { PageSet }
 
 // A smaller gap than this would often be too small for the next object, so it's only listed when
@@ -190,9 +190,7 @@ pub spec fn PagePool.listed(self, page: Int) -> GapList {
 pub spec fn are_gaps_of(gaps: GapList, bitmap: Bitmap, page: Int) -> Bool {
   opaque
   gaps.is_in_order() and every at: Int {
-    if gaps.has(at - page * page_granules) {
-      at / page_granules == page and 0 <= at and not bitmap.is_set(at)
-    }
+    if gaps.has(at - page * page_granules) { page_of(at) == page and not bitmap.is_set(at) }
   }
 }
 

@@ -4,11 +4,13 @@
 // A page belongs to at most one area at a time, and only that area allocates in it. A public object
 // stays where it was made, so a page that's given back can have gaps, which its next owner fills.
 
-import ./bitmap { Bitmap }
-import ./filling { Filled, Filling }
+part proofs/space
+
+import ./bitmap { Bitmap, bits_combine, bits_of_word, is_set_in }
+import ./filling { Filled, Filling, offers_are_ahead, only_stopped, took }
 import ./gap_index { Pages }
-import ./gap_list { GapList, page_granules, page_words }
-import ./page_pool { PagePool, min_listed_gap }
+import ./gap_list { GapList, page_granules, page_of, page_words }
+import ./page_pool { PagePool, are_gaps_of, gaps_of_page, gave_out, min_listed_gap }
 
 // An area that has filled this many pages records them, so that its list of them stays small.
 const max_unrecorded = 128
@@ -37,17 +39,33 @@ pub type Area {
   other_granules: Int = 0,
 }
 
-pub fn Area.new() -> Area { Area {} }
+pub fn Area.new() -> Area {
+  claim result.is_empty()
+
+  Area {}
+}
 
 // Counts the granules of an area's private objects.
-pub fn Area.private_granules(self) -> Int { @other_granules + @filling.filled.total() }
+pub fn Area.private_granules(self) -> Int {
+  claim result == @private_count()
+
+  @other_granules + @filling.filled.total()
+}
 
 fn Area.add_run(edit self, run: Pages) {
+  claim identical(self, Area { ..old self, runs: @runs, current_run: @current_run })
+  claim @runs.get(@current_run) == run
+  claim every page: Int {
+    @owns(page) == ((old self).owns(page) or run.start <= page < run.end)
+  }
+
   @current_run = @runs.size
   @runs.push(run)
 }
 
 fn Area.set_filled_aside(edit self) {
+  claim if old @filling.is_valid() { only_set_aside(old self, self) }
+
   filled = @filling.take_filled()
   total = filled.total()
   if total == 0 { return }
@@ -56,6 +74,10 @@ fn Area.set_filled_aside(edit self) {
 }
 
 pub fn Space.new(page_count: Size) -> Space {
+  claim result.is_valid() and result.granule_count() == page_count * page_granules
+  claim result.public.is_clear() and result.public_granules == 0
+  claim every page: Int { not result.is_owned(page) }
+
   size = page_count * page_granules
   Space {
     used: Bitmap.new(size),
@@ -68,25 +90,104 @@ pub fn Space.new(page_count: Size) -> Space {
 // Finds room for an object that the area's filling couldn't bump, and returns its first granule.
 // Returns none if there's no such gap in the area's own pages or in those that nobody owns.
 pub fn Space.allocate(edit self, edit area: Area, size: Size) -> u32? {
-  if area.filling.bump_further(size) is some(start) { return start }
+  spec was_valid = (old self).is_valid() and (old self).holds(old area) and size > 0
+  claim if was_valid { @is_valid() and @holds(area) }
+  claim if was_valid {
+    if result is some(start) {
+      grew(old self, old area, self, area, start, size)
+    } else {
+      grew(old self, old area, self, area, 0, 0)
+    }
+  }
+
+  if area.filling.bump_further(size) is some(start) {
+    proof if was_valid { bumping_grows(self, old area, area, start, size) }
+    return start
+  }
+
   area.set_filled_aside()
+  proof if was_valid { setting_aside_keeps(self, old area, area) }
   if area.unrecorded.size >= max_unrecorded { @record(edit area) }
+  prove if was_valid {
+    @is_ready(area) and grew(old self, old area, self, area, 0, 0)
+  }
+
+  spec space_before = self
+  spec area_before = area
+  found = @allocate_elsewhere(edit area, size)
+  proof if was_valid {
+    growth_adds_up(
+      old self,
+      old area,
+      space_before,
+      area_before,
+      self,
+      area,
+      found else 0,
+      if found is none { 0 } else { size },
+    )
+  }
+
+  found
+}
+
+// Does the same for an area that has set aside all that it has filled.
+inline fn Space.allocate_elsewhere(edit self, edit area: Area, size: Size) -> u32? {
+  spec was_ready = (old self).is_ready(old area) and size > 0
+  claim if was_ready { @is_valid() and @holds(area) }
+  claim if was_ready {
+    if result is some(start) {
+      grew(old self, old area, self, area, start, size)
+    } else {
+      grew(old self, old area, self, area, 0, 0)
+    }
+  }
+
   if @gap_ahead(area, size) is some(start) { return @allocate_at(edit area, start, size) }
   if @pool.take_roomy(size) is some((page, gaps)) {
     area.add_run(Pages { start: page, end: page + 1 })
     area.filling = Filling.new(page, gaps)
-    return area.filling.bump(size) else area.filling.bump_further(size)
+    spec unfilled = area
+    prove if was_ready { are_gaps_of(gaps, @public, page) }
+    proof if was_ready {
+      roomy_page_is_ready(old self, old area, self, area, page, gaps)
+    }
+
+    found = area.filling.bump(size) else area.filling.bump_further(size)
+    proof if was_ready and found is some(start) {
+      bumping_grows(self, unfilled, area, start, size)
+      growth_adds_up(old self, old area, self, unfilled, self, area, start, size)
+    }
+
+    return found
   }
 
-  start = try (@gap_on_revisit(edit area, size)
-    else @gap_in_new_pages(edit area, size)
-    else @gap_passed_over(edit area, size))
+  start = try @search(edit area, size)
+  spec space_before = self
+  spec area_before = area
+  found = @allocate_at(edit area, start, size)
+  proof if was_ready {
+    growth_adds_up(old self, old area, space_before, area_before, self, area, start, size)
+  }
 
-  @allocate_at(edit area, start, size)
+  found
+}
+
+inline fn Space.search(edit self, edit area: Area, size: Size) -> Int? {
+  claim searched(old self, old area, self, area, result, size)
+
+  @gap_on_revisit(edit area, size)
+    else @gap_in_new_pages(edit area, size)
+    else @gap_passed_over(edit area, size)
 }
 
 // Allocates in a gap that was searched for, and has the area fill the rest of its page next.
 fn Space.allocate_at(edit self, edit area: Area, start: Int, size: Size) -> u32 {
+  claim result == start
+  claim if (old self).has_room(old area, start, size) {
+    @is_valid() and @holds(area) and grew(old self, old area, self, area, start, size)
+  }
+
   end = start + size
   @used.set_range(start, end)
   area.has_recorded = true
@@ -99,10 +200,24 @@ fn Space.allocate_at(edit self, edit area: Area, start: Int, size: Size) -> u32 
   min_size = min(size.ceil_div(2), min_listed_gap)
   gaps = GapList.of(@used.words.chunk(page, page_words), from, min_size)
   area.filling = Filling.new(page, gaps)
+  proof if (old self).has_room(old area, start, size) {
+    gaps_of_page(gaps, @used, page)
+    prove end <= area.filling.frontier()
+    offers_are_ahead(area.filling)
+    prove every at: Int {
+      if area.filling.offers(at) { page_of(at) == page and end <= at and not @used.is_set(at) }
+    }
+
+    placing_grows(old self, old area, self, area, start, size)
+  }
+
   u32(start)
 }
 
 fn Space.gap_ahead(self, area: Area, size: Int) -> Int? {
+  claim if @is_ready(area) and result is some(start) { @has_room(area, start, size) }
+
+  proof if @is_ready(area) { offers_are_ahead(area.filling) }
   run = try area.runs.get(area.current_run)
   @used.find_gap(area.filling.listed_to, run.end * page_granules, size)?.start
 }
@@ -110,8 +225,13 @@ fn Space.gap_ahead(self, area: Area, size: Int) -> Int? {
 // When no roomy page will do, an area goes over each of its pages once more before it takes others.
 // Without that, the gaps that requests pass over would have a crowded heap refuse objects sooner.
 fn Space.gap_on_revisit(edit self, edit area: Area, size: Int) -> Int? {
+  claim searched(old self, old area, self, area, result, size)
+
   @record(edit area)
+  spec recorded = area
   while area.runs.get(area.revisited) is some(run) {
+    invariant identical(area, Area { ..recorded, revisited: area.revisited })
+
     if @gap_in(run, size) is some(start) {
       area.current_run = area.revisited
       return start
@@ -124,6 +244,8 @@ fn Space.gap_on_revisit(edit self, edit area: Area, size: Int) -> Int? {
 }
 
 fn Space.gap_in_new_pages(edit self, edit area: Area, size: Int) -> Int? {
+  claim searched(old self, old area, self, area, result, size)
+
   run = try @pool.take_fitting(size, @public)
   area.add_run(run)
   start = @gap_in(run, size) else panic("the index only offers pages that have the gap")
@@ -132,8 +254,13 @@ fn Space.gap_in_new_pages(edit self, edit area: Area, size: Int) -> Int? {
 
 // This goes round from where it last stopped, so that filling many small gaps isn't quadratic.
 fn Space.gap_passed_over(edit self, edit area: Area, size: Int) -> Int? {
+  claim searched(old self, old area, self, area, result, size)
+
   @record(edit area)
+  spec recorded = area
   for step in 1..=area.runs.size {
+    invariant identical(area, recorded)
+
     at = (area.current_run + step) % area.runs.size
     if @gap_in(area.runs[at], size) is some(start) {
       area.current_run = at
@@ -145,21 +272,62 @@ fn Space.gap_passed_over(edit self, edit area: Area, size: Int) -> Int? {
 }
 
 fn Space.gap_in(self, run: Pages, size: Int) -> Int? {
+  claim if result is some(start) {
+    size > 0
+      and run.start * page_granules <= start
+      and start + size <= run.end * page_granules
+      and @used.is_gap(start, start + size)
+  }
+
   @used.find_gap(run.start * page_granules, run.end * page_granules, size)?.start
 }
 
 // Makes `used` show all of an area's objects.
 pub fn Space.record(edit self, edit area: Area) {
-  area.set_filled_aside()
-  for filled in area.unrecorded {
-    page_start = Int(filled.page_start)
-    for n, start in filled.starts {
-      @used.set_range(page_start + start, page_start + filled.cursors[n])
-    }
+  claim if (old self).is_valid() and (old self).holds(old area) {
+    @is_ready(area) and area.is_recorded() and grew(old self, old area, self, area, 0, 0)
   }
 
+  area.set_filled_aside()
+  for done, filled in area.unrecorded {
+    invariant identical(self, Space { ..old self, used: @used })
+      and @used.words.size == old @used.words.size
+    invariant every at: Int {
+      @used.is_set(at) == (old @used.is_set(at) or any n in 0..done { area.unrecorded[n].has(at) })
+    }
+
+    @record_filled(filled)
+  }
+
+  spec set_aside = area
   area.unrecorded.clear()
   area.has_recorded = true
+  proof if (old self).is_valid() and (old self).holds(old area) {
+    prove every at: Int {
+      @used.is_set(at) == (old @used.is_set(at) or set_aside.has_unrecorded(at))
+    }
+
+    recording_keeps(old self, old area, self, area)
+  }
+}
+
+inline fn Space.record_filled(edit self, filled: Filled) {
+  claim identical(self, Space { ..old self, used: @used })
+    and @used.words.size == old @used.words.size
+  claim every at: Int { @used.is_set(at) == (old @used.is_set(at) or filled.has(at)) }
+
+  page_start = Int(filled.page_start)
+  for n, start in filled.starts {
+    invariant @used.words.size == old @used.words.size
+    invariant every at: Int {
+      @used.is_set(at)
+        == (old @used.is_set(at) or any k in 0..n {
+          page_start + filled.starts[k] <= at < page_start + filled.cursors[k]
+        })
+    }
+
+    @used.set_range(page_start + start, page_start + filled.cursors[n])
+  }
 }
 
 // Returns the page that's likely to be taken next, and fetches what's known of it into the cache.
@@ -237,6 +405,181 @@ pub fn Space.sweep(edit self) -> Int {
 
   @public_granules -= freed
   freed
+}
+
+// The claims above are written in terms of these definitions, which are never compiled.
+
+pub spec fn Space.granule_count(self) -> Int { @pool.page_count() * page_granules }
+
+pub spec fn Space.is_owned(self, page: Int) -> Bool { @pool.is_owned(page) }
+
+pub spec fn Space.is_used(self, granule: Int) -> Bool { @used.is_set(granule) }
+
+pub spec fn Area.owns(self, page: Int) -> Bool { is_in(@runs, page) }
+
+spec fn is_in(runs: [Pages], page: Int) -> Bool {
+  opaque
+  any run in runs { run.start <= page < run.end }
+}
+
+// Whether the area has filled this granule since it last recorded.
+spec fn Area.has_unrecorded(self, granule: Int) -> Bool {
+  @filling.filled.has(granule) or is_filled_in(@unrecorded, granule)
+}
+
+spec fn is_filled_in(list: [Filled], granule: Int) -> Bool {
+  opaque
+  any filled in list { filled.has(granule) }
+}
+
+pub spec fn Area.is_recorded(self) -> Bool {
+  every at: Int { not @has_unrecorded(at) }
+}
+
+// Whether a granule is in use for one of an area's private objects.
+pub spec fn Space.is_private(self, area: Area, granule: Int) -> Bool {
+  area.owns(page_of(granule))
+    and (@used.is_set(granule) or area.has_unrecorded(granule))
+    and not @public.is_set(granule)
+}
+
+pub spec fn Area.private_count(self) -> Int { @other_granules + @filling.filled.size() }
+
+pub spec fn Area.is_empty(self) -> Bool {
+  @runs.is_empty()
+    and @filling.is_valid()
+    and @private_count() == 0
+    and @is_recorded()
+    and (every page: Int { not @owns(page) })
+    and every at: Int { not @filling.offers(at) }
+}
+
+// What's public is in use, nothing else is in a page that has no owner, and the stored lists of
+// gaps are up to date.
+pub spec fn Space.is_valid(self) -> Bool {
+  @used.words.size == @pool.page_count() * page_words
+    and @public.words.size == @used.words.size
+    and @pool.is_up_to_date(@public)
+    and (every at: Int {
+      if @public.is_set(at) { @used.is_set(at) }
+    })
+    and every at: Int {
+      if @used.is_set(at) { @public.is_set(at) or @is_owned(page_of(at)) }
+    }
+}
+
+// Whether an area agrees with this space, so that it only ever fills what's free in its own pages.
+pub spec fn Space.holds(self, area: Area) -> Bool {
+  @holds_pages(area)
+    and area.filling.is_valid()
+    and (every at: Int {
+      if area.filling.offers(at) {
+        area.owns(page_of(at)) and not @used.is_set(at) and not area.has_unrecorded(at)
+      }
+    })
+    and if area.runs.get(area.current_run) is some(run) {
+      run.start * page_granules <= area.filling.frontier()
+        and every at in area.filling.frontier()..run.end * page_granules {
+          not area.has_unrecorded(at)
+        }
+    } else {
+      true
+    }
+}
+
+spec fn Space.holds_pages(self, area: Area) -> Bool {
+  (every page: Int {
+    if area.owns(page) { @is_owned(page) }
+  })
+    and (every at: Int {
+      if area.has_unrecorded(at) { area.owns(page_of(at)) }
+    })
+    and (area.has_recorded or every at: Int {
+      if area.owns(page_of(at)) and @used.is_set(at) { @public.is_set(at) }
+    })
+}
+
+// Whether the area could be given a new filling, and lose nothing.
+spec fn Space.is_ready(self, area: Area) -> Bool {
+  @is_valid() and @holds(area) and area.filling.is_unused()
+}
+
+// Whether these granules are free and in the area's current run, in which `used` shows all that
+// comes after them.
+spec fn Space.has_room(self, area: Area, start: Int, size: Int) -> Bool {
+  @is_valid()
+    and @holds_pages(area)
+    and area.filling.is_unused()
+    and size > 0
+    and @used.is_gap(start, start + size)
+    and area.runs.get(area.current_run) is some(run)
+    and run.start * page_granules <= start
+    and start + size <= run.end * page_granules
+    and every at in start..run.end * page_granules { not area.has_unrecorded(at) }
+}
+
+// Whether nothing changed outside one area's pages, and any page that it took had no owner.
+pub spec fn stayed_within(before: Space, was: Area, after: Space, area: Area) -> Bool {
+  after.granule_count() == before.granule_count()
+    and (every page: Int {
+      if area.owns(page) and not was.owns(page) { not before.is_owned(page) }
+    })
+    and (every page: Int {
+      after.is_owned(page) == (area.owns(page) or (before.is_owned(page) and not was.owns(page)))
+    })
+    and every at: Int {
+      if not area.owns(page_of(at)) and not was.owns(page_of(at)) {
+        after.used.is_set(at) == before.used.is_set(at)
+          and after.public.is_set(at) == before.public.is_set(at)
+      }
+    }
+}
+
+// Whether an area has gained just these private granules, which were free.
+pub spec fn grew(
+  before: Space,
+  was: Area,
+  after: Space,
+  area: Area,
+  start: Int,
+  size: Int,
+) -> Bool {
+  stayed_within(before, was, after, area)
+    and identical(after.public, before.public)
+    and after.public_granules == before.public_granules
+    and area.private_count() == was.private_count() + size
+    and (every page: Int {
+      if was.owns(page) { area.owns(page) }
+    })
+    and (every at in start..start + size { not before.is_private(was, at) })
+    and every at: Int {
+      after.is_private(area, at) == (before.is_private(was, at) or start <= at < start + size)
+    }
+}
+
+// Whether a search found room or nothing, and left every object as it was.
+spec fn searched(
+  before: Space,
+  was: Area,
+  after: Space,
+  area: Area,
+  found: Int?,
+  size: Int,
+) -> Bool {
+  if not before.is_ready(was) { return true }
+  grew(before, was, after, area, 0, 0)
+    and if found is some(start) { after.has_room(area, start, size) } else { after.is_ready(area) }
+}
+
+spec fn only_set_aside(was: Area, area: Area) -> Bool {
+  area.filling.is_unused()
+    and area.runs == was.runs
+    and area.current_run == was.current_run
+    and area.has_recorded == was.has_recorded
+    and area.private_count() == was.private_count()
+    and area.filling.frontier() == was.filling.frontier()
+    and (every at: Int { area.filling.offers(at) == was.filling.offers(at) })
+    and every at: Int { area.has_unrecorded(at) == was.has_unrecorded(at) }
 }
 
 // Whether just what's public is in use in these pages, and all other pages are as they were.
