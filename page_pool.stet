@@ -215,6 +215,15 @@ pub spec fn gave_out(before: PagePool, after: PagePool, start: Int, end: Int) ->
     }
 }
 
+// Whether these pages are now due to be listed again, with no other change to any page.
+pub spec fn only_noted(before: PagePool, after: PagePool, start: Int, end: Int) -> Bool {
+  after.page_count() == before.page_count() and every page in 0..before.page_count() {
+    after.has_changed(page) == (before.has_changed(page) or start <= page < end)
+      and after.is_owned(page) == before.is_owned(page)
+      and after.listed(page) == before.listed(page)
+  }
+}
+
 pub proof fn gaps_of_page(gaps: GapList, bitmap: Bitmap, page: Int) {
   require 0 <= page, (page + 1) * page_words <= bitmap.words.size, gaps.is_in_order()
   require gaps.is_clear_in(bitmap.words[page * page_words..(page + 1) * page_words])

@@ -10,7 +10,7 @@ import ./bitmap { Bitmap, bits_combine, bits_of_word, is_set_in }
 import ./filling { Filled, Filling, offers_are_ahead, only_stopped, took }
 import ./gap_index { Pages }
 import ./gap_list { GapList, page_granules, page_of, page_words }
-import ./page_pool { PagePool, are_gaps_of, gaps_of_page, gave_out, min_listed_gap }
+import ./page_pool { PagePool, are_gaps_of, gaps_of_page, gave_out, only_noted, min_listed_gap }
 
 // An area that has filled this many pages records them, so that its list of them stays small.
 const max_unrecorded = 128
@@ -341,14 +341,33 @@ pub fn Space.is_public(self, granule: Int) -> Bool { @public.has(granule) }
 
 // Makes a private object's granules outlast their area.
 pub fn Space.make_public(edit self, edit area: Area, start: Int, size: Int) {
+  claim identical(area, Area { ..old area, other_granules: old area.other_granules - size })
+  claim @public_granules == old @public_granules + size
+  claim every at: Int {
+    @public.is_set(at) == (old @public.is_set(at) or start <= at < start + size)
+  }
+
+  spec was_private = (old self).is_valid()
+    and (old self).holds(old area)
+    and size > 0
+    and every at in start..start + size { (old self).is_private(old area, at) }
+
+  claim if was_private { published(old self, old area, self, area, start, size) }
+
   @public.set_range(start, start + size)
   @used.set_range(start, start + size)
-  for page in start / page_granules..=(start + size - 1) / page_granules {
+  for page in start / page_granules..(start + size - 1) / page_granules + 1 {
+    invariant only_noted(old @pool, @pool, start / page_granules, page)
+
     @pool.note_published(page)
   }
 
   @public_granules += size
   area.other_granules -= size
+  proof if was_private {
+    prove (old self).is_private(old area, start)
+    publishing_keeps(old self, old area, self, area, start, size)
+  }
 }
 
 // Frees all that's private in an area, and gives back its pages. The area is then empty.
@@ -359,14 +378,46 @@ pub fn Space.release(edit self, edit area: Area) {
     identical(@used, old @used)
   }
 
-  for run in area.runs {
+  claim area.is_empty() and identical(@public, old @public)
+  claim @public_granules == old @public_granules
+
+  // Whether or not it has recorded, its pages are left with only their public granules in use.
+  claim if (old self).is_valid() and (old self).holds(old area) {
+    @is_valid() and stayed_within(old self, old area, self, area) and every at: Int {
+      @is_used(at)
+        == if (old area).owns(page_of(at)) { @public.is_set(at) } else { (old self).is_used(at) }
+    }
+  }
+
+  for done, run in area.runs {
+    invariant if area.has_recorded {
+      is_freed(area.runs[..done], @public.words, old @used.words, @used.words)
+    } else {
+      identical(@used, old @used)
+    }
+
+    invariant gave_back(old @pool, @pool, @public, area.runs[..done])
+
     if area.has_recorded {
       start = run.start * page_words
       end = run.end * page_words
       @used.words[start..end].copy_from(@public.words[start..end])
     }
 
-    for page in run.start..run.end { @pool.give_back(page, @public) }
+    spec pool_before = @pool
+    for page in run.start..run.end {
+      invariant @pool.page_count() == pool_before.page_count()
+      invariant if pool_before.is_up_to_date(@public) { @pool.is_up_to_date(@public) }
+      invariant every other: Int {
+        @pool.is_owned(other) == (pool_before.is_owned(other) and not run.start <= other < page)
+      }
+
+      @pool.give_back(page, @public)
+    }
+  }
+
+  proof if area.has_recorded {
+    freed_bits(area.runs, @public.words, old @used.words, @used.words)
   }
 
   area.filling = Filling.empty()
@@ -387,10 +438,24 @@ pub fn Space.is_marked(self, public_granule: Int) -> Bool { not @used.has(public
 
 // Frees the public granules that aren't marked, and returns how many there were.
 pub fn Space.sweep(edit self) -> Int {
+  claim @public_granules == old @public_granules - result
+  claim if (old self).has_sizes() { swept(old self, self) }
+  claim if (old self).has_sizes() {
+    result == count_both(old @public.words, old @used.words, @granule_count())
+  }
+
   var freed = 0
   for page in 0..@public.words.size / page_words {
+    invariant @public_granules == old @public_granules
+    invariant if (old self).has_sizes() { swept_up_to(old self, self, page * page_words, freed) }
+
     freed_before = freed
     for word in page * page_words..(page + 1) * page_words {
+      invariant if (old self).has_sizes() { swept_up_to(old self, self, word, freed) }
+
+      spec before = self
+      proof if (old self).has_sizes() { word_counts(old @public.words, old @used.words, word) }
+
       // Skipping a word keeps the system from having to supply memory that the heap never used.
       public = @public.words[word]
       if public == 0 { continue }
@@ -398,18 +463,24 @@ pub fn Space.sweep(edit self) -> Int {
       @used.words[word] ^= public
       @public.words[word] = public & ~dead
       freed += dead.count_ones()
+      proof clearing_keeps_gaps(@pool, before.public, @public, word, dead)
     }
 
     if freed > freed_before { @pool.note_freed(page, @public) }
   }
 
   @public_granules -= freed
+  proof if (old self).has_sizes() { swept_bits(old self, self, freed) }
   freed
 }
 
 // The claims above are written in terms of these definitions, which are never compiled.
 
 pub spec fn Space.granule_count(self) -> Int { @pool.page_count() * page_granules }
+
+spec fn Space.has_sizes(self) -> Bool {
+  @used.words.size == @pool.page_count() * page_words and @public.words.size == @used.words.size
+}
 
 pub spec fn Space.is_owned(self, page: Int) -> Bool { @pool.is_owned(page) }
 
@@ -457,8 +528,7 @@ pub spec fn Area.is_empty(self) -> Bool {
 // What's public is in use, nothing else is in a page that has no owner, and the stored lists of
 // gaps are up to date.
 pub spec fn Space.is_valid(self) -> Bool {
-  @used.words.size == @pool.page_count() * page_words
-    and @public.words.size == @used.words.size
+  @has_sizes()
     and @pool.is_up_to_date(@public)
     and (every at: Int {
       if @public.is_set(at) { @used.is_set(at) }
@@ -555,6 +625,59 @@ pub spec fn grew(
     and every at: Int {
       after.is_private(area, at) == (before.is_private(was, at) or start <= at < start + size)
     }
+}
+
+// Whether an area has lost just these private granules.
+pub spec fn published(
+  before: Space,
+  was: Area,
+  after: Space,
+  area: Area,
+  start: Int,
+  size: Int,
+) -> Bool {
+  after.is_valid()
+    and after.holds(area)
+    and stayed_within(before, was, after, area)
+    and every at: Int {
+      after.is_private(area, at) == (before.is_private(was, at) and not start <= at < start + size)
+    }
+}
+
+// Whether the only change is to the marks, which are the public granules' bits in `used`.
+pub spec fn only_marked(before: Space, after: Space) -> Bool {
+  identical(after, Space { ..before, used: after.used })
+    and after.used.words.size == before.used.words.size
+    and every at: Int {
+      before.public.is_set(at) or after.used.is_set(at) == before.used.is_set(at)
+    }
+}
+
+// Whether just the marked public granules are still public and in use, and no others have changed.
+pub spec fn swept(before: Space, after: Space) -> Bool {
+  kept_pages(before, after) and every at: Int {
+    if before.public.is_set(at) {
+      after.public.is_set(at) == not before.used.is_set(at)
+        and after.used.is_set(at) == after.public.is_set(at)
+    } else {
+      not after.public.is_set(at) and after.used.is_set(at) == before.used.is_set(at)
+    }
+  }
+}
+
+spec fn kept_pages(before: Space, after: Space) -> Bool {
+  after.has_sizes()
+    and after.granule_count() == before.granule_count()
+    and (every page: Int { after.is_owned(page) == before.is_owned(page) })
+    and (after.pool.is_up_to_date(after.public) or not before.pool.is_up_to_date(before.public))
+}
+
+// Counts the bits before `end` that are set in both.
+pub spec fn count_both(first: [u64], second: [u64], end: Int) -> Int {
+  decreases end
+
+  if end <= 0 { return 0 }
+  count_both(first, second, end - 1) + Int(is_set_in(first, end - 1) and is_set_in(second, end - 1))
 }
 
 // Whether a search found room or nothing, and left every object as it was.

@@ -101,3 +101,152 @@ proof fn placing_grows(before: Space, was: Area, after: Space, area: Area, start
   run = was.runs[was.current_run]
   prove every page in run.start..run.end { was.owns(page) }
 }
+
+// A page's gaps are still gaps if it has gained no bits.
+proof fn gaps_stay(gaps: GapList, before: Bitmap, after: Bitmap, page: Int) {
+  require every at: Int {
+    if page_of(at) == page and after.is_set(at) { before.is_set(at) }
+  }
+
+  claim if are_gaps_of(gaps, before, page) { are_gaps_of(gaps, after, page) }
+}
+
+proof fn publishing_keeps(
+  before: Space,
+  was: Area,
+  after: Space,
+  area: Area,
+  start: Int,
+  size: Int,
+) {
+  require before.is_valid(), before.holds(was), start >= 0, size > 0, after.has_sizes()
+  require every at in start..start + size { before.is_private(was, at) }
+  require identical(area, Area { ..was, other_granules: area.other_granules })
+  require only_noted(before.pool, after.pool, page_of(start), page_of(start + size - 1) + 1)
+  require every at: Int {
+    after.public.is_set(at) == (before.public.is_set(at) or start <= at < start + size)
+  }
+
+  require every at: Int {
+    after.used.is_set(at) == (before.used.is_set(at) or start <= at < start + size)
+  }
+
+  claim published(before, was, after, area, start, size)
+
+  prove every page in page_of(start)..page_of(start + size - 1) + 1 { was.owns(page) } by {
+    prove before.is_private(was, max(start, page * page_granules))
+  }
+
+  prove every page in 0..after.pool.page_count() {
+    after.pool.has_changed(page) or are_gaps_of(after.pool.listed(page), after.public, page)
+  } by {
+    if not after.pool.has_changed(page) {
+      gaps_stay(before.pool.listed(page), before.public, after.public, page)
+    }
+  }
+}
+
+spec fn gave_back(before: PagePool, after: PagePool, public: Bitmap, runs: [Pages]) -> Bool {
+  after.page_count() == before.page_count()
+    and (after.is_up_to_date(public) or not before.is_up_to_date(public))
+    and every page: Int {
+      after.is_owned(page) == (before.is_owned(page) and not is_in(runs, page))
+    }
+}
+
+proof fn freed_bits(runs: [Pages], public: [u64], before: [u64], after: [u64]) {
+  require is_freed(runs, public, before, after)
+  claim if public.size == before.size {
+    every at: Int {
+      is_set_in(after, at) == is_set_in(if is_in(runs, page_of(at)) { public } else { before }, at)
+    }
+  }
+}
+
+spec fn swept_up_to(before: Space, after: Space, end: Int, freed: Int) -> Bool {
+  before.has_sizes()
+    and kept_pages(before, after)
+    and freed == count_both(before.public.words, before.used.words, end * 64)
+    and every word in 0..before.used.words.size {
+      public = before.public.words[word]
+      used = before.used.words[word]
+      if word < end {
+        after.public.words[word] == public & ~(public & used)
+          and after.used.words[word] == used ^ public
+      } else {
+        after.public.words[word] == public and after.used.words[word] == used
+      }
+    }
+}
+
+proof fn clearing_keeps_gaps(pool: PagePool, before: Bitmap, after: Bitmap, word: Int, dead: u64) {
+  require 0 <= word < before.words.size
+  require after.words == before.words.with_item_at(word, before.words[word] & ~dead)
+  claim if pool.is_up_to_date(before) { pool.is_up_to_date(after) }
+
+  bits_combine(before.words[word], dead)
+  prove every at: Int {
+    if after.is_set(at) { before.is_set(at) }
+  }
+
+  prove every page in 0..pool.page_count() {
+    if are_gaps_of(pool.listed(page), before, page) { are_gaps_of(pool.listed(page), after, page) }
+  } by {
+    gaps_stay(pool.listed(page), before, after, page)
+  }
+}
+
+proof fn swept_bits(before: Space, after: Space, freed: Int) {
+  require swept_up_to(before, after, before.used.words.size, freed)
+  claim swept(before, after)
+
+  prove every at: Int {
+    after.public.is_set(at) == (before.public.is_set(at) and not before.used.is_set(at))
+      and after.used.is_set(at) == (before.used.is_set(at) != before.public.is_set(at))
+  } by {
+    unfold is_set_in(before.public.words, at)
+    unfold is_set_in(before.used.words, at)
+    unfold is_set_in(after.public.words, at)
+    unfold is_set_in(after.used.words, at)
+  }
+}
+
+spec fn ones_from(word: u64, k: Int) -> Int {
+  if 0 <= k < 64 { (word >> k).count_ones() } else { 0 }
+}
+
+proof fn one_more_bit(first: u64, second: u64, k: Int) {
+  require 0 <= k < 64
+  claim ones_from(first & second, k)
+    == ones_from(first & second, k + 1) + Int(has_bit(first, k) and has_bit(second, k))
+
+  lowest_bit_counts((first & second) >> k)
+  prove k == 63 or ((first & second) >> k) >> 1 == (first & second) >> (k + 1)
+}
+
+proof fn lowest_bit_counts(word: u64) {
+  claim word.count_ones() == (word >> 1).count_ones() + Int(word & 1) by bits
+}
+
+proof fn bits_count(first: [u64], second: [u64], word: Int, k: Int) {
+  require 0 <= word < first.size, first.size == second.size, 0 <= k <= 64
+  decreases 64 - k
+  claim count_both(first, second, word * 64 + 64)
+    == count_both(first, second, word * 64 + k) + ones_from(first[word] & second[word], k)
+
+  if k < 64 {
+    bits_count(first, second, word, k + 1)
+    one_more_bit(first[word], second[word], k)
+    bits_of_word(first, word)
+    bits_of_word(second, word)
+    unfold count_both(first, second, word * 64 + k + 1)
+  }
+}
+
+proof fn word_counts(first: [u64], second: [u64], word: Int) {
+  require 0 <= word < first.size, first.size == second.size
+  claim count_both(first, second, word * 64 + 64)
+    == count_both(first, second, word * 64) + (first[word] & second[word]).count_ones()
+
+  bits_count(first, second, word, 0)
+}
