@@ -164,3 +164,11 @@ pub spec fn Bitmap.is_gap(self, start: Int, end: Int) -> Bool {
 pub spec fn Bitmap.is_clear(self) -> Bool {
   every at: Int { not @is_set(at) }
 }
+
+// Counts the bits before `end` that are set in both.
+pub spec fn count_both(first: [u64], second: [u64], end: Int) -> Int {
+  decreases end
+
+  if end <= 0 { return 0 }
+  count_both(first, second, end - 1) + Int(is_set_in(first, end - 1) and is_set_in(second, end - 1))
+}

@@ -6,7 +6,7 @@
 
 part proofs/space
 
-import ./bitmap { Bitmap, bits_combine, bits_of_word, is_set_in }
+import ./bitmap { Bitmap, bits_combine, bits_of_word, count_both, is_set_in }
 import ./filling { Filled, Filling, offers_are_ahead, only_stopped, took }
 import ./gap_index { Pages }
 import ./gap_list { GapList, page_granules, page_of, page_words }
@@ -670,14 +670,6 @@ spec fn kept_pages(before: Space, after: Space) -> Bool {
     and after.granule_count() == before.granule_count()
     and (every page: Int { after.is_owned(page) == before.is_owned(page) })
     and (after.pool.is_up_to_date(after.public) or not before.pool.is_up_to_date(before.public))
-}
-
-// Counts the bits before `end` that are set in both.
-pub spec fn count_both(first: [u64], second: [u64], end: Int) -> Int {
-  decreases end
-
-  if end <= 0 { return 0 }
-  count_both(first, second, end - 1) + Int(is_set_in(first, end - 1) and is_set_in(second, end - 1))
 }
 
 // Whether a search found room or nothing, and left every object as it was.
