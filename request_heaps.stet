@@ -4,11 +4,15 @@
 
 pub module
 
+part rules, proofs/request_heaps
+
 import ./bitmap { Bitmap }
-import ./gap_list { page_granules }
+import ./gap_list { page_granules, page_of }
 import ./held { Held }
+import ./ledger { Ledger, Owner, no_count, same_count, whole_objects_change, granule_has_object }
 import ./memory { Memory, granule_bytes, granules_for }
-import ./space { Area, Space }
+import ./reach { points_at }
+import ./space { Area, Space, are_apart, empty_area_is_held, other_area_is_kept, stayed_within }
 
 // Requests take memory a page at a time.
 pub const page_bytes = page_granules * granule_bytes
@@ -69,6 +73,7 @@ pub type Heap {
   collections: Int = 0,
   // The public granules that the last collection left.
   survivors: Int = 0,
+  ledger: ProofOnly<Ledger>,
 }
 
 // The sizes are in bytes, include headers and padding, and add up to the heap's capacity.
@@ -92,6 +97,7 @@ pub fn Heap.new(capacity: Capacity, shared_slots: Size = 1, id: u8 = 0) -> Heap 
     space: Space.new(page_count),
     scratch: Bitmap.new(page_count * page_granules),
     last_serial: u64(id) << 56,
+    ledger: proof_only(Ledger.empty(page_count * page_granules)),
   }
 
   setup = heap.begin()
@@ -102,6 +108,11 @@ pub fn Heap.new(capacity: Capacity, shared_slots: Size = 1, id: u8 = 0) -> Heap 
 
 // Opens a request. It takes no pages until it allocates.
 pub fn Heap.begin(edit self) -> Request {
+  claim @is_open(result) and result.serial == @last_serial and @last_serial > old @last_serial
+  claim identical(@memory, old @memory) and identical(@space, old @space)
+  claim identical(@ledger, old @ledger)
+  claim if (old self).is_sound() { @is_sound() and only_began(result, old self, self) }
+
   index = @idle_workspaces.pop() else {
     @workspaces.push(Workspace { serial: 0, area: Area.new(), held: Held.new() })
     @workspaces.size - 1
@@ -109,6 +120,7 @@ pub fn Heap.begin(edit self) -> Request {
 
   @last_serial += 1
   @workspaces[index].serial = @last_serial
+  proof if (old self).is_sound() { beginning_is_sound(old self, self, index) }
   Request { index, serial: @last_serial }
 }
 
@@ -117,18 +129,31 @@ pub fn Heap.begin(edit self) -> Request {
 pub fn Heap.end(edit self, request: Request) -> Int fails Problem {
   claim fails == (not (old self).is_open(request))
   claim only_ended(request, old self, self)
+  claim if fails { identical(self, old self) }
+  claim if succeeds and (old self).is_sound() {
+    @is_sound() and freed_its_own(request, old self, self, result)
+  }
 
   @check_open(request)
   @end_open(request)
 }
 
 fn Heap.end_open(edit self, request: Request) -> Int {
+  proved require @is_open(request)
+  claim only_ended(request, old self, self)
+  claim if (old self).is_sound() {
+    @is_sound() and freed_its_own(request, old self, self, result)
+  }
+
+  proof if @is_sound() { area_agrees(self, request.index) }
   edit workspace = @workspaces[request.index]
   freed = workspace.area.private_granules()
   @space.release(edit workspace.area)
   workspace.held.clear()
   workspace.serial = 0
   @idle_workspaces.push(request.index)
+  @ledger = proof_only(@ledger.without(:request(request.index)))
+  proof if (old self).is_sound() { ending_is_sound(old self, self, request.index) }
   freed * granule_bytes
 }
 
@@ -137,12 +162,18 @@ fn Heap.end_open(edit self, request: Request) -> Int {
 pub fn Heap.abort(edit self, request: Request) -> Int fails Problem {
   claim fails == (not (old self).is_open(request))
   claim only_ended(request, old self, self)
+  claim if fails { identical(self, old self) }
+  claim if succeeds and (old self).is_sound() {
+    @is_sound() and freed_its_own(request, old self, self, result)
+  }
 
   @check_open(request)
   @abort_open(request)
 }
 
 fn Heap.abort_open(edit self, request: Request) -> Int {
+  proved require @is_open(request)
+
   @aborted_requests += 1
   @end_open(request)
 }
@@ -386,34 +417,4 @@ inline fn Heap.check_ref(self, request: Request, object: Ref) fails Problem {
 inline fn Heap.check_slot(self, request: Request, object: Ref, slot: Int) fails Problem {
   @check_ref(request, object)
   if not 0 <= slot < object.slot_count { fail Problem.no_such_slot }
-}
-
-// The claims above are written in terms of these definitions, which are never compiled.
-
-// Whether the request is open, and is the one that was given this reference.
-pub spec fn Heap.may_use(self, request: Request, object: Ref) -> Bool {
-  request.index < @workspaces.size
-    and @workspaces[request.index].serial == request.serial
-    and object.serial == request.serial
-}
-
-spec fn Heap.matches_header(self, object: Ref) -> Bool {
-  object.slot_count == @memory.slot_count(object.address)
-    and object.data_size == @memory.data_size(object.address)
-}
-
-spec fn Heap.may_use_slot(self, request: Request, object: Ref, slot: Int) -> Bool {
-  @may_use(request, object) and 0 <= slot < object.slot_count
-}
-
-// Whether a request is closed, with no change to any object, to what's public or to another
-// request.
-spec fn only_ended(request: Request, before: Heap, after: Heap) -> Bool {
-  not after.is_open(request)
-    and identical(after.memory, before.memory)
-    and identical(after.space.public, before.space.public)
-    and after.workspaces.size == before.workspaces.size
-    and every index, workspace in before.workspaces {
-      index == request.index or identical(after.workspaces[index], workspace)
-    }
 }

@@ -588,6 +588,10 @@ spec fn Space.has_room(self, area: Area, start: Int, size: Int) -> Bool {
     and every at in start..run.end * page_granules { not area.has_unrecorded(at) }
 }
 
+pub spec fn are_apart(first: Area, second: Area) -> Bool {
+  every page: Int { not (first.owns(page) and second.owns(page)) }
+}
+
 // Whether nothing changed outside one area's pages, and any page that it took had no owner.
 pub spec fn stayed_within(before: Space, was: Area, after: Space, area: Area) -> Bool {
   after.granule_count() == before.granule_count()

@@ -250,3 +250,15 @@ proof fn word_counts(first: [u64], second: [u64], word: Int) {
 
   bits_count(first, second, word, 0)
 }
+
+// What one area does in its own pages makes no difference to another.
+pub proof fn other_area_is_kept(before: Space, was: Area, after: Space, area: Area, other: Area) {
+  require stayed_within(before, was, after, area), before.holds(other), are_apart(was, other)
+  claim after.holds(other) and are_apart(area, other)
+  claim every at: Int { after.is_private(other, at) == before.is_private(other, at) }
+}
+
+pub proof fn empty_area_is_held(space: Space, area: Area) {
+  require area.is_empty()
+  claim space.holds(area)
+}

@@ -1,0 +1,166 @@
+part of request_heaps
+
+proof fn area_agrees(heap: Heap, index: Int) {
+  require agree(heap.space, heap.workspaces, heap.ledger), 0 <= index < heap.workspaces.size
+  claim agree_on_public(heap.space, heap.ledger)
+  claim agree_on_area(heap.space, heap.workspaces[index].area, index, heap.ledger)
+
+  unfold agree(heap.space, heap.workspaces, heap.ledger)
+}
+
+// Whether each workspace but this one is as it was.
+spec fn others_are_same(before: [Workspace], after: [Workspace], index: Int) -> Bool {
+  after.size == before.size
+    and every other, workspace in before { other == index or identical(after[other], workspace) }
+}
+
+// Whether a granule's owner is the same, or was no other request and is none now.
+spec fn same_unless(index: Int, before: Owner, after: Owner) -> Bool {
+  after == before
+    or (not (before is :request(was) and was != index)
+      and not (after is :request(now) and now != index))
+}
+
+// A change within one request's pages only has to agree with the ledger about that request.
+proof fn one_area_changes(
+  before: Heap,
+  space: Space,
+  workspaces: [Workspace],
+  ledger: Ledger,
+  index: Int,
+) {
+  require 0 <= index < before.workspaces.size, others_are_same(before.workspaces, workspaces, index)
+
+  spec was = before.workspaces[index].area
+  spec area = workspaces[index].area
+
+  require agree(before.space, before.workspaces, before.ledger)
+  require stayed_within(before.space, was, space, area)
+  require agree_on_public(space, ledger), agree_on_area(space, area, index, ledger)
+  require is_active(workspaces, index) or every page: Int {
+    if area.owns(page) { not is_active(before.workspaces, index) and was.owns(page) }
+  }
+
+  require is_active(workspaces, index) or every at: Int { ledger.owner(at) != :request(index) }
+  require every at: Int {
+    same_unless(index, before.ledger.owner(at), ledger.owner(at))
+  }
+
+  claim agree(space, workspaces, ledger)
+
+  unfold agree(before.space, before.workspaces, before.ledger)
+  prove every other in 0..workspaces.size {
+    other == index
+      or (agree_on_area(space, workspaces[other].area, other, ledger)
+        and are_apart(area, workspaces[other].area))
+  } by {
+    if other != index {
+      other_area_is_kept(before.space, was, space, area, workspaces[other].area)
+      same_count(before.ledger, ledger, :request(other))
+    }
+  }
+
+  prove every at: Int {
+    if ledger.owner(at) is :request(other) { is_active(workspaces, other) }
+  }
+
+  prove every page: Int {
+    if space.is_owned(page) {
+      any other in 0..workspaces.size {
+        is_active(workspaces, other) and owns(workspaces, other, page)
+      }
+    }
+  } by {
+    cases area.owns(page)
+  }
+
+  unfold agree(space, workspaces, ledger)
+}
+
+proof fn beginning_is_sound(before: Heap, after: Heap, index: Int) {
+  require before.is_sound(),
+    0 <= index < after.workspaces.size,
+    not is_active(before.workspaces, index)
+  require identical(after, Heap {
+    ..before,
+    workspaces: after.workspaces,
+    idle_workspaces: after.idle_workspaces,
+    last_serial: after.last_serial,
+  })
+
+  require after.workspaces.size == max(before.workspaces.size, index + 1),
+    index <= before.workspaces.size
+  require every other, workspace in before.workspaces {
+    other == index or identical(after.workspaces[other], workspace)
+  }
+
+  spec fresh = after.workspaces[index]
+
+  require fresh.serial == after.last_serial,
+    after.last_serial > before.last_serial,
+    fresh.held.addresses.is_empty()
+  require if index < before.workspaces.size {
+    identical(fresh.area, before.workspaces[index].area)
+  } else {
+    fresh.area.is_empty()
+  }
+
+  require after.idle_workspaces.is_prefix_of(before.idle_workspaces),
+    not after.idle_workspaces.has(index)
+
+  claim after.is_sound() and every at: Int { after.ledger.owner(at) != :request(index) }
+
+  unfold agree(before.space, before.workspaces, before.ledger)
+  if index == before.workspaces.size {
+    empty_area_is_held(before.space, fresh.area)
+    no_count(before.ledger, :request(index))
+  }
+
+  prove agree(after.space, after.workspaces, after.ledger)
+  prove after.has_safe_pointers()
+  prove after.has_sound_requests()
+}
+
+proof fn ending_is_sound(before: Heap, after: Heap, index: Int) {
+  require before.is_sound(), is_active(before.workspaces, index)
+  require others_are_same(before.workspaces, after.workspaces, index)
+
+  spec was = before.workspaces[index].area
+  spec ended = after.workspaces[index]
+
+  require identical(after, Heap {
+    ..before,
+    space: after.space,
+    workspaces: after.workspaces,
+    idle_workspaces: after.idle_workspaces,
+    ledger: after.ledger,
+  })
+
+  require ended.serial == 0, ended.held.addresses.is_empty(), ended.area.is_empty()
+  require after.idle_workspaces.size == before.idle_workspaces.size + 1
+  require before.idle_workspaces.is_prefix_of(after.idle_workspaces),
+    after.idle_workspaces[before.idle_workspaces.size] == index
+  require identical(after.ledger, before.ledger.without(:request(index)))
+  require after.space.is_valid(), stayed_within(before.space, was, after.space, ended.area)
+  require identical(after.space.public, before.space.public),
+    after.space.public_granules == before.space.public_granules
+
+  claim after.is_sound()
+
+  area_agrees(before, index)
+  empty_area_is_held(after.space, ended.area)
+  no_count(after.ledger, :request(index))
+  same_count(before.ledger, after.ledger, :everyone)
+  one_area_changes(before, after.space, after.workspaces, after.ledger, index)
+  prove every at: Int {
+    if before.ledger.owner(at) is not :nobody {
+      before.ledger.owner(before.ledger.address(at)) == before.ledger.owner(at)
+    }
+  } by {
+    granule_has_object(before.ledger, before.memory, at)
+  }
+
+  whole_objects_change(before.ledger, after.ledger, before.memory)
+  prove after.has_safe_pointers()
+  prove after.has_sound_requests()
+}

@@ -1,0 +1,168 @@
+// The definitions that the heap's claims are written in. None of them is ever compiled.
+
+part of request_heaps
+
+// Whether the request is open, and is the one that was given this reference.
+pub spec fn Heap.may_use(self, request: Request, object: Ref) -> Bool {
+  request.index < @workspaces.size
+    and @workspaces[request.index].serial == request.serial
+    and object.serial == request.serial
+}
+
+spec fn Heap.matches_header(self, object: Ref) -> Bool {
+  object.slot_count == @memory.object(object.address).slots.size
+    and object.data_size == @memory.object(object.address).data.size
+}
+
+spec fn Heap.may_use_slot(self, request: Request, object: Ref, slot: Int) -> Bool {
+  @may_use(request, object) and 0 <= slot < object.slot_count
+}
+
+// Whether a request is closed, with no change to any object, to what's public or to another
+// request.
+spec fn only_ended(request: Request, before: Heap, after: Heap) -> Bool {
+  not after.is_open(request)
+    and identical(after.memory, before.memory)
+    and identical(after.space.public, before.space.public)
+    and after.last_serial == before.last_serial
+    and after.workspaces.size == before.workspaces.size
+    and every index, workspace in before.workspaces {
+      index == request.index or identical(after.workspaces[index], workspace)
+    }
+}
+
+// Whether just a request's private granules were freed, which had this many bytes, and just its
+// pages were given back.
+spec fn freed_its_own(request: Request, before: Heap, after: Heap, bytes: Int) -> Bool {
+  own = Owner.request(request.index)
+  bytes == before.ledger.count(own) * granule_bytes
+    and (every at: Int {
+      if before.ledger.owner(at) == own {
+        after.ledger.owner(at) is :nobody and not after.space.is_used(at)
+      } else {
+        after.ledger.owner(at) == before.ledger.owner(at)
+          and after.space.is_used(at) == before.space.is_used(at)
+      }
+    })
+    and (every at: Int { after.ledger.address(at) == before.ledger.address(at) })
+    and every page: Int {
+      after.space.is_owned(page)
+        == (before.space.is_owned(page) and not owns(before.workspaces, request.index, page))
+    }
+}
+
+// Whether a request has a workspace that was idle or is new, and starts with nothing.
+spec fn only_began(request: Request, before: Heap, after: Heap) -> Bool {
+  not is_active(before.workspaces, request.index)
+    and before.workspaces.size <= after.workspaces.size
+    and (every at: Int { after.ledger.owner(at) != :request(request.index) })
+    and every index, workspace in after.workspaces {
+      if index == request.index {
+        workspace.held.addresses.is_empty()
+      } else {
+        index < before.workspaces.size and identical(workspace, before.workspaces[index])
+      }
+    }
+}
+
+// What's true of a heap between calls, and of a new one even before it has its shared object.
+spec fn Heap.is_sound(self) -> Bool {
+  agree(@space, @workspaces, @ledger)
+    and @ledger.describes(@memory)
+    and @has_safe_pointers()
+    and @has_sound_requests()
+    and @scratch.is_clear()
+}
+
+spec fn Heap.has_public(self, address: u32) -> Bool {
+  @ledger.has_object(address) and @ledger.owner(address) is :everyone
+}
+
+spec fn Heap.has_private(self, index: Int, address: u32) -> Bool {
+  @ledger.has_object(address) and @ledger.owner(address) == :request(index)
+}
+
+spec fn Heap.is_held(self, index: Int, address: u32) -> Bool {
+  0 <= index < @workspaces.size and @workspaces[index].held.addresses.has(address)
+}
+
+// Whether an object is one of a request's own, or is a public one that the request keeps alive.
+spec fn Heap.may_see(self, index: Int, address: u32) -> Bool {
+  @has_private(index, address)
+    or (@has_public(address) and (address == shared_address or @is_held(index, address)))
+}
+
+// A public object points only at public ones, and a private one only at what its request may see.
+// So no pointer leads to another request's private object, or to one that has been freed.
+spec fn Heap.has_safe_pointers(self) -> Bool {
+  every from: u32 {
+    every to: u32 {
+      if @ledger.has_object(from) and points_at(@memory, from, to) {
+        if @ledger.owner(from) is :request(index) { @may_see(index, to) } else { @has_public(to) }
+      }
+    }
+  }
+}
+
+// No two open requests have the same serial number or workspace, and they hold only public objects.
+spec fn Heap.has_sound_requests(self) -> Bool {
+  (every index, workspace in @workspaces {
+    workspace.serial <= @last_serial
+      and (workspace.serial != 0 or workspace.held.addresses.is_empty())
+      and (every address in workspace.held.addresses { @has_public(address) })
+      and every other in 0..index {
+        workspace.serial == 0 or workspace.serial != @workspaces[other].serial
+      }
+  })
+    and every n, index in @idle_workspaces {
+      index < @workspaces.size
+        and @workspaces[index].serial == 0
+        and every earlier in 0..n { @idle_workspaces[earlier] != index }
+    }
+}
+
+spec fn is_active(workspaces: [Workspace], index: Int) -> Bool {
+  0 <= index < workspaces.size and workspaces[index].serial != 0
+}
+
+spec fn owns(workspaces: [Workspace], index: Int, page: Int) -> Bool {
+  0 <= index < workspaces.size and workspaces[index].area.owns(page)
+}
+
+// Whether the bitmaps, the areas and their counts say just what the ledger does, and each page
+// that's taken belongs to exactly one open request.
+spec fn agree(space: Space, workspaces: [Workspace], ledger: Ledger) -> Bool {
+  opaque
+  agree_on_public(space, ledger)
+    and (every index, workspace in workspaces {
+      agree_on_area(space, workspace.area, index, ledger)
+    })
+    and (every at: Int {
+      if ledger.owner(at) is :request(index) { is_active(workspaces, index) }
+    })
+    and (every page: Int {
+      if space.is_owned(page) {
+        any index in 0..workspaces.size {
+          is_active(workspaces, index) and owns(workspaces, index, page)
+        }
+      }
+    })
+    and every index, workspace in workspaces {
+      every other_index, other in workspaces {
+        index == other_index or are_apart(workspace.area, other.area)
+      }
+    }
+}
+
+spec fn agree_on_public(space: Space, ledger: Ledger) -> Bool {
+  space.is_valid()
+    and ledger.size() == space.granule_count()
+    and ledger.count(:everyone) == space.public_granules
+    and every at: Int { space.public.is_set(at) == (ledger.owner(at) is :everyone) }
+}
+
+spec fn agree_on_area(space: Space, area: Area, index: Int, ledger: Ledger) -> Bool {
+  space.holds(area) and ledger.count(:request(index)) == area.private_count() and every at: Int {
+    space.is_private(area, at) == (ledger.owner(at) == :request(index))
+  }
+}
