@@ -4,15 +4,21 @@
 
 pub module
 
-part rules, proofs/request_heaps
+part rules, proofs/request_heaps, proofs/collection
 
 import ./bitmap { Bitmap }
 import ./gap_list { page_granules, page_of }
 import ./held { Held }
-import ./ledger { Ledger, Owner, no_count, same_count, whole_objects_change, granule_has_object }
+import ./ledger {
+  Ledger, Owner, count_after_sweep, no_count, object_has_granules, same_count, whole_objects_change,
+  granule_has_object,
+}
 import ./memory { Memory, granule_bytes, granules_for }
-import ./reach { points_at }
-import ./space { Area, Space, are_apart, empty_area_is_held, other_area_is_kept, stayed_within }
+import ./reach { points_at, reaches, reaches_further, reaches_itself, stays_inside }
+import ./space {
+  Area, Space, are_apart, empty_area_is_held, cleared, only_marked, other_area_is_kept, swept,
+  sweeping_keeps_area, grew, stayed_within,
+}
 
 // Requests take memory a page at a time.
 pub const page_bytes = page_granules * granule_bytes
@@ -347,41 +353,115 @@ pub fn Heap.slot_count(self, request: Request, object: Ref) -> Int fails Problem
 // request has read or published. Returns how many bytes that freed. It never looks at a private
 // object, since a request holds every public object that its private ones point at.
 pub fn Heap.collect(edit self) -> Int {
-  claim identical(@memory, old @memory) and @workspaces.size == old @workspaces.size
-  claim every index, before in old @workspaces {
-    @workspaces[index].serial == before.serial and identical(@workspaces[index].held, before.held)
+  claim identical(@memory, old @memory) and same_requests(old self, self)
+  claim if (old self).is_valid() { @is_valid() and freed_the_dead(old self, self, result) }
+
+  // Each request keeps its pages and its count of private bytes, and those bytes stay in use.
+  claim if (old self).is_valid() {
+    same_areas(old self, self) and every at: Int {
+      if old @ledger.owner(at) is :request(_) { @space.is_used(at) }
+    }
   }
 
-  for edit workspace in @workspaces { @space.record(edit workspace.area) }
+  @record_all()
+  spec recorded = self
   var pending: List<u32> = [shared_address]
-  for workspace in @workspaces { pending.extend(workspace.held.addresses) }
+  for done, workspace in @workspaces {
+    invariant every address: u32 {
+      pending.has(address)
+        == (address == shared_address or any index in 0..done { @is_held(index, address) })
+    }
+
+    pending.extend(workspace.held.addresses)
+  }
+
   @mark_all(pending)
+  spec marked = @space
   freed = @space.sweep()
+  @ledger = proof_only(@ledger.keeping_public(@space.public))
   @collections += 1
   @survivors = @space.public_granules
+  proof if (old self).is_valid() {
+    sweeping_is_sound(recorded, marked, self, freed)
+    same_life(old self, recorded)
+  }
+
   freed * granule_bytes
+}
+
+fn Heap.record_all(edit self) {
+  claim only_areas_changed(old self, self)
+  claim if (old self).is_sound() {
+    @is_sound() and @is_recorded(@workspaces.size) and same_areas(old self, self)
+  }
+
+  for index in 0..@workspaces.size {
+    invariant only_areas_changed(old self, self)
+    invariant if (old self).is_sound() {
+      agree(@space, @workspaces, @ledger) and @is_recorded(index) and same_areas(old self, self)
+    }
+
+    spec before = self
+    proof if (old self).is_sound() { area_agrees(self, index) }
+    @space.record(edit @workspaces[index].area)
+    proof if (old self).is_sound() { recording_agrees(before, self, index) }
+  }
+
+  proof if (old self).is_sound() { areas_keep_it_sound(old self, self) }
 }
 
 // Marks these objects and all that they reach. Taking several from the stack at a time lets the
 // processor wait for all of them at once, since few of them are in the cache.
 fn Heap.mark_all(edit self, take roots: List<u32>) {
+  spec was_ready = (old self).is_valid()
+    and every address: u32 { (old roots).has(address) == (old self).is_root(address) }
+  claim identical(self, Heap { ..old self, space: @space })
+  claim if was_ready { marked_the_living(old self, @space) }
+
+  proof if was_ready { marking_starts(self, roots) }
   var pending = roots, batch = [u32(0); marking_batch]
   while not pending.is_empty() {
+    invariant identical(self, Heap { ..old self, space: @space })
+    invariant if was_ready { is_marking(old self, @space, pending, []) }
+
     count = min(pending.size, marking_batch)
     for n in 0..count {
+      invariant every k in 0..n { batch[k] == pending[pending.size - count + k] }
+
       batch[n] = pending[pending.size - count + n]
       @memory.prefetch_object(batch[n])
     }
 
+    proof if was_ready { batch_is_taken(old self, @space, pending, batch[..count]) }
     pending.truncate(pending.size - count)
-    for object in batch[..count] {
-      if @space.is_marked(object) { continue }
-      @space.mark(object, @memory.granules(object))
-      for slot in 0..@memory.slot_count(object) {
-        if @memory.target(object, slot) is some(target) and not @space.is_marked(target) {
-          pending.push(target)
-        }
+    for n, object in batch[..count] {
+      invariant identical(self, Heap { ..old self, space: @space })
+      invariant if was_ready { is_marking(old self, @space, pending, batch[n..count]) }
+
+      spec space_before = @space
+      spec pending_before = pending
+      @mark(object, edit pending)
+      proof if was_ready {
+        marking_goes_on(old self, space_before, pending_before, batch[n..count], @space, pending)
       }
+    }
+  }
+
+  proof if was_ready { marking_ends(old self, @space) }
+}
+
+// Marks an object if it isn't yet, and then adds the unmarked ones that it points at to `pending`.
+inline fn Heap.mark(edit self, object: u32, edit pending: List<u32>) {
+  claim identical(self, Heap { ..old self, space: @space })
+  claim marked_one(@memory, object, old @space, old pending, @space, pending)
+
+  if @space.is_marked(object) { return }
+  @space.mark(object, @memory.granules(object))
+  for slot in 0..@memory.slot_count(object) {
+    invariant queued(@memory.object(object).slots[..slot], @space, old pending, pending)
+
+    if @memory.target(object, slot) is some(target) and not @space.is_marked(target) {
+      pending.push(target)
     }
   }
 }

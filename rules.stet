@@ -65,7 +65,53 @@ spec fn only_began(request: Request, before: Heap, after: Heap) -> Bool {
     }
 }
 
-// What's true of a heap between calls, and of a new one even before it has its shared object.
+// Whether just the public objects that had died were freed, and they had this many bytes.
+spec fn freed_the_dead(before: Heap, after: Heap, bytes: Int) -> Bool {
+  bytes == (before.ledger.count(:everyone) - after.ledger.count(:everyone)) * granule_bytes
+    and every at: Int {
+      after.ledger.address(at) == before.ledger.address(at)
+        and if before.ledger.owner(at) is :everyone
+            and not before.is_live(before.ledger.address(at)) {
+              after.ledger.owner(at) is :nobody and not after.space.is_used(at)
+            } else {
+              after.ledger.owner(at) == before.ledger.owner(at)
+            }
+    }
+}
+
+// Whether the same requests are open, and they hold the same objects.
+spec fn same_requests(before: Heap, after: Heap) -> Bool {
+  after.last_serial == before.last_serial
+    and after.workspaces.size == before.workspaces.size
+    and every index, workspace in before.workspaces {
+      after.workspaces[index].serial == workspace.serial
+        and identical(after.workspaces[index].held, workspace.held)
+    }
+}
+
+// Whether each request has the same pages, and the same count of private granules.
+spec fn same_areas(before: Heap, after: Heap) -> Bool {
+  after.workspaces.size == before.workspaces.size and every index, workspace in before.workspaces {
+    after.workspaces[index].area.has_pages_of(workspace.area)
+      and after.workspaces[index].area.private_count() == workspace.area.private_count()
+  }
+}
+
+// Whether this is the shared object, or one that an open request has read or published.
+spec fn Heap.is_root(self, address: u32) -> Bool {
+  address == shared_address or any index in 0..@workspaces.size { @is_held(index, address) }
+}
+
+// A public object has died if no root reaches it.
+spec fn Heap.is_live(self, address: u32) -> Bool {
+  opaque
+  any root: u32 { @is_root(root) and reaches(@memory, root, address) }
+}
+
+// What's true of a heap between calls.
+spec fn Heap.is_valid(self) -> Bool { @is_sound() and @has_public(shared_address) }
+
+// All of that but the shared object, which a new heap doesn't have at first.
 spec fn Heap.is_sound(self) -> Bool {
   agree(@space, @workspaces, @ledger)
     and @ledger.describes(@memory)

@@ -284,6 +284,7 @@ fn Space.gap_in(self, run: Pages, size: Int) -> Int? {
 
 // Makes `used` show all of an area's objects.
 pub fn Space.record(edit self, edit area: Area) {
+  claim area.has_pages_of(old area)
   claim if (old self).is_valid() and (old self).holds(old area) {
     @is_ready(area) and area.is_recorded() and grew(old self, old area, self, area, 0, 0)
   }
@@ -440,9 +441,7 @@ pub fn Space.is_marked(self, public_granule: Int) -> Bool { not @used.has(public
 pub fn Space.sweep(edit self) -> Int {
   claim @public_granules == old @public_granules - result
   claim if (old self).has_sizes() { swept(old self, self) }
-  claim if (old self).has_sizes() {
-    result == count_both(old @public.words, old @used.words, @granule_count())
-  }
+  claim if (old self).has_sizes() { result == (old self).unmarked_count() }
 
   var freed = 0
   for page in 0..@public.words.size / page_words {
@@ -486,7 +485,15 @@ pub spec fn Space.is_owned(self, page: Int) -> Bool { @pool.is_owned(page) }
 
 pub spec fn Space.is_used(self, granule: Int) -> Bool { @used.is_set(granule) }
 
+pub spec fn Space.used_bits(self) -> Bitmap { @used }
+
+pub spec fn Space.unmarked_count(self) -> Int {
+  count_both(@public.words, @used.words, @granule_count())
+}
+
 pub spec fn Area.owns(self, page: Int) -> Bool { is_in(@runs, page) }
+
+pub spec fn Area.has_pages_of(self, other: Area) -> Bool { @runs == other.runs }
 
 spec fn is_in(runs: [Pages], page: Int) -> Bool {
   opaque
@@ -645,6 +652,15 @@ pub spec fn published(
     and stayed_within(before, was, after, area)
     and every at: Int {
       after.is_private(area, at) == (before.is_private(was, at) and not start <= at < start + size)
+    }
+}
+
+// Whether the only change is that these granules aren't in `used`.
+pub spec fn cleared(before: Space, after: Space, start: Int, size: Int) -> Bool {
+  identical(after, Space { ..before, used: after.used })
+    and after.used.words.size == before.used.words.size
+    and every at: Int {
+      after.is_used(at) == (before.is_used(at) and not start <= at < start + size)
     }
 }
 

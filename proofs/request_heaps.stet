@@ -164,3 +164,15 @@ proof fn ending_is_sound(before: Heap, after: Heap, index: Int) {
   prove after.has_safe_pointers()
   prove after.has_sound_requests()
 }
+
+spec fn only_areas_changed(before: Heap, after: Heap) -> Bool {
+  identical(after, Heap { ..before, space: after.space, workspaces: after.workspaces })
+    and same_requests(before, after)
+}
+
+proof fn areas_keep_it_sound(before: Heap, after: Heap) {
+  require before.is_sound(),
+    only_areas_changed(before, after),
+    agree(after.space, after.workspaces, after.ledger)
+  claim after.is_sound()
+}

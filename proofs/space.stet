@@ -262,3 +262,11 @@ pub proof fn empty_area_is_held(space: Space, area: Area) {
   require area.is_empty()
   claim space.holds(area)
 }
+
+// Marking and then sweeping makes no difference to an area that has been recorded.
+pub proof fn sweeping_keeps_area(before: Space, marked: Space, after: Space, area: Area) {
+  require before.is_valid(), only_marked(before, marked), swept(marked, after)
+  require before.holds(area), area.is_recorded()
+  claim after.holds(area)
+  claim every at: Int { after.is_private(area, at) == before.is_private(area, at) }
+}
