@@ -4,20 +4,20 @@
 
 pub module
 
-part rules, proofs/request_heaps, proofs/collection
+part rules, proofs/request_heaps, proofs/collection, proofs/allocation
 
 import ./bitmap { Bitmap }
 import ./gap_list { page_granules, page_of }
 import ./held { Held }
 import ./ledger {
-  Ledger, Owner, count_after_sweep, no_count, object_has_granules, same_count, whole_objects_change,
-  granule_has_object,
+  Ledger, Owner, count_after_sweep, count_moves, making_keeps_others, no_count, object_has_granules,
+  same_count, whole_objects_change, granule_has_object,
 }
-import ./memory { Memory, granule_bytes, granules_for }
+import ./memory { Memory, granule_bytes, granules_for, only_changed }
 import ./reach { points_at, reaches, reaches_further, reaches_itself, stays_inside }
 import ./space {
-  Area, Space, are_apart, empty_area_is_held, cleared, only_marked, other_area_is_kept, swept,
-  sweeping_keeps_area, grew, stayed_within,
+  Area, Space, are_apart, bumping_grows, empty_area_is_held, cleared, only_marked,
+  other_area_is_kept, swept, sweeping_keeps_area, grew, stayed_within,
 }
 
 // Requests take memory a page at a time.
@@ -220,26 +220,84 @@ inline fn Heap.ref_to(self, request: Request, address: u32) -> Ref {
 // shared collection if one is due, and always before it fails for lack of memory.
 pub inline fn Heap.allocate(edit self, request: Request, slots: Size = 0, bytes: Size = 0) -> Ref
     fails Problem {
-  claim if succeeds {
-    (old self).may_use(request, result) and @matches_header(result)
+  claim (fails :request_ended) == (not (old self).is_open(request))
+  claim if succeeds { @may_use(request, result) and @matches_header(result) }
+  claim if succeeds { @memory.object(result.address).is_blank(slots, bytes) }
+  claim same_requests(old self, self)
+
+  // The object is the request's own, and doesn't take the place of any that's still alive.
+  claim if (old self).is_valid() {
+    @is_valid()
+      and if succeeds {
+        @has_private(request.index, result.address) and only_made(result.address, old self, self)
+      } else {
+        only_made(none, old self, self)
+      }
   }
 
   @check_open(request)
   slot_count = u32.of(slots) else fail Problem.too_large
   data_size = u32.of(bytes) else fail Problem.too_large
   size = granules_for(slot_count, data_size)
-  address = @workspaces[request.index].area.filling.bump(size) else {
+  address = @bump(request, size) else {
+    proof same_life(old self, self)
     @allocate_in_new_gap(request, size)
   }
 
-  @memory.write_object(address, slot_count, data_size)
-  Ref { serial: request.serial, address, slot_count, data_size }
+  @make_object(request, address, slot_count, data_size)
+}
+
+inline fn Heap.bump(edit self, request: Request, size: Size) -> u32? {
+  proved require @is_open(request) and size > 0
+  claim looked_for_room(old self, self, request.index, result, size)
+
+  proof if @is_sound() { area_agrees(self, request.index) }
+  found = @workspaces[request.index].area.filling.bump(size)
+  proof if (old self).is_sound() and found is some(start) {
+    bumping_grows(
+      @space,
+      (old @workspaces)[request.index].area,
+      @workspaces[request.index].area,
+      start,
+      size,
+    )
+    growing_reserves(old self, self, request.index, start, size)
+  }
+
+  found
+}
+
+inline fn Heap.find_gap(edit self, request: Request, size: Size) -> u32? {
+  proved require @is_open(request) and size > 0
+  claim looked_for_room(old self, self, request.index, result, size)
+
+  proof if @is_sound() { area_agrees(self, request.index) }
+  found = @space.allocate(edit @workspaces[request.index].area, size)
+  proof if (old self).is_sound() {
+    if found is some(start) {
+      growing_reserves(old self, self, request.index, start, size)
+    } else {
+      one_area_changes(old self, @space, @workspaces, @ledger, request.index)
+      areas_keep_it_sound(old self, self)
+    }
+  }
+
+  found
 }
 
 fn Heap.allocate_in_new_gap(edit self, request: Request, size: Size) -> u32 fails Problem {
+  proved require @is_open(request) and size > 0
+  claim never fails :request_ended
+  claim identical(@memory, old @memory) and same_requests(old self, self)
+  claim if (old self).is_valid() {
+    @has_public(shared_address)
+      and only_made(none, old self, self)
+      and if succeeds { @has_reserved(request.index, result, size) } else { @is_sound() }
+  }
+
   if size * granule_bytes > @capacity { fail Problem.too_large }
   if not @is_collection_due() {
-    if @space.allocate(edit @workspaces[request.index].area, size) is some(start) {
+    if @find_gap(request, size) is some(start) {
       if @space.prefetch_next_page() is some(page) {
         @memory.prefetch(page * page_granules, page_granules)
       }
@@ -248,8 +306,33 @@ fn Heap.allocate_in_new_gap(edit self, request: Request, size: Size) -> u32 fail
     }
   }
 
+  proof same_life(old self, self)
   _ = @collect()
-  @space.allocate(edit @workspaces[request.index].area, size) else fail Problem.out_of_memory
+  @find_gap(request, size) else fail Problem.out_of_memory
+}
+
+inline fn Heap.make_object(
+  edit self,
+  request: Request,
+  address: u32,
+  slot_count: u32,
+  data_size: u32,
+) -> Ref {
+  spec size = granules_for(slot_count, data_size)
+  claim result == Ref { serial: request.serial, address, slot_count, data_size }
+  claim identical(self, Heap { ..old self, memory: @memory, ledger: @ledger })
+  claim @memory.object(address).is_blank(slot_count, data_size)
+  claim if (old self).has_reserved(request.index, address, size) {
+    @is_sound() and added_object(old self, self, request.index, address)
+  }
+
+  @memory.write_object(address, slot_count, data_size)
+  @ledger = proof_only(@ledger.with_object(address, size, :request(request.index)))
+  proof if (old self).has_reserved(request.index, address, size) {
+    making_is_sound(old self, self, request.index, address)
+  }
+
+  Ref { serial: request.serial, address, slot_count, data_size }
 }
 
 // Waiting until the heap is full would leave requests only the smallest gaps. Waiting for the

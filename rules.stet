@@ -212,3 +212,23 @@ spec fn agree_on_area(space: Space, area: Area, index: Int, ledger: Ledger) -> B
     space.is_private(area, at) == (ledger.owner(at) == :request(index))
   }
 }
+
+// Whether every object that's alive is as it was, and there are no new ones but this.
+spec fn only_made(made: u32?, before: Heap, after: Heap) -> Bool {
+  every address: u32 {
+    if after.ledger.has_object(address) and address != made {
+      is_unchanged(address, before, after)
+    } else {
+      not before.ledger.has_object(address)
+        or (before.has_public(address) and not before.is_live(address))
+    }
+  }
+}
+
+// Whether an object is in both heaps, with the same owner and the same contents.
+spec fn is_unchanged(address: u32, before: Heap, after: Heap) -> Bool {
+  before.ledger.has_object(address)
+    and after.ledger.has_object(address)
+    and after.ledger.owner(address) == before.ledger.owner(address)
+    and after.memory.object(address) == before.memory.object(address)
+}

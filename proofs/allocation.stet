@@ -1,0 +1,89 @@
+part of request_heaps
+
+// Whether the heap would be sound if these free granules were an object of this request's.
+spec fn Heap.has_reserved(self, index: Int, start: u32, size: Int) -> Bool {
+  @ledger.has_only(:nobody, start, size)
+    and agree(@space, @workspaces, @ledger.with_object(start, size, :request(index)))
+    and @ledger.describes(@memory)
+    and @has_safe_pointers()
+    and @has_sound_requests()
+    and @scratch.is_clear()
+}
+
+spec fn looked_for_room(before: Heap, after: Heap, index: Int, found: u32?, size: Int) -> Bool {
+  only_areas_changed(before, after)
+    and (not before.is_sound()
+      or if found is some(start) {
+        after.has_reserved(index, start, size)
+      } else {
+        after.is_sound()
+      })
+}
+
+spec fn added_object(before: Heap, after: Heap, index: Int, made: u32) -> Bool {
+  after.has_private(index, made) and not before.ledger.has_object(made) and every address: u32 {
+    if address != made and (before.ledger.has_object(address) or after.ledger.has_object(address)) {
+      is_unchanged(address, before, after)
+    }
+  }
+}
+
+// What an area gains was nobody's, since it wasn't public, the area's own or in another's page.
+proof fn gain_was_free(before: Heap, space: Space, area: Area, index: Int, start: u32, size: Int) {
+  require 0 <= index < before.workspaces.size, agree(before.space, before.workspaces, before.ledger)
+
+  spec was = before.workspaces[index].area
+
+  require space.holds(area), grew(before.space, was, space, area, start, size), size > 0
+
+  claim before.ledger.has_only(:nobody, start, size)
+
+  unfold agree(before.space, before.workspaces, before.ledger)
+  prove space.is_private(area, start + size - 1)
+  prove every at in Int(start)..start + size { before.ledger.owner(at) is :nobody } by {
+    prove space.is_private(area, at)
+    if before.ledger.owner(at) is :request(other) {
+      prove before.space.is_private(before.workspaces[other].area, at)
+    }
+  }
+}
+
+proof fn growing_reserves(before: Heap, after: Heap, index: Int, start: u32, size: Int) {
+  require before.is_sound(), is_active(before.workspaces, index), size > 0
+  require only_areas_changed(before, after),
+    others_are_same(before.workspaces, after.workspaces, index)
+
+  spec area = after.workspaces[index].area
+
+  require after.space.is_valid(), after.space.holds(area)
+  require grew(before.space, before.workspaces[index].area, after.space, area, start, size)
+
+  claim after.has_reserved(index, start, size)
+
+  next = before.ledger.with_object(start, size, :request(index))
+  area_agrees(before, index)
+  gain_was_free(before, after.space, area, index, start, size)
+  count_moves(before.ledger, start, size, :nobody, :request(index))
+  same_count(before.ledger, next, :everyone)
+  one_area_changes(before, after.space, after.workspaces, next, index)
+}
+
+proof fn making_is_sound(before: Heap, after: Heap, index: Int, address: u32) {
+  spec object = after.memory.object(address)
+
+  require before.has_reserved(index, address, object.size())
+  require identical(after, Heap { ..before, memory: after.memory, ledger: after.ledger })
+  require identical(
+    after.ledger,
+    before.ledger.with_object(address, object.size(), :request(index)),
+  )
+  require only_changed(before.memory, after.memory, address, object.size())
+  require every target in object.slots { target is none }
+
+  claim after.is_sound() and added_object(before, after, index, address)
+
+  making_keeps_others(before.ledger, before.memory, after.memory, address, :request(index))
+  prove added_object(before, after, index, address)
+  prove after.has_safe_pointers()
+  prove after.has_sound_requests()
+}
