@@ -4,20 +4,20 @@
 
 pub module
 
-part rules, proofs/request_heaps, proofs/collection, proofs/allocation
+part rules, proofs/request_heaps, proofs/collection, proofs/allocation, proofs/pointers
 
 import ./bitmap { Bitmap }
 import ./gap_list { page_granules, page_of }
 import ./held { Held }
 import ./ledger {
   Ledger, Owner, count_after_sweep, count_moves, making_keeps_others, no_count, object_has_granules,
-  same_count, whole_objects_change, granule_has_object,
+  same_count, whole_objects_change, writing_keeps_others, granule_has_object,
 }
 import ./memory { Memory, granule_bytes, granules_for, only_changed }
 import ./reach { points_at, reaches, reaches_further, reaches_itself, stays_inside }
 import ./space {
   Area, Space, are_apart, bumping_grows, empty_area_is_held, cleared, only_marked,
-  other_area_is_kept, swept, sweeping_keeps_area, grew, stayed_within,
+  other_area_is_kept, published, swept, sweeping_keeps_area, grew, stayed_within, stopping_keeps,
 }
 
 // Requests take memory a page at a time.
@@ -96,6 +96,10 @@ pub data Stats {
 // slots. If a program has several heaps, give each its own id, and they'll refuse each other's
 // Requests and Refs.
 pub fn Heap.new(capacity: Capacity, shared_slots: Size = 1, id: u8 = 0) -> Heap fails Problem {
+  claim if succeeds {
+    result.is_valid() and result.has_only_shared_object(shared_slots)
+  }
+
   page_count = capacity.ceil_div(page_bytes)
   var heap = Heap {
     capacity: page_count * page_bytes,
@@ -106,8 +110,13 @@ pub fn Heap.new(capacity: Capacity, shared_slots: Size = 1, id: u8 = 0) -> Heap 
     ledger: proof_only(Ledger.empty(page_count * page_granules)),
   }
 
+  proof empty_is_sound(heap)
+  slot_count = u32.of(shared_slots) else fail Problem.too_large
   setup = heap.begin()
-  heap.publish(setup, heap.allocate(setup, slots: shared_slots).address)
+  address = heap.find_gap(setup, granules_for(slot_count, 0)) else fail Problem.too_large
+  if address != shared_address { panic("an empty heap's first gap is at its start") }
+  _ = heap.make_object(setup, address, slot_count, data_size: 0)
+  heap.publish(setup, address)
   _ = heap.end(setup)
   heap
 }
@@ -349,6 +358,12 @@ pub inline fn Heap.load(edit self, request: Request, object: Ref, slot: Int) -> 
     @may_use(request, found) and @matches_header(found)
   }
 
+  claim identical(self, Heap { ..old self, workspaces: @workspaces, scratch: @scratch })
+  claim if fails { identical(self, old self) }
+  claim if succeeds and (old self).is_valid() and (old self).is_genuine(object) {
+    @is_valid() and loaded(request, object.address, slot, result?.address, old self, self)
+  }
+
   @check_slot(request, object, slot)
   address = try @memory.target(object.address, slot)
 
@@ -356,6 +371,11 @@ pub inline fn Heap.load(edit self, request: Request, object: Ref, slot: Int) -> 
   // was stored there by this request, so if it's public, it's held already.
   if @space.is_public(object.address) {
     @workspaces[request.index].held.add(address, edit @scratch)
+  }
+
+  proof if (old self).is_valid() and (old self).is_genuine(object) {
+    public_agrees(old self)
+    loading_is_sound(old self, self, request.index, object.address, address)
   }
 
   @ref_to(request, address)
@@ -371,45 +391,145 @@ pub inline fn Heap.store(edit self, request: Request, object: Ref, slot: Int, va
     true
   }
 
+  spec is_fair = (old self).is_valid()
+    and (old self).is_genuine(object)
+    and if value is some(target) { (old self).is_genuine(target) } else { true }
+
   claim succeeds == ((old self).may_use_slot(request, object, slot) and may_use_value)
   claim if fails { identical(self, old self) }
+  claim if succeeds and is_fair {
+    spec root: u32? = if (old self).has_public(object.address) { value?.address } else { none }
+    @is_valid()
+      and stored(object.address, slot, value?.address, old self, self)
+      and published_from(request.index, root, old self, self)
+  }
 
   @check_slot(request, object, slot)
+  proof if is_fair { public_agrees(self) }
   if value is some(target) {
     check_owner(request, target)
     if @space.is_public(object.address) { @publish(request, target.address) }
   }
 
+  spec before = self
   @memory.set_target(object.address, slot, value?.address)
+  proof if is_fair {
+    storing_is_sound(before, self, request.index, object.address, slot, value?.address)
+  }
 }
 
 // Makes an object public, and all that it reaches. A public object only leads to other public ones,
 // so the search stops at each of those.
 fn Heap.publish(edit self, request: Request, address: u32) {
-  if @space.is_public(address) { return }
+  proved require @is_open(request)
+  spec is_fair = (old self).is_sound() and (old self).may_see(request.index, address)
+  claim identical(@memory, old @memory) and @is_open(request)
+  claim if is_fair {
+    @is_sound() and published_from(request.index, address, old self, self) and @has_public(address)
+  }
+
+  proof if is_fair {
+    public_agrees(self)
+    reaches_itself(@memory, address)
+  }
+
+  if @space.is_public(address) {
+    proof if is_fair { public_reaches_public(self, address) }
+    return
+  }
+
   was_due = @is_collection_due()
-  edit area = @workspaces[request.index].area
-  @space.make_public(edit area, address, @memory.granules(address))
 
   // The request has to hold what it publishes, so the end of that list is the queue to scan.
-  edit held = @workspaces[request.index].held
-  var next = held.addresses.size
-  held.add_new(address)
-  while next < held.addresses.size {
-    object = held.addresses[next]
-    next += 1
+  var next = @workspaces[request.index].held.addresses.size
+  proof if is_fair { publishing_starts(self, request.index, address) }
+  @make_public(request, address)
+  proof if is_fair {
+    publishing_goes_on(old self, old self, self, request.index, address, address, next)
+  }
+
+  while @workspaces[request.index].held.addresses.get(next) is some(object) {
+    invariant identical(@memory, old @memory) and @is_open(request)
+    invariant if is_fair {
+      is_publishing(old self, self, request.index, address, next) and @has_public(address)
+    }
+
+    proof if is_fair {
+      queued_is_published(old self, self, request.index, address, next)
+    }
+
     for slot in 0..@memory.slot_count(object) {
+      invariant identical(@memory, old @memory) and @is_open(request)
+      invariant @workspaces[request.index].held.addresses.get(next) == object
+      invariant if is_fair {
+        is_publishing(old self, self, request.index, address, next)
+          and @has_public(address)
+          and @has_public_targets(object, slot)
+      }
+
+      spec before = self
+      proof if is_fair {
+        target_is_reached(old self, self, request.index, address, next, slot)
+      }
+
       if @memory.target(object, slot) is some(target) and not @space.is_public(target) {
-        @space.make_public(edit area, target, @memory.granules(target))
-        held.add_new(target)
+        @make_public(request, target)
+        proof if is_fair {
+          publishing_goes_on(old self, before, self, request.index, address, target, next)
+        }
       }
     }
+
+    proof if is_fair {
+      object_is_scanned(old self, self, request.index, address, next)
+    }
+
+    next += 1
+  }
+
+  proof if is_fair {
+    publishing_ends(old self, self, request.index, address, next)
   }
 
   // The next request to need a new gap has to ask for one, so that it runs the collection.
-  if @is_collection_due() and not was_due {
-    for edit workspace in @workspaces { workspace.area.filling.stop_after_current() }
+  if @is_collection_due() and not was_due { @stop_fillings() }
+}
+
+inline fn Heap.make_public(edit self, request: Request, address: u32) {
+  proved require @is_open(request)
+  claim made_public(old self, self, request.index, address)
+
+  spec is_fair = @can_publish(request.index, address)
+  proof if is_fair {
+    area_agrees(self, request.index)
+    object_has_granules(@ledger, @memory, address)
   }
+
+  size = @memory.granules(address)
+  @space.make_public(edit @workspaces[request.index].area, address, size)
+  @workspaces[request.index].held.add_new(address)
+  @ledger = proof_only(@ledger.with_object(address, size, :everyone))
+  proof if is_fair { making_public_agrees(old self, self, request.index, address) }
+}
+
+fn Heap.stop_fillings(edit self) {
+  claim only_areas_changed(old self, self)
+  claim if (old self).is_sound() { @is_sound() }
+
+  for index in 0..@workspaces.size {
+    invariant only_areas_changed(old self, self)
+    invariant if (old self).is_sound() { agree(@space, @workspaces, @ledger) }
+
+    spec before = self
+    proof if (old self).is_sound() { area_agrees(self, index) }
+    @workspaces[index].area.filling.stop_after_current()
+    proof if (old self).is_sound() {
+      stopping_keeps(@space, before.workspaces[index].area, @workspaces[index].area)
+      same_objects_agree(before, self, index)
+    }
+  }
+
+  proof if (old self).is_sound() { areas_keep_it_sound(old self, self) }
 }
 
 pub fn Heap.is_public(self, request: Request, object: Ref) -> Bool fails Problem {
@@ -487,7 +607,7 @@ fn Heap.record_all(edit self) {
     spec before = self
     proof if (old self).is_sound() { area_agrees(self, index) }
     @space.record(edit @workspaces[index].area)
-    proof if (old self).is_sound() { recording_agrees(before, self, index) }
+    proof if (old self).is_sound() { same_objects_agree(before, self, index) }
   }
 
   proof if (old self).is_sound() { areas_keep_it_sound(old self, self) }

@@ -232,3 +232,84 @@ spec fn is_unchanged(address: u32, before: Heap, after: Heap) -> Bool {
     and after.ledger.owner(address) == before.ledger.owner(address)
     and after.memory.object(address) == before.memory.object(address)
 }
+
+// Whether this heap gave out a Ref, as far as that matters: while its request is open, it's to an
+// object that the request may see, and has that object's sizes.
+spec fn Heap.is_genuine(self, object: Ref) -> Bool {
+  0 < object.serial <= @last_serial and every index, workspace in @workspaces {
+    if workspace.serial == object.serial {
+      @may_see(index, object.address) and @matches_header(object)
+    }
+  }
+}
+
+// Whether a load found what the slot has, which the request may see, and holds nothing else anew.
+spec fn loaded(
+  request: Request,
+  object: u32,
+  slot: Int,
+  found: u32?,
+  before: Heap,
+  after: Heap,
+) -> Bool {
+  before.memory.object(object).slots.get(slot) is some(target)
+    and found == target
+    and (if found is some(address) { after.may_see(request.index, address) } else { true })
+    and same_serials(before, after)
+    and every index in 0..before.workspaces.size {
+      every address: u32 {
+        after.is_held(index, address)
+          == (before.is_held(index, address)
+            or (index == request.index and before.has_public(object) and found == address))
+      }
+    }
+}
+
+// Whether one slot now has this value, and no other slot or byte of any object has changed.
+spec fn stored(object: u32, slot: Int, value: u32?, before: Heap, after: Heap) -> Bool {
+  was = before.memory.object(object)
+  0 <= slot < was.slots.size
+    and after.memory.object(object).slots == was.slots.with_item_at(slot, value)
+    and after.memory.object(object).data == was.data
+    and every other: u32 {
+      if before.ledger.has_object(other) and other != object {
+        after.memory.object(other) == before.memory.object(other)
+      }
+    }
+}
+
+// Whether exactly the private objects that `root` reaches have become public, in place. They were
+// all this request's, and it now holds them.
+spec fn published_from(index: Int, root: u32?, before: Heap, after: Heap) -> Bool {
+  same_serials(before, after) and every address: u32 {
+    is_new = root is some(value)
+      and reaches(before.memory, value, address)
+      and not before.has_public(address)
+    (if is_new {
+      before.has_private(index, address) and after.has_public(address)
+    } else {
+      after.ledger.has_object(address) == before.ledger.has_object(address)
+        and (after.ledger.owner(address) == before.ledger.owner(address)
+          or not before.ledger.has_object(address))
+    })
+      and every other in 0..before.workspaces.size {
+        after.is_held(other, address)
+          == (before.is_held(other, address) or (is_new and other == index))
+      }
+  }
+}
+
+spec fn same_serials(before: Heap, after: Heap) -> Bool {
+  after.last_serial == before.last_serial
+    and after.workspaces.size == before.workspaces.size
+    and every index, workspace in before.workspaces {
+      after.workspaces[index].serial == workspace.serial
+    }
+}
+
+// Whether a heap has no open request, and no object but a blank shared one.
+spec fn Heap.has_only_shared_object(self, slots: Int) -> Bool {
+  @memory.object(shared_address).is_blank(slots, 0)
+    and (every address: u32 { @ledger.has_object(address) == (address == shared_address) })
+    and every workspace in @workspaces { workspace.serial == 0 }
+}

@@ -4,7 +4,7 @@ spec fn Heap.is_recorded(self, count: Int) -> Bool {
   every index, workspace in @workspaces { index >= count or workspace.area.is_recorded() }
 }
 
-proof fn recording_agrees(before: Heap, after: Heap, index: Int) {
+proof fn same_objects_agree(before: Heap, after: Heap, index: Int) {
   require 0 <= index < before.workspaces.size,
     others_are_same(before.workspaces, after.workspaces, index)
 

@@ -176,3 +176,14 @@ proof fn areas_keep_it_sound(before: Heap, after: Heap) {
     agree(after.space, after.workspaces, after.ledger)
   claim after.is_sound()
 }
+
+proof fn empty_is_sound(heap: Heap) {
+  require heap.space.is_valid(), heap.space.public.is_clear(), heap.space.public_granules == 0
+  require every page: Int { not heap.space.is_owned(page) }
+  require heap.ledger.size() == heap.space.granule_count(),
+    every at: Int { heap.ledger.owner(at) is :nobody }
+  require heap.workspaces.is_empty(), heap.idle_workspaces.is_empty(), heap.scratch.is_clear()
+  claim heap.is_sound()
+
+  no_count(heap.ledger, :everyone)
+}

@@ -270,3 +270,8 @@ pub proof fn sweeping_keeps_area(before: Space, marked: Space, after: Space, are
   claim after.holds(area)
   claim every at: Int { after.is_private(area, at) == before.is_private(area, at) }
 }
+
+pub proof fn stopping_keeps(space: Space, was: Area, area: Area) {
+  require space.holds(was), area.differs_in_filling(was), only_stopped(was.filling, area.filling)
+  claim space.holds(area) and grew(space, was, space, area, 0, 0)
+}
