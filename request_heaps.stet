@@ -81,6 +81,11 @@ pub type Heap {
   survivors: Int = 0,
   ledger: ProofOnly<Ledger>,
 }
+  // `load` and `store` claim this too, of the Refs that the heap gave out. proved.stet has it for
+  // `data` and `serve`.
+  claim every pub method except [load, store, data, serve] {
+    if (old self).is_valid() { @is_valid() and keeps_handles(old self, self) }
+  }
 
 // The sizes are in bytes, include headers and padding, and add up to the heap's capacity.
 pub data Stats {
@@ -215,6 +220,7 @@ pub fn Heap.is_open(self, request: Request) -> Bool {
 pub fn Heap.shared_object(self, request: Request) -> Ref fails Problem {
   claim succeeds == @is_open(request)
   claim if succeeds { @may_use(request, result) and @matches_header(result) }
+  claim if succeeds and @is_valid() { result.address == shared_address and @is_genuine(result) }
 
   @check_open(request)
   @ref_to(request, shared_address)
@@ -233,6 +239,7 @@ pub inline fn Heap.allocate(edit self, request: Request, slots: Size = 0, bytes:
   claim if succeeds { @may_use(request, result) and @matches_header(result) }
   claim if succeeds { @memory.object(result.address).is_blank(slots, bytes) }
   claim same_requests(old self, self)
+  claim if succeeds and (old self).is_valid() { @is_genuine(result) }
 
   // The object is the request's own, and doesn't take the place of any that's still alive.
   claim if (old self).is_valid() {
@@ -364,6 +371,10 @@ pub inline fn Heap.load(edit self, request: Request, object: Ref, slot: Int) -> 
     @is_valid() and loaded(request, object.address, slot, result?.address, old self, self)
   }
 
+  claim if succeeds and (old self).is_valid() and (old self).is_genuine(object) {
+    keeps_handles(old self, self) and if result is some(found) { @is_genuine(found) } else { true }
+  }
+
   @check_slot(request, object, slot)
   address = try @memory.target(object.address, slot)
 
@@ -403,6 +414,8 @@ pub inline fn Heap.store(edit self, request: Request, object: Ref, slot: Int, va
       and stored(object.address, slot, value?.address, old self, self)
       and published_from(request.index, root, old self, self)
   }
+
+  claim if succeeds and is_fair { keeps_handles(old self, self) }
 
   @check_slot(request, object, slot)
   proof if is_fair { public_agrees(self) }
@@ -534,7 +547,11 @@ fn Heap.stop_fillings(edit self) {
 
 pub fn Heap.is_public(self, request: Request, object: Ref) -> Bool fails Problem {
   claim succeeds == @may_use(request, object)
+  claim if succeeds and @is_valid() and @is_genuine(object) {
+    if result { @has_public(object.address) } else { @has_private(request.index, object.address) }
+  }
 
+  proof if @is_valid() { public_agrees(self) }
   @check_ref(request, object)
   @space.is_public(object.address)
 }
@@ -547,6 +564,7 @@ pub inline fn Heap.data(self, request: Request, object: Ref) -> edit [u8] fails 
 
 pub fn Heap.slot_count(self, request: Request, object: Ref) -> Int fails Problem {
   claim succeeds == @may_use(request, object)
+  claim if succeeds and @is_genuine(object) { result == @memory.object(object.address).slots.size }
 
   @check_ref(request, object)
   object.slot_count
@@ -671,6 +689,14 @@ inline fn Heap.mark(edit self, object: u32, edit pending: List<u32>) {
 
 // Takes time in proportion to the most requests that have been open at once.
 pub fn Heap.stats(self) -> Stats {
+  claim if @is_valid() {
+    result.public_bytes == @ledger.count(:everyone) * granule_bytes
+      and result.private_bytes
+        == range_list(0, @workspaces.size).sum(index => @ledger.count(:request(index)))
+          * granule_bytes
+  }
+
+  proof if @is_valid() { counts_agree(self, @workspaces.size) }
   private_granules = @workspaces.sum(workspace => workspace.area.private_granules())
   private_bytes = private_granules * granule_bytes
   public_bytes = @space.public_granules * granule_bytes

@@ -313,3 +313,20 @@ spec fn Heap.has_only_shared_object(self, slots: Int) -> Bool {
     and (every address: u32 { @ledger.has_object(address) == (address == shared_address) })
     and every workspace in @workspaces { workspace.serial == 0 }
 }
+
+// Whether every Ref that the heap gave out is still good for as long as its request is open, and
+// no request that has ended is open again.
+spec fn keeps_handles(before: Heap, after: Heap) -> Bool {
+  (every object: Ref {
+    if before.is_genuine(object) { after.is_genuine(object) }
+  })
+    and every request: Request {
+      if before.has_ended(request) { after.has_ended(request) }
+    }
+}
+
+spec fn Heap.has_ended(self, request: Request) -> Bool {
+  request.serial <= @last_serial
+    and not (request.index < @workspaces.size
+      and @workspaces[request.index].serial == request.serial)
+}

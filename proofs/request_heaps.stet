@@ -187,3 +187,17 @@ proof fn empty_is_sound(heap: Heap) {
 
   no_count(heap.ledger, :everyone)
 }
+
+proof fn counts_agree(heap: Heap, end: Int) {
+  require agree(heap.space, heap.workspaces, heap.ledger), 0 <= end <= heap.workspaces.size
+  decreases end
+  claim heap.ledger.count(:everyone) == heap.space.public_granules
+  claim heap.workspaces[..end].sum(workspace => workspace.area.private_count())
+    == range_list(0, end).sum(index => heap.ledger.count(:request(index)))
+
+  public_agrees(heap)
+  if end > 0 {
+    counts_agree(heap, end - 1)
+    area_agrees(heap, end - 1)
+  }
+}
