@@ -11,9 +11,9 @@ import ./gap_list { page_granules, page_of }
 import ./held { Held }
 import ./ledger {
   Ledger, Owner, count_after_sweep, count_moves, making_keeps_others, no_count, object_has_granules,
-  same_count, whole_objects_change, writing_keeps_others, granule_has_object,
+  objects_are_apart, same_count, whole_objects_change, writing_keeps_others, granule_has_object,
 }
-import ./memory { Memory, granule_bytes, granules_for, only_changed }
+import ./memory { Memory, data_is_read, data_written, granule_bytes, granules_for, only_changed }
 import ./reach { points_at, reaches, reaches_further, reaches_itself, stays_inside }
 import ./space {
   Area, Space, are_apart, bumping_grows, empty_area_is_held, cleared, only_marked,

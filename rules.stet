@@ -103,13 +103,13 @@ spec fn Heap.is_root(self, address: u32) -> Bool {
 }
 
 // A public object has died if no root reaches it.
-spec fn Heap.is_live(self, address: u32) -> Bool {
+internal spec fn Heap.is_live(self, address: u32) -> Bool {
   opaque
   any root: u32 { @is_root(root) and reaches(@memory, root, address) }
 }
 
 // What's true of a heap between calls.
-spec fn Heap.is_valid(self) -> Bool { @is_sound() and @has_public(shared_address) }
+internal spec fn Heap.is_valid(self) -> Bool { @is_sound() and @has_public(shared_address) }
 
 // All of that but the shared object, which a new heap doesn't have at first.
 spec fn Heap.is_sound(self) -> Bool {
@@ -120,11 +120,11 @@ spec fn Heap.is_sound(self) -> Bool {
     and @scratch.is_clear()
 }
 
-spec fn Heap.has_public(self, address: u32) -> Bool {
+internal spec fn Heap.has_public(self, address: u32) -> Bool {
   @ledger.has_object(address) and @ledger.owner(address) is :everyone
 }
 
-spec fn Heap.has_private(self, index: Int, address: u32) -> Bool {
+internal spec fn Heap.has_private(self, index: Int, address: u32) -> Bool {
   @ledger.has_object(address) and @ledger.owner(address) == :request(index)
 }
 
@@ -133,7 +133,7 @@ spec fn Heap.is_held(self, index: Int, address: u32) -> Bool {
 }
 
 // Whether an object is one of a request's own, or is a public one that the request keeps alive.
-spec fn Heap.may_see(self, index: Int, address: u32) -> Bool {
+internal spec fn Heap.may_see(self, index: Int, address: u32) -> Bool {
   @has_private(index, address)
     or (@has_public(address) and (address == shared_address or @is_held(index, address)))
 }
@@ -235,7 +235,7 @@ spec fn is_unchanged(address: u32, before: Heap, after: Heap) -> Bool {
 
 // Whether this heap gave out a Ref, as far as that matters: while its request is open, it's to an
 // object that the request may see, and has that object's sizes.
-spec fn Heap.is_genuine(self, object: Ref) -> Bool {
+internal spec fn Heap.is_genuine(self, object: Ref) -> Bool {
   0 < object.serial <= @last_serial and every index, workspace in @workspaces {
     if workspace.serial == object.serial {
       @may_see(index, object.address) and @matches_header(object)
@@ -316,7 +316,7 @@ spec fn Heap.has_only_shared_object(self, slots: Int) -> Bool {
 
 // Whether every Ref that the heap gave out is still good for as long as its request is open, and
 // no request that has ended is open again.
-spec fn keeps_handles(before: Heap, after: Heap) -> Bool {
+internal spec fn keeps_handles(before: Heap, after: Heap) -> Bool {
   (every object: Ref {
     if before.is_genuine(object) { after.is_genuine(object) }
   })
@@ -325,8 +325,34 @@ spec fn keeps_handles(before: Heap, after: Heap) -> Bool {
     }
 }
 
-spec fn Heap.has_ended(self, request: Request) -> Bool {
+internal spec fn Heap.has_ended(self, request: Request) -> Bool {
   request.serial <= @last_serial
     and not (request.index < @workspaces.size
       and @workspaces[request.index].serial == request.serial)
+}
+
+// What proved.stet needs to know of a heap's insides.
+
+internal spec fn Heap.has_begun(self, request: Request) -> Bool { request.serial <= @last_serial }
+
+internal spec fn Heap.data_of(self, object: Ref) -> [u8] { @memory.object(object.address).data }
+
+internal spec fn Heap.points_at(self, from: u32, to: u32) -> Bool { points_at(@memory, from, to) }
+
+internal spec fn Heap.reaches(self, from: u32, to: u32) -> Bool { reaches(@memory, from, to) }
+
+internal spec fn Heap.has_object(self, address: u32) -> Bool { @ledger.has_object(address) }
+
+// Where an object ends, in granules.
+internal spec fn Heap.end_of(self, address: u32) -> Int { address + @memory.object(address).size() }
+
+// Whether nothing has changed but one object's data.
+internal spec fn only_data_changed(object: Ref, before: Heap, after: Heap) -> Bool {
+  identical(after, Heap { ..before, memory: after.memory })
+    and after.memory.object(object.address).slots == before.memory.object(object.address).slots
+    and every other: u32 {
+      if before.ledger.has_object(other) and other != object.address {
+        is_unchanged(other, before, after)
+      }
+    }
 }

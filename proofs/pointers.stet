@@ -319,3 +319,76 @@ proof fn became_public(before: Heap, after: Heap, index: Int, root: u32) {
 
   public_reaches_public(after, root)
 }
+
+internal proof fn data_is_lent(heap: Heap, object: Ref) {
+  claim heap.shows_data(object)
+
+  data_is_read(heap.memory, object.address)
+}
+
+internal spec fn Heap.shows_data(self, object: Ref) -> Bool { @memory.shows_data(object.address) }
+
+internal spec fn Heap.has_written(
+  self,
+  after: Heap,
+  request: Request,
+  object: Ref,
+  data: [u8],
+) -> Bool {
+  @may_use(request, object)
+    and identical(after, Heap { ..self, memory: after.memory })
+    and @memory.has_written(after.memory, object.address, data)
+}
+
+internal proof fn writing_is_sound(
+  before: Heap,
+  after: Heap,
+  request: Request,
+  object: Ref,
+  data: [u8],
+) {
+  require before.is_valid(),
+    before.is_genuine(object),
+    before.has_written(after, request, object, data)
+  claim after.is_valid() and keeps_handles(before, after)
+  claim after.data_of(object) == data and only_data_changed(object, before, after)
+
+  prove before.may_see(request.index, object.address)
+
+  data_written(before.memory, after.memory, object.address, data)
+  writing_keeps_others(before.ledger, before.memory, after.memory, object.address)
+  prove after.has_safe_pointers()
+}
+
+internal proof fn objects_are_separate(heap: Heap, first: u32, second: u32) {
+  require heap.is_valid(), heap.has_object(first), heap.has_object(second)
+  claim first == second or heap.end_of(first) <= second or heap.end_of(second) <= first
+
+  objects_are_apart(heap.ledger, heap.memory, first, second)
+}
+
+internal proof fn reached_is_safe(heap: Heap, index: Int, from: u32, to: u32) {
+  require heap.is_valid(), heap.may_see(index, from), heap.reaches(from, to)
+  claim heap.has_private(index, to) or (heap.has_public(to) and heap.is_live(to))
+
+  prove every address: u32 {
+    if heap.may_see(index, address) and heap.has_public(address) { heap.is_live(address) }
+  } by {
+    root_is_live(heap, address)
+  }
+
+  prove every a: u32 {
+    every b: u32 {
+      if heap.is_live(a) and points_at(heap.memory, a, b) { heap.is_live(b) }
+    }
+  } by {
+    target_is_live(heap, a, b)
+  }
+
+  stays_inside(
+    heap.memory,
+    from,
+    address => heap.has_private(index, address)
+      or (heap.has_public(address) and heap.is_live(address)),
+  )
+}
