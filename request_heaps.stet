@@ -105,6 +105,8 @@ pub fn Heap.new(capacity: Capacity, shared_slots: Size = 1, id: u8 = 0) -> Heap 
     result.is_valid() and result.has_only_shared_object(shared_slots)
   }
 
+  claim if succeeds { result.capacity == capacity.round_up(page_bytes) }
+
   page_count = capacity.ceil_div(page_bytes)
   var heap = Heap {
     capacity: page_count * page_bytes,
@@ -236,6 +238,10 @@ inline fn Heap.ref_to(self, request: Request, address: u32) -> Ref {
 pub inline fn Heap.allocate(edit self, request: Request, slots: Size = 0, bytes: Size = 0) -> Ref
     fails Problem {
   claim (fails :request_ended) == (not (old self).is_open(request))
+  claim if (old self).is_valid() and (old self).is_open(request) {
+    (fails :too_large) == (max(slots, bytes) >= 1 << 32 or 8 + 4 * slots + bytes > old @capacity)
+  }
+
   claim if succeeds { @may_use(request, result) and @matches_header(result) }
   claim if succeeds { @memory.object(result.address).is_blank(slots, bytes) }
   claim same_requests(old self, self)
@@ -304,9 +310,11 @@ inline fn Heap.find_gap(edit self, request: Request, size: Size) -> u32? {
 fn Heap.allocate_in_new_gap(edit self, request: Request, size: Size) -> u32 fails Problem {
   proved require @is_open(request) and size > 0
   claim never fails :request_ended
+  claim (fails :too_large) == (size * granule_bytes > old @capacity) and @capacity == old @capacity
   claim identical(@memory, old @memory) and same_requests(old self, self)
   claim if (old self).is_valid() {
     @has_public(shared_address)
+      and @ledger.size() == old @ledger.size()
       and only_made(none, old self, self)
       and if succeeds { @has_reserved(request.index, result, size) } else { @is_sound() }
   }
@@ -436,7 +444,8 @@ pub inline fn Heap.store(edit self, request: Request, object: Ref, slot: Int, va
 fn Heap.publish(edit self, request: Request, address: u32) {
   proved require @is_open(request)
   spec is_fair = (old self).is_sound() and (old self).may_see(request.index, address)
-  claim identical(@memory, old @memory) and @is_open(request)
+  claim identical(@memory, old @memory) and @is_open(request) and @capacity == old @capacity
+  claim if is_fair { @ledger.size() == old @ledger.size() }
   claim if is_fair {
     @is_sound() and published_from(request.index, address, old self, self) and @has_public(address)
   }
@@ -575,6 +584,7 @@ pub fn Heap.slot_count(self, request: Request, object: Ref) -> Int fails Problem
 // object, since a request holds every public object that its private ones point at.
 pub fn Heap.collect(edit self) -> Int {
   claim identical(@memory, old @memory) and same_requests(old self, self)
+  claim @capacity == old @capacity
   claim if (old self).is_valid() { @is_valid() and freed_the_dead(old self, self, result) }
 
   // Each request keeps its pages and its count of private bytes, and those bytes stay in use.

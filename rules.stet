@@ -25,6 +25,8 @@ spec fn only_ended(request: Request, before: Heap, after: Heap) -> Bool {
     and identical(after.memory, before.memory)
     and identical(after.space.public, before.space.public)
     and after.last_serial == before.last_serial
+    and after.capacity == before.capacity
+    and after.ledger.size() == before.ledger.size()
     and after.workspaces.size == before.workspaces.size
     and every index, workspace in before.workspaces {
       index == request.index or identical(after.workspaces[index], workspace)
@@ -109,7 +111,9 @@ internal spec fn Heap.is_live(self, address: u32) -> Bool {
 }
 
 // What's true of a heap between calls.
-internal spec fn Heap.is_valid(self) -> Bool { @is_sound() and @has_public(shared_address) }
+internal spec fn Heap.is_valid(self) -> Bool {
+  @is_sound() and @has_public(shared_address) and @capacity == @ledger.size() * granule_bytes
+}
 
 // All of that but the shared object, which a new heap doesn't have at first.
 spec fn Heap.is_sound(self) -> Bool {

@@ -29,7 +29,7 @@ spec fn added_object(before: Heap, after: Heap, index: Int, made: u32) -> Bool {
 }
 
 // What an area gains was nobody's, since it wasn't public, the area's own or in another's page.
-proof fn gain_was_free(before: Heap, space: Space, area: Area, index: Int, start: u32, size: Int) {
+proof fn gain_was_free(before: Heap, space: Space, area: Area, index: Int, start: u32, size: Size) {
   require 0 <= index < before.workspaces.size, agree(before.space, before.workspaces, before.ledger)
 
   spec was = before.workspaces[index].area
@@ -48,7 +48,7 @@ proof fn gain_was_free(before: Heap, space: Space, area: Area, index: Int, start
   }
 }
 
-proof fn growing_reserves(before: Heap, after: Heap, index: Int, start: u32, size: Int) {
+proof fn growing_reserves(before: Heap, after: Heap, index: Int, start: u32, size: Size) {
   require before.is_sound(), is_active(before.workspaces, index), size > 0
   require only_areas_changed(before, after),
     others_are_same(before.workspaces, after.workspaces, index)

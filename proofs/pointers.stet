@@ -92,6 +92,7 @@ spec fn only_publishing(before: Heap, after: Heap, index: Int) -> Bool {
     workspaces: after.workspaces,
     ledger: after.ledger,
   })
+    and after.ledger.size() == before.ledger.size()
     and is_active(before.workspaces, index)
     and others_are_same(before.workspaces, after.workspaces, index)
     and after.workspaces[index].serial == before.workspaces[index].serial
@@ -268,6 +269,7 @@ proof fn publishing_ends(before: Heap, after: Heap, index: Int, root: u32, next:
   require 0 <= index < after.workspaces.size,
     after.workspaces[index].held.addresses.get(next) is none
   claim after.is_sound() and published_from(index, root, before, after)
+  claim after.ledger.size() == before.ledger.size()
 
   unfold is_publishing(before, after, index, root, next)
   prove every address: u32 {
