@@ -107,6 +107,9 @@ pub fn Heap.new(capacity: Capacity, shared_slots: Size = 1, id: u8 = 0) -> Heap 
 
   claim if succeeds { result.capacity == capacity.round_up(page_bytes) }
 
+  // Each id has 2^56 serial numbers to itself.
+  claim if succeeds { result.last_serial == (Int(id) << 56) + 1 }
+
   page_count = capacity.ceil_div(page_bytes)
   var heap = Heap {
     capacity: page_count * page_bytes,

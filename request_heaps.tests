@@ -82,6 +82,16 @@ test "heaps with different ids refuse each other's requests and references" {
   expect second.data(other, object) fails :foreign_ref
 }
 
+test "a busy heap doesn't catch up with the requests of one that has the next id" {
+  var first = Heap.new(page_bytes, id: 1), second = Heap.new(page_bytes, id: 2)
+  other = second.begin()
+  for _ in 0..5000 {
+    request = first.begin()
+    expect not first.is_open(other) and not second.is_open(request)
+    _ = first.end(request)
+  }
+}
+
 test "a new object shows nothing of what was there before" {
   var heap = Heap.new(2 * page_bytes)
   earlier = heap.begin()
@@ -253,6 +263,22 @@ test "a heap collects by itself, and rarely" {
   expect heap.stats().public_bytes <= heap.capacity / 8
 }
 
+test "the next collection is due when the public bytes are twice what the last one left" {
+  var heap = Heap.new(16 * page_bytes)
+  request = heap.begin()
+  heap.share(request, heap.allocate(request, bytes: 4 * page_bytes))
+  _ = heap.collect()
+  survivors = heap.stats().public_bytes
+
+  shortfall = each(0, 8)
+  heap.share(request, heap.allocate(request, bytes: survivors - shortfall - 8))
+  expect heap.stats().public_bytes == 2 * survivors - shortfall
+  _ = heap.end(request)
+  expect heap.stats().collections == 1
+  _ = heap.allocate(heap.begin())
+  expect heap.stats().collections == if shortfall == 0 { 2 } else { 1 }
+}
+
 test "requests that publish nothing cause no collection" {
   var heap = Heap.new(2 * page_bytes)
   for _ in 0..100 {
@@ -294,6 +320,18 @@ test "a handler may end its own request" {
   var heap = Heap.new(page_bytes)
   expect heap.serve((edit inner, request) => inner.abort(request)) == 0
   expect heap.stats().open_requests == 0 and heap.stats().aborted_requests == 1
+}
+
+test "a handler that ends its request and then fails doesn't abort the one that took its place" {
+  var heap = Heap.new(page_bytes), next: Request? = none
+  expect heap.serve((edit inner, request) => {
+    _ = inner.end(request)
+    next = inner.begin()
+    if not inner.is_open(request) { fail Rejected {} }
+  }) fails Rejected {}
+
+  expect next is some(request) and heap.is_open(request)
+  expect heap.stats().open_requests == 1 and heap.stats().aborted_requests == 0
 }
 
 test "a collection that's due runs as soon as any request needs a new gap" {

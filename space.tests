@@ -140,6 +140,7 @@ fn Trial.publish(edit self, who: Int) {
 fn Trial.release(edit self, who: Int) {
   expect @areas[who].private_granules() == @private_objects[who].sum(object => object.size)
   @space.release(edit @areas[who])
+  expect @areas[who] == Area.new()
   for object in @private_objects[who].take() { @set(object, :free) }
   for edit owner in @owners {
     if owner == who { owner = none }
