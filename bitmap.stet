@@ -28,7 +28,6 @@ pub fn Bitmap.set_range(edit self, start: Int, end: Int) {
   claim every at: Int { @is_set(at) == ((old self).is_set(at) or start <= at < end) }
 
   each_word(start, end, (index, mask) => {
-    invariant @words.size == old @words.size
     invariant every at: Int {
       @is_set(at) == ((old self).is_set(at) or start <= at < min(index * 64, end))
     }
@@ -46,7 +45,6 @@ pub fn Bitmap.clear_range(edit self, start: Int, end: Int) {
   }
 
   each_word(start, end, (index, mask) => {
-    invariant @words.size == old @words.size
     invariant every at: Int {
       @is_set(at) == ((old self).is_set(at) and not start <= at < min(index * 64, end))
     }
@@ -70,7 +68,6 @@ pub fn Bitmap.find_gap(self, start: Int, end: Int, size: Int) -> Gap? {
   var gap_start = start, before = ~bits_from(start & 63)
   for index in (start >> 6)..=((end - 1) >> 6) {
     invariant start <= gap_start <= max(start, index * 64) and @is_gap(gap_start, index * 64)
-    invariant before == if index == start >> 6 { ~bits_from(start & 63) } else { 0 }
 
     word = @words[index] | before
     proof gaps_in_word(@words, index, word, start)

@@ -62,8 +62,6 @@ pub fn Filling.bump_further(edit self, size: Size) -> u32? {
   claim if (old self).is_valid() and size > 0 { took(old self, self, result, size) }
 
   for gap in @current + 1..max_gaps {
-    invariant identical(self, old self)
-
     if @ends[gap] == 0 { break }
     if @bump_in(gap, size) is some(start) { return start }
   }
@@ -103,7 +101,6 @@ pub fn Filling.take_filled(edit self) -> Filled {
 
   claim every at: Int { @offers(at) == (old self).offers(at) }
 
-  proof if @is_valid() { no_size_is_empty(@filled) }
   filled = @filled
   @filled.starts = @filled.cursors
   filled
@@ -176,30 +173,4 @@ pub spec fn only_stopped(before: Filling, after: Filling) -> Bool {
     and every at: Int {
       if after.offers(at) { before.offers(at) }
     }
-}
-
-pub proof fn offers_are_ahead(filling: Filling) {
-  require filling.is_valid()
-  claim filling.frontier() <= filling.listed_to
-  claim every at: Int {
-    if filling.offers(at) { filling.frontier() <= at }
-  }
-}
-
-proof fn no_size_is_empty(filled: Filled) {
-  require every n in 0..max_gaps + 1 { filled.starts[n] <= filled.cursors[n] }
-  claim if filled.size() == 0 {
-    every at: Int { not filled.has(at) }
-  }
-
-  sums_in_order(filled.starts, filled.cursors)
-}
-
-proof fn sums_in_order(low: [Position], high: [Position]) {
-  require low.size == high.size, every n in 0..low.size { low[n] <= high[n] }
-  decreases low.size
-  claim every n in 0..low.size { high[n] - low[n] <= sum_of(high) - sum_of(low) }
-  claim sum_of(low) <= sum_of(high)
-
-  if low.size > 0 { sums_in_order(low[..low.size - 1], high[..low.size - 1]) }
 }

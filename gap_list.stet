@@ -2,7 +2,7 @@
 
 part proofs/gap_list
 
-import ./bitmap { bits_combine, bits_of_word, is_set_in }
+import ./bitmap { bits_of_word, is_set_in }
 
 pub const page_granules = 1024
 pub const page_words = page_granules / 64
@@ -36,8 +36,6 @@ pub simd fn GapList.of(words: [u64], from: Int, min_size: MinSize) -> GapList {
   edge_count = find_edges(fits, edit edges)
   var list = empty_gap_list
   for n in 0..min(edge_count / 2, max_gaps) {
-    invariant has_pairs(list, edges, n, min_size)
-
     list.starts[n] = edges[2 * n]
     list.ends[n] = edges[2 * n + 1] + Position(min_size - 1)
   }
@@ -62,16 +60,12 @@ inline fn fitting_starts(words: [u64], from: Int, min_size: MinSize) -> PageBits
   proof one_bit_fits(fits, words, from)
   var checked = 1
   while checked < min_size {
-    invariant 1 <= checked <= min_size and shows_fits(fits, words, from, checked)
+    // A bit is set just where `checked` clear bits start.
+    invariant shows_fits(fits, words, from, checked)
 
     step = min(checked, min_size - checked)
     spec before = fits
-    for k in 0..page_words {
-      invariant every j in 0..k { fits[j] == and_shifted(before[j], before[j + 1], step) }
-      invariant every j in k..page_words + 1 { fits[j] == before[j] }
-
-      fits[k] &= (fits[k] >> step) | (fits[k + 1] <<% (64 - step))
-    }
+    for k in 0..page_words { fits[k] &= (fits[k] >> step) | (fits[k + 1] <<% (64 - step)) }
 
     proof more_bits_fit(before, fits, words, from, checked, step)
     checked += step
@@ -87,7 +81,6 @@ inline fn find_edges(fits: PageBits, edit edges: [Position; 2 * (max_gaps + 1) +
   var edge_count = 0, carry: u64 = 0
   for k, word in fits {
     invariant lists_edges(fits, edges, edge_count) and edges_before(fits, k * 64) == edge_count
-    invariant carry == if k == 0 { 0 } else { fits[k - 1] >> 63 }
 
     var changes = word ^ ((word <<% 1) | carry)
     proof edges_of_word(fits, k, carry, changes)
@@ -97,9 +90,6 @@ inline fn find_edges(fits: PageBits, edit edges: [Position; 2 * (max_gaps + 1) +
     var at = edge_count
     edge_count += changes.count_ones()
     loop {
-      invariant at == edge_count - changes.count_ones()
-      invariant lists_edges(fits, edges, at) and is_rest_of_word(fits, k, changes, at)
-
       edit six = edges[at..at + 6]
       for n in 0..6 {
         spec listed = edge_count - changes.count_ones()
@@ -132,11 +122,7 @@ pub fn total_between(starts: Positions, ends: Positions) -> Int {
   claim result == sum_of(ends) - sum_of(starts)
 
   var total: i32 = 0
-  for n in 0..max_gaps + 1 {
-    invariant total == sum_of(ends[..n]) - sum_of(starts[..n])
-
-    total += i32(ends[n]) - i32(starts[n])
-  }
+  for n in 0..max_gaps + 1 { total += i32(ends[n]) - i32(starts[n]) }
 
   total
 }

@@ -34,7 +34,6 @@ fn Held.remove_repeats(edit self, edit seen: Bitmap) {
 
   var kept = 0
   for at in 0..@addresses.size {
-    invariant 0 <= kept <= at and @addresses.size == old @addresses.size
     invariant every later in at..@addresses.size { @addresses[later] == (old @addresses)[later] }
     invariant if (old seen).is_clear() {
       every bit: Int {

@@ -149,24 +149,6 @@ pub proof fn object_has_granules(ledger: Ledger, memory: Memory, address: u32) {
   claim ledger.has_all_of(address, memory.object(address).size())
 }
 
-pub proof fn granule_has_object(ledger: Ledger, memory: Memory, at: Int) {
-  require ledger.describes(memory), ledger.owner(at) is not :nobody
-
-  spec address = ledger.address(at)
-  claim ledger.has_object(address) and ledger.owner(address) == ledger.owner(at)
-  claim address <= at < address + memory.object(address).size()
-}
-
-pub proof fn objects_are_apart(ledger: Ledger, memory: Memory, first: u32, second: u32) {
-  require ledger.describes(memory), ledger.has_object(first), ledger.has_object(second)
-  claim first == second
-    or first + memory.object(first).size() <= second
-    or second + memory.object(second).size() <= first
-
-  object_has_granules(ledger, memory, first)
-  object_has_granules(ledger, memory, second)
-}
-
 // A write inside one object, which keeps its size, leaves all the others as they were.
 pub proof fn writing_keeps_others(ledger: Ledger, before: Memory, after: Memory, address: u32) {
   spec size = before.object(address).size()
@@ -182,7 +164,6 @@ pub proof fn writing_keeps_others(ledger: Ledger, before: Memory, after: Memory,
   prove every other: u32 {
     if ledger.has_object(other) and other != address { after.object(other) == before.object(other) }
   } by {
-    objects_are_apart(ledger, before, address, other)
     object_is_kept(before, after, address, size, other)
   }
 }
@@ -217,7 +198,6 @@ pub proof fn making_keeps_others(
   } by {
     object_has_granules(ledger, before, other)
     prove other + before.object(other).size() <= address or address + size <= other
-    object_is_kept(before, after, address, size, other)
   }
 }
 
@@ -238,32 +218,11 @@ pub proof fn same_count(before: Ledger, after: Ledger, owner: Owner) {
   require after.size() == before.size(),
     every at: Int { (after.owner(at) == owner) == (before.owner(at) == owner) }
   claim after.count(owner) == before.count(owner)
-
-  same_count_before(before, after, owner, before.size())
-}
-
-proof fn same_count_before(before: Ledger, after: Ledger, owner: Owner, end: Int) {
-  require every at: Int { (after.owner(at) == owner) == (before.owner(at) == owner) }
-  require after.size() == before.size()
-  decreases end
-  claim after.count_before(owner, end) == before.count_before(owner, end)
-
-  if end > 0 { same_count_before(before, after, owner, end - 1) }
 }
 
 pub proof fn no_count(ledger: Ledger, owner: Owner) {
   require every at: Int { ledger.owner(at) != owner }
   claim ledger.count(owner) == 0
-
-  no_count_before(ledger, owner, ledger.size())
-}
-
-proof fn no_count_before(ledger: Ledger, owner: Owner, end: Int) {
-  require every at: Int { ledger.owner(at) != owner }
-  decreases end
-  claim ledger.count_before(owner, end) == 0
-
-  if end > 0 { no_count_before(ledger, owner, end - 1) }
 }
 
 pub proof fn count_moves(ledger: Ledger, address: u32, size: Int, from: Owner, to: Owner) {
@@ -290,9 +249,4 @@ pub proof fn count_after_sweep(before: Ledger, after: Ledger, public: Bitmap, un
 
   claim after.count(:everyone)
     == before.count(:everyone) - count_both(public.words, unmarked.words, before.size())
-
-  prove every end in 0..before.size() + 1 {
-    after.count_before(:everyone, end)
-      == before.count_before(:everyone, end) - count_both(public.words, unmarked.words, end)
-  }
 }

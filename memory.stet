@@ -44,7 +44,6 @@ pub inline fn Memory.write_object(edit self, address: u32, slot_count: u32, data
   }
 
   write_blank(edit @bytes[start..start + size * granule_bytes], size, slot_count, data_size)
-  proof blank_bytes(self, address, slot_count, data_size)
 }
 
 inline fn write_blank(edit object: [u8], size: Int, slot_count: u32, data_size: u32) {
@@ -114,7 +113,6 @@ pub fn Memory.set_target(edit self, address: u32, slot: Int, target: u32?) {
   }
 
   @bytes.store_le32(slot_offset(address, slot), if target is some(to) { to + 1 } else { 0 })
-  proof if 0 <= slot < was.slots.size { slot_written(old self, self, address, slot, target) }
 }
 
 pub fn Memory.data(self, address: u32, slot_count: u32, data_size: u32) -> edit [u8] {

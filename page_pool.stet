@@ -91,11 +91,7 @@ pub fn PagePool.take_fitting(edit self, size: Int, public: Bitmap) -> Pages? {
 
   @update_index(public)
   run = try @index.find(size)
-  for page in run.start..run.end {
-    invariant gave_out(old self, self, run.start, page)
-
-    @mark_owned(page)
-  }
+  for page in run.start..run.end { @mark_owned(page) }
 
   run
 }

@@ -1,8 +1,8 @@
 // This file is only here for its proofs, and the package's users can't import it.
 
 import ./request_heaps {
-  Capacity, Heap, Problem, Ref, Request, data_is_lent, keeps_handles, objects_are_separate,
-  only_data_changed, reached_is_safe, writing_is_sound,
+  Capacity, Heap, Problem, Ref, Request, keeps_handles, only_data_changed, reached_is_safe,
+  writing_is_sound,
 }
 
 // `data` lends a place, so it can't have claims of its own. What it lends is the object's data.
@@ -10,7 +10,6 @@ pub fn read_data(heap: Heap, request: Request, object: Ref) -> List<u8> {
   claim succeeds == heap.may_use(request, object)
   claim if succeeds and heap.is_genuine(object) { result == heap.data_of(object) }
 
-  proof data_is_lent(heap, object)
   copy heap.data(request, object)
 }
 
@@ -76,6 +75,7 @@ pub fn make_any_calls(
 
   var heap = Heap.new(capacity, shared_slots, id), refs = List<Ref>()
   for call in calls {
+    // So each call is made as its claims ask.
     invariant is_fair(heap, refs)
 
     make_call(edit heap, edit refs, call) catch _ { continue }
@@ -125,6 +125,4 @@ pub proof fn requests_reach_only_what_is_theirs(heap: Heap, index: Int, from: u3
 pub proof fn objects_never_overlap(heap: Heap, first: u32, second: u32) {
   require heap.is_valid(), heap.has_object(first), heap.has_object(second), first != second
   claim heap.end_of(first) <= second or heap.end_of(second) <= first
-
-  objects_are_separate(heap, first, second)
 }

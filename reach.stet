@@ -30,8 +30,6 @@ proof fn reaches_by(memory: Memory, from: u32, to: u32, steps: Steps) {
 
 pub proof fn reaches_itself(memory: Memory, address: u32) {
   claim reaches(memory, address, address)
-
-  reaches_by(memory, address, address, Steps { count: 0 })
 }
 
 pub proof fn reaches_further(memory: Memory, from: u32, last: u32, to: u32) {

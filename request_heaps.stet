@@ -7,17 +7,17 @@ pub module
 part rules, proofs/request_heaps, proofs/collection, proofs/allocation, proofs/pointers
 
 import ./bitmap { Bitmap }
-import ./gap_list { page_granules, page_of }
+import ./gap_list { page_granules }
 import ./held { Held }
 import ./ledger {
   Ledger, Owner, count_after_sweep, count_moves, making_keeps_others, no_count, object_has_granules,
-  objects_are_apart, same_count, whole_objects_change, writing_keeps_others, granule_has_object,
+  same_count, whole_objects_change, writing_keeps_others,
 }
-import ./memory { Memory, data_is_read, data_written, granule_bytes, granules_for, only_changed }
+import ./memory { Memory, data_written, granule_bytes, granules_for, only_changed }
 import ./reach { points_at, reaches, reaches_further, reaches_itself, stays_inside }
 import ./space {
-  Area, Space, are_apart, bumping_grows, empty_area_is_held, cleared, only_marked,
-  other_area_is_kept, published, swept, sweeping_keeps_area, grew, stayed_within, stopping_keeps,
+  Area, Space, are_apart, bumping_grows, cleared, empty_area_is_held, grew, only_marked, published,
+  stayed_within, swept,
 }
 
 // Requests take memory a page at a time.
@@ -276,7 +276,6 @@ inline fn Heap.bump(edit self, request: Request, size: Size) -> u32? {
   proved require @is_open(request) and size > 0
   claim looked_for_room(old self, self, request.index, result, size)
 
-  proof if @is_sound() { area_agrees(self, request.index) }
   found = @workspaces[request.index].area.filling.bump(size)
   proof if (old self).is_sound() and found is some(start) {
     bumping_grows(
@@ -396,7 +395,6 @@ pub inline fn Heap.load(edit self, request: Request, object: Ref, slot: Int) -> 
   }
 
   proof if (old self).is_valid() and (old self).is_genuine(object) {
-    public_agrees(old self)
     loading_is_sound(old self, self, request.index, object.address, address)
   }
 
@@ -484,7 +482,6 @@ fn Heap.publish(edit self, request: Request, address: u32) {
     }
 
     for slot in 0..@memory.slot_count(object) {
-      invariant identical(@memory, old @memory) and @is_open(request)
       invariant @workspaces[request.index].held.addresses.get(next) == object
       invariant if is_fair {
         is_publishing(old self, self, request.index, address, next)
@@ -525,10 +522,6 @@ inline fn Heap.make_public(edit self, request: Request, address: u32) {
   claim made_public(old self, self, request.index, address)
 
   spec is_fair = @can_publish(request.index, address)
-  proof if is_fair {
-    area_agrees(self, request.index)
-    object_has_granules(@ledger, @memory, address)
-  }
 
   size = @memory.granules(address)
   @space.make_public(edit @workspaces[request.index].area, address, size)
@@ -542,19 +535,11 @@ fn Heap.stop_fillings(edit self) {
   claim if (old self).is_sound() { @is_sound() }
 
   for index in 0..@workspaces.size {
-    invariant only_areas_changed(old self, self)
-    invariant if (old self).is_sound() { agree(@space, @workspaces, @ledger) }
-
     spec before = self
     proof if (old self).is_sound() { area_agrees(self, index) }
     @workspaces[index].area.filling.stop_after_current()
-    proof if (old self).is_sound() {
-      stopping_keeps(@space, before.workspaces[index].area, @workspaces[index].area)
-      same_objects_agree(before, self, index)
-    }
+    proof if (old self).is_sound() { same_objects_agree(before, self, index) }
   }
-
-  proof if (old self).is_sound() { areas_keep_it_sound(old self, self) }
 }
 
 pub fn Heap.is_public(self, request: Request, object: Ref) -> Bool fails Problem {
@@ -630,7 +615,6 @@ fn Heap.record_all(edit self) {
   }
 
   for index in 0..@workspaces.size {
-    invariant only_areas_changed(old self, self)
     invariant if (old self).is_sound() {
       agree(@space, @workspaces, @ledger) and @is_recorded(index) and same_areas(old self, self)
     }
@@ -640,8 +624,6 @@ fn Heap.record_all(edit self) {
     @space.record(edit @workspaces[index].area)
     proof if (old self).is_sound() { same_objects_agree(before, self, index) }
   }
-
-  proof if (old self).is_sound() { areas_keep_it_sound(old self, self) }
 }
 
 // Marks these objects and all that they reach. Taking several from the stack at a time lets the
@@ -655,13 +637,11 @@ fn Heap.mark_all(edit self, take roots: List<u32>) {
   proof if was_ready { marking_starts(self, roots) }
   var pending = roots, batch = [u32(0); marking_batch]
   while not pending.is_empty() {
-    invariant identical(self, Heap { ..old self, space: @space })
+    // Only living objects are marked or pending, and the pending ones lead to all the others.
     invariant if was_ready { is_marking(old self, @space, pending, []) }
 
     count = min(pending.size, marking_batch)
     for n in 0..count {
-      invariant every k in 0..n { batch[k] == pending[pending.size - count + k] }
-
       batch[n] = pending[pending.size - count + n]
       @memory.prefetch_object(batch[n])
     }
@@ -669,7 +649,6 @@ fn Heap.mark_all(edit self, take roots: List<u32>) {
     proof if was_ready { batch_is_taken(old self, @space, pending, batch[..count]) }
     pending.truncate(pending.size - count)
     for n, object in batch[..count] {
-      invariant identical(self, Heap { ..old self, space: @space })
       invariant if was_ready { is_marking(old self, @space, pending, batch[n..count]) }
 
       spec space_before = @space
@@ -692,8 +671,6 @@ inline fn Heap.mark(edit self, object: u32, edit pending: List<u32>) {
   if @space.is_marked(object) { return }
   @space.mark(object, @memory.granules(object))
   for slot in 0..@memory.slot_count(object) {
-    invariant queued(@memory.object(object).slots[..slot], @space, old pending, pending)
-
     if @memory.target(object, slot) is some(target) and not @space.is_marked(target) {
       pending.push(target)
     }

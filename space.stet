@@ -6,11 +6,11 @@
 
 part proofs/space
 
-import ./bitmap { Bitmap, bits_combine, bits_of_word, count_both, is_set_in }
-import ./filling { Filled, Filling, offers_are_ahead, only_stopped, took }
+import ./bitmap { Bitmap, bits_of_word, count_both, is_set_in }
+import ./filling { Filled, Filling, took }
 import ./gap_index { Pages }
 import ./gap_list { GapList, page_granules, page_of, page_words }
-import ./page_pool { PagePool, are_gaps_of, gaps_of_page, gave_out, only_noted, min_listed_gap }
+import ./page_pool { PagePool, are_gaps_of, gaps_of_page, gave_out, min_listed_gap, only_noted }
 
 // An area that has filled this many pages records them, so that its list of them stays small.
 const max_unrecorded = 128
@@ -100,35 +100,11 @@ pub fn Space.allocate(edit self, edit area: Area, size: Size) -> u32? {
     }
   }
 
-  if area.filling.bump_further(size) is some(start) {
-    proof if was_valid { bumping_grows(self, old area, area, start, size) }
-    return start
-  }
-
+  if area.filling.bump_further(size) is some(start) { return start }
   area.set_filled_aside()
   proof if was_valid { setting_aside_keeps(self, old area, area) }
   if area.unrecorded.size >= max_unrecorded { @record(edit area) }
-  prove if was_valid {
-    @is_ready(area) and grew(old self, old area, self, area, 0, 0)
-  }
-
-  spec space_before = self
-  spec area_before = area
-  found = @allocate_elsewhere(edit area, size)
-  proof if was_valid {
-    growth_adds_up(
-      old self,
-      old area,
-      space_before,
-      area_before,
-      self,
-      area,
-      found else 0,
-      if found is none { 0 } else { size },
-    )
-  }
-
-  found
+  @allocate_elsewhere(edit area, size)
 }
 
 // Does the same for an area that has set aside all that it has filled.
@@ -154,23 +130,13 @@ inline fn Space.allocate_elsewhere(edit self, edit area: Area, size: Size) -> u3
     }
 
     found = area.filling.bump(size) else area.filling.bump_further(size)
-    proof if was_ready and found is some(start) {
-      bumping_grows(self, unfilled, area, start, size)
-      growth_adds_up(old self, old area, self, unfilled, self, area, start, size)
-    }
+    proof if was_ready and found is some(start) { bumping_grows(self, unfilled, area, start, size) }
 
     return found
   }
 
   start = try @search(edit area, size)
-  spec space_before = self
-  spec area_before = area
-  found = @allocate_at(edit area, start, size)
-  proof if was_ready {
-    growth_adds_up(old self, old area, space_before, area_before, self, area, start, size)
-  }
-
-  found
+  @allocate_at(edit area, start, size)
 }
 
 inline fn Space.search(edit self, edit area: Area, size: Size) -> Int? {
@@ -200,16 +166,7 @@ fn Space.allocate_at(edit self, edit area: Area, start: Int, size: Size) -> u32 
   min_size = min(size.ceil_div(2), min_listed_gap)
   gaps = GapList.of(@used.words.chunk(page, page_words), from, min_size)
   area.filling = Filling.new(page, gaps)
-  proof if (old self).has_room(old area, start, size) {
-    gaps_of_page(gaps, @used, page)
-    prove end <= area.filling.frontier()
-    offers_are_ahead(area.filling)
-    prove every at: Int {
-      if area.filling.offers(at) { page_of(at) == page and end <= at and not @used.is_set(at) }
-    }
-
-    placing_grows(old self, old area, self, area, start, size)
-  }
+  proof if (old self).has_room(old area, start, size) { gaps_of_page(gaps, @used, page) }
 
   u32(start)
 }
@@ -217,7 +174,6 @@ fn Space.allocate_at(edit self, edit area: Area, start: Int, size: Size) -> u32 
 fn Space.gap_ahead(self, area: Area, size: Int) -> Int? {
   claim if @is_ready(area) and result is some(start) { @has_room(area, start, size) }
 
-  proof if @is_ready(area) { offers_are_ahead(area.filling) }
   run = try area.runs.get(area.current_run)
   @used.find_gap(area.filling.listed_to, run.end * page_granules, size)?.start
 }
@@ -228,10 +184,7 @@ fn Space.gap_on_revisit(edit self, edit area: Area, size: Int) -> Int? {
   claim searched(old self, old area, self, area, result, size)
 
   @record(edit area)
-  spec recorded = area
   while area.runs.get(area.revisited) is some(run) {
-    invariant identical(area, Area { ..recorded, revisited: area.revisited })
-
     if @gap_in(run, size) is some(start) {
       area.current_run = area.revisited
       return start
@@ -257,10 +210,7 @@ fn Space.gap_passed_over(edit self, edit area: Area, size: Int) -> Int? {
   claim searched(old self, old area, self, area, result, size)
 
   @record(edit area)
-  spec recorded = area
   for step in 1..=area.runs.size {
-    invariant identical(area, recorded)
-
     at = (area.current_run + step) % area.runs.size
     if @gap_in(area.runs[at], size) is some(start) {
       area.current_run = at
@@ -291,8 +241,6 @@ pub fn Space.record(edit self, edit area: Area) {
 
   area.set_filled_aside()
   for done, filled in area.unrecorded {
-    invariant identical(self, Space { ..old self, used: @used })
-      and @used.words.size == old @used.words.size
     invariant every at: Int {
       @used.is_set(at) == (old @used.is_set(at) or any n in 0..done { area.unrecorded[n].has(at) })
     }
@@ -319,14 +267,6 @@ inline fn Space.record_filled(edit self, filled: Filled) {
 
   page_start = Int(filled.page_start)
   for n, start in filled.starts {
-    invariant @used.words.size == old @used.words.size
-    invariant every at: Int {
-      @used.is_set(at)
-        == (old @used.is_set(at) or any k in 0..n {
-          page_start + filled.starts[k] <= at < page_start + filled.cursors[k]
-        })
-    }
-
     @used.set_range(page_start + start, page_start + filled.cursors[n])
   }
 }
@@ -391,12 +331,6 @@ pub fn Space.release(edit self, edit area: Area) {
   }
 
   for done, run in area.runs {
-    invariant if area.has_recorded {
-      is_freed(area.runs[..done], @public.words, old @used.words, @used.words)
-    } else {
-      identical(@used, old @used)
-    }
-
     invariant gave_back(old @pool, @pool, @public, area.runs[..done])
 
     if area.has_recorded {
@@ -407,7 +341,6 @@ pub fn Space.release(edit self, edit area: Area) {
 
     spec pool_before = @pool
     for page in run.start..run.end {
-      invariant @pool.page_count() == pool_before.page_count()
       invariant if pool_before.is_up_to_date(@public) { @pool.is_up_to_date(@public) }
       invariant every other: Int {
         @pool.is_owned(other) == (pool_before.is_owned(other) and not run.start <= other < page)
@@ -445,9 +378,6 @@ pub fn Space.sweep(edit self) -> Int {
 
   var freed = 0
   for page in 0..@public.words.size / page_words {
-    invariant @public_granules == old @public_granules
-    invariant if (old self).has_sizes() { swept_up_to(old self, self, page * page_words, freed) }
-
     freed_before = freed
     for word in page * page_words..(page + 1) * page_words {
       invariant if (old self).has_sizes() { swept_up_to(old self, self, word, freed) }

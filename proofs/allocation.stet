@@ -40,12 +40,6 @@ proof fn gain_was_free(before: Heap, space: Space, area: Area, index: Int, start
 
   unfold agree(before.space, before.workspaces, before.ledger)
   prove space.is_private(area, start + size - 1)
-  prove every at in Int(start)..start + size { before.ledger.owner(at) is :nobody } by {
-    prove space.is_private(area, at)
-    if before.ledger.owner(at) is :request(other) {
-      prove before.space.is_private(before.workspaces[other].area, at)
-    }
-  }
 }
 
 proof fn growing_reserves(before: Heap, after: Heap, index: Int, start: u32, size: Size) {
@@ -61,10 +55,8 @@ proof fn growing_reserves(before: Heap, after: Heap, index: Int, start: u32, siz
   claim after.has_reserved(index, start, size)
 
   next = before.ledger.with_object(start, size, :request(index))
-  area_agrees(before, index)
   gain_was_free(before, after.space, area, index, start, size)
   count_moves(before.ledger, start, size, :nobody, :request(index))
-  same_count(before.ledger, next, :everyone)
   one_area_changes(before, after.space, after.workspaces, next, index)
 }
 
@@ -83,7 +75,5 @@ proof fn making_is_sound(before: Heap, after: Heap, index: Int, address: u32) {
   claim after.is_sound() and added_object(before, after, index, address)
 
   making_keeps_others(before.ledger, before.memory, after.memory, address, :request(index))
-  prove added_object(before, after, index, address)
   prove after.has_safe_pointers()
-  prove after.has_sound_requests()
 }

@@ -22,15 +22,6 @@ proof fn masked_word(before: [u64], after: [u64], index: Int, mask: u64, start: 
       is_set_in(after, at) == (is_set_in(before, at) and not from <= at < to)
     }
   }
-
-  bits_combine(before[index], mask)
-}
-
-pub proof fn bits_combine(a: u64, b: u64) {
-  claim every k in 0..64 { has_bit(a | b, k) == (has_bit(a, k) or has_bit(b, k)) }
-  claim every k in 0..64 { has_bit(a & b, k) == (has_bit(a, k) and has_bit(b, k)) }
-  claim every k in 0..64 { has_bit(a & ~b, k) == (has_bit(a, k) and not has_bit(b, k)) }
-  claim every k in 0..64 { has_bit(a ^ b, k) == (has_bit(a, k) != has_bit(b, k)) }
 }
 
 pub proof fn bits_of_word(words: [u64], index: Int) {
@@ -67,9 +58,5 @@ proof fn gaps_in_word(words: [u64], index: Int, word: u64, start: Int) {
 
   claim word == 0 or start <= index * 64 + 64 - word.leading_zeros()
 
-  bits_of_word(words, index)
   zeros_at_ends(word)
-  first = max(start - index * 64, 0)
-  prove every k in 0..64 { has_bit(word, k) == (has_bit(words[index], k) or k < first) }
-  prove has_bit(word, first - 1) or first == 0
 }

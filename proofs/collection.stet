@@ -17,32 +17,17 @@ proof fn same_objects_agree(before: Heap, after: Heap, index: Int) {
 
   claim agree(after.space, after.workspaces, before.ledger)
 
-  area_agrees(before, index)
-  owners_are_active(before)
   one_area_changes(before, after.space, after.workspaces, before.ledger, index)
-}
-
-proof fn owners_are_active(heap: Heap) {
-  require agree(heap.space, heap.workspaces, heap.ledger)
-  claim every at: Int {
-    if heap.ledger.owner(at) is :request(index) { is_active(heap.workspaces, index) }
-  }
-
-  unfold agree(heap.space, heap.workspaces, heap.ledger)
 }
 
 proof fn same_life(before: Heap, after: Heap) {
   require identical(after.memory, before.memory), same_requests(before, after)
   claim every address: u32 { after.is_live(address) == before.is_live(address) }
-
-  prove every address: u32 { after.is_root(address) == before.is_root(address) }
 }
 
 proof fn root_is_live(heap: Heap, root: u32) {
   require heap.is_root(root)
   claim heap.is_live(root)
-
-  reaches_itself(heap.memory, root)
 }
 
 proof fn target_is_live(heap: Heap, from: u32, to: u32) {
@@ -123,8 +108,6 @@ spec fn marked_the_living(heap: Heap, space: Space) -> Bool {
 proof fn public_agrees(heap: Heap) {
   require agree(heap.space, heap.workspaces, heap.ledger)
   claim agree_on_public(heap.space, heap.ledger)
-
-  unfold agree(heap.space, heap.workspaces, heap.ledger)
 }
 
 // Every granule that's in use belongs to an object with the same owner.
@@ -135,8 +118,6 @@ proof fn granules_have_objects(heap: Heap) {
       heap.ledger.has_object(heap.ledger.address(at))
         and heap.ledger.owner(heap.ledger.address(at)) == heap.ledger.owner(at)
     }
-  } by {
-    granule_has_object(heap.ledger, heap.memory, at)
   }
 }
 
@@ -151,8 +132,6 @@ proof fn marking_starts(heap: Heap, roots: [u32]) {
   } by {
     root_is_live(heap, root)
   }
-
-  unfold is_marking(heap, heap.space, roots, [])
 }
 
 proof fn batch_is_taken(heap: Heap, space: Space, pending: [u32], batch: [u32]) {
@@ -167,7 +146,6 @@ proof fn batch_is_taken(heap: Heap, space: Space, pending: [u32], batch: [u32]) 
   }
 
   unfold is_marking(heap, space, pending, [])
-  unfold is_marking(heap, space, pending[..kept], batch)
 }
 
 proof fn marking_goes_on(
@@ -183,7 +161,6 @@ proof fn marking_goes_on(
   claim is_marking(heap, after, pending, batch[1..])
 
   object = batch[0]
-  unfold is_marking(heap, before, was_pending, batch)
   prove every address: u32 {
     batch.has(address) == (address == object or batch[1..].has(address))
   }
@@ -196,8 +173,6 @@ proof fn marking_goes_on(
       after.is_used(at) == (before.is_used(at) and heap.ledger.address(at) != object)
         and after.is_used(at) == after.is_used(heap.ledger.address(at))
     }
-  } by {
-    granule_has_object(heap.ledger, heap.memory, at)
   }
 
   prove every to: u32 {
@@ -205,15 +180,6 @@ proof fn marking_goes_on(
   } by {
     target_is_live(heap, object, to)
   }
-
-  prove every address: u32 {
-    is_found(heap, after, pending, batch[1..], address)
-      == (is_found(heap, before, was_pending, batch, address)
-        or points_at(heap.memory, object, address))
-  }
-
-  prove only_marked(heap.space, after)
-  unfold is_marking(heap, after, pending, batch[1..])
 }
 
 proof fn marking_ends(heap: Heap, space: Space) {
@@ -234,12 +200,6 @@ proof fn marking_ends(heap: Heap, space: Space) {
       address => heap.has_public(address) and not space.is_used(address),
     )
   }
-
-  prove every address: u32 {
-    if heap.is_live(address) { not space.is_used(address) }
-  }
-
-  granules_have_objects(heap)
 }
 
 proof fn sweeping_is_sound(before: Heap, marked: Space, after: Heap, freed: Int) {
@@ -263,8 +223,6 @@ proof fn sweeping_is_sound(before: Heap, marked: Space, after: Heap, freed: Int)
 
   public_agrees(before)
   count_after_sweep(before.ledger, after.ledger, before.space.public, marked.used_bits())
-  prove agree_on_public(after.space, after.ledger)
-  prove freed_the_dead(before, after, freed * granule_bytes)
   sweeping_agrees(before, marked, after.space, after.ledger)
   granules_have_objects(before)
   whole_objects_change(before.ledger, after.ledger, before.memory)
@@ -280,24 +238,6 @@ proof fn sweeping_agrees(before: Heap, marked: Space, space: Space, ledger: Ledg
   claim every at: Int {
     if before.ledger.owner(at) is :request(_) { space.is_used(at) }
   }
-
-  unfold agree(before.space, before.workspaces, before.ledger)
-  prove every index, workspace in before.workspaces {
-    agree_on_area(space, workspace.area, index, ledger)
-  } by {
-    sweeping_keeps_area(before.space, marked, space, workspace.area)
-    same_count(before.ledger, ledger, :request(index))
-  }
-
-  prove every at: Int {
-    if before.ledger.owner(at) is :request(_) { space.is_used(at) }
-  } by {
-    if before.ledger.owner(at) is :request(owner) {
-      prove before.space.is_private(before.workspaces[owner].area, at)
-    }
-  }
-
-  unfold agree(space, before.workspaces, ledger)
 }
 
 // Nothing that's left points at what has died, or holds it.
@@ -319,8 +259,6 @@ proof fn dead_are_unwanted(before: Heap, after: Heap) {
 
   prove every root: u32 {
     if before.is_root(root) { after.has_public(root) }
-  } by {
-    root_is_live(before, root)
   }
 
   prove every from: u32 {

@@ -17,34 +17,14 @@ proof fn one_bit_fits(fits: PageBits, words: [u64], from: Int) {
   require words.size == page_words, 0 <= from <= page_granules, fits[page_words] == 0
   require every k in 0..page_words { fits[k] == clear_bits_from(words[k], from - k * 64) }
   claim shows_fits(fits, words, from, 1)
-
-  prove every at: Int { is_set_in(fits, at) == has_room(words, from, at, 1) } by {
-    unfold has_room(words, from, at, 1)
-    unfold is_set_in(fits, at)
-    unfold is_set_in(words, at)
-    if 0 <= at < page_granules {
-      bits_that_are_clear(words[at / 64], from - at / 64 * 64, at % 64)
-    }
-  }
 }
 
 spec fn clear_bits_from(word: u64, first: Int) -> u64 {
   if first <= 0 { ~word } else if first >= 64 { 0 } else { ~word & (u64.max_value() <<% first) }
 }
 
-proof fn bits_that_are_clear(word: u64, first: Int, k: Int) {
-  require 0 <= k < 64
-  claim has_bit(clear_bits_from(word, first), k) == (k >= first and not has_bit(word, k))
-}
-
 spec fn and_shifted(word: u64, next: u64, step: MinSize) -> u64 {
   word & ((word >> step) | (next <<% (64 - step)))
-}
-
-proof fn shifted_bit(word: u64, next: u64, step: MinSize, k: Int) {
-  require 0 <= k < 64
-  claim has_bit(and_shifted(word, next, step), k)
-    == (has_bit(word, k) and (has_bit(word, k + step) or has_bit(next, k + step - 64)))
 }
 
 proof fn shifted_bits(before: PageBits, after: PageBits, step: MinSize, at: Int) {
@@ -52,18 +32,7 @@ proof fn shifted_bits(before: PageBits, after: PageBits, step: MinSize, at: Int)
   require every j in 0..page_words { after[j] == and_shifted(before[j], before[j + 1], step) }
   claim is_set_in(after, at) == (is_set_in(before, at) and is_set_in(before, at + step))
 
-  if 0 <= at < page_granules {
-    shifted_bit(before[at / 64], before[at / 64 + 1], step, at % 64)
-    bits_of_word(after, at / 64)
-    bits_of_word(before, at / 64)
-    bits_of_word(before, at / 64 + 1)
-  }
-}
-
-proof fn rooms_join(words: [u64], from: Int, at: Int, size: Int, step: Int) {
-  require 1 <= step <= size
-  claim has_room(words, from, at, size + step)
-    == (has_room(words, from, at, size) and has_room(words, from, at + step, size))
+  if 0 <= at < page_granules { bits_of_word(after, at / 64) }
 }
 
 proof fn more_bits_fit(
@@ -79,12 +48,10 @@ proof fn more_bits_fit(
   require every j in 0..page_words { after[j] == and_shifted(before[j], before[j + 1], step) }
   claim shows_fits(after, words, from, size + step)
 
-  unfold shows_fits(before, words, from, size)
   prove every at: Int {
     is_set_in(after, at) == has_room(words, from, at, size + step)
   } by {
     shifted_bits(before, after, step, at)
-    rooms_join(words, from, at, size, step)
   }
 }
 
@@ -113,25 +80,13 @@ spec fn is_rest_of_word(bits: [u64], k: Int, changes: u64, count: Int) -> Bool {
     and every j in changes.trailing_zeros()..64 { has_bit(changes, j) == is_edge(bits, k * 64 + j) }
 }
 
-proof fn no_edges_between(bits: [u64], start: Int, end: Int) {
-  require 0 <= start <= end, every at in start..end { not is_edge(bits, at) }
-  decreases end - start
-  claim edges_before(bits, end) == edges_before(bits, start)
-
-  if start < end { no_edges_between(bits, start, end - 1) }
-}
-
 // Moves on from bit j of a word to the next edge.
 proof fn skip_to_edge(bits: [u64], k: Int, changes: u64, j: Int) {
   require 0 <= k, 0 <= j <= changes.trailing_zeros()
   require every i in j..64 { has_bit(changes, i) == is_edge(bits, k * 64 + i) }
   claim is_rest_of_word(bits, k, changes, edges_before(bits, k * 64 + j))
 
-  prove every at in k * 64 + j..k * 64 + changes.trailing_zeros() { not is_edge(bits, at) } by {
-    prove not has_bit(changes, at - k * 64)
-  }
-
-  no_edges_between(bits, k * 64 + j, k * 64 + changes.trailing_zeros())
+  prove every at in k * 64 + j..k * 64 + changes.trailing_zeros() { not is_edge(bits, at) }
 }
 
 proof fn edges_of_word(bits: PageBits, k: Int, carry: u64, changes: u64) {
@@ -139,20 +94,7 @@ proof fn edges_of_word(bits: PageBits, k: Int, carry: u64, changes: u64) {
   require changes == bits[k] ^ ((bits[k] <<% 1) | carry)
   claim is_rest_of_word(bits, k, changes, edges_before(bits, k * 64))
 
-  bits_of_word(bits, k)
-  if k > 0 { bits_of_word(bits, k - 1) }
-  prove carry <= 1 and (carry == 1) == is_set_in(bits, k * 64 - 1)
-  prove every j in 0..64 { has_bit(changes, j) == is_edge(bits, k * 64 + j) } by {
-    changed_bit(bits[k], carry, j)
-  }
-
   skip_to_edge(bits, k, changes, 0)
-}
-
-proof fn changed_bit(word: u64, carry: u64, j: Int) {
-  require carry <= 1, 0 <= j < 64
-  claim has_bit(word ^ ((word <<% 1) | carry), j)
-    == (has_bit(word, j) != if j == 0 { carry == 1 } else { has_bit(word, j - 1) })
 }
 
 proof fn without_lowest_bit(word: u64) {
@@ -179,10 +121,7 @@ proof fn next_edge(bits: [u64], k: Int, changes: u64, count: Int) {
   }
 
   if changes != 0 {
-    unfold is_rest_of_word(bits, k, changes, count)
     without_lowest_bit(changes)
-    prove is_edge(bits, k * 64 + changes.trailing_zeros())
-    prove edges_before(bits, k * 64 + changes.trailing_zeros() + 1) == count + 1
     skip_to_edge(bits, k, rest, changes.trailing_zeros() + 1)
   }
 }
@@ -197,13 +136,6 @@ proof fn edges_alternate(bits: [u64], end: Int) {
   if end > 0 { edges_alternate(bits, end - 1) }
 }
 
-proof fn edges_add_up(bits: [u64], start: Int, end: Int) {
-  decreases end - start
-  claim if start <= end { edges_before(bits, start) <= edges_before(bits, end) }
-
-  if start < end { edges_add_up(bits, start, end - 1) }
-}
-
 // The bits from an edge with an even number up to the next edge are a whole run of set ones.
 proof fn run_between_edges(bits: [u64], start: Int, end: Int, n: Int) {
   require 0 <= start, 0 <= end, 0 <= n
@@ -212,15 +144,7 @@ proof fn run_between_edges(bits: [u64], start: Int, end: Int, n: Int) {
   claim every at in start..end { is_set_in(bits, at) }
 
   unfold is_edge_number(bits, start, 2 * n)
-  unfold is_edge_number(bits, end, 2 * n + 1)
-  edges_add_up(bits, end, start)
-  edges_alternate(bits, end)
-  prove edges_before(bits, start + 1) == 2 * n + 1
-  prove every at in start..end { is_set_in(bits, at) } by {
-    edges_add_up(bits, start + 1, at + 1)
-    edges_add_up(bits, at + 1, end)
-    edges_alternate(bits, at + 1)
-  }
+  prove every at in start..end { is_set_in(bits, at) } by { edges_alternate(bits, at + 1) }
 }
 
 // Whether these two edges are around a whole run of places where `size` clear bits start.
@@ -244,19 +168,7 @@ proof fn pair_is_gap(
   require is_edge_number(fits, start, 2 * n), is_edge_number(fits, end, 2 * n + 1)
   claim is_whole_gap(words, from, start, end + size - 1, size)
 
-  unfold shows_fits(fits, words, from, size)
   run_between_edges(fits, start, end, n)
-  prove has_room(words, from, start, size) and has_room(words, from, end - 1, size)
-  prove not has_room(words, from, end, size)
-  unfold has_room(words, from, start, size)
-  unfold has_room(words, from, end - 1, size)
-  unfold has_room(words, from, end, size)
-  prove every at in start..end + size - 1 { not is_set_in(words, at) } by {
-    if at < end {
-      prove has_room(words, from, at, size)
-      unfold has_room(words, from, at, size)
-    }
-  }
 }
 
 // Whether a list has the gaps that the first `count` pairs of edges stand for, and then zeros.
@@ -287,15 +199,5 @@ proof fn pairs_are_gaps(
     is_whole_gap(words, from, list.starts[n], list.ends[n], size)
   } by {
     pair_is_gap(fits, words, from, size, edges[2 * n], edges[2 * n + 1], n)
-  }
-
-  prove every later in 0..count {
-    every n in 0..later { list.ends[n] <= list.starts[later] }
-  } by {
-    unfold is_edge_number(fits, edges[2 * later], 2 * later)
-    unfold is_edge_number(fits, edges[2 * n + 1], 2 * n + 1)
-    edges_add_up(fits, edges[2 * later], edges[2 * n + 1])
-    prove is_whole_gap(words, from, list.starts[n], list.ends[n], size)
-    prove is_whole_gap(words, from, list.starts[later], list.ends[later], size)
   }
 }

@@ -8,16 +8,6 @@ spec fn only_held_changed(before: Heap, after: Heap, index: Int) -> Bool {
     and identical(after.workspaces[index].area, before.workspaces[index].area)
 }
 
-proof fn holding_agrees(before: Heap, after: Heap, index: Int) {
-  require agree(before.space, before.workspaces, before.ledger),
-    only_held_changed(before, after, index)
-  claim agree(before.space, after.workspaces, before.ledger)
-
-  area_agrees(before, index)
-  owners_are_active(before)
-  one_area_changes(before, before.space, after.workspaces, before.ledger, index)
-}
-
 proof fn loading_is_sound(before: Heap, after: Heap, index: Int, object: u32, found: u32) {
   require before.is_sound(),
     is_active(before.workspaces, index),
@@ -33,7 +23,6 @@ proof fn loading_is_sound(before: Heap, after: Heap, index: Int, object: u32, fo
 
   claim after.is_sound() and after.may_see(index, found)
 
-  holding_agrees(before, after, index)
   prove after.has_safe_pointers()
   prove after.has_sound_requests()
 }
@@ -62,9 +51,6 @@ proof fn storing_is_sound(
   claim after.is_sound() and stored(object, slot, value, before, after)
 
   writing_keeps_others(before.ledger, before.memory, after.memory, object)
-  prove every to: u32 {
-    if points_at(after.memory, object, to) { points_at(before.memory, object, to) or value == to }
-  }
 
   prove after.has_safe_pointers()
 }
@@ -134,7 +120,6 @@ proof fn making_public_agrees(before: Heap, after: Heap, index: Int, address: u3
 
   claim changed_owner(before, after, address)
 
-  area_agrees(before, index)
   object_has_granules(before.ledger, before.memory, address)
   count_moves(before.ledger, address, size, :request(index), :everyone)
   one_area_changes(before, after.space, after.workspaces, after.ledger, index)
@@ -142,8 +127,6 @@ proof fn making_public_agrees(before: Heap, after: Heap, index: Int, address: u3
     if before.ledger.owner(at) is not :nobody {
       after.ledger.owner(at) == after.ledger.owner(before.ledger.address(at))
     }
-  } by {
-    granule_has_object(before.ledger, before.memory, at)
   }
 
   whole_objects_change(before.ledger, after.ledger, before.memory)
@@ -190,8 +173,6 @@ spec fn is_publishing(before: Heap, after: Heap, index: Int, root: u32, next: In
 proof fn publishing_starts(heap: Heap, index: Int, root: u32) {
   require heap.is_sound(), is_active(heap.workspaces, index)
   claim is_publishing(heap, heap, index, root, heap.workspaces[index].held.addresses.size)
-
-  unfold is_publishing(heap, heap, index, root, heap.workspaces[index].held.addresses.size)
 }
 
 proof fn publishing_goes_on(
@@ -206,19 +187,11 @@ proof fn publishing_goes_on(
   require is_publishing(first, before, index, root, next), before.can_publish(index, made)
   require made_public(before, after, index, made), reaches(first.memory, root, made)
   claim is_publishing(first, after, index, root, next)
-
-  unfold is_publishing(first, before, index, root, next)
-  held = after.workspaces[index].held.addresses
-  prove held[held.size - 1] == made and first.has_private(index, made)
-  prove every n in 0..held.size - 1 { held[n] == before.workspaces[index].held.addresses[n] }
-  unfold is_publishing(first, after, index, root, next)
 }
 
 proof fn queued_is_published(before: Heap, after: Heap, index: Int, root: u32, next: Int) {
   require is_publishing(before, after, index, root, next)
   claim 0 <= index < after.workspaces.size
-
-  unfold is_publishing(before, after, index, root, next)
 }
 
 // What a queued object points at is reached too, and is either public or the request's own.
@@ -241,10 +214,7 @@ proof fn target_is_reached(before: Heap, after: Heap, index: Int, root: u32, nex
       }
   }
 
-  unfold is_publishing(before, after, index, root, next)
-  public_agrees(after)
   if before.memory.object(object).slots[slot] is some(target) {
-    prove points_at(before.memory, object, target)
     reaches_further(before.memory, root, object, target)
     prove before.may_see(index, target)
   }
@@ -259,9 +229,6 @@ proof fn object_is_scanned(before: Heap, after: Heap, index: Int, root: u32, nex
   require after.has_public_targets(object, after.memory.object(object).slots.size)
 
   claim is_publishing(before, after, index, root, next + 1)
-
-  unfold is_publishing(before, after, index, root, next)
-  unfold is_publishing(before, after, index, root, next + 1)
 }
 
 proof fn publishing_ends(before: Heap, after: Heap, index: Int, root: u32, next: Int) {
@@ -270,23 +237,6 @@ proof fn publishing_ends(before: Heap, after: Heap, index: Int, root: u32, next:
     after.workspaces[index].held.addresses.get(next) is none
   claim after.is_sound() and published_from(index, root, before, after)
   claim after.ledger.size() == before.ledger.size()
-
-  unfold is_publishing(before, after, index, root, next)
-  prove every address: u32 {
-    if after.has_public(address) and not before.has_public(address) {
-      before.has_private(index, address)
-        and reaches(before.memory, root, address)
-        and after.is_held(index, address)
-        and every to: u32 {
-          if points_at(before.memory, address, to) { after.has_public(to) }
-        }
-    } else {
-      after.ledger.has_object(address) == before.ledger.has_object(address)
-        and (after.ledger.owner(address) == before.ledger.owner(address)
-          or not before.ledger.has_object(address))
-        and after.is_held(index, address) == before.is_held(index, address)
-    }
-  }
 
   became_public(before, after, index, root)
 }
@@ -316,16 +266,7 @@ proof fn became_public(before: Heap, after: Heap, index: Int, root: u32) {
     and after.has_sound_requests()
     and published_from(index, root, before, after)
 
-  prove after.has_safe_pointers()
-  prove after.has_sound_requests()
-
   public_reaches_public(after, root)
-}
-
-internal proof fn data_is_lent(heap: Heap, object: Ref) {
-  claim heap.shows_data(object)
-
-  data_is_read(heap.memory, object.address)
 }
 
 internal spec fn Heap.shows_data(self, object: Ref) -> Bool { @memory.shows_data(object.address) }
@@ -362,21 +303,12 @@ internal proof fn writing_is_sound(
   prove after.has_safe_pointers()
 }
 
-internal proof fn objects_are_separate(heap: Heap, first: u32, second: u32) {
-  require heap.is_valid(), heap.has_object(first), heap.has_object(second)
-  claim first == second or heap.end_of(first) <= second or heap.end_of(second) <= first
-
-  objects_are_apart(heap.ledger, heap.memory, first, second)
-}
-
 internal proof fn reached_is_safe(heap: Heap, index: Int, from: u32, to: u32) {
   require heap.is_valid(), heap.may_see(index, from), heap.reaches(from, to)
   claim heap.has_private(index, to) or (heap.has_public(to) and heap.is_live(to))
 
   prove every address: u32 {
     if heap.may_see(index, address) and heap.has_public(address) { heap.is_live(address) }
-  } by {
-    root_is_live(heap, address)
   }
 
   prove every a: u32 {

@@ -4,8 +4,6 @@ proof fn area_agrees(heap: Heap, index: Int) {
   require agree(heap.space, heap.workspaces, heap.ledger), 0 <= index < heap.workspaces.size
   claim agree_on_public(heap.space, heap.ledger)
   claim agree_on_area(heap.space, heap.workspaces[index].area, index, heap.ledger)
-
-  unfold agree(heap.space, heap.workspaces, heap.ledger)
 }
 
 // Whether each workspace but this one is as it was.
@@ -54,27 +52,8 @@ proof fn one_area_changes(
       or (agree_on_area(space, workspaces[other].area, other, ledger)
         and are_apart(area, workspaces[other].area))
   } by {
-    if other != index {
-      other_area_is_kept(before.space, was, space, area, workspaces[other].area)
-      same_count(before.ledger, ledger, :request(other))
-    }
+    if other != index { same_count(before.ledger, ledger, :request(other)) }
   }
-
-  prove every at: Int {
-    if ledger.owner(at) is :request(other) { is_active(workspaces, other) }
-  }
-
-  prove every page: Int {
-    if space.is_owned(page) {
-      any other in 0..workspaces.size {
-        is_active(workspaces, other) and owns(workspaces, other, page)
-      }
-    }
-  } by {
-    cases area.owns(page)
-  }
-
-  unfold agree(space, workspaces, ledger)
 }
 
 proof fn beginning_is_sound(before: Heap, after: Heap, index: Int) {
@@ -110,15 +89,12 @@ proof fn beginning_is_sound(before: Heap, after: Heap, index: Int) {
 
   claim after.is_sound() and every at: Int { after.ledger.owner(at) != :request(index) }
 
-  unfold agree(before.space, before.workspaces, before.ledger)
   if index == before.workspaces.size {
     empty_area_is_held(before.space, fresh.area)
     no_count(before.ledger, :request(index))
   }
 
-  prove agree(after.space, after.workspaces, after.ledger)
   prove after.has_safe_pointers()
-  prove after.has_sound_requests()
 }
 
 proof fn ending_is_sound(before: Heap, after: Heap, index: Int) {
@@ -147,18 +123,9 @@ proof fn ending_is_sound(before: Heap, after: Heap, index: Int) {
 
   claim after.is_sound()
 
-  area_agrees(before, index)
-  empty_area_is_held(after.space, ended.area)
   no_count(after.ledger, :request(index))
   same_count(before.ledger, after.ledger, :everyone)
   one_area_changes(before, after.space, after.workspaces, after.ledger, index)
-  prove every at: Int {
-    if before.ledger.owner(at) is not :nobody {
-      before.ledger.owner(before.ledger.address(at)) == before.ledger.owner(at)
-    }
-  } by {
-    granule_has_object(before.ledger, before.memory, at)
-  }
 
   whole_objects_change(before.ledger, after.ledger, before.memory)
   prove after.has_safe_pointers()
@@ -184,8 +151,6 @@ proof fn empty_is_sound(heap: Heap) {
     every at: Int { heap.ledger.owner(at) is :nobody }
   require heap.workspaces.is_empty(), heap.idle_workspaces.is_empty(), heap.scratch.is_clear()
   claim heap.is_sound()
-
-  no_count(heap.ledger, :everyone)
 }
 
 proof fn counts_agree(heap: Heap, end: Int) {
@@ -195,9 +160,5 @@ proof fn counts_agree(heap: Heap, end: Int) {
   claim heap.workspaces[..end].sum(workspace => workspace.area.private_count())
     == range_list(0, end).sum(index => heap.ledger.count(:request(index)))
 
-  public_agrees(heap)
-  if end > 0 {
-    counts_agree(heap, end - 1)
-    area_agrees(heap, end - 1)
-  }
+  if end > 0 { counts_agree(heap, end - 1) }
 }

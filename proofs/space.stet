@@ -8,28 +8,11 @@ pub proof fn bumping_grows(space: Space, was: Area, area: Area, start: u32, size
   require space.is_valid(), space.holds(was), size > 0
   require area.differs_in_filling(was), took(was.filling, area.filling, start, size)
   claim space.holds(area) and grew(space, was, space, area, start, size)
-
-  offers_are_ahead(area.filling)
 }
 
 proof fn setting_aside_keeps(space: Space, was: Area, area: Area) {
   require space.is_valid(), space.holds(was), only_set_aside(was, area)
   claim space.is_ready(area) and grew(space, was, space, area, 0, 0)
-}
-
-proof fn growth_adds_up(
-  first: Space,
-  first_area: Area,
-  second: Space,
-  second_area: Area,
-  third: Space,
-  third_area: Area,
-  start: Int,
-  size: Int,
-) {
-  require grew(first, first_area, second, second_area, 0, 0)
-  require grew(second, second_area, third, third_area, start, size)
-  claim grew(first, first_area, third, third_area, start, size)
 }
 
 proof fn recording_keeps(before: Space, was: Area, after: Space, area: Area) {
@@ -73,42 +56,6 @@ proof fn roomy_page_is_ready(
   }
 
   claim after.is_ready(area) and grew(before, was, after, area, 0, 0)
-
-  unfold are_gaps_of(gaps, before.public, page)
-}
-
-proof fn placing_grows(before: Space, was: Area, after: Space, area: Area, start: Int, size: Int) {
-  require before.has_room(was, start, size)
-  require identical(after, Space { ..before, used: after.used }),
-    after.used.words.size == before.used.words.size
-  require every at: Int {
-    after.used.is_set(at) == (before.used.is_set(at) or start <= at < start + size)
-  }
-
-  require area.runs == was.runs,
-    area.current_run == was.current_run,
-    identical(area.unrecorded, was.unrecorded)
-  require area.has_recorded, area.other_granules == was.other_granules + size
-  require area.filling.is_unused(), start + size <= area.filling.frontier()
-  require every at: Int {
-    if area.filling.offers(at) {
-      page_of(at) == page_of(start + size - 1) and start + size <= at and not after.used.is_set(at)
-    }
-  }
-
-  claim after.is_valid() and after.holds(area) and grew(before, was, after, area, start, size)
-
-  run = was.runs[was.current_run]
-  prove every page in run.start..run.end { was.owns(page) }
-}
-
-// A page's gaps are still gaps if it has gained no bits.
-proof fn gaps_stay(gaps: GapList, before: Bitmap, after: Bitmap, page: Int) {
-  require every at: Int {
-    if page_of(at) == page and after.is_set(at) { before.is_set(at) }
-  }
-
-  claim if are_gaps_of(gaps, before, page) { are_gaps_of(gaps, after, page) }
 }
 
 proof fn publishing_keeps(
@@ -139,10 +86,6 @@ proof fn publishing_keeps(
 
   prove every page in 0..after.pool.page_count() {
     after.pool.has_changed(page) or are_gaps_of(after.pool.listed(page), after.public, page)
-  } by {
-    if not after.pool.has_changed(page) {
-      gaps_stay(before.pool.listed(page), before.public, after.public, page)
-    }
   }
 }
 
@@ -183,17 +126,6 @@ proof fn clearing_keeps_gaps(pool: PagePool, before: Bitmap, after: Bitmap, word
   require 0 <= word < before.words.size
   require after.words == before.words.with_item_at(word, before.words[word] & ~dead)
   claim if pool.is_up_to_date(before) { pool.is_up_to_date(after) }
-
-  bits_combine(before.words[word], dead)
-  prove every at: Int {
-    if after.is_set(at) { before.is_set(at) }
-  }
-
-  prove every page in 0..pool.page_count() {
-    if are_gaps_of(pool.listed(page), before, page) { are_gaps_of(pool.listed(page), after, page) }
-  } by {
-    gaps_stay(pool.listed(page), before, after, page)
-  }
 }
 
 proof fn swept_bits(before: Space, after: Space, freed: Int) {
@@ -203,11 +135,6 @@ proof fn swept_bits(before: Space, after: Space, freed: Int) {
   prove every at: Int {
     after.public.is_set(at) == (before.public.is_set(at) and not before.used.is_set(at))
       and after.used.is_set(at) == (before.used.is_set(at) != before.public.is_set(at))
-  } by {
-    unfold is_set_in(before.public.words, at)
-    unfold is_set_in(before.used.words, at)
-    unfold is_set_in(after.public.words, at)
-    unfold is_set_in(after.used.words, at)
   }
 }
 
@@ -239,7 +166,6 @@ proof fn bits_count(first: [u64], second: [u64], word: Int, k: Int) {
     one_more_bit(first[word], second[word], k)
     bits_of_word(first, word)
     bits_of_word(second, word)
-    unfold count_both(first, second, word * 64 + k + 1)
   }
 }
 
@@ -251,27 +177,7 @@ proof fn word_counts(first: [u64], second: [u64], word: Int) {
   bits_count(first, second, word, 0)
 }
 
-// What one area does in its own pages makes no difference to another.
-pub proof fn other_area_is_kept(before: Space, was: Area, after: Space, area: Area, other: Area) {
-  require stayed_within(before, was, after, area), before.holds(other), are_apart(was, other)
-  claim after.holds(other) and are_apart(area, other)
-  claim every at: Int { after.is_private(other, at) == before.is_private(other, at) }
-}
-
 pub proof fn empty_area_is_held(space: Space, area: Area) {
   require area.is_empty()
   claim space.holds(area)
-}
-
-// Marking and then sweeping makes no difference to an area that has been recorded.
-pub proof fn sweeping_keeps_area(before: Space, marked: Space, after: Space, area: Area) {
-  require before.is_valid(), only_marked(before, marked), swept(marked, after)
-  require before.holds(area), area.is_recorded()
-  claim after.holds(area)
-  claim every at: Int { after.is_private(area, at) == before.is_private(area, at) }
-}
-
-pub proof fn stopping_keeps(space: Space, was: Area, area: Area) {
-  require space.holds(was), area.differs_in_filling(was), only_stopped(was.filling, area.filling)
-  claim space.holds(area) and grew(space, was, space, area, 0, 0)
 }
