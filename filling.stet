@@ -146,6 +146,7 @@ pub spec fn Filling.is_valid(self) -> Bool {
     }
 }
 
+// Whether it has filled nothing since it was made, or since `take_filled`.
 pub spec fn Filling.is_unused(self) -> Bool {
   @is_valid() and @filled.size() == 0 and every at: Int { not @filled.has(at) }
 }
@@ -166,6 +167,7 @@ pub spec fn took(before: Filling, after: Filling, taken: u32?, size: Int) -> Boo
     }
 }
 
+// Whether the only change is that fewer granules may be on offer.
 pub spec fn only_stopped(before: Filling, after: Filling) -> Bool {
   after.is_valid()
     and identical(after.filled, before.filled)

@@ -54,7 +54,8 @@ pub type Request { index: Size, serial: u64 } where serial > 0
 // One request's reference to an object. It's good until that request ends, and every other request
 // is refused it. Two Refs of a request are equal exactly when they're to the same object.
 // It has a copy of the object's header, which never changes, so that using it doesn't wait for
-// that.
+// that. Only use it with the heap that gave it: a copy of that heap, or another with the same id,
+// may accept it for some other object.
 pub type Ref { serial: u64, address: u32, slot_count: u32, data_size: u32 }
 
 pub Request is Equal
@@ -79,6 +80,7 @@ pub type Heap {
   collections: Int = 0,
   // The public granules that the last collection left.
   survivors: Int = 0,
+  // Who owns each granule. Only the proofs have this, and rules.stet ties it to the other fields.
   ledger: ProofOnly<Ledger>,
 }
   // `load` and `store` claim this too, of the Refs that the heap gave out. proved.stet has it for
@@ -475,10 +477,6 @@ fn Heap.publish(edit self, request: Request, address: u32) {
     invariant identical(@memory, old @memory) and @is_open(request)
     invariant if is_fair {
       is_publishing(old self, self, request.index, address, next) and @has_public(address)
-    }
-
-    proof if is_fair {
-      queued_is_published(old self, self, request.index, address, next)
     }
 
     for slot in 0..@memory.slot_count(object) {

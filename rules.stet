@@ -1,6 +1,132 @@
-// The definitions that the heap's claims are written in. None of them is ever compiled.
+// The definitions that the heap's claims are written in. None of them is ever compiled. An object
+// is named by its address, and a request by the index of its workspace.
 
 part of request_heaps
+
+// What's true between calls.
+
+internal spec fn Heap.is_valid(self) -> Bool {
+  @is_sound() and @has_public(shared_address) and @capacity == @ledger.size() * granule_bytes
+}
+
+// The part of that which holds even before a new heap has its shared object.
+spec fn Heap.is_sound(self) -> Bool {
+  agree(@space, @workspaces, @ledger)
+    and @ledger.describes(@memory)
+    and @has_safe_pointers()
+    and @has_sound_requests()
+    and @scratch.is_clear()
+}
+
+// A public object points only at public ones, and a private one only at what its request may see.
+// So no pointer leads to another request's private object, or to one that has been freed.
+spec fn Heap.has_safe_pointers(self) -> Bool {
+  every from: u32 {
+    every to: u32 {
+      if @ledger.has_object(from) and points_at(@memory, from, to) {
+        if @ledger.owner(from) is :request(index) { @may_see(index, to) } else { @has_public(to) }
+      }
+    }
+  }
+}
+
+// No two open requests have the same serial number or workspace, and they hold only public objects.
+spec fn Heap.has_sound_requests(self) -> Bool {
+  (every index, workspace in @workspaces {
+    workspace.serial <= @last_serial
+      and (workspace.serial != 0 or workspace.held.addresses.is_empty())
+      and (every address in workspace.held.addresses { @has_public(address) })
+      and every other in 0..index {
+        workspace.serial == 0 or workspace.serial != @workspaces[other].serial
+      }
+  })
+    and every n, index in @idle_workspaces {
+      index < @workspaces.size
+        and @workspaces[index].serial == 0
+        and every earlier in 0..n { @idle_workspaces[earlier] != index }
+    }
+}
+
+// Whether the bitmaps, the areas and their counts say just what the ledger does, and each page
+// that's taken belongs to exactly one open request.
+spec fn agree(space: Space, workspaces: [Workspace], ledger: Ledger) -> Bool {
+  opaque
+  agree_on_public(space, ledger)
+    and (every index, workspace in workspaces {
+      agree_on_area(space, workspace.area, index, ledger)
+    })
+    and (every at: Int {
+      if ledger.owner(at) is :request(index) { is_active(workspaces, index) }
+    })
+    and (every page: Int {
+      if space.is_owned(page) {
+        any index in 0..workspaces.size {
+          is_active(workspaces, index) and owns(workspaces, index, page)
+        }
+      }
+    })
+    and every index, workspace in workspaces {
+      every other_index, other in workspaces {
+        index == other_index or are_apart(workspace.area, other.area)
+      }
+    }
+}
+
+spec fn agree_on_public(space: Space, ledger: Ledger) -> Bool {
+  space.is_valid()
+    and ledger.size() == space.granule_count()
+    and ledger.count(:everyone) == space.public_granules
+    and every at: Int { space.public.is_set(at) == (ledger.owner(at) is :everyone) }
+}
+
+// The ledger gives a request just the private granules that its area has, and as many as it counts.
+spec fn agree_on_area(space: Space, area: Area, index: Int, ledger: Ledger) -> Bool {
+  space.holds(area) and ledger.count(:request(index)) == area.private_count() and every at: Int {
+    space.is_private(area, at) == (ledger.owner(at) == :request(index))
+  }
+}
+
+spec fn is_active(workspaces: [Workspace], index: Int) -> Bool {
+  0 <= index < workspaces.size and workspaces[index].serial != 0
+}
+
+spec fn owns(workspaces: [Workspace], index: Int, page: Int) -> Bool {
+  0 <= index < workspaces.size and workspaces[index].area.owns(page)
+}
+
+// Whose an object is, and whether it's alive.
+
+internal spec fn Heap.has_public(self, address: u32) -> Bool {
+  @ledger.has_object(address) and @ledger.owner(address) is :everyone
+}
+
+internal spec fn Heap.has_private(self, index: Int, address: u32) -> Bool {
+  @ledger.has_object(address) and @ledger.owner(address) == :request(index)
+}
+
+// Whether an open request has read this object from a public one, or has published it.
+spec fn Heap.is_held(self, index: Int, address: u32) -> Bool {
+  0 <= index < @workspaces.size and @workspaces[index].held.addresses.has(address)
+}
+
+// Whether an object is one of a request's own, or is a public one that the request keeps alive.
+internal spec fn Heap.may_see(self, index: Int, address: u32) -> Bool {
+  @has_private(index, address)
+    or (@has_public(address) and (address == shared_address or @is_held(index, address)))
+}
+
+// Whether this is the shared object, or one that an open request has read or published.
+spec fn Heap.is_root(self, address: u32) -> Bool {
+  address == shared_address or any index in 0..@workspaces.size { @is_held(index, address) }
+}
+
+// A public object has died if no root reaches it.
+internal spec fn Heap.is_live(self, address: u32) -> Bool {
+  opaque
+  any root: u32 { @is_root(root) and reaches(@memory, root, address) }
+}
+
+// Which Requests and Refs are good.
 
 // Whether the request is open, and is the one that was given this reference.
 pub spec fn Heap.may_use(self, request: Request, object: Ref) -> Bool {
@@ -9,13 +135,64 @@ pub spec fn Heap.may_use(self, request: Request, object: Ref) -> Bool {
     and object.serial == request.serial
 }
 
+spec fn Heap.may_use_slot(self, request: Request, object: Ref, slot: Int) -> Bool {
+  @may_use(request, object) and 0 <= slot < object.slot_count
+}
+
+// Whether a Ref has the sizes that are in its object's header.
 spec fn Heap.matches_header(self, object: Ref) -> Bool {
   object.slot_count == @memory.object(object.address).slots.size
     and object.data_size == @memory.object(object.address).data.size
 }
 
-spec fn Heap.may_use_slot(self, request: Request, object: Ref, slot: Int) -> Bool {
-  @may_use(request, object) and 0 <= slot < object.slot_count
+// Whether this heap gave out a Ref, as far as that matters: while its request is open, it's to an
+// object that the request may see, and has that object's sizes.
+internal spec fn Heap.is_genuine(self, object: Ref) -> Bool {
+  0 < object.serial <= @last_serial and every index, workspace in @workspaces {
+    if workspace.serial == object.serial {
+      @may_see(index, object.address) and @matches_header(object)
+    }
+  }
+}
+
+internal spec fn Heap.has_ended(self, request: Request) -> Bool {
+  request.serial <= @last_serial
+    and not (request.index < @workspaces.size
+      and @workspaces[request.index].serial == request.serial)
+}
+
+// Whether every Ref that the heap gave out is still good for as long as its request is open, and
+// no request that has ended is open again.
+internal spec fn keeps_handles(before: Heap, after: Heap) -> Bool {
+  (every object: Ref {
+    if before.is_genuine(object) { after.is_genuine(object) }
+  })
+    and every request: Request {
+      if before.has_ended(request) { after.has_ended(request) }
+    }
+}
+
+// What each call does.
+
+// Whether a heap has no open request, and no object but a blank shared one.
+spec fn Heap.has_only_shared_object(self, slots: Int) -> Bool {
+  @memory.object(shared_address).is_blank(slots, 0)
+    and (every address: u32 { @ledger.has_object(address) == (address == shared_address) })
+    and every workspace in @workspaces { workspace.serial == 0 }
+}
+
+// Whether a request has a workspace that was idle or is new, and starts with nothing.
+spec fn only_began(request: Request, before: Heap, after: Heap) -> Bool {
+  not is_active(before.workspaces, request.index)
+    and before.workspaces.size <= after.workspaces.size
+    and (every at: Int { after.ledger.owner(at) != :request(request.index) })
+    and every index, workspace in after.workspaces {
+      if index == request.index {
+        workspace.held.addresses.is_empty()
+      } else {
+        index < before.workspaces.size and identical(workspace, before.workspaces[index])
+      }
+    }
 }
 
 // Whether a request is closed, with no change to any object, to what's public or to another
@@ -53,170 +230,6 @@ spec fn freed_its_own(request: Request, before: Heap, after: Heap, bytes: Int) -
     }
 }
 
-// Whether a request has a workspace that was idle or is new, and starts with nothing.
-spec fn only_began(request: Request, before: Heap, after: Heap) -> Bool {
-  not is_active(before.workspaces, request.index)
-    and before.workspaces.size <= after.workspaces.size
-    and (every at: Int { after.ledger.owner(at) != :request(request.index) })
-    and every index, workspace in after.workspaces {
-      if index == request.index {
-        workspace.held.addresses.is_empty()
-      } else {
-        index < before.workspaces.size and identical(workspace, before.workspaces[index])
-      }
-    }
-}
-
-// Whether just the public objects that had died were freed, and they had this many bytes.
-spec fn freed_the_dead(before: Heap, after: Heap, bytes: Int) -> Bool {
-  bytes == (before.ledger.count(:everyone) - after.ledger.count(:everyone)) * granule_bytes
-    and every at: Int {
-      after.ledger.address(at) == before.ledger.address(at)
-        and if before.ledger.owner(at) is :everyone
-            and not before.is_live(before.ledger.address(at)) {
-              after.ledger.owner(at) is :nobody and not after.space.is_used(at)
-            } else {
-              after.ledger.owner(at) == before.ledger.owner(at)
-            }
-    }
-}
-
-// Whether the same requests are open, and they hold the same objects.
-spec fn same_requests(before: Heap, after: Heap) -> Bool {
-  after.last_serial == before.last_serial
-    and after.workspaces.size == before.workspaces.size
-    and every index, workspace in before.workspaces {
-      after.workspaces[index].serial == workspace.serial
-        and identical(after.workspaces[index].held, workspace.held)
-    }
-}
-
-// Whether each request has the same pages, and the same count of private granules.
-spec fn same_areas(before: Heap, after: Heap) -> Bool {
-  after.workspaces.size == before.workspaces.size and every index, workspace in before.workspaces {
-    after.workspaces[index].area.has_pages_of(workspace.area)
-      and after.workspaces[index].area.private_count() == workspace.area.private_count()
-  }
-}
-
-// Whether this is the shared object, or one that an open request has read or published.
-spec fn Heap.is_root(self, address: u32) -> Bool {
-  address == shared_address or any index in 0..@workspaces.size { @is_held(index, address) }
-}
-
-// A public object has died if no root reaches it.
-internal spec fn Heap.is_live(self, address: u32) -> Bool {
-  opaque
-  any root: u32 { @is_root(root) and reaches(@memory, root, address) }
-}
-
-// What's true of a heap between calls.
-internal spec fn Heap.is_valid(self) -> Bool {
-  @is_sound() and @has_public(shared_address) and @capacity == @ledger.size() * granule_bytes
-}
-
-// All of that but the shared object, which a new heap doesn't have at first.
-spec fn Heap.is_sound(self) -> Bool {
-  agree(@space, @workspaces, @ledger)
-    and @ledger.describes(@memory)
-    and @has_safe_pointers()
-    and @has_sound_requests()
-    and @scratch.is_clear()
-}
-
-internal spec fn Heap.has_public(self, address: u32) -> Bool {
-  @ledger.has_object(address) and @ledger.owner(address) is :everyone
-}
-
-internal spec fn Heap.has_private(self, index: Int, address: u32) -> Bool {
-  @ledger.has_object(address) and @ledger.owner(address) == :request(index)
-}
-
-spec fn Heap.is_held(self, index: Int, address: u32) -> Bool {
-  0 <= index < @workspaces.size and @workspaces[index].held.addresses.has(address)
-}
-
-// Whether an object is one of a request's own, or is a public one that the request keeps alive.
-internal spec fn Heap.may_see(self, index: Int, address: u32) -> Bool {
-  @has_private(index, address)
-    or (@has_public(address) and (address == shared_address or @is_held(index, address)))
-}
-
-// A public object points only at public ones, and a private one only at what its request may see.
-// So no pointer leads to another request's private object, or to one that has been freed.
-spec fn Heap.has_safe_pointers(self) -> Bool {
-  every from: u32 {
-    every to: u32 {
-      if @ledger.has_object(from) and points_at(@memory, from, to) {
-        if @ledger.owner(from) is :request(index) { @may_see(index, to) } else { @has_public(to) }
-      }
-    }
-  }
-}
-
-// No two open requests have the same serial number or workspace, and they hold only public objects.
-spec fn Heap.has_sound_requests(self) -> Bool {
-  (every index, workspace in @workspaces {
-    workspace.serial <= @last_serial
-      and (workspace.serial != 0 or workspace.held.addresses.is_empty())
-      and (every address in workspace.held.addresses { @has_public(address) })
-      and every other in 0..index {
-        workspace.serial == 0 or workspace.serial != @workspaces[other].serial
-      }
-  })
-    and every n, index in @idle_workspaces {
-      index < @workspaces.size
-        and @workspaces[index].serial == 0
-        and every earlier in 0..n { @idle_workspaces[earlier] != index }
-    }
-}
-
-spec fn is_active(workspaces: [Workspace], index: Int) -> Bool {
-  0 <= index < workspaces.size and workspaces[index].serial != 0
-}
-
-spec fn owns(workspaces: [Workspace], index: Int, page: Int) -> Bool {
-  0 <= index < workspaces.size and workspaces[index].area.owns(page)
-}
-
-// Whether the bitmaps, the areas and their counts say just what the ledger does, and each page
-// that's taken belongs to exactly one open request.
-spec fn agree(space: Space, workspaces: [Workspace], ledger: Ledger) -> Bool {
-  opaque
-  agree_on_public(space, ledger)
-    and (every index, workspace in workspaces {
-      agree_on_area(space, workspace.area, index, ledger)
-    })
-    and (every at: Int {
-      if ledger.owner(at) is :request(index) { is_active(workspaces, index) }
-    })
-    and (every page: Int {
-      if space.is_owned(page) {
-        any index in 0..workspaces.size {
-          is_active(workspaces, index) and owns(workspaces, index, page)
-        }
-      }
-    })
-    and every index, workspace in workspaces {
-      every other_index, other in workspaces {
-        index == other_index or are_apart(workspace.area, other.area)
-      }
-    }
-}
-
-spec fn agree_on_public(space: Space, ledger: Ledger) -> Bool {
-  space.is_valid()
-    and ledger.size() == space.granule_count()
-    and ledger.count(:everyone) == space.public_granules
-    and every at: Int { space.public.is_set(at) == (ledger.owner(at) is :everyone) }
-}
-
-spec fn agree_on_area(space: Space, area: Area, index: Int, ledger: Ledger) -> Bool {
-  space.holds(area) and ledger.count(:request(index)) == area.private_count() and every at: Int {
-    space.is_private(area, at) == (ledger.owner(at) == :request(index))
-  }
-}
-
 // Whether every object that's alive is as it was, and there are no new ones but this.
 spec fn only_made(made: u32?, before: Heap, after: Heap) -> Bool {
   every address: u32 {
@@ -225,24 +238,6 @@ spec fn only_made(made: u32?, before: Heap, after: Heap) -> Bool {
     } else {
       not before.ledger.has_object(address)
         or (before.has_public(address) and not before.is_live(address))
-    }
-  }
-}
-
-// Whether an object is in both heaps, with the same owner and the same contents.
-spec fn is_unchanged(address: u32, before: Heap, after: Heap) -> Bool {
-  before.ledger.has_object(address)
-    and after.ledger.has_object(address)
-    and after.ledger.owner(address) == before.ledger.owner(address)
-    and after.memory.object(address) == before.memory.object(address)
-}
-
-// Whether this heap gave out a Ref, as far as that matters: while its request is open, it's to an
-// object that the request may see, and has that object's sizes.
-internal spec fn Heap.is_genuine(self, object: Ref) -> Bool {
-  0 < object.serial <= @last_serial and every index, workspace in @workspaces {
-    if workspace.serial == object.serial {
-      @may_see(index, object.address) and @matches_header(object)
     }
   }
 }
@@ -303,53 +298,6 @@ spec fn published_from(index: Int, root: u32?, before: Heap, after: Heap) -> Boo
   }
 }
 
-spec fn same_serials(before: Heap, after: Heap) -> Bool {
-  after.last_serial == before.last_serial
-    and after.workspaces.size == before.workspaces.size
-    and every index, workspace in before.workspaces {
-      after.workspaces[index].serial == workspace.serial
-    }
-}
-
-// Whether a heap has no open request, and no object but a blank shared one.
-spec fn Heap.has_only_shared_object(self, slots: Int) -> Bool {
-  @memory.object(shared_address).is_blank(slots, 0)
-    and (every address: u32 { @ledger.has_object(address) == (address == shared_address) })
-    and every workspace in @workspaces { workspace.serial == 0 }
-}
-
-// Whether every Ref that the heap gave out is still good for as long as its request is open, and
-// no request that has ended is open again.
-internal spec fn keeps_handles(before: Heap, after: Heap) -> Bool {
-  (every object: Ref {
-    if before.is_genuine(object) { after.is_genuine(object) }
-  })
-    and every request: Request {
-      if before.has_ended(request) { after.has_ended(request) }
-    }
-}
-
-internal spec fn Heap.has_ended(self, request: Request) -> Bool {
-  request.serial <= @last_serial
-    and not (request.index < @workspaces.size
-      and @workspaces[request.index].serial == request.serial)
-}
-
-// What proved.stet needs to know of a heap's insides.
-
-internal spec fn Heap.has_begun(self, request: Request) -> Bool { request.serial <= @last_serial }
-
-internal spec fn Heap.data_of(self, object: Ref) -> [u8] { @memory.object(object.address).data }
-
-internal spec fn Heap.points_at(self, from: u32, to: u32) -> Bool { points_at(@memory, from, to) }
-
-internal spec fn Heap.reaches(self, from: u32, to: u32) -> Bool { reaches(@memory, from, to) }
-
-internal spec fn Heap.has_object(self, address: u32) -> Bool { @ledger.has_object(address) }
-
-// Where an object ends, in granules.
-internal spec fn Heap.end_of(self, address: u32) -> Int { address + @memory.object(address).size() }
-
 // Whether nothing has changed but one object's data.
 internal spec fn only_data_changed(object: Ref, before: Heap, after: Heap) -> Bool {
   identical(after, Heap { ..before, memory: after.memory })
@@ -360,3 +308,68 @@ internal spec fn only_data_changed(object: Ref, before: Heap, after: Heap) -> Bo
       }
     }
 }
+
+// Whether just the public objects that had died were freed, and they had this many bytes.
+spec fn freed_the_dead(before: Heap, after: Heap, bytes: Int) -> Bool {
+  bytes == (before.ledger.count(:everyone) - after.ledger.count(:everyone)) * granule_bytes
+    and every at: Int {
+      after.ledger.address(at) == before.ledger.address(at)
+        and if before.ledger.owner(at) is :everyone
+            and not before.is_live(before.ledger.address(at)) {
+              after.ledger.owner(at) is :nobody and not after.space.is_used(at)
+            } else {
+              after.ledger.owner(at) == before.ledger.owner(at)
+            }
+    }
+}
+
+// What a call leaves alone.
+
+// Whether an object is in both heaps, with the same owner and the same contents.
+spec fn is_unchanged(address: u32, before: Heap, after: Heap) -> Bool {
+  before.ledger.has_object(address)
+    and after.ledger.has_object(address)
+    and after.ledger.owner(address) == before.ledger.owner(address)
+    and after.memory.object(address) == before.memory.object(address)
+}
+
+spec fn same_serials(before: Heap, after: Heap) -> Bool {
+  after.last_serial == before.last_serial
+    and after.workspaces.size == before.workspaces.size
+    and every index, workspace in before.workspaces {
+      after.workspaces[index].serial == workspace.serial
+    }
+}
+
+// Whether the same requests are open, and they hold the same objects.
+spec fn same_requests(before: Heap, after: Heap) -> Bool {
+  after.last_serial == before.last_serial
+    and after.workspaces.size == before.workspaces.size
+    and every index, workspace in before.workspaces {
+      after.workspaces[index].serial == workspace.serial
+        and identical(after.workspaces[index].held, workspace.held)
+    }
+}
+
+// Whether each request has the same pages, and the same count of private granules.
+spec fn same_areas(before: Heap, after: Heap) -> Bool {
+  after.workspaces.size == before.workspaces.size and every index, workspace in before.workspaces {
+    after.workspaces[index].area.has_pages_of(workspace.area)
+      and after.workspaces[index].area.private_count() == workspace.area.private_count()
+  }
+}
+
+// What proved.stet needs to know of a heap's insides.
+
+internal spec fn Heap.has_begun(self, request: Request) -> Bool { request.serial <= @last_serial }
+
+internal spec fn Heap.has_object(self, address: u32) -> Bool { @ledger.has_object(address) }
+
+internal spec fn Heap.data_of(self, object: Ref) -> [u8] { @memory.object(object.address).data }
+
+// Where an object ends, in granules.
+internal spec fn Heap.end_of(self, address: u32) -> Int { address + @memory.object(address).size() }
+
+internal spec fn Heap.points_at(self, from: u32, to: u32) -> Bool { points_at(@memory, from, to) }
+
+internal spec fn Heap.reaches(self, from: u32, to: u32) -> Bool { reaches(@memory, from, to) }

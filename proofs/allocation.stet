@@ -1,3 +1,5 @@
+// Why an object only ever takes granules that were free.
+
 part of request_heaps
 
 // Whether the heap would be sound if these free granules were an object of this request's.
@@ -10,6 +12,7 @@ spec fn Heap.has_reserved(self, index: Int, start: u32, size: Int) -> Bool {
     and @scratch.is_clear()
 }
 
+// Whether a search changed no object, and reserved the granules that it found, if any.
 spec fn looked_for_room(before: Heap, after: Heap, index: Int, found: u32?, size: Int) -> Bool {
   only_areas_changed(before, after)
     and (not before.is_sound()

@@ -1,23 +1,10 @@
+// Why marking finds exactly the living objects, and why sweeping the rest leaves the heap sound.
+
 part of request_heaps
 
+// Whether `used` shows all the objects of the first few workspaces.
 spec fn Heap.is_recorded(self, count: Int) -> Bool {
   every index, workspace in @workspaces { index >= count or workspace.area.is_recorded() }
-}
-
-proof fn same_objects_agree(before: Heap, after: Heap, index: Int) {
-  require 0 <= index < before.workspaces.size,
-    others_are_same(before.workspaces, after.workspaces, index)
-
-  spec was = before.workspaces[index]
-  spec now = after.workspaces[index]
-
-  require agree(before.space, before.workspaces, before.ledger), now.serial == was.serial
-  require after.space.is_valid(), after.space.holds(now.area), now.area.has_pages_of(was.area)
-  require grew(before.space, was.area, after.space, now.area, 0, 0)
-
-  claim agree(after.space, after.workspaces, before.ledger)
-
-  one_area_changes(before, after.space, after.workspaces, before.ledger, index)
 }
 
 proof fn same_life(before: Heap, after: Heap) {
@@ -97,17 +84,13 @@ spec fn is_found(heap: Heap, space: Space, pending: [u32], batch: [u32], address
     or batch.has(address)
 }
 
+// Whether the marked granules are just those of the public objects that are alive.
 spec fn marked_the_living(heap: Heap, space: Space) -> Bool {
   only_marked(heap.space, space) and every at: Int {
     if heap.ledger.owner(at) is :everyone {
       space.is_used(at) != heap.is_live(heap.ledger.address(at))
     }
   }
-}
-
-proof fn public_agrees(heap: Heap) {
-  require agree(heap.space, heap.workspaces, heap.ledger)
-  claim agree_on_public(heap.space, heap.ledger)
 }
 
 // Every granule that's in use belongs to an object with the same owner.

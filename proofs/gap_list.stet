@@ -1,3 +1,5 @@
+// Why the edges of the fitting starts are the edges of whole gaps.
+
 part of gap_list
 
 // Whether `size` clear bits start here, in the part of the page that's being listed.
@@ -8,6 +10,7 @@ spec fn has_room(words: [u64], from: Int, start: Int, size: Int) -> Bool {
     and every at in start..start + size { not is_set_in(words, at) }
 }
 
+// Whether a bit is set just where `size` clear bits start.
 spec fn shows_fits(fits: PageBits, words: [u64], from: Int, size: Int) -> Bool {
   opaque
   fits[page_words] == 0 and every at: Int { is_set_in(fits, at) == has_room(words, from, at, size) }

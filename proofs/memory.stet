@@ -24,10 +24,3 @@ pub spec fn Memory.has_written(self, after: Memory, address: u32, data: [u8]) ->
     and same_outside(self, after, from, from + data.size)
     and every n, byte in data { after.byte_at(from + n) == byte }
 }
-
-pub spec fn Memory.shows_data(self, address: u32) -> Bool {
-  object = @object(address)
-  every n, byte in object.data {
-    byte == @byte_at(Int(address) * 8 + 8 + 4 * object.slots.size + n)
-  }
-}

@@ -1,3 +1,5 @@
+// Why loading, storing, publishing and writing data keep every pointer safe.
+
 part of request_heaps
 
 // Whether the only change to the workspaces is to what this one holds.
@@ -84,6 +86,7 @@ spec fn only_publishing(before: Heap, after: Heap, index: Int) -> Bool {
     and after.workspaces[index].serial == before.workspaces[index].serial
 }
 
+// Whether one object has joined the end of what a request holds, and has become public.
 spec fn made_public(before: Heap, after: Heap, index: Int, made: u32) -> Bool {
   only_publishing(before, after, index)
     and after.workspaces[index].held.addresses == before.workspaces[index].held.addresses + [made]
@@ -132,6 +135,7 @@ proof fn making_public_agrees(before: Heap, after: Heap, index: Int, address: u3
   whole_objects_change(before.ledger, after.ledger, before.memory)
 }
 
+// Whether an object's first slots point only at public objects.
 spec fn Heap.has_public_targets(self, object: u32, count: Int) -> Bool {
   every slot, target in @memory.object(object).slots {
     if slot < count and target is some(to) { @has_public(to) }
@@ -187,11 +191,6 @@ proof fn publishing_goes_on(
   require is_publishing(first, before, index, root, next), before.can_publish(index, made)
   require made_public(before, after, index, made), reaches(first.memory, root, made)
   claim is_publishing(first, after, index, root, next)
-}
-
-proof fn queued_is_published(before: Heap, after: Heap, index: Int, root: u32, next: Int) {
-  require is_publishing(before, after, index, root, next)
-  claim 0 <= index < after.workspaces.size
 }
 
 // What a queued object points at is reached too, and is either public or the request's own.
@@ -269,8 +268,7 @@ proof fn became_public(before: Heap, after: Heap, index: Int, root: u32) {
   public_reaches_public(after, root)
 }
 
-internal spec fn Heap.shows_data(self, object: Ref) -> Bool { @memory.shows_data(object.address) }
-
+// Whether the only change is to the bytes that `data` lends for this Ref.
 internal spec fn Heap.has_written(
   self,
   after: Heap,

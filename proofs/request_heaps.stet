@@ -1,3 +1,5 @@
+// Why the heap stays sound when one area changes, and when a request begins or ends.
+
 part of request_heaps
 
 proof fn area_agrees(heap: Heap, index: Int) {
@@ -161,4 +163,26 @@ proof fn counts_agree(heap: Heap, end: Int) {
     == range_list(0, end).sum(index => heap.ledger.count(:request(index)))
 
   if end > 0 { counts_agree(heap, end - 1) }
+}
+
+proof fn public_agrees(heap: Heap) {
+  require agree(heap.space, heap.workspaces, heap.ledger)
+  claim agree_on_public(heap.space, heap.ledger)
+}
+
+// An area may change how it keeps its objects, as long as it has the same ones.
+proof fn same_objects_agree(before: Heap, after: Heap, index: Int) {
+  require 0 <= index < before.workspaces.size,
+    others_are_same(before.workspaces, after.workspaces, index)
+
+  spec was = before.workspaces[index]
+  spec now = after.workspaces[index]
+
+  require agree(before.space, before.workspaces, before.ledger), now.serial == was.serial
+  require after.space.is_valid(), after.space.holds(now.area), now.area.has_pages_of(was.area)
+  require grew(before.space, was.area, after.space, now.area, 0, 0)
+
+  claim agree(after.space, after.workspaces, before.ledger)
+
+  one_area_changes(before, after.space, after.workspaces, before.ledger, index)
 }

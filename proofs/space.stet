@@ -106,6 +106,7 @@ proof fn freed_bits(runs: [Pages], public: [u64], before: [u64], after: [u64]) {
   }
 }
 
+// Whether the words before `end` have been swept, and no others.
 spec fn swept_up_to(before: Space, after: Space, end: Int, freed: Int) -> Bool {
   before.has_sizes()
     and kept_pages(before, after)
