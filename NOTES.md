@@ -6,6 +6,10 @@
   objects. A caller that wants all or nothing builds its record in private, and publishes it last.
 - **When has a public object died, if a request is still using it?** Here it's alive until every
   request that has read or published it has ended, even if shared data no longer leads to it.
+- **Should `Heap.new` require an `id`?** Two heaps with the same id, which is 0 unless one is given,
+  can accept each other's Refs, and so can a heap and its copy. A request that's handed such a Ref
+  can read or overwrite another's private object. Requiring an id would break every caller, and a
+  random one would need a port, so for now the rules below are for Refs used on their own heap.
 
 ## Rules that must always hold
 1. No public object ever points at a private one.

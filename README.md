@@ -40,7 +40,7 @@ shared object, and never as Refs.
 
 | Call | What it does |
 |-|-|
-| `Heap.new(capacity, shared_slots, id)` | Makes a heap. **If you have several, give each its own `id`,** or they can't tell their Requests and Refs apart. |
+| `Heap.new(capacity, shared_slots, id)` | Makes a heap. **If you have several, give each its own `id`,** or they can't tell their Requests and Refs apart. Nor can a heap and its copy. |
 | `serve(handler)` | Runs a handler in a new request, and ends that, or aborts it if the handler fails. |
 | `begin()`, `is_open(request)` | Opens a request yourself, so that several can be open at once. |
 | `end(request)`, `abort(request)` | Frees its private objects, and returns their bytes. What it published stays. |
@@ -62,30 +62,57 @@ so a large one can be refused when the free bytes are scattered. A heap takes on
 tasks can share one through a port, as in tests/concurrent.tests.
 
 ## What's proved
-These hold for the calls that don't panic.
-- Reading, changing or describing an object through the heap succeeds exactly when the request is
-  open, the Refs are its own, and the slot, if there is one, is one of those that the Ref
-  counts. Every Ref that a request is given is marked as its own, and has the slot count and data
-  size that its object has at that moment. That those never change is only tested.
-- A store that's refused changes nothing.
-- Ending or aborting an open request never fails, and closes it. It changes no object's bytes, no
-  other request, and nothing about what's public.
-- Giving back a request's pages changes no other page's record of the bytes in use. If the request
-  has written to that record, it leaves only the pages' public bytes in use. That the others have
-  nothing there to clear, and that ending a request gives back all its pages, is only tested.
-- A collection changes no object's bytes.
+These hold of a heap from `Heap.new`, after any calls by any number of requests in any order.
+
+- **No public object points at a private one.**
+- **No request can see another's private objects.** Every Ref that a request is given, and every
+  object that it can reach from one, is its own or is public. Every other request is refused that
+  Ref. A new object has empty slots and zeroed data, whatever was there before.
+- **Exactly what a published value reaches becomes public,** at the same address. A store in a
+  private object publishes nothing.
+- **Ending or aborting a request frees all its private bytes, and no others.** It returns how many
+  there were, and gives back all its pages and no other request's. It never fails for an open
+  request, and changes no object's bytes, no other request and nothing about what's public. A request
+  that has ended is never open again. `serve` ends its request whether the handler returns or fails.
+- **A collection frees exactly the public objects that have died,** and returns their bytes. Those
+  are the ones that can't be reached from the shared object, or from one that an open request has
+  read or published. It changes no object's bytes, and each request keeps its pages, its private
+  objects and its count of private bytes.
+- **Nothing that can still be reached is freed or overwritten.** Objects never overlap, and requests
+  never share a page. `allocate` leaves every living object as it was, even if it collects or fails.
+- **Each call reads or changes just what it names.** `load` returns what the slot holds. `store`
+  changes that slot, and no other slot or byte of any object. `data` lends exactly the object's data,
+  and writing there changes nothing else. `is_public` and `slot_count` are right, and a Ref's copy of
+  its object's sizes stays equal to the header for as long as its request is open.
+- Reading, changing or describing an object succeeds exactly when the request is open, the Refs are
+  its own, and the slot, if there is one, is one of the object's. Such a call changes nothing if it's
+  refused. `allocate` fails with `:too_large` exactly when NOTES.md says.
+- The private and public bytes in `stats()` are exact.
+
+The claims are on the calls in request_heaps.stet, in words that rules.stet defines. proved.stet has
+those for `data` and `serve`, and shows that any list of calls meets their conditions.
+
+### Where the proofs stop
+- **They only cover Refs that this heap gave out.** Another heap with the same `id`, or a copy of this
+  one, gives out Refs that this one may accept. Using such a Ref can break any of the rules.
+- They say nothing about a call that panics or never returns, including a handler's. That no call
+  does is only tested. Indexes and sums that aren't proved safe are checked at run time.
+- `serve` is proved for handlers that make any list of the other calls, and stop at the first that
+  fails.
+- The two indexes that propose a free page aren't proved. That nobody owns the page is checked each
+  time that one is taken, and that the shared object is at the start is checked when a heap is made.
+  Either check would panic.
 
 ## What's only tested
-The rest is tested, mostly by running interleaved requests against a plain heap (tests/plain.tests),
-against a plain list of what each 8 bytes hold (space.tests), and at large sizes (test/large.stet):
-- No public object points at a private one, and exactly what a published value reaches becomes public.
-- No request can reach another's private objects by following pointers, or see bytes left behind.
-- Requests never share a page, objects never overlap, and the byte counts are exact.
-- An object is refused only when there's no gap for it.
-- A collection frees all the dead public objects, and none that's still in use.
-- No two requests, open or ended, are mistaken for each other.
-
-Indexes and sums that aren't proved safe are checked at run time.
+The tests run interleaved requests against a plain heap (tests/model.tests), against a plain list of
+what each 8 bytes hold (space.tests), as tasks (tests/concurrent.tests) and at large sizes
+(test/large.stet). They cover the rules above again, and these as well:
+- `allocate` fails with `:out_of_memory` only when there's no gap for the object, so freed bytes do
+  get used again. `Heap.new` fails only when the shared object doesn't fit.
+- When a collection runs by itself.
+- The other numbers in `stats()`, and that `serve` counts a failed handler as an abort.
+- Heaps with different ids refuse each other's Requests and Refs.
+- A request that reads the same objects over and over doesn't keep taking memory.
 
 ## Speed
 These times are from one core of a shared x86-64 machine, where they vary by a quarter.
