@@ -73,6 +73,28 @@ test "a request that has ended is refused, even once another has its place" {
   expect heap.abort(request) fails :request_ended
 }
 
+test "a reference from another heap doesn't lead to a request's private object" {
+  var heap = Heap.new(4 * page_bytes), other_heap = Heap.new(4 * page_bytes)
+  thief = heap.begin()
+  owner = heap.begin()
+  secret = heap.allocate(owner, bytes: 3)
+  stray = other_heap.allocate(other_heap.begin(), bytes: 3)
+  expect stray.offset() == secret.offset()
+
+  expect heap.data(thief, stray) fails :foreign_ref
+  expect heap.store(thief, heap.shared_object(thief), 0, stray) fails :foreign_ref
+  expect not heap.is_public(owner, secret)
+}
+
+test "a request from a heap that was replaced can't end one on the new heap" {
+  var heap = Heap.new(page_bytes)
+  stale = heap.begin()
+  heap = Heap.new(page_bytes)
+  request = heap.begin()
+  expect heap.end(stale) fails :request_ended
+  expect heap.is_open(request)
+}
+
 test "heaps with different ids refuse each other's requests and references" {
   var first = Heap.new(page_bytes, id: 1), second = Heap.new(page_bytes, id: 2)
   request = first.begin()
