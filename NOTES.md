@@ -6,10 +6,7 @@
   objects. A caller that wants all or nothing builds its record in private, and publishes it last.
 - **When has a public object died, if a request is still using it?** Here it's alive until every
   request that has read or published it has ended, even if shared data no longer leads to it.
-- **Should `Heap.new` require an `id`?** Two heaps with the same id, which is 0 unless one is given,
-  can accept each other's Refs, and so can a heap and its copy. A request that's handed such a Ref
-  can read or overwrite another's private object. Requiring an id would break every caller, and a
-  random one would need a port, so for now the rules below are for Refs used on their own heap.
+- **Should a heap be copyable?** A heap and its copy can accept each other's Refs.
 
 ## Rules that must always hold
 1. No public object ever points at a private one.
@@ -18,6 +15,7 @@
 4. Ending or aborting a request frees all its remaining private bytes, and nothing else.
 5. An object that shared data or an open request can still reach is never freed or overwritten.
 6. A shared collection frees every public object that has died.
+7. A heap accepts only the Requests and Refs that it gave out.
 
 ## Other rules
 - A collection runs by itself when a request needs a new gap, and the public bytes are both an eighth

@@ -5,7 +5,9 @@ makes it public, in place, along with everything that it reaches. Ending the req
 with a few bitmap operations for each page that it used, and no tracing. A rare shared collection
 frees the public objects that have died.
 
-Add it to a program with `stet add PATH/TO/THIS/FOLDER local/request_heaps`, and then:
+Add it to a program with `stet add PATH/TO/THIS/FOLDER local/request_heaps`, and put the line
+`may use Random` under its entry in package.stet, as that command says. Each heap draws one random
+number, to tell its own Requests and Refs from another heap's.
 
 ```stet
 import local/request_heaps { Heap }
@@ -40,7 +42,7 @@ shared object, and never as Refs.
 
 | Call | What it does |
 |-|-|
-| `Heap.new(capacity, shared_slots, id)` | Makes a heap. **If you have several, give each its own `id`,** or they can't tell their Requests and Refs apart. Nor can a heap and its copy. |
+| `Heap.new(capacity, shared_slots)` | Makes a heap. It refuses another heap's Requests and Refs, unless that's a copy of it. |
 | `serve(handler)` | Runs a handler in a new request, and ends that, or aborts it if the handler fails. |
 | `begin()`, `is_open(request)` | Opens a request yourself, so that several can be open at once. |
 | `end(request)`, `abort(request)` | Frees its private objects, and returns their bytes. What it published stays. |
@@ -93,8 +95,9 @@ The claims are on the calls in request_heaps.stet, in words that rules.stet defi
 those for `data` and `serve`, and shows that any list of calls meets their conditions.
 
 ### Where the proofs stop
-- **They only cover Refs that this heap gave out.** Another heap with the same `id`, or a copy of this
-  one, gives out Refs that this one may accept. Using such a Ref can break any of the rules.
+- **They only cover Refs that this heap gave out.** Another heap's Request or Ref is refused
+  because each heap numbers its requests from a random start, so one gets through by a chance of
+  about 1 in 2^63. A copy of this heap gives out Refs that this one may accept.
 - They say nothing about a call that panics or never returns, including a handler's. That no call
   does is only tested. Indexes and sums that aren't proved safe are checked at run time.
 - `serve` is proved for handlers that make any list of the other calls, and stop at the first that
@@ -111,7 +114,7 @@ what each 8 bytes hold (space.tests), as tasks (tests/concurrent.tests) and at l
   get used again. `Heap.new` fails only when the shared object doesn't fit.
 - When a collection runs by itself.
 - The other numbers in `stats()`, and that `serve` counts a failed handler as an abort.
-- Heaps with different ids refuse each other's Requests and Refs.
+- Two heaps refuse each other's Requests and Refs.
 - A request that reads the same objects over and over doesn't keep taking memory.
 
 ## Speed

@@ -65,15 +65,10 @@ fn make_call(edit heap: Heap, edit refs: List<Ref>, call: Call) fails Problem {
   }
 }
 
-pub fn make_any_calls(
-  capacity: Capacity,
-  shared_slots: Size,
-  id: u8,
-  calls: [Call],
-) -> (Heap, List<Ref>) {
+pub fn make_any_calls(capacity: Capacity, shared_slots: Size, calls: [Call]) -> (Heap, List<Ref>) {
   claim if succeeds { is_fair(result.0, result.1) }
 
-  var heap = Heap.new(capacity, shared_slots, id), refs = List<Ref>()
+  var heap = Heap.new(capacity, shared_slots), refs = List<Ref>()
   for call in calls {
     // So each call is made as its claims ask.
     invariant is_fair(heap, refs)

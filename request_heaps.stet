@@ -6,6 +6,7 @@ pub module
 
 part rules, proofs/request_heaps, proofs/collection, proofs/allocation, proofs/pointers
 
+import clock
 import ./bitmap { Bitmap }
 import ./gap_list { page_granules }
 import ./held { Held }
@@ -47,14 +48,14 @@ Problem is Shown {
   }
 }
 
-// Names a request. No two requests have the same serial number, so once a request has ended, this
-// is refused for good.
+// Names a request. No two of a heap's requests have the same serial number, so once a request has
+// ended, this is refused for good.
 pub type Request { index: Size, serial: u64 } where serial > 0
 
 // One request's reference to an object. It's good until that request ends, and every other request
 // is refused it. Two Refs of a request are equal exactly when they're to the same object.
 // It has a copy of the object's header, which never changes, so that using it doesn't wait for
-// that. Only use it with the heap that gave it: a copy of that heap, or another with the same id,
+// that. Only use it with the heap that gave it: a copy of that heap
 // may accept it for some other object.
 pub type Ref { serial: u64, address: u32, slot_count: u32, data_size: u32 }
 
@@ -100,17 +101,21 @@ pub data Stats {
 }
 
 // Makes a heap of this many bytes, rounded up to whole pages, whose shared object has this many
-// slots. If a program has several heaps, give each its own id, and they'll refuse each other's
-// Requests and Refs.
-pub fn Heap.new(capacity: Capacity, shared_slots: Size = 1, id: u8 = 0) -> Heap fails Problem {
+// slots.
+pub fn Heap.new(capacity: Capacity, shared_slots: Size = 1) -> Heap fails Problem uses Random {
   claim if succeeds {
     result.is_valid() and result.has_only_shared_object(shared_slots)
   }
 
   claim if succeeds { result.capacity == capacity.round_up(page_bytes) }
 
-  // Each id has 2^56 serial numbers to itself.
-  claim if succeeds { result.last_serial == (Int(id) << 56) + 1 }
+  // Its serial numbers start at random, so that it refuses another heap's Requests and Refs. The
+  // chance that one of those has the number that it's compared with is about 1 in 2^63.
+  claim if succeeds {
+    last clock.random_id(limit) returned start
+      and limit == (1 << 63) - 1
+      and result.last_serial == start + 1
+  }
 
   page_count = capacity.ceil_div(page_bytes)
   var heap = Heap {
@@ -118,7 +123,7 @@ pub fn Heap.new(capacity: Capacity, shared_slots: Size = 1, id: u8 = 0) -> Heap 
     memory: Memory.new(page_count * page_granules),
     space: Space.new(page_count),
     scratch: Bitmap.new(page_count * page_granules),
-    last_serial: u64(id) << 56,
+    last_serial: u64(clock.random_id(Int.max_value())),
     ledger: proof_only(Ledger.empty(page_count * page_granules)),
   }
 

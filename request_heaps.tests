@@ -95,8 +95,8 @@ test "a request from a heap that was replaced can't end one on the new heap" {
   expect heap.is_open(request)
 }
 
-test "heaps with different ids refuse each other's requests and references" {
-  var first = Heap.new(page_bytes, id: 1), second = Heap.new(page_bytes, id: 2)
+test "two heaps refuse each other's requests and references" {
+  var first = Heap.new(page_bytes), second = Heap.new(page_bytes)
   request = first.begin()
   object = first.allocate(request)
   other = second.begin()
@@ -104,8 +104,8 @@ test "heaps with different ids refuse each other's requests and references" {
   expect second.data(other, object) fails :foreign_ref
 }
 
-test "a busy heap doesn't catch up with the requests of one that has the next id" {
-  var first = Heap.new(page_bytes, id: 1), second = Heap.new(page_bytes, id: 2)
+test "a busy heap doesn't catch up with the requests of another" {
+  var first = Heap.new(page_bytes), second = Heap.new(page_bytes)
   other = second.begin()
   for _ in 0..5000 {
     request = first.begin()
