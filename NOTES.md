@@ -6,7 +6,6 @@
   objects. A caller that wants all or nothing builds its record in private, and publishes it last.
 - **When has a public object died, if a request is still using it?** Here it's alive until every
   request that has read or published it has ended, even if shared data no longer leads to it.
-- **Should a heap be copyable?** A heap and its copy can accept each other's Refs.
 
 ## Rules that must always hold
 1. No public object ever points at a private one.

@@ -42,7 +42,7 @@ shared object, and never as Refs.
 
 | Call | What it does |
 |-|-|
-| `Heap.new(capacity, shared_slots)` | Makes a heap. It refuses another heap's Requests and Refs, unless that's a copy of it. |
+| `Heap.new(capacity, shared_slots)` | Makes a heap. It refuses another heap's Requests and Refs, and can't be copied. |
 | `serve(handler)` | Runs a handler in a new request, and ends that, or aborts it if the handler fails. |
 | `begin()`, `is_open(request)` | Opens a request yourself, so that several can be open at once. |
 | `end(request)`, `abort(request)` | Frees its private objects, and returns their bytes. What it published stays. |
@@ -97,7 +97,7 @@ those for `data` and `serve`, and shows that any list of calls meets their condi
 ### Where the proofs stop
 - **They only cover Refs that this heap gave out.** Another heap's Request or Ref is refused
   because each heap numbers its requests from a random start, so one gets through by a chance of
-  about 1 in 2^63. A copy of this heap gives out Refs that this one may accept.
+  about 1 in 2^63.
 - They say nothing about a call that panics or never returns, including a handler's. That no call
   does is only tested. Indexes and sums that aren't proved safe are checked at run time.
 - `serve` is proved for handlers that make any list of the other calls, and stop at the first that
@@ -114,7 +114,8 @@ what each 8 bytes hold (space.tests), as tasks (tests/concurrent.tests) and at l
   get used again. `Heap.new` fails only when the shared object doesn't fit.
 - When a collection runs by itself.
 - The other numbers in `stats()`, and that `serve` counts a failed handler as an abort.
-- Two heaps refuse each other's Requests and Refs.
+- Two heaps refuse each other's Requests and Refs (tests/several_heaps.tests), and a program that
+  copies a heap doesn't compile (test/no_copies.sh).
 - A request that reads the same objects over and over doesn't keep taking memory.
 
 ## Speed

@@ -55,8 +55,7 @@ pub type Request { index: Size, serial: u64 } where serial > 0
 // One request's reference to an object. It's good until that request ends, and every other request
 // is refused it. Two Refs of a request are equal exactly when they're to the same object.
 // It has a copy of the object's header, which never changes, so that using it doesn't wait for
-// that. Only use it with the heap that gave it: a copy of that heap
-// may accept it for some other object.
+// that.
 pub type Ref { serial: u64, address: u32, slot_count: u32, data_size: u32 }
 
 pub Request is Equal
@@ -68,7 +67,8 @@ pub fn Ref.offset(self) -> Int { Int(@address) * granule_bytes }
 // The state of an open request. When that ends, it's kept for the next, with a serial number of 0.
 type Workspace { serial: u64, area: Area, held: Held }
 
-pub type Heap {
+// It's unique because a copy would give out the same serial numbers, for other requests.
+pub unique type Heap {
   pub readonly capacity: Int,
   memory: Memory,
   space: Space,

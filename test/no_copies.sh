@@ -40,8 +40,10 @@ expect_refused() {
   echo "$report" | grep -q "can't be copied" || { echo "$report"; exit 1; }
 }
 
-write_program 'var second = Heap.new(1 << 20)'
-stet check "$program"
+# The program is fine if the second heap is a new one.
+write_program 'var site = new_site(Heap.new(1 << 20))
+  edit second = site.heap'
+stet check "$program" > /dev/null
 
 expect_refused 'var second = copy heap'
 expect_refused 'var site = new_site(heap)
