@@ -1,8 +1,8 @@
 // This file is only here for its proofs, and the package's users can't import it.
 
 import ./request_heaps {
-  Capacity, Heap, Problem, Ref, Request, keeps_handles, only_data_changed, reached_is_safe,
-  writing_is_sound,
+  Capacity, Heap, Problem, Ref, Request, began_for_handler, ended_for_handler, keeps_handles,
+  only_data_changed, reached_is_safe, writing_is_sound,
 }
 
 // `data` lends a place, so it can't have claims of its own. What it lends is the object's data.
@@ -79,26 +79,54 @@ pub fn make_any_calls(capacity: Capacity, shared_slots: Size, calls: [Call]) -> 
   (heap, refs)
 }
 
-// So does a caller of `serve`, whose request has ended whether the handler returns or fails.
+// What a handler was given, and how it left the heap.
+pub spec data Visit { request: Request, found: Heap, left: Heap }
+
+// So does a caller of `serve`. All that it does itself is begin a request and end that one, whether
+// the handler returns or fails.
 pub fn serve_any_calls(
   edit heap: Heap,
   edit refs: List<Ref>,
   calls: [Call],
-  edit served: Request?,
+  edit visit: ProofOnly<Visit>,
 ) {
   claim if is_fair(old heap, old refs) {
-    is_fair(heap, refs) and served is some(request) and heap.has_ended(request)
+    is_fair(heap, refs) and keeps_handles(old heap, heap) and heap.has_ended(visit.request)
   }
 
-  spec was_fair = is_fair(heap, refs)
-  heap.serve((edit inner, request) => {
-    served = request
-    for call in calls {
-      invariant if was_fair { is_fair(inner, refs) and inner.has_begun(request) }
+  claim if is_fair(old heap, old refs) {
+    began_for_handler(visit.request, old heap, visit.found)
+      and ended_for_handler(visit.request, visit.left, heap)
+  }
 
-      make_call(edit inner, edit refs, call)
+  heap.serve((edit inner, request) => handle(edit inner, request, edit refs, calls, edit visit))
+}
+
+fn handle(
+  edit heap: Heap,
+  request: Request,
+  edit refs: List<Ref>,
+  calls: [Call],
+  edit visit: ProofOnly<Visit>,
+) fails Problem {
+  claim identical(visit, Visit { request, found: old heap, left: heap })
+  claim if is_fair(old heap, old refs) and (old heap).has_begun(request) {
+    is_fair(heap, refs) and keeps_handles(old heap, heap) and heap.has_begun(request)
+  }
+
+  spec found = heap
+  for call in calls {
+    invariant if is_fair(old heap, old refs) and (old heap).has_begun(request) {
+      is_fair(heap, refs) and keeps_handles(old heap, heap) and heap.has_begun(request)
     }
-  })
+
+    make_call(edit heap, edit refs, call) catch problem {
+      visit = proof_only(Visit { request, found, left: heap })
+      fail problem
+    }
+  }
+
+  visit = proof_only(Visit { request, found, left: heap })
 }
 
 // These hold of every valid heap. An object is named by its address, and a request by its index.

@@ -344,14 +344,19 @@ test "a handler may end its own request" {
   expect heap.stats().open_requests == 0 and heap.stats().aborted_requests == 1
 }
 
-test "a handler that ends its request and then fails doesn't abort the one that took its place" {
+test "serve doesn't end the request that took the place of one that its handler ended" {
   var heap = Heap.new(page_bytes), next: Request? = none
-  expect heap.serve((edit inner, request) => {
+  is_rejected = each(false, true)
+  outcome = heap.serve((edit inner, request) => {
     _ = inner.end(request)
     next = inner.begin()
-    if not inner.is_open(request) { fail Rejected {} }
-  }) fails Rejected {}
+    if is_rejected { fail Rejected {} }
+    "served"
+  }) catch Rejected(_) {
+    "rejected"
+  }
 
+  expect outcome == if is_rejected { "rejected" } else { "served" }
   expect next is some(request) and heap.is_open(request)
   expect heap.stats().open_requests == 1 and heap.stats().aborted_requests == 0
 }

@@ -230,6 +230,22 @@ spec fn freed_its_own(request: Request, before: Heap, after: Heap, bytes: Int) -
     }
 }
 
+// Whether `serve` has only opened a request by the time that it calls its handler.
+internal spec fn began_for_handler(request: Request, before: Heap, after: Heap) -> Bool {
+  is_active(after.workspaces, request.index)
+    and after.workspaces[request.index].serial == request.serial
+    and only_began(request, before, after)
+    and identical(after.memory, before.memory)
+    and identical(after.ledger, before.ledger)
+}
+
+// Whether `serve` has only ended that request since the handler stopped, if it was still open.
+internal spec fn ended_for_handler(request: Request, before: Heap, after: Heap) -> Bool {
+  if before.has_ended(request) { return identical(after, before) }
+  bytes = before.ledger.count(:request(request.index)) * granule_bytes
+  only_ended(request, before, after) and freed_its_own(request, before, after, bytes)
+}
+
 // Whether every object that's alive is as it was, and there are no new ones but this.
 spec fn only_made(made: u32?, before: Heap, after: Heap) -> Bool {
   every address: u32 {
