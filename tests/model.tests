@@ -32,8 +32,9 @@ data Step { client: ClientId, action: Action }
 // An object that a request has a reference to, and its id in the plain heap.
 data Known { ref: Ref, id: Int }
 
-// A client always has a request open, and knows at least the shared object.
-data Client { request: Request, known: List<Known>, has_allocated: Bool = false }
+// A client always has a request open, and knows at least the shared object. It owns the pages that
+// it has allocated in.
+data Client { request: Request, known: List<Known>, pages: Set<Int> = Set() }
 
 fn Client.begin(edit heap: Heap) -> Client {
   request = heap.begin()
@@ -42,7 +43,13 @@ fn Client.begin(edit heap: Heap) -> Client {
 
 fn Client.pick(self, pick: Pick) -> Known { @known[@known.size - 1 - Int(pick) % @known.size] }
 
-type World { heap: Heap, plain: PlainHeap, clients: List<Client>, offsets: Map<Int, Int> }
+type World {
+  heap: Heap,
+  plain: PlainHeap,
+  clients: List<Client>,
+  offsets: Map<Int, Int>,
+  surviving_bytes: Int = 0,
+}
 
 fn World.new(pages: Int) -> World {
   var heap = Heap.new(pages * page_bytes, shared_slots)
@@ -84,39 +91,54 @@ fn World.apply(edit self, step: Step) {
 }
 
 fn World.collect_plain(edit self) -> Int {
-  @plain.collect(@clients.flat_map(client => client.known.map(known => known.id)))
+  freed = @plain.collect(@clients.flat_map(client => client.known.map(known => known.id)))
+  @surviving_bytes = @plain.bytes_of(none)
+  freed
 }
 
 fn World.allocate(edit self, who: ClientId, shape: Shape) {
+  size = size_of(shape.slots, shape.bytes)
   collections = @heap.stats().collections
   ref = @heap.allocate(@clients[who].request, shape.slots, shape.bytes) catch problem {
-    expect problem == :out_of_memory
+    expect problem == :out_of_memory and @heap.stats().collections == collections + 1
     _ = @collect_plain()
-    @expect_no_room(who, size_of(shape.slots, shape.bytes))
+    expect not @has_room(who, size)
     return
   }
 
-  if @heap.stats().collections > collections { _ = @collect_plain() }
+  if @heap.stats().collections > collections {
+    expect @heap.stats().collections == collections + 1
+    is_due = @plain.bytes_of(none) >= max(2 * @surviving_bytes, @heap.capacity / 8)
+    expect is_due or not @has_room(who, size)
+    _ = @collect_plain()
+  }
+
   id = @plain.allocate(who, shape.slots, shape.bytes)
   @offsets[id] = ref.offset()
   @clients[who].known.push(Known { ref, id })
-  @clients[who].has_allocated = true
+  for page in ref.offset() / page_bytes..(ref.offset() + size).ceil_div(page_bytes) {
+    expect @owner_of(page) is none or @owner_of(page) == who
+    @clients[who].pages.add(page)
+  }
 }
 
-// It can't be seen from outside just which pages a request owns, so this only judges a refusal when
-// no other request owns any.
-fn World.expect_no_room(self, who: ClientId, size: Int) {
-  owner_count = @clients.count(client => client.has_allocated)
-  if owner_count > Int(@clients[who].has_allocated) { return }
+fn World.owner_of(self, page: Int) -> Int? { @clients.find_where(client => client.pages.has(page)) }
+
+// Whether there's a gap among the pages that nobody owns, or within one of the request's own.
+fn World.has_room(self, who: ClientId, size: Int) -> Bool {
   var start = 0
   for (end, next_start) in @extents() + [(@heap.capacity, @heap.capacity)] {
-    if owner_count == 0 { expect end - start < size }
-    for page_start in start.round_down(page_bytes)..end by page_bytes {
-      expect min(end, page_start + page_bytes) - max(start, page_start) < size
+    var unowned_run = 0
+    for page in start / page_bytes..end.ceil_div(page_bytes) {
+      free = min(end, (page + 1) * page_bytes) - max(start, page * page_bytes)
+      unowned_run = if @owner_of(page) is none { unowned_run + free } else { 0 }
+      if unowned_run >= size or (@owner_of(page) == who and free >= size) { return true }
     }
 
     start = next_start
   }
+
+  false
 }
 
 fn World.store(edit self, client: Client, object: Known, any_slot: u8, pick: Pick?) {
