@@ -6,6 +6,14 @@
   objects. A caller that wants all or nothing builds its record in private, and publishes it last.
 - **When has a public object died, if a request is still using it?** Here it's alive until every
   request that has read or published it has ended, even if shared data no longer leads to it.
+- **Should an object be able to start in a request's own page and run on into free ones?** Here it
+  can't. A request alone in a heap of 1 MiB, with one 8-byte object, is refused one of 1,020 KiB, and
+  objects of 4,100 or 8,200 bytes are refused with 49% of the heap free. Allowing it would use that
+  room, but the search for gaps and its proofs would have to change.
+- **Should every refused allocation run a collection first?** Here it does, so that nothing is
+  refused while dead objects hold the room. But then collections aren't rare in an overloaded heap:
+  with 32 MiB of small live objects, each refusal takes about 40 ms. The alternative is to refuse at
+  once when little has changed since the last collection, which could refuse an object that would fit.
 
 ## Rules that must always hold
 1. No public object ever points at a private one.

@@ -60,8 +60,13 @@ A call that's refused fails with a `Problem`: `:out_of_memory`, `:too_large`, `:
 
 An object takes 8 bytes, plus 4 for each slot, plus its data, rounded up to 8. A request that
 allocates owns at least one page of 8 KiB, so allow a page for each that's open. Objects never move,
-so a large one can be refused when the free bytes are scattered. A heap takes one call at a time, and
-tasks can share one through a port, as in tests/concurrent.tests.
+so a large one can be refused when the free bytes are scattered. Nor does one run on past the end of
+a page that its request already owns, so objects of just over 4 KiB or 8 KiB fill only half a heap.
+A capacity that the machine can't provide stops the program.
+
+A heap takes one call at a time, and tasks can share one through a port, as in
+tests/concurrent.tests. A request from `begin` keeps its pages until you end it, even if its task has
+panicked.
 
 ## What's proved
 These hold of a heap from `Heap.new`, after any calls by any number of requests in any order.
@@ -75,7 +80,8 @@ These hold of a heap from `Heap.new`, after any calls by any number of requests 
 - **Ending or aborting a request frees all its private bytes, and no others.** It returns how many
   there were, and gives back all its pages and no other request's. It never fails for an open
   request, and changes no object's bytes, no other request and nothing about what's public. A request
-  that has ended is never open again. `serve` ends its request whether the handler returns or fails.
+  that has ended is never open again. `serve` ends its request whether the handler returns or fails,
+  and itself changes no object and no other request.
 - **A collection frees exactly the public objects that have died,** and returns their bytes. Those
   are the ones that can't be reached from the shared object, or from one that an open request has
   read or published. It changes no object's bytes, and each request keeps its pages, its private
@@ -110,10 +116,11 @@ those for `data` and `serve`, and shows that any list of calls meets their condi
 The tests run interleaved requests against a plain heap (tests/model.tests), against a plain list of
 what each 8 bytes hold (space.tests), as tasks (tests/concurrent.tests) and at large sizes
 (test/large.stet). They cover the rules above again, and these as well:
-- `allocate` fails with `:out_of_memory` only when there's no gap for the object, so freed bytes do
-  get used again. `Heap.new` fails only when the shared object doesn't fit.
+- `allocate` fails with `:out_of_memory` only when there's no gap of the kind that NOTES.md
+  describes, so freed bytes do get used again. `Heap.new` fails only when the shared object doesn't fit.
 - When a collection runs by itself.
-- The other numbers in `stats()`, and that `serve` counts a failed handler as an abort.
+- `offset()`, the other numbers in `stats()`, and that `serve` passes on its handler's result or
+  failure, and counts a failure as an abort.
 - Two heaps refuse each other's Requests and Refs (tests/several_heaps.tests), and a program that
   copies a heap doesn't compile (test/no_copies.sh).
 - A request that reads the same objects over and over doesn't keep taking memory.
