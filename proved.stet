@@ -116,10 +116,6 @@ fn handle(
 
   spec found = heap
   for call in calls {
-    invariant if is_fair(old heap, old refs) and (old heap).has_begun(request) {
-      is_fair(heap, refs) and keeps_handles(old heap, heap) and heap.has_begun(request)
-    }
-
     make_call(edit heap, edit refs, call) catch problem {
       visit = proof_only(Visit { request, found, left: heap })
       fail problem

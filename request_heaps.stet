@@ -17,8 +17,8 @@ import ./ledger {
 import ./memory { Memory, data_written, granule_bytes, granules_for, only_changed }
 import ./reach { points_at, reaches, reaches_further, reaches_itself, stays_inside }
 import ./space {
-  Area, Space, are_apart, bumping_grows, cleared, empty_area_is_held, grew, only_marked, published,
-  stayed_within, swept,
+  Area, Space, are_apart, bumping_grows, cleared, grew, only_marked, published, stayed_within,
+  swept,
 }
 
 // Requests take memory a page at a time.
@@ -54,8 +54,7 @@ pub type Request { index: Size, serial: u64 } where serial > 0
 
 // One request's reference to an object. It's good until that request ends, and every other request
 // is refused it. Two Refs of a request are equal exactly when they're to the same object.
-// It has a copy of the object's header, which never changes, so that using it doesn't wait for
-// that.
+// It has a copy of the object's header, which never changes, so using it needn't wait for that.
 pub type Ref { serial: u64, address: u32, slot_count: u32, data_size: u32 }
 
 pub Request is Equal
@@ -302,14 +301,12 @@ inline fn Heap.find_gap(edit self, request: Request, size: Size) -> u32? {
   proved require @is_open(request) and size > 0
   claim looked_for_room(old self, self, request.index, result, size)
 
-  proof if @is_sound() { area_agrees(self, request.index) }
   found = @space.allocate(edit @workspaces[request.index].area, size)
   proof if (old self).is_sound() {
     if found is some(start) {
       growing_reserves(old self, self, request.index, start, size)
     } else {
       one_area_changes(old self, @space, @workspaces, @ledger, request.index)
-      areas_keep_it_sound(old self, self)
     }
   }
 
@@ -458,10 +455,7 @@ fn Heap.publish(edit self, request: Request, address: u32) {
     @is_sound() and published_from(request.index, address, old self, self) and @has_public(address)
   }
 
-  proof if is_fair {
-    public_agrees(self)
-    reaches_itself(@memory, address)
-  }
+  proof if is_fair { reaches_itself(@memory, address) }
 
   if @space.is_public(address) {
     proof if is_fair { public_reaches_public(self, address) }
@@ -472,20 +466,14 @@ fn Heap.publish(edit self, request: Request, address: u32) {
 
   // The request has to hold what it publishes, so the end of that list is the queue to scan.
   var next = @workspaces[request.index].held.addresses.size
-  proof if is_fair { publishing_starts(self, request.index, address) }
   @make_public(request, address)
-  proof if is_fair {
-    publishing_goes_on(old self, old self, self, request.index, address, address, next)
-  }
 
   while @workspaces[request.index].held.addresses.get(next) is some(object) {
-    invariant identical(@memory, old @memory) and @is_open(request)
     invariant if is_fair {
       is_publishing(old self, self, request.index, address, next) and @has_public(address)
     }
 
     for slot in 0..@memory.slot_count(object) {
-      invariant @workspaces[request.index].held.addresses.get(next) == object
       invariant if is_fair {
         is_publishing(old self, self, request.index, address, next)
           and @has_public(address)

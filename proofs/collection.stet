@@ -127,8 +127,6 @@ proof fn batch_is_taken(heap: Heap, space: Space, pending: [u32], batch: [u32]) 
   prove every address: u32 {
     pending.has(address) == (pending[..kept].has(address) or batch.has(address))
   }
-
-  unfold is_marking(heap, space, pending, [])
 }
 
 proof fn marking_goes_on(
@@ -169,7 +167,6 @@ proof fn marking_ends(heap: Heap, space: Space) {
   require heap.is_valid(), is_marking(heap, space, [], [])
   claim marked_the_living(heap, space)
 
-  unfold is_marking(heap, space, [], [])
   prove every root: u32 {
     if heap.is_root(root) {
       every to: u32 {

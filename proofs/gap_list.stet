@@ -146,7 +146,6 @@ proof fn run_between_edges(bits: [u64], start: Int, end: Int, n: Int) {
   claim start < end and not is_set_in(bits, end)
   claim every at in start..end { is_set_in(bits, at) }
 
-  unfold is_edge_number(bits, start, 2 * n)
   prove every at in start..end { is_set_in(bits, at) } by { edges_alternate(bits, at + 1) }
 }
 

@@ -174,11 +174,6 @@ spec fn is_publishing(before: Heap, after: Heap, index: Int, root: u32, next: In
     }
 }
 
-proof fn publishing_starts(heap: Heap, index: Int, root: u32) {
-  require heap.is_sound(), is_active(heap.workspaces, index)
-  claim is_publishing(heap, heap, index, root, heap.workspaces[index].held.addresses.size)
-}
-
 proof fn publishing_goes_on(
   first: Heap,
   before: Heap,
@@ -215,7 +210,6 @@ proof fn target_is_reached(before: Heap, after: Heap, index: Int, root: u32, nex
 
   if before.memory.object(object).slots[slot] is some(target) {
     reaches_further(before.memory, root, object, target)
-    prove before.may_see(index, target)
   }
 }
 
@@ -293,8 +287,6 @@ internal proof fn writing_is_sound(
     before.has_written(after, request, object, data)
   claim after.is_valid() and keeps_handles(before, after)
   claim after.data_of(object) == data and only_data_changed(object, before, after)
-
-  prove before.may_see(request.index, object.address)
 
   data_written(before.memory, after.memory, object.address, data)
   writing_keeps_others(before.ledger, before.memory, after.memory, object.address)

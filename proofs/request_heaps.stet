@@ -48,7 +48,6 @@ proof fn one_area_changes(
 
   claim agree(space, workspaces, ledger)
 
-  unfold agree(before.space, before.workspaces, before.ledger)
   prove every other in 0..workspaces.size {
     other == index
       or (agree_on_area(space, workspaces[other].area, other, ledger)
@@ -91,10 +90,7 @@ proof fn beginning_is_sound(before: Heap, after: Heap, index: Int) {
 
   claim after.is_sound() and every at: Int { after.ledger.owner(at) != :request(index) }
 
-  if index == before.workspaces.size {
-    empty_area_is_held(before.space, fresh.area)
-    no_count(before.ledger, :request(index))
-  }
+  if index == before.workspaces.size { no_count(before.ledger, :request(index)) }
 
   prove after.has_safe_pointers()
 }
@@ -137,13 +133,6 @@ proof fn ending_is_sound(before: Heap, after: Heap, index: Int) {
 spec fn only_areas_changed(before: Heap, after: Heap) -> Bool {
   identical(after, Heap { ..before, space: after.space, workspaces: after.workspaces })
     and same_requests(before, after)
-}
-
-proof fn areas_keep_it_sound(before: Heap, after: Heap) {
-  require before.is_sound(),
-    only_areas_changed(before, after),
-    agree(after.space, after.workspaces, after.ledger)
-  claim after.is_sound()
 }
 
 proof fn empty_is_sound(heap: Heap) {

@@ -177,8 +177,3 @@ proof fn word_counts(first: [u64], second: [u64], word: Int) {
 
   bits_count(first, second, word, 0)
 }
-
-pub proof fn empty_area_is_held(space: Space, area: Area) {
-  require area.is_empty()
-  claim space.holds(area)
-}
