@@ -90,8 +90,12 @@ fn World.apply(edit self, step: Step) {
   }
 }
 
+fn World.known_ids(self) -> List<List<Int>> {
+  @clients.map(client => client.known.map(known => known.id))
+}
+
 fn World.collect_plain(edit self) -> Int {
-  freed = @plain.collect(@clients.flat_map(client => client.known.map(known => known.id)))
+  freed = @plain.collect(@known_ids())
   @surviving_bytes = @plain.bytes_of(none)
   freed
 }
@@ -100,8 +104,13 @@ fn World.allocate(edit self, who: ClientId, shape: Shape) {
   size = size_of(shape.slots, shape.bytes)
   collections = @heap.stats().collections
   ref = @heap.allocate(@clients[who].request, shape.slots, shape.bytes) catch problem {
-    expect problem == :out_of_memory and @heap.stats().collections == collections + 1
-    _ = @collect_plain()
+    expect problem == :out_of_memory
+    expect @heap.stats().collections == collections + Int(@plain.has_let_go)
+    if @plain.has_let_go { _ = @collect_plain() }
+
+    // Whether or not it collected, no dead object is left to hold the room.
+    var collected = copy @plain
+    expect collected.collect(@known_ids()) == 0
     expect not @has_room(who, size)
     return
   }
@@ -109,7 +118,7 @@ fn World.allocate(edit self, who: ClientId, shape: Shape) {
   if @heap.stats().collections > collections {
     expect @heap.stats().collections == collections + 1
     is_due = @plain.bytes_of(none) >= max(2 * @surviving_bytes, @heap.capacity / 8)
-    expect is_due or not @has_room(who, size)
+    expect is_due or (@plain.has_let_go and not @has_room(who, size))
     _ = @collect_plain()
   }
 
@@ -243,4 +252,18 @@ test "long runs give the plain heap's results, with objects of every size" (seed
     world.apply(Step { client, action: random_action(edit rng, max_bytes) })
     if count % 25 == 0 { world.compare() }
   }
+}
+
+// Those runs seldom have just one change between two refusals, so a later one would hide a mistake.
+test "a refusal after any step collects just if something was let go of" (seed: u32) {
+  set_time_limit(120s)
+  var rng = random.new(seed), world = World.new(3), client: ClientId = 0
+  whole_heap = Shape { slots: 0, bytes: 3 * page_bytes - 8 }
+  for _ in 0..400 {
+    if rng.chance(0.2) { client = rng.below(client_count) }
+    world.apply(Step { client, action: random_action(edit rng, max_bytes: 40) })
+    if rng.chance(0.5) { world.apply(Step { client, action: :allocate(whole_heap) }) }
+  }
+
+  world.compare()
 }

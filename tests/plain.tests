@@ -10,7 +10,14 @@ pub fn Object.size(self) -> Int { size_of(@slots.size, @data.size) }
 
 pub const shared_id = 0
 
-pub type PlainHeap { pub objects: Map<Int, Object>, last_id: Int }
+pub type PlainHeap {
+  pub objects: Map<Int, Object>,
+  last_id: Int,
+  // Whether, since the last collection, a public pointer has been lost or a keeper has ended.
+  pub readonly has_let_go: Bool = false,
+  // The requests that, at the last collection, knew a public object that wasn't shared any more.
+  keepers: Set<Int> = Set(),
+}
 
 pub fn PlainHeap.new(shared_slots: Int) -> PlainHeap {
   shared = Object { owner: none, slots: List<Int?>.filled(shared_slots, none), data: [] }
@@ -33,6 +40,10 @@ pub fn PlainHeap.allocate(edit self, owner: Int, slots: Int, bytes: Int) -> Int 
 }
 
 pub fn PlainHeap.store(edit self, id: Int, slot: Int, value: Int?) {
+  if @object(id).owner is none and @object(id).slots[slot] is some(was) and was != value {
+    @has_let_go = true
+  }
+
   @object(id).slots[slot] = value
   if @object(id).owner is none and value is some(target) {
     for reached in @reachable([target]) { @object(reached).owner = none }
@@ -45,16 +56,25 @@ pub fn PlainHeap.bytes_of(self, owner: Int?) -> Int {
 }
 
 pub fn PlainHeap.end(edit self, owner: Int) -> Int {
+  if @keepers.has(owner) { @has_let_go = true }
   freed = @bytes_of(owner)
   @objects.retain((_, object) => object.owner != owner)
   freed
 }
 
-// `known` is every object that an open request has been given a reference to.
-pub fn PlainHeap.collect(edit self, known: [Int]) -> Int {
+// `known` lists, for each owner, every object that its request has been given a reference to.
+pub fn PlainHeap.collect(edit self, known: [List<Int>]) -> Int {
   before = @bytes_of(none)
-  live = @reachable(known.list() + [shared_id])
+  live = @reachable(known.flat_map(ids => ids) + [shared_id])
   @objects.retain((id, object) => object.owner is not none or live.has(id))
+
+  still_shared = @reachable([shared_id])
+  @has_let_go = false
+  @keepers = Set()
+  for owner, ids in known {
+    if ids.any(id => @object(id).owner is none and not still_shared.has(id)) { @keepers.add(owner) }
+  }
+
   before - @bytes_of(none)
 }
 
