@@ -10,10 +10,9 @@
   can't. A request alone in a heap of 1 MiB, with one 8-byte object, is refused one of 1,020 KiB, and
   objects of 4,100 or 8,200 bytes are refused with 49% of the heap free. Allowing it would use that
   room, but the search for gaps and its proofs would have to change.
-- **Should every refused allocation run a collection first?** Here it does, so that nothing is
-  refused while dead objects hold the room. But then collections aren't rare in an overloaded heap:
-  with 32 MiB of small live objects, each refusal takes about 40 ms. The alternative is to refuse at
-  once when little has changed since the last collection, which could refuse an object that would fit.
+- **Should a refusal run a collection that's due, when it couldn't free anything?** The rule for when
+  one is due says yes, and rule 9 says no. Here rule 9 wins: the collection stays due, and runs for
+  the next object that needs a new gap and gets one.
 
 ## Rules that must always hold
 1. No public object ever points at a private one.
@@ -23,11 +22,17 @@
 5. An object that shared data or an open request can still reach is never freed or overwritten.
 6. A shared collection frees every public object that has died.
 7. A heap accepts only the Requests and Refs that it gave out.
+8. An object is never refused if it would fit once the dead public objects were freed.
+9. While nothing in shared data is unlinked or let go of, any number of refusals run no collection.
 
 ## Other rules
 - A collection runs by itself when a request needs a new gap, and the public bytes are both an eighth
-  of the heap and twice what the last collection left. One also runs before each `:out_of_memory`.
-  Ending a request never runs one.
+  of the heap and twice what the last collection left. Ending a request never runs one.
+- `allocate` collects before `:out_of_memory` just if one of these has happened since the last
+  collection, or since the heap was made:
+  - A pointer in a public object was emptied, or replaced by a different one.
+  - A request ended or aborted that, at the last collection, was keeping alive a public object that
+    the shared object no longer led to. If several kept the same object, each of them counts.
 - `:out_of_memory` means that the object fits in no gap among the pages that nobody owns, and in no
   gap within one of the request's own pages. A gap in another request's page is never used.
 - Which gap an object gets isn't promised. A request passes over gaps of under 96 bytes, and pages

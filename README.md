@@ -58,6 +58,11 @@ shared object, and never as Refs.
 A call that's refused fails with a `Problem`: `:out_of_memory`, `:too_large`, `:request_ended`,
 `:foreign_ref` or `:no_such_slot`. The request can go on after any but `:request_ended`.
 
+Nothing is refused while dead objects hold the room. But `allocate` only collects before
+`:out_of_memory` if something may have died since the last collection, so a heap that's full of
+living records refuses cheaply. Refusals can still be slow while records are being replaced, since
+the first one after each replacement runs a whole collection.
+
 An object takes 8 bytes, plus 4 for each slot, plus its data, rounded up to 8. A request that
 allocates owns at least one page of 8 KiB, so allow a page for each that's open. Objects never move,
 so a large one can be refused when the free bytes are scattered. Nor does one run on past the end of

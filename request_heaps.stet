@@ -64,7 +64,13 @@ pub Ref is Equal
 pub fn Ref.offset(self) -> Int { Int(@address) * granule_bytes }
 
 // The state of an open request. When that ends, it's kept for the next, with a serial number of 0.
-type Workspace { serial: u64, area: Area, held: Held }
+type Workspace {
+  serial: u64,
+  area: Area,
+  held: Held,
+  // Whether, at the last collection, it held an object that the shared object didn't lead to.
+  keeps_unlinked: Bool = false,
+}
 
 // It's unique because a copy would give out the same serial numbers, for other requests.
 pub unique type Heap {
@@ -80,6 +86,9 @@ pub unique type Heap {
   collections: Int = 0,
   // The public granules that the last collection left.
   survivors: Int = 0,
+  // Whether a public object may have died since then. That takes a public pointer being lost, or
+  // the end of a request that kept an unlinked object.
+  may_have_dead: Bool = false,
   // Who owns each granule. Only the proofs have this, and rules.stet ties it to the other fields.
   ledger: ProofOnly<Ledger>,
 }
@@ -182,6 +191,8 @@ fn Heap.end_open(edit self, request: Request) -> Int {
   @space.release(edit workspace.area)
   workspace.held.clear()
   workspace.serial = 0
+  if workspace.keeps_unlinked { @may_have_dead = true }
+  workspace.keeps_unlinked = false
   @idle_workspaces.push(request.index)
   @ledger = proof_only(@ledger.without(:request(request.index)))
   proof if (old self).is_sound() { ending_is_sound(old self, self, request.index) }
@@ -243,7 +254,8 @@ inline fn Heap.ref_to(self, request: Request, address: u32) -> Ref {
 }
 
 // Makes a private object whose pointer slots are empty, and whose bytes of data are 0. It runs a
-// shared collection if one is due, and always before it fails for lack of memory.
+// shared collection if one is due. Before it fails for lack of memory, it runs one just if a public
+// object may have died.
 pub inline fn Heap.allocate(edit self, request: Request, slots: Size = 0, bytes: Size = 0) -> Ref
     fails Problem {
   claim (fails :request_ended) == (not (old self).is_open(request))
@@ -269,10 +281,9 @@ pub inline fn Heap.allocate(edit self, request: Request, slots: Size = 0, bytes:
   @check_open(request)
   slot_count = u32.of(slots) else fail Problem.too_large
   data_size = u32.of(bytes) else fail Problem.too_large
-  size = granules_for(slot_count, data_size)
-  address = @bump(request, size) else {
+  address = @bump(request, granules_for(slot_count, data_size)) else {
     proof same_life(old self, self)
-    @allocate_in_new_gap(request, size)
+    return @allocate_in_new_gap(request, slot_count, data_size)
   }
 
   @make_object(request, address, slot_count, data_size)
@@ -313,7 +324,19 @@ inline fn Heap.find_gap(edit self, request: Request, size: Size) -> u32? {
   found
 }
 
-fn Heap.allocate_in_new_gap(edit self, request: Request, size: Size) -> u32 fails Problem {
+fn Heap.allocate_in_new_gap(edit self, request: Request, slot_count: u32, data_size: u32) -> Ref
+    fails Problem {
+  proved require @is_open(request)
+
+  address = @make_room(request, granules_for(slot_count, data_size))
+  object = @make_object(request, address, slot_count, data_size)
+
+  // One that had nothing to free has waited until now, so that a refusal wouldn't run it.
+  if @is_collection_due() { _ = @collect() }
+  object
+}
+
+inline fn Heap.make_room(edit self, request: Request, size: Size) -> u32 fails Problem {
   proved require @is_open(request) and size > 0
   claim never fails :request_ended
   claim (fails :too_large) == (size * granule_bytes > old @capacity) and @capacity == old @capacity
@@ -326,7 +349,7 @@ fn Heap.allocate_in_new_gap(edit self, request: Request, size: Size) -> u32 fail
   }
 
   if size * granule_bytes > @capacity { fail Problem.too_large }
-  if not @is_collection_due() {
+  if not (@may_have_dead and @is_collection_due()) {
     if @find_gap(request, size) is some(start) {
       if @space.prefetch_next_page() is some(page) {
         @memory.prefetch(page * page_granules, page_granules)
@@ -336,6 +359,7 @@ fn Heap.allocate_in_new_gap(edit self, request: Request, size: Size) -> u32 fail
     }
   }
 
+  if not @may_have_dead { fail Problem.out_of_memory }
   proof same_life(old self, self)
   _ = @collect()
   @find_gap(request, size) else fail Problem.out_of_memory
@@ -432,9 +456,12 @@ pub inline fn Heap.store(edit self, request: Request, object: Ref, slot: Int, va
 
   @check_slot(request, object, slot)
   proof if is_fair { public_agrees(self) }
-  if value is some(target) {
-    check_owner(request, target)
-    if @space.is_public(object.address) { @publish(request, target.address) }
+  if value is some(target) { check_owner(request, target) }
+  if @space.is_public(object.address) {
+    if value is some(target) { @publish(request, target.address) }
+    if @memory.target(object.address, slot) is some(lost) and lost != value?.address {
+      @may_have_dead = true
+    }
   }
 
   spec before = self
@@ -575,22 +602,14 @@ pub fn Heap.collect(edit self) -> Int {
 
   @record_all()
   spec recorded = self
-  var pending: List<u32> = [shared_address]
-  for done, workspace in @workspaces {
-    invariant every address: u32 {
-      pending.has(address)
-        == (address == shared_address or any index in 0..done { @is_held(index, address) })
-    }
-
-    pending.extend(workspace.held.addresses)
-  }
-
-  @mark_all(pending)
+  @mark_all([shared_address])
+  @mark_all(@note_keepers())
   spec marked = @space
   freed = @space.sweep()
   @ledger = proof_only(@ledger.keeping_public(@space.public))
   @collections += 1
   @survivors = @space.public_granules
+  @may_have_dead = false
   proof if (old self).is_valid() {
     sweeping_is_sound(recorded, marked, self, freed)
     same_life(old self, recorded)
@@ -615,6 +634,18 @@ fn Heap.record_all(edit self) {
     @space.record(edit @workspaces[index].area)
     proof if (old self).is_sound() { same_objects_agree(before, self, index) }
   }
+}
+
+// Once all that the shared object leads to is marked, notes which requests hold anything else, and
+// returns what they hold.
+fn Heap.note_keepers(edit self) -> List<u32> {
+  var kept = List<u32>()
+  for edit workspace in @workspaces {
+    workspace.keeps_unlinked = workspace.held.addresses.any(held => not @space.is_marked(held))
+    if workspace.keeps_unlinked { kept.extend(workspace.held.addresses) }
+  }
+
+  kept
 }
 
 // Marks these objects and all that they reach. Taking several from the stack at a time lets the
