@@ -99,24 +99,25 @@ fn Trial.set(edit self, object: Placed, to: Granule) {
   @granules[object.start..object.start + object.size].fill(to)
 }
 
-// Whether there's a gap among the pages that nobody owns, or within one of the area's own.
-fn Trial.has_room(self, who: Int, size: Int) -> Bool {
-  var run = 0
-  for page, owner in @owners {
-    if owner is not none or (page > 0 and @owners[page - 1] is not none) { run = 0 }
-    if owner is some(other) and other != who { continue }
-    for granule in @granules.chunk(page, page_granules) {
-      run = if granule is :free { run + 1 } else { 0 }
-      if run == size { return true }
+// The longest run of free granules that touches no page of another area's.
+fn Trial.longest_gap(self, who: Int) -> Size {
+  var run = 0, longest = 0
+  for at, granule in @granules {
+    run = if granule is :free and (@owners[at / page_granules] else who) == who {
+      run + 1
+    } else {
+      0
     }
+
+    longest = max(longest, run)
   }
 
-  false
+  longest
 }
 
 fn Trial.allocate(edit self, who: Int, size: Size) -> Bool {
   start = @space.place(edit @areas[who], size) else {
-    expect not @has_room(who, size)
+    expect @longest_gap(who) < size
     return false
   }
 
@@ -181,6 +182,26 @@ test "areas never overlap or share a page, and are refused only when there's no 
       5..=6 => trial.collect(edit rng)
       7 => trial.areas[who].filling.stop_after_current()
       else => {}
+    }
+  }
+}
+
+// Large objects scatter the areas' pages, so the longest gap may start or end in any kind of page.
+test "an area can have all of its longest gap, and no more" (seed: u32) {
+  set_time_limit(120s)
+  var rng = random.new(seed), trial = Trial.new(page_count: 8, area_count: 3)
+  for _ in 0..60 {
+    who = rng.below(3)
+    match rng.below(10) {
+      0..=4 => _ = trial.allocate(who, 1 + rng.below([20, 300, 1500][rng.below(3)]))
+      5 => trial.publish(who)
+      6 => trial.release(who)
+      7 => trial.collect(edit rng)
+      else => {
+        longest = trial.longest_gap(who)
+        expect not trial.allocate(who, longest + 1)
+        if longest > 0 { expect trial.allocate(who, longest) }
+      }
     }
   }
 }

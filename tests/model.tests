@@ -133,15 +133,15 @@ fn World.allocate(edit self, who: ClientId, shape: Shape) {
 
 fn World.owner_of(self, page: Int) -> Int? { @clients.find_where(client => client.pages.has(page)) }
 
-// Whether there's a gap among the pages that nobody owns, or within one of the request's own.
+// Whether a run of free bytes is long enough without touching a page that another request owns.
 fn World.has_room(self, who: ClientId, size: Int) -> Bool {
   var start = 0
   for (end, next_start) in @extents() + [(@heap.capacity, @heap.capacity)] {
-    var unowned_run = 0
+    var run = 0
     for page in start / page_bytes..end.ceil_div(page_bytes) {
       free = min(end, (page + 1) * page_bytes) - max(start, page * page_bytes)
-      unowned_run = if @owner_of(page) is none { unowned_run + free } else { 0 }
-      if unowned_run >= size or (@owner_of(page) == who and free >= size) { return true }
+      run = if (@owner_of(page) else who) == who { run + free } else { 0 }
+      if run >= size { return true }
     }
 
     start = next_start

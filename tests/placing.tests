@@ -1,5 +1,6 @@
 // Where objects may lie, and how much of a heap they can fill.
 
+import random
 import request_heaps { Heap, Request, page_bytes }
 
 // Allocates objects with this much data until one is refused, and returns how many there were.
@@ -42,4 +43,24 @@ test "an object runs on into a free page, but not into another request's" {
   expect heap.allocate(second, bytes: 12_000) succeeds
   expect heap.end(second) == 12_016
   expect heap.allocate(first, bytes: 12_000) succeeds
+}
+
+fn expect_nine_tenths(pages: Int, shared_slots: Size, bytes: Size) {
+  var heap = Heap.new(pages * page_bytes, shared_slots)
+  end_to_end = heap.stats().free_bytes / (8 + bytes).round_up(8)
+  expect fill(edit heap, heap.begin(), bytes) >= end_to_end * 9 / 10
+}
+
+test "objects of each size up to three pages fill nine tenths of a new heap" {
+  set_time_limit(120s)
+  pages = each(3, 10, 33)
+  for bytes in 0..3 * page_bytes by 8 { expect_nine_tenths(pages, shared_slots: 1, bytes) }
+}
+
+test "so do those of any size, in a heap of any size, after any shared object" (seed: u32) {
+  var rng = random.new(seed)
+  pages = 1 + rng.below([4, 20, 200][rng.below(3)])
+  shared_slots = rng.below(min(pages, 3) * page_bytes / 4 - 1)
+  bytes = rng.below(min([1000, page_bytes, 20 * page_bytes][rng.below(3)], pages * page_bytes - 7))
+  expect_nine_tenths(pages, shared_slots, bytes)
 }
