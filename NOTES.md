@@ -6,10 +6,6 @@
   objects. A caller that wants all or nothing builds its record in private, and publishes it last.
 - **When has a public object died, if a request is still using it?** Here it's alive until every
   request that has read or published it has ended, even if shared data no longer leads to it.
-- **Should an object be able to start in a request's own page and run on into free ones?** Here it
-  can't. A request alone in a heap of 1 MiB, with one 8-byte object, is refused one of 1,020 KiB, and
-  objects of 4,100 or 8,200 bytes are refused with 49% of the heap free. Allowing it would use that
-  room, but the search for gaps and its proofs would have to change.
 - **Should a refusal run a collection that's due, when it couldn't free anything?** The rule for when
   one is due says yes, and rule 9 says no. Here rule 9 wins: the collection stays due, and runs for
   the next object that needs a new gap and gets one.
@@ -18,7 +14,8 @@
 1. No public object ever points at a private one.
 2. No request can see another's private objects, or the bytes that they leave behind.
 3. Exactly the private objects that a published value reaches become public, and they don't move.
-4. Ending or aborting a request frees all its remaining private bytes, and nothing else.
+4. Ending or aborting a request frees all its remaining private bytes, and nothing else, wherever
+   its objects lie.
 5. An object that shared data or an open request can still reach is never freed or overwritten.
 6. A shared collection frees every public object that has died.
 7. A heap accepts only the Requests and Refs that it gave out.
@@ -33,10 +30,13 @@
   - A pointer in a public object was emptied, or replaced by a different one.
   - A request ended or aborted that, at the last collection, was keeping alive a public object that
     the shared object no longer led to. If several kept the same object, each of them counts.
-- `:out_of_memory` means that the object fits in no gap among the pages that nobody owns, and in no
-  gap within one of the request's own pages. A gap in another request's page is never used.
-- Which gap an object gets isn't promised. A request passes over gaps of under 96 bytes, and pages
-  that are more than half used, while it has somewhere better to go.
+- `:out_of_memory` means that no run of free bytes is long enough for the object without touching a
+  page that another request owns. An object may lie partly in its request's own pages and partly in
+  pages that nobody owned, which then become that request's. Requests never share a page.
+- A request that's alone in a new heap, and allocates objects of any one size until it's refused,
+  gets at least nine tenths, rounded down, of as many as would fit end to end.
+- Beyond that, which gap an object gets isn't promised. A request passes over gaps of under 96 bytes,
+  and pages that are more than half used, while it has somewhere better to go.
 - `:too_large` means that the object is larger than the heap, or has 2^32 or more slots or data bytes.
 - A public object never becomes private again, and any request that reaches it may change it.
 - A heap's capacity is rounded up to whole pages, and is at most one page under 32 GiB. The shared

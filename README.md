@@ -65,9 +65,11 @@ the first one after each replacement runs a whole collection.
 
 An object takes 8 bytes, plus 4 for each slot, plus its data, rounded up to 8. A request that
 allocates owns at least one page of 8 KiB, so allow a page for each that's open. Objects never move,
-so a large one can be refused when the free bytes are scattered. Nor does one run on past the end of
-a page that its request already owns, so objects of just over 4 KiB or 8 KiB fill only half a heap.
-A capacity that the machine can't provide stops the program.
+so a large one can be refused when the free bytes are scattered. An object can lie across its
+request's own pages and free ones, so a request that's alone in a new heap fills nine tenths of it
+with objects of any one size. It never touches another request's page, so requests that take turns
+at allocating chunks of 4 KiB or 8 KiB can still hem each other in, and leave half of their pages
+unused. A capacity that the machine can't provide stops the program.
 
 A heap takes one call at a time, and tasks can share one through a port, as in
 tests/concurrent.tests. A request from `begin` keeps its pages until you end it, even if its task has

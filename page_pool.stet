@@ -24,6 +24,8 @@ type Page {
   is_roomy: Bool = true,
   // This is false until it first changes, so that the list for an unused page costs no memory.
   has_list: Bool = false,
+  // While it's owned, a number that its owner gave, to know the page by.
+  tag: u32 = 0,
 }
 
 pub type PagePool {
@@ -60,7 +62,7 @@ pub fn PagePool.new(page_count: Size) -> PagePool {
 
 // Takes the lowest roomy page, if one of its listed gaps has this size. Taking the lowest packs
 // public objects together, which keeps long gaps for large objects and leaves memory untouched.
-pub fn PagePool.take_roomy(edit self, size: Int) -> (Int, GapList)? {
+pub fn PagePool.take_roomy(edit self, size: Int, tag: u32) -> (Int, GapList)? {
   claim if result is some((page, gaps)) {
     gave_out(old self, self, page, page + 1) and gaps == (old self).listed(page)
   } else {
@@ -70,7 +72,7 @@ pub fn PagePool.take_roomy(edit self, size: Int) -> (Int, GapList)? {
   page = try @roomy.lowest()
   gaps = if @pages[page].has_list { @gap_lists[page] } else { whole_page }
   if size > min_listed_gap and gaps.longest() < size { return none }
-  @mark_owned(page)
+  @mark_owned(page, tag)
   (page, gaps)
 }
 
@@ -82,7 +84,7 @@ pub fn PagePool.prefetch_next(self) -> Int? {
 }
 
 // Takes the pages that hold the start of the first gap of this size, if there's any such gap.
-pub fn PagePool.take_fitting(edit self, size: Int, public: Bitmap) -> Pages? {
+pub fn PagePool.take_fitting(edit self, size: Int, public: Bitmap, tag: u32) -> Pages? {
   claim if result is some(run) {
     gave_out(old self, self, run.start, run.end)
   } else {
@@ -91,15 +93,32 @@ pub fn PagePool.take_fitting(edit self, size: Int, public: Bitmap) -> Pages? {
 
   @update_index(public)
   run = try @index.find(size)
-  for page in run.start..run.end { @mark_owned(page) }
+  for page in run.start..run.end { @mark_owned(page, tag) }
 
   run
 }
 
-fn PagePool.mark_owned(edit self, page: Int) {
+// Takes those of these pages that nobody owns.
+pub fn PagePool.take_unowned(edit self, run: Pages, tag: u32) {
+  claim took_unowned(old self, self, run.start, run.end)
+
+  for page in run.start..run.end {
+    if not @pages[page].is_owned { @mark_owned(page, tag) }
+  }
+}
+
+// Returns the tag that a page was taken with, or none if nobody owns it.
+pub fn PagePool.tag(self, page: Int) -> u32? {
+  claim (result is none) == not @is_owned(page)
+
+  if @pages[page].is_owned { @pages[page].tag } else { none }
+}
+
+fn PagePool.mark_owned(edit self, page: Int, tag: u32) {
   // `roomy` and `index` only propose a page. This check is what the proofs rely on.
   if @pages[page].is_owned { panic("only a page that nobody owns is offered") }
   @pages[page].is_owned = true
+  @pages[page].tag = tag
   @roomy.remove(page)
   @unindexed.add(page)
 }
@@ -200,8 +219,12 @@ pub spec fn PagePool.is_up_to_date(self, public: Bitmap) -> Bool {
 
 // Whether these pages had no owner and now have, with no other change to any page.
 pub spec fn gave_out(before: PagePool, after: PagePool, start: Int, end: Int) -> Bool {
+  took_unowned(before, after, start, end) and every page in start..end { not before.is_owned(page) }
+}
+
+// Whether all of these pages now have an owner, with no other change to any page.
+pub spec fn took_unowned(before: PagePool, after: PagePool, start: Int, end: Int) -> Bool {
   after.page_count() == before.page_count()
-    and (every page in start..end { not before.is_owned(page) })
     and (every page: Int {
       after.is_owned(page) == (before.is_owned(page) or start <= page < end)
     })

@@ -15,6 +15,10 @@ import ./page_pool { PagePool, are_gaps_of, gaps_of_page, gave_out, min_listed_g
 // An area that has filled this many pages records them, so that its list of them stays small.
 const max_unrecorded = 128
 
+// Objects of up to this size fill nine tenths of a page. A larger one runs on past the end of its
+// area's page if it can, since starting another could waste half.
+const max_small_size = page_granules / 10
+
 // `used` and `public` have a bit for every granule, and an object sets those of all its granules.
 pub type Space {
   // The public objects, and the private ones that have been recorded.
@@ -24,13 +28,16 @@ pub type Space {
   pub readonly public_granules: Int,
 }
 
-// The pages of one request. The page that it's filling is in `runs[current_run]`.
+// The pages of one request. The page that it's filling is in `runs[current_run]`. An object that
+// runs on from one of its pages gets a run of its own, so two runs may have a page in common.
 pub type Area {
   pub filling: Filling = Filling.empty(),
   runs: List<Pages> = [],
   current_run: Int = 0,
   // How many of the runs it has gone back over.
   revisited: Int = 0,
+  // The run at which it will next look for a gap that it has passed over.
+  resume_at: Int = 0,
   // What it has filled elsewhere, and `used` doesn't show yet. Most areas end before that matters.
   unrecorded: List<Filled> = [],
   // Whether `used` may show any of its private objects.
@@ -51,6 +58,9 @@ pub fn Area.private_granules(self) -> Int {
 
   @other_granules + @filling.filled.total()
 }
+
+// A page is tagged with the number of the run that it's taken for, so an area can tell its own.
+fn Area.next_tag(self) -> u32 { u32(@runs.size) }
 
 fn Area.add_run(edit self, run: Pages) {
   claim identical(self, Area { ..old self, runs: @runs, current_run: @current_run })
@@ -88,7 +98,7 @@ pub fn Space.new(page_count: Size) -> Space {
 }
 
 // Finds room for an object that the area's filling couldn't bump, and returns its first granule.
-// Returns none if there's no such gap in the area's own pages or in those that nobody owns.
+// Returns none if every gap that's long enough would put it in a page of another area's.
 pub fn Space.allocate(edit self, edit area: Area, size: Size) -> u32? {
   spec was_valid = (old self).is_valid() and (old self).holds(old area) and size > 0
   claim if was_valid { @is_valid() and @holds(area) }
@@ -120,7 +130,8 @@ inline fn Space.allocate_elsewhere(edit self, edit area: Area, size: Size) -> u3
   }
 
   if @gap_ahead(area, size) is some(start) { return @allocate_at(edit area, start, size) }
-  if @pool.take_roomy(size) is some((page, gaps)) {
+  if @gap_running_on(edit area, size) is some(start) { return @allocate_at(edit area, start, size) }
+  if @pool.take_roomy(size, area.next_tag()) is some((page, gaps)) {
     area.add_run(Pages { start: page, end: page + 1 })
     area.filling = Filling.new(page, gaps)
     spec unfilled = area
@@ -178,6 +189,14 @@ fn Space.gap_ahead(self, area: Area, size: Int) -> Int? {
   @used.find_gap(area.filling.listed_to, run.end * page_granules, size)?.start
 }
 
+inline fn Space.gap_running_on(edit self, edit area: Area, size: Int) -> Int? {
+  claim searched(old self, old area, self, area, result, size)
+
+  if size <= max_small_size or area.runs.is_empty() { return none }
+  @record(edit area)
+  @gap_touching(edit area, area.current_run, size)
+}
+
 // When no roomy page will do, an area goes over each of its pages once more before it takes others.
 // Without that, the gaps that requests pass over would have a crowded heap refuse objects sooner.
 fn Space.gap_on_revisit(edit self, edit area: Area, size: Int) -> Int? {
@@ -199,7 +218,7 @@ fn Space.gap_on_revisit(edit self, edit area: Area, size: Int) -> Int? {
 fn Space.gap_in_new_pages(edit self, edit area: Area, size: Int) -> Int? {
   claim searched(old self, old area, self, area, result, size)
 
-  run = try @pool.take_fitting(size, @public)
+  run = try @pool.take_fitting(size, @public, area.next_tag())
   area.add_run(run)
   start = @gap_in(run, size) else panic("the index only offers pages that have the gap")
   start
@@ -210,15 +229,76 @@ fn Space.gap_passed_over(edit self, edit area: Area, size: Int) -> Int? {
   claim searched(old self, old area, self, area, result, size)
 
   @record(edit area)
-  for step in 1..=area.runs.size {
-    at = (area.current_run + step) % area.runs.size
-    if @gap_in(area.runs[at], size) is some(start) {
-      area.current_run = at
+  for step in 0..area.runs.size {
+    at = (area.resume_at + step) % area.runs.size
+    if @gap_touching(edit area, at, size) is some(start) {
+      area.resume_at = at + 1
       return start
     }
   }
 
   none
+}
+
+// Finds room that's at least partly in one of a recorded area's runs, and takes any other pages
+// that it's in.
+fn Space.gap_touching(edit self, edit area: Area, run_number: Int, size: Int) -> Int? {
+  claim if result is none { identical(self, old self) and identical(area, old area) }
+  claim if (old area).is_recorded() { searched(old self, old area, self, area, result, size) }
+
+  run = area.runs[run_number]
+  gap = try @used.find_gap(@limit_before(area, run, size), @limit_after(area, run, size), size)
+  start = gap.start
+  pages = Pages { start: start / page_granules, end: (start + size).ceil_div(page_granules) }
+  if run.start <= pages.start and pages.end <= run.end {
+    area.current_run = run_number
+  } else {
+    @pool.take_unowned(pages, area.next_tag())
+    area.add_run(pages)
+  }
+
+  start
+}
+
+// Returns how early an object that reaches into this run could start. No gap goes right through a
+// page that's in use, and stopping at one keeps a search of all the runs from being quadratic.
+fn Space.limit_before(self, area: Area, run: Pages, size: Int) -> Int {
+  claim every page in page_of(result)..run.start { @is_open_to(area, page) }
+
+  earliest = max(run.start * page_granules + 1 - size, 0)
+  var start = run.start
+  while start * page_granules > earliest and @may_fill(area, start - 1) {
+    start -= 1
+    if not @is_blank(start) { break }
+  }
+
+  max(start * page_granules, earliest)
+}
+
+// Returns how late one could end.
+fn Space.limit_after(self, area: Area, run: Pages, size: Int) -> Int {
+  claim every page in run.end..page_of(result - 1) + 1 { @is_open_to(area, page) }
+
+  latest = min(run.end * page_granules + size - 1, @used.words.size * 64)
+  var end = run.end
+  while end * page_granules < latest and @may_fill(area, end) {
+    end += 1
+    if not @is_blank(end - 1) { break }
+  }
+
+  min(end * page_granules, latest)
+}
+
+// Whether a page is the area's own, or nobody's.
+fn Space.may_fill(self, area: Area, page: Int) -> Bool {
+  claim if result { @is_open_to(area, page) }
+
+  tag = @pool.tag(page) else return true
+  area.runs.get(tag) is some(run) and run.start <= page < run.end
+}
+
+fn Space.is_blank(self, page: Int) -> Bool {
+  @used.words.chunk(page, page_words).all(word => word == 0)
 }
 
 fn Space.gap_in(self, run: Pages, size: Int) -> Int? {
@@ -358,6 +438,7 @@ pub fn Space.release(edit self, edit area: Area) {
   area.runs.clear()
   area.current_run = 0
   area.revisited = 0
+  area.resume_at = 0
   area.unrecorded.clear()
   area.has_recorded = false
   area.other_granules = 0
@@ -412,6 +493,10 @@ spec fn Space.has_sizes(self) -> Bool {
 }
 
 pub spec fn Space.is_owned(self, page: Int) -> Bool { @pool.is_owned(page) }
+
+spec fn Space.is_open_to(self, area: Area, page: Int) -> Bool {
+  area.owns(page) or not @is_owned(page)
+}
 
 pub spec fn Space.is_used(self, granule: Int) -> Bool { @used.is_set(granule) }
 

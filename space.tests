@@ -37,15 +37,34 @@ test "a large object takes several pages, and what follows it shares the last" {
 
 test "when no page is left, an area goes back to the gaps that it passed over" {
   var space = Space.new(3), area = Area.new()
-  size = page_granules - 10
-  for page in 0..3 { expect space.place(edit area, size) == page * page_granules }
-  expect space.place(edit area, 11) is none
+  for page in 0..3 {
+    for n in 0..10 {
+      expect space.place(edit area, 101) == page * page_granules + n * 101
+    }
+  }
+
+  expect space.place(edit area, 15) is none
   for page in [2, 0, 1] {
-    expect space.place(edit area, 10) == page * page_granules + size
+    expect space.place(edit area, 14) == page * page_granules + 1010
   }
 
   expect space.place(edit area, 1) is none
   expect area.private_granules() == 3 * page_granules
+}
+
+test "an object may start in a free page, and end in one that its area already has" {
+  var space = Space.new(2), area = Area.new(), other = Area.new()
+  _ = space.place(edit other, page_granules + 20)
+  expect space.place(edit other, 1) == page_granules + 20
+  space.make_public(edit other, page_granules + 20, 1)
+  space.release(edit other)
+
+  expect space.place(edit other, 1) == 0
+  expect space.place(edit area, 21) == page_granules + 21
+  expect space.place(edit area, page_granules + 20) is none
+  space.release(edit other)
+  expect space.place(edit area, page_granules + 20) == 0
+  expect space.place(edit other, 1) is none
 }
 
 test "a page with only a small gap is taken last" {
@@ -209,9 +228,9 @@ test "an area can have all of its longest gap, and no more" (seed: u32) {
 test "an area of many pages finds what it passed over in the first" {
   page_count = 2 * max_unrecorded
   var trial = Trial.new(page_count, area_count: 1)
-  for _ in 0..page_count { expect trial.allocate(0, page_granules - 5) }
+  for _ in 0..10 * page_count { expect trial.allocate(0, 102) }
   expect trial.areas[0].unrecorded.size <= max_unrecorded
-  for _ in 0..page_count { expect trial.allocate(0, 5) }
+  for _ in 0..page_count { expect trial.allocate(0, 4) }
   expect not trial.allocate(0, 1)
   trial.release(0)
 }

@@ -95,6 +95,31 @@ fn check_smallest_gaps() {
   check(heap.stats().free_bytes == 0, "every gap is filled")
 }
 
+// Each page has a gap of 80 bytes inside it, and 40 at either end. A request that has taken all the
+// inner ones then needs each that lies across two of its pages.
+fn check_gaps_across_pages() {
+  page_count = 16_384
+  var heap = Heap.new(page_count * page_bytes), kept: Ref? = none
+  writer = heap.begin()
+  for page in 0..page_count {
+    for (gap, record_size) in [(if page == 0 { 24 } else { 40 }, 16), (80, page_bytes - 176)] {
+      _ = heap.allocate(writer, bytes: gap - 8)
+      record = heap.allocate(writer, slots: 1, bytes: record_size - 12)
+      heap.store(writer, record, 0, kept)
+      kept = record
+    }
+
+    _ = heap.allocate(writer, bytes: 32)
+  }
+
+  heap.store(writer, heap.shared_object(writer), 0, kept)
+  _ = heap.end(writer)
+  request = heap.begin()
+  for _ in 0..2 * page_count - 1 { _ = heap.allocate(request, bytes: 72) }
+  check(heap.stats().free_bytes == 24 + 40, "only the gaps at the heap's ends are left")
+  check(heap.end(request) == 80 * (2 * page_count - 1), "objects across pages are freed")
+}
+
 // The records and the open forms take up four fifths of the heap, and no object is refused.
 fn check_crowded_heap() {
   plots = 2000
@@ -132,6 +157,7 @@ fn main() {
   check_long_chain()
   check_permit_counter()
   check_smallest_gaps()
+  check_gaps_across_pages()
   check_crowded_heap()
   check_many_requests()
 }
