@@ -82,3 +82,28 @@ proof fn stays_inside_within(memory: Memory, from: u32, is_inside: fn(u32) -> Bo
 
   if steps > 0 { stays_inside_within(memory, from, is_inside, steps - 1) }
 }
+
+// If they also keep all their pointers, they still reach all that they did.
+pub proof fn still_reaches(before: Memory, after: Memory, from: u32, is_inside: fn(u32) -> Bool) {
+  require is_inside(from)
+  require every a: u32 {
+    every b: u32 {
+      if is_inside(a) and points_at(before, a, b) { is_inside(b) and points_at(after, a, b) }
+    }
+  }
+
+  claim every to: u32 {
+    if reaches(before, from, to) { reaches(after, from, to) }
+  }
+
+  reaches_itself(after, from)
+  prove every a: u32 {
+    every b: u32 {
+      if reaches(after, from, a) and points_at(after, a, b) { reaches(after, from, b) }
+    }
+  } by {
+    reaches_further(after, from, a, b)
+  }
+
+  stays_inside(before, from, address => is_inside(address) and reaches(after, from, address))
+}

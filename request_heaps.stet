@@ -15,7 +15,7 @@ import ./ledger {
   same_count, whole_objects_change, writing_keeps_others,
 }
 import ./memory { Memory, data_written, granule_bytes, granules_for, only_changed }
-import ./reach { points_at, reaches, reaches_further, reaches_itself, stays_inside }
+import ./reach { points_at, reaches, reaches_further, reaches_itself, stays_inside, still_reaches }
 import ./space {
   Area, Space, are_apart, bumping_grows, cleared, grew, only_marked, published, stayed_within,
   swept,
@@ -329,7 +329,12 @@ fn Heap.allocate_in_new_gap(edit self, request: Request, slot_count: u32, data_s
   proved require @is_open(request)
 
   address = @make_room(request, granules_for(slot_count, data_size))
+  spec reserved = self
   object = @make_object(request, address, slot_count, data_size)
+  proof if (old self).is_valid() {
+    same_life(old self, reserved)
+    living_stay_alive(reserved, self)
+  }
 
   // One that had nothing to free has waited until now, so that a refusal wouldn't run it.
   if @is_collection_due() { _ = @collect() }
@@ -602,17 +607,25 @@ pub fn Heap.collect(edit self) -> Int {
 
   @record_all()
   spec recorded = self
+  proof if (old self).is_valid() { nothing_is_marked(self) }
   @mark_all([shared_address])
-  @mark_all(@note_keepers())
+  spec linked = self
+  kept = @note_keepers()
+  spec noted = self
+  spec roots = kept
+  proof if (old self).is_valid() { keepers_are_noted(recorded, linked, noted, kept) }
+  @mark_all(kept)
   spec marked = @space
+  spec unmarked = Heap { ..noted, space: recorded.space }
+  proof if (old self).is_valid() { living_are_marked(unmarked, noted, roots, marked) }
   freed = @space.sweep()
   @ledger = proof_only(@ledger.keeping_public(@space.public))
   @collections += 1
   @survivors = @space.public_granules
   @may_have_dead = false
   proof if (old self).is_valid() {
-    sweeping_is_sound(recorded, marked, self, freed)
-    same_life(old self, recorded)
+    sweeping_is_sound(unmarked, marked, self, freed)
+    same_life(old self, unmarked)
   }
 
   freed * granule_bytes
@@ -639,8 +652,13 @@ fn Heap.record_all(edit self) {
 // Once all that the shared object leads to is marked, notes which requests hold anything else, and
 // returns what they hold.
 fn Heap.note_keepers(edit self) -> List<u32> {
+  claim noted_keepers(old self, self, result, @workspaces.size)
+
   var kept = List<u32>()
-  for edit workspace in @workspaces {
+  for index in 0..@workspaces.size {
+    invariant noted_keepers(old self, self, kept, index)
+
+    edit workspace = @workspaces[index]
     workspace.keeps_unlinked = workspace.held.addresses.any(held => not @space.is_marked(held))
     if workspace.keeps_unlinked { kept.extend(workspace.held.addresses) }
   }
@@ -651,16 +669,15 @@ fn Heap.note_keepers(edit self) -> List<u32> {
 // Marks these objects and all that they reach. Taking several from the stack at a time lets the
 // processor wait for all of them at once, since few of them are in the cache.
 fn Heap.mark_all(edit self, take roots: List<u32>) {
-  spec was_ready = (old self).is_valid()
-    and every address: u32 { (old roots).has(address) == (old self).is_root(address) }
+  spec was_ready = (old self).can_mark(old roots)
   claim identical(self, Heap { ..old self, space: @space })
-  claim if was_ready { marked_the_living(old self, @space) }
+  claim if was_ready { marked_from(old self, old roots, @space) }
 
   proof if was_ready { marking_starts(self, roots) }
   var pending = roots, batch = [u32(0); marking_batch]
   while not pending.is_empty() {
-    // Only living objects are marked or pending, and the pending ones lead to all the others.
-    invariant if was_ready { is_marking(old self, @space, pending, []) }
+    // Only what the roots reach is newly marked or pending, and the pending lead to all the rest.
+    invariant if was_ready { is_marking(old self, old roots, @space, pending, []) }
 
     count = min(pending.size, marking_batch)
     for n in 0..count {
@@ -668,21 +685,34 @@ fn Heap.mark_all(edit self, take roots: List<u32>) {
       @memory.prefetch_object(batch[n])
     }
 
-    proof if was_ready { batch_is_taken(old self, @space, pending, batch[..count]) }
+    proof if was_ready {
+      batch_is_taken(old self, old roots, @space, pending, batch[..count])
+    }
+
     pending.truncate(pending.size - count)
     for n, object in batch[..count] {
-      invariant if was_ready { is_marking(old self, @space, pending, batch[n..count]) }
+      invariant if was_ready {
+        is_marking(old self, old roots, @space, pending, batch[n..count])
+      }
 
       spec space_before = @space
       spec pending_before = pending
       @mark(object, edit pending)
       proof if was_ready {
-        marking_goes_on(old self, space_before, pending_before, batch[n..count], @space, pending)
+        marking_goes_on(
+          old self,
+          old roots,
+          space_before,
+          pending_before,
+          batch[n..count],
+          @space,
+          pending,
+        )
       }
     }
   }
 
-  proof if was_ready { marking_ends(old self, @space) }
+  proof if was_ready { marking_ends(old self, old roots, @space) }
 }
 
 // Marks an object if it isn't yet, and then adds the unmarked ones that it points at to `pending`.

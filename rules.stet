@@ -126,6 +126,14 @@ internal spec fn Heap.is_live(self, address: u32) -> Bool {
   any root: u32 { @is_root(root) and reaches(@memory, root, address) }
 }
 
+// Whether the shared object leads to this one, or is this one.
+spec fn Heap.is_linked(self, address: u32) -> Bool { reaches(@memory, shared_address, address) }
+
+// Whether the last collection found that a request held an object that wasn't linked.
+spec fn Heap.is_keeper(self, index: Int) -> Bool {
+  0 <= index < @workspaces.size and @workspaces[index].keeps_unlinked
+}
+
 // Which Requests and Refs are good.
 
 // Whether the request is open, and is the one that was given this reference.

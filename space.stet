@@ -131,14 +131,14 @@ inline fn Space.allocate_elsewhere(edit self, edit area: Area, size: Size) -> u3
 
   if @gap_ahead(area, size) is some(start) { return @allocate_at(edit area, start, size) }
   if @gap_running_on(edit area, size) is some(start) { return @allocate_at(edit area, start, size) }
+  spec before = self
+  spec was = area
   if @pool.take_roomy(size, area.next_tag()) is some((page, gaps)) {
     area.add_run(Pages { start: page, end: page + 1 })
     area.filling = Filling.new(page, gaps)
     spec unfilled = area
     prove if was_ready { are_gaps_of(gaps, @public, page) }
-    proof if was_ready {
-      roomy_page_is_ready(old self, old area, self, area, page, gaps)
-    }
+    proof if was_ready { roomy_page_is_ready(before, was, self, area, page, gaps) }
 
     found = area.filling.bump(size) else area.filling.bump_further(size)
     proof if was_ready and found is some(start) { bumping_grows(self, unfilled, area, start, size) }

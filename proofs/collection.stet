@@ -12,9 +12,71 @@ proof fn same_life(before: Heap, after: Heap) {
   claim every address: u32 { after.is_live(address) == before.is_live(address) }
 }
 
-proof fn root_is_live(heap: Heap, root: u32) {
-  require heap.is_root(root)
-  claim heap.is_live(root)
+spec fn keeps_public_pointers(before: Heap, after: Heap) -> Bool {
+  every from: u32 {
+    every to: u32 {
+      if before.has_public(from) and points_at(before.memory, from, to) {
+        points_at(after.memory, from, to)
+      }
+    }
+  }
+}
+
+proof fn paths_are_kept(before: Heap, after: Heap) {
+  require before.has_safe_pointers(), keeps_public_pointers(before, after)
+  claim every from: u32 {
+    every to: u32 {
+      if before.has_public(from) and reaches(before.memory, from, to) {
+        reaches(after.memory, from, to)
+      }
+    }
+  }
+
+  prove every from: u32 {
+    if before.has_public(from) {
+      every to: u32 {
+        if reaches(before.memory, from, to) { reaches(after.memory, from, to) }
+      }
+    }
+  } by {
+    still_reaches(before.memory, after.memory, from, address => before.has_public(address))
+  }
+}
+
+proof fn living_stay_alive(before: Heap, after: Heap) {
+  require before.has_safe_pointers(), before.has_sound_requests(), before.has_public(shared_address)
+  require keeps_public_pointers(before, after), same_requests(before, after)
+  claim every address: u32 {
+    if before.is_live(address) { after.is_live(address) }
+  }
+
+  paths_are_kept(before, after)
+}
+
+proof fn linked_lead_to_linked(heap: Heap) {
+  claim every from: u32 {
+    every to: u32 {
+      if heap.is_linked(from) and reaches(heap.memory, from, to) { heap.is_linked(to) }
+    }
+  }
+
+  prove every a: u32 {
+    every b: u32 {
+      if heap.is_linked(a) and points_at(heap.memory, a, b) { heap.is_linked(b) }
+    }
+  } by {
+    reaches_further(heap.memory, shared_address, a, b)
+  }
+
+  prove every from: u32 {
+    if heap.is_linked(from) {
+      every to: u32 {
+        if reaches(heap.memory, from, to) { heap.is_linked(to) }
+      }
+    }
+  } by {
+    stays_inside(heap.memory, from, address => heap.is_linked(address))
+  }
 }
 
 proof fn target_is_live(heap: Heap, from: u32, to: u32) {
@@ -51,37 +113,98 @@ spec fn marked_one(
   }
 }
 
-// Whether only living objects have been marked or are waiting to be, each of them whole, and every
-// root and every target of a marked object is one of those.
-spec fn is_marking(heap: Heap, space: Space, pending: [u32], batch: [u32]) -> Bool {
+spec fn has_mark(heap: Heap, space: Space, address: u32) -> Bool {
+  heap.has_public(address) and not space.is_used(address)
+}
+
+spec fn has_whole_marks(heap: Heap, space: Space) -> Bool {
+  every at: Int {
+    if heap.ledger.owner(at) is :everyone {
+      space.is_used(at) == space.is_used(heap.ledger.address(at))
+    }
+  }
+}
+
+// Whether the roots are public, and any earlier marking was finished. The heap isn't valid while it
+// has marks, so this also has what marking needs of that.
+spec fn Heap.can_mark(self, roots: [u32]) -> Bool {
+  @ledger.describes(@memory)
+    and (every at: Int { @space.public.is_set(at) == (@ledger.owner(at) is :everyone) })
+    and (every root: u32 {
+      if roots.has(root) { @has_public(root) }
+    })
+    and has_whole_marks(self, @space)
+    and every from: u32 {
+      every to: u32 {
+        if @has_public(from) and points_at(@memory, from, to) {
+          @has_public(to) and (@space.is_used(from) or not @space.is_used(to))
+        }
+      }
+    }
+}
+
+spec fn is_reached(memory: Memory, roots: [u32], address: u32) -> Bool {
+  opaque
+  any root: u32 { roots.has(root) and reaches(memory, root, address) }
+}
+
+// Whether only what the roots reach has been marked anew or is waiting to be, each object whole,
+// and every root and every target of a marked object is one of those.
+spec fn is_marking(heap: Heap, roots: [u32], space: Space, pending: [u32], batch: [u32]) -> Bool {
   opaque
   only_marked(heap.space, space)
-    and (every at: Int {
-      if heap.ledger.owner(at) is :everyone {
-        space.is_used(at) == space.is_used(heap.ledger.address(at))
-      }
+    and has_whole_marks(heap, space)
+    and (every address: u32 {
+      if has_mark(heap, heap.space, address) { has_mark(heap, space, address) }
     })
     and (every address: u32 {
       if is_found(heap, space, pending, batch, address) {
-        heap.has_public(address) and heap.is_live(address)
+        heap.has_public(address)
+          and (has_mark(heap, heap.space, address) or is_reached(heap.memory, roots, address))
       }
     })
     and (every root: u32 {
-      if heap.is_root(root) { is_found(heap, space, pending, batch, root) }
+      if roots.has(root) { is_found(heap, space, pending, batch, root) }
     })
     and every from: u32 {
       every to: u32 {
-        if heap.has_public(from) and not space.is_used(from) and points_at(heap.memory, from, to) {
+        if has_mark(heap, space, from) and points_at(heap.memory, from, to) {
           is_found(heap, space, pending, batch, to)
         }
       }
     }
 }
 
+// Whether just the objects that the roots reach have been marked as well.
+spec fn marked_from(heap: Heap, roots: [u32], space: Space) -> Bool {
+  only_marked(heap.space, space) and Heap { ..heap, space }.can_mark([]) and every address: u32 {
+    if heap.has_public(address) {
+      has_mark(heap, space, address)
+        == (has_mark(heap, heap.space, address) or is_reached(heap.memory, roots, address))
+    }
+  }
+}
+
+// Whether the first few workspaces say if they hold an unmarked object, and the list has all that
+// those hold.
+spec fn noted_keepers(before: Heap, after: Heap, kept: [u32], count: Int) -> Bool {
+  identical(after, Heap { ..before, workspaces: after.workspaces })
+    and after.workspaces.size == before.workspaces.size
+    and (every index, workspace in before.workspaces {
+      now = after.workspaces[index]
+      identical(now, Workspace { ..workspace, keeps_unlinked: now.keeps_unlinked })
+        and (index >= count
+          or now.keeps_unlinked
+            == any held in workspace.held.addresses { before.space.is_used(held) })
+    })
+    and every address: u32 {
+      kept.has(address)
+        == any index in 0..count { after.is_keeper(index) and before.is_held(index, address) }
+    }
+}
+
 spec fn is_found(heap: Heap, space: Space, pending: [u32], batch: [u32], address: u32) -> Bool {
-  (heap.has_public(address) and not space.is_used(address))
-    or pending.has(address)
-    or batch.has(address)
+  has_mark(heap, space, address) or pending.has(address) or batch.has(address)
 }
 
 // Whether the marked granules are just those of the public objects that are alive.
@@ -104,50 +227,68 @@ proof fn granules_have_objects(heap: Heap) {
   }
 }
 
-proof fn marking_starts(heap: Heap, roots: [u32]) {
-  require heap.is_valid(), every address: u32 { roots.has(address) == heap.is_root(address) }
-  claim is_marking(heap, heap.space, roots, [])
+proof fn nothing_is_marked(heap: Heap) {
+  require heap.is_valid()
+  claim heap.can_mark([shared_address])
+  claim every address: u32 { not has_mark(heap, heap.space, address) }
 
   public_agrees(heap)
   granules_have_objects(heap)
+}
+
+proof fn marking_starts(heap: Heap, roots: [u32]) {
+  require heap.can_mark(roots)
+  claim is_marking(heap, roots, heap.space, roots, [])
+
   prove every root: u32 {
-    if heap.is_root(root) { heap.has_public(root) and heap.is_live(root) }
+    if roots.has(root) { is_reached(heap.memory, roots, root) }
   } by {
-    root_is_live(heap, root)
+    reaches_itself(heap.memory, root)
   }
 }
 
-proof fn batch_is_taken(heap: Heap, space: Space, pending: [u32], batch: [u32]) {
+proof fn batch_is_taken(heap: Heap, roots: [u32], space: Space, pending: [u32], batch: [u32]) {
   spec kept = pending.size - batch.size
 
-  require is_marking(heap, space, pending, []), kept >= 0, batch == pending[kept..]
+  require is_marking(heap, roots, space, pending, []), kept >= 0, batch == pending[kept..]
 
-  claim is_marking(heap, space, pending[..kept], batch)
+  claim is_marking(heap, roots, space, pending[..kept], batch)
 
   prove every address: u32 {
     pending.has(address) == (pending[..kept].has(address) or batch.has(address))
   }
 }
 
+proof fn target_is_reached_too(memory: Memory, roots: [u32], from: u32, to: u32) {
+  require is_reached(memory, roots, from), points_at(memory, from, to)
+  claim is_reached(memory, roots, to)
+
+  prove every root: u32 {
+    if reaches(memory, root, from) { reaches(memory, root, to) }
+  } by {
+    reaches_further(memory, root, from, to)
+  }
+}
+
 proof fn marking_goes_on(
   heap: Heap,
+  roots: [u32],
   before: Space,
   was_pending: [u32],
   batch: [u32],
   after: Space,
   pending: [u32],
 ) {
-  require heap.is_valid(), batch.size > 0, is_marking(heap, before, was_pending, batch)
+  require heap.can_mark(roots), batch.size > 0, is_marking(heap, roots, before, was_pending, batch)
   require marked_one(heap.memory, batch[0], before, was_pending, after, pending)
-  claim is_marking(heap, after, pending, batch[1..])
+  claim is_marking(heap, roots, after, pending, batch[1..])
 
   object = batch[0]
   prove every address: u32 {
     batch.has(address) == (address == object or batch[1..].has(address))
   }
 
-  prove heap.has_public(object) and heap.is_live(object)
-  public_agrees(heap)
+  prove heap.has_public(object)
   object_has_granules(heap.ledger, heap.memory, object)
   prove every at: Int {
     if heap.ledger.owner(at) is :everyone {
@@ -157,29 +298,79 @@ proof fn marking_goes_on(
   }
 
   prove every to: u32 {
-    if points_at(heap.memory, object, to) { heap.has_public(to) and heap.is_live(to) }
+    if before.is_used(object) and points_at(heap.memory, object, to) {
+      heap.has_public(to) and is_reached(heap.memory, roots, to)
+    }
   } by {
-    target_is_live(heap, object, to)
+    target_is_reached_too(heap.memory, roots, object, to)
   }
 }
 
-proof fn marking_ends(heap: Heap, space: Space) {
-  require heap.is_valid(), is_marking(heap, space, [], [])
-  claim marked_the_living(heap, space)
+proof fn marking_ends(heap: Heap, roots: [u32], space: Space) {
+  require heap.can_mark(roots), is_marking(heap, roots, space, [], [])
+  claim marked_from(heap, roots, space)
 
   prove every root: u32 {
-    if heap.is_root(root) {
+    if roots.has(root) {
       every to: u32 {
         if reaches(heap.memory, root, to) { not space.is_used(to) }
       }
     }
   } by {
-    stays_inside(
-      heap.memory,
-      root,
-      address => heap.has_public(address) and not space.is_used(address),
-    )
+    stays_inside(heap.memory, root, address => has_mark(heap, space, address))
   }
+}
+
+// Whether the marks are on just what the shared object leads to, and the list has all the rest
+// that's held, and nothing that isn't.
+spec fn is_half_marked(heap: Heap, space: Space, kept: [u32]) -> Bool {
+  only_marked(heap.space, space)
+    and (every address: u32 {
+      if heap.has_public(address) { has_mark(heap, space, address) == heap.is_linked(address) }
+    })
+    and every address: u32 {
+      if kept.has(address) {
+        heap.is_root(address)
+      } else {
+        heap.is_linked(address) or not heap.is_root(address)
+      }
+    }
+}
+
+proof fn keepers_are_noted(before: Heap, linked: Heap, noted: Heap, kept: [u32]) {
+  spec unmarked = Heap { ..noted, space: before.space }
+
+  require before.is_valid(), before.is_recorded(before.workspaces.size)
+  require every address: u32 { not has_mark(before, before.space, address) }
+  require identical(linked, Heap { ..before, space: linked.space })
+  require marked_from(before, [shared_address], linked.space)
+  require noted_keepers(linked, noted, kept, noted.workspaces.size)
+
+  claim unmarked.is_valid() and unmarked.is_recorded(unmarked.workspaces.size)
+  claim noted.can_mark(kept) and is_half_marked(unmarked, noted.space, kept)
+
+  prove every address: u32 {
+    is_reached(before.memory, [shared_address], address) == before.is_linked(address)
+  }
+
+  reaches_itself(before.memory, shared_address)
+  prove agree(unmarked.space, unmarked.workspaces, unmarked.ledger)
+  prove unmarked.has_safe_pointers()
+  prove unmarked.has_sound_requests()
+}
+
+proof fn living_are_marked(heap: Heap, noted: Heap, kept: [u32], marked: Space) {
+  require heap.ledger.describes(heap.memory), identical(noted, Heap { ..heap, space: noted.space })
+  require is_half_marked(heap, noted.space, kept), marked_from(noted, kept, marked)
+  claim marked_the_living(heap, marked)
+
+  prove every address: u32 {
+    heap.is_live(address) == (heap.is_linked(address) or is_reached(heap.memory, kept, address))
+  } by {
+    linked_lead_to_linked(heap)
+  }
+
+  granules_have_objects(heap)
 }
 
 proof fn sweeping_is_sound(before: Heap, marked: Space, after: Heap, freed: Int) {
@@ -191,6 +382,7 @@ proof fn sweeping_is_sound(before: Heap, marked: Space, after: Heap, freed: Int)
     ledger: after.ledger,
     collections: after.collections,
     survivors: after.survivors,
+    may_have_dead: after.may_have_dead,
   })
 
   require identical(after.ledger, before.ledger.keeping_public(after.space.public))

@@ -107,6 +107,7 @@ proof fn ending_is_sound(before: Heap, after: Heap, index: Int) {
     space: after.space,
     workspaces: after.workspaces,
     idle_workspaces: after.idle_workspaces,
+    may_have_dead: after.may_have_dead,
     ledger: after.ledger,
   })
 
