@@ -93,6 +93,11 @@ These hold of a heap from `Heap.new`, after any calls by any number of requests 
   are the ones that can't be reached from the shared object, or from one that an open request has
   read or published. It changes no object's bytes, and each request keeps its pages, its private
   objects and its count of private bytes.
+- **No dead object is left when `allocate` fails with `:out_of_memory`,** whether or not it collected.
+- **A refusal runs one collection if something was let go of since the last, and otherwise none.**
+  Only two things count. One is a store that empties a public object's pointer, or replaces it with a
+  different one. The other is the end of a request that, at the last collection, held an object that
+  the shared object no longer led to.
 - **Nothing that can still be reached is freed or overwritten.** Objects never overlap, and requests
   never share a page. `allocate` leaves every living object as it was, even if it collects or fails.
 - **Each call reads or changes just what it names.** `load` returns what the slot holds. `store`
@@ -123,9 +128,11 @@ those for `data` and `serve`, and shows that any list of calls meets their condi
 The tests run interleaved requests against a plain heap (tests/model.tests), against a plain list of
 what each 8 bytes hold (space.tests), as tasks (tests/concurrent.tests) and at large sizes
 (test/large.stet). They cover the rules above again, and these as well:
-- `allocate` fails with `:out_of_memory` only when there's no gap of the kind that NOTES.md
-  describes, so freed bytes do get used again. `Heap.new` fails only when the shared object doesn't fit.
-- When a collection runs by itself.
+- `allocate` fails with `:out_of_memory` only when no run of free bytes is long enough outside other
+  requests' pages, so freed bytes do get used again. `Heap.new` fails only when the shared object
+  doesn't fit.
+- A request that's alone in a new heap fills nine tenths of it (tests/placing.tests).
+- When an allocation that succeeds runs a collection.
 - `offset()`, the other numbers in `stats()`, and that `serve` passes on its handler's result or
   failure, and counts a failure as an abort.
 - Two heaps refuse each other's Requests and Refs (tests/several_heaps.tests), and a program that

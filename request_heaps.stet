@@ -4,7 +4,12 @@
 
 pub module
 
-part rules, proofs/request_heaps, proofs/collection, proofs/allocation, proofs/pointers
+part rules
+part proofs/request_heaps
+part proofs/collection
+part proofs/allocation
+part proofs/pointers
+part proofs/deaths
 
 import clock
 import ./bitmap { Bitmap }
@@ -115,6 +120,10 @@ pub fn Heap.new(capacity: Capacity, shared_slots: Size = 1) -> Heap fails Proble
     result.is_valid() and result.has_only_shared_object(shared_slots)
   }
 
+  claim if succeeds {
+    not result.may_have_dead and every index: Int { not result.is_keeper(index) }
+  }
+
   claim if succeeds { result.capacity == capacity.round_up(page_bytes) }
 
   // Its serial numbers start at random, so that it refuses another heap's Requests and Refs. The
@@ -143,6 +152,7 @@ pub fn Heap.new(capacity: Capacity, shared_slots: Size = 1) -> Heap fails Proble
   _ = heap.make_object(setup, address, slot_count, data_size: 0)
   heap.publish(setup, address)
   _ = heap.end(setup)
+  proof reaches_itself(heap.memory, shared_address)
   heap
 }
 
@@ -150,7 +160,7 @@ pub fn Heap.new(capacity: Capacity, shared_slots: Size = 1) -> Heap fails Proble
 pub fn Heap.begin(edit self) -> Request {
   claim @is_open(result) and result.serial == @last_serial and @last_serial > old @last_serial
   claim identical(@memory, old @memory) and identical(@space, old @space)
-  claim identical(@ledger, old @ledger)
+  claim identical(@ledger, old @ledger) and let_go_of_nothing(old self, self)
   claim if (old self).is_sound() { @is_sound() and only_began(result, old self, self) }
 
   index = @idle_workspaces.pop() else {
@@ -161,6 +171,7 @@ pub fn Heap.begin(edit self) -> Request {
   @last_serial += 1
   @workspaces[index].serial = @last_serial
   proof if (old self).is_sound() { beginning_is_sound(old self, self, index) }
+  proof if (old self).is_valid() { nothing_dies(old self, self) }
   Request { index, serial: @last_serial }
 }
 
@@ -169,7 +180,7 @@ pub fn Heap.begin(edit self) -> Request {
 pub fn Heap.end(edit self, request: Request) -> Int fails Problem {
   claim fails == (not (old self).is_open(request))
   claim only_ended(request, old self, self)
-  claim if fails { identical(self, old self) }
+  claim if fails { identical(self, old self) } else { noted_end(request, old self, self) }
   claim if succeeds and (old self).is_sound() {
     @is_sound() and freed_its_own(request, old self, self, result)
   }
@@ -180,7 +191,8 @@ pub fn Heap.end(edit self, request: Request) -> Int fails Problem {
 
 fn Heap.end_open(edit self, request: Request) -> Int {
   proved require @is_open(request)
-  claim only_ended(request, old self, self)
+  claim only_ended(request, old self, self) and noted_end(request, old self, self)
+  claim if (old self).is_valid() { @notices_deaths() }
   claim if (old self).is_sound() {
     @is_sound() and freed_its_own(request, old self, self, result)
   }
@@ -196,6 +208,7 @@ fn Heap.end_open(edit self, request: Request) -> Int {
   @idle_workspaces.push(request.index)
   @ledger = proof_only(@ledger.without(:request(request.index)))
   proof if (old self).is_sound() { ending_is_sound(old self, self, request.index) }
+  proof if (old self).is_valid() { nothing_dies(old self, self) }
   freed * granule_bytes
 }
 
@@ -204,7 +217,7 @@ fn Heap.end_open(edit self, request: Request) -> Int {
 pub fn Heap.abort(edit self, request: Request) -> Int fails Problem {
   claim fails == (not (old self).is_open(request))
   claim only_ended(request, old self, self)
-  claim if fails { identical(self, old self) }
+  claim if fails { identical(self, old self) } else { noted_end(request, old self, self) }
   claim if succeeds and (old self).is_sound() {
     @is_sound() and freed_its_own(request, old self, self, result)
   }
@@ -217,6 +230,7 @@ fn Heap.abort_open(edit self, request: Request) -> Int {
   proved require @is_open(request)
 
   @aborted_requests += 1
+  proof if (old self).is_valid() { nothing_dies(old self, self) }
   @end_open(request)
 }
 
@@ -268,6 +282,14 @@ pub inline fn Heap.allocate(edit self, request: Request, slots: Size = 0, bytes:
   claim same_requests(old self, self)
   claim if succeeds and (old self).is_valid() { @is_genuine(result) }
 
+  // A refusal collects just if something was let go of, and yet it never leaves a dead object.
+  claim if fails :out_of_memory {
+    @collections == old @collections + Int(old @may_have_dead) and not @may_have_dead
+  }
+
+  claim if (fails :out_of_memory) and (old self).is_valid() { @has_no_dead() }
+  claim if (old self).is_valid() { at_most_collected(old self, self) }
+
   // The object is the request's own, and doesn't take the place of any that's still alive.
   claim if (old self).is_valid() {
     @is_valid()
@@ -305,6 +327,7 @@ inline fn Heap.bump(edit self, request: Request, size: Size) -> u32? {
     growing_reserves(old self, self, request.index, start, size)
   }
 
+  proof searching_kills_nothing(old self, self)
   found
 }
 
@@ -321,6 +344,7 @@ inline fn Heap.find_gap(edit self, request: Request, size: Size) -> u32? {
     }
   }
 
+  proof searching_kills_nothing(old self, self)
   found
 }
 
@@ -350,7 +374,13 @@ inline fn Heap.make_room(edit self, request: Request, size: Size) -> u32 fails P
     @has_public(shared_address)
       and @ledger.size() == old @ledger.size()
       and only_made(none, old self, self)
+      and @notices_deaths()
+      and at_most_collected(old self, self)
       and if succeeds { @has_reserved(request.index, result, size) } else { @is_sound() }
+  }
+
+  claim if fails :out_of_memory {
+    @collections == old @collections + Int(old @may_have_dead) and not @may_have_dead
   }
 
   if size * granule_bytes > @capacity { fail Problem.too_large }
@@ -382,13 +412,16 @@ inline fn Heap.make_object(
   claim identical(self, Heap { ..old self, memory: @memory, ledger: @ledger })
   claim @memory.object(address).is_blank(slot_count, data_size)
   claim if (old self).has_reserved(request.index, address, size) {
-    @is_sound() and added_object(old self, self, request.index, address)
+    @is_sound()
+      and added_object(old self, self, request.index, address)
+      and keeps_noticing(old self, self)
   }
 
   @memory.write_object(address, slot_count, data_size)
   @ledger = proof_only(@ledger.with_object(address, size, :request(request.index)))
   proof if (old self).has_reserved(request.index, address, size) {
     making_is_sound(old self, self, request.index, address)
+    making_kills_nothing(old self, self, request.index, address)
   }
 
   Ref { serial: request.serial, address, slot_count, data_size }
@@ -410,6 +443,7 @@ pub inline fn Heap.load(edit self, request: Request, object: Ref, slot: Int) -> 
 
   claim identical(self, Heap { ..old self, workspaces: @workspaces, scratch: @scratch })
   claim if fails { identical(self, old self) }
+  claim let_go_of_nothing(old self, self)
   claim if succeeds and (old self).is_valid() and (old self).is_genuine(object) {
     @is_valid() and loaded(request, object.address, slot, result?.address, old self, self)
   }
@@ -429,6 +463,7 @@ pub inline fn Heap.load(edit self, request: Request, object: Ref, slot: Int) -> 
 
   proof if (old self).is_valid() and (old self).is_genuine(object) {
     loading_is_sound(old self, self, request.index, object.address, address)
+    loading_kills_nothing(old self, self, request.index, object.address, address)
   }
 
   @ref_to(request, address)
@@ -457,7 +492,14 @@ pub inline fn Heap.store(edit self, request: Request, object: Ref, slot: Int, va
       and published_from(request.index, root, old self, self)
   }
 
-  claim if succeeds and is_fair { keeps_handles(old self, self) }
+  claim if succeeds and is_fair {
+    keeps_handles(old self, self) and same_keepers(old self, self)
+  }
+
+  claim if succeeds and is_fair {
+    @may_have_dead
+      == (old @may_have_dead or (old self).would_unlink(object.address, slot, value?.address))
+  }
 
   @check_slot(request, object, slot)
   proof if is_fair { public_agrees(self) }
@@ -473,6 +515,7 @@ pub inline fn Heap.store(edit self, request: Request, object: Ref, slot: Int, va
   @memory.set_target(object.address, slot, value?.address)
   proof if is_fair {
     storing_is_sound(before, self, request.index, object.address, slot, value?.address)
+    storing_kills_nothing(old self, self, request.index, object.address, slot, value?.address)
   }
 }
 
@@ -482,7 +525,10 @@ fn Heap.publish(edit self, request: Request, address: u32) {
   proved require @is_open(request)
   spec is_fair = (old self).is_sound() and (old self).may_see(request.index, address)
   claim identical(@memory, old @memory) and @is_open(request) and @capacity == old @capacity
-  claim if is_fair { @ledger.size() == old @ledger.size() }
+  claim if is_fair {
+    @ledger.size() == old @ledger.size() and let_go_of_nothing(old self, self)
+  }
+
   claim if is_fair {
     @is_sound() and published_from(request.index, address, old self, self) and @has_public(address)
   }
@@ -595,8 +641,9 @@ pub fn Heap.slot_count(self, request: Request, object: Ref) -> Int fails Problem
 // object, since a request holds every public object that its private ones point at.
 pub fn Heap.collect(edit self) -> Int {
   claim identical(@memory, old @memory) and same_requests(old self, self)
-  claim @capacity == old @capacity
+  claim @capacity == old @capacity and @collections == old @collections + 1 and not @may_have_dead
   claim if (old self).is_valid() { @is_valid() and freed_the_dead(old self, self, result) }
+  claim if (old self).is_valid() { @knows_keepers() }
 
   // Each request keeps its pages and its count of private bytes, and those bytes stay in use.
   claim if (old self).is_valid() {
@@ -626,6 +673,7 @@ pub fn Heap.collect(edit self) -> Int {
   proof if (old self).is_valid() {
     sweeping_is_sound(unmarked, marked, self, freed)
     same_life(old self, unmarked)
+    collecting_leaves_no_dead(unmarked, self, freed * granule_bytes)
   }
 
   freed * granule_bytes

@@ -5,7 +5,10 @@ part of request_heaps
 
 // What's true between calls.
 
-internal spec fn Heap.is_valid(self) -> Bool {
+internal spec fn Heap.is_valid(self) -> Bool { @is_intact() and @notices_deaths() }
+
+// The part of that which a collection relies on.
+spec fn Heap.is_intact(self) -> Bool {
   @is_sound() and @has_public(shared_address) and @capacity == @ledger.size() * granule_bytes
 }
 
@@ -28,6 +31,18 @@ spec fn Heap.has_safe_pointers(self) -> Bool {
       }
     }
   }
+}
+
+// Until `may_have_dead` is set, no public object has died, and none would if any request but a
+// keeper ended.
+spec fn Heap.notices_deaths(self) -> Bool {
+  opaque
+  @may_have_dead
+    or (@has_no_dead() and every index in 0..@workspaces.size {
+      every address: u32 {
+        if @is_held(index, address) { @is_keeper(index) or @is_linked(address) }
+      }
+    })
 }
 
 // No two open requests have the same serial number or workspace, and they hold only public objects.
@@ -124,6 +139,12 @@ spec fn Heap.is_root(self, address: u32) -> Bool {
 internal spec fn Heap.is_live(self, address: u32) -> Bool {
   opaque
   any root: u32 { @is_root(root) and reaches(@memory, root, address) }
+}
+
+spec fn Heap.has_no_dead(self) -> Bool {
+  every address: u32 {
+    if @has_public(address) { @is_live(address) }
+  }
 }
 
 // Whether the shared object leads to this one, or is this one.
@@ -238,6 +259,14 @@ spec fn freed_its_own(request: Request, before: Heap, after: Heap, bytes: Int) -
     }
 }
 
+// Whether ending a request ran no collection, and gave a refusal reason for one just if that was a
+// keeper. The next request in its workspace won't be.
+spec fn noted_end(request: Request, before: Heap, after: Heap) -> Bool {
+  after.collections == before.collections
+    and after.may_have_dead == (before.may_have_dead or before.is_keeper(request.index))
+    and not after.is_keeper(request.index)
+}
+
 // Whether `serve` has only opened a request by the time that it calls its handler.
 internal spec fn began_for_handler(request: Request, before: Heap, after: Heap) -> Bool {
   is_active(after.workspaces, request.index)
@@ -245,13 +274,16 @@ internal spec fn began_for_handler(request: Request, before: Heap, after: Heap) 
     and only_began(request, before, after)
     and identical(after.memory, before.memory)
     and identical(after.ledger, before.ledger)
+    and let_go_of_nothing(before, after)
 }
 
 // Whether `serve` has only ended that request since the handler stopped, if it was still open.
 internal spec fn ended_for_handler(request: Request, before: Heap, after: Heap) -> Bool {
   if before.has_ended(request) { return identical(after, before) }
   bytes = before.ledger.count(:request(request.index)) * granule_bytes
-  only_ended(request, before, after) and freed_its_own(request, before, after, bytes)
+  only_ended(request, before, after)
+    and freed_its_own(request, before, after, bytes)
+    and noted_end(request, before, after)
 }
 
 // Whether every object that's alive is as it was, and there are no new ones but this.
@@ -347,7 +379,42 @@ spec fn freed_the_dead(before: Heap, after: Heap, bytes: Int) -> Bool {
     }
 }
 
+// Whether the keepers are just the requests that hold an object that isn't linked.
+spec fn Heap.knows_keepers(self) -> Bool {
+  opaque
+  every index in 0..@workspaces.size {
+    @is_keeper(index) == any address: u32 { @is_held(index, address) and not @is_linked(address) }
+  }
+}
+
+// Whether a store in this slot would empty a public object's pointer, or replace it with another.
+spec fn Heap.would_unlink(self, object: u32, slot: Int, value: u32?) -> Bool {
+  @has_public(object)
+    and @memory.object(object).slots.get(slot) is some(was)
+    and was is not none
+    and was != value
+}
+
 // What a call leaves alone.
+
+// Whether there has been no collection, and there are the same keepers.
+spec fn same_keepers(before: Heap, after: Heap) -> Bool {
+  after.collections == before.collections
+    and every index: Int { after.is_keeper(index) == before.is_keeper(index) }
+}
+
+// Whether a refusal has no more reason to collect than it had, and no less.
+spec fn let_go_of_nothing(before: Heap, after: Heap) -> Bool {
+  after.may_have_dead == before.may_have_dead and same_keepers(before, after)
+}
+
+// Whether that's so, or else a collection has started afresh.
+spec fn at_most_collected(before: Heap, after: Heap) -> Bool {
+  let_go_of_nothing(before, after)
+    or (after.collections > before.collections
+      and not after.may_have_dead
+      and after.knows_keepers())
+}
 
 // Whether an object is in both heaps, with the same owner and the same contents.
 spec fn is_unchanged(address: u32, before: Heap, after: Heap) -> Bool {

@@ -15,6 +15,7 @@ spec fn Heap.has_reserved(self, index: Int, start: u32, size: Int) -> Bool {
 // Whether a search changed no object, and reserved the granules that it found, if any.
 spec fn looked_for_room(before: Heap, after: Heap, index: Int, found: u32?, size: Int) -> Bool {
   only_areas_changed(before, after)
+    and keeps_noticing(before, after)
     and (not before.is_sound()
       or if found is some(start) {
         after.has_reserved(index, start, size)

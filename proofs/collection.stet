@@ -228,7 +228,7 @@ proof fn granules_have_objects(heap: Heap) {
 }
 
 proof fn nothing_is_marked(heap: Heap) {
-  require heap.is_valid()
+  require heap.is_intact()
   claim heap.can_mark([shared_address])
   claim every address: u32 { not has_mark(heap, heap.space, address) }
 
@@ -340,14 +340,15 @@ spec fn is_half_marked(heap: Heap, space: Space, kept: [u32]) -> Bool {
 proof fn keepers_are_noted(before: Heap, linked: Heap, noted: Heap, kept: [u32]) {
   spec unmarked = Heap { ..noted, space: before.space }
 
-  require before.is_valid(), before.is_recorded(before.workspaces.size)
+  require before.is_intact(), before.is_recorded(before.workspaces.size)
   require every address: u32 { not has_mark(before, before.space, address) }
   require identical(linked, Heap { ..before, space: linked.space })
   require marked_from(before, [shared_address], linked.space)
   require noted_keepers(linked, noted, kept, noted.workspaces.size)
 
-  claim unmarked.is_valid() and unmarked.is_recorded(unmarked.workspaces.size)
+  claim unmarked.is_intact() and unmarked.is_recorded(unmarked.workspaces.size)
   claim noted.can_mark(kept) and is_half_marked(unmarked, noted.space, kept)
+  claim noted.knows_keepers()
 
   prove every address: u32 {
     is_reached(before.memory, [shared_address], address) == before.is_linked(address)
@@ -374,7 +375,7 @@ proof fn living_are_marked(heap: Heap, noted: Heap, kept: [u32], marked: Space) 
 }
 
 proof fn sweeping_is_sound(before: Heap, marked: Space, after: Heap, freed: Int) {
-  require before.is_valid(), before.is_recorded(before.workspaces.size)
+  require before.is_intact(), before.is_recorded(before.workspaces.size)
   require marked_the_living(before, marked), swept(marked, after.space)
   require identical(after, Heap {
     ..before,
@@ -388,7 +389,7 @@ proof fn sweeping_is_sound(before: Heap, marked: Space, after: Heap, freed: Int)
   require identical(after.ledger, before.ledger.keeping_public(after.space.public))
   require freed == marked.unmarked_count(),
     after.space.public_granules == before.space.public_granules - freed
-  claim after.is_valid() and freed_the_dead(before, after, freed * granule_bytes)
+  claim after.is_intact() and freed_the_dead(before, after, freed * granule_bytes)
   claim every at: Int {
     if before.ledger.owner(at) is :request(_) { after.space.is_used(at) }
   }

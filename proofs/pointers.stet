@@ -84,6 +84,7 @@ spec fn only_publishing(before: Heap, after: Heap, index: Int) -> Bool {
     and is_active(before.workspaces, index)
     and others_are_same(before.workspaces, after.workspaces, index)
     and after.workspaces[index].serial == before.workspaces[index].serial
+    and after.is_keeper(index) == before.is_keeper(index)
 }
 
 // Whether one object has joined the end of what a request holds, and has become public.
@@ -229,7 +230,7 @@ proof fn publishing_ends(before: Heap, after: Heap, index: Int, root: u32, next:
   require 0 <= index < after.workspaces.size,
     after.workspaces[index].held.addresses.get(next) is none
   claim after.is_sound() and published_from(index, root, before, after)
-  claim after.ledger.size() == before.ledger.size()
+  claim after.ledger.size() == before.ledger.size() and let_go_of_nothing(before, after)
 
   became_public(before, after, index, root)
 }
@@ -290,6 +291,7 @@ internal proof fn writing_is_sound(
 
   data_written(before.memory, after.memory, object.address, data)
   writing_keeps_others(before.ledger, before.memory, after.memory, object.address)
+  nothing_dies(before, after)
   prove after.has_safe_pointers()
 }
 

@@ -134,6 +134,7 @@ proof fn ending_is_sound(before: Heap, after: Heap, index: Int) {
 spec fn only_areas_changed(before: Heap, after: Heap) -> Bool {
   identical(after, Heap { ..before, space: after.space, workspaces: after.workspaces })
     and same_requests(before, after)
+    and same_keepers(before, after)
 }
 
 proof fn empty_is_sound(heap: Heap) {
