@@ -1,11 +1,6 @@
 # Notes
 
 ## Open questions
-- **Should aborting a request take back what it has published?** SPEC.md only says that it frees the
-  private bytes. Here nothing is taken back, since other requests may already have read those
-  objects. A caller that wants all or nothing builds its record in private, and publishes it last.
-- **When has a public object died, if a request is still using it?** Here it's alive until every
-  request that has read or published it has ended, even if shared data no longer leads to it.
 - **Should a refusal run a collection that's due, when it couldn't free anything?** The rule for when
   one is due says yes, and rule 9 says no. Here rule 9 wins: the collection stays due, and runs for
   the next object that needs a new gap and gets one.
@@ -23,6 +18,11 @@
 9. While nothing in shared data is unlinked or let go of, any number of refusals run no collection.
 
 ## Other rules
+- Aborting a request doesn't take back what it has published. A caller that wants all or nothing
+  builds its record in private, and publishes it last.
+- A public object lives until every request that has read or published it has ended, even if shared
+  data no longer leads to it.
+- A heap has no id, starts its serial numbers at random, and can't be copied.
 - A collection runs by itself when a request needs a new gap, and the public bytes are both an eighth
   of the heap and twice what the last collection left. Ending a request never runs one.
 - `allocate` collects before `:out_of_memory` just if one of these has happened since the last
