@@ -96,7 +96,6 @@ pub proof fn still_reaches(before: Memory, after: Memory, from: u32, is_inside: 
     if reaches(before, from, to) { reaches(after, from, to) }
   }
 
-  reaches_itself(after, from)
   prove every a: u32 {
     every b: u32 {
       if reaches(after, from, a) and points_at(after, a, b) { reaches(after, from, b) }

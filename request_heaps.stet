@@ -152,7 +152,6 @@ pub fn Heap.new(capacity: Capacity, shared_slots: Size = 1) -> Heap fails Proble
   _ = heap.make_object(setup, address, slot_count, data_size: 0)
   heap.publish(setup, address)
   _ = heap.end(setup)
-  proof reaches_itself(heap.memory, shared_address)
   heap
 }
 
@@ -327,7 +326,6 @@ inline fn Heap.bump(edit self, request: Request, size: Size) -> u32? {
     growing_reserves(old self, self, request.index, start, size)
   }
 
-  proof searching_kills_nothing(old self, self)
   found
 }
 
@@ -571,10 +569,6 @@ fn Heap.publish(edit self, request: Request, address: u32) {
       }
     }
 
-    proof if is_fair {
-      object_is_scanned(old self, self, request.index, address, next)
-    }
-
     next += 1
   }
 
@@ -654,7 +648,6 @@ pub fn Heap.collect(edit self) -> Int {
 
   @record_all()
   spec recorded = self
-  proof if (old self).is_valid() { nothing_is_marked(self) }
   @mark_all([shared_address])
   spec linked = self
   kept = @note_keepers()
@@ -704,8 +697,6 @@ fn Heap.note_keepers(edit self) -> List<u32> {
 
   var kept = List<u32>()
   for index in 0..@workspaces.size {
-    invariant noted_keepers(old self, self, kept, index)
-
     edit workspace = @workspaces[index]
     workspace.keeps_unlinked = workspace.held.addresses.any(held => not @space.is_marked(held))
     if workspace.keeps_unlinked { kept.extend(workspace.held.addresses) }

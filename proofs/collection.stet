@@ -227,15 +227,6 @@ proof fn granules_have_objects(heap: Heap) {
   }
 }
 
-proof fn nothing_is_marked(heap: Heap) {
-  require heap.is_intact()
-  claim heap.can_mark([shared_address])
-  claim every address: u32 { not has_mark(heap, heap.space, address) }
-
-  public_agrees(heap)
-  granules_have_objects(heap)
-}
-
 proof fn marking_starts(heap: Heap, roots: [u32]) {
   require heap.can_mark(roots)
   claim is_marking(heap, roots, heap.space, roots, [])
@@ -370,8 +361,6 @@ proof fn living_are_marked(heap: Heap, noted: Heap, kept: [u32], marked: Space) 
   } by {
     linked_lead_to_linked(heap)
   }
-
-  granules_have_objects(heap)
 }
 
 proof fn sweeping_is_sound(before: Heap, marked: Space, after: Heap, freed: Int) {

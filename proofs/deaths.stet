@@ -15,8 +15,6 @@ proof fn nothing_dies(before: Heap, after: Heap) {
     linked_lead_to_linked(after)
     prove every address: u32 {
       if after.has_public(address) { after.is_live(address) }
-    } by {
-      reaches_itself(after.memory, address)
     }
   }
 }
@@ -50,8 +48,6 @@ spec fn keeps_noticing(before: Heap, after: Heap) -> Bool {
 proof fn searching_kills_nothing(before: Heap, after: Heap) {
   require only_areas_changed(before, after)
   claim keeps_noticing(before, after)
-
-  same_life(before, after)
 }
 
 proof fn making_kills_nothing(before: Heap, after: Heap, index: Int, made: u32) {
@@ -63,7 +59,6 @@ proof fn making_kills_nothing(before: Heap, after: Heap, index: Int, made: u32) 
   if before.has_public(shared_address) {
     paths_are_kept(before, after)
     paths_are_kept(after, before)
-    if before.notices_deaths() { nothing_dies(before, after) }
   }
 }
 
@@ -81,9 +76,7 @@ proof fn loading_kills_nothing(before: Heap, after: Heap, index: Int, object: u3
 
   claim after.notices_deaths()
 
-  unfold before.notices_deaths()
   reaches_itself(before.memory, shared_address)
-  linked_lead_to_linked(before)
   if before.is_linked(object) {
     reaches_further(before.memory, shared_address, object, found)
   }
@@ -110,13 +103,9 @@ proof fn storing_kills_nothing(
   claim after.notices_deaths()
 
   if not after.may_have_dead {
-    unfold before.notices_deaths()
     prove keeps_public_pointers(before, after)
     if value is some(target) and before.has_public(object) and not before.is_keeper(index) {
-      reaches_itself(before.memory, shared_address)
       paths_are_kept(before, after)
-      prove after.is_linked(object)
-      prove points_at(after.memory, object, target)
       reaches_further(after.memory, shared_address, object, target)
       still_reaches(
         before.memory,
@@ -135,6 +124,4 @@ proof fn collecting_leaves_no_dead(before: Heap, after: Heap, bytes: Int) {
   require identical(after.memory, before.memory), same_requests(before, after)
   require freed_the_dead(before, after, bytes), after.knows_keepers()
   claim after.has_no_dead() and after.notices_deaths()
-
-  same_life(before, after)
 }

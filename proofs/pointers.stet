@@ -214,17 +214,6 @@ proof fn target_is_reached(before: Heap, after: Heap, index: Int, root: u32, nex
   }
 }
 
-proof fn object_is_scanned(before: Heap, after: Heap, index: Int, root: u32, next: Int) {
-  require is_publishing(before, after, index, root, next), 0 <= index < after.workspaces.size
-  require 0 <= next < after.workspaces[index].held.addresses.size
-
-  spec object = after.workspaces[index].held.addresses[next]
-
-  require after.has_public_targets(object, after.memory.object(object).slots.size)
-
-  claim is_publishing(before, after, index, root, next + 1)
-}
-
 proof fn publishing_ends(before: Heap, after: Heap, index: Int, root: u32, next: Int) {
   require before.is_sound(), is_publishing(before, after, index, root, next), after.has_public(root)
   require 0 <= index < after.workspaces.size,

@@ -90,8 +90,6 @@ proof fn beginning_is_sound(before: Heap, after: Heap, index: Int) {
 
   claim after.is_sound() and every at: Int { after.ledger.owner(at) != :request(index) }
 
-  if index == before.workspaces.size { no_count(before.ledger, :request(index)) }
-
   prove after.has_safe_pointers()
 }
 
