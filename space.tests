@@ -225,6 +225,38 @@ test "an area can have all of its longest gap, and no more" (seed: u32) {
   }
 }
 
+// The space is all public, and is freed a piece at a time. So each piece is the only gap, and may
+// have as little as one granule in a page that the area has already.
+test "an area gets a gap that fits exactly, whichever of its pages the area has" (seed: u32) {
+  page_count = 8
+  var rng = random.new(seed), space = Space.new(page_count), area = Area.new()
+  _ = space.place(edit area, page_count * page_granules)
+  space.make_public(edit area, 0, page_count * page_granules)
+  space.release(edit area)
+
+  var cuts: List<Int> = [0], pieces = List<Placed>()
+  for page in 0..page_count {
+    if rng.chance(0.3) { continue }
+    for at in [1, 500, page_granules - 1] {
+      if rng.chance(0.6) { cuts.push(page * page_granules + at) }
+    }
+  }
+
+  cuts.push(page_count * page_granules)
+  for n in 1..cuts.size {
+    pieces.push(Placed { start: cuts[n - 1], size: cuts[n] - cuts[n - 1] })
+  }
+
+  rng.shuffle(edit pieces)
+  while pieces.pop() is some(piece) {
+    space.record(edit area)
+    for kept in pieces { space.mark(kept.start, kept.size) }
+    expect space.sweep() == piece.size
+    expect space.place(edit area, piece.size + 1) is none
+    expect space.place(edit area, piece.size) == piece.start
+  }
+}
+
 test "an area of many pages finds what it passed over in the first" {
   page_count = 2 * max_unrecorded
   var trial = Trial.new(page_count, area_count: 1)
