@@ -65,11 +65,13 @@ the first one after each replacement runs a whole collection.
 
 An object takes 8 bytes, plus 4 for each slot, plus its data, rounded up to 8. A request that
 allocates owns at least one page of 8 KiB, so allow a page for each that's open. Objects never move,
-so a large one can be refused when the free bytes are scattered. An object can lie across its
-request's own pages and free ones, so a request that's alone in a new heap fills nine tenths of it
-with objects of any one size. It never touches another request's page, so requests that take turns
-at allocating chunks of 4 KiB or 8 KiB can still hem each other in, and leave half of their pages
-unused. A capacity that the machine can't provide stops the program.
+so a large one can be refused when the free bytes are scattered. A capacity that the machine can't
+provide stops the program.
+
+An object can lie across its request's own pages and free ones. A request that's alone in a new heap
+gets at least nine tenths, rounded down, of as many objects of one size as would fit end to end. But
+no object touches another request's page, so requests that take turns at allocating chunks of 4 KiB
+or 8 KiB can hem each other in, and leave half of their bytes unused.
 
 A heap takes one call at a time, and tasks can share one through a port, as in
 tests/concurrent.tests. A request from `begin` keeps its pages until you end it, even if its task has
@@ -131,7 +133,7 @@ what each 8 bytes hold (space.tests), as tasks (tests/concurrent.tests) and at l
 - `allocate` fails with `:out_of_memory` only when no run of free bytes is long enough outside other
   requests' pages, so freed bytes do get used again. `Heap.new` fails only when the shared object
   doesn't fit.
-- A request that's alone in a new heap fills nine tenths of it (tests/placing.tests).
+- How many objects a request gets when it's alone in a new heap (tests/placing.tests).
 - When an allocation that succeeds runs a collection.
 - `offset()`, the other numbers in `stats()`, and that `serve` passes on its handler's result or
   failure, and counts a failure as an abort.
@@ -160,3 +162,7 @@ includes linking it, writing to it and freeing it.
 
 A whole request with one object takes about 80 ns. Publishing takes about 11 ns an object and
 collecting about 18 ns, on a chain of ten million.
+
+An object of over 816 bytes that runs on into the next page takes about 0.2 µs to place. With 32 MiB
+of living records, a form that reads one, is refused and aborts takes about 1 µs. A refusal does
+search all of the request's own pages, which takes about 0.3 ms if it has 32 MiB of them.
