@@ -1,14 +1,12 @@
 # Notes
 
 ## Open questions
-- **Should a refusal run a collection that's due, when it couldn't free anything?** The rule for when
-  one is due says yes, and rule 9 says no. Here rule 9 wins: the collection stays due, and runs for
-  the next object that needs a new gap and gets one.
+None.
 
 ## Rules that must always hold
 1. No public object ever points at a private one.
 2. No request can see another's private objects, or the bytes that they leave behind.
-3. Exactly the private objects that a published value reaches become public, and they don't move.
+3. Exactly the private objects that a published value reaches become public, in place.
 4. Ending or aborting a request frees all its remaining private bytes, and nothing else, wherever
    its objects lie.
 5. An object that shared data or an open request can still reach is never freed or overwritten.
@@ -16,6 +14,10 @@
 7. A heap accepts only the Requests and Refs that it gave out.
 8. An object is never refused if it would fit once the dead public objects were freed.
 9. While nothing in shared data is unlinked or let go of, any number of refusals run no collection.
+10. Only `pack` moves an object. It changes nothing that any request can read, except the offsets of
+    objects that no open request has a Ref to.
+11. After packing with no request open, all the free bytes are one run.
+12. No request can see the bytes that a moved object leaves behind.
 
 ## Other rules
 - Aborting a request doesn't take back what it has published. A caller that wants all or nothing
@@ -25,6 +27,8 @@
 - A heap has no id, starts its serial numbers at random, and can't be copied.
 - A collection runs by itself when a request needs a new gap, and the public bytes are both an eighth
   of the heap and twice what the last collection left. Ending a request never runs one.
+- A refusal doesn't run a collection that's due but couldn't free anything. That stays due, and runs
+  for the next object that needs a new gap and gets one.
 - `allocate` collects before `:out_of_memory` just if one of these has happened since the last
   collection, or since the heap was made:
   - A pointer in a public object was emptied, or replaced by a different one.
@@ -37,6 +41,15 @@
   gets at least nine tenths, rounded down, of as many as would fit end to end.
 - Beyond that, which gap an object gets isn't promised. A request passes over gaps of under 96 bytes,
   and pages that are more than half used, while it has somewhere better to go.
+- `pack` runs one collection, which counts like any other. It then moves every public object that it
+  can, but never the shared object, one that an open request has read or published, or one that lies
+  even partly in an open request's page. Nothing moves into such a page, and no request gains or
+  loses one.
+- After `pack`, counting only the free bytes outside open requests' pages, no movable object has a
+  free byte just before it, or a free run as long as the largest movable object anywhere before it.
+  The objects' order isn't promised, but packing again at once moves nothing.
+- `room` is the longest run of free bytes that touches no other request's page. It changes nothing
+  and never collects, so a dead object's bytes don't count until they're freed.
 - `:too_large` means that the object is larger than the heap, or has 2^32 or more slots or data bytes.
 - A public object never becomes private again, and any request that reaches it may change it.
 - A heap's capacity is rounded up to whole pages, and is at most one page under 32 GiB. The shared
