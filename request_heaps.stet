@@ -432,6 +432,16 @@ fn Heap.is_collection_due(self) -> Bool {
   @space.public_granules >= max(2 * @survivors, @capacity / granule_bytes / 8)
 }
 
+// Returns the length, in bytes, of the longest run of free bytes that touches no other request's
+// page. The request can have an object of that size, counting its header and padding. This never
+// collects, so a dead object's bytes don't count.
+pub fn Heap.room(self, request: Request) -> Int fails Problem {
+  claim if @is_open(request) { succeeds } else { fails :request_ended }
+
+  @check_open(request)
+  @space.longest_gap(@workspaces[request.index].area) * granule_bytes
+}
+
 // Returns the object that a slot points at, or none if the slot is empty.
 pub inline fn Heap.load(edit self, request: Request, object: Ref, slot: Int) -> Ref? fails Problem {
   claim succeeds == (old self).may_use_slot(request, object, slot)

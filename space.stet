@@ -8,7 +8,7 @@ part proofs/space
 
 import ./bitmap { Bitmap, bits_of_word, count_both, is_set_in }
 import ./filling { Filled, Filling, took }
-import ./gap_index { Pages }
+import ./gap_index { Gaps, Pages, no_gaps }
 import ./gap_list { GapList, page_granules, page_of, page_words }
 import ./page_pool { PagePool, are_gaps_of, gaps_of_page, gave_out, min_listed_gap, only_noted }
 
@@ -310,6 +310,38 @@ fn Space.gap_in(self, run: Pages, size: Int) -> Int? {
   }
 
   @used.find_gap(run.start * page_granules, run.end * page_granules, size)?.start
+}
+
+// Returns the size of the longest gap that touches no other area's page.
+pub fn Space.longest_gap(self, area: Area) -> Int {
+  // The gap that runs up to the page being looked at has `run` granules.
+  var longest = 0, run = 0
+  for page in 0..@used.words.size / page_words {
+    gaps = @gaps_for(area, page)
+    run += gaps.leading
+    longest = max(longest, max(run, gaps.longest))
+    if gaps.leading < page_granules { run = gaps.trailing }
+  }
+
+  longest
+}
+
+// Measures the gaps that an area could fill in a page, whether or not it has recorded its objects.
+fn Space.gaps_for(self, area: Area, page: Int) -> Gaps {
+  words = @used.words.chunk(page, page_words)
+  if @pool.tag(page) is none { return Gaps.measure(words) }
+  if not @may_fill(area, page) { return no_gaps }
+
+  var used = Bitmap { words: copy words }
+  set_if_in_page(edit used, area.filling.filled, page)
+  for filled in area.unrecorded { set_if_in_page(edit used, filled, page) }
+  Gaps.measure(used.words)
+}
+
+// Adds what has been filled to one page's bits, if that's where it lies.
+inline fn set_if_in_page(edit bits: Bitmap, filled: Filled, page: Int) {
+  if filled.page_start != page * page_granules { return }
+  for n, start in filled.starts { bits.set_range(start, filled.cursors[n]) }
 }
 
 // Makes `used` show all of an area's objects.

@@ -134,6 +134,10 @@ fn Trial.longest_gap(self, who: Int) -> Size {
   longest
 }
 
+fn Trial.compare_longest_gaps(self) {
+  for who, area in @areas { expect @space.longest_gap(area) == @longest_gap(who) }
+}
+
 fn Trial.allocate(edit self, who: Int, size: Size) -> Bool {
   start = @space.place(edit @areas[who], size) else {
     expect @longest_gap(who) < size
@@ -196,6 +200,7 @@ test "areas never overlap or share a page, and are refused only when there's no 
       if rng.chance(kept_share) { trial.publish(who) }
     }
 
+    trial.compare_longest_gaps()
     match rng.below(10) {
       0..=4 => trial.release(who)
       5..=6 => trial.collect(edit rng)
@@ -222,6 +227,8 @@ test "an area can have all of its longest gap, and no more" (seed: u32) {
         if longest > 0 { expect trial.allocate(who, longest) }
       }
     }
+
+    trial.compare_longest_gaps()
   }
 }
 

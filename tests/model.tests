@@ -111,14 +111,14 @@ fn World.allocate(edit self, who: ClientId, shape: Shape) {
     // Whether or not it collected, no dead object is left to hold the room.
     var collected = copy @plain
     expect collected.collect(@known_ids()) == 0
-    expect not @has_room(who, size)
+    expect @room(who) < size
     return
   }
 
   if @heap.stats().collections > collections {
     expect @heap.stats().collections == collections + 1
     is_due = @plain.bytes_of(none) >= max(2 * @surviving_bytes, @heap.capacity / 8)
-    expect is_due or (@plain.has_let_go and not @has_room(who, size))
+    expect is_due or (@plain.has_let_go and @room(who) < size)
     _ = @collect_plain()
   }
 
@@ -133,21 +133,21 @@ fn World.allocate(edit self, who: ClientId, shape: Shape) {
 
 fn World.owner_of(self, page: Int) -> Int? { @clients.find_where(client => client.pages.has(page)) }
 
-// Whether a run of free bytes is long enough without touching a page that another request owns.
-fn World.has_room(self, who: ClientId, size: Int) -> Bool {
-  var start = 0
+// The longest run of free bytes that touches no page that another request owns.
+fn World.room(self, who: ClientId) -> Int {
+  var start = 0, longest = 0
   for (end, next_start) in @extents() + [(@heap.capacity, @heap.capacity)] {
     var run = 0
     for page in start / page_bytes..end.ceil_div(page_bytes) {
       free = min(end, (page + 1) * page_bytes) - max(start, page * page_bytes)
       run = if (@owner_of(page) else who) == who { run + free } else { 0 }
-      if run >= size { return true }
+      longest = max(longest, run)
     }
 
     start = next_start
   }
 
-  false
+  longest
 }
 
 fn World.store(edit self, client: Client, object: Known, any_slot: u8, pick: Pick?) {
@@ -186,7 +186,10 @@ fn World.compare(self) {
 
   extents = @extents() + [(@heap.capacity, @heap.capacity)]
   for at in 1..extents.size { expect extents[at - 1].1 <= extents[at].0 }
-  for who in 0..client_count { @compare_view(who) }
+  for who, client in @clients {
+    expect @heap.room(client.request) == @room(who)
+    @compare_view(who)
+  }
 }
 
 // Walks all that a request can reach. It uses a copy of the heap, since reading an object keeps it
