@@ -55,6 +55,18 @@ pub fn Bitmap.clear_range(edit self, start: Int, end: Int) {
   })
 }
 
+// Returns the first bit that's set, from `start` on.
+pub inline fn Bitmap.first_set(self, start: Size) -> Int? {
+  var mask = bits_from(start & 63)
+  for index in (start >> 6)..@words.size {
+    word = @words[index] & mask
+    if word != 0 { return index * 64 + word.trailing_zeros() }
+    mask = all_ones
+  }
+
+  none
+}
+
 // Returns the first gap in a range that has at least `size` bits, cut off at the range's ends.
 pub fn Bitmap.find_gap(self, start: Int, end: Int, size: Int) -> Gap? {
   require size > 0

@@ -58,3 +58,8 @@ test "the first gap that's long enough is found" (
     expect bitmap.find_gap(start, end, size) == plain_gap(plain, start, end, size)
   }
 }
+
+test "the first bit that's set is found" (changes: List<Change>, start: Position) {
+  (bitmap, plain) = both_after(changes)
+  expect bitmap.first_set(start) == plain[start..].find(true).map(at => start + at)
+}

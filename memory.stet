@@ -66,6 +66,11 @@ inline fn write_blank(edit object: [u8], size: Int, slot_count: u32, data_size: 
   object.store_le64(0, u64(slot_count) | (u64(data_size) << 32))
 }
 
+// Copies an object of this size to another address. The two places may overlap.
+pub fn Memory.move_object(edit self, from: u32, size: Size, to: u32) {
+  @bytes.copy_items(offset_of(from), offset_of(to), size * granule_bytes)
+}
+
 // Fetches the lines that `write_object` won't, if objects are about to be made in these granules.
 // The middle and the end are for the processor to look up their addresses in good time.
 pub fn Memory.prefetch(self, start: Int, size: Int) {

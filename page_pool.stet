@@ -167,8 +167,8 @@ fn PagePool.list_gaps(edit self, page: Int, public: Bitmap) {
 // Notes that an object in a page has become public. The page is owned, as the object was private.
 pub fn PagePool.note_published(edit self, page: Int) { @pages[page].has_changed = true }
 
-// Notes that some public objects in a page have been freed.
-pub fn PagePool.note_freed(edit self, page: Int, public: Bitmap) {
+// Notes that some public objects in a page have been freed, or have moved in or out.
+pub fn PagePool.note_changed(edit self, page: Int, public: Bitmap) {
   claim @page_count() == (old self).page_count()
   claim every other: Int { @is_owned(other) == (old self).is_owned(other) }
   claim if (old self).is_up_to_date(public) { @is_up_to_date(public) }

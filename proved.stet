@@ -41,6 +41,7 @@ pub type Call =
   | store(Request, Size, Int, Size?)
   | write(Request, Size, List<u8>)
   | collect
+  | pack
   | room(Request)
 
 spec fn is_fair(heap: Heap, refs: [Ref]) -> Bool {
@@ -63,6 +64,7 @@ fn make_call(edit heap: Heap, edit refs: List<Ref>, call: Call) fails Problem {
       heap.store(request, refs[pick], slot, value.map(n => refs[n]))
     :write(request, pick, data) => write_data(edit heap, request, refs[pick], data)
     :collect => _ = heap.collect()
+    :pack => _ = heap.pack()
     :room(request) => _ = heap.room(request)
   }
 }

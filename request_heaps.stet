@@ -4,6 +4,7 @@
 
 pub module
 
+part packing
 part rules
 part proofs/request_heaps
 part proofs/collection
@@ -20,6 +21,7 @@ import ./ledger {
   same_count, whole_objects_change, writing_keeps_others,
 }
 import ./memory { Memory, data_written, granule_bytes, granules_for, only_changed }
+import ./moves { Moves }
 import ./reach { points_at, reaches, reaches_further, reaches_itself, stays_inside, still_reaches }
 import ./space {
   Area, Space, are_apart, bumping_grows, cleared, grew, only_marked, published, stayed_within,
@@ -65,7 +67,8 @@ pub type Ref { serial: u64, address: u32, slot_count: u32, data_size: u32 }
 pub Request is Equal
 pub Ref is Equal
 
-// Returns the object's offset in the heap, in bytes. That never changes while the object lives.
+// Returns the object's offset in the heap, in bytes. That never changes while the Ref's request is
+// open. After that, `pack` may move the object.
 pub fn Ref.offset(self) -> Int { Int(@address) * granule_bytes }
 
 // The state of an open request. When that ends, it's kept for the next, with a serial number of 0.
@@ -776,6 +779,16 @@ inline fn Heap.mark(edit self, object: u32, edit pending: List<u32>) {
       pending.push(target)
     }
   }
+}
+
+// Runs a shared collection, and then moves public objects together, toward the start of the heap.
+// Returns the bytes of those that moved. It leaves alone all that an open request may have a Ref
+// to, and all that's even partly in such a request's pages.
+pub fn Heap.pack(edit self) -> Int {
+  _ = @collect()
+  moves = @slide_all()
+  @redirect_all(moves)
+  moves.granules * granule_bytes
 }
 
 // Takes time in proportion to the most requests that have been open at once.

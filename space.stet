@@ -2,7 +2,8 @@
 // aligned to, and knows nothing of what they hold.
 //
 // A page belongs to at most one area at a time, and only that area allocates in it. A public object
-// stays where it was made, so a page that's given back can have gaps, which its next owner fills.
+// stays where it was made until the heap is packed, so a page that's given back can have gaps,
+// which its next owner fills.
 
 part proofs/space
 
@@ -508,12 +509,46 @@ pub fn Space.sweep(edit self) -> Int {
       proof clearing_keeps_gaps(@pool, before.public, @public, word, dead)
     }
 
-    if freed > freed_before { @pool.note_freed(page, @public) }
+    if freed > freed_before { @pool.note_changed(page, @public) }
   }
 
   @public_granules -= freed
   proof if (old self).has_sizes() { swept_bits(old self, self, freed) }
   freed
+}
+
+pub fn Space.touches_owned_page(self, start: Size, size: Size) -> Bool {
+  for page in start / page_granules..(start + size).ceil_div(page_granules) {
+    if @pool.tag(page) is not none { return true }
+  }
+
+  false
+}
+
+// Returns the lowest place, from `earliest` on, to which the public object at `start` could move
+// without touching another object or an owned page. That may overlap where it is, or be `start`.
+pub fn Space.lowest_place(self, earliest: Size, start: Size, size: Size) -> Int {
+  var place = earliest
+  for at in earliest..start {
+    if at == place + size { break }
+    if @public.has(at) or @pool.tag(at / page_granules) is not none { place = at + 1 }
+  }
+
+  place
+}
+
+// Moves a public object, within pages that nobody owns. Nothing may be allocated until `note_moves`
+// has been called, since those pages' gaps aren't listed again for each object.
+pub fn Space.move_public(edit self, from: Int, size: Int, to: Int) {
+  @public.clear_range(from, from + size)
+  @used.clear_range(from, from + size)
+  @public.set_range(to, to + size)
+  @used.set_range(to, to + size)
+}
+
+// Notes that public objects may have moved, anywhere before this granule.
+pub fn Space.note_moves(edit self, end: Size) {
+  for page in 0..end.ceil_div(page_granules) { @pool.note_changed(page, @public) }
 }
 
 // The claims above are written in terms of these definitions, which are never compiled.

@@ -1,0 +1,208 @@
+// What packing moves, what it leaves alone, and how much room that makes.
+
+import request_heaps { Heap, Ref, Request, page_bytes }
+
+// The shared object leads to a chain of 1,000 records, each 1 KiB from the last.
+fn scattered_heap() -> Heap {
+  var heap = Heap.new(1 << 20), record: Ref? = none
+  writer = heap.begin()
+  for number in 1..=32_000 {
+    object = heap.allocate(writer, slots: 1, bytes: 20)
+    heap.data(writer, object).store_le32(0, u32(number))
+    if number % 32 == 0 {
+      heap.store(writer, object, 0, record)
+      record = object
+    }
+  }
+
+  heap.store(writer, heap.shared_object(writer), 0, record)
+  _ = heap.end(writer)
+  expect heap.stats().public_bytes == 32_016 and record?.offset() == 1_024_000
+  heap
+}
+
+fn load_shared(edit heap: Heap, request: Request) -> Ref {
+  heap.load(request, heap.shared_object(request), 0) else panic("the shared slot is empty")
+}
+
+fn follow_chain(edit heap: Heap, request: Request, head: Ref) -> List<Ref> {
+  var chain: List<Ref> = [head]
+  while heap.load(request, chain[chain.size - 1], 0) is some(next) { chain.push(next) }
+  chain
+}
+
+// Checks that these are the scattered heap's records, and returns their offsets.
+fn check_records(edit heap: Heap, request: Request, last: Ref) -> List<Int> {
+  records = follow_chain(edit heap, request, last)
+  expect records.size == 1000
+  for n, record in records {
+    expect heap.data(request, record) == concat([u32(32_000 - 32 * n).le_bytes(), [u8(0); 16]])
+  }
+
+  records.map(record => record.offset())
+}
+
+// Does that in a new request, which then holds none of them.
+fn record_offsets(edit heap: Heap) -> List<Int> {
+  heap.serve((edit inner, request) => {
+    check_records(edit inner, request, load_shared(edit inner, request))
+  })
+}
+
+fn new_room(edit heap: Heap) -> Int { heap.serve((edit inner, request) => inner.room(request)) }
+
+test "an attachment that was refused fits after packing" {
+  var heap = scattered_heap()
+  before = record_offsets(edit heap)
+  refused = heap.begin()
+  expect heap.room(refused) == 24_544
+  expect heap.allocate(refused, bytes: 65_536) fails :out_of_memory
+  _ = heap.end(refused)
+
+  collections = heap.stats().collections
+  moved = heap.pack()
+  expect heap.stats().collections == collections + 1
+  after = record_offsets(edit heap)
+  expect moved == 32 * List.filled_by(1000, n => before[n] != after[n]).count(differs => differs)
+  expect heap.pack() == 0 and heap.stats().public_bytes == 32_016
+
+  request = heap.begin()
+  expect heap.room(request) == 1_016_560
+  expect check_records(edit heap, request, load_shared(edit heap, request)) == after
+  attachment = heap.allocate(request, bytes: 1_016_552)
+  expect heap.data(request, attachment).all(byte => byte == 0)
+  expect heap.room(request) == 0
+}
+
+test "a record that an open request has read stays where it is" {
+  var heap = scattered_heap()
+  reader = heap.begin()
+  last = load_shared(edit heap, reader)
+  _ = heap.pack()
+  expect load_shared(edit heap, reader) == last and last.offset() == 1_024_000
+  _ = check_records(edit heap, reader, last)
+  expect new_room(edit heap) == 992_016
+
+  _ = heap.end(reader)
+  _ = heap.pack()
+  expect new_room(edit heap) == 1_016_560
+}
+
+test "records that only an open request leads to are kept, and moved" {
+  var heap = scattered_heap()
+  reader = heap.begin()
+  last = load_shared(edit heap, reader)
+  heap.serve((edit inner, request) => inner.store(request, inner.shared_object(request), 0, none))
+  expect heap.pack() == 999 * 32 and heap.stats().public_bytes == 32_016
+  _ = check_records(edit heap, reader, last)
+
+  _ = heap.end(reader)
+  expect heap.pack() == 0 and heap.stats().public_bytes == 16
+  expect new_room(edit heap) == 1_048_560
+}
+
+test "a request's private object stays, and so do the records in its page" {
+  var heap = scattered_heap()
+  before = record_offsets(edit heap)
+  first = heap.begin()
+  draft = heap.allocate(first, slots: 1, bytes: 20)
+  heap.data(first, draft).fill(7)
+  heap.store(first, draft, 0, load_shared(edit heap, first))
+  page = draft.offset() / page_bytes
+
+  _ = heap.pack()
+  expect not heap.is_public(first, draft) and heap.data(first, draft) == [7; 20]
+  last = heap.load(first, draft, 0) else panic("the draft has lost its record")
+  after = check_records(edit heap, first, last)
+  expect before.any(offset => offset / page_bytes == page)
+  for n, offset in before {
+    expect if offset / page_bytes == page {
+      after[n] == offset
+    } else {
+      after[n] / page_bytes != page
+    }
+  }
+
+  second = heap.begin()
+  expect heap.allocate(second, bytes: 65_536) succeeds
+  expect heap.end(first) == 32 and heap.end(second) == 65_544
+}
+
+test "a cycle and a repeated pointer are mended, and data that looks like one isn't" {
+  var heap = Heap.new(1 << 20)
+  writer = heap.begin()
+  _ = heap.allocate(writer, bytes: 1000)
+  x = heap.allocate(writer, slots: 2, bytes: 8)
+  y = heap.allocate(writer, slots: 1, bytes: 4)
+  for slot in 0..2 { heap.store(writer, x, slot, y) }
+  heap.store(writer, y, 0, x)
+  heap.data(writer, x).store_le64(0, u64(y.offset()))
+  heap.store(writer, heap.shared_object(writer), 0, x)
+  _ = heap.end(writer)
+  expect heap.pack() == 40
+
+  reader = heap.begin()
+  moved_x = load_shared(edit heap, reader)
+  moved_y = heap.load(reader, moved_x, 0) else panic("X has lost Y")
+  expect heap.load(reader, moved_x, 1) == moved_y and heap.load(reader, moved_y, 0) == moved_x
+  expect heap.data(reader, moved_x).load_le64(0) == y.offset()
+  expect heap.room(reader) == 1_048_520
+}
+
+test "an object that nearly fills the heap moves over itself" {
+  var heap = Heap.new(1 << 20)
+  data = List.filled_by(1_000_000, n => u8(n % 251))
+  heap.serve((edit inner, request) => {
+    _ = inner.allocate(request)
+    object = inner.allocate(request, bytes: data.size)
+    expect object.offset() == 24
+    inner.data(request, object).copy_from(data)
+    inner.store(request, inner.shared_object(request), 0, object)
+  })
+
+  expect heap.pack() == 1_000_008
+  reader = heap.begin()
+  moved = load_shared(edit heap, reader)
+  expect moved.offset() == 16 and heap.data(reader, moved) == data
+}
+
+test "a full heap is packed, and then refuses without collecting" {
+  var heap = Heap.new(1 << 20), head: Ref? = none, length = 0
+  writer = heap.begin()
+  loop {
+    link = heap.allocate(writer, slots: 1, bytes: 20) catch :out_of_memory { break }
+    heap.store(writer, link, 0, head)
+    head = link
+    length += 1
+  }
+
+  heap.store(writer, heap.shared_object(writer), 0, head)
+  _ = heap.end(writer)
+  _ = heap.pack()
+  heap.serve((edit inner, request) => {
+    expect follow_chain(edit inner, request, load_shared(edit inner, request)).size == length
+  })
+
+  collections = heap.stats().collections
+  for _ in 0..200 {
+    request = heap.begin()
+    expect heap.room(request) < 32
+    expect heap.allocate(request, slots: 1, bytes: 20) fails :out_of_memory
+    _ = heap.abort(request)
+  }
+
+  expect heap.stats().collections == collections
+}
+
+test "no request gains or loses a page" {
+  var heap = Heap.new(24 << 10)
+  first = heap.begin()
+  second = heap.begin()
+  expect heap.allocate(first).offset() == 16 and heap.allocate(second).offset() == 8192
+  expect heap.pack() == 0
+  expect heap.room(first) == 8192 and heap.room(second) == 16_376
+
+  _ = heap.end(second)
+  expect heap.room(first) == 24_552
+  expect heap.room(second) fails :request_ended
+}
