@@ -6,7 +6,7 @@ import tasks
 
 type Counter { heap: Heap }
 
-shared port Permits = Counter { draft, file, number, finish }
+shared port Permits = Counter { draft, file, number, finish, pack }
 
 data Visit { request: Request, record: Ref }
 
@@ -36,6 +36,8 @@ fn Counter.number(self, visit: Visit, record: Ref) -> u8 fails Problem {
 
 fn Counter.finish(edit self, visit: Visit) -> Int fails Problem { @heap.end(visit.request) }
 
+fn Counter.pack(edit self) -> Int { @heap.pack() }
+
 // Returns the number of the record that this one replaced, or 0.
 fn apply_for_permit(number: u8) -> u8 {
   _ = tasks.sleep(Duration.from_ms(Sim.below(5)))
@@ -55,6 +57,22 @@ test "requests that replace each other's records each read the one that they fou
     replaced = simulate(only: [], () => tasks.map(numbers, number => apply_for_permit(number)))
 
     // One request found the slot empty, and no record was replaced twice.
+    expect replaced.has(0) and replaced.all(number => number <= 6)
+    expect Set.of(replaced).size == numbers.size
+  }
+}
+
+test "they do so too if the heap is packed before and after each of them" {
+  numbers: List<u8> = [1, 2, 3, 4, 5, 6]
+  with Permits = Counter { heap: Heap.new(8 * page_bytes) } {
+    replaced = simulate(only: [], () => tasks.map(numbers, number => {
+      _ = tasks.sleep(Duration.from_ms(Sim.below(20)))
+      _ = Permits.pack()
+      replaced_number = apply_for_permit(number)
+      _ = Permits.pack()
+      replaced_number
+    }))
+
     expect replaced.has(0) and replaced.all(number => number <= 6)
     expect Set.of(replaced).size == numbers.size
   }

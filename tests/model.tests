@@ -20,6 +20,7 @@ type Action =
   | end
   | abort
   | collect
+  | pack
 
 type Pick = u8
 type ClientId = Int where 0 <= it < client_count
@@ -87,6 +88,7 @@ fn World.apply(edit self, step: Step) {
       @clients[who] = Client.begin(edit @heap)
     }
     :collect => expect @heap.collect() == @collect_plain()
+    :pack => @pack()
   }
 }
 
@@ -148,6 +150,78 @@ fn World.room(self, who: ClientId) -> Int {
   }
 
   longest
+}
+
+// The objects' order isn't promised, so this finds out where they went, and judges that.
+fn World.pack(edit self) {
+  var collected = copy @heap
+  _ = collected.collect()
+  moved_bytes = @heap.pack()
+  expect @heap.stats() == collected.stats()
+  _ = @collect_plain()
+
+  movable = @plain.objects.keys().filter(id => @is_movable(id))
+  before = copy @offsets
+  for who in 0..client_count { @find_offsets(who) }
+  moved = @plain.objects.keys().filter(id => before.get(id) != @offset_of(id))
+  expect moved_bytes == moved.sum(id => @plain.object(id).size())
+  expect moved.all(id => movable.has(id) and not @touches_owned_page(id))
+
+  largest = movable.map(id => @plain.object(id).size()).max() else 0
+  for (start, end) in @unowned_gaps() {
+    expect movable.all(id => @offset_of(id) != end)
+    if end - start >= largest { expect movable.all(id => @offset_of(id) < start) }
+  }
+
+  var again = copy @heap
+  expect again.pack() == 0
+  @compare()
+}
+
+fn World.is_movable(self, id: Int) -> Bool {
+  @plain.object(id).owner is none
+    and not @known_ids().any(ids => ids.has(id))
+    and not @touches_owned_page(id)
+}
+
+fn World.touches_owned_page(self, id: Int) -> Bool {
+  start = @offset_of(id)
+  end = start + @plain.object(id).size()
+  @clients.any(client => {
+    client.pages.any(page => start < (page + 1) * page_bytes and page * page_bytes < end)
+  })
+}
+
+// Where each run of free bytes outside the requests' pages starts and ends.
+fn World.unowned_gaps(self) -> List<(Int, Int)> {
+  var taken = @extents() + [(@heap.capacity, @heap.capacity)]
+  for client in @clients {
+    for page in client.pages { taken.push((page * page_bytes, (page + 1) * page_bytes)) }
+  }
+
+  var gaps = List<(Int, Int)>(), free_from = 0
+  for (start, end) in taken.sorted() {
+    if free_from < start { gaps.push((free_from, start)) }
+    free_from = max(free_from, end)
+  }
+
+  gaps
+}
+
+// Notes where a request would now find each object that it can reach.
+fn World.find_offsets(edit self, who: ClientId) {
+  request = @clients[who].request
+  var heap = copy @heap, pending = copy @clients[who].known, seen = Set<Int>()
+  while pending.pop() is some(Known { ref, id }) {
+    @offsets[id] = ref.offset()
+    if seen.has(id) { continue }
+    seen.add(id)
+    for slot, expected in @plain.object(id).slots {
+      if heap.load(request, ref, slot) is some(target) and expected is some(target_id) {
+        pending.push(Known { ref: target, id: target_id })
+      }
+    }
+  }
 }
 
 fn World.store(edit self, client: Client, object: Known, any_slot: u8, pick: Pick?) {
@@ -265,7 +339,49 @@ test "a refusal after any step collects just if something was let go of" (seed: 
   for _ in 0..400 {
     if rng.chance(0.2) { client = rng.below(client_count) }
     world.apply(Step { client, action: random_action(edit rng, max_bytes: 40) })
+    if rng.chance(0.01) { world.pack() }
     if rng.chance(0.5) { world.apply(Step { client, action: :allocate(whole_heap) }) }
+  }
+
+  world.compare()
+}
+
+// Adds a record to the front of one of the shared object's chains.
+fn World.add_record(edit self, who: ClientId, bytes: DataSize, slot: u8) {
+  known_count = @clients[who].known.size
+  @load(who, @clients[who].known[0], slot)
+  previous: Pick? = if @clients[who].known.size > known_count { 1 } else { none }
+  if @room(who) < size_of(2, bytes) { return }
+  @allocate(who, Shape { slots: 2, bytes })
+  for action in [
+    Action.write(0, u8.wrap(@plain.objects.size)),
+    :store(0, 0, previous),
+    :share(slot, 0),
+  ] {
+    @apply(Step { client: who, action })
+  }
+}
+
+// The other runs keep few public objects. These build up records for packing to move around those
+// that have to stay.
+test "packing between any two steps leaves the records together, and intact" (seed: u32) {
+  set_time_limit(120s)
+  var rng = random.new(seed)
+  (pages, max_bytes) = [(5, 40), (8, 600), (16, 4000), (24, 2 * page_bytes)][Int(seed) % 4]
+  var world = World.new(pages), client: ClientId = 0
+  for _ in 0..600 {
+    if rng.chance(0.2) { client = rng.below(client_count) }
+    match rng.below(100) {
+      0..=24 => world.add_record(client, rng.below(1 + rng.below(max_bytes)), u8(rng.below(3)))
+      25..=32 => world.apply(Step { client, action: :end })
+      33..=35 => world.pack()
+      36 => {
+        for who in 0..client_count { world.apply(Step { client: who, action: :end }) }
+        world.pack()
+        expect world.heap.room(world.clients[0].request) == world.heap.stats().free_bytes
+      }
+      else => world.apply(Step { client, action: random_action(edit rng, max_bytes) })
+    }
   }
 
   world.compare()
