@@ -153,6 +153,61 @@ fn check_many_requests() {
   check(heap.allocate(heap.begin(), bytes: heap.capacity - 24).offset() == 16, "all pages are free")
 }
 
+// Each link follows a temporary object, so each moves by a different distance.
+fn check_packing_a_chain() {
+  size = 2_000_000
+  var heap = Heap.new(64 << 20), head: Ref? = none
+  writer = heap.begin()
+  for n in 0..size {
+    _ = heap.allocate(writer)
+    link = heap.allocate(writer, slots: 1, bytes: 4)
+    heap.data(writer, link).store_le32(0, u32(n))
+    heap.store(writer, link, 0, head)
+    head = link
+  }
+
+  heap.store(writer, heap.shared_object(writer), 0, head)
+  _ = heap.end(writer)
+  check(heap.pack() == 16 * size and heap.pack() == 0, "a whole chain moves, once")
+  reader = heap.begin()
+  check(heap.room(reader) == heap.stats().free_bytes, "the free bytes are one run")
+  check_chain(edit heap, reader, 0, size)
+}
+
+// A day's records leave no room for an attachment, and the heap is packed while forms are open.
+fn check_packing_a_counter() {
+  plots = 100_000
+
+  // The shared object takes 49 pages, and each of the others gets eight records.
+  var heap = Heap.new((50 + plots / 8) * page_bytes, shared_slots: plots), rng = random.new(1)
+  writer = heap.begin()
+  for plot in 0..plots {
+    _ = heap.allocate(writer, bytes: 600)
+    record = heap.allocate(writer, bytes: 368)
+    heap.data(writer, record).store_le32(364, u32(plot))
+    heap.store(writer, heap.shared_object(writer), plot, record)
+  }
+
+  _ = heap.end(writer)
+  forms = List.filled_by(64, _ => heap.begin())
+  for form in forms {
+    _ = heap.allocate(form, bytes: 100)
+    _ = heap.load(form, heap.shared_object(form), rng.below(plots))
+  }
+
+  check(heap.room(forms[0]) < 64 << 10, "an attachment doesn't fit at first")
+  _ = heap.pack()
+  for form in forms { _ = heap.allocate(form, bytes: 64 << 10) }
+  for plot in 0..plots {
+    record = heap.load(forms[0], heap.shared_object(forms[0]), plot) else panic("a record is lost")
+    check(heap.data(forms[0], record).load_le32(364) == plot, "a record keeps its data")
+  }
+
+  for form in forms {
+    check(heap.end(form) == 112 + 65_544, "each form frees its own")
+  }
+}
+
 fn main() {
   check_long_chain()
   check_permit_counter()
@@ -160,4 +215,6 @@ fn main() {
   check_gaps_across_pages()
   check_crowded_heap()
   check_many_requests()
+  check_packing_a_chain()
+  check_packing_a_counter()
 }
