@@ -57,9 +57,19 @@ pub fn Bitmap.clear_range(edit self, start: Int, end: Int) {
 
 // Returns the first bit that's set, from `start` on.
 pub inline fn Bitmap.first_set(self, start: Size) -> Int? {
+  claim if result is some(first) {
+    start <= first and @is_set(first) and @is_gap(start, first)
+  } else {
+    every at: Int { at < start or not @is_set(at) }
+  }
+
   var mask = bits_from(start & 63)
   for index in (start >> 6)..@words.size {
+    invariant mask == bits_from(max(start - index * 64, 0)) and @is_gap(start, index * 64)
+
     word = @words[index] & mask
+    proof bits_of_word(@words, index)
+    proof zeros_at_ends(word)
     if word != 0 { return index * 64 + word.trailing_zeros() }
     mask = all_ones
   }

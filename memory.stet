@@ -68,6 +68,10 @@ inline fn write_blank(edit object: [u8], size: Int, slot_count: u32, data_size: 
 
 // Copies an object of this size to another address. The two places may overlap.
 pub fn Memory.move_object(edit self, from: u32, size: Size, to: u32) {
+  claim if size == (old self).object(from).size() {
+    @object(to) == (old self).object(from) and only_changed(old self, self, to, size)
+  }
+
   @bytes.copy_items(offset_of(from), offset_of(to), size * granule_bytes)
 }
 

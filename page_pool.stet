@@ -172,6 +172,11 @@ pub fn PagePool.note_changed(edit self, page: Int, public: Bitmap) {
   claim @page_count() == (old self).page_count()
   claim every other: Int { @is_owned(other) == (old self).is_owned(other) }
   claim if (old self).is_up_to_date(public) { @is_up_to_date(public) }
+  claim every other in 0..@page_count() {
+    if other == page or (old self).is_up_to_date_at(other, public) {
+      @is_up_to_date_at(other, public)
+    }
+  }
 
   @pages[page].has_changed = true
   if @pages[page].is_owned { return }
@@ -212,9 +217,11 @@ pub spec fn are_gaps_of(gaps: GapList, bitmap: Bitmap, page: Int) -> Bool {
 // Whether no stored gap has a public granule, except in an owned page that's due to be listed
 // again when it's given back.
 pub spec fn PagePool.is_up_to_date(self, public: Bitmap) -> Bool {
-  every page in 0..@pages.size {
-    if @has_changed(page) { @is_owned(page) } else { are_gaps_of(@listed(page), public, page) }
-  }
+  every page in 0..@pages.size { @is_up_to_date_at(page, public) }
+}
+
+pub spec fn PagePool.is_up_to_date_at(self, page: Int, public: Bitmap) -> Bool {
+  if @has_changed(page) { @is_owned(page) } else { are_gaps_of(@listed(page), public, page) }
 }
 
 // Whether these pages had no owner and now have, with no other change to any page.

@@ -518,7 +518,14 @@ pub fn Space.sweep(edit self) -> Int {
 }
 
 pub fn Space.touches_owned_page(self, start: Size, size: Size) -> Bool {
+  claim if size > 0 { result == not @is_unowned(start, size) }
+
   for page in start / page_granules..(start + size).ceil_div(page_granules) {
+    invariant every at in start..min(start + size, page * page_granules) {
+      not @is_owned(page_of(at))
+    }
+
+    prove if size > 0 { page_of(max(start, page * page_granules)) == page }
     if @pool.tag(page) is not none { return true }
   }
 
@@ -528,8 +535,14 @@ pub fn Space.touches_owned_page(self, start: Size, size: Size) -> Bool {
 // Returns the lowest place, from `earliest` on, to which the public object at `start` could move
 // without touching another object or an owned page. That may overlap where it is, or be `start`.
 pub fn Space.lowest_place(self, earliest: Size, start: Size, size: Size) -> Int {
+  claim if earliest <= start and size > 0 { @is_lowest_place(result, earliest, start, size) }
+
   var place = earliest
   for at in earliest..start {
+    invariant if size > 0 {
+      place <= at <= place + size and @is_lowest_place(place, earliest, at, size)
+    }
+
     if at == place + size { break }
     if @public.has(at) or @pool.tag(at / page_granules) is not none { place = at + 1 }
   }
@@ -540,6 +553,8 @@ pub fn Space.lowest_place(self, earliest: Size, start: Size, size: Size) -> Int 
 // Moves a public object, within pages that nobody owns. Nothing may be allocated until `note_moves`
 // has been called, since those pages' gaps aren't listed again for each object.
 pub fn Space.move_public(edit self, from: Int, size: Int, to: Int) {
+  claim moved_public(old self, self, from, size, to)
+
   @public.clear_range(from, from + size)
   @used.clear_range(from, from + size)
   @public.set_range(to, to + size)
@@ -548,7 +563,13 @@ pub fn Space.move_public(edit self, from: Int, size: Int, to: Int) {
 
 // Notes that public objects may have moved, anywhere before this granule.
 pub fn Space.note_moves(edit self, end: Size) {
-  for page in 0..end.ceil_div(page_granules) { @pool.note_changed(page, @public) }
+  claim noted_moves(old self, self, end.ceil_div(page_granules))
+
+  for page in 0..end.ceil_div(page_granules) {
+    invariant noted_moves(old self, self, page)
+
+    @pool.note_changed(page, @public)
+  }
 }
 
 // The claims above are written in terms of these definitions, which are never compiled.
@@ -772,6 +793,74 @@ spec fn kept_pages(before: Space, after: Space) -> Bool {
     and after.granule_count() == before.granule_count()
     and (every page: Int { after.is_owned(page) == before.is_owned(page) })
     and (after.pool.is_up_to_date(after.public) or not before.pool.is_up_to_date(before.public))
+}
+
+// Whether none of these granules is in a page that an area owns.
+pub spec fn Space.is_unowned(self, start: Int, size: Int) -> Bool {
+  every at in start..start + size { not @is_owned(page_of(at)) }
+}
+
+// Whether a granule is free, and in a page that nobody owns.
+pub spec fn Space.is_vacant(self, granule: Int) -> Bool {
+  not @public.is_set(granule) and not @is_owned(page_of(granule))
+}
+
+pub spec fn Space.has_vacant_run(self, start: Int, size: Int) -> Bool {
+  opaque
+  every at in start..start + size { @is_vacant(at) }
+}
+
+// Whether the object at `start` would fit at this place, and nowhere lower from `earliest` on.
+pub spec fn Space.is_lowest_place(self, place: Int, earliest: Int, start: Int, size: Int) -> Bool {
+  earliest <= place <= start
+    and (every at in place..min(place + size, start) { @is_vacant(at) })
+    and (place == earliest or not @is_vacant(place - 1))
+    and every lower in earliest..place { not @has_vacant_run(lower, size) }
+}
+
+// Whether the only change is that one run of public granules is now somewhere else.
+pub spec fn moved_public(before: Space, after: Space, from: Int, size: Int, to: Int) -> Bool {
+  same_but_for_bits(before, after) and every at: Int {
+    if to <= at < to + size or from <= at < from + size {
+      after.public.is_set(at) == (to <= at < to + size)
+        and after.is_used(at) == after.public.is_set(at)
+    } else {
+      same_bits(before, after, at)
+    }
+  }
+}
+
+// Whether the only change is to which granules are public, before `end` and in unowned pages.
+pub spec fn only_moved(before: Space, after: Space, end: Int) -> Bool {
+  same_but_for_bits(before, after) and every at: Int {
+    same_bits(before, after, at)
+      or (at < end
+        and not before.is_owned(page_of(at))
+        and after.is_used(at) == after.public.is_set(at))
+  }
+}
+
+spec fn same_but_for_bits(before: Space, after: Space) -> Bool {
+  identical(after, Space { ..before, used: after.used, public: after.public })
+    and after.used.words.size == before.used.words.size
+    and after.public.words.size == before.public.words.size
+}
+
+spec fn same_bits(before: Space, after: Space, granule: Int) -> Bool {
+  after.is_used(granule) == before.is_used(granule)
+    and after.public.is_set(granule) == before.public.is_set(granule)
+}
+
+// Whether the only change is that the pool is up to date with the first few pages.
+pub spec fn noted_moves(before: Space, after: Space, count: Int) -> Bool {
+  identical(after, Space { ..before, pool: after.pool })
+    and after.granule_count() == before.granule_count()
+    and (every page: Int { after.is_owned(page) == before.is_owned(page) })
+    and every page in 0..before.pool.page_count() {
+      if page < count or before.pool.is_up_to_date_at(page, before.public) {
+        after.pool.is_up_to_date_at(page, before.public)
+      }
+    }
 }
 
 // Whether a search found room or nothing, and left every object as it was.

@@ -177,3 +177,20 @@ proof fn word_counts(first: [u64], second: [u64], word: Int) {
 
   bits_count(first, second, word, 0)
 }
+
+// Once the moves are noted, the space is valid again, and no area can tell that they were made.
+pub proof fn moving_keeps(before: Space, moved: Space, after: Space, end: Int) {
+  require before.is_valid(), only_moved(before, moved, end)
+  require noted_moves(moved, after, end.ceil_div(page_granules))
+  claim after.is_valid()
+  claim every area: Area {
+    if before.holds(area) {
+      after.holds(area)
+        and every at: Int { after.is_private(area, at) == before.is_private(area, at) }
+    }
+  }
+
+  prove every page in 0..before.pool.page_count() {
+    page < end.ceil_div(page_granules) or moved.pool.is_up_to_date_at(page, moved.public)
+  }
+}
