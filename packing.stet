@@ -5,33 +5,75 @@ part of request_heaps
 // Moves each movable object to the lowest place that it fits in, after the one before it. Keeping
 // them in order means that none has to wait for room, and that packing again moves nothing.
 fn Heap.slide_all(edit self) -> Moves {
+  spec was_ready = (old self).is_intact()
+  claim identical(self, Heap { ..old self, memory: @memory, space: @space, ledger: @ledger })
+  claim if was_ready { has_slid(old self, self, result) }
+
   held = @held_addresses()
   var moves = Moves.new(), packed_to = 0, next = 0
+  proof if was_ready { sliding_starts(self, moves) }
   while @space.public.first_set(next) is some(start) {
+    invariant identical(self, Heap { ..old self, memory: @memory, space: @space, ledger: @ledger })
+    invariant if was_ready { is_sliding(old self, self, moves, packed_to, next) }
+
     from = u32(start)
     size = @memory.granules(from)
+    proof if was_ready { sliding_finds(old self, self, moves, packed_to, next, from) }
     next = start + size
     if from == shared_address or held.has(from) or @space.touches_owned_page(from, size) {
+      proof if was_ready {
+        object_stays(old self, self, moves, packed_to, from, packed_to)
+      }
+
       continue
     }
 
     to = u32(@space.lowest_place(packed_to, from, size))
+    spec heap_before = self
+    spec moves_before = moves
+    if to != from {
+      @move_object(from, size, to)
+      moves.add(from, size, to)
+    }
+
+    proof if was_ready {
+      if to == from {
+        object_stays(old self, self, moves, packed_to, from, to + size)
+      } else {
+        object_slides(old self, heap_before, moves_before, self, moves, packed_to, from, to)
+      }
+    }
+
     packed_to = to + size
-    if to == from { continue }
-    @memory.move_object(from, size, to)
-    @space.move_public(from, size, to)
-    moves.add(from, size, to)
   }
 
+  spec slid = self
   @space.note_moves(next)
+  proof if was_ready { sliding_ends(old self, slid, self, moves, packed_to, next) }
   moves
+}
+
+inline fn Heap.move_object(edit self, from: u32, size: Size, to: u32) {
+  claim moved_object(old self, self, from, size, to)
+
+  @memory.move_object(from, size, to)
+  @space.move_public(from, size, to)
+  @ledger = proof_only(@ledger.with_object(from, size, :nobody).with_object(to, size, :everyone))
 }
 
 // Returns a bit for the address of each object that an open request has read or published.
 fn Heap.held_addresses(self) -> Bitmap {
+  claim every address: u32 {
+    result.is_set(address) == any index in 0..@workspaces.size { @is_held(index, address) }
+  }
+
   var held = Bitmap.new(@capacity / granule_bytes)
-  for workspace in @workspaces {
-    for address in workspace.held.addresses { held.set_range(address, Int(address) + 1) }
+  for done, workspace in @workspaces {
+    invariant every address: u32 {
+      held.is_set(address) == any index in 0..done { @is_held(index, address) }
+    }
+
+    workspace.held.set_bits(edit held)
   }
 
   held
@@ -40,14 +82,45 @@ fn Heap.held_addresses(self) -> Bitmap {
 // Points every public object's slots at where their targets are now. It never looks at a private
 // object, since all that one points at is private or held, and so hasn't moved.
 fn Heap.redirect_all(edit self, moves: Moves) {
+  spec was_ready = (old self).is_laid_out() and moves.is_in_order()
+  claim identical(self, Heap { ..old self, memory: @memory })
+  claim if was_ready { redirected(old self, @memory, moves, @ledger.size()) }
+
   var next = 0
+  proof if was_ready { redirecting_starts(self, moves) }
   while @space.public.first_set(next) is some(start) {
+    invariant if was_ready {
+      redirected(old self, @memory, moves, next) and (old self).is_boundary(next)
+    }
+
     object = u32(start)
+    spec before = @memory
+    proof if was_ready { redirecting_finds(old self, before, moves, next, object) }
     next = start + @memory.granules(object)
-    for slot in 0..@memory.slot_count(object) {
-      if @memory.target(object, slot) is some(target) {
-        @memory.set_target(object, slot, moves.follow(target))
-      }
+    redirect(edit @memory, object, moves)
+    proof if was_ready {
+      redirecting_goes_on(old self, before, @memory, moves, object)
+    }
+  }
+
+  proof if was_ready { redirecting_ends(old self, @memory, moves, next) }
+}
+
+inline fn redirect(edit memory: Memory, object: u32, moves: Moves) {
+  spec was = (old memory).object(object)
+  claim if moves.is_in_order() {
+    is_redirected(was, memory.object(object), moves, was.slots.size)
+      and only_changed(old memory, memory, object, was.size())
+  }
+
+  for slot in 0..memory.slot_count(object) {
+    invariant if moves.is_in_order() {
+      is_redirected(was, memory.object(object), moves, slot)
+        and only_changed(old memory, memory, object, was.size())
+    }
+
+    if memory.target(object, slot) is some(target) {
+      memory.set_target(object, slot, moves.follow(target))
     }
   }
 }

@@ -11,21 +11,23 @@ part proofs/collection
 part proofs/allocation
 part proofs/pointers
 part proofs/deaths
+part proofs/sliding
+part proofs/redirecting
 
 import clock
 import ./bitmap { Bitmap }
-import ./gap_list { page_granules }
+import ./gap_list { page_granules, page_of }
 import ./held { Held }
 import ./ledger {
   Ledger, Owner, count_after_sweep, count_moves, making_keeps_others, no_count, object_has_granules,
   same_count, whole_objects_change, writing_keeps_others,
 }
-import ./memory { Memory, data_written, granule_bytes, granules_for, only_changed }
-import ./moves { Moves }
+import ./memory { Memory, Object, data_written, granule_bytes, granules_for, only_changed }
+import ./moves { Moves, added_move, later_ones_stay }
 import ./reach { points_at, reaches, reaches_further, reaches_itself, stays_inside, still_reaches }
 import ./space {
-  Area, Space, are_apart, bumping_grows, cleared, grew, only_marked, published, stayed_within,
-  swept,
+  Area, Space, are_apart, bumping_grows, cleared, grew, moved_public, moving_keeps, noted_moves,
+  only_marked, only_moved, published, stayed_within, swept,
 }
 
 // Requests take memory a page at a time.

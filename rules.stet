@@ -155,6 +155,13 @@ spec fn Heap.is_keeper(self, index: Int) -> Bool {
   0 <= index < @workspaces.size and @workspaces[index].keeps_unlinked
 }
 
+// Whether packing may move an object.
+internal spec fn Heap.is_movable(self, address: u32) -> Bool {
+  @has_public(address)
+    and not @is_root(address)
+    and @space.is_unowned(address, @memory.object(address).size())
+}
+
 // Which Requests and Refs are good.
 
 // Whether the request is open, and is the one that was given this reference.
@@ -376,6 +383,26 @@ spec fn freed_the_dead(before: Heap, after: Heap, bytes: Int) -> Bool {
             } else {
               after.ledger.owner(at) == before.ledger.owner(at)
             }
+    }
+}
+
+// Whether no movable object has a free granule just before it, outside the requests' pages.
+spec fn Heap.is_packed(self) -> Bool {
+  every address: u32 {
+    if @is_movable(address) { not @space.is_vacant(address - 1) }
+  }
+}
+
+// Whether an object has the same data, and its first few slots lead to where their targets went.
+spec fn is_redirected(was: Object, object: Object, moves: Moves, count: Int) -> Bool {
+  object.data == was.data
+    and object.slots.size == was.slots.size
+    and every slot, target in was.slots {
+      if slot < count and target is some(address) {
+        object.slots[slot] == moves.destination(address)
+      } else {
+        object.slots[slot] == target
+      }
     }
 }
 

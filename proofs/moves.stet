@@ -78,3 +78,8 @@ proof fn pushing_keeps(before: Moves, after: Moves, from: u32, size: Size, to: u
   prove group.destination(from) == to
   prove every other: u32 { other < from or before.destination(other) == other }
 }
+
+pub proof fn later_ones_stay(moves: Moves, end: Int) {
+  require moves.ends_by(end)
+  claim every address: u32 { address < end or moves.destination(address) == address }
+}
