@@ -13,6 +13,7 @@ part proofs/pointers
 part proofs/deaths
 part proofs/sliding
 part proofs/redirecting
+part proofs/packing
 
 import clock
 import ./bitmap { Bitmap }
@@ -787,9 +788,28 @@ inline fn Heap.mark(edit self, object: u32, edit pending: List<u32>) {
 // Returns the bytes of those that moved. It leaves alone all that an open request may have a Ref
 // to, and all that's even partly in such a request's pages.
 pub fn Heap.pack(edit self) -> Int {
-  _ = @collect()
+  claim same_requests(old self, self) and @capacity == old @capacity
+  claim @collections == old @collections + 1 and not @may_have_dead
+  claim if (old self).is_valid() {
+    @is_valid() and @knows_keepers() and same_areas(old self, self) and @is_packed()
+  }
+
+  claim if (old self).is_valid() {
+    any moves: Moves { carried_over(moves, old self, self) }
+  }
+
+  freed = @collect()
+  spec collected = self
   moves = @slide_all()
+  spec slid = self
   @redirect_all(moves)
+  proof if (old self).is_valid() {
+    passes_rename(collected, slid, self, moves)
+    renaming_is_sound(collected, self, moves)
+    renaming_kills_nothing(collected, self, moves)
+    living_are_carried(old self, collected, self, moves, freed)
+  }
+
   moves.granules * granule_bytes
 }
 

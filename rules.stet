@@ -141,6 +141,11 @@ internal spec fn Heap.is_live(self, address: u32) -> Bool {
   any root: u32 { @is_root(root) and reaches(@memory, root, address) }
 }
 
+// Whether there's an object here that a collection would keep.
+internal spec fn Heap.is_kept(self, address: u32) -> Bool {
+  @ledger.has_object(address) and (@is_live(address) or not @has_public(address))
+}
+
 spec fn Heap.has_no_dead(self) -> Bool {
   every address: u32 {
     if @has_public(address) { @is_live(address) }
@@ -391,6 +396,38 @@ spec fn Heap.is_packed(self) -> Bool {
   every address: u32 {
     if @is_movable(address) { not @space.is_vacant(address - 1) }
   }
+}
+
+// Whether the objects are now just those that a collection would keep, each at a destination of its
+// own.
+spec fn carried_over(moves: Moves, before: Heap, after: Heap) -> Bool {
+  opaque
+  (every address: u32 {
+    if before.is_kept(address) { is_carried(address, moves, before, after) }
+  })
+    and (every to: u32 {
+      if after.ledger.has_object(to) {
+        any from: u32 { before.is_kept(from) and moves.destination(from) == to }
+      }
+    })
+    and every first: u32 {
+      every second: u32 {
+        if before.is_kept(first) and before.is_kept(second) and first != second {
+          moves.destination(first) != moves.destination(second)
+        }
+      }
+    }
+}
+
+// Whether an object is at its destination, with the same owner, data and targets. It's only
+// somewhere new if it was movable, and then it's in no request's page.
+spec fn is_carried(address: u32, moves: Moves, before: Heap, after: Heap) -> Bool {
+  was = before.memory.object(address)
+  to = moves.destination(address)
+  after.ledger.has_object(to)
+    and after.ledger.owner(to) == before.ledger.owner(address)
+    and is_redirected(was, after.memory.object(to), moves, was.slots.size)
+    and (to == address or (before.is_movable(address) and before.space.is_unowned(to, was.size())))
 }
 
 // Whether an object has the same data, and its first few slots lead to where their targets went.

@@ -1,0 +1,300 @@
+// Why a packed heap is valid: it's the heap that the collection left, with other addresses.
+
+part of request_heaps
+
+spec fn is_renamed(before: Heap, after: Heap, moves: Moves) -> Bool {
+  only_objects_changed(before, after)
+    and same_owners(before, after)
+    and agree(after.space, after.workspaces, after.ledger)
+    and after.ledger.describes(after.memory)
+    and is_one_to_one(before.ledger, after.ledger, moves)
+    and carries_all(before, after, moves)
+}
+
+spec fn carries_all(before: Heap, after: Heap, moves: Moves) -> Bool {
+  opaque
+  every address: u32 {
+    if before.ledger.has_object(address) { is_carried(address, moves, before, after) }
+  }
+}
+
+proof fn passes_rename(before: Heap, slid: Heap, after: Heap, moves: Moves) {
+  require before.is_intact(), only_objects_changed(before, slid), has_slid(before, slid, moves)
+  require identical(after, Heap { ..slid, memory: after.memory })
+  require redirected(slid, after.memory, moves, slid.ledger.size())
+  claim is_renamed(before, after, moves) and after.is_packed()
+
+  prove every address: u32 {
+    if before.ledger.has_object(address) { is_carried(address, moves, before, after) }
+  } by {
+    object_is_carried(before, slid, after, moves, address)
+  }
+
+  prove every address: u32 {
+    if slid.has_public(address) {
+      after.memory.object(address).size() == slid.memory.object(address).size()
+    }
+  }
+}
+
+// A private object isn't redirected, and needn't be, since none of its targets is movable.
+proof fn object_is_carried(before: Heap, slid: Heap, after: Heap, moves: Moves, address: u32) {
+  require before.has_safe_pointers(),
+    has_copies(before, slid, moves),
+    before.ledger.has_object(address)
+  require identical(after.ledger, slid.ledger),
+    redirected(slid, after.memory, moves, slid.ledger.size())
+  claim is_carried(address, moves, before, after)
+
+  was = before.memory.object(address)
+  to = moves.destination(address)
+  prove slid.ledger.has_object(to) and slid.memory.object(to) == was
+  if not before.has_public(address) {
+    prove after.memory.object(to) == was
+    prove every target: u32 {
+      if points_at(before.memory, address, target) {
+        before.ledger.has_object(target)
+          and not before.is_movable(target)
+          and moves.destination(target) == target
+      }
+    }
+  }
+}
+
+// Whatever a request may have a Ref to stays where it is, with the same sizes.
+proof fn seen_stay(before: Heap, after: Heap, moves: Moves) {
+  require carries_all(before, after, moves), only_objects_changed(before, after)
+  claim every address: u32 {
+    if before.ledger.has_object(address)
+        and (before.is_root(address) or not before.has_public(address)) {
+      moves.destination(address) == address
+        and after.ledger.has_object(address)
+        and after.ledger.owner(address) == before.ledger.owner(address)
+        and after.memory.object(address).slots.size == before.memory.object(address).slots.size
+        and after.memory.object(address).data == before.memory.object(address).data
+    }
+  }
+}
+
+proof fn pointer_is_carried(before: Heap, after: Heap, moves: Moves, from: u32, to: u32) {
+  require carries_all(before, after, moves),
+    before.ledger.has_object(from),
+    points_at(before.memory, from, to)
+  claim points_at(after.memory, moves.destination(from), moves.destination(to))
+
+  prove is_carried(from, moves, before, after)
+}
+
+proof fn pointer_has_source(before: Heap, after: Heap, moves: Moves, from: u32, to: u32) {
+  require carries_all(before, after, moves), before.ledger.has_object(from)
+  require points_at(after.memory, moves.destination(from), to)
+  claim any target: u32 {
+    points_at(before.memory, from, target) and moves.destination(target) == to
+  }
+
+  prove is_carried(from, moves, before, after)
+  prove every target in before.memory.object(from).slots {
+    if target is some(address) { points_at(before.memory, from, address) }
+  }
+}
+
+proof fn renaming_is_sound(before: Heap, after: Heap, moves: Moves) {
+  require before.is_intact(), is_renamed(before, after, moves)
+  claim after.is_intact() and keeps_handles(before, after)
+
+  seen_stay(before, after, moves)
+  prove every index: Int {
+    every address: u32 {
+      if before.may_see(index, address) {
+        after.may_see(index, address) and moves.destination(address) == address
+      }
+    }
+  }
+
+  prove every address: u32 {
+    if before.has_public(address) { after.has_public(moves.destination(address)) }
+  }
+
+  prove every from: u32 {
+    every to: u32 {
+      if before.ledger.has_object(from) and points_at(after.memory, moves.destination(from), to) {
+        if after.ledger.owner(moves.destination(from)) is :request(index) {
+          after.may_see(index, to)
+        } else {
+          after.has_public(to)
+        }
+      }
+    }
+  } by {
+    pointer_has_source(before, after, moves, from, to)
+    prove after.ledger.owner(moves.destination(from)) == before.ledger.owner(from)
+  }
+
+  prove every from: u32 {
+    if after.ledger.has_object(from) { has_source(before.ledger, moves, from) }
+  }
+
+  prove after.has_safe_pointers()
+  prove after.has_sound_requests()
+}
+
+// One public object reaches another afterward just if it did before.
+proof fn paths_are_carried(before: Heap, after: Heap, moves: Moves, root: u32) {
+  require before.has_safe_pointers(), before.has_public(root), moves.destination(root) == root
+  require carries_all(before, after, moves), is_one_to_one(before.ledger, after.ledger, moves)
+  claim every address: u32 {
+    if before.has_public(address) {
+      reaches(after.memory, root, moves.destination(address))
+        == reaches(before.memory, root, address)
+    }
+  }
+
+  paths_go_forward(before, after, moves, root)
+  paths_go_back(before, after, moves, root)
+}
+
+proof fn paths_go_forward(before: Heap, after: Heap, moves: Moves, root: u32) {
+  require before.has_safe_pointers(), before.has_public(root), moves.destination(root) == root
+  require carries_all(before, after, moves)
+  claim every address: u32 {
+    if reaches(before.memory, root, address) {
+      reaches(after.memory, root, moves.destination(address))
+    }
+  }
+
+  reaches_itself(after.memory, root)
+  prove every a: u32 {
+    every b: u32 {
+      if before.has_public(a)
+          and reaches(after.memory, root, moves.destination(a))
+          and points_at(before.memory, a, b) {
+        before.has_public(b) and reaches(after.memory, root, moves.destination(b))
+      }
+    }
+  } by {
+    pointer_is_carried(before, after, moves, a, b)
+    reaches_further(after.memory, root, moves.destination(a), moves.destination(b))
+  }
+
+  stays_inside(
+    before.memory,
+    root,
+    address => before.has_public(address)
+      and reaches(after.memory, root, moves.destination(address)),
+  )
+}
+
+spec fn has_reached_source(heap: Heap, moves: Moves, root: u32, to: u32) -> Bool {
+  opaque
+  any from: u32 {
+    heap.has_public(from) and reaches(heap.memory, root, from) and moves.destination(from) == to
+  }
+}
+
+proof fn paths_go_back(before: Heap, after: Heap, moves: Moves, root: u32) {
+  require before.has_safe_pointers(), before.has_public(root), moves.destination(root) == root
+  require carries_all(before, after, moves)
+  claim every to: u32 {
+    if reaches(after.memory, root, to) { has_reached_source(before, moves, root, to) }
+  }
+
+  reaches_itself(before.memory, root)
+  prove every from: u32 {
+    every to: u32 {
+      if before.has_public(from)
+          and reaches(before.memory, root, from)
+          and points_at(after.memory, moves.destination(from), to) {
+        has_reached_source(before, moves, root, to)
+      }
+    }
+  } by {
+    pointer_has_source(before, after, moves, from, to)
+    prove every target: u32 {
+      if points_at(before.memory, from, target) {
+        before.has_public(target) and reaches(before.memory, root, target)
+      }
+    } by {
+      reaches_further(before.memory, root, from, target)
+    }
+  }
+
+  stays_inside(after.memory, root, to => has_reached_source(before, moves, root, to))
+}
+
+proof fn renaming_kills_nothing(before: Heap, after: Heap, moves: Moves) {
+  require before.is_valid(),
+    before.knows_keepers(),
+    not before.may_have_dead,
+    is_renamed(before, after, moves)
+  claim after.knows_keepers() and after.notices_deaths()
+
+  seen_stay(before, after, moves)
+  prove every root: u32 {
+    if before.is_root(root) { before.has_public(root) and moves.destination(root) == root }
+  }
+
+  prove every address: u32 {
+    if before.is_root(address) { after.is_linked(address) == before.is_linked(address) }
+  } by {
+    paths_are_carried(before, after, moves, shared_address)
+  }
+
+  prove after.knows_keepers()
+  prove every root: u32 {
+    every address: u32 {
+      if before.is_root(root) and reaches(before.memory, root, address) {
+        after.is_live(moves.destination(address))
+      }
+    }
+  } by {
+    paths_go_forward(before, after, moves, root)
+    prove after.is_root(root)
+  }
+
+  prove before.has_no_dead()
+  prove every address: u32 {
+    if before.ledger.has_object(address) and after.has_public(moves.destination(address)) {
+      before.has_public(address) and after.is_live(moves.destination(address))
+    }
+  }
+
+  prove every address: u32 {
+    if after.has_public(address) {
+      has_source(before.ledger, moves, address) and after.is_live(address)
+    }
+  }
+}
+
+proof fn same_pages(before: Heap, after: Heap) {
+  require agree(before.space, before.workspaces, before.ledger),
+    agree(after.space, after.workspaces, after.ledger)
+  require same_areas(before, after)
+  claim every page: Int { after.space.is_owned(page) == before.space.is_owned(page) }
+}
+
+proof fn living_are_carried(before: Heap, collected: Heap, after: Heap, moves: Moves, freed: Int) {
+  require before.is_intact(), collected.is_intact(), freed_the_dead(before, collected, freed)
+  require identical(collected.memory, before.memory),
+    same_requests(before, collected),
+    same_areas(before, collected)
+  require carries_all(collected, after, moves), is_one_to_one(collected.ledger, after.ledger, moves)
+  claim carried_over(moves, before, after)
+
+  same_pages(before, collected)
+  prove every address: u32 {
+    collected.ledger.has_object(address) == before.is_kept(address)
+      and (collected.ledger.owner(address) == before.ledger.owner(address)
+        or not before.is_kept(address))
+  }
+
+  prove every address: u32 { collected.is_root(address) == before.is_root(address) }
+  prove every address: u32 {
+    if before.is_kept(address) {
+      is_carried(address, moves, collected, after) and is_carried(address, moves, before, after)
+    }
+  }
+
+  prove every to: u32 {
+    if after.ledger.has_object(to) { has_source(collected.ledger, moves, to) }
+  }
+}
