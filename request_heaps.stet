@@ -14,6 +14,7 @@ part proofs/deaths
 part proofs/sliding
 part proofs/redirecting
 part proofs/packing
+part proofs/tightness
 
 import clock
 import ./bitmap { Bitmap }
@@ -795,7 +796,16 @@ pub fn Heap.pack(edit self) -> Int {
   }
 
   claim if (old self).is_valid() {
-    any moves: Moves { carried_over(moves, old self, self) }
+    any moves: Moves {
+      carried_over(moves, old self, self)
+        and result == (old self).count_moved(moves, @ledger.size()) * granule_bytes
+    }
+  }
+
+  // Whatever the rules for moving are, no open request finds that one of its objects has gone, and
+  // a heap with none is left with one free run.
+  claim if (old self).is_valid() {
+    keeps_seen(old self, self) and (@has_open_request() or @has_one_free_run())
   }
 
   freed = @collect()
@@ -808,6 +818,8 @@ pub fn Heap.pack(edit self) -> Int {
     renaming_is_sound(collected, self, moves)
     renaming_kills_nothing(collected, self, moves)
     living_are_carried(old self, collected, self, moves, freed)
+    same_moved_count(old self, collected, moves, freed, @ledger.size())
+    packed_has_one_run(self)
   }
 
   moves.granules * granule_bytes

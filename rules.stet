@@ -391,11 +391,63 @@ spec fn freed_the_dead(before: Heap, after: Heap, bytes: Int) -> Bool {
     }
 }
 
-// Whether no movable object has a free granule just before it, outside the requests' pages.
+// Whether, outside the requests' pages, no movable object has a free granule just before it, and
+// each free run that comes before one is shorter than some movable object.
 spec fn Heap.is_packed(self) -> Bool {
   every address: u32 {
-    if @is_movable(address) { not @space.is_vacant(address - 1) }
+    if @is_movable(address) {
+      not @space.is_vacant(address - 1) and @has_only_short_runs(address)
+    }
   }
+}
+
+spec fn Heap.has_only_short_runs(self, end: Int) -> Bool {
+  opaque
+  every start in 0..end {
+    every size in 1..end - start + 1 {
+      if @space.has_vacant_run(start, size) {
+        any address: u32 {
+          @is_movable(address) and @memory.object(address).size() > size
+        }
+      }
+    }
+  }
+}
+
+spec fn Heap.has_open_request(self) -> Bool {
+  any workspace in @workspaces { workspace.serial != 0 }
+}
+
+// Whether all that comes after a free granule is free.
+spec fn Heap.has_one_free_run(self) -> Bool {
+  every at in 1..@ledger.size() {
+    if @ledger.owner(at - 1) is :nobody { @ledger.owner(at) is :nobody }
+  }
+}
+
+// Whether all that a request may have a Ref to is where it was, with the same owner and data.
+spec fn keeps_seen(before: Heap, after: Heap) -> Bool {
+  every index: Int {
+    every address: u32 {
+      if before.may_see(index, address) {
+        after.may_see(index, address)
+          and after.ledger.owner(address) == before.ledger.owner(address)
+          and after.memory.object(address).data == before.memory.object(address).data
+      }
+    }
+  }
+}
+
+// Counts the granules before `end` whose objects are kept, and have a new address.
+spec fn Heap.count_moved(self, moves: Moves, end: Int) -> Int {
+  decreases end
+
+  if end <= 0 { return 0 }
+  address = @ledger.address(end - 1)
+  has_moved = @ledger.owner(end - 1) is not :nobody
+    and @is_kept(address)
+    and moves.destination(address) != address
+  @count_moved(moves, end - 1) + Int(has_moved)
 }
 
 // Whether the objects are now just those that a collection would keep, each at a destination of its

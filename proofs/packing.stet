@@ -35,6 +35,11 @@ proof fn passes_rename(before: Heap, slid: Heap, after: Heap, moves: Moves) {
       after.memory.object(address).size() == slid.memory.object(address).size()
     }
   }
+
+  prove every address: u32 { after.is_movable(address) == slid.is_movable(address) }
+  prove every end: u32 {
+    if slid.has_only_short_runs(end) { after.has_only_short_runs(end) }
+  }
 }
 
 // A private object isn't redirected, and needn't be, since none of its targets is movable.
@@ -100,7 +105,7 @@ proof fn pointer_has_source(before: Heap, after: Heap, moves: Moves, from: u32, 
 
 proof fn renaming_is_sound(before: Heap, after: Heap, moves: Moves) {
   require before.is_intact(), is_renamed(before, after, moves)
-  claim after.is_intact() and keeps_handles(before, after)
+  claim after.is_intact() and keeps_handles(before, after) and keeps_seen(before, after)
 
   seen_stay(before, after, moves)
   prove every index: Int {

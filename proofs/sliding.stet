@@ -156,6 +156,8 @@ spec fn is_sliding(before: Heap, after: Heap, moves: Moves, packed_to: Int, next
     and has_copies(before, after, moves)
     and is_one_to_one(before.ledger, after.ledger, moves)
     and after.is_packed_to(packed_to, next)
+    and is_tight(after, packed_to)
+    and moves.granules == moved_granules(before.ledger, moves, before.ledger.size())
 }
 
 spec fn only_objects_changed(before: Heap, after: Heap) -> Bool {
@@ -176,6 +178,7 @@ spec fn has_slid(before: Heap, after: Heap, moves: Moves) -> Bool {
     and has_copies(before, after, moves)
     and is_one_to_one(before.ledger, after.ledger, moves)
     and after.is_packed()
+    and moves.granules == moved_granules(before.ledger, moves, before.ledger.size())
 }
 
 spec fn same_owners(before: Heap, after: Heap) -> Bool {
@@ -195,8 +198,10 @@ proof fn sliding_starts(heap: Heap, moves: Moves) {
   require heap.is_intact(),
     moves.ends_by(0),
     every address: u32 { moves.destination(address) == address }
+  require moves.granules == 0
   claim is_sliding(heap, heap, moves, 0, 0)
 
+  none_moved(heap.ledger, moves, heap.ledger.size())
   public_agrees(heap)
   private_is_owned(heap)
   prove every to: u32 {
@@ -260,6 +265,7 @@ proof fn object_stays(
   object_has_granules(after.ledger, after.memory, object)
   moved_before_later(before, after, object, object + size)
   prove after.is_packed_to(now_packed_to, object + size)
+  if after.is_movable(object) { runs_stay_short(after, after, packed_to, object, object) }
 }
 
 proof fn object_slides(
@@ -282,6 +288,8 @@ proof fn object_slides(
   require moved_object(before, after, from, size, to),
     added_move(moves_before, moves, from, size, to)
 
+  require moves.granules == moves_before.granules + size
+
   claim is_sliding(first, after, moves, to + size, from + size)
 
   prove before.is_laid_out() and only_moved(first.space, before.space, from)
@@ -303,6 +311,15 @@ proof fn object_slides(
   }
 
   packing_goes_on(before, after, packed_to, from, to)
+  prove after.is_movable(to)
+  prove every address: u32 {
+    if address < packed_to and before.is_movable(address) {
+      after.is_movable(address) and after.memory.object(address) == before.memory.object(address)
+    }
+  }
+
+  runs_stay_short(before, after, packed_to, from, to)
+  one_more_moved(first, moves_before, moves, from, to, first.ledger.size())
 }
 
 proof fn copies_follow(
@@ -399,5 +416,12 @@ proof fn sliding_ends(
 
   prove agree(after.space, after.workspaces, after.ledger)
   prove has_copies(before, after, moves)
+  prove every address: u32 {
+    if after.is_movable(address) { address < packed_to and after.has_only_short_runs(address) }
+  } by {
+    prove slid.is_movable(address) and address < packed_to
+    tight_has_short_runs(slid, after, packed_to, address)
+  }
+
   prove after.is_packed()
 }
