@@ -11,9 +11,8 @@ fn Heap.slide_all(edit self) -> Moves {
 
   held = @held_addresses()
   var moves = Moves.new(), packed_to = 0, next = 0
-  proof if was_ready { sliding_starts(self, moves) }
   while @space.public.first_set(next) is some(start) {
-    invariant identical(self, Heap { ..old self, memory: @memory, space: @space, ledger: @ledger })
+    // The objects before `next` are where they'll stay, and the movable ones end by `packed_to`.
     invariant if was_ready { is_sliding(old self, self, moves, packed_to, next) }
 
     from = u32(start)
@@ -68,14 +67,7 @@ fn Heap.held_addresses(self) -> Bitmap {
   }
 
   var held = Bitmap.new(@capacity / granule_bytes)
-  for done, workspace in @workspaces {
-    invariant every address: u32 {
-      held.is_set(address) == any index in 0..done { @is_held(index, address) }
-    }
-
-    workspace.held.set_bits(edit held)
-  }
-
+  for workspace in @workspaces { workspace.held.set_bits(edit held) }
   held
 }
 
@@ -87,8 +79,8 @@ fn Heap.redirect_all(edit self, moves: Moves) {
   claim if was_ready { redirected(old self, @memory, moves, @ledger.size()) }
 
   var next = 0
-  proof if was_ready { redirecting_starts(self, moves) }
   while @space.public.first_set(next) is some(start) {
+    // The public objects before `next` have been redirected, and no others have.
     invariant if was_ready {
       redirected(old self, @memory, moves, next) and (old self).is_boundary(next)
     }
@@ -102,10 +94,9 @@ fn Heap.redirect_all(edit self, moves: Moves) {
       redirecting_goes_on(old self, before, @memory, moves, object)
     }
   }
-
-  proof if was_ready { redirecting_ends(old self, @memory, moves, next) }
 }
 
+// Does that for one object.
 inline fn redirect(edit memory: Memory, object: u32, moves: Moves) {
   spec was = (old memory).object(object)
   claim if moves.is_in_order() {

@@ -521,10 +521,6 @@ pub fn Space.touches_owned_page(self, start: Size, size: Size) -> Bool {
   claim if size > 0 { result == not @is_unowned(start, size) }
 
   for page in start / page_granules..(start + size).ceil_div(page_granules) {
-    invariant every at in start..min(start + size, page * page_granules) {
-      not @is_owned(page_of(at))
-    }
-
     prove if size > 0 { page_of(max(start, page * page_granules)) == page }
     if @pool.tag(page) is not none { return true }
   }
@@ -565,11 +561,7 @@ pub fn Space.move_public(edit self, from: Int, size: Int, to: Int) {
 pub fn Space.note_moves(edit self, end: Size) {
   claim noted_moves(old self, self, end.ceil_div(page_granules))
 
-  for page in 0..end.ceil_div(page_granules) {
-    invariant noted_moves(old self, self, page)
-
-    @pool.note_changed(page, @public)
-  }
+  for page in 0..end.ceil_div(page_granules) { @pool.note_changed(page, @public) }
 }
 
 // The claims above are written in terms of these definitions, which are never compiled.

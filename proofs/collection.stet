@@ -384,6 +384,8 @@ proof fn sweeping_is_sound(before: Heap, marked: Space, after: Heap, freed: Int)
   }
 
   public_agrees(before)
+
+  // The ledger loses just the granules that the sweep counted.
   count_after_sweep(before.ledger, after.ledger, before.space.public, marked.used_bits())
   sweeping_agrees(before, marked, after.space, after.ledger)
   granules_have_objects(before)

@@ -48,9 +48,6 @@ proof fn joining_keeps(before: Moves, after: Moves, from: u32, size: Size, to: u
   }
 
   prove group.destination(from) == to
-  prove every other: u32 {
-    from <= other < from + size or group.destination(other) == was.destination(other)
-  }
 
   prove every address: u32 {
     if was.from <= address {
@@ -62,8 +59,6 @@ proof fn joining_keeps(before: Moves, after: Moves, from: u32, size: Size, to: u
   } by {
     unfold after.destination(address)
     unfold before.destination(address)
-    unfold destination_in(after.groups, after.groups.size, address)
-    unfold destination_in(before.groups, before.groups.size, address)
   }
 }
 

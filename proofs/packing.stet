@@ -2,6 +2,7 @@
 
 part of request_heaps
 
+// Whether the same objects are there, at their destinations, and the bitmaps and areas agree.
 spec fn is_renamed(before: Heap, after: Heap, moves: Moves) -> Bool {
   only_objects_changed(before, after)
     and same_owners(before, after)
@@ -51,11 +52,7 @@ proof fn object_is_carried(before: Heap, slid: Heap, after: Heap, moves: Moves, 
     redirected(slid, after.memory, moves, slid.ledger.size())
   claim is_carried(address, moves, before, after)
 
-  was = before.memory.object(address)
-  to = moves.destination(address)
-  prove slid.ledger.has_object(to) and slid.memory.object(to) == was
   if not before.has_public(address) {
-    prove after.memory.object(to) == was
     prove every target: u32 {
       if points_at(before.memory, address, target) {
         before.ledger.has_object(target)
@@ -86,8 +83,6 @@ proof fn pointer_is_carried(before: Heap, after: Heap, moves: Moves, from: u32, 
     before.ledger.has_object(from),
     points_at(before.memory, from, to)
   claim points_at(after.memory, moves.destination(from), moves.destination(to))
-
-  prove is_carried(from, moves, before, after)
 }
 
 proof fn pointer_has_source(before: Heap, after: Heap, moves: Moves, from: u32, to: u32) {
@@ -96,11 +91,6 @@ proof fn pointer_has_source(before: Heap, after: Heap, moves: Moves, from: u32, 
   claim any target: u32 {
     points_at(before.memory, from, target) and moves.destination(target) == to
   }
-
-  prove is_carried(from, moves, before, after)
-  prove every target in before.memory.object(from).slots {
-    if target is some(address) { points_at(before.memory, from, address) }
-  }
 }
 
 proof fn renaming_is_sound(before: Heap, after: Heap, moves: Moves) {
@@ -108,17 +98,6 @@ proof fn renaming_is_sound(before: Heap, after: Heap, moves: Moves) {
   claim after.is_intact() and keeps_handles(before, after) and keeps_seen(before, after)
 
   seen_stay(before, after, moves)
-  prove every index: Int {
-    every address: u32 {
-      if before.may_see(index, address) {
-        after.may_see(index, address) and moves.destination(address) == address
-      }
-    }
-  }
-
-  prove every address: u32 {
-    if before.has_public(address) { after.has_public(moves.destination(address)) }
-  }
 
   prove every from: u32 {
     every to: u32 {
@@ -132,15 +111,9 @@ proof fn renaming_is_sound(before: Heap, after: Heap, moves: Moves) {
     }
   } by {
     pointer_has_source(before, after, moves, from, to)
-    prove after.ledger.owner(moves.destination(from)) == before.ledger.owner(from)
-  }
-
-  prove every from: u32 {
-    if after.ledger.has_object(from) { has_source(before.ledger, moves, from) }
   }
 
   prove after.has_safe_pointers()
-  prove after.has_sound_requests()
 }
 
 // One public object reaches another afterward just if it did before.
@@ -167,7 +140,6 @@ proof fn paths_go_forward(before: Heap, after: Heap, moves: Moves, root: u32) {
     }
   }
 
-  reaches_itself(after.memory, root)
   prove every a: u32 {
     every b: u32 {
       if before.has_public(a)
@@ -203,7 +175,6 @@ proof fn paths_go_back(before: Heap, after: Heap, moves: Moves, root: u32) {
     if reaches(after.memory, root, to) { has_reached_source(before, moves, root, to) }
   }
 
-  reaches_itself(before.memory, root)
   prove every from: u32 {
     every to: u32 {
       if before.has_public(from)
@@ -213,7 +184,6 @@ proof fn paths_go_back(before: Heap, after: Heap, moves: Moves, root: u32) {
       }
     }
   } by {
-    pointer_has_source(before, after, moves, from, to)
     prove every target: u32 {
       if points_at(before.memory, from, target) {
         before.has_public(target) and reaches(before.memory, root, target)
@@ -234,9 +204,6 @@ proof fn renaming_kills_nothing(before: Heap, after: Heap, moves: Moves) {
   claim after.knows_keepers() and after.notices_deaths()
 
   seen_stay(before, after, moves)
-  prove every root: u32 {
-    if before.is_root(root) { before.has_public(root) and moves.destination(root) == root }
-  }
 
   prove every address: u32 {
     if before.is_root(address) { after.is_linked(address) == before.is_linked(address) }
@@ -244,7 +211,6 @@ proof fn renaming_kills_nothing(before: Heap, after: Heap, moves: Moves) {
     paths_are_carried(before, after, moves, shared_address)
   }
 
-  prove after.knows_keepers()
   prove every root: u32 {
     every address: u32 {
       if before.is_root(root) and reaches(before.memory, root, address) {
@@ -253,19 +219,12 @@ proof fn renaming_kills_nothing(before: Heap, after: Heap, moves: Moves) {
     }
   } by {
     paths_go_forward(before, after, moves, root)
-    prove after.is_root(root)
   }
 
   prove before.has_no_dead()
   prove every address: u32 {
     if before.ledger.has_object(address) and after.has_public(moves.destination(address)) {
       before.has_public(address) and after.is_live(moves.destination(address))
-    }
-  }
-
-  prove every address: u32 {
-    if after.has_public(address) {
-      has_source(before.ledger, moves, address) and after.is_live(address)
     }
   }
 }
@@ -293,13 +252,4 @@ proof fn living_are_carried(before: Heap, collected: Heap, after: Heap, moves: M
   }
 
   prove every address: u32 { collected.is_root(address) == before.is_root(address) }
-  prove every address: u32 {
-    if before.is_kept(address) {
-      is_carried(address, moves, collected, after) and is_carried(address, moves, before, after)
-    }
-  }
-
-  prove every to: u32 {
-    if after.ledger.has_object(to) { has_source(collected.ledger, moves, to) }
-  }
 }

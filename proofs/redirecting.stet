@@ -15,18 +15,11 @@ spec fn redirected(heap: Heap, memory: Memory, moves: Moves, end: Int) -> Bool {
   }
 }
 
-proof fn redirecting_starts(heap: Heap, moves: Moves) {
-  require heap.is_laid_out()
-  claim redirected(heap, heap.memory, moves, 0) and heap.is_boundary(0)
-}
-
 proof fn redirecting_finds(heap: Heap, memory: Memory, moves: Moves, next: Int, found: u32) {
   require heap.is_laid_out(), redirected(heap, memory, moves, next), heap.is_boundary(next)
   require next <= found, heap.space.public.is_set(found), heap.space.public.is_gap(next, found)
   claim redirected(heap, memory, moves, found) and heap.has_public(found)
   claim heap.is_boundary(found + memory.object(found).size())
-
-  next_is_object(heap, next, found)
 }
 
 proof fn redirecting_goes_on(heap: Heap, before: Memory, after: Memory, moves: Moves, object: u32) {
@@ -40,10 +33,4 @@ proof fn redirecting_goes_on(heap: Heap, before: Memory, after: Memory, moves: M
 
   object_has_granules(heap.ledger, before, object)
   writing_keeps_others(heap.ledger, before, after, object)
-}
-
-proof fn redirecting_ends(heap: Heap, memory: Memory, moves: Moves, next: Int) {
-  require heap.is_laid_out(), redirected(heap, memory, moves, next)
-  require every at: Int { at < next or not heap.space.public.is_set(at) }
-  claim redirected(heap, memory, moves, heap.ledger.size())
 }

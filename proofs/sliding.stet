@@ -20,13 +20,10 @@ proof fn next_is_object(heap: Heap, next: Int, found: u32) {
   require heap.space.public.is_set(found), heap.space.public.is_gap(next, found)
   claim heap.has_public(found) and heap.is_boundary(found + heap.memory.object(found).size())
 
-  granules_have_objects(heap)
   object_has_granules(heap.ledger, heap.memory, heap.ledger.address(found))
-  prove heap.has_public(found)
   end = found + heap.memory.object(found).size()
   if heap.ledger.owner(end) is :everyone {
     object_has_granules(heap.ledger, heap.memory, heap.ledger.address(end))
-    prove heap.ledger.address(end - 1) == found
   }
 }
 
@@ -70,15 +67,12 @@ proof fn moving_keeps_others(before: Heap, after: Heap, from: u32, size: Int, to
   claim after.ledger.count(:everyone) == before.ledger.count(:everyone)
 
   lifted = before.ledger.with_object(from, size, :nobody)
-  object_has_granules(before.ledger, before.memory, from)
-  granules_have_objects(before)
   prove every at: Int {
     if before.ledger.owner(at) is not :nobody {
       (before.ledger.address(at) == from) == (from <= at < from + size)
     }
   }
 
-  whole_objects_change(before.ledger, lifted, before.memory)
   making_keeps_others(lifted, before.memory, after.memory, to, :everyone)
   count_moves(before.ledger, from, size, :everyone, :nobody)
   count_moves(lifted, to, size, :nobody, :everyone)
@@ -194,23 +188,6 @@ proof fn private_is_owned(heap: Heap) {
   }
 }
 
-proof fn sliding_starts(heap: Heap, moves: Moves) {
-  require heap.is_intact(),
-    moves.ends_by(0),
-    every address: u32 { moves.destination(address) == address }
-  require moves.granules == 0
-  claim is_sliding(heap, heap, moves, 0, 0)
-
-  none_moved(heap.ledger, moves, heap.ledger.size())
-  public_agrees(heap)
-  private_is_owned(heap)
-  prove every to: u32 {
-    if heap.ledger.has_object(to) {
-      moves.destination(to) == to and has_source(heap.ledger, moves, to)
-    }
-  }
-}
-
 // Skipping free and private granules changes nothing.
 proof fn sliding_finds(
   before: Heap,
@@ -224,8 +201,6 @@ proof fn sliding_finds(
   require after.space.public.is_set(found), after.space.public.is_gap(next, found)
   claim is_sliding(before, after, moves, packed_to, found) and after.has_public(found)
   claim after.is_boundary(found + after.memory.object(found).size())
-
-  prove after.is_laid_out()
 
   next_is_object(after, next, found)
   moved_before_later(before, after, next, found)
@@ -261,13 +236,12 @@ proof fn object_stays(
 
   claim is_sliding(before, after, moves, now_packed_to, object + size)
 
-  prove after.is_laid_out()
   object_has_granules(after.ledger, after.memory, object)
   moved_before_later(before, after, object, object + size)
-  prove after.is_packed_to(now_packed_to, object + size)
   if after.is_movable(object) { runs_stay_short(after, after, packed_to, object, object) }
 }
 
+// `first` is the heap as the pass found it, and `before` and `after` are around this one move.
 proof fn object_slides(
   first: Heap,
   before: Heap,
@@ -294,7 +268,6 @@ proof fn object_slides(
 
   prove before.is_laid_out() and only_moved(first.space, before.space, from)
   object_has_granules(before.ledger, before.memory, from)
-  prove every at in Int(to)..min(to + size, from) { before.ledger.owner(at) is :nobody }
   prove first.space.is_unowned(to, size) and first.space.is_unowned(from, size)
   moving_keeps_others(before, after, from, size, to)
   prove moved_before(first, after, from + size)
@@ -302,21 +275,12 @@ proof fn object_slides(
   prove first.has_public(from)
   later_ones_stay(moves_before, from)
   prove before.memory.object(from) == first.memory.object(from)
-  prove first.is_movable(from)
-  object_has_granules(first.ledger, first.memory, from)
   copies_follow(first, before, moves_before, after, moves, from, to)
 
-  prove before.has_public(shared_address) by {
-    prove moves_before.destination(shared_address) == shared_address
-  }
+  prove before.has_public(shared_address)
 
   packing_goes_on(before, after, packed_to, from, to)
   prove after.is_movable(to)
-  prove every address: u32 {
-    if address < packed_to and before.is_movable(address) {
-      after.is_movable(address) and after.memory.object(address) == before.memory.object(address)
-    }
-  }
 
   runs_stay_short(before, after, packed_to, from, to)
   one_more_moved(first, moves_before, moves, from, to, first.ledger.size())
@@ -343,14 +307,6 @@ proof fn copies_follow(
   }
 
   claim has_copies(first, after, moves) and is_one_to_one(first.ledger, after.ledger, moves)
-
-  prove every other: u32 {
-    if first.ledger.has_object(other) and other != from {
-      moves.destination(other) != from
-        and moves.destination(other) != to
-        and is_unchanged(moves.destination(other), before, after)
-    }
-  }
 
   prove every address: u32 {
     if after.ledger.has_object(address) { has_source(first.ledger, moves, address) }

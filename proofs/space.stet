@@ -189,8 +189,4 @@ pub proof fn moving_keeps(before: Space, moved: Space, after: Space, end: Int) {
         and every at: Int { after.is_private(area, at) == before.is_private(area, at) }
     }
   }
-
-  prove every page in 0..before.pool.page_count() {
-    page < end.ceil_div(page_granules) or moved.pool.is_up_to_date_at(page, moved.public)
-  }
 }

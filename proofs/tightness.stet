@@ -45,13 +45,7 @@ proof fn runs_stay_short(before: Heap, after: Heap, packed_to: Int, from: u32, t
     }
   } by {
     prove after.space.is_vacant(start + length - 1) and before.space.has_vacant_run(start, length)
-    if start < packed_to {
-      prove start + length < packed_to
-      prove has_larger(before, length, packed_to)
-    } else {
-      prove not before.space.has_vacant_run(start, size)
-      prove length < size
-    }
+    if start < packed_to { prove has_larger(before, length, packed_to) }
   }
 }
 
@@ -64,13 +58,6 @@ proof fn tight_has_short_runs(before: Heap, after: Heap, packed_to: Int, end: u3
   claim after.has_only_short_runs(end)
 
   prove every address: u32 { after.is_movable(address) == before.is_movable(address) }
-  prove every start in 0..end {
-    every size in 1..end - start + 1 {
-      if after.space.has_vacant_run(start, size) {
-        before.space.has_vacant_run(start, size) and has_larger(before, size, packed_to)
-      }
-    }
-  }
 }
 
 // With no request open, every object but the shared one is movable.
@@ -79,16 +66,12 @@ proof fn packed_has_one_run(heap: Heap) {
   claim heap.has_open_request() or heap.has_one_free_run()
 
   if not heap.has_open_request() {
-    public_agrees(heap)
-    granules_have_objects(heap)
     prove every page: Int { not heap.space.is_owned(page) }
-    prove every at: Int { heap.ledger.owner(at) is not :request(_) }
     prove every at in 1..heap.ledger.size() {
       if heap.ledger.owner(at) is not :nobody { heap.ledger.owner(at - 1) is not :nobody }
     } by {
       object = heap.ledger.address(at)
       object_has_granules(heap.ledger, heap.memory, object)
-      if object == at { prove heap.is_movable(object) }
     }
   }
 }
@@ -106,11 +89,6 @@ spec fn is_moved(ledger: Ledger, moves: Moves, granule: Int) -> Bool {
     and moves.destination(ledger.address(granule)) != ledger.address(granule)
 }
 
-proof fn none_moved(ledger: Ledger, moves: Moves, end: Int) {
-  require every address: u32 { moves.destination(address) == address }
-  claim moved_granules(ledger, moves, end) == 0
-}
-
 proof fn one_more_moved(heap: Heap, before: Moves, after: Moves, from: u32, to: u32, end: Int) {
   spec size = heap.memory.object(from).size()
 
@@ -123,13 +101,7 @@ proof fn one_more_moved(heap: Heap, before: Moves, after: Moves, from: u32, to: 
 
   if end > 0 {
     one_more_moved(heap, before, after, from, to, end - 1)
-    object_has_granules(heap.ledger, heap.memory, from)
     granules_have_objects(heap)
-    prove if from <= end - 1 < from + size {
-      is_moved(heap.ledger, after, end - 1) and not is_moved(heap.ledger, before, end - 1)
-    } else {
-      is_moved(heap.ledger, after, end - 1) == is_moved(heap.ledger, before, end - 1)
-    }
   }
 }
 
@@ -138,8 +110,5 @@ proof fn same_moved_count(before: Heap, collected: Heap, moves: Moves, freed: In
   decreases end
   claim before.count_moved(moves, end) == moved_granules(collected.ledger, moves, end)
 
-  if end > 0 {
-    same_moved_count(before, collected, moves, freed, end - 1)
-    granules_have_objects(before)
-  }
+  if end > 0 { same_moved_count(before, collected, moves, freed, end - 1) }
 }
