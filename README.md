@@ -3,7 +3,7 @@
 A simulated heap that gives each web request a private area. Storing a private object in shared data
 makes it public, in place, along with everything that it reaches. Ending the request frees the rest
 with a few bitmap operations for each page that it used, and no tracing. A rare shared collection
-frees the public objects that have died.
+frees the public objects that have died, and `pack` moves the rest together when you ask it to.
 
 Add it to a program with `stet add PATH/TO/THIS/FOLDER local/request_heaps`, and put the line
 `may use Random` under its entry in package.stet, as that command says. Each heap draws one random
@@ -53,6 +53,8 @@ shared object, and never as Refs.
 | `data(request, object)` | Lends the object's bytes, to read or change. |
 | `is_public(request, object)`, `slot_count(request, object)`, `object.offset()` | Describe an object. |
 | `collect()` | Runs a shared collection now, and returns the bytes freed. `allocate` runs one when it's needed. |
+| `pack()` | Runs one too, then moves public objects together, and returns the bytes that moved. |
+| `room(request)` | Returns the bytes in the longest free run that touches no other request's page. |
 | `stats()` | Counts the private, public and free bytes, the open and aborted requests, and the collections. |
 
 A call that's refused fails with a `Problem`: `:out_of_memory`, `:too_large`, `:request_ended`,
@@ -64,8 +66,8 @@ living records refuses cheaply. Refusals can still be slow while records are bei
 the first one after each replacement runs a whole collection.
 
 An object takes 8 bytes, plus 4 for each slot, plus its data, rounded up to 8. A request that
-allocates owns at least one page of 8 KiB, so allow a page for each that's open. Objects never move,
-so a large one can be refused when the free bytes are scattered. A capacity that the machine can't
+allocates owns at least one page of 8 KiB, so allow a page for each that's open. A large object can be
+refused when the free bytes are scattered, until you pack the heap. A capacity that the machine can't
 provide stops the program.
 
 An object can lie across its request's own pages and free ones. A request that's alone in a new heap
@@ -77,8 +79,48 @@ A heap takes one call at a time, and tasks can share one through a port, as in
 tests/concurrent.tests. A request from `begin` keeps its pages until you end it, even if its task has
 panicked.
 
+## Packing
+After a day's work, every page may have a few records in it. Then there's no room for an attachment,
+however many bytes are free. This form is refused one, packs the heap and tries again:
+
+```stet
+import local/request_heaps { Heap, Problem, Ref, Request }
+
+fn attach(edit heap: Heap, request: Request, file: [u8]) -> Ref {
+  attachment = heap.allocate(request, bytes: file.size) catch :out_of_memory {
+    // Packing pauses every form, and can only help if enough bytes are free, but scattered.
+    free = heap.stats().free_bytes
+    if free < file.size or free == heap.room(request) { fail Problem.out_of_memory }
+    _ = heap.pack()
+    heap.allocate(request, bytes: file.size)
+  }
+
+  heap.data(request, attachment).copy_from(file)
+  attachment
+}
+```
+
+An object as large as `room(request)`, counting its header and padding, isn't refused for lack of
+memory. A larger one is, unless a collection makes room. `room` never collects, so a dead object's
+bytes don't count until they're freed.
+
+**An offset only changes in `pack()`,** which never runs by itself. You can call it between any two
+calls, with any requests open, and it never fails. These objects stay where they are:
+- the shared object, and every private object
+- every public object that an open request has read or published
+- every object that lies even partly in an open request's page.
+
+So every Ref stays good, with the same offset. Any other public object may move, in any order. Slots
+still lead to it, and a request that loads it later sees its new offset. Packing never changes
+data, so an offset that you keep there, or anywhere else, may be out of date once the request that
+read it has ended.
+
+With no request open, packing leaves all the free bytes in one run at the heap's end. Otherwise the
+objects that stay can divide them, so pack before a form reads many records, if you can.
+
 ## What's proved
-These hold of a heap from `Heap.new`, after any calls by any number of requests in any order.
+These hold of a heap from `Heap.new`, after any calls by any number of requests in any order, with
+`pack` and `room` among them.
 
 - **No public object points at a private one.**
 - **No request can see another's private objects.** Every Ref that a request is given, and every
@@ -102,13 +144,21 @@ These hold of a heap from `Heap.new`, after any calls by any number of requests 
   the shared object no longer led to.
 - **Nothing that can still be reached is freed or overwritten.** Objects never overlap, and requests
   never share a page. `allocate` leaves every living object as it was, even if it collects or fails.
+- **Packing keeps just the objects that a collection would,** each with the same owner and data, and
+  with slots that lead to the same objects. It counts as one collection. Every Ref stays good, none
+  of the objects listed under Packing moves, and nothing moves into an open request's page. Each
+  request keeps its pages and its count of private bytes. The result is the size of what moved.
+- **After packing with no request open, the free bytes are one run, at the heap's end.** With some
+  open, and counting only free bytes outside their pages, no movable object has a free byte just
+  before it, or a free run as long as the largest movable object anywhere before it.
 - **Each call reads or changes just what it names.** `load` returns what the slot holds. `store`
   changes that slot, and no other slot or byte of any object. `data` lends exactly the object's data,
   and writing there changes nothing else. `is_public` and `slot_count` are right, and a Ref's copy of
   its object's sizes stays equal to the header for as long as its request is open.
 - Reading, changing or describing an object succeeds exactly when the request is open, the Refs are
   its own, and the slot, if there is one, is one of the object's. Such a call changes nothing if it's
-  refused. `allocate` fails with `:too_large` exactly when NOTES.md says.
+  refused. `allocate` fails with `:too_large` exactly when NOTES.md says. `room` changes nothing, and
+  fails exactly when the request isn't open.
 - The private and public bytes in `stats()` are exact.
 
 The claims are on the calls in request_heaps.stet, in words that rules.stet defines. proved.stet has
@@ -133,6 +183,8 @@ what each 8 bytes hold (space.tests), as tasks (tests/concurrent.tests) and at l
 - `allocate` fails with `:out_of_memory` only when no run of free bytes is long enough outside other
   requests' pages, so freed bytes do get used again. `Heap.new` fails only when the shared object
   doesn't fit.
+- The number that `room` returns, and that an object of that size isn't refused.
+- That packing again at once moves nothing, and that `stats()` is as after the collection alone.
 - How many objects a request gets when it's alone in a new heap (tests/placing.tests).
 - When an allocation that succeeds runs a collection.
 - `offset()`, the other numbers in `stats()`, and that `serve` passes on its handler's result or
@@ -166,3 +218,14 @@ collecting about 18 ns, on a chain of ten million.
 An object of over 816 bytes that runs on into the next page takes about 0.2 µs to place. With 32 MiB
 of living records, a form that reads one, is refused and aborts takes about 1 µs. A refusal does
 search all of the request's own pages, which takes about 0.3 ms if it has 32 MiB of them.
+
+bench/packing.stet times `pack`, including its collection, on heaps in which every record has to move.
+
+| Heap | `pack()` | Packing again | `collect()` alone | `room(request)` |
+|-|-:|-:|-:|-:|
+| 100,000 records of 376 bytes, in 96 MiB | 40 ms | 15 ms | 4 ms | 0.5 ms |
+| A chain of ten million objects, in 256 MiB | 1.1 s | 0.4 s | 0.2 s | 3 ms |
+
+Objects move within the heap. Besides what its collection needs, `pack` borrows a sixty-fourth of the
+heap's size to note which objects are held, and a table of the moves. That has 16 bytes for each 512
+from which something moved, and 16 more each time that an object steps over one that stays.
