@@ -1,7 +1,8 @@
 # Notes
 
 ## Open questions
-None.
+- Should a pack that runs by itself count as a collection, as `pack()` does? For now it doesn't run
+  one. No dead object is left by then, and the object may still be refused, which would break rule 9.
 
 ## Rules that must always hold
 1. No public object ever points at a private one.
@@ -14,10 +15,11 @@ None.
 7. A heap accepts only the Requests and Refs that it gave out.
 8. An object is never refused if it would fit once the dead public objects were freed.
 9. While nothing in shared data is unlinked or let go of, any number of refusals run no collection.
-10. Only `pack` moves an object. It changes nothing that any request can read, except the offsets of
-    objects that no open request has a Ref to.
+10. Only `pack` moves an object, or `allocate` if `auto_pack` is on. Packing changes nothing that any
+    request can read, except the offsets of objects that no open request has a Ref to.
 11. After packing with no request open, all the free bytes are one run.
 12. No request can see the bytes that a moved object leaves behind.
+13. With `auto_pack` on, an object is never refused if it would fit after `pack()`.
 
 ## Other rules
 - Aborting a request doesn't take back what it has published. A caller that wants all or nothing
@@ -48,6 +50,11 @@ None.
 - After `pack`, counting only the free bytes outside open requests' pages, no movable object has a
   free byte just before it, or a free run as long as the largest movable object anywhere before it.
   The objects' order isn't promised, but packing again at once moves nothing.
+- With `auto_pack` on, an allocation that's about to fail with `:out_of_memory` packs once, and tries
+  again. It doesn't pack for an object that fits once the dead are freed, or before another failure,
+  and it may skip a pack that can't help. The same objects stay as in `pack`, including those of the
+  request that's allocating.
+- `packs` counts each time that the heap was packed, by `pack` or by itself, even if nothing moved.
 - `room` is the longest run of free bytes that touches no other request's page. It changes nothing
   and never collects, so a dead object's bytes don't count until they're freed.
 - `:too_large` means that the object is larger than the heap, or has 2^32 or more slots or data bytes.
