@@ -96,6 +96,7 @@ pub unique type Heap {
   last_serial: u64,
   aborted_requests: Int = 0,
   collections: Int = 0,
+  packs: Int = 0,
   // The public granules that the last collection left.
   survivors: Int = 0,
   // Whether a public object may have died since then. That takes a public pointer being lost, or
@@ -118,6 +119,7 @@ pub data Stats {
   open_requests: Int,
   aborted_requests: Int,
   collections: Int,
+  packs: Int,
 }
 
 // Makes a heap of this many bytes, rounded up to whole pages, whose shared object has this many
@@ -790,7 +792,7 @@ inline fn Heap.mark(edit self, object: u32, edit pending: List<u32>) {
 // to, and all that's even partly in such a request's pages.
 pub fn Heap.pack(edit self) -> Int {
   claim same_requests(old self, self) and @capacity == old @capacity
-  claim @collections == old @collections + 1 and not @may_have_dead
+  claim @collections == old @collections + 1 and @packs == old @packs + 1 and not @may_have_dead
   claim if (old self).is_valid() {
     @is_valid() and @knows_keepers() and same_areas(old self, self) and @is_packed()
   }
@@ -808,6 +810,7 @@ pub fn Heap.pack(edit self) -> Int {
     keeps_seen(old self, self) and (@has_open_request() or @has_one_free_run())
   }
 
+  @packs += 1
   freed = @collect()
   spec collected = self
   moves = @slide_all()
@@ -845,6 +848,7 @@ pub fn Heap.stats(self) -> Stats {
     open_requests: @workspaces.size - @idle_workspaces.size,
     aborted_requests: @aborted_requests,
     collections: @collections,
+    packs: @packs,
   }
 }
 

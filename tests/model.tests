@@ -1,7 +1,7 @@
 // Runs interleaved requests on the package and on the plain heap, and compares them.
 
 import random
-import request_heaps { Heap, Ref, Request, page_bytes }
+import request_heaps { Heap, Ref, Request, Stats, page_bytes }
 import ./plain { PlainHeap, shared_id, size_of }
 
 const client_count = 3
@@ -157,7 +157,7 @@ fn World.pack(edit self) {
   var collected = copy @heap
   _ = collected.collect()
   moved_bytes = @heap.pack()
-  expect @heap.stats() == collected.stats()
+  expect @heap.stats() == Stats { ..collected.stats(), packs: collected.stats().packs + 1 }
   _ = @collect_plain()
 
   movable = @plain.objects.keys().filter(id => @is_movable(id))

@@ -206,3 +206,11 @@ test "no request gains or loses a page" {
   expect heap.room(first) == 24_552
   expect heap.room(second) fails :request_ended
 }
+
+test "the stats count each pack, even if nothing moves, and no collection" {
+  var heap = scattered_heap()
+  _ = heap.collect()
+  expect heap.stats().packs == 0
+  expect heap.pack() > 0 and heap.stats().packs == 1
+  expect heap.pack() == 0 and heap.stats().packs == 2
+}
