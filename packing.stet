@@ -2,6 +2,22 @@
 
 part of request_heaps
 
+// Packs a heap that has no dead objects, and returns where the others went.
+fn Heap.pack_living(edit self) -> Moves {
+  @packs += 1
+  spec counted = self
+  moves = @slide_all()
+  spec slid = self
+  @redirect_all(moves)
+  proof if (old self).is_valid() {
+    passes_rename(counted, slid, self, moves)
+    renaming_is_sound(counted, self, moves)
+    renaming_kills_nothing(counted, self, moves)
+  }
+
+  moves
+}
+
 // Moves each movable object to the lowest place that it fits in, after the one before it. Keeping
 // them in order means that none has to wait for room, and that packing again moves nothing.
 fn Heap.slide_all(edit self) -> Moves {

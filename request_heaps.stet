@@ -72,7 +72,7 @@ pub Request is Equal
 pub Ref is Equal
 
 // Returns the object's offset in the heap, in bytes. That never changes while the Ref's request is
-// open. After that, `pack` may move the object.
+// open. After that, packing may move the object.
 pub fn Ref.offset(self) -> Int { Int(@address) * granule_bytes }
 
 // The state of an open request. When that ends, it's kept for the next, with a serial number of 0.
@@ -87,6 +87,7 @@ type Workspace {
 // It's unique because a copy would give out the same serial numbers, for other requests.
 pub unique type Heap {
   pub readonly capacity: Int,
+  auto_pack: Bool,
   memory: Memory,
   space: Space,
   // A bit for each granule, which is only ever set in the course of one call.
@@ -123,8 +124,9 @@ pub data Stats {
 }
 
 // Makes a heap of this many bytes, rounded up to whole pages, whose shared object has this many
-// slots.
-pub fn Heap.new(capacity: Capacity, shared_slots: Size = 1) -> Heap fails Problem uses Random {
+// slots. With `auto_pack`, it packs itself before it refuses an object for lack of memory.
+pub fn Heap.new(capacity: Capacity, shared_slots: Size = 1, auto_pack: Bool = false) -> Heap
+    fails Problem uses Random {
   claim if succeeds {
     result.is_valid() and result.has_only_shared_object(shared_slots)
   }
@@ -146,6 +148,7 @@ pub fn Heap.new(capacity: Capacity, shared_slots: Size = 1) -> Heap fails Proble
   page_count = capacity.ceil_div(page_bytes)
   var heap = Heap {
     capacity: page_count * page_bytes,
+    auto_pack,
     memory: Memory.new(page_count * page_granules),
     space: Space.new(page_count),
     scratch: Bitmap.new(page_count * page_granules),
@@ -277,7 +280,7 @@ inline fn Heap.ref_to(self, request: Request, address: u32) -> Ref {
 
 // Makes a private object whose pointer slots are empty, and whose bytes of data are 0. It runs a
 // shared collection if one is due. Before it fails for lack of memory, it runs one just if a public
-// object may have died.
+// object may have died. With `auto_pack`, it then packs the heap and tries once more.
 pub inline fn Heap.allocate(edit self, request: Request, slots: Size = 0, bytes: Size = 0) -> Ref
     fails Problem {
   claim (fails :request_ended) == (not (old self).is_open(request))
@@ -359,7 +362,8 @@ fn Heap.allocate_in_new_gap(edit self, request: Request, slot_count: u32, data_s
     fails Problem {
   proved require @is_open(request)
 
-  address = @make_room(request, granules_for(slot_count, data_size))
+  size = granules_for(slot_count, data_size)
+  address = @make_room(request, size) catch :out_of_memory { @pack_for_room(request, size) }
   spec reserved = self
   object = @make_object(request, address, slot_count, data_size)
   proof if (old self).is_valid() {
@@ -404,6 +408,16 @@ inline fn Heap.make_room(edit self, request: Request, size: Size) -> u32 fails P
   if not @may_have_dead { fail Problem.out_of_memory }
   proof same_life(old self, self)
   _ = @collect()
+  @find_gap(request, size) else fail Problem.out_of_memory
+}
+
+// Gives an object that `make_room` has refused its second try, if the heap may pack itself. That
+// left no dead object, so this runs no collection, and refusals stay free of them.
+fn Heap.pack_for_room(edit self, request: Request, size: Size) -> u32 fails Problem {
+  proved require @is_open(request) and size > 0
+
+  if not @auto_pack { fail Problem.out_of_memory }
+  _ = @pack_living()
   @find_gap(request, size) else fail Problem.out_of_memory
 }
 
@@ -810,16 +824,10 @@ pub fn Heap.pack(edit self) -> Int {
     keeps_seen(old self, self) and (@has_open_request() or @has_one_free_run())
   }
 
-  @packs += 1
   freed = @collect()
   spec collected = self
-  moves = @slide_all()
-  spec slid = self
-  @redirect_all(moves)
+  moves = @pack_living()
   proof if (old self).is_valid() {
-    passes_rename(collected, slid, self, moves)
-    renaming_is_sound(collected, self, moves)
-    renaming_kills_nothing(collected, self, moves)
     living_are_carried(old self, collected, self, moves, freed)
     same_moved_count(old self, collected, moves, freed, @ledger.size())
     packed_has_one_run(self)
