@@ -3,10 +3,11 @@
 import request_heaps { Heap, Problem, Ref, Request, page_bytes }
 import sim
 import tasks
+import ./scattered { record_offsets, scatter }
 
 type Counter { heap: Heap }
 
-shared port Permits = Counter { draft, file, number, finish, pack }
+shared port Permits = Counter { draft, file, number, finish, pack, attach, audit }
 
 data Visit { request: Request, record: Ref }
 
@@ -37,6 +38,18 @@ fn Counter.number(self, visit: Visit, record: Ref) -> u8 fails Problem {
 fn Counter.finish(edit self, visit: Visit) -> Int fails Problem { @heap.end(visit.request) }
 
 fn Counter.pack(edit self) -> Int { @heap.pack() }
+
+fn Counter.attach(edit self, visit: Visit, number: u8) -> Ref fails Problem {
+  attachment = @heap.allocate(visit.request, bytes: 65_536)
+  @heap.data(visit.request, attachment).fill(number)
+  attachment
+}
+
+// Checks the scattered heap's records, and returns how often it has been packed.
+fn Counter.audit(edit self) -> Int fails Problem {
+  _ = record_offsets(edit @heap)
+  @heap.stats().packs
+}
 
 // Returns the number of the record that this one replaced, or 0.
 fn apply_for_permit(number: u8) -> u8 {
@@ -75,5 +88,23 @@ test "they do so too if the heap is packed before and after each of them" {
 
     expect replaced.has(0) and replaced.all(number => number <= 6)
     expect Set.of(replaced).size == numbers.size
+  }
+}
+
+test "requests keep what they wrote while one's attachment has the heap pack itself" {
+  numbers: List<u8> = [1, 2, 3, 4, 5, 6]
+  with Permits = Counter { heap: scatter(Heap.new(1 << 20, auto_pack: true)) } {
+    _ = simulate(only: [], () => tasks.map(numbers, number => {
+      _ = tasks.sleep(Duration.from_ms(Sim.below(5)))
+      visit = Permits.draft(number)
+      _ = tasks.sleep(Duration.from_ms(Sim.below(5)))
+      attachment = Permits.attach(visit, number)
+      _ = tasks.sleep(Duration.from_ms(Sim.below(5)))
+      expect Permits.number(visit, visit.record) == number
+      expect Permits.number(visit, attachment) == number
+      expect Permits.finish(visit) == 16 + 50 * 48 + 65_544
+    }))
+
+    expect Permits.audit() == 1
   }
 }

@@ -46,17 +46,19 @@ fn Client.pick(self, pick: Pick) -> Known { @known[@known.size - 1 - Int(pick) %
 
 type World {
   heap: Heap,
+  auto_pack: Bool,
   plain: PlainHeap,
   clients: List<Client>,
   offsets: Map<Int, Int>,
   surviving_bytes: Int = 0,
+  packs: Int = 0,
 }
 
-fn World.new(pages: Int) -> World {
-  var heap = Heap.new(pages * page_bytes, shared_slots)
+fn World.new(pages: Int, auto_pack: Bool) -> World {
+  var heap = Heap.new(pages * page_bytes, shared_slots, auto_pack)
   clients = List.filled_by(client_count, _ => Client.begin(edit heap))
   offsets = Map.of_pairs([(shared_id, clients[0].known[0].ref.offset())])
-  World { heap, plain: PlainHeap.new(shared_slots), clients, offsets }
+  World { heap, auto_pack, plain: PlainHeap.new(shared_slots), clients, offsets }
 }
 
 fn World.apply(edit self, step: Step) {
@@ -105,10 +107,12 @@ fn World.collect_plain(edit self) -> Int {
 fn World.allocate(edit self, who: ClientId, shape: Shape) {
   size = size_of(shape.slots, shape.bytes)
   collections = @heap.stats().collections
+  must_fit = @auto_pack and (@room(who) >= size or @room_after_pack(who) >= size)
   ref = @heap.allocate(@clients[who].request, shape.slots, shape.bytes) catch problem {
-    expect problem == :out_of_memory
+    expect problem == :out_of_memory and not must_fit
     expect @heap.stats().collections == collections + Int(@plain.has_let_go)
     if @plain.has_let_go { _ = @collect_plain() }
+    @follow_any_auto_pack(who, size)
 
     // Whether or not it collected, no dead object is left to hold the room.
     var collected = copy @plain
@@ -124,6 +128,7 @@ fn World.allocate(edit self, who: ClientId, shape: Shape) {
     _ = @collect_plain()
   }
 
+  @follow_any_auto_pack(who, size)
   id = @plain.allocate(who, shape.slots, shape.bytes)
   @offsets[id] = ref.offset()
   @clients[who].known.push(Known { ref, id })
@@ -131,6 +136,20 @@ fn World.allocate(edit self, who: ClientId, shape: Shape) {
     expect @owner_of(page) is none or @owner_of(page) == who
     @clients[who].pages.add(page)
   }
+}
+
+fn World.room_after_pack(self, who: ClientId) -> Int {
+  var heap = copy @heap
+  _ = heap.pack()
+  heap.room(@clients[who].request)
+}
+
+// An allocation may pack once, if its object doesn't fit even with every dead object freed.
+fn World.follow_any_auto_pack(edit self, who: ClientId, size: Int) {
+  if @heap.stats().packs == @packs { return }
+  var collected = copy @plain
+  expect @auto_pack and collected.collect(@known_ids()) == 0 and @room(who) < size
+  _ = @follow_pack()
 }
 
 fn World.owner_of(self, page: Int) -> Int? { @clients.find_where(client => client.pages.has(page)) }
@@ -152,19 +171,29 @@ fn World.room(self, who: ClientId) -> Int {
   longest
 }
 
-// The objects' order isn't promised, so this finds out where they went, and judges that.
 fn World.pack(edit self) {
   var collected = copy @heap
   _ = collected.collect()
   moved_bytes = @heap.pack()
   expect @heap.stats() == Stats { ..collected.stats(), packs: collected.stats().packs + 1 }
   _ = @collect_plain()
+  expect moved_bytes == @follow_pack()
+
+  var again = copy @heap
+  expect again.pack() == 0
+  @compare()
+}
+
+// The objects' order isn't promised, so this finds out where they went, and judges that. It returns
+// the bytes of those that moved.
+fn World.follow_pack(edit self) -> Int {
+  @packs += 1
+  expect @heap.stats().packs == @packs
 
   movable = @plain.objects.keys().filter(id => @is_movable(id))
   before = copy @offsets
   for who in 0..client_count { @find_offsets(who) }
   moved = @plain.objects.keys().filter(id => before.get(id) != @offset_of(id))
-  expect moved_bytes == moved.sum(id => @plain.object(id).size())
   expect moved.all(id => movable.has(id) and not @touches_owned_page(id))
 
   largest = movable.map(id => @plain.object(id).size()).max() else 0
@@ -173,9 +202,7 @@ fn World.pack(edit self) {
     if end - start >= largest { expect movable.all(id => @offset_of(id) < start) }
   }
 
-  var again = copy @heap
-  expect again.pack() == 0
-  @compare()
+  moved.sum(id => @plain.object(id).size())
 }
 
 fn World.is_movable(self, id: Int) -> Bool {
@@ -256,7 +283,7 @@ fn World.compare(self) {
   stats = @heap.stats()
   expect stats.public_bytes == @plain.bytes_of(none)
   expect stats.private_bytes == [0, 1, 2].sum(who => @plain.bytes_of(who))
-  expect stats.open_requests == client_count
+  expect stats.open_requests == client_count and stats.packs == @packs
 
   extents = @extents() + [(@heap.capacity, @heap.capacity)]
   for at in 1..extents.size { expect extents[at - 1].1 <= extents[at].0 }
@@ -293,7 +320,7 @@ fn World.compare_view(self, who: ClientId) {
 }
 
 test "any steps give the plain heap's results" (steps: List<Step>) {
-  var world = World.new(6)
+  var world = World.new(6, auto_pack: each(false, true))
   for step in steps {
     world.apply(step)
     world.compare()
@@ -323,7 +350,7 @@ test "long runs give the plain heap's results, with objects of every size" (seed
   set_time_limit(120s)
   var rng = random.new(seed)
   (pages, max_bytes) = [(4, 40), (4, 1500), (12, 4000), (9, 3 * page_bytes)][Int(seed) % 4]
-  var world = World.new(pages), client: ClientId = 0
+  var world = World.new(pages, auto_pack: each(false, true)), client: ClientId = 0
   for count in 1..=1500 {
     if rng.chance(0.2) { client = rng.below(client_count) }
     world.apply(Step { client, action: random_action(edit rng, max_bytes) })
@@ -334,7 +361,9 @@ test "long runs give the plain heap's results, with objects of every size" (seed
 // Those runs seldom have just one change between two refusals, so a later one would hide a mistake.
 test "a refusal after any step collects just if something was let go of" (seed: u32) {
   set_time_limit(120s)
-  var rng = random.new(seed), world = World.new(3), client: ClientId = 0
+  var rng = random.new(seed)
+  var world = World.new(3, auto_pack: each(false, true))
+  var client: ClientId = 0
   whole_heap = Shape { slots: 0, bytes: 3 * page_bytes - 8 }
   for _ in 0..400 {
     if rng.chance(0.2) { client = rng.below(client_count) }
@@ -368,7 +397,7 @@ test "packing between any two steps leaves the records together, and intact" (se
   set_time_limit(120s)
   var rng = random.new(seed)
   (pages, max_bytes) = [(5, 40), (8, 600), (16, 4000), (24, 2 * page_bytes)][Int(seed) % 4]
-  var world = World.new(pages), client: ClientId = 0
+  var world = World.new(pages, auto_pack: each(false, true)), client: ClientId = 0
   for _ in 0..600 {
     if rng.chance(0.2) { client = rng.below(client_count) }
     match rng.below(100) {
@@ -380,6 +409,31 @@ test "packing between any two steps leaves the records together, and intact" (se
         world.pack()
         expect world.heap.room(world.clients[0].request) == world.heap.stats().free_bytes
       }
+      else => world.apply(Step { client, action: random_action(edit rng, max_bytes) })
+    }
+  }
+
+  world.compare()
+}
+
+// Asks for an object that only just fits after packing, or only just doesn't.
+fn World.ask_for_packed_room(edit self, who: ClientId, extra_bytes: Int) {
+  bytes = DataSize.of(@room_after_pack(who) - 8 + extra_bytes) else return
+  @allocate(who, Shape { slots: 0, bytes })
+  @compare()
+}
+
+test "a heap that packs itself gives just the objects that would fit after a pack" (seed: u32) {
+  set_time_limit(120s)
+  var rng = random.new(seed)
+  (pages, max_bytes) = [(3, 40), (4, 300), (5, 1500), (7, 4000)][Int(seed) % 4]
+  var world = World.new(pages, auto_pack: true), client: ClientId = 0
+  for _ in 0..600 {
+    if rng.chance(0.2) { client = rng.below(client_count) }
+    match rng.below(100) {
+      0..=24 => world.add_record(client, rng.below(1 + rng.below(max_bytes)), u8(rng.below(3)))
+      25..=39 => world.apply(Step { client, action: :end })
+      40..=45 => world.ask_for_packed_room(client, extra_bytes: rng.below(2))
       else => world.apply(Step { client, action: random_action(edit rng, max_bytes) })
     }
   }
