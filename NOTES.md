@@ -52,8 +52,8 @@
   The objects' order isn't promised, but packing again at once moves nothing.
 - With `auto_pack` on, an allocation that's about to fail with `:out_of_memory` packs once, and tries
   again. It doesn't pack for an object that fits once the dead are freed, or before another failure,
-  and it may skip a pack that can't help. The same objects stay as in `pack`, including those of the
-  request that's allocating.
+  and it skips a pack if too few bytes are free or nothing would move. The same objects stay as in
+  `pack`, including those of the request that's allocating.
 - `packs` counts each time that the heap was packed, by `pack` or by itself, even if nothing moved.
 - `room` is the longest run of free bytes that touches no other request's page. It changes nothing
   and never collects, so a dead object's bytes don't count until they're freed.

@@ -35,7 +35,7 @@ fn Heap.slide_all(edit self) -> Moves {
     size = @memory.granules(from)
     proof if was_ready { sliding_finds(old self, self, moves, packed_to, next, from) }
     next = start + size
-    if from == shared_address or held.has(from) or @space.touches_owned_page(from, size) {
+    if @has_to_stay(from, size, held) {
       proof if was_ready {
         object_stays(old self, self, moves, packed_to, from, packed_to)
       }
@@ -66,6 +66,28 @@ fn Heap.slide_all(edit self) -> Moves {
   @space.note_moves(next)
   proof if was_ready { sliding_ends(old self, slid, self, moves, packed_to, next) }
   moves
+}
+
+// Whether `slide_all` would move anything. The first object to move has a gap between it and the
+// movable one before, so this needn't look at those that lie end to end.
+fn Heap.can_slide(self) -> Bool {
+  held = @held_addresses()
+  var packed_to = @space.public.first_clear(0), next = packed_to
+  while @space.public.first_set(next) is some(start) {
+    from = u32(start)
+    size = @memory.granules(from)
+    next = start + size
+    if @has_to_stay(from, size, held) { continue }
+    if @space.lowest_place(packed_to, from, size) != from { return true }
+    packed_to = @space.public.first_clear(next)
+    next = packed_to
+  }
+
+  false
+}
+
+inline fn Heap.has_to_stay(self, address: u32, size: Size, held: Bitmap) -> Bool {
+  address == shared_address or held.has(address) or @space.touches_owned_page(address, size)
 }
 
 inline fn Heap.move_object(edit self, from: u32, size: Size, to: u32) {

@@ -417,6 +417,9 @@ fn Heap.pack_for_room(edit self, request: Request, size: Size) -> u32 fails Prob
   proved require @is_open(request) and size > 0
 
   if not @auto_pack { fail Problem.out_of_memory }
+
+  // Without this, a heap that's full would pause for each refusal.
+  if size * granule_bytes > @stats().free_bytes or not @can_slide() { fail Problem.out_of_memory }
   _ = @pack_living()
   @find_gap(request, size) else fail Problem.out_of_memory
 }

@@ -1,6 +1,6 @@
 // When a heap packs itself, and when it doesn't.
 
-import request_heaps { Heap, Request }
+import request_heaps { Heap, Request, page_bytes }
 import ./scattered { check_records, follow_chain, load_shared, record_offsets, scatter }
 
 fn scattered_heap() -> Heap {
@@ -109,7 +109,7 @@ test "an object gets every free byte, and those of a dead record" {
   }
 }
 
-test "refusals run no collection, though they pack" {
+test "refusals run no collection, and pack only once while the same objects have to stay" {
   var heap = scattered_heap()
   for _ in 0..200 {
     // The record that this reads divides the free bytes.
@@ -119,6 +119,36 @@ test "refusals run no collection, though they pack" {
     _ = heap.abort(request)
   }
 
-  expect heap.stats().collections == 0 and heap.stats().packs > 0
+  expect heap.stats().collections == 0 and heap.stats().packs == 1
   get_zeroed(edit heap, heap.begin(), 1_000_000)
+}
+
+test "an object that's larger than all the free bytes doesn't pack the heap" {
+  var heap = scattered_heap()
+  request = heap.begin()
+  expect heap.allocate(request, bytes: 1_016_553) fails :out_of_memory
+  expect heap.stats().packs == 0
+  get_zeroed(edit heap, request, 1_016_552)
+}
+
+// The last record has no free byte before it, and the large one doesn't fit in the gap.
+test "a record moves into a gap once the large one before it has to stay" {
+  var heap = Heap.new(page_bytes, shared_slots: 3, auto_pack: true)
+  heap.serve((edit inner, request) => {
+    _ = inner.allocate(request, bytes: 24)
+    for slot, bytes in [8, 992, 24] {
+      record = inner.allocate(request, bytes: bytes)
+      inner.store(request, inner.shared_object(request), slot, record)
+    }
+  })
+
+  request = heap.begin()
+  _ = load_shared(edit heap, request)
+  room = heap.room(request)
+  expect heap.allocate(request, bytes: room + 24) fails :out_of_memory
+  expect heap.stats().packs == 0
+
+  _ = heap.load(request, heap.shared_object(request), 1)
+  get_zeroed(edit heap, request, room + 24)
+  expect heap.stats().packs == 1
 }
