@@ -175,11 +175,12 @@ fn check_packing_a_chain() {
 }
 
 // A day's records leave no room for an attachment, and the heap is packed while forms are open.
-fn check_packing_a_counter() {
+fn check_packing_a_counter(auto_pack: Bool) {
   plots = 100_000
 
   // The shared object takes 49 pages, and each of the others gets eight records.
-  var heap = Heap.new((50 + plots / 8) * page_bytes, shared_slots: plots), rng = random.new(1)
+  var heap = Heap.new((50 + plots / 8) * page_bytes, shared_slots: plots, auto_pack)
+  var rng = random.new(1)
   writer = heap.begin()
   for plot in 0..plots {
     _ = heap.allocate(writer, bytes: 600)
@@ -196,8 +197,9 @@ fn check_packing_a_counter() {
   }
 
   check(heap.room(forms[0]) < 64 << 10, "an attachment doesn't fit at first")
-  _ = heap.pack()
+  if not auto_pack { _ = heap.pack() }
   for form in forms { _ = heap.allocate(form, bytes: 64 << 10) }
+  check(heap.stats().packs == 1, "one pack makes room for every attachment")
   for plot in 0..plots {
     record = heap.load(forms[0], heap.shared_object(forms[0]), plot) else panic("a record is lost")
     check(heap.data(forms[0], record).load_le32(364) == plot, "a record keeps its data")
@@ -216,5 +218,6 @@ fn main() {
   check_crowded_heap()
   check_many_requests()
   check_packing_a_chain()
-  check_packing_a_counter()
+  check_packing_a_counter(auto_pack: false)
+  check_packing_a_counter(auto_pack: true)
 }
