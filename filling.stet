@@ -52,6 +52,7 @@ pub fn Filling.new(page: Int, gaps: GapList) -> Filling {
 // Takes some granules from the current gap or the next, and returns the first, if they fit there.
 // In a page that has public objects, a gap may run out every few calls, so there's no branch on it.
 pub inline fn Filling.bump(edit self, size: Size) -> u32? {
+  claim if result is none { identical(self, old self) }
   claim if (old self).is_valid() and size > 0 { took(old self, self, result, size) }
 
   @bump_in(@current + Int(@filled.cursors[@current] + size > @ends[@current]), size)

@@ -4,12 +4,26 @@ part of request_heaps
 
 // Packs a heap that has no dead objects, and returns where the others went.
 fn Heap.pack_living(edit self) -> Moves {
+  spec was_ready = (old self).is_valid() and not old @may_have_dead
+  claim only_objects_changed(Heap { ..old self, packs: @packs }, self) and @packs == old @packs + 1
+  claim if was_ready {
+    @is_valid() and @is_packed() and (@knows_keepers() or not (old self).knows_keepers())
+  }
+
+  claim if was_ready { keeps_handles(old self, self) and keeps_seen(old self, self) }
+  claim if was_ready {
+    carries_all(old self, self, result)
+      and is_one_to_one(old @ledger, @ledger, result)
+      and @ledger.size() == old @ledger.size()
+      and result.granules == moved_granules(old @ledger, result, @ledger.size())
+  }
+
   @packs += 1
   spec counted = self
   moves = @slide_all()
   spec slid = self
   @redirect_all(moves)
-  proof if (old self).is_valid() {
+  proof if was_ready {
     passes_rename(counted, slid, self, moves)
     renaming_is_sound(counted, self, moves)
     renaming_kills_nothing(counted, self, moves)
@@ -71,18 +85,28 @@ fn Heap.slide_all(edit self) -> Moves {
 // Whether `slide_all` would move anything. The first object to move has a gap between it and the
 // movable one before, so this needn't look at those that lie end to end.
 fn Heap.can_slide(self) -> Bool {
+  claim if @is_intact() and not result { @is_packed() }
+
   held = @held_addresses()
   var packed_to = @space.public.first_clear(0), next = packed_to
+  proof if @is_intact() { checking_starts(self, packed_to) }
   while @space.public.first_set(next) is some(start) {
+    // No object before `next` would move, and the movable ones start before `packed_to`.
+    invariant if @is_intact() { is_checked(self, packed_to, next) }
+
     from = u32(start)
     size = @memory.granules(from)
+    proof if @is_intact() { checking_finds(self, packed_to, next, from) }
     next = start + size
     if @has_to_stay(from, size, held) { continue }
     if @space.lowest_place(packed_to, from, size) != from { return true }
+    spec was_packed_to = packed_to
     packed_to = @space.public.first_clear(next)
+    proof if @is_intact() { checking_goes_on(self, was_packed_to, from, packed_to) }
     next = packed_to
   }
 
+  proof if @is_intact() { checking_ends(self, packed_to, next) }
   false
 }
 

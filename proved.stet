@@ -2,7 +2,7 @@
 
 import ./request_heaps {
   Capacity, Heap, Problem, Ref, Request, began_for_handler, ended_for_handler, keeps_handles,
-  only_data_changed, reached_is_safe, writing_is_sound,
+  moved_nothing, never_packed, only_data_changed, reached_is_safe, writing_is_sound,
 }
 
 // `data` lends a place, so it can't have claims of its own. What it lends is the object's data.
@@ -51,6 +51,13 @@ spec fn is_fair(heap: Heap, refs: [Ref]) -> Bool {
 fn make_call(edit heap: Heap, edit refs: List<Ref>, call: Call) fails Problem {
   claim if is_fair(old heap, old refs) { is_fair(heap, refs) and keeps_handles(old heap, heap) }
 
+  // Only these calls pack the heap or move an object, and none turns `auto_pack` on or off.
+  spec may_pack = call is :pack or (call is :allocate(_, _, _) and (old heap).packs_itself())
+  claim heap.packs_itself() == (old heap).packs_itself()
+  claim if is_fair(old heap, old refs) and not may_pack {
+    never_packed(old heap, heap) and moved_nothing(old heap, heap)
+  }
+
   match call {
     :begin => _ = heap.begin()
     :end(request) => _ = heap.end(request)
@@ -69,10 +76,15 @@ fn make_call(edit heap: Heap, edit refs: List<Ref>, call: Call) fails Problem {
   }
 }
 
-pub fn make_any_calls(capacity: Capacity, shared_slots: Size, calls: [Call]) -> (Heap, List<Ref>) {
+pub fn make_any_calls(
+  capacity: Capacity,
+  shared_slots: Size,
+  auto_pack: Bool,
+  calls: [Call],
+) -> (Heap, List<Ref>) {
   claim if succeeds { is_fair(result.0, result.1) }
 
-  var heap = Heap.new(capacity, shared_slots), refs = List<Ref>()
+  var heap = Heap.new(capacity, shared_slots, auto_pack), refs = List<Ref>()
   for call in calls {
     // So each call is made as its claims ask.
     invariant is_fair(heap, refs)

@@ -15,6 +15,7 @@ part proofs/sliding
 part proofs/redirecting
 part proofs/packing
 part proofs/tightness
+part proofs/auto_packing
 
 import clock
 import ./bitmap { Bitmap }
@@ -136,6 +137,7 @@ pub fn Heap.new(capacity: Capacity, shared_slots: Size = 1, auto_pack: Bool = fa
   }
 
   claim if succeeds { result.capacity == capacity.round_up(page_bytes) }
+  claim if succeeds { result.auto_pack == auto_pack and result.packs == 0 }
 
   // Its serial numbers start at random, so that it refuses another heap's Requests and Refs. The
   // chance that one of those has the number that it's compared with is about 1 in 2^63.
@@ -301,23 +303,30 @@ pub inline fn Heap.allocate(edit self, request: Request, slots: Size = 0, bytes:
   claim if (fails :out_of_memory) and (old self).is_valid() { @has_no_dead() }
   claim if (old self).is_valid() { at_most_collected(old self, self) }
 
-  // The object is the request's own, and doesn't take the place of any that's still alive.
+  // It packs at most once, if it may, and only for lack of memory.
+  claim @packs == old @packs or (old @auto_pack and @packs == old @packs + 1)
+  claim if (fails :too_large) or (fails :request_ended) { @packs == old @packs }
+  claim if (fails :out_of_memory) and old @auto_pack and (old self).is_valid() {
+    @packs > old @packs or @is_packed() or @has_fewer_free((8 + 4 * slots + bytes).ceil_div(8))
+  }
+
+  // The object is the request's own, and doesn't take the place of any that's still alive. Those
+  // only move if it packs, and even then no open request finds that one of its objects has gone.
   claim if (old self).is_valid() {
     @is_valid()
+      and keeps_seen(old self, self)
       and if succeeds {
-        @has_private(request.index, result.address) and only_made(result.address, old self, self)
+        @has_private(request.index, result.address) and kept_living(result.address, old self, self)
       } else {
-        only_made(none, old self, self)
+        kept_living(none, old self, self)
       }
   }
 
   @check_open(request)
   slot_count = u32.of(slots) else fail Problem.too_large
   data_size = u32.of(bytes) else fail Problem.too_large
-  address = @bump(request, granules_for(slot_count, data_size)) else {
-    proof same_life(old self, self)
-    return @allocate_in_new_gap(request, slot_count, data_size)
-  }
+  address = @bump(request, granules_for(slot_count, data_size))
+    else return @allocate_or_pack(request, slot_count, data_size)
 
   @make_object(request, address, slot_count, data_size)
 }
@@ -325,6 +334,7 @@ pub inline fn Heap.allocate(edit self, request: Request, slots: Size = 0, bytes:
 inline fn Heap.bump(edit self, request: Request, size: Size) -> u32? {
   proved require @is_open(request) and size > 0
   claim looked_for_room(old self, self, request.index, result, size)
+  claim if result is none { identical(self, old self) }
 
   found = @workspaces[request.index].area.filling.bump(size)
   proof if (old self).is_sound() and found is some(start) {
@@ -344,6 +354,7 @@ inline fn Heap.bump(edit self, request: Request, size: Size) -> u32? {
 inline fn Heap.find_gap(edit self, request: Request, size: Size) -> u32? {
   proved require @is_open(request) and size > 0
   claim looked_for_room(old self, self, request.index, result, size)
+  claim if (old self).is_sound() { keeps_pages(old self, self) }
 
   found = @space.allocate(edit @workspaces[request.index].area, size)
   proof if (old self).is_sound() {
@@ -358,12 +369,55 @@ inline fn Heap.find_gap(edit self, request: Request, size: Size) -> u32? {
   found
 }
 
-fn Heap.allocate_in_new_gap(edit self, request: Request, slot_count: u32, data_size: u32) -> Ref
+// A refusal leaves no dead object, so the pack that follows one needs no collection.
+fn Heap.allocate_or_pack(edit self, request: Request, slot_count: u32, data_size: u32) -> Ref
     fails Problem {
   proved require @is_open(request)
 
-  size = granules_for(slot_count, data_size)
-  address = @make_room(request, size) catch :out_of_memory { @pack_for_room(request, size) }
+  @allocate_in_new_gap(request, slot_count, data_size) catch :out_of_memory {
+    if not @should_pack(granules_for(slot_count, data_size)) { fail Problem.out_of_memory }
+    spec refused = self
+    moves = @pack_living()
+    proof if (old self).is_valid() { retrying_keeps_living(old self, refused, self, moves) }
+    @allocate_in_new_gap(request, slot_count, data_size)
+  }
+}
+
+// Skipping a pack that can't help keeps a full heap from pausing for each refusal.
+fn Heap.should_pack(self, size: Size) -> Bool {
+  claim if result { @auto_pack }
+  claim if @auto_pack and @is_valid() and not result { @is_packed() or @has_fewer_free(size) }
+
+  @auto_pack and size * granule_bytes <= @stats().free_bytes and @can_slide()
+}
+
+fn Heap.allocate_in_new_gap(edit self, request: Request, slot_count: u32, data_size: u32) -> Ref
+    fails Problem {
+  proved require @is_open(request)
+  claim never fails :request_ended
+  claim (fails :too_large) == (granules_for(slot_count, data_size) * granule_bytes > old @capacity)
+  claim same_requests(old self, self) and never_packed(old self, self)
+  claim if succeeds {
+    result == Ref { serial: request.serial, address: result.address, slot_count, data_size }
+      and @memory.object(result.address).is_blank(slot_count, data_size)
+  }
+
+  claim if fails :out_of_memory {
+    @collections == old @collections + Int(old @may_have_dead) and not @may_have_dead
+  }
+
+  claim if fails { identical(@memory, old @memory) }
+  claim if (old self).is_valid() {
+    @is_valid()
+      and at_most_collected(old self, self)
+      and if succeeds {
+        @has_private(request.index, result.address) and only_made(result.address, old self, self)
+      } else {
+        only_made(none, old self, self) and keeps_pages(old self, self)
+      }
+  }
+
+  address = @make_room(request, granules_for(slot_count, data_size))
   spec reserved = self
   object = @make_object(request, address, slot_count, data_size)
   proof if (old self).is_valid() {
@@ -387,6 +441,7 @@ inline fn Heap.make_room(edit self, request: Request, size: Size) -> u32 fails P
       and only_made(none, old self, self)
       and @notices_deaths()
       and at_most_collected(old self, self)
+      and keeps_pages(old self, self)
       and if succeeds { @has_reserved(request.index, result, size) } else { @is_sound() }
   }
 
@@ -407,20 +462,9 @@ inline fn Heap.make_room(edit self, request: Request, size: Size) -> u32 fails P
 
   if not @may_have_dead { fail Problem.out_of_memory }
   proof same_life(old self, self)
+  spec searched = self
   _ = @collect()
-  @find_gap(request, size) else fail Problem.out_of_memory
-}
-
-// Gives an object that `make_room` has refused its second try, if the heap may pack itself. That
-// left no dead object, so this runs no collection, and refusals stay free of them.
-fn Heap.pack_for_room(edit self, request: Request, size: Size) -> u32 fails Problem {
-  proved require @is_open(request) and size > 0
-
-  if not @auto_pack { fail Problem.out_of_memory }
-
-  // Without this, a heap that's full would pause for each refusal.
-  if size * granule_bytes > @stats().free_bytes or not @can_slide() { fail Problem.out_of_memory }
-  _ = @pack_living()
+  proof if (old self).is_valid() { same_pages(searched, self) }
   @find_gap(request, size) else fail Problem.out_of_memory
 }
 
@@ -816,7 +860,7 @@ pub fn Heap.pack(edit self) -> Int {
 
   claim if (old self).is_valid() {
     any moves: Moves {
-      carried_over(moves, old self, self)
+      carried_over(moves, none, old self, self)
         and result == (old self).count_moved(moves, @ledger.size()) * granule_bytes
     }
   }
@@ -847,6 +891,9 @@ pub fn Heap.stats(self) -> Stats {
         == range_list(0, @workspaces.size).sum(index => @ledger.count(:request(index)))
           * granule_bytes
   }
+
+  claim result.private_bytes + result.public_bytes + result.free_bytes == @capacity
+  claim result.packs == @packs
 
   proof if @is_valid() { counts_agree(self, @workspaces.size) }
   private_granules = @workspaces.sum(workspace => workspace.area.private_granules())

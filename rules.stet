@@ -287,6 +287,7 @@ internal spec fn began_for_handler(request: Request, before: Heap, after: Heap) 
     and identical(after.memory, before.memory)
     and identical(after.ledger, before.ledger)
     and let_go_of_nothing(before, after)
+    and never_packed(before, after)
 }
 
 // Whether `serve` has only ended that request since the handler stopped, if it was still open.
@@ -296,6 +297,7 @@ internal spec fn ended_for_handler(request: Request, before: Heap, after: Heap) 
   only_ended(request, before, after)
     and freed_its_own(request, before, after, bytes)
     and noted_end(request, before, after)
+    and never_packed(before, after)
 }
 
 // Whether every object that's alive is as it was, and there are no new ones but this.
@@ -307,6 +309,15 @@ spec fn only_made(made: u32?, before: Heap, after: Heap) -> Bool {
       not before.ledger.has_object(address)
         or (before.has_public(address) and not before.is_live(address))
     }
+  }
+}
+
+// Whether that's so, or else the heap was packed, and they're all at their destinations.
+spec fn kept_living(made: u32?, before: Heap, after: Heap) -> Bool {
+  if after.packs == before.packs {
+    only_made(made, before, after)
+  } else {
+    any moves: Moves { carried_over(moves, made, before, after) }
   }
 }
 
@@ -414,6 +425,12 @@ spec fn Heap.has_only_short_runs(self, end: Int) -> Bool {
   }
 }
 
+// Whether fewer granules than this are free, even counting those in the requests' pages.
+spec fn Heap.has_fewer_free(self, size: Int) -> Bool {
+  private = range_list(0, @workspaces.size).sum(index => @ledger.count(:request(index)))
+  @ledger.size() - @ledger.count(:everyone) - private < size
+}
+
 spec fn Heap.has_open_request(self) -> Bool {
   any workspace in @workspaces { workspace.serial != 0 }
 }
@@ -451,14 +468,16 @@ spec fn Heap.count_moved(self, moves: Moves, end: Int) -> Int {
 }
 
 // Whether the objects are now just those that a collection would keep, each at a destination of its
-// own.
-spec fn carried_over(moves: Moves, before: Heap, after: Heap) -> Bool {
+// own, and any that was made.
+spec fn carried_over(moves: Moves, made: u32?, before: Heap, after: Heap) -> Bool {
   opaque
   (every address: u32 {
-    if before.is_kept(address) { is_carried(address, moves, before, after) }
+    if before.is_kept(address) {
+      is_carried(address, moves, before, after) and moves.destination(address) != made
+    }
   })
     and (every to: u32 {
-      if after.ledger.has_object(to) {
+      if after.ledger.has_object(to) and to != made {
         any from: u32 { before.is_kept(from) and moves.destination(from) == to }
       }
     })
@@ -558,6 +577,29 @@ spec fn same_requests(before: Heap, after: Heap) -> Bool {
     }
 }
 
+// Whether no pack has been counted, and the heap has the same options.
+internal spec fn never_packed(before: Heap, after: Heap) -> Bool {
+  after.packs == before.packs
+    and after.capacity == before.capacity
+    and after.auto_pack == before.auto_pack
+}
+
+// Whether every public object that was alive is still at the same address.
+internal spec fn moved_nothing(before: Heap, after: Heap) -> Bool {
+  every address: u32 {
+    if before.has_public(address) and before.is_live(address) {
+      after.has_public(address) and after.end_of(address) == before.end_of(address)
+    }
+  }
+}
+
+// Whether no page has been given back.
+spec fn keeps_pages(before: Heap, after: Heap) -> Bool {
+  every page: Int {
+    if before.space.is_owned(page) { after.space.is_owned(page) }
+  }
+}
+
 // Whether each request has the same pages, and the same count of private granules.
 spec fn same_areas(before: Heap, after: Heap) -> Bool {
   after.workspaces.size == before.workspaces.size and every index, workspace in before.workspaces {
@@ -567,6 +609,8 @@ spec fn same_areas(before: Heap, after: Heap) -> Bool {
 }
 
 // What proved.stet needs to know of a heap's insides.
+
+internal spec fn Heap.packs_itself(self) -> Bool { @auto_pack }
 
 internal spec fn Heap.has_begun(self, request: Request) -> Bool { request.serial <= @last_serial }
 

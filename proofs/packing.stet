@@ -197,11 +197,8 @@ proof fn paths_go_back(before: Heap, after: Heap, moves: Moves, root: u32) {
 }
 
 proof fn renaming_kills_nothing(before: Heap, after: Heap, moves: Moves) {
-  require before.is_valid(),
-    before.knows_keepers(),
-    not before.may_have_dead,
-    is_renamed(before, after, moves)
-  claim after.knows_keepers() and after.notices_deaths()
+  require before.is_valid(), not before.may_have_dead, is_renamed(before, after, moves)
+  claim after.notices_deaths() and (after.knows_keepers() or not before.knows_keepers())
 
   seen_stay(before, after, moves)
 
@@ -242,7 +239,7 @@ proof fn living_are_carried(before: Heap, collected: Heap, after: Heap, moves: M
     same_requests(before, collected),
     same_areas(before, collected)
   require carries_all(collected, after, moves), is_one_to_one(collected.ledger, after.ledger, moves)
-  claim carried_over(moves, before, after)
+  claim carried_over(moves, none, before, after)
 
   same_pages(before, collected)
   prove every address: u32 {
