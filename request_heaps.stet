@@ -18,6 +18,7 @@ part proofs/tightness
 part proofs/auto_packing
 
 import clock
+import hint
 import ./bitmap { Bitmap }
 import ./gap_list { page_granules, page_of }
 import ./held { Held }
@@ -325,8 +326,12 @@ pub inline fn Heap.allocate(edit self, request: Request, slots: Size = 0, bytes:
   @check_open(request)
   slot_count = u32.of(slots) else fail Problem.too_large
   data_size = u32.of(bytes) else fail Problem.too_large
-  address = @bump(request, granules_for(slot_count, data_size))
-    else return @allocate_or_pack(request, slot_count, data_size)
+  address = @bump(request, granules_for(slot_count, data_size)) else {
+    // Making the Ref here lets the caller's code rely on its other fields, whichever way it went.
+    hint.cold_path()
+    made = @allocate_or_pack(request, slot_count, data_size)
+    return Ref { serial: request.serial, address: made.address, slot_count, data_size }
+  }
 
   @make_object(request, address, slot_count, data_size)
 }
