@@ -17,31 +17,17 @@ proof fn retrying_keeps_living(before: Heap, refused: Heap, packed: Heap, moves:
     }
   }
 
+  // The refusal left just the objects that a collection would have.
   same_life(before, refused)
-  prove refused.has_no_dead()
   prove every address: u32 {
     refused.ledger.has_object(address) == before.is_kept(address)
   }
 
-  prove every address: u32 { refused.is_root(address) == before.is_root(address) }
   prove every address: u32 {
     if refused.is_movable(address) { before.is_movable(address) }
   }
 
   prove carried_over(moves, none, before, packed)
-  prove every after: Heap {
-    every made: u32? {
-      if only_made(made, packed, after) { carried_over(moves, made, before, after) }
-    }
-  } by {
-    making_keeps_carried(before, packed, after, moves, made)
-  }
-}
-
-proof fn making_keeps_carried(before: Heap, packed: Heap, after: Heap, moves: Moves, made: u32?) {
-  require carried_over(moves, none, before, packed), packed.has_no_dead()
-  require only_made(made, packed, after)
-  claim carried_over(moves, made, before, after)
 }
 
 spec fn is_checked(heap: Heap, packed_to: Int, next: Int) -> Bool {
@@ -61,8 +47,6 @@ spec fn is_solid(heap: Heap, start: Int, end: Int) -> Bool {
 proof fn checking_starts(heap: Heap, end: Int) {
   require heap.is_intact(), is_solid(heap, 0, end)
   claim is_checked(heap, end, end)
-
-  public_agrees(heap)
 }
 
 proof fn checking_finds(heap: Heap, packed_to: Int, next: Int, found: u32) {
@@ -74,7 +58,6 @@ proof fn checking_finds(heap: Heap, packed_to: Int, next: Int, found: u32) {
   claim heap.has_public(found) and is_checked(heap, packed_to, found)
   claim heap.is_movable(found) or is_checked(heap, packed_to, end)
 
-  public_agrees(heap)
   next_is_object(heap, next, found)
   object_has_granules(heap.ledger, heap.memory, found)
 }
@@ -88,16 +71,12 @@ proof fn checking_goes_on(heap: Heap, packed_to: Int, object: u32, end: Int) {
 
   claim is_checked(heap, end, end)
 
-  public_agrees(heap)
-  object_has_granules(heap.ledger, heap.memory, object)
   runs_stay_short(heap, heap, packed_to, object, object)
-  prove every at in Int(object)..end { not heap.space.is_vacant(at) }
   prove every start in 0..end {
     every length in 1..end - start + 1 {
       if heap.space.has_vacant_run(start, length) { has_larger(heap, length, end) }
     }
   } by {
-    prove heap.space.is_vacant(start + length - 1)
     prove has_larger(heap, length, object + size)
   }
 }
@@ -107,11 +86,7 @@ proof fn checking_ends(heap: Heap, packed_to: Int, next: Int) {
   require every at: Int { at < next or not heap.space.public.is_set(at) }
   claim heap.is_packed()
 
-  public_agrees(heap)
   prove every address: u32 {
     if heap.is_movable(address) { address < packed_to and heap.has_only_short_runs(address) }
-  } by {
-    prove address < packed_to
-    tight_has_short_runs(heap, heap, packed_to, address)
   }
 }

@@ -52,6 +52,7 @@ proof fn object_is_carried(before: Heap, slid: Heap, after: Heap, moves: Moves, 
     redirected(slid, after.memory, moves, slid.ledger.size())
   claim is_carried(address, moves, before, after)
 
+  // Its request may see each target, so that's private or held.
   if not before.has_public(address) {
     prove every target: u32 {
       if points_at(before.memory, address, target) {

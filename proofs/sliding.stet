@@ -19,12 +19,6 @@ proof fn next_is_object(heap: Heap, next: Int, found: u32) {
   require heap.is_laid_out(), heap.is_boundary(next), next <= found
   require heap.space.public.is_set(found), heap.space.public.is_gap(next, found)
   claim heap.has_public(found) and heap.is_boundary(found + heap.memory.object(found).size())
-
-  object_has_granules(heap.ledger, heap.memory, heap.ledger.address(found))
-  end = found + heap.memory.object(found).size()
-  if heap.ledger.owner(end) is :everyone {
-    object_has_granules(heap.ledger, heap.memory, heap.ledger.address(end))
-  }
 }
 
 spec fn moved_object(before: Heap, after: Heap, from: u32, size: Int, to: u32) -> Bool {

@@ -67,12 +67,6 @@ proof fn packed_has_one_run(heap: Heap) {
 
   if not heap.has_open_request() {
     prove every page: Int { not heap.space.is_owned(page) }
-    prove every at in 1..heap.ledger.size() {
-      if heap.ledger.owner(at) is not :nobody { heap.ledger.owner(at - 1) is not :nobody }
-    } by {
-      object = heap.ledger.address(at)
-      object_has_granules(heap.ledger, heap.memory, object)
-    }
   }
 }
 
@@ -99,10 +93,7 @@ proof fn one_more_moved(heap: Heap, before: Moves, after: Moves, from: u32, to: 
   claim moved_granules(heap.ledger, after, end)
     == moved_granules(heap.ledger, before, end) + max(min(end - from, size), 0)
 
-  if end > 0 {
-    one_more_moved(heap, before, after, from, to, end - 1)
-    granules_have_objects(heap)
-  }
+  if end > 0 { one_more_moved(heap, before, after, from, to, end - 1) }
 }
 
 proof fn same_moved_count(before: Heap, collected: Heap, moves: Moves, freed: Int, end: Int) {
