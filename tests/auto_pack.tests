@@ -152,3 +152,18 @@ test "a record moves into a gap once the large one before it has to stay" {
   get_zeroed(edit heap, request, room + 24)
   expect heap.stats().packs == 1
 }
+
+test "a pack isn't skipped for the smallest gap, wherever that is among the records" {
+  records_before = each(0, 1, 30, 31, 63)
+  var heap = Heap.new(page_bytes, shared_slots: 64, auto_pack: true)
+  heap.serve((edit inner, request) => {
+    for slot in 0..64 {
+      if slot == records_before { _ = inner.allocate(request) }
+      inner.store(request, inner.shared_object(request), slot, inner.allocate(request))
+    }
+  })
+
+  request = heap.begin()
+  get_zeroed(edit heap, request, heap.room(request))
+  expect heap.stats().packs == 1 and heap.stats().free_bytes == 0
+}
