@@ -3,7 +3,8 @@
 A simulated heap that gives each web request a private area. Storing a private object in shared data
 makes it public, in place, along with everything that it reaches. Ending the request frees the rest
 with a few bitmap operations for each page that it used, and no tracing. A rare shared collection
-frees the public objects that have died, and `pack` moves the rest together when you ask it to.
+frees the public objects that have died, and `pack` moves the rest together. With
+`auto_pack`, the heap packs itself when a request needs the room.
 
 Add it to a program with `stet add PATH/TO/THIS/FOLDER local/request_heaps`, and put the line
 `may use Random` under its entry in package.stet, as that command says. Each heap draws one random
@@ -42,7 +43,7 @@ shared object, and never as Refs.
 
 | Call | What it does |
 |-|-|
-| `Heap.new(capacity, shared_slots)` | Makes a heap. It refuses another heap's Requests and Refs, and can't be copied. |
+| `Heap.new(capacity, shared_slots, auto_pack)` | Makes a heap, which only packs itself if you ask. It refuses another heap's Requests and Refs, and can't be copied. |
 | `serve(handler)` | Runs a handler in a new request, and ends that, or aborts it if the handler fails. |
 | `begin()`, `is_open(request)` | Opens a request yourself, so that several can be open at once. |
 | `end(request)`, `abort(request)` | Frees its private objects, and returns their bytes. What it published stays. |
@@ -55,7 +56,7 @@ shared object, and never as Refs.
 | `collect()` | Runs a shared collection now, and returns the bytes freed. `allocate` runs one when it's needed. |
 | `pack()` | Runs one too, then moves public objects together, and returns the bytes that moved. |
 | `room(request)` | Returns the bytes in the longest free run that touches no other request's page. |
-| `stats()` | Counts the private, public and free bytes, the open and aborted requests, and the collections. |
+| `stats()` | Counts the private, public and free bytes, the open and aborted requests, the collections and the packs. |
 
 A call that's refused fails with a `Problem`: `:out_of_memory`, `:too_large`, `:request_ended`,
 `:foreign_ref` or `:no_such_slot`. The request can go on after any but `:request_ended`.
@@ -67,8 +68,8 @@ the first one after each replacement runs a whole collection.
 
 An object takes 8 bytes, plus 4 for each slot, plus its data, rounded up to 8. A request that
 allocates owns at least one page of 8 KiB, so allow a page for each that's open. A large object can be
-refused when the free bytes are scattered, until you pack the heap. A capacity that the machine can't
-provide stops the program.
+refused when the free bytes are scattered, until the heap is packed. A capacity that the machine
+can't provide stops the program.
 
 An object can lie across its request's own pages and free ones. A request that's alone in a new heap
 gets at least nine tenths, rounded down, of as many objects of one size as would fit end to end. But
@@ -81,31 +82,41 @@ panicked.
 
 ## Packing
 After a day's work, every page may have a few records in it. Then there's no room for an attachment,
-however many bytes are free. This form is refused one, packs the heap and tries again:
+however many bytes are free, until the records are moved together. Call `pack()` when it suits you,
+or have the heap do that for you:
 
 ```stet
-import local/request_heaps { Heap, Problem, Ref, Request }
+import local/request_heaps { Heap }
 
-fn attach(edit heap: Heap, request: Request, file: [u8]) -> Ref {
-  attachment = heap.allocate(request, bytes: file.size) catch :out_of_memory {
-    // Packing pauses every form, and can only help if enough bytes are free, but scattered.
-    free = heap.stats().free_bytes
-    if free < file.size or free == heap.room(request) { fail Problem.out_of_memory }
-    _ = heap.pack()
-    heap.allocate(request, bytes: file.size)
-  }
+fn main() {
+  var heap = Heap.new(1 << 20, auto_pack: true)
 
-  heap.data(request, attachment).copy_from(file)
-  attachment
+  heap.serve((edit inner, request) => {
+    // If the free bytes were too scattered for this, it would pack the heap first.
+    attachment = inner.allocate(request, bytes: 65_536)
+    inner.data(request, attachment).fill(1)
+  })
+
+  Console.print("{heap.stats().packs} packs")  // 0 packs
 }
 ```
 
-An object as large as `room(request)`, counting its header and padding, isn't refused for lack of
-memory. A larger one is, unless a collection makes room. `room` never collects, so a dead object's
-bytes don't count until they're freed.
+With `auto_pack` on, an allocation that's about to fail with `:out_of_memory` packs the heap, and
+tries once more. So an object is never refused if it would fit after `pack()`. It doesn't pack for an
+object that fits already, or once the dead objects are freed, and no other call packs by itself. It
+also skips a pack if too few bytes are free, or if nothing would move. But a pack can move records
+and still not make enough room, so while forms come and go, one refusal after another may pause.
 
-**An offset only changes in `pack()`,** which never runs by itself. You can call it between any two
-calls, with any requests open, and it never fails. These objects stay where they are:
+`stats().packs` counts each time that the heap was packed, by your call or by itself, even if nothing
+moved. A pack that runs by itself adds no collection, since no dead object is left by then.
+
+An object as large as `room(request)`, counting its header and padding, isn't refused for lack of
+memory. A larger one is, unless a collection or `auto_pack` makes room. `room` describes the heap as
+it is, so a dead object's bytes don't count until they're freed.
+
+**An offset only changes in `pack()`, or in any request's `allocate` if `auto_pack` is on,** even one
+that's then refused. You can call `pack` between any two calls, with any requests open, and it never
+fails. Either way these objects stay where they are, and a request that's allocating counts as open:
 - the shared object, and every private object
 - every public object that an open request has read or published
 - every object that lies even partly in an open request's page.
@@ -120,7 +131,7 @@ objects that stay can divide them, so pack before a form reads many records, if 
 
 ## What's proved
 These hold of a heap from `Heap.new`, after any calls by any number of requests in any order, with
-`pack` and `room` among them.
+`pack` and `room` among them, and with `auto_pack` on or off.
 
 - **No public object points at a private one.**
 - **No request can see another's private objects.** Every Ref that a request is given, and every
@@ -141,9 +152,10 @@ These hold of a heap from `Heap.new`, after any calls by any number of requests 
 - **A refusal runs one collection if something was let go of since the last, and otherwise none.**
   Only two things count. One is a store that empties a public object's pointer, or replaces it with a
   different one. The other is the end of a request that, at the last collection, held an object that
-  the shared object no longer led to.
+  the shared object no longer led to. That's so even if the refusal packs the heap.
 - **Nothing that can still be reached is freed or overwritten.** Objects never overlap, and requests
-  never share a page. `allocate` leaves every living object as it was, even if it collects or fails.
+  never share a page. `allocate` leaves every living object as it was, even if it collects or fails,
+  unless it packs.
 - **Packing keeps just the objects that a collection would,** each with the same owner and data, and
   with slots that lead to the same objects. It counts as one collection. Every Ref stays good, none
   of the objects listed under Packing moves, and nothing moves into an open request's page. Each
@@ -151,6 +163,15 @@ These hold of a heap from `Heap.new`, after any calls by any number of requests 
 - **After packing with no request open, the free bytes are one run, at the heap's end.** With some
   open, and counting only free bytes outside their pages, no movable object has a free byte just
   before it, or a free run as long as the largest movable object anywhere before it.
+- **With `auto_pack` off, only `pack()` moves an object.** With it on, `allocate` may too, and no other
+  call does. `packs` goes up by one whenever either moves an object, and by one for each `pack()`.
+  `allocate` packs at most once, and not before `:too_large` or `:request_ended`.
+- **An allocation that packs keeps just the objects that a collection would,** and its new one. Each
+  has the same owner and data, and slots that lead to the same objects. Every Ref stays good, none of
+  the objects listed under Packing moves, and nothing moves into an open request's page.
+- **With `auto_pack` on, `:out_of_memory` only comes after a pack,** unless the object is larger than
+  all the free bytes, or the gaps are already as packing has to leave them. That the object then
+  wouldn't fit after `pack()` is only tested.
 - **Each call reads or changes just what it names.** `load` returns what the slot holds. `store`
   changes that slot, and no other slot or byte of any object. `data` lends exactly the object's data,
   and writing there changes nothing else. `is_public` and `slot_count` are right, and a Ref's copy of
@@ -159,7 +180,7 @@ These hold of a heap from `Heap.new`, after any calls by any number of requests 
   its own, and the slot, if there is one, is one of the object's. Such a call changes nothing if it's
   refused. `allocate` fails with `:too_large` exactly when NOTES.md says. `room` changes nothing, and
   fails exactly when the request isn't open.
-- The private and public bytes in `stats()` are exact.
+- The private, public and free bytes in `stats()` are exact.
 
 The claims are on the calls in request_heaps.stet, in words that rules.stet defines. proved.stet has
 those for `data` and `serve`, and shows that any list of calls meets their conditions.
@@ -184,7 +205,10 @@ what each 8 bytes hold (space.tests), as tasks (tests/concurrent.tests) and at l
   requests' pages, so freed bytes do get used again. `Heap.new` fails only when the shared object
   doesn't fit.
 - The number that `room` returns, and that an object of that size isn't refused.
-- That packing again at once moves nothing, and that `stats()` is as after the collection alone.
+- That packing again at once moves nothing, and that `stats()` is as after the collection alone, but
+  for `packs`.
+- With `auto_pack` on, that an object is never refused if it would fit after `pack()`, that one which
+  fits without a pack doesn't run one, and that a pack which can't help is skipped as described.
 - How many objects a request gets when it's alone in a new heap (tests/placing.tests).
 - When an allocation that succeeds runs a collection.
 - `offset()`, the other numbers in `stats()`, and that `serve` passes on its handler's result or
@@ -225,6 +249,10 @@ bench/packing.stet times `pack`, including its collection, on heaps in which eve
 |-|-:|-:|-:|-:|
 | 100,000 records of 376 bytes, in 96 MiB | 40 ms | 15 ms | 4 ms | 0.5 ms |
 | A chain of ten million objects, in 256 MiB | 1.1 s | 0.4 s | 0.2 s | 3 ms |
+
+An allocation that packs takes about as long as `pack()`. A refusal that skips the pack because
+nothing would move reads the bitmap to find that out, which takes 1 to 2 ms in these heaps. Ordinary
+forms take the same time with `auto_pack` on or off.
 
 Objects move within the heap. Besides what its collection needs, `pack` borrows a sixty-fourth of the
 heap's size to note which objects are held, and a table of the moves. That has 16 bytes for each 512
