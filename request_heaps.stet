@@ -18,7 +18,6 @@ part proofs/tightness
 part proofs/auto_packing
 
 import clock
-import hint
 import ./bitmap { Bitmap }
 import ./gap_list { page_granules, page_of }
 import ./held { Held }
@@ -328,7 +327,6 @@ pub inline fn Heap.allocate(edit self, request: Request, slots: Size = 0, bytes:
   data_size = u32.of(bytes) else fail Problem.too_large
   address = @bump(request, granules_for(slot_count, data_size)) else {
     // Making the Ref here lets the caller's code rely on its other fields, whichever way it went.
-    hint.cold_path()
     made = @allocate_or_pack(request, slot_count, data_size)
     return Ref { serial: request.serial, address: made.address, slot_count, data_size }
   }
