@@ -131,7 +131,8 @@ objects that stay can divide them, so pack before a form reads many records, if 
 
 ## What's proved
 These hold of a heap from `Heap.new`, after any calls by any number of requests in any order, with
-`pack` and `room` among them, and with `auto_pack` on or off.
+`auto_pack` on or off. An object is *dead* if it's public, and can't be reached from the shared
+object or from one that an open request has read or published. All other objects are *living*.
 
 - **No public object points at a private one.**
 - **No request can see another's private objects.** Every Ref that a request is given, and every
@@ -140,62 +141,66 @@ These hold of a heap from `Heap.new`, after any calls by any number of requests 
 - **Exactly what a published value reaches becomes public,** at the same address. A store in a
   private object publishes nothing.
 - **Ending or aborting a request frees all its private bytes, and no others.** It returns how many
-  there were, and gives back all its pages and no other request's. It never fails for an open
-  request, and changes no object's bytes, no other request and nothing about what's public. A request
-  that has ended is never open again. `serve` ends its request whether the handler returns or fails,
-  and itself changes no object and no other request.
-- **A collection frees exactly the public objects that have died,** and returns their bytes. Those
-  are the ones that can't be reached from the shared object, or from one that an open request has
-  read or published. It changes no object's bytes, and each request keeps its pages, its private
-  objects and its count of private bytes.
-- **No dead object is left when `allocate` fails with `:out_of_memory`,** whether or not it collected.
-- **A refusal runs one collection if something was let go of since the last, and otherwise none.**
-  Only two things count. One is a store that empties a public object's pointer, or replaces it with a
-  different one. The other is the end of a request that, at the last collection, held an object that
-  the shared object no longer led to. That's so even if the refusal packs the heap.
+  there were, and gives back just that request's pages. It never fails for an open request, and
+  changes no object's bytes, no other request and nothing that's public. A request that has ended is
+  never open again.
+- **`serve` ends its request whether the handler returns or fails.** Apart from what the handler
+  does, it changes no other request and nothing that's public.
+- **A collection frees exactly the dead objects,** and returns their size in bytes. It changes no
+  object's bytes, and each request keeps its pages and its private objects.
+- **No dead object is left when `allocate` fails with `:out_of_memory`.**
+- **Before it fails that way, `allocate` runs one collection if an object may have died since the
+  last, and otherwise none.** Only two things count as "may have died":
+  - A store emptied a public object's pointer, or replaced it with a different one.
+  - A request ended that, at the last collection, was keeping alive an object that the shared object
+    no longer led to.
 - **Nothing that can still be reached is freed or overwritten.** Objects never overlap, and requests
-  never share a page. `allocate` leaves every living object as it was, even if it collects or fails,
-  unless it packs.
-- **Packing keeps just the objects that a collection would,** each with the same owner and data, and
-  with slots that lead to the same objects. It counts as one collection. Every Ref stays good, none
-  of the objects listed under Packing moves, and nothing moves into an open request's page. Each
-  request keeps its pages and its count of private bytes. The result is the size of what moved.
-- **After packing with no request open, the free bytes are one run, at the heap's end.** With some
-  open, and counting only free bytes outside their pages, no movable object has a free byte just
-  before it, or a free run as long as the largest movable object anywhere before it.
-- **With `auto_pack` off, only `pack()` moves an object.** With it on, `allocate` may too, and no other
-  call does. `packs` goes up by one whenever either moves an object, and by one for each `pack()`.
-  `allocate` packs at most once, and not before `:too_large` or `:request_ended`.
-- **An allocation that packs keeps just the objects that a collection would,** and its new one. Each
-  has the same owner and data, and slots that lead to the same objects. Every Ref stays good, none of
-  the objects listed under Packing moves, and nothing moves into an open request's page.
-- **With `auto_pack` on, `:out_of_memory` only comes after a pack,** unless the object is larger than
-  all the free bytes, or the gaps are already as packing has to leave them. That the object then
-  wouldn't fit after `pack()` is only tested.
+  never share a page. Unless it packs, `allocate` leaves every living object as it was, even if it
+  collects or fails.
+- **Packing keeps exactly the living objects,** whether you call `pack()` or an allocation packs.
+  Each has the same owner and data, and slots that lead to the same objects. Every Ref stays good,
+  none of the objects listed under Packing moves, and nothing moves into an open request's page.
+- **`pack()` returns the bytes that moved,** and counts as one collection. Each request keeps its
+  pages.
+- **After `pack()` with no request open, the free bytes are one run, at the heap's end.** With some
+  open, gaps can remain. But outside those requests' pages, no movable object comes straight after a
+  gap, and any gap that comes before one is shorter than the largest movable object.
+- **With `auto_pack` off, only `pack()` moves an object.** With it on, `allocate` may too, and no
+  other call does. `allocate` packs at most once, and never when it fails with `:too_large` or
+  `:request_ended`. `packs` goes up by one for each `pack()`, and for each allocation that moves an
+  object.
+- **With `auto_pack` on, `allocate` packs before it fails with `:out_of_memory`.** It may skip that
+  only if the object is larger than all the free bytes, or the gaps already meet the rule for
+  `pack()` above. That it then tries again, and gives any object that would fit after `pack()`, is
+  only tested.
 - **Each call reads or changes just what it names.** `load` returns what the slot holds. `store`
-  changes that slot, and no other slot or byte of any object. `data` lends exactly the object's data,
-  and writing there changes nothing else. `is_public` and `slot_count` are right, and a Ref's copy of
-  its object's sizes stays equal to the header for as long as its request is open.
-- Reading, changing or describing an object succeeds exactly when the request is open, the Refs are
-  its own, and the slot, if there is one, is one of the object's. Such a call changes nothing if it's
-  refused. `allocate` fails with `:too_large` exactly when NOTES.md says. `room` changes nothing, and
-  fails exactly when the request isn't open.
-- The private, public and free bytes in `stats()` are exact.
+  changes that slot, and no other slot or byte of any object. `data` lends exactly the object's
+  data, and writing there changes nothing else. `is_public` and `slot_count` give the right answers.
+- **Reading or changing an object succeeds exactly when** the request is open, the Refs are its own,
+  and the slot, if the call names one, exists. Such a call changes nothing if it's refused.
+- **An open request gets `:too_large` exactly when** the object is larger than the heap, or has 2^32
+  or more slots or data bytes.
+- **`room` changes nothing,** and fails exactly when the request isn't open.
+- **The private, public and free bytes in `stats()` are exact.** A dead object counts as public
+  until it's freed.
 
 The claims are on the calls in request_heaps.stet, in words that rules.stet defines. proved.stet has
 those for `data` and `serve`, and shows that any list of calls meets their conditions.
 
 ### Where the proofs stop
-- **They only cover Refs that this heap gave out.** Another heap's Request or Ref is refused
+- **Nothing proves that `allocate` finds the room that's there.** A heap that refused objects too
+  soon with `:out_of_memory` could still meet every rule above. That this one doesn't is only
+  tested.
+- **The proofs only cover Refs that this heap gave out.** Another heap's Request or Ref is refused
   because each heap numbers its requests from a random start, so one gets through by a chance of
   about 1 in 2^63.
 - They say nothing about a call that panics or never returns, including a handler's. That no call
   does is only tested. Indexes and sums that aren't proved safe are checked at run time.
-- `serve` is proved for handlers that make any list of the other calls, and stop at the first that
-  fails.
-- The two indexes that propose a free page aren't proved. That nobody owns the page is checked each
-  time that one is taken, and that the shared object is at the start is checked when a heap is made.
-  Either check would panic.
+- `serve` is proved only for handlers that make a series of the other calls, and stop at the first
+  that fails.
+- The search for a free page isn't proved. Instead, the heap checks that nobody owns a page each
+  time that it takes one, and `Heap.new` checks that the shared object is at the start. If either
+  check failed, the call would panic.
 
 ## What's only tested
 The tests run interleaved requests against a plain heap (tests/model.tests), against a plain list of
@@ -211,6 +216,7 @@ what each 8 bytes hold (space.tests), as tasks (tests/concurrent.tests) and at l
   fits without a pack doesn't run one, and that a pack which can't help is skipped as described.
 - How many objects a request gets when it's alone in a new heap (tests/placing.tests).
 - When an allocation that succeeds runs a collection.
+- Which `Problem` a refused read or change fails with.
 - `offset()`, the other numbers in `stats()`, and that `serve` passes on its handler's result or
   failure, and counts a failure as an abort.
 - Two heaps refuse each other's Requests and Refs (tests/several_heaps.tests), and a program that
