@@ -48,3 +48,64 @@ SPEC.md, README.md and NOTES.md allow all of these, but each could hurt a user. 
    replaced one and were then refused an attachment took 11 s, and ran 1,000 collections.
 6. **Two requests that take turns can be refused with half of the heap free.** With chunks of 4,096 or
    8,192 bytes, that happened at 8 MiB of 16. `auto_pack` doesn't help, since the chunks are private.
+
+## 2027-01-07, at 7108c23
+**One bug found,** in how long a refusal takes. I found no wrong answer and no lost data.
+
+### The bug
+**With `auto_pack` on, a heap that open forms have filled spends minutes on refusals that pack
+nothing.** This isn't the first or fifth item above, since no pack and no collection runs.
+
+The input, which starts from the 100,000 records of bench/packing.stet, but in order:
+1. Make `Heap.new(96 << 20, shared_slots: 100_000, auto_pack: true)`.
+2. For each slot, one request allocates a temporary with 560 bytes of data, and then a record with
+   368, which it stores there. It ends.
+3. 64 requests take turns at allocating objects with 40 bytes of data, until one is refused. They
+   stay open.
+4. 10,000 forms in turn each begin, are refused an object with 24 bytes of data, and abort.
+
+Step 4 should take seconds at most. README.md says that a refusal which skips the pack "takes 1 to
+2 ms in these heaps", and this is one of them. The ticket "Refuse cheaply" called it a fault when 200
+refusals took over a second, since "an overloaded counter is the last place to spend that time".
+
+**It took 150 s, or 15 ms for each refusal, against 1 ms in all with `auto_pack` off.** `packs` stayed
+at 0, and `collections` at 2. A heap takes one call at a time, so the 64 forms whose ending would
+free the memory have to wait too. bench/packing.stet's own refusal took 1 ms on the same machine.
+
+| The full heap | Each refusal, with `auto_pack` on | With it off |
+|-|-:|-:|
+| As above | 10 to 16 ms | 0.1 µs |
+| The same, with one request in step 3 | 13 ms | 0.1 µs |
+| The same as the first, with a million records in 960 MiB | 146 ms | under 1 µs |
+| 1 GiB, with only 1,000 records and two open uploads | 245 ms | under 1 µs |
+
+For the last row, one request allocates 900 MiB and stays open. Another files 1,000 records with 368
+bytes of data and ends, and `pack()` is called. A third allocates 100 bytes less than its `room`, and
+stays open. Then 500 forms like those in step 4 took 122 s.
+
+### What I tried
+I looked where the last review didn't. All of it ran in built programs, and only the bug came of it.
+- 200 random runs in heaps of 1,000 to 10,000 pages, with up to 500 open requests, objects of up to
+  3 MB, and `auto_pack` on and off. That was 31 million allocations, 12,200 refusals and 7,800 packs.
+  A model of my own checked each refusal, `room`, who owns each page, the data and the freed bytes.
+- The arithmetic at `max_capacity`, by calling space.stet and moves.stet directly, with no bytes
+  behind them. The very last granule was given out, published, kept by a sweep and moved. A whole
+  `Heap` of that size is still untried.
+- `serve` inside `serve`, a handler that aborts its own request or swaps the heap for another, slots
+  such as -1 and 2^32, and holding `data` across a change, which doesn't compile without a copy.
+- An object with 20 million slots in a cycle, 100,000 requests open at once, and tasks that panic.
+- 300,000 forms that each replace a record, in heaps 30% to 90% full of living ones. None was
+  refused, and `auto_pack` cost nothing. They took 3 s at 30%, 11 s at 55% and 15 s at 90%.
+
+### For the owner to decide
+The six items above still stand. These two are new, and the worse is first.
+
+7. **A handler's panic can end the whole program, and lose every record.** README.md says that tasks
+   can share a heap through a port. I called `serve` in such a port's method, with a handler that
+   copied "Anne" into 3 bytes. The program exited with 101, even inside `tasks.isolated`. That's
+   Stet's rule for shared values, but README.md doesn't warn of it. A task that panics between the
+   port's calls stops alone, but its request's 600,008 bytes stayed taken, as README.md says.
+8. **One burst of requests slows `stats()` for good.** After 100,000 requests had been open at once,
+   and had all ended, each call took 6 ms in a heap of 1 MiB, against well under 1 µs with no burst.
+   After 10,000 it took 0.13 ms. With `auto_pack` on, each refusal took that long too, even with no
+   byte free. Only a comment on `stats` mentions its cost.
