@@ -129,7 +129,7 @@ fn Heap.held_addresses(self) -> Bitmap {
   }
 
   var held = Bitmap.new(@capacity / granule_bytes)
-  for workspace in @workspaces { workspace.held.set_bits(edit held) }
+  for index in @roster.taken() { @workspaces[index].held.set_bits(edit held) }
   held
 }
 

@@ -28,6 +28,7 @@ import ./ledger {
 import ./memory { Memory, Object, data_written, granule_bytes, granules_for, only_changed }
 import ./moves { Moves, added_move, later_ones_stay }
 import ./reach { points_at, reaches, reaches_further, reaches_itself, stays_inside, still_reaches }
+import ./roster { Roster }
 import ./space {
   Area, Space, are_apart, bumping_grows, cleared, grew, moved_public, moving_keeps, noted_moves,
   only_marked, only_moved, published, stayed_within, swept,
@@ -94,7 +95,8 @@ pub unique type Heap {
   // A bit for each granule, which is only ever set in the course of one call.
   scratch: Bitmap,
   workspaces: List<Workspace> = [],
-  idle_workspaces: List<Size> = [],
+  // Which workspaces have an open request. Loop over these, since a burst leaves many idle ones.
+  roster: Roster = Roster.new(),
   last_serial: u64,
   aborted_requests: Int = 0,
   collections: Int = 0,
@@ -176,9 +178,9 @@ pub fn Heap.begin(edit self) -> Request {
   claim identical(@ledger, old @ledger) and let_go_of_nothing(old self, self)
   claim if (old self).is_sound() { @is_sound() and only_began(result, old self, self) }
 
-  index = @idle_workspaces.pop() else {
+  index = @roster.take_index()
+  if index == @workspaces.size {
     @workspaces.push(Workspace { serial: 0, area: Area.new(), held: Held.new() })
-    @workspaces.size - 1
   }
 
   @last_serial += 1
@@ -218,7 +220,7 @@ fn Heap.end_open(edit self, request: Request) -> Int {
   workspace.serial = 0
   if workspace.keeps_unlinked { @may_have_dead = true }
   workspace.keeps_unlinked = false
-  @idle_workspaces.push(request.index)
+  @roster.give_back(request.index)
   @ledger = proof_only(@ledger.without(:request(request.index)))
   proof if (old self).is_sound() { ending_is_sound(old self, self, request.index) }
   proof if (old self).is_valid() { nothing_dies(old self, self) }
@@ -680,7 +682,7 @@ fn Heap.stop_fillings(edit self) {
   claim only_areas_changed(old self, self)
   claim if (old self).is_sound() { @is_sound() }
 
-  for index in 0..@workspaces.size {
+  for index in @roster.taken() {
     spec before = self
     proof if (old self).is_sound() { area_agrees(self, index) }
     @workspaces[index].area.filling.stop_after_current()
@@ -761,9 +763,11 @@ fn Heap.record_all(edit self) {
     @is_sound() and @is_recorded(@workspaces.size) and same_areas(old self, self)
   }
 
-  for index in 0..@workspaces.size {
+  for done, index in @roster.taken() {
     invariant if (old self).is_sound() {
-      agree(@space, @workspaces, @ledger) and @is_recorded(index) and same_areas(old self, self)
+      agree(@space, @workspaces, @ledger)
+        and same_areas(old self, self)
+        and every earlier in @roster.taken()[..done] { @workspaces[earlier].area.is_recorded() }
     }
 
     spec before = self
@@ -779,7 +783,7 @@ fn Heap.note_keepers(edit self) -> List<u32> {
   claim noted_keepers(old self, self, result, @workspaces.size)
 
   var kept = List<u32>()
-  for index in 0..@workspaces.size {
+  for index in @roster.taken() {
     edit workspace = @workspaces[index]
     workspace.keeps_unlinked = workspace.held.addresses.any(held => not @space.is_marked(held))
     if workspace.keeps_unlinked { kept.extend(workspace.held.addresses) }
@@ -886,7 +890,7 @@ pub fn Heap.pack(edit self) -> Int {
   moves.granules * granule_bytes
 }
 
-// Takes time in proportion to the most requests that have been open at once.
+// Takes time in proportion to the requests that are open.
 pub fn Heap.stats(self) -> Stats {
   claim if @is_valid() {
     result.public_bytes == @ledger.count(:everyone) * granule_bytes
@@ -899,14 +903,14 @@ pub fn Heap.stats(self) -> Stats {
   claim result.packs == @packs
 
   proof if @is_valid() { counts_agree(self, @workspaces.size) }
-  private_granules = @workspaces.sum(workspace => workspace.area.private_granules())
+  private_granules = @roster.taken().sum(index => @workspaces[index].area.private_granules())
   private_bytes = private_granules * granule_bytes
   public_bytes = @space.public_granules * granule_bytes
   Stats {
     private_bytes,
     public_bytes,
     free_bytes: @capacity - private_bytes - public_bytes,
-    open_requests: @workspaces.size - @idle_workspaces.size,
+    open_requests: @roster.taken().size,
     aborted_requests: @aborted_requests,
     collections: @collections,
     packs: @packs,

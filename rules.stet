@@ -46,6 +46,7 @@ spec fn Heap.notices_deaths(self) -> Bool {
 }
 
 // No two open requests have the same serial number or workspace, and they hold only public objects.
+// The roster has just their workspaces.
 spec fn Heap.has_sound_requests(self) -> Bool {
   (every index, workspace in @workspaces {
     workspace.serial <= @last_serial
@@ -55,11 +56,8 @@ spec fn Heap.has_sound_requests(self) -> Bool {
         workspace.serial == 0 or workspace.serial != @workspaces[other].serial
       }
   })
-    and every n, index in @idle_workspaces {
-      index < @workspaces.size
-        and @workspaces[index].serial == 0
-        and every earlier in 0..n { @idle_workspaces[earlier] != index }
-    }
+    and @roster.size() == @workspaces.size
+    and every index: Int { @roster.has(index) == is_active(@workspaces, index) }
 }
 
 // Whether the bitmaps, the areas and their counts say just what the ledger does, and each page

@@ -408,7 +408,7 @@ proof fn sweeping_agrees(before: Heap, marked: Space, space: Space, ledger: Ledg
 proof fn dead_are_unwanted(before: Heap, after: Heap) {
   require before.has_safe_pointers(), before.has_sound_requests(), before.has_public(shared_address)
   require identical(after.memory, before.memory), identical(after.workspaces, before.workspaces)
-  require after.idle_workspaces == before.idle_workspaces, after.last_serial == before.last_serial
+  require identical(after.roster, before.roster), after.last_serial == before.last_serial
   require every address: u32 {
     after.ledger.has_object(address)
         == (before.ledger.has_object(address)

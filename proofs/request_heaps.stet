@@ -64,7 +64,7 @@ proof fn beginning_is_sound(before: Heap, after: Heap, index: Int) {
   require identical(after, Heap {
     ..before,
     workspaces: after.workspaces,
-    idle_workspaces: after.idle_workspaces,
+    roster: after.roster,
     last_serial: after.last_serial,
   })
 
@@ -85,8 +85,10 @@ proof fn beginning_is_sound(before: Heap, after: Heap, index: Int) {
     fresh.area.is_empty()
   }
 
-  require after.idle_workspaces.is_prefix_of(before.idle_workspaces),
-    not after.idle_workspaces.has(index)
+  require after.roster.size() == after.workspaces.size
+  require every other: Int {
+    after.roster.has(other) == (before.roster.has(other) or other == index)
+  }
 
   claim after.is_sound() and every at: Int { after.ledger.owner(at) != :request(index) }
 
@@ -104,15 +106,17 @@ proof fn ending_is_sound(before: Heap, after: Heap, index: Int) {
     ..before,
     space: after.space,
     workspaces: after.workspaces,
-    idle_workspaces: after.idle_workspaces,
+    roster: after.roster,
     may_have_dead: after.may_have_dead,
     ledger: after.ledger,
   })
 
   require ended.serial == 0, ended.held.addresses.is_empty(), ended.area.is_empty()
-  require after.idle_workspaces.size == before.idle_workspaces.size + 1
-  require before.idle_workspaces.is_prefix_of(after.idle_workspaces),
-    after.idle_workspaces[before.idle_workspaces.size] == index
+  require after.roster.size() == before.roster.size()
+  require every other: Int {
+    after.roster.has(other) == (before.roster.has(other) and other != index)
+  }
+
   require identical(after.ledger, before.ledger.without(:request(index)))
   require after.space.is_valid(), stayed_within(before.space, was, after.space, ended.area)
   require identical(after.space.public, before.space.public),
@@ -140,7 +144,7 @@ proof fn empty_is_sound(heap: Heap) {
   require every page: Int { not heap.space.is_owned(page) }
   require heap.ledger.size() == heap.space.granule_count(),
     every at: Int { heap.ledger.owner(at) is :nobody }
-  require heap.workspaces.is_empty(), heap.idle_workspaces.is_empty(), heap.scratch.is_clear()
+  require heap.workspaces.is_empty(), heap.roster.size() == 0, heap.scratch.is_clear()
   claim heap.is_sound()
 }
 
