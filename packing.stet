@@ -124,8 +124,10 @@ inline fn Heap.move_object(edit self, from: u32, size: Size, to: u32) {
 
 // Returns a bit for the address of each object that an open request has read or published.
 fn Heap.held_addresses(self) -> Bitmap {
-  claim every address: u32 {
-    result.is_set(address) == any index in 0..@workspaces.size { @is_held(index, address) }
+  claim if @has_sound_requests() {
+    every address: u32 {
+      result.is_set(address) == any index in 0..@workspaces.size { @is_held(index, address) }
+    }
   }
 
   var held = Bitmap.new(@capacity / granule_bytes)

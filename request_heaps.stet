@@ -28,7 +28,7 @@ import ./ledger {
 import ./memory { Memory, Object, data_written, granule_bytes, granules_for, only_changed }
 import ./moves { Moves, added_move, later_ones_stay }
 import ./reach { points_at, reaches, reaches_further, reaches_itself, stays_inside, still_reaches }
-import ./roster { Roster }
+import ./roster { Roster, sum_of_taken }
 import ./space {
   Area, Space, are_apart, bumping_grows, cleared, grew, moved_public, moving_keeps, noted_moves,
   only_marked, only_moved, published, stayed_within, swept,
@@ -775,15 +775,19 @@ fn Heap.record_all(edit self) {
     @space.record(edit @workspaces[index].area)
     proof if (old self).is_sound() { same_objects_agree(before, self, index) }
   }
+
+  proof if (old self).is_sound() { idle_have_nothing(self) }
 }
 
 // Once all that the shared object leads to is marked, notes which requests hold anything else, and
 // returns what they hold.
 fn Heap.note_keepers(edit self) -> List<u32> {
-  claim noted_keepers(old self, self, result, @workspaces.size)
+  claim noted_keepers(old self, self, result, @roster.taken())
 
   var kept = List<u32>()
-  for index in @roster.taken() {
+  for done, index in @roster.taken() {
+    invariant noted_keepers(old self, self, kept, @roster.taken()[..done])
+
     edit workspace = @workspaces[index]
     workspace.keeps_unlinked = workspace.held.addresses.any(held => not @space.is_marked(held))
     if workspace.keeps_unlinked { kept.extend(workspace.held.addresses) }
@@ -902,7 +906,7 @@ pub fn Heap.stats(self) -> Stats {
   claim result.private_bytes + result.public_bytes + result.free_bytes == @capacity
   claim result.packs == @packs
 
-  proof if @is_valid() { counts_agree(self, @workspaces.size) }
+  proof if @is_valid() { counts_agree(self) }
   private_granules = @roster.taken().sum(index => @workspaces[index].area.private_granules())
   private_bytes = private_granules * granule_bytes
   public_bytes = @space.public_granules * granule_bytes

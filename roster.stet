@@ -1,9 +1,12 @@
 // Gives out indexes and takes them back. Listing those that are out takes no time for the others.
 
+part proofs/roster
+
 // The first `count` of `order` are out, and `places` says where each index is in `order`.
 pub type Roster { order: List<Size> = [], places: List<Size> = [], count: Size = 0 }
   claim @count <= @order.size and @places.size == @order.size
   claim every place, index in @order { @places.get(index) == place }
+  claim every index, place in @places { @order.get(place) == index }
 
 pub fn Roster.new() -> Roster {
   claim result.size() == 0 and result.taken().is_empty()

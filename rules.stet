@@ -50,7 +50,8 @@ spec fn Heap.notices_deaths(self) -> Bool {
 spec fn Heap.has_sound_requests(self) -> Bool {
   (every index, workspace in @workspaces {
     workspace.serial <= @last_serial
-      and (workspace.serial != 0 or workspace.held.addresses.is_empty())
+      and (workspace.serial != 0
+        or (workspace.held.addresses.is_empty() and not workspace.keeps_unlinked))
       and (every address in workspace.held.addresses { @has_public(address) })
       and every other in 0..index {
         workspace.serial == 0 or workspace.serial != @workspaces[other].serial

@@ -185,21 +185,24 @@ spec fn marked_from(heap: Heap, roots: [u32], space: Space) -> Bool {
   }
 }
 
-// Whether the first few workspaces say if they hold an unmarked object, and the list has all that
-// those hold.
-spec fn noted_keepers(before: Heap, after: Heap, kept: [u32], count: Int) -> Bool {
+// Whether these workspaces say if they hold an unmarked object, and the list has all that those
+// hold.
+spec fn noted_keepers(before: Heap, after: Heap, kept: [u32], indexes: [Size]) -> Bool {
   identical(after, Heap { ..before, workspaces: after.workspaces })
     and after.workspaces.size == before.workspaces.size
     and (every index, workspace in before.workspaces {
       now = after.workspaces[index]
       identical(now, Workspace { ..workspace, keeps_unlinked: now.keeps_unlinked })
-        and (index >= count
-          or now.keeps_unlinked
-            == any held in workspace.held.addresses { before.space.is_used(held) })
+        and now.keeps_unlinked
+          == if indexes.has(index) {
+            any held in workspace.held.addresses { before.space.is_used(held) }
+          } else {
+            workspace.keeps_unlinked
+          }
     })
     and every address: u32 {
       kept.has(address)
-        == any index in 0..count { after.is_keeper(index) and before.is_held(index, address) }
+        == any index in indexes { after.is_keeper(index) and before.is_held(index, address) }
     }
 }
 
@@ -335,7 +338,7 @@ proof fn keepers_are_noted(before: Heap, linked: Heap, noted: Heap, kept: [u32])
   require every address: u32 { not has_mark(before, before.space, address) }
   require identical(linked, Heap { ..before, space: linked.space })
   require marked_from(before, [shared_address], linked.space)
-  require noted_keepers(linked, noted, kept, noted.workspaces.size)
+  require noted_keepers(linked, noted, kept, noted.roster.taken())
 
   claim unmarked.is_intact() and unmarked.is_recorded(unmarked.workspaces.size)
   claim noted.can_mark(kept) and is_half_marked(unmarked, noted.space, kept)

@@ -112,6 +112,7 @@ proof fn ending_is_sound(before: Heap, after: Heap, index: Int) {
   })
 
   require ended.serial == 0, ended.held.addresses.is_empty(), ended.area.is_empty()
+  require not ended.keeps_unlinked
   require after.roster.size() == before.roster.size()
   require every other: Int {
     after.roster.has(other) == (before.roster.has(other) and other != index)
@@ -148,14 +149,30 @@ proof fn empty_is_sound(heap: Heap) {
   claim heap.is_sound()
 }
 
-proof fn counts_agree(heap: Heap, end: Int) {
-  require agree(heap.space, heap.workspaces, heap.ledger), 0 <= end <= heap.workspaces.size
-  decreases end
-  claim heap.ledger.count(:everyone) == heap.space.public_granules
-  claim heap.workspaces[..end].sum(workspace => workspace.area.private_count())
-    == range_list(0, end).sum(index => heap.ledger.count(:request(index)))
+// Leaving out the workspaces that aren't on the roster misses no object.
+proof fn idle_have_nothing(heap: Heap) {
+  require agree(heap.space, heap.workspaces, heap.ledger)
+  claim every index, workspace in heap.workspaces {
+    workspace.serial != 0
+      or (workspace.area.is_recorded() and heap.ledger.count(:request(index)) == 0)
+  } by {
+    if workspace.serial == 0 { no_count(heap.ledger, :request(index)) }
+  }
+}
 
-  if end > 0 { counts_agree(heap, end - 1) }
+proof fn counts_agree(heap: Heap) {
+  require heap.is_sound()
+  claim heap.ledger.count(:everyone) == heap.space.public_granules
+  claim every index in heap.roster.taken() {
+    index < heap.workspaces.size
+      and heap.workspaces[index].area.private_count() == heap.ledger.count(:request(index))
+  }
+
+  claim heap.roster.taken().sum(index => heap.ledger.count(:request(index)))
+    == range_list(0, heap.workspaces.size).sum(index => heap.ledger.count(:request(index)))
+
+  idle_have_nothing(heap)
+  sum_of_taken(heap.roster, index => heap.ledger.count(:request(index)))
 }
 
 proof fn public_agrees(heap: Heap) {
