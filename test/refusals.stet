@@ -1,0 +1,52 @@
+// Checks that refusals don't stall the built package, with `auto_pack` on.
+
+import request_heaps { Heap, Request }
+import ./timing { check, check_under_a_second, is_refused, refuse_form }
+
+fn file_record(edit heap: Heap, request: Request, slot: Int, bytes: Size) {
+  heap.store(request, heap.shared_object(request), slot, heap.allocate(request, bytes: bytes))
+}
+
+// Has these requests take turns at allocating, until one is refused.
+fn fill(edit heap: Heap, requests: [Request], bytes: Size) {
+  var turn = 0
+  while not is_refused(edit heap, requests[turn % requests.size], bytes) { turn += 1 }
+}
+
+fn check_filled_heap() {
+  var heap = Heap.new(96 << 20, shared_slots: 100_000, auto_pack: true)
+  heap.serve((edit inner, writer) => {
+    for slot in 0..100_000 {
+      _ = inner.allocate(writer, bytes: 560)
+      file_record(edit inner, writer, slot, bytes: 368)
+    }
+  })
+
+  open = List.filled_by(64, _ => heap.begin())
+  fill(edit heap, open, bytes: 40)
+  before = heap.stats()
+  check_under_a_second(10_000, "refusals", () => refuse_form(edit heap, bytes: 24))
+  check(heap.stats().packs == before.packs, "refusals don't pack")
+  check(heap.stats().collections == before.collections, "refusals don't collect")
+  _ = heap.end(open[0])
+  check(not is_refused(edit heap, heap.begin(), bytes: 24), "the next form gets its object")
+}
+
+fn check_two_uploads() {
+  var heap = Heap.new(1 << 30, shared_slots: 1000, auto_pack: true)
+  _ = heap.allocate(heap.begin(), bytes: 900 << 20)
+  heap.serve((edit inner, writer) => {
+    for slot in 0..1000 { file_record(edit inner, writer, slot, bytes: 368) }
+  })
+
+  _ = heap.pack()
+  upload = heap.begin()
+  _ = heap.allocate(upload, bytes: heap.room(upload) - 100)
+  check_under_a_second(500, "refusals", () => refuse_form(edit heap, bytes: 24))
+  check(heap.stats().packs == 1, "refusals don't pack")
+}
+
+fn main() {
+  check_filled_heap()
+  check_two_uploads()
+}
