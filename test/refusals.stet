@@ -1,7 +1,8 @@
 // Checks that refusals don't stall the built package, with `auto_pack` on.
 
+import random
 import request_heaps { Heap, Request }
-import ./timing { check, check_under_a_second, is_refused, refuse_form }
+import ./timing { best_time_of, check, check_under_a_second, is_refused, refuse_form }
 
 fn file_record(edit heap: Heap, request: Request, slot: Int, bytes: Size) {
   heap.store(request, heap.shared_object(request), slot, heap.allocate(request, bytes: bytes))
@@ -46,7 +47,37 @@ fn check_two_uploads() {
   check(heap.stats().packs == 1, "refusals don't pack")
 }
 
+// Objects that are larger than the gaps between the records leave free bytes that no pack can use.
+fn check_any_filled_heap(seed: u32) {
+  times = [false, true].map(auto_pack => {
+    var rng = random.new(seed), heap = Heap.new(32 << 20, shared_slots: 10_000, auto_pack)
+    max_record_size = [8, 400, 1200][rng.below(3)]
+    temporary_share = [0.0, 0.1, 1.0][rng.below(3)]
+    writer = heap.begin()
+    for slot in 0..10_000 {
+      if rng.chance(temporary_share) { _ = heap.allocate(writer, bytes: rng.below(1000)) }
+      file_record(edit heap, writer, slot, bytes: rng.below(max_record_size))
+    }
+
+    _ = heap.end(writer)
+    open = List.filled_by([1, 8, 200][rng.below(3)], _ => heap.begin())
+    for request in open {
+      _ = heap.load(request, heap.shared_object(request), rng.below(10_000))
+    }
+
+    bytes = rng.below([50, 1000, 20_000][rng.below(3)])
+    for request in open { fill(edit heap, [request] + open, bytes) }
+    best_time_of(100, () => refuse_form(edit heap, bytes + rng.below(100))) / 100
+  })
+
+  check(
+    times[1] < 2 * times[0] + 10us,
+    "{times[1]} is about as quick as {times[0]}, for seed {seed}",
+  )
+}
+
 fn main() {
+  for seed in 0..24 { check_any_filled_heap(u32(seed)) }
   check_filled_heap()
   check_two_uploads()
 }
