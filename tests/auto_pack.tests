@@ -167,3 +167,66 @@ test "a pack isn't skipped for the smallest gap, wherever that is among the reco
   get_zeroed(edit heap, request, heap.room(request))
   expect heap.stats().packs == 1 and heap.stats().free_bytes == 0
 }
+
+// Returns a heap in which packing would divide the one long gap, and the request that's to blame.
+fn readers_heap() -> (Heap, Request) {
+  var heap = Heap.new(1 << 20, shared_slots: 600, auto_pack: true)
+  heap.serve((edit inner, request) => {
+    _ = inner.allocate(request, bytes: 430_000)
+    for slot in 0..600 {
+      inner.store(request, inner.shared_object(request), slot, inner.allocate(request, bytes: 1000))
+    }
+  })
+
+  reader = heap.begin()
+  for slot in 0..600 by 50 { _ = heap.load(reader, heap.shared_object(reader), slot) }
+  (heap, reader)
+}
+
+test "being refused takes no room away" {
+  var heap = readers_heap().0
+  request = heap.begin()
+  expect heap.room(request) == 430_008
+  expect heap.allocate(request, bytes: 435_000) fails :out_of_memory
+  expect heap.room(request) == 430_008 and heap.stats().packs == 0
+  get_zeroed(edit heap, request, 400_000)
+  expect heap.stats().packs == 0
+}
+
+test "an object that was refused gets a pack once the reader has ended" {
+  (start, reader) = readers_heap()
+  var heap = start
+  request = heap.begin()
+  expect heap.allocate(request, bytes: 435_000) fails :out_of_memory
+  _ = heap.end(reader)
+  get_zeroed(edit heap, request, 435_000)
+  expect heap.stats().packs == 1
+}
+
+test "an object that a pack would leave a byte short doesn't get one" {
+  var heap = scattered_heap()
+  reader = heap.begin()
+  last = load_shared(edit heap, reader)
+  request = heap.begin()
+  expect heap.allocate(request, bytes: 992_009) fails :out_of_memory
+  expect heap.stats().packs == 0 and heap.room(request) == 24_544
+  get_zeroed(edit heap, request, 992_008)
+  expect heap.stats().packs == 1
+  _ = check_records(edit heap, reader, last)
+}
+
+test "a refusal that doesn't pack still frees the dead objects" {
+  var heap = scattered_heap()
+  _ = load_shared(edit heap, heap.begin())
+  heap.serve((edit inner, request) => {
+    records = follow_chain(edit inner, request, load_shared(edit inner, request))
+    inner.store(request, records[0], 0, records[2])
+  })
+
+  request = heap.begin()
+  expect heap.allocate(request, bytes: 1_000_000) fails :out_of_memory
+  stats = heap.stats()
+  expect stats.collections == 1 and stats.public_bytes == 31_984 and stats.packs == 0
+  get_zeroed(edit heap, request, 992_040)
+  expect heap.stats().collections == 1 and heap.stats().packs == 1
+}
