@@ -109,7 +109,7 @@ test "an object gets every free byte, and those of a dead record" {
   }
 }
 
-test "refusals run no collection, and pack only once while the same objects have to stay" {
+test "refusals run no collection, and no pack" {
   var heap = scattered_heap()
   for _ in 0..200 {
     // The record that this reads divides the free bytes.
@@ -119,7 +119,7 @@ test "refusals run no collection, and pack only once while the same objects have
     _ = heap.abort(request)
   }
 
-  expect heap.stats().collections == 0 and heap.stats().packs == 1
+  expect heap.stats().collections == 0 and heap.stats().packs == 0
   get_zeroed(edit heap, heap.begin(), 1_000_000)
 }
 

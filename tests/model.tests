@@ -108,11 +108,15 @@ fn World.allocate(edit self, who: ClientId, shape: Shape) {
   size = size_of(shape.slots, shape.bytes)
   collections = @heap.stats().collections
   must_fit = @auto_pack and (@room(who) >= size or @room_after_pack(who) >= size)
+  rooms = @clients.map(client => @heap.room(client.request))
   ref = @heap.allocate(@clients[who].request, shape.slots, shape.bytes) catch problem {
     expect problem == :out_of_memory and not must_fit
     expect @heap.stats().collections == collections + Int(@plain.has_let_go)
     if @plain.has_let_go { _ = @collect_plain() }
-    @follow_any_auto_pack(who, size)
+
+    // The offsets stay as they were noted, so `compare` would find any object that had moved.
+    expect @heap.stats().packs == @packs
+    for other, client in @clients { expect @heap.room(client.request) >= rooms[other] }
 
     // Whether or not it collected, no dead object is left to hold the room.
     var collected = copy @plain
