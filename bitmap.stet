@@ -55,6 +55,13 @@ pub fn Bitmap.clear_range(edit self, start: Int, end: Int) {
   })
 }
 
+// Counts the bits that are set in a range.
+pub fn Bitmap.count(self, start: Int, end: Int) -> Int {
+  var count = 0
+  each_word(start, end, (index, mask) => { count += (@words[index] & mask).count_ones() })
+  count
+}
+
 // Returns the first bit that's set, from `start` on.
 pub inline fn Bitmap.first_set(self, start: Size) -> Int? {
   claim if result is some(first) {

@@ -59,6 +59,11 @@ test "the first gap that's long enough is found" (
   }
 }
 
+test "a range's bits are counted" (changes: List<Change>, start: Position, end: Position) {
+  (bitmap, plain) = both_after(changes)
+  expect bitmap.count(start, end) == plain[start..max(start, end)].count(bit => bit)
+}
+
 test "the first bit that's set is found" (changes: List<Change>, start: Position) {
   (bitmap, plain) = both_after(changes)
   expect bitmap.first_set(start) == plain[start..].find(true).map(at => start + at)

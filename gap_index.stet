@@ -4,10 +4,10 @@
 import ./bitmap { gap_starts }
 
 // The sizes of three gaps in a stretch of bits: the one at its start, the longest, and the one at
-// its end.
-pub data Gaps { leading: u32, longest: u32, trailing: u32 }
+// its end. `total` is the size of all its gaps together.
+pub data Gaps { leading: u32, longest: u32, trailing: u32, total: u32 }
 
-pub const no_gaps = Gaps { leading: 0, longest: 0, trailing: 0 }
+pub const no_gaps = Gaps { leading: 0, longest: 0, trailing: 0, total: 0 }
 
 // Measures the gaps in some of a bitmap's words.
 pub fn Gaps.measure(words: [u64]) -> Gaps {
@@ -27,7 +27,8 @@ pub fn Gaps.measure(words: [u64]) -> Gaps {
     }
   }
 
-  Gaps { leading: u32(leading), longest: u32(longest), trailing: u32(run) }
+  total = words.sum(word => (~word).count_ones())
+  Gaps { leading: u32(leading), longest: u32(longest), trailing: u32(run), total: u32(total) }
 }
 
 // Returns the gaps of two neighboring stretches, which each have `size` bits, taken together.
@@ -36,6 +37,7 @@ fn joined(left: Gaps, right: Gaps, size: Int) -> Gaps {
     leading: if left.leading == size { left.leading + right.leading } else { left.leading },
     longest: max(max(left.longest, right.longest), left.trailing + right.leading),
     trailing: if right.trailing == size { left.trailing + right.trailing } else { right.trailing },
+    total: left.total + right.total,
   }
 }
 
@@ -71,6 +73,9 @@ fn GapIndex.update_ancestors(edit self, first_node: Int, last_node: Int) {
     child_size *= 2
   }
 }
+
+// Returns the size of all the gaps in one page.
+pub fn GapIndex.total_in(self, page: Int) -> Int { @nodes[@first_leaf + page].total }
 
 // The pages from `start` up to `end`.
 pub data Pages { start: Int, end: Int }

@@ -51,17 +51,19 @@ test "a gap that runs across pages is found at its exact size, and no larger" {
 test "measuring by words agrees with counting bits" (words: List<u64>) {
   bits = Bitmap { words }
   size = words.size * 64
-  var run = 0, longest = 0, leading = 0
+  var run = 0, longest = 0, leading = 0, total = 0
   for at in 0..size {
     run = if bits.has(at) { 0 } else { run + 1 }
     longest = max(longest, run)
     if run == at + 1 { leading = run }
+    if run > 0 { total += 1 }
   }
 
   expect Gaps.measure(words)
-    == Gaps { leading: u32(leading), longest: u32(longest), trailing: u32(run) }
+    == Gaps { leading: u32(leading), longest: u32(longest), trailing: u32(run), total: u32(total) }
 }
 
 test "the longest gap that fits inside a word is found beside one that's a bit shorter" {
-  expect Gaps.measure([1 << 61, (1 << 63) | 1]) == Gaps { leading: 61, longest: 62, trailing: 0 }
+  expect Gaps.measure([1 << 61, (1 << 63) | 1])
+    == Gaps { leading: 61, longest: 62, trailing: 0, total: 125 }
 }

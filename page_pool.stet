@@ -55,7 +55,8 @@ pub fn PagePool.new(page_count: Size) -> PagePool {
   }
 
   size = u32(page_granules)
-  pool.index.update(0, page_count, _ => Gaps { leading: size, longest: size, trailing: size })
+  blank = Gaps { leading: size, longest: size, trailing: size, total: size }
+  pool.index.update(0, page_count, _ => blank)
   for page in 0..page_count { pool.roomy.add(page) }
   pool
 }
@@ -112,6 +113,11 @@ pub fn PagePool.tag(self, page: Int) -> u32? {
   claim (result is none) == not @is_owned(page)
 
   if @pages[page].is_owned { @pages[page].tag } else { none }
+}
+
+// Counts the free granules of a page that nobody owns, unless the index is out of date for it.
+pub fn PagePool.free_in(self, page: Int) -> Int? {
+  if @unindexed.has(page) { none } else { @index.total_in(page) }
 }
 
 fn PagePool.mark_owned(edit self, page: Int, tag: u32) {

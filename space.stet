@@ -25,6 +25,8 @@ pub type Space {
   // The public objects, and the private ones that have been recorded.
   used: Bitmap,
   pub readonly public: Bitmap,
+  // For each page whose first granule is public, where the object that has that granule starts.
+  first_objects: List<u32>,
   pool: PagePool,
   pub readonly public_granules: Int,
 }
@@ -93,6 +95,7 @@ pub fn Space.new(page_count: Size) -> Space {
   Space {
     used: Bitmap.new(size),
     public: Bitmap.new(size),
+    first_objects: List.filled(page_count, u32(0)),
     pool: PagePool.new(page_count),
     public_granules: 0,
   }
@@ -410,6 +413,7 @@ pub fn Space.make_public(edit self, edit area: Area, start: Int, size: Int) {
 
   @public.set_range(start, start + size)
   @used.set_range(start, start + size)
+  note_first_object(edit @first_objects, start, size)
   for page in start / page_granules..(start + size - 1) / page_granules + 1 {
     invariant only_noted(old @pool, @pool, start / page_granules, page)
 
@@ -422,6 +426,27 @@ pub fn Space.make_public(edit self, edit area: Area, start: Int, size: Int) {
     prove (old self).is_private(old area, start)
     publishing_keeps(old self, old area, self, area, start, size)
   }
+}
+
+inline fn note_first_object(edit first_objects: [u32], start: Int, size: Int) {
+  for page in start.ceil_div(page_granules)..(start + size).ceil_div(page_granules) {
+    first_objects[page] = u32(start)
+  }
+}
+
+// Returns where a page starts, or where a public object does if it runs on into that page. So the
+// public objects can be read one after another from there.
+pub fn Space.boundary_at(self, page: Int) -> Int {
+  if @public.has(page * page_granules) { @first_objects[page] } else { page * page_granules }
+}
+
+// Counts the public granules in all or part of one page that nobody owns.
+pub inline fn Space.count_public(self, start: Int, end: Int) -> Int {
+  if end - start == page_granules and @pool.free_in(start / page_granules) is some(free) {
+    return page_granules - free
+  }
+
+  @public.count(start, end)
 }
 
 // Frees all that's private in an area, and gives back its pages. The area is then empty.
@@ -555,6 +580,7 @@ pub fn Space.move_public(edit self, from: Int, size: Int, to: Int) {
   @used.clear_range(from, from + size)
   @public.set_range(to, to + size)
   @used.set_range(to, to + size)
+  note_first_object(edit @first_objects, to, size)
 }
 
 // Notes that public objects may have moved, anywhere before this granule.
@@ -833,7 +859,12 @@ pub spec fn only_moved(before: Space, after: Space, end: Int) -> Bool {
 }
 
 spec fn same_but_for_bits(before: Space, after: Space) -> Bool {
-  identical(after, Space { ..before, used: after.used, public: after.public })
+  identical(after, Space {
+    ..before,
+    used: after.used,
+    public: after.public,
+    first_objects: after.first_objects,
+  })
     and after.used.words.size == before.used.words.size
     and after.public.words.size == before.public.words.size
 }

@@ -90,6 +90,27 @@ test "a page that was crowded is taken first again once its objects have been fr
   expect space.place(edit area, 2 * page_granules) == 0
 }
 
+test "a page knows its public granules, and where its first object starts, as objects come and go" {
+  var space = Space.new(4), area = Area.new()
+  _ = space.place(edit area, 4 * page_granules)
+  space.make_public(edit area, 1500, 2000)
+  space.release(edit area)
+  pages = [0, 1, 2, 3]
+  expect pages.map(page => space.boundary_at(page)) == [0, 1024, 1500, 1500]
+
+  space.move_public(1500, 2000, to: 48)
+  space.note_moves(3500)
+  expect pages.map(page => space.boundary_at(page)) == [0, 48, 2048, 3072]
+
+  // A search brings the index up to date.
+  if each(false, true) { expect space.place(edit area, 3000) is none }
+  expect pages.map(page => space.count_public(page * 1024, (page + 1) * 1024)) == [976, 1024, 0, 0]
+  expect space.count_public(40, 50) == 2
+
+  expect space.sweep() == 2000
+  expect space.boundary_at(1) == 1024 and space.count_public(1024, 2048) == 0
+}
+
 // What each granule holds, and which area owns each page, written out plainly.
 type Granule = free | private(Int) | public
 
