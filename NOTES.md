@@ -1,9 +1,5 @@
 # Notes
 
-## Open questions
-- Should a pack that runs by itself count as a collection, as `pack()` does? For now it doesn't run
-  one. No dead object is left by then, and the object may still be refused, which would break rule 9.
-
 ## Rules that must always hold
 1. No public object ever points at a private one.
 2. No request can see another's private objects, or the bytes that they leave behind.
@@ -20,6 +16,7 @@
 11. After packing with no request open, all the free bytes are one run.
 12. No request can see the bytes that a moved object leaves behind.
 13. With `auto_pack` on, an object is never refused if it would fit after `pack()`.
+14. An allocation that's refused moves nothing, and never leaves any request less room than it had.
 
 ## Other rules
 - Aborting a request doesn't take back what it has published. A caller that wants all or nothing
@@ -51,10 +48,11 @@
 - After `pack`, counting only the free bytes outside open requests' pages, no movable object has a
   free byte just before it, or a free run as long as the largest movable object anywhere before it.
   The objects' order isn't promised, but packing again at once moves nothing.
-- With `auto_pack` on, an allocation that's about to fail with `:out_of_memory` packs once, and tries
-  again. It doesn't pack for an object that fits once the dead are freed, or before another failure,
-  and it skips a pack if too few bytes are free or nothing would move. The same objects stay as in
-  `pack`, including those of the request that's allocating.
+- With `auto_pack` on, an allocation packs just if its object doesn't fit once the dead are freed, and
+  does fit after the pack. One that's refused leaves `packs` as it was. A pack that runs by itself
+  adds no collection. The same objects stay as in `pack`, including those of the request that's
+  allocating.
+- Finding out that a pack wouldn't help takes a small part of the time that packing does.
 - `packs` counts each time that the heap was packed, by `pack` or by itself, even if nothing moved.
 - `room` is the longest run of free bytes that touches no other request's page. It changes nothing
   and never collects, so a dead object's bytes don't count until they're freed.

@@ -84,25 +84,6 @@ pub inline fn Bitmap.first_set(self, start: Size) -> Int? {
   none
 }
 
-// Returns the first bit that's clear, from `start` on. All those after the last word are.
-pub fn Bitmap.first_clear(self, start: Size) -> Size {
-  claim start <= result and not @is_set(result) and every at in start..result { @is_set(at) }
-
-  var mask = bits_from(start & 63)
-  for index in (start >> 6)..@words.size {
-    invariant mask == bits_from(max(start - index * 64, 0))
-    invariant every at in start..index * 64 { @is_set(at) }
-
-    word = ~@words[index] & mask
-    proof bits_of_word(@words, index)
-    proof zeros_at_ends(word)
-    if word != 0 { return index * 64 + word.trailing_zeros() }
-    mask = all_ones
-  }
-
-  max(start, @words.size * 64)
-}
-
 // Returns the first gap in a range that has at least `size` bits, cut off at the range's ends.
 pub fn Bitmap.find_gap(self, start: Int, end: Int, size: Int) -> Gap? {
   require size > 0

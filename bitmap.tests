@@ -68,8 +68,3 @@ test "the first bit that's set is found" (changes: List<Change>, start: Position
   (bitmap, plain) = both_after(changes)
   expect bitmap.first_set(start) == plain[start..].find(true).map(at => start + at)
 }
-
-test "the first bit that's clear is found" (changes: List<Change>, start: Position) {
-  (bitmap, plain) = both_after(changes)
-  expect bitmap.first_clear(start) == start + (plain[start..].find(false) else test_size - start)
-}

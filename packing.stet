@@ -34,6 +34,7 @@ fn Heap.pack_living(edit self) -> Moves {
 
 // Moves each movable object to the lowest place that it fits in, after the one before it. Keeping
 // them in order means that none has to wait for room, and that packing again moves nothing.
+// forecast.stet predicts the gaps that this leaves, so the two have to change together.
 fn Heap.slide_all(edit self) -> Moves {
   spec was_ready = (old self).is_intact()
   claim identical(self, Heap { ..old self, memory: @memory, space: @space, ledger: @ledger })
@@ -82,32 +83,11 @@ fn Heap.slide_all(edit self) -> Moves {
   moves
 }
 
-// Whether `slide_all` would move anything. The first object to move has a gap between it and the
-// movable one before, so this needn't look at those that lie end to end.
-fn Heap.can_slide(self) -> Bool {
-  claim if @is_intact() and not result { @is_packed() }
-
-  held = @held_addresses()
-  var packed_to = @space.public.first_clear(0), next = packed_to
-  proof if @is_intact() { checking_starts(self, packed_to) }
-  while @space.public.first_set(next) is some(start) {
-    // No object before `next` would move, and the movable ones start before `packed_to`.
-    invariant if @is_intact() { is_checked(self, packed_to, next) }
-
-    from = u32(start)
-    size = @memory.granules(from)
-    proof if @is_intact() { checking_finds(self, packed_to, next, from) }
-    next = start + size
-    if @has_to_stay(from, size, held) { continue }
-    if @space.lowest_place(packed_to, from, size) != from { return true }
-    spec was_packed_to = packed_to
-    packed_to = @space.public.first_clear(next)
-    proof if @is_intact() { checking_goes_on(self, was_packed_to, from, packed_to) }
-    next = packed_to
-  }
-
-  proof if @is_intact() { checking_ends(self, packed_to, next) }
-  false
+// Whether packing would make room for an object that a request has just been refused.
+fn Heap.would_fit_after_pack(self, request: Request, size: Size) -> Bool {
+  var pinned: List<u32> = [shared_address]
+  for index in @roster.taken() { pinned.extend(@workspaces[index].held.addresses) }
+  Forecast.of(@space, @memory, pinned).has_room(@space, @workspaces[request.index].area, size)
 }
 
 inline fn Heap.has_to_stay(self, address: u32, size: Size, held: Bitmap) -> Bool {

@@ -19,6 +19,7 @@ part proofs/auto_packing
 
 import clock
 import ./bitmap { Bitmap }
+import ./forecast { Forecast }
 import ./gap_list { page_granules, page_of }
 import ./held { Held }
 import ./ledger {
@@ -127,7 +128,8 @@ pub data Stats {
 }
 
 // Makes a heap of this many bytes, rounded up to whole pages, whose shared object has this many
-// slots. With `auto_pack`, it packs itself before it refuses an object for lack of memory.
+// slots. With `auto_pack`, it packs itself for an object that wouldn't fit otherwise, and then
+// does.
 pub fn Heap.new(capacity: Capacity, shared_slots: Size = 1, auto_pack: Bool = false) -> Heap
     fails Problem uses Random {
   claim if succeeds {
@@ -284,7 +286,7 @@ inline fn Heap.ref_to(self, request: Request, address: u32) -> Ref {
 
 // Makes a private object whose pointer slots are empty, and whose bytes of data are 0. It runs a
 // shared collection if one is due. Before it fails for lack of memory, it runs one just if a public
-// object may have died. With `auto_pack`, it then packs the heap and tries once more.
+// object may have died. With `auto_pack`, it then packs the heap if that makes the object fit.
 pub inline fn Heap.allocate(edit self, request: Request, slots: Size = 0, bytes: Size = 0) -> Ref
     fails Problem {
   claim (fails :request_ended) == (not (old self).is_open(request))
@@ -308,9 +310,6 @@ pub inline fn Heap.allocate(edit self, request: Request, slots: Size = 0, bytes:
   // It packs at most once, if it may, and only for lack of memory.
   claim @packs == old @packs or (old @auto_pack and @packs == old @packs + 1)
   claim if (fails :too_large) or (fails :request_ended) { @packs == old @packs }
-  claim if (fails :out_of_memory) and old @auto_pack and (old self).is_valid() {
-    @packs > old @packs or @is_packed() or @has_fewer_free((8 + 4 * slots + bytes).ceil_div(8))
-  }
 
   // The object is the request's own, and doesn't take the place of any that's still alive. Those
   // only move if it packs, and even then no open request finds that one of its objects has gone.
@@ -380,20 +379,13 @@ fn Heap.allocate_or_pack(edit self, request: Request, slot_count: u32, data_size
   proved require @is_open(request)
 
   @allocate_in_new_gap(request, slot_count, data_size) catch :out_of_memory {
-    if not @should_pack(granules_for(slot_count, data_size)) { fail Problem.out_of_memory }
+    size = granules_for(slot_count, data_size)
+    if not (@auto_pack and @would_fit_after_pack(request, size)) { fail Problem.out_of_memory }
     spec refused = self
     moves = @pack_living()
     proof if (old self).is_valid() { retrying_keeps_living(old self, refused, self, moves) }
     @allocate_in_new_gap(request, slot_count, data_size)
   }
-}
-
-// Skipping a pack that can't help keeps a full heap from pausing for each refusal.
-fn Heap.should_pack(self, size: Size) -> Bool {
-  claim if result { @auto_pack }
-  claim if @auto_pack and @is_valid() and not result { @is_packed() or @has_fewer_free(size) }
-
-  @auto_pack and size * granule_bytes <= @stats().free_bytes and @can_slide()
 }
 
 fn Heap.allocate_in_new_gap(edit self, request: Request, slot_count: u32, data_size: u32) -> Ref

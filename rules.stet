@@ -424,12 +424,6 @@ spec fn Heap.has_only_short_runs(self, end: Int) -> Bool {
   }
 }
 
-// Whether fewer granules than this are free, even counting those in the requests' pages.
-spec fn Heap.has_fewer_free(self, size: Int) -> Bool {
-  private = range_list(0, @workspaces.size).sum(index => @ledger.count(:request(index)))
-  @ledger.size() - @ledger.count(:everyone) - private < size
-}
-
 spec fn Heap.has_open_request(self) -> Bool {
   any workspace in @workspaces { workspace.serial != 0 }
 }

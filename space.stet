@@ -7,7 +7,7 @@
 
 part proofs/space
 
-import ./bitmap { Bitmap, bits_of_word, count_both, is_set_in }
+import ./bitmap { Bitmap, Gap, bits_of_word, count_both, is_set_in }
 import ./filling { Filled, Filling, took }
 import ./gap_index { Gaps, Pages, no_gaps }
 import ./gap_list { GapList, page_granules, page_of, page_words }
@@ -62,6 +62,8 @@ pub fn Area.private_granules(self) -> Int {
   @other_granules + @filling.filled.total()
 }
 
+pub fn Area.has_pages(self) -> Bool { not @runs.is_empty() }
+
 // A page is tagged with the number of the run that it's taken for, so an area can tell its own.
 fn Area.next_tag(self) -> u32 { u32(@runs.size) }
 
@@ -100,6 +102,10 @@ pub fn Space.new(page_count: Size) -> Space {
     public_granules: 0,
   }
 }
+
+pub fn Space.size_in_pages(self) -> Int { @used.words.size / page_words }
+
+pub fn Space.has_owner(self, page: Int) -> Bool { @pool.tag(page) is not none }
 
 // Finds room for an object that the area's filling couldn't bump, and returns its first granule.
 // Returns none if every gap that's long enough would put it in a page of another area's.
@@ -320,7 +326,7 @@ fn Space.gap_in(self, run: Pages, size: Int) -> Int? {
 pub fn Space.longest_gap(self, area: Area) -> Int {
   // The gap that runs up to the page being looked at has `run` granules.
   var longest = 0, run = 0
-  for page in 0..@used.words.size / page_words {
+  for page in 0..@size_in_pages() {
     gaps = @gaps_for(area, page)
     run += gaps.leading
     longest = max(longest, max(run, gaps.longest))
@@ -328,6 +334,28 @@ pub fn Space.longest_gap(self, area: Area) -> Int {
   }
 
   longest
+}
+
+// Returns the size of a gap outside the owned pages, along with the free granules that it runs on
+// into in an area's own. It can't go right through one of those, since each has an object of the
+// area's.
+pub fn Space.size_with_own_edges(self, area: Area, gap: Gap) -> Int {
+  var size = gap.end - gap.start
+  before = gap.start / page_granules - 1
+  after = gap.end / page_granules
+  if gap.start % page_granules == 0 and @is_own(area, before) {
+    size += @gaps_for(area, before).trailing
+  }
+
+  if gap.end % page_granules == 0 and @is_own(area, after) {
+    size += @gaps_for(area, after).leading
+  }
+
+  size
+}
+
+fn Space.is_own(self, area: Area, page: Int) -> Bool {
+  0 <= page < @size_in_pages() and @has_owner(page) and @may_fill(area, page)
 }
 
 // Measures the gaps that an area could fill in a page, whether or not it has recorded its objects.

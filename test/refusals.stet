@@ -66,7 +66,7 @@ fn check_any_filled_heap(seed: u32) {
     }
 
     bytes = rng.below([50, 1000, 20_000][rng.below(3)])
-    for request in open { fill(edit heap, [request] + open, bytes) }
+    fill(edit heap, open, bytes)
     best_time_of(100, () => refuse_form(edit heap, bytes + rng.below(100))) / 100
   })
 

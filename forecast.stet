@@ -1,0 +1,122 @@
+// Works out the gaps that packing would leave, without moving anything. It has to agree exactly
+// with `slide_all` in packing.stet, and tests/packing_to_fit.tests checks that it does.
+//
+// The owned pages and the objects that have to stay divide the heap into stretches. Packing fills
+// each in turn with the movable objects, in order, until the next doesn't fit, and the rest of that
+// stretch becomes one gap. So this only reads objects in the page where a stretch runs out.
+
+import ./bitmap { Gap }
+import ./gap_list { page_granules }
+import ./memory { Memory }
+import ./space { Area, Space }
+
+// The granules from `start` up to `end`.
+data Stretch { start: Int, end: Int }
+
+// The longest gap outside the owned pages, and those that may run on into one.
+pub type Forecast { longest: Int = 0, at_page_edges: List<Gap> = [] }
+
+// `pinned` has the public objects that have to stay whatever page they're in, and may have repeats.
+pub fn Forecast.of(space: Space, memory: Memory, pinned: [u32]) -> Forecast {
+  gaps = gaps_after_pack(space, memory, movable_stretches(space, memory, pinned))
+  Forecast {
+    longest: gaps.map(gap => gap.end - gap.start).max() else 0,
+    at_page_edges: gaps.filter(
+      gap => gap.start % page_granules == 0 or gap.end % page_granules == 0
+    ),
+  }
+}
+
+// Whether packing would make room for an object that an area has no room for now.
+pub fn Forecast.has_room(self, space: Space, area: Area, size: Size) -> Bool {
+  @longest >= size
+    or (area.has_pages()
+      and @at_page_edges.any(gap => space.size_with_own_edges(area, gap) >= size))
+}
+
+// Returns the stretches in which objects may move, in order.
+fn movable_stretches(space: Space, memory: Memory, pinned: [u32]) -> List<Stretch> {
+  var fixed = pinned.map(address => extent_of(memory, address)), page = 0
+  while page < space.size_in_pages() {
+    first = page
+    while page < space.size_in_pages() and space.has_owner(page) { page += 1 }
+    if page > first {
+      fixed.push(Stretch {
+        start: space.boundary_at(first),
+        end: boundary_from(space, memory, page),
+      })
+    }
+
+    page += 1
+  }
+
+  heap_end = space.size_in_pages() * page_granules
+  fixed.push(Stretch { start: heap_end, end: heap_end })
+  fixed.sort_by_int(stretch => stretch.start)
+
+  var movable = List<Stretch>(), start = 0
+  for stretch in fixed {
+    if start < stretch.start { movable.push(Stretch { start, end: stretch.start }) }
+    start = max(start, stretch.end)
+  }
+
+  movable
+}
+
+// Returns where a page starts, or where a public object ends if it runs on into that page.
+fn boundary_from(space: Space, memory: Memory, page: Int) -> Int {
+  start = page * page_granules
+  if page == space.size_in_pages() or space.boundary_at(page) == start { return start }
+  extent_of(memory, space.boundary_at(page)).end
+}
+
+fn gaps_after_pack(space: Space, memory: Memory, stretches: [Stretch]) -> List<Gap> {
+  // The objects before the granule `next`, which is in or before `stretches[source]`, have a place.
+  var gaps = List<Gap>(), source = 0, next = 0
+  for stretch in stretches {
+    var room = stretch.end - stretch.start
+    while stretches.get(source) is some(from) {
+      next = take_fitting(space, memory, max(next, from.start), from.end, edit room)
+      if next < from.end { break }
+      source += 1
+    }
+
+    if room > 0 {
+      gaps.push(Gap { start: stretch.end - room, end: stretch.end })
+    }
+  }
+
+  gaps
+}
+
+// Takes the size of each public object between two boundaries off `room`, for as long as they fit.
+// Returns where the first that doesn't fit starts, or else `end`.
+fn take_fitting(space: Space, memory: Memory, start: Int, end: Int, edit room: Int) -> Int {
+  var at = start
+  loop {
+    if at == end { return end }
+    page_end = min((at / page_granules + 1) * page_granules, end)
+    count = space.count_public(at, page_end)
+    if count > room { break }
+    room -= count
+    at = page_end
+  }
+
+  // The room runs out in this page. An object that runs on into it has only partly been counted.
+  if at > start {
+    boundary = space.boundary_at(at / page_granules)
+    room += at - boundary
+    at = boundary
+  }
+
+  loop {
+    object = extent_of(memory, space.public.first_set(at) else panic("the page has more objects"))
+    if object.end - object.start > room { return object.start }
+    room -= object.end - object.start
+    at = object.end
+  }
+}
+
+fn extent_of(memory: Memory, address: Int) -> Stretch {
+  Stretch { start: address, end: address + memory.granules(u32(address)) }
+}
