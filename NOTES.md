@@ -52,7 +52,8 @@
   does fit after the pack. One that's refused leaves `packs` as it was. A pack that runs by itself
   adds no collection. The same objects stay as in `pack`, including those of the request that's
   allocating.
-- Finding out that a pack wouldn't help takes a small part of the time that packing does.
+- Finding out that a pack wouldn't help takes a small part of the time that packing does. In a heap
+  that open requests have filled, a refusal is nearly as cheap with `auto_pack` on as with it off.
 - `packs` counts each time that the heap was packed, by `pack` or by itself, even if nothing moved.
 - `room` is the longest run of free bytes that touches no other request's page. It changes nothing
   and never collects, so a dead object's bytes don't count until they're freed.

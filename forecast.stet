@@ -13,17 +13,38 @@ import ./space { Area, Space }
 // The granules from `start` up to `end`.
 data Stretch { start: Int, end: Int }
 
-// The longest gap outside the owned pages, and those that may run on into one.
-pub type Forecast { longest: Int = 0, at_page_edges: List<Gap> = [] }
+pub type Forecast {
+  // The longest gap outside the owned pages, and those that may run on into one.
+  longest: Int = 0,
+  at_page_edges: List<Gap> = [],
+  // What those were worked out from. What happens inside an owned page makes no difference to them.
+  version: Int? = none,
+  pinned: List<u32> = [],
+}
 
-// `pinned` has the public objects that have to stay whatever page they're in, and may have repeats.
-pub fn Forecast.of(space: Space, memory: Memory, pinned: [u32]) -> Forecast {
+pub fn Forecast.new() -> Forecast { Forecast {} }
+
+// Whether an object that an area has just been refused is worth a forecast. Packing only gathers
+// the free granules outside the owned pages, and a gap can run on into an area's own at either end.
+pub fn may_make_room(space: Space, area: Area, size: Size) -> Bool {
+  vacant = space.vacancy().granules
+  vacant >= size or (vacant > 0 and area.has_pages() and vacant + 2 * page_granules >= size)
+}
+
+// Brings the forecast up to date for a space that has just refused an object. `pinned` has the
+// public objects that have to stay whatever page they're in, and may have repeats.
+pub fn Forecast.update(edit self, space: Space, memory: Memory, take pinned: List<u32>) {
+  version = space.vacancy().version
+  if @version == version and @pinned == pinned { return }
+
   gaps = gaps_after_pack(space, memory, movable_stretches(space, memory, pinned))
-  Forecast {
+  self = Forecast {
     longest: gaps.map(gap => gap.end - gap.start).max() else 0,
     at_page_edges: gaps.filter(
       gap => gap.start % page_granules == 0 or gap.end % page_granules == 0
     ),
+    version,
+    pinned,
   }
 }
 

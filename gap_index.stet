@@ -74,7 +74,10 @@ fn GapIndex.update_ancestors(edit self, first_node: Int, last_node: Int) {
   }
 }
 
-// Returns the size of all the gaps in one page.
+// Returns the size of all the gaps.
+pub fn GapIndex.total(self) -> Int { @nodes[1].total }
+
+// Returns the size of those in one page.
 pub fn GapIndex.total_in(self, page: Int) -> Int { @nodes[@first_leaf + page].total }
 
 // The pages from `start` up to `end`.

@@ -84,10 +84,16 @@ fn Heap.slide_all(edit self) -> Moves {
 }
 
 // Whether packing would make room for an object that a request has just been refused.
-fn Heap.would_fit_after_pack(self, request: Request, size: Size) -> Bool {
+fn Heap.would_fit_after_pack(edit self, request: Request, size: Size) -> Bool {
+  claim identical(self, Heap { ..old self, forecast: @forecast })
+
+  area = @workspaces[request.index].area
+  if not may_make_room(@space, area, size) { return false }
+
   var pinned: List<u32> = [shared_address]
   for index in @roster.taken() { pinned.extend(@workspaces[index].held.addresses) }
-  Forecast.of(@space, @memory, pinned).has_room(@space, @workspaces[request.index].area, size)
+  @forecast.update(@space, @memory, pinned)
+  @forecast.has_room(@space, area, size)
 }
 
 inline fn Heap.has_to_stay(self, address: u32, size: Size, held: Bitmap) -> Bool {

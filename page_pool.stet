@@ -36,6 +36,7 @@ pub type PagePool {
   // Every gap in the pages that nobody owns, though it's out of date for those in `unindexed`.
   index: GapIndex,
   unindexed: PageSet,
+  index_updates: Int = 0,
 }
 
 const whole_page = GapList.of([u64(0); page_words], from: 0, min_listed_gap)
@@ -115,6 +116,17 @@ pub fn PagePool.tag(self, page: Int) -> u32? {
   if @pages[page].is_owned { @pages[page].tag } else { none }
 }
 
+// The free granules in the pages that nobody owns. While `version` is the same, so are those pages
+// and the places of their objects.
+pub data Vacancy { granules: Int, version: Int }
+
+// Only call this just after `take_fitting` has found nothing, which leaves the index up to date.
+pub fn PagePool.vacancy(self) -> Vacancy {
+  require @unindexed.lowest() is none
+
+  Vacancy { granules: @index.total(), version: @index_updates }
+}
+
 // Counts the free granules of a page that nobody owns, unless the index is out of date for it.
 pub fn PagePool.free_in(self, page: Int) -> Int? {
   if @unindexed.has(page) { none } else { @index.total_in(page) }
@@ -138,6 +150,7 @@ fn PagePool.update_index(edit self, public: Bitmap) {
       if end == @pages.size { break }
     }
 
+    @index_updates += 1
     @index.update(start, end, page => {
       if @pages[page].is_owned {
         no_gaps

@@ -19,7 +19,7 @@ part proofs/auto_packing
 
 import clock
 import ./bitmap { Bitmap }
-import ./forecast { Forecast }
+import ./forecast { Forecast, may_make_room }
 import ./gap_list { page_granules, page_of }
 import ./held { Held }
 import ./ledger {
@@ -107,6 +107,8 @@ pub unique type Heap {
   // Whether a public object may have died since then. That takes a public pointer being lost, or
   // the end of a request that kept an unlinked object.
   may_have_dead: Bool = false,
+  // What a pack would do. It's kept so that a run of refusals only has to work it out once.
+  forecast: Forecast = Forecast.new(),
   // Who owns each granule. Only the proofs have this, and rules.stet ties it to the other fields.
   ledger: ProofOnly<Ledger>,
 }

@@ -11,7 +11,9 @@ import ./bitmap { Bitmap, Gap, bits_of_word, count_both, is_set_in }
 import ./filling { Filled, Filling, took }
 import ./gap_index { Gaps, Pages, no_gaps }
 import ./gap_list { GapList, page_granules, page_of, page_words }
-import ./page_pool { PagePool, are_gaps_of, gaps_of_page, gave_out, min_listed_gap, only_noted }
+import ./page_pool {
+  PagePool, Vacancy, are_gaps_of, gaps_of_page, gave_out, min_listed_gap, only_noted,
+}
 
 // An area that has filled this many pages records them, so that its list of them stays small.
 const max_unrecorded = 128
@@ -106,6 +108,9 @@ pub fn Space.new(page_count: Size) -> Space {
 pub fn Space.size_in_pages(self) -> Int { @used.words.size / page_words }
 
 pub fn Space.has_owner(self, page: Int) -> Bool { @pool.tag(page) is not none }
+
+// Only call this just after `allocate` has found no room.
+pub fn Space.vacancy(self) -> Vacancy { @pool.vacancy() }
 
 // Finds room for an object that the area's filling couldn't bump, and returns its first granule.
 // Returns none if every gap that's long enough would put it in a page of another area's.
