@@ -13,13 +13,16 @@ import ./space { Area, Space }
 // The granules from `start` up to `end`.
 data Stretch { start: Int, end: Int }
 
+// The longest gap outside the owned pages, and those that may run on into one.
+data PackedGaps { longest: Int, at_page_edges: List<Gap> }
+
 pub type Forecast {
-  // The longest gap outside the owned pages, and those that may run on into one.
-  longest: Int = 0,
-  at_page_edges: List<Gap> = [],
-  // What those were worked out from. What happens inside an owned page makes no difference to them.
+  // What the rest was worked out from. Nothing that happens inside an owned page changes that.
   version: Int? = none,
   pinned: List<u32> = [],
+  // No larger object would fit, so the gaps aren't worked out until a smaller one asks.
+  limit: Int = 0,
+  gaps: PackedGaps? = none,
 }
 
 pub fn Forecast.new() -> Forecast { Forecast {} }
@@ -31,28 +34,52 @@ pub fn may_make_room(space: Space, area: Area, size: Size) -> Bool {
   vacant >= size or (vacant > 0 and area.has_pages() and vacant + 2 * page_granules >= size)
 }
 
-// Brings the forecast up to date for a space that has just refused an object. `pinned` has the
-// public objects that have to stay whatever page they're in, and may have repeats.
-pub fn Forecast.update(edit self, space: Space, memory: Memory, take pinned: List<u32>) {
+// Whether packing would make room for an object that an area has just been refused. `pinned` has
+// the public objects that have to stay whatever page they're in, and may have repeats.
+pub fn Forecast.finds_room(
+  edit self,
+  space: Space,
+  memory: Memory,
+  take pinned: List<u32>,
+  area: Area,
+  size: Size,
+) -> Bool {
   version = space.vacancy().version
-  if @version == version and @pinned == pinned { return }
+  if @version != version or @pinned != pinned {
+    self = Forecast { limit: size_limit(space, pinned), version, pinned }
+  }
 
+  if size > @limit { return false }
+  if @gaps is none { @gaps = PackedGaps.of(space, memory, @pinned) }
+  @gaps is some(gaps) and gaps.have_room(space, area, size)
+}
+
+// No gap goes right through a page that's owned, or in which a pinned object starts. This reads no
+// object, so it's quick even if the requests hold most of them.
+fn size_limit(space: Space, pinned: [u32]) -> Int {
+  var has_pinned = List.filled(space.size_in_pages(), false), longest = 0, run = 0
+  for address in pinned { has_pinned[address / page_granules] = true }
+  for page in 0..has_pinned.size {
+    run = if has_pinned[page] or space.has_owner(page) { 0 } else { run + 1 }
+    longest = max(longest, run)
+  }
+
+  (longest + 2) * page_granules
+}
+
+fn PackedGaps.of(space: Space, memory: Memory, pinned: [u32]) -> PackedGaps {
   gaps = gaps_after_pack(space, memory, movable_stretches(space, memory, pinned))
-  self = Forecast {
+  PackedGaps {
     longest: gaps.map(gap => gap.end - gap.start).max() else 0,
     at_page_edges: gaps.filter(
       gap => gap.start % page_granules == 0 or gap.end % page_granules == 0
     ),
-    version,
-    pinned,
   }
 }
 
-// Whether packing would make room for an object that an area has no room for now.
-pub fn Forecast.has_room(self, space: Space, area: Area, size: Size) -> Bool {
-  @longest >= size
-    or (area.has_pages()
-      and @at_page_edges.any(gap => space.size_with_own_edges(area, gap) >= size))
+fn PackedGaps.have_room(self, space: Space, area: Area, size: Size) -> Bool {
+  if @longest >= size { return true }
+  area.has_pages() and @at_page_edges.any(gap => space.size_with_own_edges(area, gap) >= size)
 }
 
 // Returns the stretches in which objects may move, in order.

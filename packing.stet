@@ -92,8 +92,7 @@ fn Heap.would_fit_after_pack(edit self, request: Request, size: Size) -> Bool {
 
   var pinned: List<u32> = [shared_address]
   for index in @roster.taken() { pinned.extend(@workspaces[index].held.addresses) }
-  @forecast.update(@space, @memory, pinned)
-  @forecast.has_room(@space, area, size)
+  @forecast.finds_room(@space, @memory, pinned, area, size)
 }
 
 inline fn Heap.has_to_stay(self, address: u32, size: Size, held: Bitmap) -> Bool {

@@ -2,7 +2,7 @@
 
 import random
 import request_heaps { Heap, Request }
-import ./timing { best_time_of, check, check_under_a_second, is_refused, refuse_form }
+import ./timing { best_time_of, check, check_under_a_second, is_refused, refuse_form, time_of }
 
 fn file_record(edit heap: Heap, request: Request, slot: Int, bytes: Size) {
   heap.store(request, heap.shared_object(request), slot, heap.allocate(request, bytes: bytes))
@@ -76,7 +76,36 @@ fn check_any_filled_heap(seed: u32) {
   )
 }
 
+// The records that are read divide the free bytes. Each refusal follows another read, so none can
+// use what the last found out.
+fn check_pack_that_would_not_help(record_size: Size, reads: Size) {
+  count = 300_000
+  var heap = Heap.new(count * (record_size + 40), shared_slots: count, auto_pack: true)
+  heap.serve((edit inner, writer) => {
+    for slot in 0..count {
+      _ = inner.allocate(writer)
+      file_record(edit inner, writer, slot, record_size)
+    }
+  })
+
+  var rng = random.new(1)
+  reader = heap.begin()
+  shared = heap.shared_object(reader)
+  for _ in 0..reads { _ = heap.load(reader, shared, rng.below(count)) }
+  refusing = best_time_of(1, () => {
+    _ = heap.load(reader, shared, rng.below(count))
+    refuse_form(edit heap, bytes: heap.stats().free_bytes - 8)
+  })
+
+  packing = time_of(1, () => { _ = heap.pack() })
+  check(10 * refusing < packing, "{refusing} is a small part of {packing}, after {reads} reads")
+}
+
 fn main() {
+  for record_size in [8, 368] {
+    for reads in [20, 5000, 300_000] { check_pack_that_would_not_help(record_size, reads) }
+  }
+
   for seed in 0..24 { check_any_filled_heap(u32(seed)) }
   check_filled_heap()
   check_two_uploads()
