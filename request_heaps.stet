@@ -379,13 +379,25 @@ inline fn Heap.find_gap(edit self, request: Request, size: Size) -> u32? {
 fn Heap.allocate_or_pack(edit self, request: Request, slot_count: u32, data_size: u32) -> Ref
     fails Problem {
   proved require @is_open(request)
+  claim if (old self).is_valid() { at_most_collected(old self, self) }
+  claim if (old self).is_valid() { keeps_handles(old self, self) and keeps_seen(old self, self) }
+  claim if (old self).is_valid() {
+    if succeeds {
+      kept_living(result.address, old self, self)
+    } else {
+      kept_living(none, old self, self)
+    }
+  }
 
   @allocate_in_new_gap(request, slot_count, data_size) catch :out_of_memory {
     size = granules_for(slot_count, data_size)
     if not (@auto_pack and @would_fit_after_pack(request, size)) { fail Problem.out_of_memory }
     spec refused = self
+    prove if (old self).is_valid() { @is_valid() and at_most_collected(old self, self) }
     moves = @pack_living()
     proof if (old self).is_valid() { retrying_keeps_living(old self, refused, self, moves) }
+    prove if (old self).is_valid() { at_most_collected(old self, self) }
+    prove if (old self).is_valid() { keeps_handles(old self, self) and keeps_seen(old self, self) }
     @allocate_in_new_gap(request, slot_count, data_size)
   }
 }
