@@ -76,9 +76,77 @@ gets at least nine tenths, rounded down, of as many objects of one size as would
 no object touches another request's page, so requests that take turns at allocating chunks of 4 KiB
 or 8 KiB can hem each other in, and leave half of their bytes unused.
 
-A heap takes one call at a time, and tasks can share one through a port, as in
-tests/concurrent.tests. A request from `begin` keeps its pages until you end it, even if its task has
-panicked.
+## Sharing a heap between tasks
+A heap takes one call at a time, and tasks can share one through a port. But **a panic inside that
+port's method ends the whole program, and loses every record,** even if its task is isolated. That's
+Stet's rule for shared values, and this package can't prevent it. So don't call `serve` there, or run
+any of a form's own code. Even `copy_from` panics, if the sizes differ.
+
+Run the form outside the port instead. A request from `begin` keeps its pages until it's ended, even
+if its task has panicked, so have a cleanup abort it:
+
+```stet
+import local/request_heaps { Heap, Problem, Ref, Request, Stats }
+import tasks
+
+type Counter { heap: Heap }
+
+shared port Permits = Counter { begin, end, abort, new_object, file, record, stats }
+
+// Dropping a Form aborts its request if that's still open, and a panic drops it too.
+unique type Form { request: Request } cleanup Permits.abort(request)
+
+fn serve_form(handle: concurrent fn(Request) fails Problem) {
+  tasks.isolated(() => {
+    form = Permits.begin()
+    handle(form.request)
+    Permits.end(form.request)
+  })
+}
+
+fn Counter.begin(edit self) -> Form { Form { request: @heap.begin() } }
+fn Counter.end(edit self, request: Request) fails Problem { _ = @heap.end(request) }
+fn Counter.stats(self) -> Stats { @heap.stats() }
+
+fn Counter.abort(edit self, request: Request) {
+  _ = @heap.abort(request) catch _ { return }  // It has ended already.
+}
+
+fn Counter.new_object(edit self, request: Request, data: [u8]) -> Ref fails Problem {
+  object = @heap.allocate(request, bytes: data.size)
+  @heap.data(request, object).copy_from(data)
+  object
+}
+
+fn Counter.file(edit self, request: Request, record: Ref) fails Problem {
+  @heap.store(request, @heap.shared_object(request), 0, record)
+}
+
+fn Counter.record(edit self, request: Request) -> Text? fails Problem {
+  @heap.data(request, try @heap.load(request, @heap.shared_object(request), 0)).utf8_lossy()
+}
+
+fn main() {
+  attachment = List.filled(600_000, u8(1))
+  with Permits = Counter { heap: Heap.new(1 << 20, auto_pack: true) } {
+    serve_form(request => Permits.file(request, Permits.new_object(request, "Ann")))
+    serve_form(request => {
+      _ = Permits.new_object(request, attachment)
+      panic("this form has a bug")
+    }) catch tasks.StopReport(_) {
+      stats = Permits.stats()
+      Console.print("{stats.open_requests} open")  // 0 open
+      Console.print("{stats.aborted_requests} aborted")  // 1 aborted
+      Console.print("{stats.private_bytes} private bytes")  // 0 private bytes
+    }
+
+    serve_form(request => {
+      Console.print(Permits.record(request) else "no record")  // Ann
+      _ = Permits.new_object(request, attachment)
+    })
+  }
+}
+```
 
 ## Packing
 After a day's work, every page may have a few records in it. Then there's no room for an attachment,

@@ -8,7 +8,7 @@ trap 'rm -rf "$folder"' EXIT
 
 awk -v folder="$folder" '
   /^```/ { file = ($0 == "```stet") ? folder "/line_" NR ".stet" : ""; next }
-  file { print > file }
+  file { sub("^import local/", "import "); print > file }
 ' README.md
 
 grep -q 'tasks.isolated' "$folder"/*.stet || {

@@ -1,13 +1,13 @@
 // Requests that run as tasks, and take turns with one heap.
 
-import request_heaps { Heap, Problem, Ref, Request, page_bytes }
+import request_heaps { Heap, Problem, Ref, Request, Stats, page_bytes }
 import sim
 import tasks
 import ./scattered { record_offsets, scatter }
 
 type Counter { heap: Heap }
 
-shared port Permits = Counter { draft, file, number, finish, pack, attach, audit }
+shared port Permits = Counter { draft, file, number, finish, pack, attach, audit, abort, stats }
 
 data Visit { request: Request, record: Ref }
 
@@ -36,6 +36,12 @@ fn Counter.number(self, visit: Visit, record: Ref) -> u8 fails Problem {
 }
 
 fn Counter.finish(edit self, visit: Visit) -> Int fails Problem { @heap.end(visit.request) }
+
+fn Counter.abort(edit self, visit: Visit) {
+  _ = @heap.abort(visit.request) catch _ { return }
+}
+
+fn Counter.stats(self) -> Stats { @heap.stats() }
 
 fn Counter.pack(edit self) -> Int { @heap.pack() }
 
@@ -105,6 +111,33 @@ test "requests keep what they wrote while one's attachment has the heap pack its
       expect Permits.finish(visit) == 16 + 50 * 48 + 65_544
     }))
 
+    expect Permits.audit() == 1
+  }
+}
+
+unique type Form { visit: Visit } cleanup Permits.abort(visit)
+
+test "forms that panic outside the port are aborted, and the others go on" {
+  numbers: List<u8> = [1, 2, 3, 4, 5, 6]
+  sim.allow_panics(3)
+  with Permits = Counter { heap: scatter(Heap.new(1 << 20, auto_pack: true)) } {
+    finished = simulate(only: [], () => tasks.map(numbers, number => {
+      tasks.isolated(() => {
+        form = Form { visit: Permits.draft(number) }
+        _ = tasks.sleep(Duration.from_ms(Sim.below(5)))
+        attachment = Permits.attach(form.visit, number)
+        _ = tasks.sleep(Duration.from_ms(Sim.below(5)))
+        if number % 2 == 0 { panic("this form has a bug") }
+        expect Permits.number(form.visit, attachment) == number
+        Permits.finish(form.visit) > 0
+      }) catch tasks.StopReport(_) {
+        false
+      }
+    }))
+
+    stats = Permits.stats()
+    expect finished == numbers.map(number => number % 2 == 1)
+    expect stats.open_requests == 0 and stats.aborted_requests == 3 and stats.private_bytes == 0
     expect Permits.audit() == 1
   }
 }
