@@ -40,6 +40,7 @@ pub inline fn Roster.give_back(edit self, index: Size) {
 
   @count -= 1
   last = @order[@count]
+  if last == index { return }
   @order.swap(@places[index], @count)
   @places.swap(index, last)
 }

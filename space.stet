@@ -446,11 +446,11 @@ pub fn Space.make_public(edit self, edit area: Area, start: Int, size: Int) {
 
   @public.set_range(start, start + size)
   @used.set_range(start, start + size)
-  note_first_object(edit @first_objects, start, size)
   for page in start / page_granules..(start + size - 1) / page_granules + 1 {
     invariant only_noted(old @pool, @pool, start / page_granules, page)
 
     @pool.note_published(page)
+    if start <= page * page_granules { @first_objects[page] = u32(start) }
   }
 
   @public_granules += size
@@ -458,12 +458,6 @@ pub fn Space.make_public(edit self, edit area: Area, start: Int, size: Int) {
   proof if was_private {
     prove (old self).is_private(old area, start)
     publishing_keeps(old self, old area, self, area, start, size)
-  }
-}
-
-inline fn note_first_object(edit first_objects: [u32], start: Int, size: Int) {
-  for page in start.ceil_div(page_granules)..(start + size).ceil_div(page_granules) {
-    first_objects[page] = u32(start)
   }
 }
 
@@ -613,7 +607,9 @@ pub fn Space.move_public(edit self, from: Int, size: Int, to: Int) {
   @used.clear_range(from, from + size)
   @public.set_range(to, to + size)
   @used.set_range(to, to + size)
-  note_first_object(edit @first_objects, to, size)
+  for page in to.ceil_div(page_granules)..(to + size).ceil_div(page_granules) {
+    @first_objects[page] = u32(to)
+  }
 }
 
 // Notes that public objects may have moved, anywhere before this granule.

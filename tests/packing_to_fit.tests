@@ -63,3 +63,26 @@ test "any heap packs just for an object that then fits, and a refusal costs nobo
     }
   }
 }
+
+// The drawn heaps seldom need so much of a request's own pages.
+test "a pack may make room that lies mostly in the request's own pages, on both sides" {
+  var heap = Heap.new(4 * page_bytes, shared_slots: 8, auto_pack: true)
+  heap.serve((edit inner, writer) => {
+    // The temporary objects have 24 bytes, and are at the start of page 1 and the end of page 3.
+    for slot, size in [16, page_bytes - 56, 24, page_bytes - 24, 16, 2 * page_bytes - 40, 24] {
+      object = inner.allocate(writer, bytes: size - 8)
+      if size != 24 {
+        inner.store(writer, inner.shared_object(writer), slot, object)
+      }
+    }
+  })
+
+  request = heap.begin()
+  for _ in 0..2 { _ = heap.allocate(request, bytes: 16) }
+  for slot in [0, 3, 5] { heap.store(request, heap.shared_object(request), slot, none) }
+  bytes = 3 * page_bytes - 2 * 24 - 8
+  expect heap.allocate(request, bytes: bytes + 1) fails :out_of_memory
+  expect heap.stats().packs == 0
+  expect heap.allocate(request, bytes: bytes).offset() == page_bytes + 24
+  expect heap.stats().packs == 1
+}
