@@ -169,11 +169,10 @@ fn main() {
 }
 ```
 
-With `auto_pack` on, an allocation that's about to fail with `:out_of_memory` packs the heap, and
-tries once more. So an object is never refused if it would fit after `pack()`. It doesn't pack for an
-object that fits already, or once the dead objects are freed, and no other call packs by itself. It
-also skips a pack if too few bytes are free, or if nothing would move. But a pack can move records
-and still not make enough room, so while forms come and go, one refusal after another may pause.
+With `auto_pack` on, an allocation that's about to fail with `:out_of_memory` works out whether a
+pack would make its object fit, and packs just if it would. So an object is never refused if it would
+fit after `pack()`, and a refusal moves nothing and leaves no request less room. It doesn't pack for
+an object that fits already, or once the dead objects are freed, and no other call packs by itself.
 
 `stats().packs` counts each time that the heap was packed, by your call or by itself, even if nothing
 moved. A pack that runs by itself adds no collection, since no dead object is left by then.
@@ -182,8 +181,8 @@ An object as large as `room(request)`, counting its header and padding, isn't re
 memory. A larger one is, unless a collection or `auto_pack` makes room. `room` describes the heap as
 it is, so a dead object's bytes don't count until they're freed.
 
-**An offset only changes in `pack()`, or in any request's `allocate` if `auto_pack` is on,** even one
-that's then refused. You can call `pack` between any two calls, with any requests open, and it never
+**An offset only changes in `pack()`, or in any request's `allocate` if `auto_pack` is on,** and then
+only if that succeeds. You can call `pack` between any two calls, with any requests open, and it never
 fails. Either way these objects stay where they are, and a request that's allocating counts as open:
 - the shared object, and every private object
 - every public object that an open request has read or published
@@ -194,8 +193,9 @@ still lead to it, and a request that loads it later sees its new offset. Packing
 data, so an offset that you keep there, or anywhere else, may be out of date once the request that
 read it has ended.
 
-With no request open, packing leaves all the free bytes in one run at the heap's end. Otherwise the
-objects that stay can divide them, so pack before a form reads many records, if you can.
+With no request open, packing leaves all the free bytes in one run at the heap's end. **With requests
+open, `pack()` can leave less room than there was.** It always packs, so it may fill a long run, and
+free only short ones between the objects that stay. Pack before a form reads many records, if you can.
 
 ## What's proved
 These hold of a heap from `Heap.new`, after any calls by any number of requests in any order, with
@@ -259,6 +259,8 @@ those for `data` and `serve`, and shows that any list of calls meets their condi
 - **Nothing proves that `allocate` finds the room that's there.** A heap that refused objects too
   soon with `:out_of_memory` could still meet every rule above. That this one doesn't is only
   tested.
+- **Nothing proves when `allocate` packs.** That it does so just if the object then fits, so that a
+  refusal moves nothing, is only tested.
 - **The proofs only cover Refs that this heap gave out.** Another heap's Request or Ref is refused
   because each heap numbers its requests from a random start, so one gets through by a chance of
   about 1 in 2^63.
@@ -272,16 +274,21 @@ those for `data` and `serve`, and shows that any list of calls meets their condi
 
 ## What's only tested
 The tests run interleaved requests against a plain heap (tests/model.tests), against a plain list of
-what each 8 bytes hold (space.tests), as tasks (tests/concurrent.tests) and at large sizes
-(test/large.stet). They cover the rules above again, and these as well:
+what each 8 bytes hold (space.tests), against a packed copy (tests/packing_to_fit.tests), as tasks
+(tests/concurrent.tests) and at large sizes (test/large.stet).
+They cover the rules above again, and these as well:
 - `allocate` fails with `:out_of_memory` only when no run of free bytes is long enough outside other
   requests' pages, so freed bytes do get used again. `Heap.new` fails only when the shared object
   doesn't fit.
 - The number that `room` returns, and that an object of that size isn't refused.
 - That packing again at once moves nothing, and that `stats()` is as after the collection alone, but
   for `packs`.
-- With `auto_pack` on, that an object is never refused if it would fit after `pack()`, that one which
-  fits without a pack doesn't run one, and that a pack which can't help is skipped as described.
+- With `auto_pack` on, that an object is never refused if it would fit after `pack()`, and that one
+  which fits without a pack doesn't run one.
+- That a refusal moves nothing, leaves `packs` as it was, and leaves no request less room.
+- That refusals are quick (test/refusals.stet), and that requests which have ended don't slow later
+  calls (test/burst.stet).
+- That the examples here run, and that a form which panics there is aborted alone (test/readme.sh).
 - How many objects a request gets when it's alone in a new heap (tests/placing.tests).
 - When an allocation that succeeds runs a collection.
 - Which `Problem` a refused read or change fails with.
@@ -324,10 +331,27 @@ bench/packing.stet times `pack`, including its collection, on heaps in which eve
 | 100,000 records of 376 bytes, in 96 MiB | 40 ms | 15 ms | 4 ms | 0.5 ms |
 | A chain of ten million objects, in 256 MiB | 1.1 s | 0.4 s | 0.2 s | 3 ms |
 
-An allocation that packs takes about as long as `pack()`. A refusal that skips the pack because
-nothing would move reads the bitmap to find that out, which takes 1 to 2 ms in these heaps. Ordinary
-forms take the same time with `auto_pack` on or off.
+An allocation that packs takes about as long as `pack()`. Ordinary forms take the same time with
+`auto_pack` on or off, and `stats()` takes time only for the requests that are open.
+
+With `auto_pack` on, a refusal has to find out that a pack wouldn't help. If too few bytes are free
+outside the requests' pages, that costs nothing. Otherwise it goes over the pages, and the objects
+that open requests have read or published. Later refusals use the same answer, until a page changes
+hands or those objects change.
+
+| The heap | A refusal |
+|-|-:|
+| 100,000 records in 96 MiB, whose gaps 64 open forms have filled | 0.1 µs |
+| The same, if they each read a record, and left gaps that were too small for them | 0.2 µs |
+| The same again, if each form reads another record before it's refused | 30 µs |
+| A million records in 384 MiB, as forms come and go (bench/refusals.stet) | 0.3 ms |
+| A million records, most of which one open request has read, and a large object | 1 ms |
+
+In that last heap, an object of only a few pages can take up to 80 ms, if it can't use an earlier
+answer. Packs that do help still take time: bench/refusals.stet serves 30,000 forms in 11 s, with 140
+packs and 220 refusals. With the option off, it takes 2 s, and refuses 10,800.
 
 Objects move within the heap. Besides what its collection needs, `pack` borrows a sixty-fourth of the
 heap's size to note which objects are held, and a table of the moves. That has 16 bytes for each 512
 from which something moved, and 16 more each time that an object steps over one that stays.
+The answer that refusals share takes 4 bytes for each object that was held, and up to 32 for a page.
