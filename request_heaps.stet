@@ -396,7 +396,6 @@ fn Heap.allocate_or_pack(edit self, request: Request, slot_count: u32, data_size
     prove if (old self).is_valid() { @is_valid() and at_most_collected(old self, self) }
     moves = @pack_living()
     proof if (old self).is_valid() { retrying_keeps_living(old self, refused, self, moves) }
-    prove if (old self).is_valid() { at_most_collected(old self, self) }
     prove if (old self).is_valid() { keeps_handles(old self, self) and keeps_seen(old self, self) }
     @allocate_in_new_gap(request, slot_count, data_size)
   }
@@ -690,7 +689,6 @@ fn Heap.stop_fillings(edit self) {
 
   for index in @roster.taken() {
     spec before = self
-    proof if (old self).is_sound() { area_agrees(self, index) }
     @workspaces[index].area.filling.stop_after_current()
     proof if (old self).is_sound() { same_objects_agree(before, self, index) }
   }
@@ -791,9 +789,7 @@ fn Heap.note_keepers(edit self) -> List<u32> {
   claim noted_keepers(old self, self, result, @roster.taken())
 
   var kept = List<u32>()
-  for done, index in @roster.taken() {
-    invariant noted_keepers(old self, self, kept, @roster.taken()[..done])
-
+  for index in @roster.taken() {
     edit workspace = @workspaces[index]
     workspace.keeps_unlinked = workspace.held.addresses.any(held => not @space.is_marked(held))
     if workspace.keeps_unlinked { kept.extend(workspace.held.addresses) }

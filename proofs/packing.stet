@@ -248,6 +248,4 @@ proof fn living_are_carried(before: Heap, collected: Heap, after: Heap, moves: M
       and (collected.ledger.owner(address) == before.ledger.owner(address)
         or not before.is_kept(address))
   }
-
-  prove every address: u32 { collected.is_root(address) == before.is_root(address) }
 }

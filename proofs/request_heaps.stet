@@ -171,6 +171,7 @@ proof fn counts_agree(heap: Heap) {
   claim heap.roster.taken().sum(index => heap.ledger.count(:request(index)))
     == range_list(0, heap.workspaces.size).sum(index => heap.ledger.count(:request(index)))
 
+  // The idle workspaces add nothing to the sum.
   idle_have_nothing(heap)
   sum_of_taken(heap.roster, index => heap.ledger.count(:request(index)))
 }

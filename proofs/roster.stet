@@ -25,20 +25,7 @@ proof fn sum_of_first(roster: Roster, amount: fn(Int) -> Int, count: Int) {
   claim roster.order[..count].sum(index => amount(index))
     == partial_sum(roster, amount, count, roster.size())
 
-  if count > 0 {
-    sum_of_first(roster, amount, count - 1)
-    one_more_counts(roster, amount, count - 1, roster.size())
-  }
-}
-
-proof fn one_more_counts(roster: Roster, amount: fn(Int) -> Int, count: Int, end: Int) {
-  require 0 <= count < roster.size(), 0 <= end <= roster.size()
-  decreases end
-  claim partial_sum(roster, amount, count + 1, end)
-    == partial_sum(roster, amount, count, end)
-      + if roster.order[count] < end { amount(roster.order[count]) } else { 0 }
-
-  if end > 0 { one_more_counts(roster, amount, count, end - 1) }
+  if count > 0 { sum_of_first(roster, amount, count - 1) }
 }
 
 proof fn all_are_counted(roster: Roster, amount: fn(Int) -> Int, end: Int) {

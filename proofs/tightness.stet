@@ -64,10 +64,6 @@ proof fn tight_has_short_runs(before: Heap, after: Heap, packed_to: Int, end: u3
 proof fn packed_has_one_run(heap: Heap) {
   require heap.is_intact(), heap.is_packed()
   claim heap.has_open_request() or heap.has_one_free_run()
-
-  if not heap.has_open_request() {
-    prove every page: Int { not heap.space.is_owned(page) }
-  }
 }
 
 // `count_moved`, for a heap that has no dead objects.
