@@ -23,7 +23,7 @@
   builds its record in private, and publishes it last.
 - A public object lives until every request that has read or published it has ended, even if shared
   data no longer leads to it.
-- Requests that have ended add nothing to the time of any call, however many were open together.
+- No call takes time for each request that has ended, however many were open together.
 - A heap has no id, starts its serial numbers at random, and can't be copied.
 - A collection runs by itself when a request needs a new gap, and the public bytes are both an eighth
   of the heap and twice what the last collection left. Ending a request never runs one.

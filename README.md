@@ -237,10 +237,6 @@ object or from one that an open request has read or published. All other objects
   other call does. `allocate` packs at most once, and never when it fails with `:too_large` or
   `:request_ended`. `packs` goes up by one for each `pack()`, and for each allocation that moves an
   object.
-- **With `auto_pack` on, `allocate` packs before it fails with `:out_of_memory`.** It may skip that
-  only if the object is larger than all the free bytes, or the gaps already meet the rule for
-  `pack()` above. That it then tries again, and gives any object that would fit after `pack()`, is
-  only tested.
 - **Each call reads or changes just what it names.** `load` returns what the slot holds. `store`
   changes that slot, and no other slot or byte of any object. `data` lends exactly the object's
   data, and writing there changes nothing else. `is_public` and `slot_count` give the right answers.
@@ -275,8 +271,8 @@ those for `data` and `serve`, and shows that any list of calls meets their condi
 ## What's only tested
 The tests run interleaved requests against a plain heap (tests/model.tests), against a plain list of
 what each 8 bytes hold (space.tests), against a packed copy (tests/packing_to_fit.tests), as tasks
-(tests/concurrent.tests) and at large sizes (test/large.stet).
-They cover the rules above again, and these as well:
+(tests/concurrent.tests) and at large sizes (test/large.stet). They cover the rules above again, and
+these as well:
 - `allocate` fails with `:out_of_memory` only when no run of free bytes is long enough outside other
   requests' pages, so freed bytes do get used again. `Heap.new` fails only when the shared object
   doesn't fit.
@@ -322,7 +318,8 @@ collecting about 18 ns, on a chain of ten million.
 
 An object of over 816 bytes that runs on into the next page takes about 0.2 µs to place. With 32 MiB
 of living records, a form that reads one, is refused and aborts takes about 1 µs. A refusal does
-search all of the request's own pages, which takes about 0.3 ms if it has 32 MiB of them.
+search all of the request's own pages, which takes about 0.3 ms if it has 32 MiB of them. The
+first search after many pages have changed hands also measures those, at up to 10 µs for each MiB.
 
 bench/packing.stet times `pack`, including its collection, on heaps in which every record has to move.
 

@@ -130,8 +130,7 @@ pub data Stats {
 }
 
 // Makes a heap of this many bytes, rounded up to whole pages, whose shared object has this many
-// slots. With `auto_pack`, it packs itself for an object that wouldn't fit otherwise, and then
-// does.
+// slots. With `auto_pack`, it packs itself whenever that saves an object from being refused.
 pub fn Heap.new(capacity: Capacity, shared_slots: Size = 1, auto_pack: Bool = false) -> Heap
     fails Problem uses Random {
   claim if succeeds {
