@@ -210,7 +210,7 @@ pub fn Heap.end(edit self, request: Request) -> Int fails Problem {
 fn Heap.end_open(edit self, request: Request) -> Int {
   proved require @is_open(request)
   claim only_ended(request, old self, self) and noted_end(request, old self, self)
-  claim if (old self).is_valid() { @notices_deaths() }
+  claim if (old self).is_valid() { @is_valid() and keeps_handles(old self, self) }
   claim if (old self).is_sound() {
     @is_sound() and freed_its_own(request, old self, self, result)
   }
@@ -246,6 +246,7 @@ pub fn Heap.abort(edit self, request: Request) -> Int fails Problem {
 
 fn Heap.abort_open(edit self, request: Request) -> Int {
   proved require @is_open(request)
+  claim if (old self).is_valid() { @is_valid() and keeps_handles(old self, self) }
 
   @aborted_requests += 1
   proof if (old self).is_valid() { nothing_dies(old self, self) }
