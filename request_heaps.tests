@@ -73,6 +73,29 @@ test "a request that has ended is refused, even once another has its place" {
   expect heap.abort(request) fails :request_ended
 }
 
+test "a store checks its request, its object, its slot and its value, in that order" {
+  var heap = Heap.new(1 << 20)
+  request = heap.begin()
+  other = heap.begin()
+  own = heap.allocate(request, slots: 1)
+  foreign = heap.allocate(other, slots: 1)
+  expect heap.store(request, foreign, 5, own) fails :foreign_ref
+  expect heap.store(request, own, 5, foreign) fails :no_such_slot
+  expect heap.store(request, own, 0, foreign) fails :foreign_ref
+
+  _ = heap.end(request)
+  expect heap.store(request, foreign, 5, own) fails :request_ended
+  expect heap.allocate(request, bytes: 2 << 20) fails :request_ended
+}
+
+test "each problem is shown in words" {
+  expect "{Problem.out_of_memory}" == "the heap has no room for the object"
+  expect "{Problem.too_large}" == "the object is larger than this heap could ever hold"
+  expect "{Problem.request_ended}" == "the request isn't open on this heap"
+  expect "{Problem.foreign_ref}" == "the reference was given to another request"
+  expect "{Problem.no_such_slot}" == "the object has no such slot"
+}
+
 test "a reference from another heap doesn't lead to a request's private object" {
   var heap = Heap.new(4 * page_bytes), other_heap = Heap.new(4 * page_bytes)
   thief = heap.begin()
@@ -216,6 +239,16 @@ test "the shared object has the slots that were asked for, if they fit" {
   expect Heap.new(page_bytes, shared_slots: 2047) fails :too_large
 }
 
+test "a capacity is rounded up to whole pages, and a shared object with no slots takes 8 bytes" {
+  var heap = Heap.new(8193, shared_slots: 0)
+  expect heap.capacity == 16_384 and heap.stats().public_bytes == 8
+  request = heap.begin()
+  expect heap.load(request, heap.shared_object(request), 0) fails :no_such_slot
+  expect heap.allocate(request, bytes: 16_377) fails :too_large
+  expect heap.allocate(request, bytes: 16_376) fails :out_of_memory
+  expect heap.allocate(request, bytes: 16_368).offset() == 8 and heap.stats().free_bytes == 0
+}
+
 // Publishes an object of 16 bytes, in a request that then ends.
 fn Heap.share_label(edit self, label: Str) {
   request = @begin()
@@ -266,6 +299,15 @@ test "an object that's unlinked lives until the request that published it ends" 
   expect heap.collect() == 0
   _ = heap.end(writer)
   expect heap.collect() == 16
+}
+
+test "a request that keeps replacing a record keeps every old one alive until it ends" {
+  var heap = Heap.new(1 << 20)
+  request = heap.begin()
+  for _ in 0..1000 { heap.share(request, heap.allocate(request, bytes: 1000)) }
+  expect heap.collect() == 0 and heap.stats().public_bytes == 1_008_016
+  expect heap.end(request) == 0
+  expect heap.collect() == 1_006_992 and heap.stats().public_bytes == 1024
 }
 
 test "a collection leaves private objects alone, and a page with its owner" {
@@ -336,6 +378,28 @@ test "serve ends its request, or aborts it and passes on the failure" {
 
   stats = heap.stats()
   expect stats.open_requests == 0 and stats.private_bytes == 0 and stats.aborted_requests == 2
+}
+
+test "a handler may call serve, and goes on if the inner handler fails" {
+  var heap = Heap.new(1 << 20)
+  heap.serve((edit outer, request) => {
+    draft = outer.allocate(request, bytes: 24)
+    outer.data(request, draft).fill(7)
+    expect outer.serve((edit inner, nested) => {
+      inner.share(nested, inner.node(nested, [], "Ann"))
+      _ = inner.allocate(nested, bytes: 100)
+      fail Rejected {}
+    }) fails Rejected {}
+
+    stats = outer.stats()
+    expect stats.open_requests == 1 and stats.aborted_requests == 1
+    expect stats.private_bytes == 32 and stats.public_bytes == 32
+    expect outer.data(request, draft) == [7; 24]
+    expect outer.data(request, outer.follow(request, outer.shared_object(request))) == "Ann".bytes
+  })
+
+  stats = heap.stats()
+  expect stats.open_requests == 0 and stats.aborted_requests == 1 and stats.private_bytes == 0
 }
 
 test "a handler may end its own request" {

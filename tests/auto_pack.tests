@@ -193,6 +193,19 @@ test "being refused takes no room away" {
   expect heap.stats().packs == 0
 }
 
+test "a call of pack() does take room away, until the reader has ended" {
+  (start, reader) = readers_heap()
+  var heap = start
+  request = heap.begin()
+  expect heap.room(request) == 430_008
+  _ = heap.pack()
+  expect heap.room(request) == 60_752 and heap.stats().packs == 1
+
+  _ = heap.end(reader)
+  _ = heap.pack()
+  expect heap.room(request) == 441_368
+}
+
 test "an object that was refused gets a pack once the reader has ended" {
   (start, reader) = readers_heap()
   var heap = start

@@ -21,6 +21,21 @@ test "chunks of 4 KiB or 8 KiB fill a heap" {
   expect heap.end(request) == count * (bytes + 8)
 }
 
+test "two requests that take turns at chunks of 8 KiB hem each other in, and no pack helps" {
+  var heap = Heap.new(1 << 20, auto_pack: each(false, true))
+  requests = List.filled_by(2, _ => heap.begin())
+  for _ in 0..32 {
+    for request in requests { _ = heap.allocate(request, bytes: 8192) }
+  }
+
+  for request in requests {
+    expect heap.allocate(request, bytes: 8192) fails :out_of_memory
+  }
+
+  expect heap.stats().free_bytes == 523_760 and heap.stats().packs == 0
+  for request in requests { expect heap.end(request) == 262_400 }
+}
+
 test "an object runs on from its request's page through the rest of the heap" {
   var heap = Heap.new(1 << 20)
   for _ in 0..2 {
