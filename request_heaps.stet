@@ -1,9 +1,15 @@
 // A simulated heap in which each request allocates from a private area of its own. Storing a
 // private object in a public one makes it public, in place, along with all that it reaches. Ending
 // the request frees the rest, and a rare shared collection frees the public objects that have died.
+//
+// This file has the public calls. Their longer steps are in the first four parts, and rules.stet
+// defines the words that their claims use.
 
 pub module
 
+part allocation
+part publishing
+part collection
 part packing
 part rules
 part proofs/request_heaps
@@ -45,8 +51,6 @@ pub type Capacity = Int where 1 <= it <= max_capacity
 
 // The shared object is the first that a heap makes.
 const shared_address: u32 = 0
-
-const marking_batch = 32
 
 pub type Problem = out_of_memory | too_large | request_ended | foreign_ref | no_such_slot
 
@@ -207,29 +211,6 @@ pub fn Heap.end(edit self, request: Request) -> Int fails Problem {
   @end_open(request)
 }
 
-fn Heap.end_open(edit self, request: Request) -> Int {
-  proved require @is_open(request)
-  claim only_ended(request, old self, self) and noted_end(request, old self, self)
-  claim if (old self).is_valid() { @is_valid() and keeps_handles(old self, self) }
-  claim if (old self).is_sound() {
-    @is_sound() and freed_its_own(request, old self, self, result)
-  }
-
-  proof if @is_sound() { area_agrees(self, request.index) }
-  edit workspace = @workspaces[request.index]
-  freed = workspace.area.private_granules()
-  @space.release(edit workspace.area)
-  workspace.held.clear()
-  workspace.serial = 0
-  if workspace.keeps_unlinked { @may_have_dead = true }
-  workspace.keeps_unlinked = false
-  @roster.give_back(request.index)
-  @ledger = proof_only(@ledger.without(:request(request.index)))
-  proof if (old self).is_sound() { ending_is_sound(old self, self, request.index) }
-  proof if (old self).is_valid() { nothing_dies(old self, self) }
-  freed * granule_bytes
-}
-
 // Ends a request that has failed, just as `end` does, and counts it in the stats. What it has
 // published stays, since other requests may have seen that.
 pub fn Heap.abort(edit self, request: Request) -> Int fails Problem {
@@ -242,15 +223,6 @@ pub fn Heap.abort(edit self, request: Request) -> Int fails Problem {
 
   @check_open(request)
   @abort_open(request)
-}
-
-fn Heap.abort_open(edit self, request: Request) -> Int {
-  proved require @is_open(request)
-  claim if (old self).is_valid() { @is_valid() and keeps_handles(old self, self) }
-
-  @aborted_requests += 1
-  proof if (old self).is_valid() { nothing_dies(old self, self) }
-  @end_open(request)
 }
 
 // Runs a handler in a new request, which is ended if the handler returns and aborted if it fails.
@@ -279,11 +251,6 @@ pub fn Heap.shared_object(self, request: Request) -> Ref fails Problem {
 
   @check_open(request)
   @ref_to(request, shared_address)
-}
-
-inline fn Heap.ref_to(self, request: Request, address: u32) -> Ref {
-  slot_count = @memory.slot_count(address)
-  Ref { serial: request.serial, address, slot_count, data_size: @memory.data_size(address) }
 }
 
 // Makes a private object whose pointer slots are empty, and whose bytes of data are 0. It runs a
@@ -335,181 +302,6 @@ pub inline fn Heap.allocate(edit self, request: Request, slots: Size = 0, bytes:
   }
 
   @make_object(request, address, slot_count, data_size)
-}
-
-inline fn Heap.bump(edit self, request: Request, size: Size) -> u32? {
-  proved require @is_open(request) and size > 0
-  claim looked_for_room(old self, self, request.index, result, size)
-  claim if result is none { identical(self, old self) }
-
-  found = @workspaces[request.index].area.filling.bump(size)
-  proof if (old self).is_sound() and found is some(start) {
-    bumping_grows(
-      @space,
-      (old @workspaces)[request.index].area,
-      @workspaces[request.index].area,
-      start,
-      size,
-    )
-    growing_reserves(old self, self, request.index, start, size)
-  }
-
-  found
-}
-
-inline fn Heap.find_gap(edit self, request: Request, size: Size) -> u32? {
-  proved require @is_open(request) and size > 0
-  claim looked_for_room(old self, self, request.index, result, size)
-  claim if (old self).is_sound() { keeps_pages(old self, self) }
-
-  found = @space.allocate(edit @workspaces[request.index].area, size)
-  proof if (old self).is_sound() {
-    if found is some(start) {
-      growing_reserves(old self, self, request.index, start, size)
-    } else {
-      one_area_changes(old self, @space, @workspaces, @ledger, request.index)
-    }
-  }
-
-  proof searching_kills_nothing(old self, self)
-  found
-}
-
-// A refusal leaves no dead object, so the pack that follows one needs no collection.
-fn Heap.allocate_or_pack(edit self, request: Request, slot_count: u32, data_size: u32) -> Ref
-    fails Problem {
-  proved require @is_open(request)
-  claim if (old self).is_valid() { at_most_collected(old self, self) }
-  claim if (old self).is_valid() { keeps_handles(old self, self) and keeps_seen(old self, self) }
-  claim if (old self).is_valid() {
-    if succeeds {
-      kept_living(result.address, old self, self)
-    } else {
-      kept_living(none, old self, self)
-    }
-  }
-
-  @allocate_in_new_gap(request, slot_count, data_size) catch :out_of_memory {
-    size = granules_for(slot_count, data_size)
-    if not (@auto_pack and @would_fit_after_pack(request, size)) { fail Problem.out_of_memory }
-    spec refused = self
-    prove if (old self).is_valid() { @is_valid() and at_most_collected(old self, self) }
-    moves = @pack_living()
-    proof if (old self).is_valid() { retrying_keeps_living(old self, refused, self, moves) }
-    prove if (old self).is_valid() { keeps_handles(old self, self) and keeps_seen(old self, self) }
-    @allocate_in_new_gap(request, slot_count, data_size)
-  }
-}
-
-fn Heap.allocate_in_new_gap(edit self, request: Request, slot_count: u32, data_size: u32) -> Ref
-    fails Problem {
-  proved require @is_open(request)
-  claim never fails :request_ended
-  claim (fails :too_large) == (granules_for(slot_count, data_size) * granule_bytes > old @capacity)
-  claim same_requests(old self, self) and never_packed(old self, self)
-  claim if succeeds {
-    result == Ref { serial: request.serial, address: result.address, slot_count, data_size }
-      and @memory.object(result.address).is_blank(slot_count, data_size)
-  }
-
-  claim if fails :out_of_memory {
-    @collections == old @collections + Int(old @may_have_dead) and not @may_have_dead
-  }
-
-  claim if fails { identical(@memory, old @memory) }
-  claim if (old self).is_valid() {
-    @is_valid()
-      and at_most_collected(old self, self)
-      and if succeeds {
-        @has_private(request.index, result.address) and only_made(result.address, old self, self)
-      } else {
-        only_made(none, old self, self) and keeps_pages(old self, self)
-      }
-  }
-
-  address = @make_room(request, granules_for(slot_count, data_size))
-  spec reserved = self
-  object = @make_object(request, address, slot_count, data_size)
-  proof if (old self).is_valid() {
-    same_life(old self, reserved)
-    living_stay_alive(reserved, self)
-  }
-
-  // One that had nothing to free has waited until now, so that a refusal wouldn't run it.
-  if @is_collection_due() { _ = @collect() }
-  object
-}
-
-inline fn Heap.make_room(edit self, request: Request, size: Size) -> u32 fails Problem {
-  proved require @is_open(request) and size > 0
-  claim never fails :request_ended
-  claim (fails :too_large) == (size * granule_bytes > old @capacity) and @capacity == old @capacity
-  claim identical(@memory, old @memory) and same_requests(old self, self)
-  claim if (old self).is_valid() {
-    @has_public(shared_address)
-      and @ledger.size() == old @ledger.size()
-      and only_made(none, old self, self)
-      and @notices_deaths()
-      and at_most_collected(old self, self)
-      and keeps_pages(old self, self)
-      and if succeeds { @has_reserved(request.index, result, size) } else { @is_sound() }
-  }
-
-  claim if fails :out_of_memory {
-    @collections == old @collections + Int(old @may_have_dead) and not @may_have_dead
-  }
-
-  if size * granule_bytes > @capacity { fail Problem.too_large }
-  if not (@may_have_dead and @is_collection_due()) {
-    if @find_gap(request, size) is some(start) {
-      if @space.prefetch_next_page() is some(page) {
-        @memory.prefetch(page * page_granules, page_granules)
-      }
-
-      return start
-    }
-  }
-
-  if not @may_have_dead { fail Problem.out_of_memory }
-  proof same_life(old self, self)
-  spec searched = self
-  _ = @collect()
-  proof if (old self).is_valid() { same_pages(searched, self) }
-  @find_gap(request, size) else fail Problem.out_of_memory
-}
-
-inline fn Heap.make_object(
-  edit self,
-  request: Request,
-  address: u32,
-  slot_count: u32,
-  data_size: u32,
-) -> Ref {
-  spec size = granules_for(slot_count, data_size)
-  claim result == Ref { serial: request.serial, address, slot_count, data_size }
-  claim identical(self, Heap { ..old self, memory: @memory, ledger: @ledger })
-  claim @memory.object(address).is_blank(slot_count, data_size)
-  claim if (old self).has_reserved(request.index, address, size) {
-    @is_sound()
-      and added_object(old self, self, request.index, address)
-      and keeps_noticing(old self, self)
-  }
-
-  @memory.write_object(address, slot_count, data_size)
-  @ledger = proof_only(@ledger.with_object(address, size, :request(request.index)))
-  proof if (old self).has_reserved(request.index, address, size) {
-    making_is_sound(old self, self, request.index, address)
-    making_kills_nothing(old self, self, request.index, address)
-  }
-
-  Ref { serial: request.serial, address, slot_count, data_size }
-}
-
-// Waiting until the heap is full would leave requests only the smallest gaps. Waiting for the
-// public data to double, and to be an eighth of the heap, spreads the cost of marking and of
-// sweeping over the bytes that are published.
-fn Heap.is_collection_due(self) -> Bool {
-  @space.public_granules >= max(2 * @survivors, @capacity / granule_bytes / 8)
 }
 
 // Returns the length, in bytes, of the longest run of free bytes that touches no other request's
@@ -607,93 +399,6 @@ pub inline fn Heap.store(edit self, request: Request, object: Ref, slot: Int, va
   }
 }
 
-// Makes an object public, and all that it reaches. A public object only leads to other public ones,
-// so the search stops at each of those.
-fn Heap.publish(edit self, request: Request, address: u32) {
-  proved require @is_open(request)
-  spec is_fair = (old self).is_sound() and (old self).may_see(request.index, address)
-  claim identical(@memory, old @memory) and @is_open(request) and @capacity == old @capacity
-  claim if is_fair {
-    @ledger.size() == old @ledger.size() and let_go_of_nothing(old self, self)
-  }
-
-  claim if is_fair {
-    @is_sound() and published_from(request.index, address, old self, self) and @has_public(address)
-  }
-
-  proof if is_fair { reaches_itself(@memory, address) }
-
-  if @space.is_public(address) {
-    proof if is_fair { public_reaches_public(self, address) }
-    return
-  }
-
-  was_due = @is_collection_due()
-
-  // The request has to hold what it publishes, so the end of that list is the queue to scan.
-  var next = @workspaces[request.index].held.addresses.size
-  @make_public(request, address)
-
-  while @workspaces[request.index].held.addresses.get(next) is some(object) {
-    invariant if is_fair {
-      is_publishing(old self, self, request.index, address, next) and @has_public(address)
-    }
-
-    for slot in 0..@memory.slot_count(object) {
-      invariant if is_fair {
-        is_publishing(old self, self, request.index, address, next)
-          and @has_public(address)
-          and @has_public_targets(object, slot)
-      }
-
-      spec before = self
-      proof if is_fair {
-        target_is_reached(old self, self, request.index, address, next, slot)
-      }
-
-      if @memory.target(object, slot) is some(target) and not @space.is_public(target) {
-        @make_public(request, target)
-        proof if is_fair {
-          publishing_goes_on(old self, before, self, request.index, address, target, next)
-        }
-      }
-    }
-
-    next += 1
-  }
-
-  proof if is_fair {
-    publishing_ends(old self, self, request.index, address, next)
-  }
-
-  // The next request to need a new gap has to ask for one, so that it runs the collection.
-  if @is_collection_due() and not was_due { @stop_fillings() }
-}
-
-inline fn Heap.make_public(edit self, request: Request, address: u32) {
-  proved require @is_open(request)
-  claim made_public(old self, self, request.index, address)
-
-  spec is_fair = @can_publish(request.index, address)
-
-  size = @memory.granules(address)
-  @space.make_public(edit @workspaces[request.index].area, address, size)
-  @workspaces[request.index].held.add_new(address)
-  @ledger = proof_only(@ledger.with_object(address, size, :everyone))
-  proof if is_fair { making_public_agrees(old self, self, request.index, address) }
-}
-
-fn Heap.stop_fillings(edit self) {
-  claim only_areas_changed(old self, self)
-  claim if (old self).is_sound() { @is_sound() }
-
-  for index in @roster.taken() {
-    spec before = self
-    @workspaces[index].area.filling.stop_after_current()
-    proof if (old self).is_sound() { same_objects_agree(before, self, index) }
-  }
-}
-
 pub fn Heap.is_public(self, request: Request, object: Ref) -> Bool fails Problem {
   claim succeeds == @may_use(request, object)
   claim if succeeds and @is_valid() and @is_genuine(object) {
@@ -761,106 +466,6 @@ pub fn Heap.collect(edit self) -> Int {
   freed * granule_bytes
 }
 
-fn Heap.record_all(edit self) {
-  claim only_areas_changed(old self, self)
-  claim if (old self).is_sound() {
-    @is_sound() and @is_recorded(@workspaces.size) and same_areas(old self, self)
-  }
-
-  for done, index in @roster.taken() {
-    invariant if (old self).is_sound() {
-      agree(@space, @workspaces, @ledger)
-        and same_areas(old self, self)
-        and every earlier in @roster.taken()[..done] { @workspaces[earlier].area.is_recorded() }
-    }
-
-    spec before = self
-    proof if (old self).is_sound() { area_agrees(self, index) }
-    @space.record(edit @workspaces[index].area)
-    proof if (old self).is_sound() { same_objects_agree(before, self, index) }
-  }
-
-  proof if (old self).is_sound() { idle_have_nothing(self) }
-}
-
-// Once all that the shared object leads to is marked, notes which requests hold anything else, and
-// returns what they hold.
-fn Heap.note_keepers(edit self) -> List<u32> {
-  claim noted_keepers(old self, self, result, @roster.taken())
-
-  var kept = List<u32>()
-  for index in @roster.taken() {
-    edit workspace = @workspaces[index]
-    workspace.keeps_unlinked = workspace.held.addresses.any(held => not @space.is_marked(held))
-    if workspace.keeps_unlinked { kept.extend(workspace.held.addresses) }
-  }
-
-  kept
-}
-
-// Marks these objects and all that they reach. Taking several from the stack at a time lets the
-// processor wait for all of them at once, since few of them are in the cache.
-fn Heap.mark_all(edit self, take roots: List<u32>) {
-  spec was_ready = (old self).can_mark(old roots)
-  claim identical(self, Heap { ..old self, space: @space })
-  claim if was_ready { marked_from(old self, old roots, @space) }
-
-  proof if was_ready { marking_starts(self, roots) }
-  var pending = roots, batch = [u32(0); marking_batch]
-  while not pending.is_empty() {
-    // Only what the roots reach is newly marked or pending, and the pending lead to all the rest.
-    invariant if was_ready { is_marking(old self, old roots, @space, pending, []) }
-
-    count = min(pending.size, marking_batch)
-    for n in 0..count {
-      batch[n] = pending[pending.size - count + n]
-      @memory.prefetch_object(batch[n])
-    }
-
-    proof if was_ready {
-      batch_is_taken(old self, old roots, @space, pending, batch[..count])
-    }
-
-    pending.truncate(pending.size - count)
-    for n, object in batch[..count] {
-      invariant if was_ready {
-        is_marking(old self, old roots, @space, pending, batch[n..count])
-      }
-
-      spec space_before = @space
-      spec pending_before = pending
-      @mark(object, edit pending)
-      proof if was_ready {
-        marking_goes_on(
-          old self,
-          old roots,
-          space_before,
-          pending_before,
-          batch[n..count],
-          @space,
-          pending,
-        )
-      }
-    }
-  }
-
-  proof if was_ready { marking_ends(old self, old roots, @space) }
-}
-
-// Marks an object if it isn't yet, and then adds the unmarked ones that it points at to `pending`.
-inline fn Heap.mark(edit self, object: u32, edit pending: List<u32>) {
-  claim identical(self, Heap { ..old self, space: @space })
-  claim marked_one(@memory, object, old @space, old pending, @space, pending)
-
-  if @space.is_marked(object) { return }
-  @space.mark(object, @memory.granules(object))
-  for slot in 0..@memory.slot_count(object) {
-    if @memory.target(object, slot) is some(target) and not @space.is_marked(target) {
-      pending.push(target)
-    }
-  }
-}
-
 // Runs a shared collection, and then moves public objects together, toward the start of the heap.
 // Returns the bytes of those that moved. It leaves alone all that an open request may have a Ref
 // to, and all that's even partly in such a request's pages.
@@ -921,6 +526,43 @@ pub fn Heap.stats(self) -> Stats {
     collections: @collections,
     packs: @packs,
   }
+}
+
+fn Heap.end_open(edit self, request: Request) -> Int {
+  proved require @is_open(request)
+  claim only_ended(request, old self, self) and noted_end(request, old self, self)
+  claim if (old self).is_valid() { @is_valid() and keeps_handles(old self, self) }
+  claim if (old self).is_sound() {
+    @is_sound() and freed_its_own(request, old self, self, result)
+  }
+
+  proof if @is_sound() { area_agrees(self, request.index) }
+  edit workspace = @workspaces[request.index]
+  freed = workspace.area.private_granules()
+  @space.release(edit workspace.area)
+  workspace.held.clear()
+  workspace.serial = 0
+  if workspace.keeps_unlinked { @may_have_dead = true }
+  workspace.keeps_unlinked = false
+  @roster.give_back(request.index)
+  @ledger = proof_only(@ledger.without(:request(request.index)))
+  proof if (old self).is_sound() { ending_is_sound(old self, self, request.index) }
+  proof if (old self).is_valid() { nothing_dies(old self, self) }
+  freed * granule_bytes
+}
+
+fn Heap.abort_open(edit self, request: Request) -> Int {
+  proved require @is_open(request)
+  claim if (old self).is_valid() { @is_valid() and keeps_handles(old self, self) }
+
+  @aborted_requests += 1
+  proof if (old self).is_valid() { nothing_dies(old self, self) }
+  @end_open(request)
+}
+
+inline fn Heap.ref_to(self, request: Request, address: u32) -> Ref {
+  slot_count = @memory.slot_count(address)
+  Ref { serial: request.serial, address, slot_count, data_size: @memory.data_size(address) }
 }
 
 inline fn Heap.check_open(self, request: Request) fails Problem {
