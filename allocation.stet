@@ -2,6 +2,7 @@
 
 part of request_heaps
 
+// Takes some granules from the gap that a request is filling, if they fit there.
 inline fn Heap.bump(edit self, request: Request, size: Size) -> u32? {
   proved require @is_open(request) and size > 0
   claim looked_for_room(old self, self, request.index, result, size)
@@ -22,38 +23,17 @@ inline fn Heap.bump(edit self, request: Request, size: Size) -> u32? {
   found
 }
 
-// A refusal leaves no dead object, so the pack that follows one needs no collection.
-fn Heap.allocate_or_pack(edit self, request: Request, slot_count: u32, data_size: u32) -> Ref
-    fails Problem {
-  proved require @is_open(request)
-  claim if (old self).is_valid() { at_most_collected(old self, self) }
-  claim if (old self).is_valid() { keeps_handles(old self, self) and keeps_seen(old self, self) }
-  claim if (old self).is_valid() {
-    if succeeds {
-      kept_living(result.address, old self, self)
-    } else {
-      kept_living(none, old self, self)
-    }
-  }
-
-  @allocate_in_new_gap(request, slot_count, data_size) catch :out_of_memory {
-    size = granules_for(slot_count, data_size)
-    if not (@auto_pack and @would_fit_after_pack(request, size)) { fail Problem.out_of_memory }
-    spec refused = self
-    prove if (old self).is_valid() { @is_valid() and at_most_collected(old self, self) }
-    moves = @pack_living()
-    proof if (old self).is_valid() { retrying_keeps_living(old self, refused, self, moves) }
-    prove if (old self).is_valid() { keeps_handles(old self, self) and keeps_seen(old self, self) }
-    @allocate_in_new_gap(request, slot_count, data_size)
-  }
-}
-
+// Makes an object that doesn't fit in the gap that its request is filling. This is the only place
+// where the heap collects or packs by itself.
 fn Heap.allocate_in_new_gap(edit self, request: Request, slot_count: u32, data_size: u32) -> Ref
     fails Problem {
   proved require @is_open(request)
   claim never fails :request_ended
   claim (fails :too_large) == (granules_for(slot_count, data_size) * granule_bytes > old @capacity)
-  claim same_requests(old self, self) and never_packed(old self, self)
+  claim same_requests(old self, self)
+  claim @capacity == old @capacity and @auto_pack == old @auto_pack
+  claim @packs == old @packs or (old @auto_pack and @packs == old @packs + 1)
+  claim if fails :too_large { @packs == old @packs }
   claim if succeeds {
     result == Ref { serial: request.serial, address: result.address, slot_count, data_size }
       and @memory.object(result.address).is_blank(slot_count, data_size)
@@ -63,66 +43,80 @@ fn Heap.allocate_in_new_gap(edit self, request: Request, slot_count: u32, data_s
     @collections == old @collections + Int(old @may_have_dead) and not @may_have_dead
   }
 
-  claim if fails { identical(@memory, old @memory) }
   claim if (old self).is_valid() {
-    @is_valid()
-      and at_most_collected(old self, self)
-      and if succeeds {
-        @has_private(request.index, result.address) and only_made(result.address, old self, self)
-      } else {
-        only_made(none, old self, self) and keeps_pages(old self, self)
-      }
-  }
-
-  address = @make_room(request, granules_for(slot_count, data_size))
-  spec reserved = self
-  object = @make_object(request, address, slot_count, data_size)
-  proof if (old self).is_valid() {
-    same_life(old self, reserved)
-    living_stay_alive(reserved, self)
-  }
-
-  // One that had nothing to free has waited until now, so that a refusal wouldn't run it.
-  if @is_collection_due() { _ = @collect() }
-  object
-}
-
-inline fn Heap.make_room(edit self, request: Request, size: Size) -> u32 fails Problem {
-  proved require @is_open(request) and size > 0
-  claim never fails :request_ended
-  claim (fails :too_large) == (size * granule_bytes > old @capacity) and @capacity == old @capacity
-  claim identical(@memory, old @memory) and same_requests(old self, self)
-  claim if (old self).is_valid() {
-    @has_public(shared_address)
-      and @ledger.size() == old @ledger.size()
-      and only_made(none, old self, self)
-      and @notices_deaths()
-      and at_most_collected(old self, self)
-      and keeps_pages(old self, self)
-      and if succeeds { @has_reserved(request.index, result, size) } else { @is_sound() }
-  }
-
-  claim if fails :out_of_memory {
-    @collections == old @collections + Int(old @may_have_dead) and not @may_have_dead
-  }
-
-  if size * granule_bytes > @capacity { fail Problem.too_large }
-  if not (@may_have_dead and @is_collection_due()) {
-    if @find_gap(request, size) is some(start) {
-      if @space.prefetch_next_page() is some(page) {
-        @memory.prefetch(page * page_granules, page_granules)
-      }
-
-      return start
+    if succeeds {
+      has_allocated(old self, self, request.index, result.address)
+    } else {
+      has_allocated(old self, self, request.index, none)
     }
   }
 
-  if not @may_have_dead { fail Problem.out_of_memory }
-  proof same_life(old self, self)
-  spec searched = self
-  _ = @collect()
-  proof if (old self).is_valid() { same_pages(searched, self) }
-  @find_gap(request, size) else fail Problem.out_of_memory
+  size = granules_for(slot_count, data_size)
+  if size * granule_bytes > @capacity { fail Problem.too_large }
+  proof if @is_valid() { allocating_starts(self, request.index) }
+
+  // A collection that's due runs before the search, if it could free anything.
+  if @may_have_dead and @is_collection_due() { @free_dead() }
+  var made = @make_if_room(request, slot_count, data_size)
+
+  // One that isn't due runs if dead objects may be holding the room.
+  if made is none and @may_have_dead {
+    @free_dead()
+    made = @make_if_room(request, slot_count, data_size)
+  }
+
+  // Packing is the last resort. No dead object is left by now, so it needs no collection.
+  if made is none and @auto_pack and @would_fit_after_pack(request, size) {
+    spec unpacked = self
+    moves = @pack_living()
+    proof if (old self).is_valid() {
+      packing_keeps_living(old self, unpacked, self, request.index, moves)
+    }
+
+    made = @make_if_room(request, slot_count, data_size)
+  }
+
+  object = made else fail Problem.out_of_memory
+
+  // A due collection that had nothing to free has waited, so that a refusal wouldn't run it.
+  if @is_collection_due() { @free_dead() }
+  object
+}
+
+// Makes an object in any gap that its request may have. This never collects or packs.
+fn Heap.make_if_room(edit self, request: Request, slot_count: u32, data_size: u32) -> Ref? {
+  proved require @is_open(request)
+  claim same_requests(old self, self) and never_packed(old self, self)
+  claim let_go_of_nothing(old self, self) and tried(old self, self, request.index, result?.address)
+  claim if result is some(object) {
+    object == Ref { serial: request.serial, address: object.address, slot_count, data_size }
+      and @memory.object(object.address).is_blank(slot_count, data_size)
+  } else {
+    identical(@memory, old @memory)
+  }
+
+  address = @find_gap(request, granules_for(slot_count, data_size)) else {
+    proof trying_goes_on(old self, self, request.index, none)
+    return none
+  }
+
+  if @space.prefetch_next_page() is some(page) {
+    @memory.prefetch(page * page_granules, page_granules)
+  }
+
+  object = @make_object(request, address, slot_count, data_size)
+  proof trying_goes_on(old self, self, request.index, address)
+  object
+}
+
+// This is `collect`, with the claims that an allocation needs of it.
+inline fn Heap.free_dead(edit self) {
+  claim identical(@memory, old @memory) and same_requests(old self, self)
+  claim @collections == old @collections + 1 and not @may_have_dead
+  claim never_packed(old self, self) and keeps_allocating(old self, self)
+
+  bytes = @collect()
+  proof collecting_goes_on(old self, self, bytes)
 }
 
 inline fn Heap.find_gap(edit self, request: Request, size: Size) -> u32? {
@@ -177,6 +171,8 @@ fn Heap.is_collection_due(self) -> Bool {
   @space.public_granules >= max(2 * @survivors, @capacity / granule_bytes / 8)
 }
 
+// Only publishing makes a collection due. It then calls this, so that no request can move on to
+// another gap without going through `allocate_in_new_gap`, which runs the collection.
 fn Heap.stop_fillings(edit self) {
   claim only_areas_changed(old self, self)
   claim if (old self).is_sound() { @is_sound() }

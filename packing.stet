@@ -87,6 +87,7 @@ fn Heap.slide_all(edit self) -> Moves {
 fn Heap.would_fit_after_pack(edit self, request: Request, size: Size) -> Bool {
   claim identical(self, Heap { ..old self, forecast: @forecast })
   claim if (old self).is_valid() { @is_valid() and keeps_noticing(old self, self) }
+  claim keeps_allocating(old self, self)
 
   area = @workspaces[request.index].area
   if not may_make_room(@space, area, size) { return false }

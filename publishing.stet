@@ -61,7 +61,7 @@ fn Heap.publish(edit self, request: Request, address: u32) {
     publishing_ends(old self, self, request.index, address, next)
   }
 
-  // The next request to need a new gap has to ask for one, so that it runs the collection.
+  // The collection itself is left to `allocate_in_new_gap`.
   if @is_collection_due() and not was_due { @stop_fillings() }
 }
 

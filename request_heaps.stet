@@ -21,7 +21,7 @@ part proofs/sliding
 part proofs/redirecting
 part proofs/packing
 part proofs/tightness
-part proofs/auto_packing
+part proofs/making_room
 
 import clock
 import ./bitmap { Bitmap }
@@ -297,7 +297,7 @@ pub inline fn Heap.allocate(edit self, request: Request, slots: Size = 0, bytes:
   data_size = u32.of(bytes) else fail Problem.too_large
   address = @bump(request, granules_for(slot_count, data_size)) else {
     // Making the Ref here lets the caller's code rely on its other fields, whichever way it went.
-    made = @allocate_or_pack(request, slot_count, data_size)
+    made = @allocate_in_new_gap(request, slot_count, data_size)
     return Ref { serial: request.serial, address: made.address, slot_count, data_size }
   }
 
