@@ -7,9 +7,6 @@ const all_ones = u64.max_value()
 
 pub type Bitmap { pub words: List<u64> }
 
-// A run of clear bits.
-pub data Gap { start: Int, end: Int }
-
 // Returns a bitmap whose bits are all clear.
 pub fn Bitmap.new(size: Size) -> Bitmap {
   claim result.words.size == size.ceil_div(64) and result.is_clear()
@@ -84,11 +81,11 @@ pub inline fn Bitmap.first_set(self, start: Size) -> Int? {
   none
 }
 
-// Returns the first gap in a range that has at least `size` bits, cut off at the range's ends.
-pub fn Bitmap.find_gap(self, start: Int, end: Int, size: Int) -> Gap? {
+// Returns the start of the first run of `size` clear bits in a range.
+pub fn Bitmap.find_gap(self, start: Int, end: Int, size: Int) -> Int? {
   require size > 0
-  claim if result is some(gap) {
-    start <= gap.start and gap.start + size <= end and @is_gap(gap.start, gap.start + size)
+  claim if result is some(first) {
+    start <= first and first + size <= end and @is_gap(first, first + size)
   }
 
   if end - start < size { return none }
@@ -102,12 +99,12 @@ pub fn Bitmap.find_gap(self, start: Int, end: Int, size: Int) -> Gap? {
     proof gaps_in_word(@words, index, word, start)
     before = 0
     first_set = index * 64 + word.trailing_zeros()
-    if first_set - gap_start >= size { return @gap_from(gap_start, end, size) }
+    if first_set - gap_start >= size { return if_it_fits(gap_start, size, end) }
     if word == 0 { continue }
     inner = gap_starts(word, size)
     if inner != 0 {
       proof zeros_at_ends(inner)
-      return @gap_from(index * 64 + inner.trailing_zeros(), end, size)
+      return if_it_fits(index * 64 + inner.trailing_zeros(), size, end)
     }
 
     gap_start = (index + 1) * 64 - word.leading_zeros()
@@ -116,20 +113,9 @@ pub fn Bitmap.find_gap(self, start: Int, end: Int, size: Int) -> Gap? {
   none
 }
 
-// Returns the gap that starts here, cut off at `end`, if that leaves it `size` bits.
-inline fn Bitmap.gap_from(self, start: Int, end: Int, size: Int) -> Gap? {
-  claim if result is some(gap) { gap.start == start and start + size <= end }
-
-  if end - start < size { return none }
-  var index = start >> 6
-  var word = @words[index] & bits_from(start & 63)
-  while word == 0 {
-    index += 1
-    if index * 64 >= end { return Gap { start, end } }
-    word = @words[index]
-  }
-
-  Gap { start, end: min(index * 64 + word.trailing_zeros(), end) }
+// A gap in the range's last word may run on past its end.
+inline fn if_it_fits(start: Int, size: Int, end: Int) -> Int? {
+  if end - start >= size { start } else { none }
 }
 
 // Returns a word with a bit set wherever `size` clear bits start in this one. Each pass doubles the

@@ -22,11 +22,11 @@ fn both_after(changes: [Change]) -> (Bitmap, List<Bool>) {
   (bitmap, plain)
 }
 
-fn plain_gap(bits: [Bool], start: Int, end: Int, size: Int) -> Gap? {
+fn plain_gap(bits: [Bool], start: Int, end: Int, size: Int) -> Int? {
   for first in start..end {
     var after = first
     while after < end and not bits[after] { after += 1 }
-    if after - first >= size { return Gap { start: first, end: after } }
+    if after - first >= size { return first }
   }
 
   none

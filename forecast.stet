@@ -5,7 +5,6 @@
 // each in turn with the movable objects, in order, until the next doesn't fit, and the rest of that
 // stretch becomes one gap. So this only reads objects in the page where a stretch runs out.
 
-import ./bitmap { Gap }
 import ./gap_list { page_granules }
 import ./memory { Memory }
 import ./space { Area, Space }
@@ -13,8 +12,10 @@ import ./space { Area, Space }
 // The granules from `start` up to `end`.
 data Stretch { start: Int, end: Int }
 
+fn Stretch.size(self) -> Int { @end - @start }
+
 // The longest gap outside the owned pages, and those that may run on into one.
-data PackedGaps { longest: Int, at_page_edges: List<Gap> }
+data PackedGaps { longest: Int, at_page_edges: List<Stretch> }
 
 pub type Forecast {
   // What the rest was worked out from. Nothing that happens inside an owned page changes that.
@@ -70,7 +71,7 @@ fn size_limit(space: Space, pinned: [u32]) -> Int {
 fn PackedGaps.of(space: Space, memory: Memory, pinned: [u32]) -> PackedGaps {
   gaps = gaps_after_pack(space, memory, movable_stretches(space, memory, pinned))
   PackedGaps {
-    longest: gaps.map(gap => gap.end - gap.start).max() else 0,
+    longest: gaps.map(gap => gap.size()).max() else 0,
     at_page_edges: gaps.filter(
       gap => gap.start % page_granules == 0 or gap.end % page_granules == 0
     ),
@@ -79,7 +80,23 @@ fn PackedGaps.of(space: Space, memory: Memory, pinned: [u32]) -> PackedGaps {
 
 fn PackedGaps.have_room(self, space: Space, area: Area, size: Size) -> Bool {
   if @longest >= size { return true }
-  area.has_pages() and @at_page_edges.any(gap => space.size_with_own_edges(area, gap) >= size)
+  area.has_pages() and @at_page_edges.any(gap => size_with_own_edges(space, area, gap) >= size)
+}
+
+// Returns the size of a gap outside the owned pages, along with the free granules that it runs on
+// into in an area's own. It can't go right through one of those, since each has an object of the
+// area's.
+fn size_with_own_edges(space: Space, area: Area, gap: Stretch) -> Int {
+  var size = gap.size()
+  if gap.start % page_granules == 0 {
+    size += space.own_gaps(area, gap.start / page_granules - 1).trailing
+  }
+
+  if gap.end % page_granules == 0 {
+    size += space.own_gaps(area, gap.end / page_granules).leading
+  }
+
+  size
 }
 
 // Returns the stretches in which objects may move, in order.
@@ -118,19 +135,19 @@ fn boundary_from(space: Space, memory: Memory, page: Int) -> Int {
   extent_of(memory, space.boundary_at(page)).end
 }
 
-fn gaps_after_pack(space: Space, memory: Memory, stretches: [Stretch]) -> List<Gap> {
+fn gaps_after_pack(space: Space, memory: Memory, stretches: [Stretch]) -> List<Stretch> {
   // The objects before the granule `next`, which is in or before `stretches[source]`, have a place.
-  var gaps = List<Gap>(), source = 0, next = 0
+  var gaps = List<Stretch>(), source = 0, next = 0
   for stretch in stretches {
-    var room = stretch.end - stretch.start
+    var room = stretch.size()
     while stretches.get(source) is some(from) {
-      next = take_fitting(space, memory, max(next, from.start), from.end, edit room)
+      next = fit_objects(space, memory, max(next, from.start), from.end, edit room)
       if next < from.end { break }
       source += 1
     }
 
     if room > 0 {
-      gaps.push(Gap { start: stretch.end - room, end: stretch.end })
+      gaps.push(Stretch { start: stretch.end - room, end: stretch.end })
     }
   }
 
@@ -139,7 +156,7 @@ fn gaps_after_pack(space: Space, memory: Memory, stretches: [Stretch]) -> List<G
 
 // Takes the size of each public object between two boundaries off `room`, for as long as they fit.
 // Returns where the first that doesn't fit starts, or else `end`.
-fn take_fitting(space: Space, memory: Memory, start: Int, end: Int, edit room: Int) -> Int {
+fn fit_objects(space: Space, memory: Memory, start: Int, end: Int, edit room: Int) -> Int {
   var at = start
   loop {
     if at == end { return end }
@@ -159,8 +176,8 @@ fn take_fitting(space: Space, memory: Memory, start: Int, end: Int, edit room: I
 
   loop {
     object = extent_of(memory, space.public.first_set(at) else panic("the page has more objects"))
-    if object.end - object.start > room { return object.start }
-    room -= object.end - object.start
+    if object.size() > room { return object.start }
+    room -= object.size()
     at = object.end
   }
 }

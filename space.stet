@@ -7,7 +7,7 @@
 
 part proofs/space
 
-import ./bitmap { Bitmap, Gap, bits_of_word, count_both, is_set_in }
+import ./bitmap { Bitmap, bits_of_word, count_both, is_set_in }
 import ./filling { Filled, Filling, took }
 import ./gap_index { Gaps, Pages, no_gaps }
 import ./gap_list { GapList, page_granules, page_of, page_words }
@@ -201,7 +201,7 @@ fn Space.gap_ahead(self, area: Area, size: Int) -> Int? {
   claim if @is_ready(area) and result is some(start) { @has_room(area, start, size) }
 
   run = try area.runs.get(area.current_run)
-  @used.find_gap(area.filling.listed_to, run.end * page_granules, size)?.start
+  @used.find_gap(area.filling.listed_to, run.end * page_granules, size)
 }
 
 inline fn Space.gap_running_on(edit self, edit area: Area, size: Int) -> Int? {
@@ -262,8 +262,7 @@ fn Space.gap_touching(edit self, edit area: Area, run_number: Int, size: Int) ->
   claim if (old area).is_recorded() { searched(old self, old area, self, area, result, size) }
 
   run = area.runs[run_number]
-  gap = try @used.find_gap(@limit_before(area, run, size), @limit_after(area, run, size), size)
-  start = gap.start
+  start = try @used.find_gap(@limit_before(area, run, size), @limit_after(area, run, size), size)
   pages = Pages { start: start / page_granules, end: (start + size).ceil_div(page_granules) }
   if run.start <= pages.start and pages.end <= run.end {
     area.current_run = run_number
@@ -324,7 +323,7 @@ fn Space.gap_in(self, run: Pages, size: Int) -> Int? {
       and @used.is_gap(start, start + size)
   }
 
-  @used.find_gap(run.start * page_granules, run.end * page_granules, size)?.start
+  @used.find_gap(run.start * page_granules, run.end * page_granules, size)
 }
 
 // Returns the size of the longest gap that touches no other area's page.
@@ -341,26 +340,9 @@ pub fn Space.longest_gap(self, area: Area) -> Int {
   longest
 }
 
-// Returns the size of a gap outside the owned pages, along with the free granules that it runs on
-// into in an area's own. It can't go right through one of those, since each has an object of the
-// area's.
-pub fn Space.size_with_own_edges(self, area: Area, gap: Gap) -> Int {
-  var size = gap.end - gap.start
-  before = gap.start / page_granules - 1
-  after = gap.end / page_granules
-  if gap.start % page_granules == 0 and @is_own(area, before) {
-    size += @gaps_for(area, before).trailing
-  }
-
-  if gap.end % page_granules == 0 and @is_own(area, after) {
-    size += @gaps_for(area, after).leading
-  }
-
-  size
-}
-
-fn Space.is_own(self, area: Area, page: Int) -> Bool {
-  0 <= page < @size_in_pages() and @has_owner(page) and @may_fill(area, page)
+// Measures the gaps in one of an area's own pages. Any other page counts as having none.
+pub fn Space.own_gaps(self, area: Area, page: Int) -> Gaps {
+  if 0 <= page < @size_in_pages() and @has_owner(page) { @gaps_for(area, page) } else { no_gaps }
 }
 
 // Measures the gaps that an area could fill in a page, whether or not it has recorded its objects.
