@@ -7,6 +7,7 @@
 
 import ./gap_list { page_granules }
 import ./memory { Memory }
+import ./page_pool { Vacancy }
 import ./space { Area, Space }
 
 // The granules from `start` up to `end`.
@@ -28,24 +29,26 @@ pub type Forecast {
 
 pub fn Forecast.new() -> Forecast { Forecast {} }
 
-// Whether an object that an area has just been refused is worth a forecast. Packing only gathers
-// the free granules outside the owned pages, and a gap can run on into an area's own at either end.
-pub fn may_make_room(space: Space, area: Area, size: Size) -> Bool {
-  vacant = space.vacancy().granules
+// Whether an object is worth a forecast. Packing only gathers the free granules outside the owned
+// pages, and a gap among those can run on into an area's own at either end.
+pub fn may_make_room(vacancy: Vacancy, area: Area, size: Size) -> Bool {
+  vacant = vacancy.granules
   vacant >= size or (vacant > 0 and area.has_pages() and vacant + 2 * page_granules >= size)
 }
 
-// Whether packing would make room for an object that an area has just been refused. `pinned` has
-// the public objects that have to stay whatever page they're in, and may have repeats.
+// Whether packing would leave an area a gap of this size. One that's wholly inside the area's own
+// pages doesn't count, since packing changes nothing there. `pinned` has the public objects that
+// have to stay whatever page they're in, and may have repeats.
 pub fn Forecast.finds_room(
   edit self,
   space: Space,
   memory: Memory,
+  vacancy: Vacancy,
   take pinned: List<u32>,
   area: Area,
   size: Size,
 ) -> Bool {
-  version = space.vacancy().version
+  version = vacancy.version
   if @version != version or @pinned != pinned {
     self = Forecast { limit: size_limit(space, pinned), version, pinned }
   }

@@ -83,18 +83,20 @@ fn Heap.slide_all(edit self) -> Moves {
   moves
 }
 
-// Whether packing would make room for an object that a request has just been refused.
+// Whether packing would leave a request a gap of this size, other than inside its own pages.
 fn Heap.would_fit_after_pack(edit self, request: Request, size: Size) -> Bool {
-  claim identical(self, Heap { ..old self, forecast: @forecast })
-  claim if (old self).is_valid() { @is_valid() and keeps_noticing(old self, self) }
-  claim keeps_allocating(old self, self)
+  proved require @is_open(request)
+  claim identical(self, Heap { ..old self, space: @space, forecast: @forecast })
+  claim tried(old self, self, request.index, none)
 
+  vacancy = @space.vacancy()
+  proof if (old self).is_valid() { measuring_keeps_valid(old self, self, request.index) }
   area = @workspaces[request.index].area
-  if not may_make_room(@space, area, size) { return false }
+  if not may_make_room(vacancy, area, size) { return false }
 
   var pinned: List<u32> = [shared_address]
   for index in @roster.taken() { pinned.extend(@workspaces[index].held.addresses) }
-  @forecast.finds_room(@space, @memory, pinned, area, size)
+  @forecast.finds_room(@space, @memory, vacancy, pinned, area, size)
 }
 
 inline fn Heap.has_to_stay(self, address: u32, size: Size, held: Bitmap) -> Bool {

@@ -120,10 +120,11 @@ pub fn PagePool.tag(self, page: Int) -> u32? {
 // and the places of their objects.
 pub data Vacancy { granules: Int, version: Int }
 
-// Only call this just after `take_fitting` has found nothing, which leaves the index up to date.
-pub fn PagePool.vacancy(self) -> Vacancy {
-  require @unindexed.lowest() is none
+// This edits the pool only to bring its index up to date.
+pub fn PagePool.vacancy(edit self, public: Bitmap) -> Vacancy {
+  claim gave_out(old self, self, 0, 0)
 
+  @update_index(public)
   Vacancy { granules: @index.total(), version: @index_updates }
 }
 

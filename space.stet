@@ -109,8 +109,16 @@ pub fn Space.size_in_pages(self) -> Int { @used.words.size / page_words }
 
 pub fn Space.has_owner(self, page: Int) -> Bool { @pool.tag(page) is not none }
 
-// Only call this just after `allocate` has found no room.
-pub fn Space.vacancy(self) -> Vacancy { @pool.vacancy() }
+// Measures the free granules outside the owned pages. No area can tell that it was called.
+pub fn Space.vacancy(edit self) -> Vacancy {
+  claim every area: Area {
+    if (old self).is_valid() and (old self).holds(area) {
+      @is_valid() and @holds(area) and grew(old self, area, self, area, 0, 0)
+    }
+  }
+
+  @pool.vacancy(@public)
+}
 
 // Finds room for an object that the area's filling couldn't bump, and returns its first granule.
 // Returns none if every gap that's long enough would put it in a page of another area's.

@@ -111,6 +111,20 @@ test "a page knows its public granules, and where its first object starts, as ob
   expect space.boundary_at(1) == 1024 and space.count_public(1024, 2048) == 0
 }
 
+test "the vacancy is right whenever it's asked for, and has a new version if it has changed" {
+  var space = Space.new(3), area = Area.new()
+  _ = space.place(edit area, 10)
+  first = space.vacancy()
+  expect first.granules == 2 * page_granules
+
+  // Nothing inside an owned page counts, until that's given back.
+  space.make_public(edit area, 0, 10)
+  expect space.vacancy() == first
+  space.release(edit area)
+  second = space.vacancy()
+  expect second.granules == 3 * page_granules - 10 and second.version != first.version
+}
+
 // What each granule holds, and which area owns each page, written out plainly.
 type Granule = free | private(Int) | public
 

@@ -103,6 +103,26 @@ proof fn trying_goes_on(before: Heap, after: Heap, index: Int, made: u32?) {
   if before.is_valid() { living_stay_alive(before, after) }
 }
 
+proof fn measuring_keeps_valid(before: Heap, after: Heap, index: Int) {
+  require before.is_valid(), 0 <= index < before.workspaces.size
+  require identical(after, Heap { ..before, space: after.space })
+
+  spec area = before.workspaces[index].area
+
+  require if before.space.is_valid() and before.space.holds(area) {
+    after.space.is_valid()
+      and after.space.holds(area)
+      and grew(before.space, area, after.space, area, 0, 0)
+  }
+
+  claim after.is_valid() and tried(before, after, index, none)
+
+  area_agrees(before, index)
+  same_objects_agree(before, after, index)
+  searching_kills_nothing(before, after)
+  trying_goes_on(before, after, index, none)
+}
+
 proof fn collecting_goes_on(before: Heap, after: Heap, bytes: Int) {
   require identical(after.memory, before.memory), same_requests(before, after)
   require after.packs == before.packs,
