@@ -35,6 +35,12 @@ pub fn Bitmap.set_range(edit self, start: Int, end: Int) {
   })
 }
 
+pub fn Bitmap.set_each(edit self, places: [u32]) {
+  claim every at: u32 { @is_set(at) == ((old self).is_set(at) or places.has(at)) }
+
+  for at in places { @set_range(at, Int(at) + 1) }
+}
+
 pub fn Bitmap.clear_range(edit self, start: Int, end: Int) {
   claim @words.size == old @words.size
   claim every at: Int {

@@ -1,7 +1,7 @@
 // Works out the gaps that packing would leave, without moving anything. It has to agree exactly
 // with `slide_all` in packing.stet, and tests/packing_to_fit.tests checks that it does.
 //
-// The owned pages and the objects that have to stay divide the heap into stretches. Packing fills
+// The owned pages and the roots, which have to stay, divide the heap into stretches. Packing fills
 // each in turn with the movable objects, in order, until the next doesn't fit, and the rest of that
 // stretch becomes one gap. So this only reads objects in the page where a stretch runs out.
 
@@ -21,7 +21,7 @@ data PackedGaps { longest: Int, at_page_edges: List<Stretch> }
 pub type Forecast {
   // What the rest was worked out from. Nothing that happens inside an owned page changes that.
   version: Int? = none,
-  pinned: List<u32> = [],
+  roots: List<u32> = [],
   // No larger object would fit, so the gaps aren't worked out until a smaller one asks.
   limit: Int = 0,
   gaps: PackedGaps? = none,
@@ -37,42 +37,41 @@ pub fn may_make_room(vacancy: Vacancy, area: Area, size: Size) -> Bool {
 }
 
 // Whether packing would leave an area a gap of this size. One that's wholly inside the area's own
-// pages doesn't count, since packing changes nothing there. `pinned` has the public objects that
-// have to stay whatever page they're in, and may have repeats.
+// pages doesn't count, since packing changes nothing there. `roots` is from `visit_roots`.
 pub fn Forecast.finds_room(
   edit self,
   space: Space,
   memory: Memory,
   vacancy: Vacancy,
-  take pinned: List<u32>,
+  take roots: List<u32>,
   area: Area,
   size: Size,
 ) -> Bool {
   version = vacancy.version
-  if @version != version or @pinned != pinned {
-    self = Forecast { limit: size_limit(space, pinned), version, pinned }
+  if @version != version or @roots != roots {
+    self = Forecast { limit: size_limit(space, roots), version, roots }
   }
 
   if size > @limit { return false }
-  if @gaps is none { @gaps = PackedGaps.of(space, memory, @pinned) }
+  if @gaps is none { @gaps = PackedGaps.of(space, memory, @roots) }
   @gaps is some(gaps) and gaps.have_room(space, area, size)
 }
 
-// No gap goes right through a page that's owned, or in which a pinned object starts. This reads no
+// No gap goes right through a page that's owned, or in which a root starts. This reads no
 // object, so it's quick even if the requests hold most of them.
-fn size_limit(space: Space, pinned: [u32]) -> Int {
-  var has_pinned = List.filled(space.size_in_pages(), false), longest = 0, run = 0
-  for address in pinned { has_pinned[address / page_granules] = true }
-  for page in 0..has_pinned.size {
-    run = if has_pinned[page] or space.has_owner(page) { 0 } else { run + 1 }
+fn size_limit(space: Space, roots: [u32]) -> Int {
+  var has_root = List.filled(space.size_in_pages(), false), longest = 0, run = 0
+  for address in roots { has_root[address / page_granules] = true }
+  for page in 0..has_root.size {
+    run = if has_root[page] or space.has_owner(page) { 0 } else { run + 1 }
     longest = max(longest, run)
   }
 
   (longest + 2) * page_granules
 }
 
-fn PackedGaps.of(space: Space, memory: Memory, pinned: [u32]) -> PackedGaps {
-  gaps = gaps_after_pack(space, memory, movable_stretches(space, memory, pinned))
+fn PackedGaps.of(space: Space, memory: Memory, roots: [u32]) -> PackedGaps {
+  gaps = gaps_after_pack(space, memory, movable_stretches(space, memory, roots))
   PackedGaps {
     longest: gaps.map(gap => gap.size()).max() else 0,
     at_page_edges: gaps.filter(
@@ -103,8 +102,8 @@ fn size_with_own_edges(space: Space, area: Area, gap: Stretch) -> Int {
 }
 
 // Returns the stretches in which objects may move, in order.
-fn movable_stretches(space: Space, memory: Memory, pinned: [u32]) -> List<Stretch> {
-  var fixed = pinned.map(address => extent_of(memory, address)), page = 0
+fn movable_stretches(space: Space, memory: Memory, roots: [u32]) -> List<Stretch> {
+  var fixed = roots.map(address => extent_of(memory, address)), page = 0
   while page < space.size_in_pages() {
     first = page
     while page < space.size_in_pages() and space.has_owner(page) { page += 1 }

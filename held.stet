@@ -70,15 +70,6 @@ fn Held.remove_repeats(edit self, edit seen: Bitmap) {
   @tidy_at = max(2 * @addresses.size, small_size)
 }
 
-// Sets the bit for each address.
-pub fn Held.set_bits(self, edit bitmap: Bitmap) {
-  claim every address: u32 {
-    bitmap.is_set(address) == ((old bitmap).is_set(address) or @addresses.has(address))
-  }
-
-  for address in @addresses { bitmap.set_range(address, Int(address) + 1) }
-}
-
 pub fn Held.clear(edit self) {
   if max(@addresses.size, @tidy_at) > small_size { self = Held.new() } else { @addresses.clear() }
 }

@@ -32,15 +32,16 @@ fn Heap.pack_living(edit self) -> Moves {
   moves
 }
 
-// Moves each movable object to the lowest place that it fits in, after the one before it. Keeping
-// them in order means that none has to wait for room, and that packing again moves nothing.
+// Moves each public object to the lowest place that it fits in, after the one before it, unless
+// it's a root or touches an owned page. Keeping them in order means that none has to wait for room,
+// and that packing again moves nothing.
 // forecast.stet predicts the gaps that this leaves, so the two have to change together.
 fn Heap.slide_all(edit self) -> Moves {
   spec was_ready = (old self).is_intact()
   claim identical(self, Heap { ..old self, memory: @memory, space: @space, ledger: @ledger })
   claim if was_ready { has_slid(old self, self, result) }
 
-  held = @held_addresses()
+  roots = @root_bits()
   var moves = Moves.new(), packed_to = 0, next = 0
   while @space.public.first_set(next) is some(start) {
     // The objects before `next` are where they'll stay, and the movable ones end by `packed_to`.
@@ -50,7 +51,7 @@ fn Heap.slide_all(edit self) -> Moves {
     size = @memory.granules(from)
     proof if was_ready { sliding_finds(old self, self, moves, packed_to, next, from) }
     next = start + size
-    if @has_to_stay(from, size, held) {
+    if roots.has(from) or @space.touches_owned_page(from, size) {
       proof if was_ready {
         object_stays(old self, self, moves, packed_to, from, packed_to)
       }
@@ -94,13 +95,27 @@ fn Heap.would_fit_after_pack(edit self, request: Request, size: Size) -> Bool {
   area = @workspaces[request.index].area
   if not may_make_room(vacancy, area, size) { return false }
 
-  var pinned: List<u32> = [shared_address]
-  for index in @roster.taken() { pinned.extend(@workspaces[index].held.addresses) }
-  @forecast.finds_room(@space, @memory, vacancy, pinned, area, size)
+  var roots = List<u32>()
+  @visit_roots(addresses => roots.extend(addresses))
+  @forecast.finds_room(@space, @memory, vacancy, roots, area, size)
 }
 
-inline fn Heap.has_to_stay(self, address: u32, size: Size, held: Bitmap) -> Bool {
-  address == shared_address or held.has(address) or @space.touches_owned_page(address, size)
+// The roots are the shared object, and all that the open requests have read or published. They have
+// to stay, whatever page they're in, since a request may have a Ref to them. There may be repeats.
+inline fn Heap.visit_roots(self, visit: fn([u32])) {
+  visit([shared_address])
+  for index in @roster.taken() { visit(@workspaces[index].held.addresses) }
+}
+
+// Returns a bit for the address of each root.
+fn Heap.root_bits(self) -> Bitmap {
+  claim if @has_sound_requests() {
+    every address: u32 { result.is_set(address) == @is_root(address) }
+  }
+
+  var bits = Bitmap.new(@capacity / granule_bytes)
+  @visit_roots(addresses => bits.set_each(addresses))
+  bits
 }
 
 inline fn Heap.move_object(edit self, from: u32, size: Size, to: u32) {
@@ -109,19 +124,6 @@ inline fn Heap.move_object(edit self, from: u32, size: Size, to: u32) {
   @memory.move_object(from, size, to)
   @space.move_public(from, size, to)
   @ledger = proof_only(@ledger.with_object(from, size, :nobody).with_object(to, size, :everyone))
-}
-
-// Returns a bit for the address of each object that an open request has read or published.
-fn Heap.held_addresses(self) -> Bitmap {
-  claim if @has_sound_requests() {
-    every address: u32 {
-      result.is_set(address) == any index in 0..@workspaces.size { @is_held(index, address) }
-    }
-  }
-
-  var held = Bitmap.new(@capacity / granule_bytes)
-  for index in @roster.taken() { @workspaces[index].held.set_bits(edit held) }
-  held
 }
 
 // Points every public object's slots at where their targets are now. It never looks at a private
