@@ -7,7 +7,7 @@ pub fn Space.touches_owned_page(self, start: Size, size: Size) -> Bool {
 
   for page in start / page_granules..(start + size).ceil_div(page_granules) {
     prove if size > 0 { page_of(max(start, page * page_granules)) == page }
-    if @pool.tag(page) is not none { return true }
+    if @has_owner(page) { return true }
   }
 
   false
@@ -25,7 +25,7 @@ pub fn Space.lowest_place(self, earliest: Size, start: Size, size: Size) -> Int 
     }
 
     if at == place + size { break }
-    if @public.has(at) or @pool.tag(at / page_granules) is not none { place = at + 1 }
+    if @public.has(at) or @has_owner(at / page_granules) { place = at + 1 }
   }
 
   place

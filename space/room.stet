@@ -19,7 +19,7 @@ pub fn Space.longest_gap(self, area: Area) -> Int {
 // Measures the gaps that an area could fill in a page, whether or not it has recorded its objects.
 fn Space.gaps_for(self, area: Area, page: Int) -> Gaps {
   words = @used.words.chunk(page, page_words)
-  if @pool.tag(page) is none { return Gaps.measure(words) }
+  if not @has_owner(page) { return Gaps.measure(words) }
   if not @may_fill(area, page) { return no_gaps }
 
   var used = Bitmap { words: copy words }

@@ -29,7 +29,21 @@ pub fn Space.allocate(edit self, edit area: Area, size: Size) -> u32? {
   @allocate_elsewhere(edit area, size)
 }
 
-// Does the same for an area that has set aside all that it has filled.
+// Does the same for an area that has set aside all that it has filled. It tries six kinds of gap.
+// The first three are quick to find, and serve while the heap has room to spare:
+//
+// 1. One further on in the pages that the area is filling, since that takes no other page.
+// 2. For a large object, one that runs on from those pages, so that what's left there isn't wasted.
+// 3. One in a roomy page. Its gaps are listed already, and will take many more objects.
+//
+// The other three take a search, and are for a crowded heap or an object of several pages:
+//
+// 4. One in a page that the area has left, each of which it goes over once more before it takes
+//    others. Leaving those gaps unfilled would have a crowded heap refuse objects sooner.
+// 5. The first that's wholly in pages that nobody owns, however full they are.
+// 6. Any that touches one of the area's pages. That may search them all, so it comes last.
+//
+// The last two cover every gap that the area may have, so it's refused only if there's none.
 inline fn Space.allocate_elsewhere(edit self, edit area: Area, size: Size) -> u32? {
   spec was_ready = (old self).is_ready(old area) and size > 0
   claim if was_ready { @is_valid() and @holds(area) }
@@ -43,31 +57,18 @@ inline fn Space.allocate_elsewhere(edit self, edit area: Area, size: Size) -> u3
 
   if @gap_ahead(area, size) is some(start) { return @allocate_at(edit area, start, size) }
   if @gap_running_on(edit area, size) is some(start) { return @allocate_at(edit area, start, size) }
-  spec before = self
-  spec was = area
-  if @pool.take_roomy(size, area.next_tag()) is some((page, gaps)) {
-    area.add_run(Pages { start: page, end: page + 1 })
-    area.filling = Filling.new(page, gaps)
+  if @take_roomy_page(edit area, size) {
     spec unfilled = area
-    prove if was_ready { are_gaps_of(gaps, @public, page) }
-    proof if was_ready { roomy_page_is_ready(before, was, self, area, page, gaps) }
-
     found = area.filling.bump(size) else area.filling.bump_further(size)
     proof if was_ready and found is some(start) { bumping_grows(self, unfilled, area, start, size) }
-
     return found
   }
 
-  start = try @search(edit area, size)
-  @allocate_at(edit area, start, size)
-}
-
-inline fn Space.search(edit self, edit area: Area, size: Size) -> Int? {
-  claim searched(old self, old area, self, area, result, size)
-
-  @gap_on_revisit(edit area, size)
+  start = @gap_on_revisit(edit area, size)
     else @gap_in_new_pages(edit area, size)
     else @gap_passed_over(edit area, size)
+    else return none
+  @allocate_at(edit area, start, size)
 }
 
 // Allocates in a gap that was searched for, and has the area fill the rest of its page next.
@@ -109,8 +110,26 @@ inline fn Space.gap_running_on(edit self, edit area: Area, size: Int) -> Int? {
   @gap_touching(edit area, area.current_run, size)
 }
 
-// When no roomy page will do, an area goes over each of its pages once more before it takes others.
-// Without that, the gaps that requests pass over would have a crowded heap refuse objects sooner.
+// Has the area fill the lowest roomy page next, if one of its listed gaps has this size.
+inline fn Space.take_roomy_page(edit self, edit area: Area, size: Int) -> Bool {
+  spec was_ready = (old self).is_ready(old area)
+  claim if was_ready {
+    @is_ready(area) and grew(old self, old area, self, area, 0, 0)
+  }
+
+  claim result or (identical(self, old self) and identical(area, old area))
+
+  (page, gaps) = @pool.take_roomy(size, area.next_tag()) else return false
+  area.add_run(Pages { start: page, end: page + 1 })
+  area.filling = Filling.new(page, gaps)
+  prove if was_ready { are_gaps_of(gaps, @public, page) }
+  proof if was_ready {
+    roomy_page_is_ready(old self, old area, self, area, page, gaps)
+  }
+
+  true
+}
+
 fn Space.gap_on_revisit(edit self, edit area: Area, size: Int) -> Int? {
   claim searched(old self, old area, self, area, result, size)
 
@@ -190,7 +209,7 @@ fn Space.limit_before(self, area: Area, run: Pages, size: Int) -> Int {
 fn Space.limit_after(self, area: Area, run: Pages, size: Int) -> Int {
   claim every page in run.end..page_of(result - 1) + 1 { @is_open_to(area, page) }
 
-  latest = min(run.end * page_granules + size - 1, @used.words.size * 64)
+  latest = min(run.end * page_granules + size - 1, @size_in_pages() * page_granules)
   var end = run.end
   while end * page_granules < latest and @may_fill(area, end) {
     end += 1

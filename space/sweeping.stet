@@ -16,7 +16,7 @@ pub fn Space.sweep(edit self) -> Int {
   claim if (old self).has_sizes() { result == (old self).unmarked_count() }
 
   var freed = 0
-  for page in 0..@public.words.size / page_words {
+  for page in 0..@size_in_pages() {
     freed_before = freed
     for word in page * page_words..(page + 1) * page_words {
       invariant if (old self).has_sizes() { swept_up_to(old self, self, word, freed) }
