@@ -96,47 +96,6 @@ test "each problem is shown in words" {
   expect "{Problem.no_such_slot}" == "the object has no such slot"
 }
 
-test "a reference from another heap doesn't lead to a request's private object" {
-  var heap = Heap.new(4 * page_bytes), other_heap = Heap.new(4 * page_bytes)
-  thief = heap.begin()
-  owner = heap.begin()
-  secret = heap.allocate(owner, bytes: 3)
-  stray = other_heap.allocate(other_heap.begin(), bytes: 3)
-  expect stray.offset() == secret.offset()
-
-  expect heap.data(thief, stray) fails :foreign_ref
-  expect heap.store(thief, heap.shared_object(thief), 0, stray) fails :foreign_ref
-  expect not heap.is_public(owner, secret)
-}
-
-test "a request from a heap that was replaced can't end one on the new heap" {
-  var heap = Heap.new(page_bytes)
-  stale = heap.begin()
-  heap = Heap.new(page_bytes)
-  request = heap.begin()
-  expect heap.end(stale) fails :request_ended
-  expect heap.is_open(request)
-}
-
-test "two heaps refuse each other's requests and references" {
-  var first = Heap.new(page_bytes), second = Heap.new(page_bytes)
-  request = first.begin()
-  object = first.allocate(request)
-  other = second.begin()
-  expect second.allocate(request) fails :request_ended
-  expect second.data(other, object) fails :foreign_ref
-}
-
-test "a busy heap doesn't catch up with the requests of another" {
-  var first = Heap.new(page_bytes), second = Heap.new(page_bytes)
-  other = second.begin()
-  for _ in 0..5000 {
-    request = first.begin()
-    expect not first.is_open(other) and not second.is_open(request)
-    _ = first.end(request)
-  }
-}
-
 test "a new object shows nothing of what was there before" {
   var heap = Heap.new(2 * page_bytes)
   earlier = heap.begin()

@@ -2,7 +2,7 @@
 
 import random
 import request_heaps { Heap, Request }
-import ./timing { best_time_of, check, check_under_a_second, refuse_form }
+import ./helpers { best_time_of, check, check_under_a_second, refuse_form }
 
 fn check_last_of_a_burst() {
   var heap = Heap.new(1 << 20, auto_pack: true)

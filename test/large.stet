@@ -2,10 +2,7 @@
 
 import random
 import request_heaps { Heap, Ref, Request, page_bytes }
-
-fn check(holds: Bool, what: Str) {
-  if not holds { panic("it isn't true that {what}") }
-}
+import ./helpers { check }
 
 // Makes a chain of 16-byte objects that count down to 0, and returns its head.
 fn new_chain(edit heap: Heap, request: Request, size: Int) -> Ref? {

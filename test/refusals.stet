@@ -2,7 +2,7 @@
 
 import random
 import request_heaps { Heap, Request }
-import ./timing { best_time_of, check, check_under_a_second, is_refused, refuse_form, time_of }
+import ./helpers { best_time_of, check, check_under_a_second, is_refused, refuse_form, time_of }
 
 fn file_record(edit heap: Heap, request: Request, slot: Int, bytes: Size) {
   heap.store(request, heap.shared_object(request), slot, heap.allocate(request, bytes: bytes))

@@ -70,28 +70,23 @@ fn apply_for_permit(number: u8) -> u8 {
   replaced_number
 }
 
-test "requests that replace each other's records each read the one that they found" {
-  numbers: List<u8> = [1, 2, 3, 4, 5, 6]
-  with Permits = Counter { heap: Heap.new(8 * page_bytes) } {
-    replaced = simulate(only: [], () => tasks.map(numbers, number => apply_for_permit(number)))
-
-    // One request found the slot empty, and no record was replaced twice.
-    expect replaced.has(0) and replaced.all(number => number <= 6)
-    expect Set.of(replaced).size == numbers.size
-  }
+fn apply_between_packs(number: u8) -> u8 {
+  _ = tasks.sleep(Duration.from_ms(Sim.below(20)))
+  _ = Permits.pack()
+  replaced_number = apply_for_permit(number)
+  _ = Permits.pack()
+  replaced_number
 }
 
-test "they do so too if the heap is packed before and after each of them" {
+test "requests that replace each other's records each read the one that they found, packed or not" {
   numbers: List<u8> = [1, 2, 3, 4, 5, 6]
+  is_packed = each(false, true)
   with Permits = Counter { heap: Heap.new(8 * page_bytes) } {
     replaced = simulate(only: [], () => tasks.map(numbers, number => {
-      _ = tasks.sleep(Duration.from_ms(Sim.below(20)))
-      _ = Permits.pack()
-      replaced_number = apply_for_permit(number)
-      _ = Permits.pack()
-      replaced_number
+      if is_packed { apply_between_packs(number) } else { apply_for_permit(number) }
     }))
 
+    // One request found the slot empty, and no record was replaced twice.
     expect replaced.has(0) and replaced.all(number => number <= 6)
     expect Set.of(replaced).size == numbers.size
   }

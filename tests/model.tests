@@ -196,7 +196,10 @@ fn World.follow_pack(edit self) -> Int {
 
   movable = @plain.objects.keys().filter(id => @is_movable(id))
   before = copy @offsets
-  for who in 0..client_count { @find_offsets(who) }
+  for who in 0..client_count {
+    for found in @walk_view(who) { @offsets[found.id] = found.ref.offset() }
+  }
+
   moved = @plain.objects.keys().filter(id => before.get(id) != @offset_of(id))
   expect moved.all(id => movable.has(id) and not @touches_owned_page(id))
 
@@ -239,22 +242,6 @@ fn World.unowned_gaps(self) -> List<(Int, Int)> {
   gaps
 }
 
-// Notes where a request would now find each object that it can reach.
-fn World.find_offsets(edit self, who: ClientId) {
-  request = @clients[who].request
-  var heap = copy @heap, pending = copy @clients[who].known, seen = Set<Int>()
-  while pending.pop() is some(Known { ref, id }) {
-    @offsets[id] = ref.offset()
-    if seen.has(id) { continue }
-    seen.add(id)
-    for slot, expected in @plain.object(id).slots {
-      if heap.load(request, ref, slot) is some(target) and expected is some(target_id) {
-        pending.push(Known { ref: target, id: target_id })
-      }
-    }
-  }
-}
-
 fn World.store(edit self, client: Client, object: Known, any_slot: u8, pick: Pick?) {
   slot = Int(any_slot) % max(@plain.object(object.id).slots.size, 1)
   value = pick.map(chosen => client.pick(chosen))
@@ -286,24 +273,26 @@ fn World.extents(self) -> List<(Int, Int)> {
 fn World.compare(self) {
   stats = @heap.stats()
   expect stats.public_bytes == @plain.bytes_of(none)
-  expect stats.private_bytes == [0, 1, 2].sum(who => @plain.bytes_of(who))
+  expect stats.private_bytes == List.filled_by(client_count, who => @plain.bytes_of(who)).sum()
   expect stats.open_requests == client_count and stats.packs == @packs
 
   extents = @extents() + [(@heap.capacity, @heap.capacity)]
   for at in 1..extents.size { expect extents[at - 1].1 <= extents[at].0 }
   for who, client in @clients {
     expect @heap.room(client.request) == @room(who)
-    @compare_view(who)
+    for found in @walk_view(who) { expect found.ref.offset() == @offset_of(found.id) }
   }
 }
 
-// Walks all that a request can reach. It uses a copy of the heap, since reading an object keeps it
+// Compares all that a request can reach with the plain heap, and returns each Ref that it came by,
+// whose offset is left to the caller. It uses a copy of the heap, since reading an object keeps it
 // alive, and that would hide a collection that frees too much.
-fn World.compare_view(self, who: ClientId) {
+fn World.walk_view(self, who: ClientId) -> List<Known> {
   request = @clients[who].request
   var heap = copy @heap, pending = copy @clients[who].known, seen = Set<Int>()
+  var walked = List<Known>()
   while pending.pop() is some(Known { ref, id }) {
-    expect ref.offset() == @offset_of(id)
+    walked.push(Known { ref, id })
     if seen.has(id) { continue }
     seen.add(id)
 
@@ -321,6 +310,8 @@ fn World.compare_view(self, who: ClientId) {
       }
     }
   }
+
+  walked
 }
 
 test "any steps give the plain heap's results" (steps: List<Step>) {

@@ -1,6 +1,7 @@
 // What packing moves, what it leaves alone, and how much room that makes.
 
 import request_heaps { Heap, Ref, Request, page_bytes }
+import ./filled { filled_heap }
 import ./scattered { check_records, follow_chain, load_shared, record_offsets, scatter }
 
 fn scattered_heap() -> Heap { scatter(Heap.new(1 << 20)) }
@@ -123,17 +124,8 @@ test "an object that nearly fills the heap moves over itself" {
 }
 
 test "a full heap is packed, and then refuses without collecting" {
-  var heap = Heap.new(1 << 20), head: Ref? = none, length = 0
-  writer = heap.begin()
-  loop {
-    link = heap.allocate(writer, slots: 1, bytes: 20) catch :out_of_memory { break }
-    heap.store(writer, link, 0, head)
-    head = link
-    length += 1
-  }
-
-  heap.store(writer, heap.shared_object(writer), 0, head)
-  _ = heap.end(writer)
+  var heap = filled_heap()
+  length = (heap.stats().public_bytes - 16) / 32
   _ = heap.pack()
   heap.serve((edit inner, request) => {
     expect follow_chain(edit inner, request, load_shared(edit inner, request)).size == length
@@ -150,20 +142,7 @@ test "a full heap is packed, and then refuses without collecting" {
   expect heap.stats().collections == collections
 }
 
-test "no request gains or loses a page" {
-  var heap = Heap.new(24 << 10)
-  first = heap.begin()
-  second = heap.begin()
-  expect heap.allocate(first).offset() == 16 and heap.allocate(second).offset() == 8192
-  expect heap.pack() == 0
-  expect heap.room(first) == 8192 and heap.room(second) == 16_376
-
-  _ = heap.end(second)
-  expect heap.room(first) == 24_552
-  expect heap.room(second) fails :request_ended
-}
-
-test "the stats count each pack, even if nothing moves, and no collection" {
+test "the stats count each pack, even if nothing moves, and don't count a collection as one" {
   var heap = scattered_heap()
   _ = heap.collect()
   expect heap.stats().packs == 0

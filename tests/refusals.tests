@@ -1,24 +1,9 @@
 // When `allocate` collects before it refuses an object, and when it doesn't.
 
 import request_heaps { Heap, Request }
+import ./filled { filled_heap }
 
-// Fills a heap of 1 MiB with one chain of 32-byte objects, which the shared object leads to.
-fn filled_heap() -> Heap {
-  var heap = Heap.new(1 << 20)
-  writer = heap.begin()
-  var head = heap.allocate(writer, slots: 1, bytes: 20)
-  loop {
-    link = heap.allocate(writer, slots: 1, bytes: 20) catch :out_of_memory { break }
-    heap.store(writer, link, 0, head)
-    head = link
-  }
-
-  heap.store(writer, heap.shared_object(writer), 0, head)
-  _ = heap.end(writer)
-  heap
-}
-
-// The same, with no collection due.
+// A filled heap, with no collection due.
 fn full_heap() -> Heap {
   var heap = filled_heap()
   expect heap.collect() == 0

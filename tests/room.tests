@@ -8,6 +8,9 @@ test "a request's room is in its own pages and free ones, and not in another's" 
   second = heap.begin()
   expect heap.room(first) == 24_560
   expect heap.allocate(first).offset() == 16 and heap.allocate(second).offset() == 8192
+
+  // No request gains or loses a page when the heap is packed.
+  if each(false, true) { expect heap.pack() == 0 }
   expect heap.room(first) == 8192 and heap.room(second) == 16_376
 
   _ = heap.end(second)

@@ -1,4 +1,4 @@
-// Helpers for the scripts that time the built package.
+// Helpers for the scripts that check and time the built package.
 
 import request_heaps { Heap, Request }
 
