@@ -9,7 +9,7 @@ inline fn Heap.bump(edit self, request: Request, size: Size) -> u32? {
   claim if result is none { identical(self, old self) }
 
   found = @workspaces[request.index].area.filling.bump(size)
-  proof if (old self).is_sound() and found is some(start) {
+  proof if (old self).has_valid_core() and found is some(start) {
     bumping_grows(
       @space,
       (old @workspaces)[request.index].area,
@@ -86,8 +86,8 @@ fn Heap.allocate_in_new_gap(edit self, request: Request, slot_count: u32, data_s
 // Makes an object in any gap that its request may have. This never collects or packs.
 fn Heap.make_if_room(edit self, request: Request, slot_count: u32, data_size: u32) -> Ref? {
   proved require @is_open(request)
-  claim same_requests(old self, self) and never_packed(old self, self)
-  claim let_go_of_nothing(old self, self) and tried(old self, self, request.index, result?.address)
+  claim same_requests(old self, self) and same_packs_and_options(old self, self)
+  claim same_may_have_dead(old self, self) and tried(old self, self, request.index, result?.address)
   claim if result is some(object) {
     object == Ref { serial: request.serial, address: object.address, slot_count, data_size }
       and @memory.object(object.address).is_blank(slot_count, data_size)
@@ -113,7 +113,7 @@ fn Heap.make_if_room(edit self, request: Request, slot_count: u32, data_size: u3
 inline fn Heap.free_dead(edit self) {
   claim identical(@memory, old @memory) and same_requests(old self, self)
   claim @collections == old @collections + 1 and not @may_have_dead
-  claim never_packed(old self, self) and keeps_allocating(old self, self)
+  claim same_packs_and_options(old self, self) and keeps_allocating(old self, self)
 
   bytes = @collect()
   proof collecting_goes_on(old self, self, bytes)
@@ -122,10 +122,10 @@ inline fn Heap.free_dead(edit self) {
 inline fn Heap.find_gap(edit self, request: Request, size: Size) -> u32? {
   proved require @is_open(request) and size > 0
   claim looked_for_room(old self, self, request.index, result, size)
-  claim if (old self).is_sound() { keeps_pages(old self, self) }
+  claim if (old self).has_valid_core() { keeps_pages(old self, self) }
 
   found = @space.allocate(edit @workspaces[request.index].area, size)
-  proof if (old self).is_sound() {
+  proof if (old self).has_valid_core() {
     if found is some(start) {
       growing_reserves(old self, self, request.index, start, size)
     } else {
@@ -149,7 +149,7 @@ inline fn Heap.make_object(
   claim identical(self, Heap { ..old self, memory: @memory, ledger: @ledger })
   claim @memory.object(address).is_blank(slot_count, data_size)
   claim if (old self).has_reserved(request.index, address, size) {
-    @is_sound()
+    @has_valid_core()
       and added_object(old self, self, request.index, address)
       and keeps_noticing(old self, self)
   }
@@ -157,7 +157,7 @@ inline fn Heap.make_object(
   @memory.write_object(address, slot_count, data_size)
   @ledger = proof_only(@ledger.with_object(address, size, :request(request.index)))
   proof if (old self).has_reserved(request.index, address, size) {
-    making_is_sound(old self, self, request.index, address)
+    making_keeps_core(old self, self, request.index, address)
     making_kills_nothing(old self, self, request.index, address)
   }
 
@@ -175,11 +175,11 @@ fn Heap.is_collection_due(self) -> Bool {
 // another gap without going through `allocate_in_new_gap`, which runs the collection.
 fn Heap.stop_fillings(edit self) {
   claim only_areas_changed(old self, self)
-  claim if (old self).is_sound() { @is_sound() }
+  claim if (old self).has_valid_core() { @has_valid_core() }
 
   for index in @roster.taken() {
     spec before = self
     @workspaces[index].area.filling.stop_after_current()
-    proof if (old self).is_sound() { same_objects_agree(before, self, index) }
+    proof if (old self).has_valid_core() { same_objects_agree(before, self, index) }
   }
 }

@@ -6,24 +6,24 @@ const marking_batch = 32
 
 fn Heap.record_all(edit self) {
   claim only_areas_changed(old self, self)
-  claim if (old self).is_sound() {
-    @is_sound() and @is_recorded(@workspaces.size) and same_areas(old self, self)
+  claim if (old self).has_valid_core() {
+    @has_valid_core() and @is_recorded() and same_areas(old self, self)
   }
 
   for done, index in @roster.taken() {
-    invariant if (old self).is_sound() {
+    invariant if (old self).has_valid_core() {
       agree(@space, @workspaces, @ledger)
         and same_areas(old self, self)
         and every earlier in @roster.taken()[..done] { @workspaces[earlier].area.is_recorded() }
     }
 
     spec before = self
-    proof if (old self).is_sound() { area_agrees(self, index) }
+    proof if (old self).has_valid_core() { area_agrees(self, index) }
     @space.record(edit @workspaces[index].area)
-    proof if (old self).is_sound() { same_objects_agree(before, self, index) }
+    proof if (old self).has_valid_core() { same_objects_agree(before, self, index) }
   }
 
-  proof if (old self).is_sound() { idle_have_nothing(self) }
+  proof if (old self).has_valid_core() { idle_have_nothing(self) }
 }
 
 // Once all that the shared object leads to is marked, notes which requests hold anything else, and
@@ -34,8 +34,8 @@ fn Heap.note_keepers(edit self) -> List<u32> {
   var kept = List<u32>()
   for index in @roster.taken() {
     edit workspace = @workspaces[index]
-    workspace.keeps_unlinked = workspace.held.addresses.any(held => not @space.is_marked(held))
-    if workspace.keeps_unlinked { kept.extend(workspace.held.addresses) }
+    workspace.is_keeper = workspace.held.addresses.any(held => not @space.is_marked(held))
+    if workspace.is_keeper { kept.extend(workspace.held.addresses) }
   }
 
   kept

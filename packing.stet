@@ -25,7 +25,7 @@ fn Heap.pack_living(edit self) -> Moves {
   @redirect_all(moves)
   proof if was_ready {
     passes_rename(counted, slid, self, moves)
-    renaming_is_sound(counted, self, moves)
+    renaming_keeps_valid(counted, self, moves)
     renaming_kills_nothing(counted, self, moves)
   }
 
@@ -37,7 +37,7 @@ fn Heap.pack_living(edit self) -> Moves {
 // and that packing again moves nothing.
 // forecast.stet predicts the gaps that this leaves, so the two have to change together.
 fn Heap.slide_all(edit self) -> Moves {
-  spec was_ready = (old self).is_intact()
+  spec was_ready = (old self).is_valid_but_for_deaths()
   claim identical(self, Heap { ..old self, memory: @memory, space: @space, ledger: @ledger })
   claim if was_ready { has_slid(old self, self, result) }
 
@@ -109,7 +109,7 @@ inline fn Heap.visit_roots(self, visit: fn([u32])) {
 
 // Returns a bit for the address of each root.
 fn Heap.root_bits(self) -> Bitmap {
-  claim if @has_sound_requests() {
+  claim if @has_valid_requests() {
     every address: u32 { result.is_set(address) == @is_root(address) }
   }
 

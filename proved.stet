@@ -2,7 +2,7 @@
 
 import ./request_heaps {
   Capacity, Heap, Problem, Ref, Request, began_for_handler, ended_for_handler, keeps_handles,
-  moved_nothing, never_packed, only_data_changed, reached_is_safe, writing_is_sound,
+  moved_nothing, only_data_changed, reached_is_safe, same_packs_and_options, writing_keeps_valid,
 }
 
 // `data` lends a place, so it can't have claims of its own. What it lends is the object's data.
@@ -15,17 +15,17 @@ pub fn read_data(heap: Heap, request: Request, object: Ref) -> List<u8> {
 
 // Whatever a caller leaves there becomes that object's data, and nothing else changes.
 pub fn write_data(edit heap: Heap, request: Request, object: Ref, data: [u8]) {
-  spec is_fair = (old heap).is_valid() and (old heap).is_genuine(object)
+  spec was_valid_with_ref = (old heap).is_valid() and (old heap).is_genuine(object)
   claim succeeds == (old heap).may_use(request, object)
   claim if fails { identical(heap, old heap) }
-  claim if succeeds and is_fair {
+  claim if succeeds and was_valid_with_ref {
     heap.data_of(object) == data and only_data_changed(object, old heap, heap)
   }
 
-  claim if succeeds and is_fair { heap.is_valid() and keeps_handles(old heap, heap) }
+  claim if succeeds and was_valid_with_ref { heap.is_valid() and keeps_handles(old heap, heap) }
 
   heap.data(request, object).copy_from(data)
-  proof if is_fair { writing_is_sound(old heap, heap, request, object, data) }
+  proof if was_valid_with_ref { writing_keeps_valid(old heap, heap, request, object, data) }
 }
 
 // The heap's claims ask for a valid heap and genuine Refs. The rest of this section shows that a
@@ -44,18 +44,21 @@ pub type Call =
   | pack
   | room(Request)
 
-spec fn is_fair(heap: Heap, refs: [Ref]) -> Bool {
+// Whether a heap is valid, and gave out all these Refs.
+spec fn is_valid_with(heap: Heap, refs: [Ref]) -> Bool {
   heap.is_valid() and every object in refs { heap.is_genuine(object) }
 }
 
 fn make_call(edit heap: Heap, edit refs: List<Ref>, call: Call) fails Problem {
-  claim if is_fair(old heap, old refs) { is_fair(heap, refs) and keeps_handles(old heap, heap) }
+  claim if is_valid_with(old heap, old refs) {
+    is_valid_with(heap, refs) and keeps_handles(old heap, heap)
+  }
 
   // Only these calls pack the heap or move an object, and none turns `auto_pack` on or off.
   spec may_pack = call is :pack or (call is :allocate(_, _, _) and (old heap).packs_itself())
   claim heap.packs_itself() == (old heap).packs_itself()
-  claim if is_fair(old heap, old refs) and not may_pack {
-    never_packed(old heap, heap) and moved_nothing(old heap, heap)
+  claim if is_valid_with(old heap, old refs) and not may_pack {
+    same_packs_and_options(old heap, heap) and moved_nothing(old heap, heap)
   }
 
   match call {
@@ -82,12 +85,12 @@ pub fn make_any_calls(
   auto_pack: Bool,
   calls: [Call],
 ) -> (Heap, List<Ref>) {
-  claim if succeeds { is_fair(result.0, result.1) }
+  claim if succeeds { is_valid_with(result.0, result.1) }
 
   var heap = Heap.new(capacity, shared_slots, auto_pack), refs = List<Ref>()
   for call in calls {
     // So each call is made as its claims ask.
-    invariant is_fair(heap, refs)
+    invariant is_valid_with(heap, refs)
 
     make_call(edit heap, edit refs, call) catch _ { continue }
   }
@@ -106,11 +109,11 @@ pub fn serve_any_calls(
   calls: [Call],
   edit visit: ProofOnly<Visit>,
 ) {
-  claim if is_fair(old heap, old refs) {
-    is_fair(heap, refs) and keeps_handles(old heap, heap) and heap.has_ended(visit.request)
+  claim if is_valid_with(old heap, old refs) {
+    is_valid_with(heap, refs) and keeps_handles(old heap, heap) and heap.has_ended(visit.request)
   }
 
-  claim if is_fair(old heap, old refs) {
+  claim if is_valid_with(old heap, old refs) {
     began_for_handler(visit.request, old heap, visit.found)
       and ended_for_handler(visit.request, visit.left, heap)
   }
@@ -126,8 +129,8 @@ fn handle(
   edit visit: ProofOnly<Visit>,
 ) fails Problem {
   claim identical(visit, Visit { request, found: old heap, left: heap })
-  claim if is_fair(old heap, old refs) and (old heap).has_begun(request) {
-    is_fair(heap, refs) and keeps_handles(old heap, heap) and heap.has_begun(request)
+  claim if is_valid_with(old heap, old refs) and (old heap).has_begun(request) {
+    is_valid_with(heap, refs) and keeps_handles(old heap, heap) and heap.has_begun(request)
   }
 
   spec found = heap

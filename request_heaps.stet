@@ -87,8 +87,9 @@ type Workspace {
   serial: u64,
   area: Area,
   held: Held,
-  // Whether, at the last collection, it held an object that the shared object didn't lead to.
-  keeps_unlinked: Bool = false,
+  // A keeper is a request that, at the last collection, held an object that the shared object
+  // didn't lead to. That object may die when it ends.
+  is_keeper: Bool = false,
 }
 
 // It's unique because a copy would give out the same serial numbers, for other requests.
@@ -109,7 +110,7 @@ pub unique type Heap {
   // The public granules that the last collection left.
   survivors: Int = 0,
   // Whether a public object may have died since then. That takes a public pointer being lost, or
-  // the end of a request that kept an unlinked object.
+  // the end of a keeper.
   may_have_dead: Bool = false,
   // What a pack would do. It's kept so that a run of refusals only has to work it out once.
   forecast: Forecast = Forecast.new(),
@@ -167,7 +168,7 @@ pub fn Heap.new(capacity: Capacity, shared_slots: Size = 1, auto_pack: Bool = fa
     ledger: proof_only(Ledger.empty(page_count * page_granules)),
   }
 
-  proof empty_is_sound(heap)
+  proof empty_has_valid_core(heap)
   slot_count = u32.of(shared_slots) else fail Problem.too_large
   setup = heap.begin()
   address = heap.find_gap(setup, granules_for(slot_count, 0)) else fail Problem.too_large
@@ -182,8 +183,8 @@ pub fn Heap.new(capacity: Capacity, shared_slots: Size = 1, auto_pack: Bool = fa
 pub fn Heap.begin(edit self) -> Request {
   claim @is_open(result) and result.serial == @last_serial and @last_serial > old @last_serial
   claim identical(@memory, old @memory) and identical(@space, old @space)
-  claim identical(@ledger, old @ledger) and let_go_of_nothing(old self, self)
-  claim if (old self).is_sound() { @is_sound() and only_began(result, old self, self) }
+  claim identical(@ledger, old @ledger) and same_may_have_dead(old self, self)
+  claim if (old self).has_valid_core() { @has_valid_core() and only_began(result, old self, self) }
 
   index = @roster.take_index()
   if index == @workspaces.size {
@@ -192,7 +193,7 @@ pub fn Heap.begin(edit self) -> Request {
 
   @last_serial += 1
   @workspaces[index].serial = @last_serial
-  proof if (old self).is_sound() { beginning_is_sound(old self, self, index) }
+  proof if (old self).has_valid_core() { beginning_keeps_core(old self, self, index) }
   proof if (old self).is_valid() { nothing_dies(old self, self) }
   Request { index, serial: @last_serial }
 }
@@ -203,8 +204,8 @@ pub fn Heap.end(edit self, request: Request) -> Int fails Problem {
   claim fails == (not (old self).is_open(request))
   claim only_ended(request, old self, self)
   claim if fails { identical(self, old self) } else { noted_end(request, old self, self) }
-  claim if succeeds and (old self).is_sound() {
-    @is_sound() and freed_its_own(request, old self, self, result)
+  claim if succeeds and (old self).has_valid_core() {
+    @has_valid_core() and freed_its_own(request, old self, self, result)
   }
 
   @check_open(request)
@@ -217,8 +218,8 @@ pub fn Heap.abort(edit self, request: Request) -> Int fails Problem {
   claim fails == (not (old self).is_open(request))
   claim only_ended(request, old self, self)
   claim if fails { identical(self, old self) } else { noted_end(request, old self, self) }
-  claim if succeeds and (old self).is_sound() {
-    @is_sound() and freed_its_own(request, old self, self, result)
+  claim if succeeds and (old self).has_valid_core() {
+    @has_valid_core() and freed_its_own(request, old self, self, result)
   }
 
   @check_open(request)
@@ -268,7 +269,7 @@ pub inline fn Heap.allocate(edit self, request: Request, slots: Size = 0, bytes:
   claim same_requests(old self, self)
   claim if succeeds and (old self).is_valid() { @is_genuine(result) }
 
-  // A refusal collects just if something was let go of, and yet it never leaves a dead object.
+  // A refusal collects just if an object may have died, and yet it never leaves a dead one.
   claim if fails :out_of_memory {
     @collections == old @collections + Int(old @may_have_dead) and not @may_have_dead
   }
@@ -323,7 +324,7 @@ pub inline fn Heap.load(edit self, request: Request, object: Ref, slot: Int) -> 
 
   claim identical(self, Heap { ..old self, workspaces: @workspaces, scratch: @scratch })
   claim if fails { identical(self, old self) }
-  claim let_go_of_nothing(old self, self)
+  claim same_may_have_dead(old self, self)
   claim if succeeds and (old self).is_valid() and (old self).is_genuine(object) {
     @is_valid() and loaded(request, object.address, slot, result?.address, old self, self)
   }
@@ -342,7 +343,7 @@ pub inline fn Heap.load(edit self, request: Request, object: Ref, slot: Int) -> 
   }
 
   proof if (old self).is_valid() and (old self).is_genuine(object) {
-    loading_is_sound(old self, self, request.index, object.address, address)
+    loading_keeps_core(old self, self, request.index, object.address, address)
     loading_kills_nothing(old self, self, request.index, object.address, address)
   }
 
@@ -359,30 +360,30 @@ pub inline fn Heap.store(edit self, request: Request, object: Ref, slot: Int, va
     true
   }
 
-  spec is_fair = (old self).is_valid()
+  spec was_valid_with_refs = (old self).is_valid()
     and (old self).is_genuine(object)
     and if value is some(target) { (old self).is_genuine(target) } else { true }
 
   claim succeeds == ((old self).may_use_slot(request, object, slot) and may_use_value)
   claim if fails { identical(self, old self) }
-  claim if succeeds and is_fair {
+  claim if succeeds and was_valid_with_refs {
     spec root: u32? = if (old self).has_public(object.address) { value?.address } else { none }
     @is_valid()
       and stored(object.address, slot, value?.address, old self, self)
       and published_from(request.index, root, old self, self)
   }
 
-  claim if succeeds and is_fair {
+  claim if succeeds and was_valid_with_refs {
     keeps_handles(old self, self) and same_keepers(old self, self)
   }
 
-  claim if succeeds and is_fair {
+  claim if succeeds and was_valid_with_refs {
     @may_have_dead
       == (old @may_have_dead or (old self).would_unlink(object.address, slot, value?.address))
   }
 
   @check_slot(request, object, slot)
-  proof if is_fair { public_agrees(self) }
+  proof if was_valid_with_refs { public_agrees(self) }
   if value is some(target) { check_owner(request, target) }
   if @space.is_public(object.address) {
     if value is some(target) { @publish(request, target.address) }
@@ -393,8 +394,8 @@ pub inline fn Heap.store(edit self, request: Request, object: Ref, slot: Int, va
 
   spec before = self
   @memory.set_target(object.address, slot, value?.address)
-  proof if is_fair {
-    storing_is_sound(before, self, request.index, object.address, slot, value?.address)
+  proof if was_valid_with_refs {
+    storing_keeps_core(before, self, request.index, object.address, slot, value?.address)
     storing_kills_nothing(old self, self, request.index, object.address, slot, value?.address)
   }
 }
@@ -458,7 +459,7 @@ pub fn Heap.collect(edit self) -> Int {
   @survivors = @space.public_granules
   @may_have_dead = false
   proof if (old self).is_valid() {
-    sweeping_is_sound(unmarked, marked, self, freed)
+    sweeping_keeps_valid(unmarked, marked, self, freed)
     same_life(old self, unmarked)
     collecting_leaves_no_dead(unmarked, self, freed * granule_bytes)
   }
@@ -532,21 +533,21 @@ fn Heap.end_open(edit self, request: Request) -> Int {
   proved require @is_open(request)
   claim only_ended(request, old self, self) and noted_end(request, old self, self)
   claim if (old self).is_valid() { @is_valid() and keeps_handles(old self, self) }
-  claim if (old self).is_sound() {
-    @is_sound() and freed_its_own(request, old self, self, result)
+  claim if (old self).has_valid_core() {
+    @has_valid_core() and freed_its_own(request, old self, self, result)
   }
 
-  proof if @is_sound() { area_agrees(self, request.index) }
+  proof if @has_valid_core() { area_agrees(self, request.index) }
   edit workspace = @workspaces[request.index]
   freed = workspace.area.private_granules()
   @space.release(edit workspace.area)
   workspace.held.clear()
   workspace.serial = 0
-  if workspace.keeps_unlinked { @may_have_dead = true }
-  workspace.keeps_unlinked = false
+  if workspace.is_keeper { @may_have_dead = true }
+  workspace.is_keeper = false
   @roster.give_back(request.index)
   @ledger = proof_only(@ledger.without(:request(request.index)))
-  proof if (old self).is_sound() { ending_is_sound(old self, self, request.index) }
+  proof if (old self).has_valid_core() { ending_keeps_core(old self, self, request.index) }
   proof if (old self).is_valid() { nothing_dies(old self, self) }
   freed * granule_bytes
 }

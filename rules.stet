@@ -1,25 +1,36 @@
 // The definitions that the heap's claims are written in. None of them is ever compiled. An object
 // is named by its address, and a request by the index of its workspace.
+//
+// - A request *holds* the public objects that it has read or published, until it ends.
+// - The *roots* are the shared object, and all that the open requests hold.
+// - A public object is *live* if a root reaches it, and otherwise *dead*.
+// - It's *linked* if the shared object reaches it, so that it lives without being held.
+// - A *keeper* is a request that, at the last collection, held an object that wasn't linked.
+//
+// So an object can only die when a public pointer is lost, or a keeper ends. Either sets
+// `may_have_dead`, and a collection clears it.
 
 part of request_heaps
 
-// What's true between calls.
+// What's true between calls. It has three levels, each of which adds to the one before it:
+// `has_valid_core`, `is_valid_but_for_deaths` and `is_valid`.
 
-internal spec fn Heap.is_valid(self) -> Bool { @is_intact() and @notices_deaths() }
-
-// The part of that which a collection relies on.
-spec fn Heap.is_intact(self) -> Bool {
-  @is_sound() and @has_public(shared_address) and @capacity == @ledger.size() * granule_bytes
-}
-
-// The part of that which holds even before a new heap has its shared object.
-spec fn Heap.is_sound(self) -> Bool {
+// This holds even before a new heap has its shared object.
+spec fn Heap.has_valid_core(self) -> Bool {
   agree(@space, @workspaces, @ledger)
     and @ledger.describes(@memory)
     and @has_safe_pointers()
-    and @has_sound_requests()
+    and @has_valid_requests()
     and @scratch.is_clear()
 }
+
+// This is all that a collection relies on.
+spec fn Heap.is_valid_but_for_deaths(self) -> Bool {
+  @has_valid_core() and @has_public(shared_address) and @capacity == @ledger.size() * granule_bytes
+}
+
+// This is what the public calls rely on, and keep.
+internal spec fn Heap.is_valid(self) -> Bool { @is_valid_but_for_deaths() and @notices_deaths() }
 
 // A public object points only at public ones, and a private one only at what its request may see.
 // So no pointer leads to another request's private object, or to one that has been freed.
@@ -47,11 +58,11 @@ spec fn Heap.notices_deaths(self) -> Bool {
 
 // No two open requests have the same serial number or workspace, and they hold only public objects.
 // The roster has just their workspaces.
-spec fn Heap.has_sound_requests(self) -> Bool {
+spec fn Heap.has_valid_requests(self) -> Bool {
   (every index, workspace in @workspaces {
     workspace.serial <= @last_serial
       and (workspace.serial != 0
-        or (workspace.held.addresses.is_empty() and not workspace.keeps_unlinked))
+        or (workspace.held.addresses.is_empty() and not workspace.is_keeper))
       and (every address in workspace.held.addresses { @has_public(address) })
       and every other in 0..index {
         workspace.serial == 0 or workspace.serial != @workspaces[other].serial
@@ -154,9 +165,8 @@ spec fn Heap.has_no_dead(self) -> Bool {
 // Whether the shared object leads to this one, or is this one.
 spec fn Heap.is_linked(self, address: u32) -> Bool { reaches(@memory, shared_address, address) }
 
-// Whether the last collection found that a request held an object that wasn't linked.
 spec fn Heap.is_keeper(self, index: Int) -> Bool {
-  0 <= index < @workspaces.size and @workspaces[index].keeps_unlinked
+  0 <= index < @workspaces.size and @workspaces[index].is_keeper
 }
 
 // Whether packing may move an object.
@@ -270,8 +280,8 @@ spec fn freed_its_own(request: Request, before: Heap, after: Heap, bytes: Int) -
     }
 }
 
-// Whether ending a request ran no collection, and gave a refusal reason for one just if that was a
-// keeper. The next request in its workspace won't be.
+// Whether ending a request ran no collection, and set `may_have_dead` just if that was a keeper.
+// The next request in its workspace won't be.
 spec fn noted_end(request: Request, before: Heap, after: Heap) -> Bool {
   after.collections == before.collections
     and after.may_have_dead == (before.may_have_dead or before.is_keeper(request.index))
@@ -285,8 +295,8 @@ internal spec fn began_for_handler(request: Request, before: Heap, after: Heap) 
     and only_began(request, before, after)
     and identical(after.memory, before.memory)
     and identical(after.ledger, before.ledger)
-    and let_go_of_nothing(before, after)
-    and never_packed(before, after)
+    and same_may_have_dead(before, after)
+    and same_packs_and_options(before, after)
 }
 
 // Whether `serve` has only ended that request since the handler stopped, if it was still open.
@@ -296,7 +306,7 @@ internal spec fn ended_for_handler(request: Request, before: Heap, after: Heap) 
   only_ended(request, before, after)
     and freed_its_own(request, before, after, bytes)
     and noted_end(request, before, after)
-    and never_packed(before, after)
+    and same_packs_and_options(before, after)
 }
 
 // Whether every object that's alive is as it was, and there are no new ones but this.
@@ -531,14 +541,14 @@ spec fn same_keepers(before: Heap, after: Heap) -> Bool {
     and every index: Int { after.is_keeper(index) == before.is_keeper(index) }
 }
 
-// Whether a refusal has no more reason to collect than it had, and no less.
-spec fn let_go_of_nothing(before: Heap, after: Heap) -> Bool {
+// Whether `may_have_dead` is as it was too, and so is which requests would set it by ending.
+spec fn same_may_have_dead(before: Heap, after: Heap) -> Bool {
   after.may_have_dead == before.may_have_dead and same_keepers(before, after)
 }
 
 // Whether that's so, or else a collection has started afresh.
 spec fn at_most_collected(before: Heap, after: Heap) -> Bool {
-  let_go_of_nothing(before, after)
+  same_may_have_dead(before, after)
     or (after.collections > before.collections
       and not after.may_have_dead
       and after.knows_keepers())
@@ -571,7 +581,7 @@ spec fn same_requests(before: Heap, after: Heap) -> Bool {
 }
 
 // Whether no pack has been counted, and the heap has the same options.
-internal spec fn never_packed(before: Heap, after: Heap) -> Bool {
+internal spec fn same_packs_and_options(before: Heap, after: Heap) -> Bool {
   after.packs == before.packs
     and after.capacity == before.capacity
     and after.auto_pack == before.auto_pack

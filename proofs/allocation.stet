@@ -2,13 +2,13 @@
 
 part of request_heaps
 
-// Whether the heap would be sound if these free granules were an object of this request's.
+// Whether the heap's core would be valid if these free granules were an object of this request's.
 spec fn Heap.has_reserved(self, index: Int, start: u32, size: Int) -> Bool {
   @ledger.has_only(:nobody, start, size)
     and agree(@space, @workspaces, @ledger.with_object(start, size, :request(index)))
     and @ledger.describes(@memory)
     and @has_safe_pointers()
-    and @has_sound_requests()
+    and @has_valid_requests()
     and @scratch.is_clear()
 }
 
@@ -16,11 +16,11 @@ spec fn Heap.has_reserved(self, index: Int, start: u32, size: Int) -> Bool {
 spec fn looked_for_room(before: Heap, after: Heap, index: Int, found: u32?, size: Int) -> Bool {
   only_areas_changed(before, after)
     and keeps_noticing(before, after)
-    and (not before.is_sound()
+    and (not before.has_valid_core()
       or if found is some(start) {
         after.has_reserved(index, start, size)
       } else {
-        after.is_sound()
+        after.has_valid_core()
       })
 }
 
@@ -47,7 +47,7 @@ proof fn gain_was_free(before: Heap, space: Space, area: Area, index: Int, start
 }
 
 proof fn growing_reserves(before: Heap, after: Heap, index: Int, start: u32, size: Size) {
-  require before.is_sound(), is_active(before.workspaces, index), size > 0
+  require before.has_valid_core(), is_active(before.workspaces, index), size > 0
   require only_areas_changed(before, after),
     others_are_same(before.workspaces, after.workspaces, index)
 
@@ -64,7 +64,7 @@ proof fn growing_reserves(before: Heap, after: Heap, index: Int, start: u32, siz
   one_area_changes(before, after.space, after.workspaces, next, index)
 }
 
-proof fn making_is_sound(before: Heap, after: Heap, index: Int, address: u32) {
+proof fn making_keeps_core(before: Heap, after: Heap, index: Int, address: u32) {
   spec object = after.memory.object(address)
 
   require before.has_reserved(index, address, object.size())
@@ -76,7 +76,7 @@ proof fn making_is_sound(before: Heap, after: Heap, index: Int, address: u32) {
   require only_changed(before.memory, after.memory, address, object.size())
   require every target in object.slots { target is none }
 
-  claim after.is_sound() and added_object(before, after, index, address)
+  claim after.has_valid_core() and added_object(before, after, index, address)
 
   making_keeps_others(before.ledger, before.memory, after.memory, address, :request(index))
   prove after.has_safe_pointers()

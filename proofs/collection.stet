@@ -1,10 +1,10 @@
-// Why marking finds exactly the living objects, and why sweeping the rest leaves the heap sound.
+// Why marking finds exactly the living objects, and why sweeping the rest leaves the heap valid.
 
 part of request_heaps
 
-// Whether `used` shows all the objects of the first few workspaces.
-spec fn Heap.is_recorded(self, count: Int) -> Bool {
-  every index, workspace in @workspaces { index >= count or workspace.area.is_recorded() }
+// Whether `used` shows all the objects of every workspace.
+spec fn Heap.is_recorded(self) -> Bool {
+  every workspace in @workspaces { workspace.area.is_recorded() }
 }
 
 proof fn same_life(before: Heap, after: Heap) {
@@ -44,7 +44,7 @@ proof fn paths_are_kept(before: Heap, after: Heap) {
 }
 
 proof fn living_stay_alive(before: Heap, after: Heap) {
-  require before.has_safe_pointers(), before.has_sound_requests(), before.has_public(shared_address)
+  require before.has_safe_pointers(), before.has_valid_requests(), before.has_public(shared_address)
   require keeps_public_pointers(before, after), same_requests(before, after)
   claim every address: u32 {
     if before.is_live(address) { after.is_live(address) }
@@ -192,12 +192,12 @@ spec fn noted_keepers(before: Heap, after: Heap, kept: [u32], indexes: [Size]) -
     and after.workspaces.size == before.workspaces.size
     and (every index, workspace in before.workspaces {
       now = after.workspaces[index]
-      identical(now, Workspace { ..workspace, keeps_unlinked: now.keeps_unlinked })
-        and now.keeps_unlinked
+      identical(now, Workspace { ..workspace, is_keeper: now.is_keeper })
+        and now.is_keeper
           == if indexes.has(index) {
             any held in workspace.held.addresses { before.space.is_used(held) }
           } else {
-            workspace.keeps_unlinked
+            workspace.is_keeper
           }
     })
     and every address: u32 {
@@ -334,13 +334,13 @@ spec fn is_half_marked(heap: Heap, space: Space, kept: [u32]) -> Bool {
 proof fn keepers_are_noted(before: Heap, linked: Heap, noted: Heap, kept: [u32]) {
   spec unmarked = Heap { ..noted, space: before.space }
 
-  require before.is_intact(), before.is_recorded(before.workspaces.size)
+  require before.is_valid_but_for_deaths(), before.is_recorded()
   require every address: u32 { not has_mark(before, before.space, address) }
   require identical(linked, Heap { ..before, space: linked.space })
   require marked_from(before, [shared_address], linked.space)
   require noted_keepers(linked, noted, kept, noted.roster.taken())
 
-  claim unmarked.is_intact() and unmarked.is_recorded(unmarked.workspaces.size)
+  claim unmarked.is_valid_but_for_deaths() and unmarked.is_recorded()
   claim noted.can_mark(kept) and is_half_marked(unmarked, noted.space, kept)
   claim noted.knows_keepers()
 
@@ -351,7 +351,7 @@ proof fn keepers_are_noted(before: Heap, linked: Heap, noted: Heap, kept: [u32])
   reaches_itself(before.memory, shared_address)
   prove agree(unmarked.space, unmarked.workspaces, unmarked.ledger)
   prove unmarked.has_safe_pointers()
-  prove unmarked.has_sound_requests()
+  prove unmarked.has_valid_requests()
 }
 
 proof fn living_are_marked(heap: Heap, noted: Heap, kept: [u32], marked: Space) {
@@ -366,8 +366,8 @@ proof fn living_are_marked(heap: Heap, noted: Heap, kept: [u32], marked: Space) 
   }
 }
 
-proof fn sweeping_is_sound(before: Heap, marked: Space, after: Heap, freed: Int) {
-  require before.is_intact(), before.is_recorded(before.workspaces.size)
+proof fn sweeping_keeps_valid(before: Heap, marked: Space, after: Heap, freed: Int) {
+  require before.is_valid_but_for_deaths(), before.is_recorded()
   require marked_the_living(before, marked), swept(marked, after.space)
   require identical(after, Heap {
     ..before,
@@ -381,7 +381,7 @@ proof fn sweeping_is_sound(before: Heap, marked: Space, after: Heap, freed: Int)
   require identical(after.ledger, before.ledger.keeping_public(after.space.public))
   require freed == marked.unmarked_count(),
     after.space.public_granules == before.space.public_granules - freed
-  claim after.is_intact() and freed_the_dead(before, after, freed * granule_bytes)
+  claim after.is_valid_but_for_deaths() and freed_the_dead(before, after, freed * granule_bytes)
   claim every at: Int {
     if before.ledger.owner(at) is :request(_) { after.space.is_used(at) }
   }
@@ -397,8 +397,7 @@ proof fn sweeping_is_sound(before: Heap, marked: Space, after: Heap, freed: Int)
 }
 
 proof fn sweeping_agrees(before: Heap, marked: Space, space: Space, ledger: Ledger) {
-  require agree(before.space, before.workspaces, before.ledger),
-    before.is_recorded(before.workspaces.size)
+  require agree(before.space, before.workspaces, before.ledger), before.is_recorded()
   require only_marked(before.space, marked), swept(marked, space), agree_on_public(space, ledger)
   require identical(ledger, before.ledger.keeping_public(space.public))
   claim agree(space, before.workspaces, ledger)
@@ -409,7 +408,7 @@ proof fn sweeping_agrees(before: Heap, marked: Space, space: Space, ledger: Ledg
 
 // Nothing that's left points at what has died, or holds it.
 proof fn dead_are_unwanted(before: Heap, after: Heap) {
-  require before.has_safe_pointers(), before.has_sound_requests(), before.has_public(shared_address)
+  require before.has_safe_pointers(), before.has_valid_requests(), before.has_public(shared_address)
   require identical(after.memory, before.memory), identical(after.workspaces, before.workspaces)
   require identical(after.roster, before.roster), after.last_serial == before.last_serial
   require every address: u32 {
@@ -421,7 +420,7 @@ proof fn dead_are_unwanted(before: Heap, after: Heap) {
   }
 
   claim after.has_safe_pointers()
-    and after.has_sound_requests()
+    and after.has_valid_requests()
     and after.has_public(shared_address)
 
   prove every root: u32 {

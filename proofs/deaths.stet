@@ -2,10 +2,10 @@
 
 part of request_heaps
 
-// Nothing dies while the public pointers stay, a request holds all that's newly public, and only
-// what's linked is let go of.
+// Nothing dies while the public pointers stay, a request holds all that's newly public, and no
+// keeper stops holding anything.
 proof fn nothing_dies(before: Heap, after: Heap) {
-  require before.has_safe_pointers(), before.has_sound_requests(), before.has_public(shared_address)
+  require before.has_safe_pointers(), before.has_valid_requests(), before.has_public(shared_address)
   require before.notices_deaths()
   require after.may_have_dead or (not before.may_have_dead and only_added(before, after))
   claim after.notices_deaths()
@@ -51,7 +51,7 @@ proof fn searching_kills_nothing(before: Heap, after: Heap) {
 }
 
 proof fn making_kills_nothing(before: Heap, after: Heap, index: Int, made: u32) {
-  require before.has_safe_pointers(), before.has_sound_requests(), after.has_safe_pointers()
+  require before.has_safe_pointers(), before.has_valid_requests(), after.has_safe_pointers()
   require identical(after, Heap { ..before, memory: after.memory, ledger: after.ledger })
   require added_object(before, after, index, made)
   claim keeps_noticing(before, after)
@@ -65,7 +65,7 @@ proof fn making_kills_nothing(before: Heap, after: Heap, index: Int, made: u32) 
 proof fn loading_kills_nothing(before: Heap, after: Heap, index: Int, object: u32, found: u32) {
   require before.is_valid(), before.may_see(index, object), points_at(before.memory, object, found)
   require identical(after.memory, before.memory), identical(after.ledger, before.ledger)
-  require let_go_of_nothing(before, after)
+  require same_may_have_dead(before, after)
   require every other: Int {
     every address: u32 {
       after.is_held(other, address)

@@ -87,7 +87,7 @@ proof fn allocating_starts(heap: Heap, index: Int) {
 proof fn trying_goes_on(before: Heap, after: Heap, index: Int, made: u32?) {
   require after.packs == before.packs,
     same_requests(before, after),
-    let_go_of_nothing(before, after)
+    same_may_have_dead(before, after)
   require if before.is_valid() {
     after.is_valid()
       and keeps_noticing(before, after)

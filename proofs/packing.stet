@@ -20,7 +20,9 @@ spec fn carries_all(before: Heap, after: Heap, moves: Moves) -> Bool {
 }
 
 proof fn passes_rename(before: Heap, slid: Heap, after: Heap, moves: Moves) {
-  require before.is_intact(), only_objects_changed(before, slid), has_slid(before, slid, moves)
+  require before.is_valid_but_for_deaths(),
+    only_objects_changed(before, slid),
+    has_slid(before, slid, moves)
   require identical(after, Heap { ..slid, memory: after.memory })
   require redirected(slid, after.memory, moves, slid.ledger.size())
   claim is_renamed(before, after, moves) and after.is_packed()
@@ -94,9 +96,11 @@ proof fn pointer_has_source(before: Heap, after: Heap, moves: Moves, from: u32, 
   }
 }
 
-proof fn renaming_is_sound(before: Heap, after: Heap, moves: Moves) {
-  require before.is_intact(), is_renamed(before, after, moves)
-  claim after.is_intact() and keeps_handles(before, after) and keeps_seen(before, after)
+proof fn renaming_keeps_valid(before: Heap, after: Heap, moves: Moves) {
+  require before.is_valid_but_for_deaths(), is_renamed(before, after, moves)
+  claim after.is_valid_but_for_deaths()
+    and keeps_handles(before, after)
+    and keeps_seen(before, after)
 
   seen_stay(before, after, moves)
 
@@ -235,7 +239,9 @@ proof fn same_pages(before: Heap, after: Heap) {
 }
 
 proof fn living_are_carried(before: Heap, collected: Heap, after: Heap, moves: Moves, freed: Int) {
-  require before.is_intact(), collected.is_intact(), freed_the_dead(before, collected, freed)
+  require before.is_valid_but_for_deaths(),
+    collected.is_valid_but_for_deaths(),
+    freed_the_dead(before, collected, freed)
   require identical(collected.memory, before.memory),
     same_requests(before, collected),
     same_areas(before, collected)

@@ -10,8 +10,8 @@ spec fn only_held_changed(before: Heap, after: Heap, index: Int) -> Bool {
     and identical(after.workspaces[index].area, before.workspaces[index].area)
 }
 
-proof fn loading_is_sound(before: Heap, after: Heap, index: Int, object: u32, found: u32) {
-  require before.is_sound(),
+proof fn loading_keeps_core(before: Heap, after: Heap, index: Int, object: u32, found: u32) {
+  require before.has_valid_core(),
     is_active(before.workspaces, index),
     only_held_changed(before, after, index)
   require identical(after, Heap { ..before, workspaces: after.workspaces, scratch: after.scratch })
@@ -23,13 +23,13 @@ proof fn loading_is_sound(before: Heap, after: Heap, index: Int, object: u32, fo
       == (before.is_held(index, address) or (before.has_public(object) and address == found))
   }
 
-  claim after.is_sound() and after.may_see(index, found)
+  claim after.has_valid_core() and after.may_see(index, found)
 
   prove after.has_safe_pointers()
-  prove after.has_sound_requests()
+  prove after.has_valid_requests()
 }
 
-proof fn storing_is_sound(
+proof fn storing_keeps_core(
   before: Heap,
   after: Heap,
   index: Int,
@@ -39,7 +39,7 @@ proof fn storing_is_sound(
 ) {
   spec was = before.memory.object(object)
 
-  require before.is_sound(), before.may_see(index, object), 0 <= slot < was.slots.size
+  require before.has_valid_core(), before.may_see(index, object), 0 <= slot < was.slots.size
   require identical(after, Heap { ..before, memory: after.memory })
   require after.memory.object(object).slots == was.slots.with_item_at(slot, value)
   require after.memory.object(object).data == was.data,
@@ -50,7 +50,7 @@ proof fn storing_is_sound(
     true
   }
 
-  claim after.is_sound() and stored(object, slot, value, before, after)
+  claim after.has_valid_core() and stored(object, slot, value, before, after)
 
   writing_keeps_others(before.ledger, before.memory, after.memory, object)
 
@@ -191,7 +191,7 @@ proof fn publishing_goes_on(
 
 // What a queued object points at is reached too, and is either public or the request's own.
 proof fn target_is_reached(before: Heap, after: Heap, index: Int, root: u32, next: Int, slot: Int) {
-  require before.is_sound(),
+  require before.has_valid_core(),
     is_publishing(before, after, index, root, next),
     0 <= index < after.workspaces.size
   require 0 <= next < after.workspaces[index].held.addresses.size
@@ -215,18 +215,20 @@ proof fn target_is_reached(before: Heap, after: Heap, index: Int, root: u32, nex
 }
 
 proof fn publishing_ends(before: Heap, after: Heap, index: Int, root: u32, next: Int) {
-  require before.is_sound(), is_publishing(before, after, index, root, next), after.has_public(root)
+  require before.has_valid_core(),
+    is_publishing(before, after, index, root, next),
+    after.has_public(root)
   require 0 <= index < after.workspaces.size,
     after.workspaces[index].held.addresses.get(next) is none
-  claim after.is_sound() and published_from(index, root, before, after)
-  claim after.ledger.size() == before.ledger.size() and let_go_of_nothing(before, after)
+  claim after.has_valid_core() and published_from(index, root, before, after)
+  claim after.ledger.size() == before.ledger.size() and same_may_have_dead(before, after)
 
   became_public(before, after, index, root)
 }
 
 proof fn became_public(before: Heap, after: Heap, index: Int, root: u32) {
   require before.has_safe_pointers(),
-    before.has_sound_requests(),
+    before.has_valid_requests(),
     only_publishing(before, after, index),
     after.has_public(root)
   require every address: u32 {
@@ -246,7 +248,7 @@ proof fn became_public(before: Heap, after: Heap, index: Int, root: u32) {
   }
 
   claim after.has_safe_pointers()
-    and after.has_sound_requests()
+    and after.has_valid_requests()
     and published_from(index, root, before, after)
 
   public_reaches_public(after, root)
@@ -265,7 +267,7 @@ internal spec fn Heap.has_written(
     and @memory.has_written(after.memory, object.address, data)
 }
 
-internal proof fn writing_is_sound(
+internal proof fn writing_keeps_valid(
   before: Heap,
   after: Heap,
   request: Request,

@@ -1,4 +1,4 @@
-// Why the heap stays sound when one area changes, and when a request begins or ends.
+// Why the heap's core stays valid when one area changes, and when a request begins or ends.
 
 part of request_heaps
 
@@ -57,8 +57,8 @@ proof fn one_area_changes(
   }
 }
 
-proof fn beginning_is_sound(before: Heap, after: Heap, index: Int) {
-  require before.is_sound(),
+proof fn beginning_keeps_core(before: Heap, after: Heap, index: Int) {
+  require before.has_valid_core(),
     0 <= index < after.workspaces.size,
     not is_active(before.workspaces, index)
   require identical(after, Heap {
@@ -90,13 +90,13 @@ proof fn beginning_is_sound(before: Heap, after: Heap, index: Int) {
     after.roster.has(other) == (before.roster.has(other) or other == index)
   }
 
-  claim after.is_sound() and every at: Int { after.ledger.owner(at) != :request(index) }
+  claim after.has_valid_core() and every at: Int { after.ledger.owner(at) != :request(index) }
 
   prove after.has_safe_pointers()
 }
 
-proof fn ending_is_sound(before: Heap, after: Heap, index: Int) {
-  require before.is_sound(), is_active(before.workspaces, index)
+proof fn ending_keeps_core(before: Heap, after: Heap, index: Int) {
+  require before.has_valid_core(), is_active(before.workspaces, index)
   require others_are_same(before.workspaces, after.workspaces, index)
 
   spec was = before.workspaces[index].area
@@ -112,7 +112,7 @@ proof fn ending_is_sound(before: Heap, after: Heap, index: Int) {
   })
 
   require ended.serial == 0, ended.held.addresses.is_empty(), ended.area.is_empty()
-  require not ended.keeps_unlinked
+  require not ended.is_keeper
   require after.roster.size() == before.roster.size()
   require every other: Int {
     after.roster.has(other) == (before.roster.has(other) and other != index)
@@ -123,7 +123,7 @@ proof fn ending_is_sound(before: Heap, after: Heap, index: Int) {
   require identical(after.space.public, before.space.public),
     after.space.public_granules == before.space.public_granules
 
-  claim after.is_sound()
+  claim after.has_valid_core()
 
   no_count(after.ledger, :request(index))
   same_count(before.ledger, after.ledger, :everyone)
@@ -131,7 +131,7 @@ proof fn ending_is_sound(before: Heap, after: Heap, index: Int) {
 
   whole_objects_change(before.ledger, after.ledger, before.memory)
   prove after.has_safe_pointers()
-  prove after.has_sound_requests()
+  prove after.has_valid_requests()
 }
 
 spec fn only_areas_changed(before: Heap, after: Heap) -> Bool {
@@ -140,13 +140,13 @@ spec fn only_areas_changed(before: Heap, after: Heap) -> Bool {
     and same_keepers(before, after)
 }
 
-proof fn empty_is_sound(heap: Heap) {
+proof fn empty_has_valid_core(heap: Heap) {
   require heap.space.is_valid(), heap.space.public.is_clear(), heap.space.public_granules == 0
   require every page: Int { not heap.space.is_owned(page) }
   require heap.ledger.size() == heap.space.granule_count(),
     every at: Int { heap.ledger.owner(at) is :nobody }
   require heap.workspaces.is_empty(), heap.roster.size() == 0, heap.scratch.is_clear()
-  claim heap.is_sound()
+  claim heap.has_valid_core()
 }
 
 // Leaving out the workspaces that aren't on the roster misses no object.
@@ -161,7 +161,7 @@ proof fn idle_have_nothing(heap: Heap) {
 }
 
 proof fn counts_agree(heap: Heap) {
-  require heap.is_sound()
+  require heap.has_valid_core()
   claim heap.ledger.count(:everyone) == heap.space.public_granules
   claim every index in heap.roster.taken() {
     index < heap.workspaces.size

@@ -191,7 +191,9 @@ proof fn sliding_finds(
   next: Int,
   found: u32,
 ) {
-  require before.is_intact(), is_sliding(before, after, moves, packed_to, next), next <= found
+  require before.is_valid_but_for_deaths(),
+    is_sliding(before, after, moves, packed_to, next),
+    next <= found
   require after.space.public.is_set(found), after.space.public.is_gap(next, found)
   claim is_sliding(before, after, moves, packed_to, found) and after.has_public(found)
   claim after.is_boundary(found + after.memory.object(found).size())
@@ -220,7 +222,7 @@ proof fn object_stays(
 ) {
   spec size = after.memory.object(object).size()
 
-  require before.is_intact(), is_sliding(before, after, moves, packed_to, object)
+  require before.is_valid_but_for_deaths(), is_sliding(before, after, moves, packed_to, object)
   require after.has_public(object), after.is_boundary(object + size)
   require if after.is_movable(object) {
     after.space.is_lowest_place(object, packed_to, object, size) and now_packed_to == object + size
@@ -248,7 +250,7 @@ proof fn object_slides(
 ) {
   spec size = before.memory.object(from).size()
 
-  require first.is_intact(),
+  require first.is_valid_but_for_deaths(),
     only_objects_changed(first, before),
     is_sliding(first, before, moves_before, packed_to, from)
   require before.is_movable(from), before.is_boundary(from + size), to != from
@@ -338,7 +340,7 @@ proof fn sliding_ends(
   packed_to: Int,
   next: Int,
 ) {
-  require before.is_intact(),
+  require before.is_valid_but_for_deaths(),
     only_objects_changed(before, slid),
     is_sliding(before, slid, moves, packed_to, next)
   require every at: Int { at < next or not slid.space.public.is_set(at) }

@@ -62,7 +62,7 @@ proof fn tight_has_short_runs(before: Heap, after: Heap, packed_to: Int, end: u3
 
 // With no request open, every object but the shared one is movable.
 proof fn packed_has_one_run(heap: Heap) {
-  require heap.is_intact(), heap.is_packed()
+  require heap.is_valid_but_for_deaths(), heap.is_packed()
   claim heap.has_open_request() or heap.has_one_free_run()
 }
 

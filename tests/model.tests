@@ -111,8 +111,8 @@ fn World.allocate(edit self, who: ClientId, shape: Shape) {
   rooms = @clients.map(client => @heap.room(client.request))
   ref = @heap.allocate(@clients[who].request, shape.slots, shape.bytes) catch problem {
     expect problem == :out_of_memory and not must_fit
-    expect @heap.stats().collections == collections + Int(@plain.has_let_go)
-    if @plain.has_let_go { _ = @collect_plain() }
+    expect @heap.stats().collections == collections + Int(@plain.may_have_dead)
+    if @plain.may_have_dead { _ = @collect_plain() }
 
     // The offsets stay as they were noted, so `compare` would find any object that had moved.
     expect @heap.stats().packs == @packs
@@ -128,7 +128,7 @@ fn World.allocate(edit self, who: ClientId, shape: Shape) {
   if @heap.stats().collections > collections {
     expect @heap.stats().collections == collections + 1
     is_due = @plain.bytes_of(none) >= max(2 * @surviving_bytes, @heap.capacity / 8)
-    expect is_due or (@plain.has_let_go and @room(who) < size)
+    expect is_due or (@plain.may_have_dead and @room(who) < size)
     _ = @collect_plain()
   }
 
@@ -354,7 +354,7 @@ test "long runs give the plain heap's results, with objects of every size" (seed
 }
 
 // Those runs seldom have just one change between two refusals, so a later one would hide a mistake.
-test "a refusal after any step collects just if something was let go of" (seed: u32) {
+test "a refusal after any step collects just if an object may have died" (seed: u32) {
   set_time_limit(120s)
   var rng = random.new(seed)
   var world = World.new(3, auto_pack: each(false, true))

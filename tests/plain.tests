@@ -14,7 +14,7 @@ pub type PlainHeap {
   pub objects: Map<Int, Object>,
   last_id: Int,
   // Whether, since the last collection, a public pointer has been lost or a keeper has ended.
-  pub readonly has_let_go: Bool = false,
+  pub readonly may_have_dead: Bool = false,
   // The requests that, at the last collection, knew a public object that wasn't shared any more.
   keepers: Set<Int> = Set(),
 }
@@ -41,7 +41,7 @@ pub fn PlainHeap.allocate(edit self, owner: Int, slots: Int, bytes: Int) -> Int 
 
 pub fn PlainHeap.store(edit self, id: Int, slot: Int, value: Int?) {
   if @object(id).owner is none and @object(id).slots[slot] is some(was) and was != value {
-    @has_let_go = true
+    @may_have_dead = true
   }
 
   @object(id).slots[slot] = value
@@ -56,7 +56,7 @@ pub fn PlainHeap.bytes_of(self, owner: Int?) -> Int {
 }
 
 pub fn PlainHeap.end(edit self, owner: Int) -> Int {
-  if @keepers.has(owner) { @has_let_go = true }
+  if @keepers.has(owner) { @may_have_dead = true }
   freed = @bytes_of(owner)
   @objects.retain((_, object) => object.owner != owner)
   freed
@@ -69,7 +69,7 @@ pub fn PlainHeap.collect(edit self, known: [List<Int>]) -> Int {
   @objects.retain((id, object) => object.owner is not none or live.has(id))
 
   still_shared = @reachable([shared_id])
-  @has_let_go = false
+  @may_have_dead = false
   @keepers = Set()
   for owner, ids in known {
     if ids.any(id => @object(id).owner is none and not still_shared.has(id)) { @keepers.add(owner) }
