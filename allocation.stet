@@ -95,11 +95,7 @@ fn Heap.make_if_room(edit self, request: Request, slot_count: u32, data_size: u3
     identical(@memory, old @memory)
   }
 
-  address = @find_gap(request, granules_for(slot_count, data_size)) else {
-    proof trying_goes_on(old self, self, request.index, none)
-    return none
-  }
-
+  address = @find_gap(request, granules_for(slot_count, data_size)) else return none
   if @space.prefetch_next_page() is some(page) {
     @memory.prefetch(page * page_granules, page_granules)
   }

@@ -109,7 +109,6 @@ pub fn Bitmap.find_gap(self, start: Int, end: Int, size: Int) -> Int? {
     if word == 0 { continue }
     inner = gap_starts(word, size)
     if inner != 0 {
-      proof zeros_at_ends(inner)
       return if_it_fits(index * 64 + inner.trailing_zeros(), size, end)
     }
 

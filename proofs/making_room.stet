@@ -63,12 +63,6 @@ spec fn may_go_on_from(first: Heap, start: Heap, index: Int) -> Bool {
 proof fn allocating_keeps_seen(start: Heap, after: Heap, index: Int, made: u32?) {
   require is_allocating(start, after, index, made)
   claim keeps_handles(start, after) and keeps_seen(start, after)
-
-  prove every address: u32 {
-    if start.is_root(address) { start.is_live(address) }
-  } by {
-    reaches_itself(start.memory, address)
-  }
 }
 
 proof fn allocating_starts(heap: Heap, index: Int) {
@@ -152,20 +146,13 @@ proof fn packing_keeps_living(first: Heap, unpacked: Heap, packed: Heap, index: 
   claim may_go_on_from(first, packed, index)
 
   unfold is_allocating(first, unpacked, index, none)
-  prove packed.has_no_dead()
   retrying_keeps_living(first, unpacked, packed, moves)
   allocating_keeps_seen(first, unpacked, index, none)
-  prove at_most_collected(first, packed)
-  prove keeps_handles(first, packed) and keeps_seen(first, packed)
   prove every after: Heap {
     every made: u32? {
       if is_allocating(packed, after, index, made) { has_allocated(first, after, index, made) }
     }
   } by {
-    allocating_keeps_seen(packed, after, index, made)
-    unfold is_allocating(packed, after, index, made)
-    prove carried_over(moves, made, first, after)
-    prove at_most_collected(first, after)
     prove keeps_handles(first, after) and keeps_seen(first, after)
   }
 }
