@@ -142,24 +142,23 @@ fn PagePool.mark_owned(edit self, page: Int, tag: u32) {
   @unindexed.add(page)
 }
 
-fn PagePool.update_index(edit self, public: Bitmap) {
-  while @unindexed.lowest() is some(start) {
-    var end = start
-    while @unindexed.has(end) {
-      @unindexed.remove(end)
-      end += 1
-      if end == @pages.size { break }
-    }
+// This is inline so that a refusal pays little for an index that's up to date already.
+inline fn PagePool.update_index(edit self, public: Bitmap) {
+  while @unindexed.lowest() is some(start) { @index_pages_from(start, public) }
+}
 
-    @index_updates += 1
-    @index.update(start, end, page => {
-      if @pages[page].is_owned {
-        no_gaps
-      } else {
-        Gaps.measure(public.words.chunk(page, page_words))
-      }
-    })
+fn PagePool.index_pages_from(edit self, start: Int, public: Bitmap) {
+  var end = start
+  while @unindexed.has(end) {
+    @unindexed.remove(end)
+    end += 1
+    if end == @pages.size { break }
   }
+
+  @index_updates += 1
+  @index.update(start, end, page => {
+    if @pages[page].is_owned { no_gaps } else { Gaps.measure(public.words.chunk(page, page_words)) }
+  })
 }
 
 // Lets any area take a page.
