@@ -29,5 +29,3 @@
   requests have filled, a refusal is nearly as cheap with `auto_pack` on as with it off. The slow
   refusals that README.md lists are exceptions, which the owner accepts.
 - A public object never becomes private again, and any request that reaches it may change it.
-- A heap's capacity is rounded up to whole pages, and is at most one page under 32 GiB. The shared
-  object counts toward it.

@@ -1,14 +1,20 @@
 # request_heaps
 
-A simulated heap that gives each web request a private area. Storing a private object in shared data
-makes it public, in place, along with everything that it reaches. Ending the request frees the rest
-with a few bitmap operations for each page that it used, and no tracing. A rare shared collection
-frees the public objects that have died, and `pack` moves the rest together. With
-`auto_pack`, the heap packs itself when a request needs the room.
+This package is a simulated heap for a server that makes many temporary objects for each request,
+and keeps only a few. An online permit counter, for example, builds thousands to check one form, and
+then files one small record.
 
-Add it to a program with `stet add PATH/TO/THIS/FOLDER local/request_heaps`, and put the line
-`may use Random` under its entry in package.stet, as that command says. Each heap draws one random
-number, to tell its own Requests and Refs from another heap's.
+Each request allocates in a private area of its own. Storing a private object in shared data makes
+it public, in place, along with everything that it reaches. Ending the request frees the rest with a
+few bitmap operations for each page that it used, and no tracing. A rare shared collection frees the
+public objects that have died.
+
+## Serving a form
+Add the package to a program with `stet add PATH/TO/THIS/FOLDER local/request_heaps`, and put the
+line `may use Random` under its entry in package.stet, as that command says. Each heap draws one
+random number, to tell its own Requests and Refs from another heap's.
+
+This program serves one form that files a name, and then another that reads it:
 
 ```stet
 import local/request_heaps { Heap }
@@ -33,19 +39,24 @@ fn main() {
 }
 ```
 
+`serve` runs a handler in a new request. It ends that request if the handler returns, and aborts it
+if the handler fails.
+
+An object has some pointer slots and some bytes of data. A `Ref` to one belongs to the request that
+was given it, and is good until that request ends. So requests never pass Refs to each other. They
+store what should last in the *shared object*, or in something that it leads to. A public object is
+*dead* once it can't be reached from the shared object, or from one that an open request has read or
+published. All other objects are *living*.
+
 demo/main.stet is a small permit counter. Build it with `stet build demo/main.stet -o tmp/demo`, and
 run `tmp/demo`.
 
 ## Calls
-An object has some pointer slots and some bytes of data. A `Ref` to one belongs to the request that
-was given it, and is good until that request ends. Requests pass objects to each other through the
-shared object, and never as Refs.
-
 | Call | What it does |
 |-|-|
-| `Heap.new(capacity, shared_slots, auto_pack)` | Makes a heap, which only packs itself if you ask. It refuses another heap's Requests and Refs, and can't be copied. |
-| `serve(handler)` | Runs a handler in a new request, and ends that, or aborts it if the handler fails. |
-| `begin()`, `is_open(request)` | Opens a request yourself, so that several can be open at once. |
+| `Heap.new(capacity, shared_slots, auto_pack)` | Makes a heap, whose shared object has that many slots. `auto_pack` is off unless you ask, and is explained under Packing. |
+| `serve(handler)` | Runs a handler in a new request, and then ends or aborts that. |
+| `begin()`, `is_open(request)` | Opens a request yourself, so that several can be open at once, or says if one still is. |
 | `end(request)`, `abort(request)` | Frees its private objects, and returns their bytes. What it published stays. |
 | `allocate(request, slots, bytes)` | Makes a private object, with empty slots and zeroed data. |
 | `shared_object(request)` | Returns the public object that all lasting data hangs from. |
@@ -53,34 +64,89 @@ shared object, and never as Refs.
 | `store(request, object, slot, value)` | Sets or empties a slot. If the object is public, this publishes the value. |
 | `data(request, object)` | Lends the object's bytes, to read or change. |
 | `is_public(request, object)`, `slot_count(request, object)`, `object.offset()` | Describe an object. |
-| `collect()` | Runs a shared collection now, and returns the bytes freed. `allocate` runs one when it's needed. |
-| `pack()` | Runs one too, then moves public objects together, and returns the bytes that moved. |
-| `room(request)` | Returns the bytes in the longest free run that touches no other request's page. |
+| `collect()` | Frees the dead objects now, and returns their bytes. `allocate` does this when it's needed. |
+| `pack()` | Collects too, then moves public objects together, and returns the bytes that moved. |
+| `room(request)` | Returns the size of the largest object that the request could have, without a collection or a pack. |
 | `stats()` | Counts the private, public and free bytes, the open and aborted requests, the collections and the packs. |
 
 A call that's refused fails with a `Problem`: `:out_of_memory`, `:too_large`, `:request_ended`,
-`:foreign_ref` or `:no_such_slot`. The request can go on after any but `:request_ended`.
+`:foreign_ref` or `:no_such_slot`. The request can go on after any but `:request_ended`. A heap
+refuses another heap's Requests and Refs, and can't be copied.
 
-Nothing is refused while dead objects hold the room. But `allocate` only collects before
-`:out_of_memory` if something may have died since the last collection, so a heap that's full of
-living records refuses cheaply. Refusals can still be slow while records are being replaced, since
-the first one after each replacement runs a whole collection.
+An object's size is 8 bytes, plus 4 for each slot, plus its data, rounded up to 8. A heap's capacity
+is rounded up to whole pages of 8 KiB, includes the shared object, and is at most one page under
+32 GiB. A request owns each page that it allocates in until it ends, and requests never share a
+page. An object may lie across its request's own pages and free ones.
 
-An object takes 8 bytes, plus 4 for each slot, plus its data, rounded up to 8. A request that
-allocates owns at least one page of 8 KiB, so allow a page for each that's open. A large object can be
-refused when the free bytes are scattered, until the heap is packed. A capacity that the machine
-can't provide stops the program.
+## Packing
+After a day's work, every page may have a few records in it. Then there's no room for an attachment,
+however many bytes are free, until the records are moved together. You can call `pack()` between any
+two calls, with any requests open, and it never fails. Or make the heap with
+`Heap.new(1 << 20, auto_pack: true)`, and it packs itself whenever that saves an object from being
+refused. `stats().packs` counts both kinds of pack, even if nothing moved.
 
-An object can lie across its request's own pages and free ones. A request that's alone in a new heap
-gets at least nine tenths, rounded down, of as many objects of one size as would fit end to end. But
-no object touches another request's page, so requests that take turns at allocating chunks of 4 KiB
-or 8 KiB can hem each other in, and leave half of their bytes unused.
+These objects always stay where they are, and a request that's allocating counts as open:
+- the shared object, and every private object
+- every public object that an open request has read or published
+- every object that lies even partly in an open request's page.
+
+So every Ref stays good, with the same offset. Any other public object may move, in any order. Slots
+still lead to it, and a request that loads it later sees its new offset. With no request open,
+packing leaves all the free bytes in one run at the heap's end.
+
+## When an object is refused
+`allocate` looks for a run of free bytes that's long enough, and touches no other request's page.
+`room` returns the length of the longest. If there's no such run, `allocate` does this:
+
+1. It runs a collection and looks again, but only if an object may have died since the last one. So
+   nothing is refused while dead objects hold the room.
+2. With `auto_pack` on, it works out whether a pack would make the object fit, and packs just if it
+   would. So nothing is refused that would fit after `pack()`. This pack needs no collection of its
+   own, and takes about as long as `pack()`.
+3. Otherwise it fails with `:out_of_memory`. It has then moved nothing, and has left no request less
+   room than it had.
+
+Most refusals are cheap. In a heap that open forms have filled, one takes 0.1 to 0.2 µs, whether
+`auto_pack` is on or off. With a million records and forms that come and go, it takes about 0.3 ms.
+These are the slow ones:
+- While records are being replaced, the first refusal after each replacement runs a whole
+  collection. That takes about 10 ms with 500,000 records.
+- A refusal searches all of its request's own pages, which takes about 0.3 ms for 32 MiB of them.
+  The first search after many pages have changed hands also measures those, at up to 10 µs for each
+  MiB.
+- Ruling out a pack goes over the pages, and the objects that open requests have read or published.
+  Later refusals use the same answer, until a page changes hands or those objects change. So in a
+  filled heap of 96 MiB that still has small gaps, a form that reads another record first takes
+  about 30 µs to refuse, and longer if open forms have read thousands.
+- If open requests have read most of a million records, ruling out a pack takes about 1 ms for a
+  large object, and **up to 80 ms for an object of a few pages.**
+
+## Limits that could hurt you
+- **Aborting a request doesn't take back what it has published.** A form that's refused between two
+  stores leaves half of its change. So build a record in private, and publish it last.
+- **An open request keeps all that it has read or published alive, and in its place.** One that
+  keeps replacing a record keeps every old one, and can fill the heap. One that has read many
+  scattered records can have large objects refused while most bytes are free. So end every request
+  soon.
+- **With requests open, `pack()` can leave less room than there was.** It always packs, so it may
+  fill a long run, and free only short ones between the objects that stay. Pack before a form reads
+  many records, if you can.
+- **An offset that you keep may be out of date once its request has ended.** Offsets change in
+  `pack()`, and in any request's `allocate` that succeeds with `auto_pack` on. Packing never changes
+  an object's data, so it doesn't mend an offset that you keep there.
+- **Each open request that allocates needs at least a page.** Requests that take turns at allocating
+  chunks of 4 KiB or 8 KiB can hem each other in, and be refused with half of the bytes free.
+  Packing doesn't help, since the chunks are private.
+- **A nearly full heap with `auto_pack` on can spend most of its time packing.** bench/refusals.stet
+  serves 30,000 forms in 11 to 25 s, with 140 packs and 220 refusals. With the option off, it takes
+  2 to 3 s, and refuses 10,800.
+- **A capacity that the machine can't provide stops the program.**
 
 ## Sharing a heap between tasks
 A heap takes one call at a time, and tasks can share one through a port. But **a panic inside that
 port's method ends the whole program, and loses every record,** even if its task is isolated. That's
-Stet's rule for shared values, and this package can't prevent it. So don't call `serve` there, or run
-any of a form's own code. Even `copy_from` panics, if the sizes differ.
+Stet's rule for shared values, and this package can't prevent it. So don't call `serve` there, or
+run any of a form's own code. Even `copy_from` panics, if the sizes differ.
 
 Run the form outside the port instead. A request from `begin` keeps its pages until it's ended, even
 if its task has panicked, so have a cleanup abort it:
@@ -148,59 +214,9 @@ fn main() {
 }
 ```
 
-## Packing
-After a day's work, every page may have a few records in it. Then there's no room for an attachment,
-however many bytes are free, until the records are moved together. Call `pack()` when it suits you,
-or have the heap do that for you:
-
-```stet
-import local/request_heaps { Heap }
-
-fn main() {
-  var heap = Heap.new(1 << 20, auto_pack: true)
-
-  heap.serve((edit inner, request) => {
-    // If the free bytes were too scattered for this, it would pack the heap first.
-    attachment = inner.allocate(request, bytes: 65_536)
-    inner.data(request, attachment).fill(1)
-  })
-
-  Console.print("{heap.stats().packs} packs")  // 0 packs
-}
-```
-
-With `auto_pack` on, an allocation that's about to fail with `:out_of_memory` works out whether a
-pack would make its object fit, and packs just if it would. So an object is never refused if it would
-fit after `pack()`, and a refusal moves nothing and leaves no request less room. It doesn't pack for
-an object that fits already, or once the dead objects are freed, and no other call packs by itself.
-
-`stats().packs` counts each time that the heap was packed, by your call or by itself, even if nothing
-moved. A pack that runs by itself adds no collection, since no dead object is left by then.
-
-An object as large as `room(request)`, counting its header and padding, isn't refused for lack of
-memory. A larger one is, unless a collection or `auto_pack` makes room. `room` describes the heap as
-it is, so a dead object's bytes don't count until they're freed.
-
-**An offset only changes in `pack()`, or in any request's `allocate` if `auto_pack` is on,** and then
-only if that succeeds. You can call `pack` between any two calls, with any requests open, and it never
-fails. Either way these objects stay where they are, and a request that's allocating counts as open:
-- the shared object, and every private object
-- every public object that an open request has read or published
-- every object that lies even partly in an open request's page.
-
-So every Ref stays good, with the same offset. Any other public object may move, in any order. Slots
-still lead to it, and a request that loads it later sees its new offset. Packing never changes
-data, so an offset that you keep there, or anywhere else, may be out of date once the request that
-read it has ended.
-
-With no request open, packing leaves all the free bytes in one run at the heap's end. **With requests
-open, `pack()` can leave less room than there was.** It always packs, so it may fill a long run, and
-free only short ones between the objects that stay. Pack before a form reads many records, if you can.
-
 ## What's proved
 These hold of a heap from `Heap.new`, after any calls by any number of requests in any order, with
-`auto_pack` on or off. An object is *dead* if it's public, and can't be reached from the shared
-object or from one that an open request has read or published. All other objects are *living*.
+`auto_pack` on or off.
 
 - **No public object points at a private one.**
 - **No request can see another's private objects.** Every Ref that a request is given, and every
@@ -274,33 +290,32 @@ what each 8 bytes hold (space.tests), against a packed copy (tests/packing_to_fi
 (tests/concurrent.tests) and at large sizes (test/large.stet). They cover the rules above again, and
 these as well:
 - `allocate` fails with `:out_of_memory` only when no run of free bytes is long enough outside other
-  requests' pages, so freed bytes do get used again. `Heap.new` fails only when the shared object
-  doesn't fit.
-- The number that `room` returns, and that an object of that size isn't refused.
-- That packing again at once moves nothing, and that `stats()` is as after the collection alone, but
-  for `packs`.
-- With `auto_pack` on, that an object is never refused if it would fit after `pack()`, and that one
-  which fits without a pack doesn't run one.
-- That a refusal moves nothing, leaves `packs` as it was, and leaves no request less room.
-- That refusals are quick (test/refusals.stet), and that requests which have ended don't slow later
-  calls (test/burst.stet).
-- That the examples here run, and that a form which panics there is aborted alone (test/readme.sh).
-- How many objects a request gets when it's alone in a new heap (tests/placing.tests).
-- When an allocation that succeeds runs a collection.
-- Which `Problem` a refused read or change fails with.
-- `offset()`, the other numbers in `stats()`, and that `serve` passes on its handler's result or
+  requests' pages, so freed bytes do get used again. `room` returns the longest such run, and an
+  object of that size isn't refused. `Heap.new` fails only when the shared object doesn't fit.
+- A request that's alone in a new heap gets at least nine tenths, rounded down, of as many objects
+  of one size as would fit end to end.
+- With `auto_pack` on, an object is never refused if it would fit after `pack()`, and one that fits
+  without a pack doesn't run one.
+- A refusal moves nothing, leaves `packs` as it was, and leaves no request less room.
+- Packing again at once moves nothing. After `pack()`, `stats()` is as after the collection alone,
+  but for `packs`.
+- An allocation that succeeds collects only if a collection is due, or its object needs the room.
+- A read or a change that's refused fails with the right `Problem`.
+- `offset()` and the other numbers in `stats()` are right. `serve` passes on its handler's result or
   failure, and counts a failure as an abort.
-- Two heaps refuse each other's Requests and Refs (tests/several_heaps.tests), and a program that
-  copies a heap doesn't compile (test/no_copies.sh).
+- Two heaps refuse each other's Requests and Refs, and a program that copies a heap doesn't compile.
+- Refusals are quick, apart from the slow ones above. Requests that have ended don't slow later
+  calls, however many were open together.
 - A request that reads the same objects over and over doesn't keep taking memory.
+- The examples here run, and the form that panics in one is aborted alone.
 
 ## Speed
-These times are from one core of a shared x86-64 machine, where they vary by a quarter.
+All the times on this page are from one core of a shared x86-64 machine, where they vary by a
+quarter or more. Ordinary forms take the same time with `auto_pack` on or off.
 
 bench/busy_counter.stet serves 100,000 forms of about 3,000 objects each, with 64 open at once and
 20,000 records in a heap of 64 MiB. It takes about 8.5 s, or 28 ns an object including its own work,
-and 59 MB of memory. Requests leave a page alone once less than half of it is in useful gaps, for as
-long as there's another, so a heap trades its spare capacity for speed. A smaller one is filled more
+and 59 MB of memory. A heap trades its spare capacity for speed, so a smaller one is filled more
 tightly.
 
 In bench/main.stet, each form makes 4,000 objects in a heap of 128 MiB, and the time for an object
@@ -316,39 +331,22 @@ includes linking it, writing to it and freeing it.
 A whole request with one object takes about 80 ns. Publishing takes about 11 ns an object and
 collecting about 18 ns, on a chain of ten million.
 
-An object of over 816 bytes that runs on into the next page takes about 0.2 µs to place. With 32 MiB
-of living records, a form that reads one, is refused and aborts takes about 1 µs. A refusal does
-search all of the request's own pages, which takes about 0.3 ms if it has 32 MiB of them. The
-first search after many pages have changed hands also measures those, at up to 10 µs for each MiB.
-
-bench/packing.stet times `pack`, including its collection, on heaps in which every record has to move.
+bench/packing.stet times `pack`, including its collection, on heaps in which every record has to
+move.
 
 | Heap | `pack()` | Packing again | `collect()` alone | `room(request)` |
 |-|-:|-:|-:|-:|
 | 100,000 records of 376 bytes, in 96 MiB | 40 ms | 15 ms | 4 ms | 0.5 ms |
 | A chain of ten million objects, in 256 MiB | 1.1 s | 0.4 s | 0.2 s | 3 ms |
 
-An allocation that packs takes about as long as `pack()`. Ordinary forms take the same time with
-`auto_pack` on or off, and `stats()` takes time only for the requests that are open.
+Objects move within the heap. Besides what its collection needs, `pack` borrows a sixty-fourth of
+the heap's size, and 16 bytes for each 512 from which something moved or each time that an object
+steps over one that stays. The answer that refusals share takes 4 bytes for each object that open
+requests have read or published, and up to 32 for each page.
 
-With `auto_pack` on, a refusal has to find out that a pack wouldn't help. If too few bytes are free
-outside the requests' pages, that costs nothing. Otherwise it goes over the pages, and the objects
-that open requests have read or published. Later refusals use the same answer, until a page changes
-hands or those objects change.
-
-| The heap | A refusal |
-|-|-:|
-| 100,000 records in 96 MiB, whose gaps 64 open forms have filled | 0.1 µs |
-| The same, if they each read a record, and left gaps that were too small for them | 0.2 µs |
-| The same again, if each form reads another record before it's refused | 30 µs |
-| A million records in 384 MiB, as forms come and go (bench/refusals.stet) | 0.3 ms |
-| A million records, most of which one open request has read, and a large object | 1 ms |
-
-In that last heap, an object of only a few pages can take up to 80 ms, if it can't use an earlier
-answer. Packs that do help still take time: bench/refusals.stet serves 30,000 forms in 11 s, with 140
-packs and 220 refusals. With the option off, it takes 2 s, and refuses 10,800.
-
-Objects move within the heap. Besides what its collection needs, `pack` borrows a sixty-fourth of the
-heap's size to note which objects are held, and a table of the moves. That has 16 bytes for each 512
-from which something moved, and 16 more each time that an object steps over one that stays.
-The answer that refusals share takes 4 bytes for each object that was held, and up to 32 for a page.
+## Finding your way in the code
+- request_heaps.stet has the public calls. Their longer steps are in allocation.stet,
+  publishing.stet, collection.stet and packing.stet.
+- forecast.stet predicts what a pack would do, so it has to change whenever packing does.
+- space.stet and the folder space/ decide where objects go, and memory.stet holds their bytes.
+- rules.stet explains the words of the claims, and the folder proofs/ says why they hold.
